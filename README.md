@@ -1,0 +1,3 @@
+# racecheck
+
+Finds data races and lock cycles in programs written in a small threaded language.

@@ -1,0 +1,47 @@
+// A program as it was written, before its names are looked up.
+
+// `at` is a byte offset in the source, for error messages.
+pub data Name { text: Text, at: Size }
+
+// Where a statement is, and how reports quote it.
+pub data Site { line: Int, column: Int, text: Text }
+
+// An index into a program's sites, which are in the order of the source.
+pub type SiteId = Size
+
+pub data Module {
+  variables: List<Name> = [],
+  locks: List<Name> = [],
+  functions: List<Function> = [],
+  sites: List<Site> = [],
+}
+
+pub data Function { name: Name, site: SiteId, body: List<Statement> }
+
+// Values are never computed, so all that's kept of an expression is the names that it reads.
+pub data Expression { reads: List<Name> }
+
+pub data Statement { site: SiteId, form: Form }
+
+pub type Form =
+  | declare(name: Name, value: Expression)
+  | assign(name: Name, value: Expression)
+  | acquire(Name)
+  | release(Name)
+  | holding(lock: Name, body: List<Statement>)
+  | call(Call)
+  | spawn(Call, Keeper)
+  | join(Name)
+  | choose(branches: List<Branch>, otherwise: List<Statement>)
+  | repeat(condition: Expression, body: List<Statement>)
+  | leave_loop(Name)
+  | next_round(Name)
+  | leave_function
+
+pub data Call { function: Name }
+
+// What keeps a new thread for a later `join`: nothing, `t = spawn …` or `t += spawn …`.
+pub type Keeper = detached | replaces(Name) | adds_to(Name)
+
+// An `if` or an `else if`.
+pub data Branch { site: SiteId, condition: Expression, body: List<Statement> }
