@@ -3,6 +3,7 @@ import cli
 import io
 import scan
 import system
+import ./lowering
 import ./parser
 
 // Finds data races and lock cycles in a threaded program.
@@ -27,7 +28,7 @@ fn main() -> u8 {
 
   text = bytes.utf8() else return complain(bad_input, "{name}: the text isn't UTF-8")
   source = text.trim_prefix("\u{feff}")
-  _ = parser.parse(source) catch mistake {
+  _ = lowering.lower(parser.parse(source)) catch mistake {
     place = scan.position(source, mistake.at)
     return complain(bad_input, "{name}:{place.line}:{place.column}: {mistake.message}")
   }

@@ -1,0 +1,47 @@
+// A program as the analyses see it: a control-flow graph for each function, with numbers for names.
+import ./syntax { Site, SiteId }
+
+// Each of these is an index into the Program's list of that kind.
+pub type VariableId = Size
+pub type LockId = Size
+pub type FunctionId = Size
+pub type ThreadId = Size
+
+// These two are numbered within their function.
+pub type NodeId = Size
+pub type HandleId = Size
+
+pub data Program {
+  variables: List<Text> = [],
+  locks: List<Text> = [],
+  functions: List<Function> = [],
+  // The function that each kind of thread starts in. One ThreadId stands for any number of threads.
+  threads: List<FunctionId> = [],
+  sites: List<Site> = [],
+}
+
+pub const main_thread: ThreadId = 0
+
+// Nodes are in the order of the source. The first is the entry, and the last is the only exit.
+pub data Function { name: Text, nodes: List<Node> }
+
+pub const entry: NodeId = 0
+
+pub data Node { site: SiteId, action: Action, next: List<NodeId> = [] }
+
+// Every statement begins with a `step`, which makes its accesses. Whatever else it does follows in
+// nodes of its own.
+pub type Action =
+  | step(List<Access>)
+  | acquire(LockId)
+  | release(LockId)
+  | call(FunctionId)
+  | spawn(ThreadId, handle: HandleId?)
+  | join(HandleId)
+  | forget(HandleId)  // The handle's threads go on, but nothing can join them any more.
+  | exit
+
+// A statement that both reads and writes a variable has one access, which is a write.
+pub data Access { variable: VariableId, writes: Bool }
+
+pub fn Program.thread_name(self, thread: ThreadId) -> Str { @functions[@threads[thread]].name }
