@@ -3,17 +3,23 @@ import cli
 import io
 import scan
 import system
+import ./holding
+import ./listings
 import ./lowering
 import ./parser
 
 // Finds data races and lock cycles in a threaded program.
 data Options {
   file: cli.FileOrDash,  // the program, or - for standard input
+  show: View = :locks,   // what to print
 }
 
-Options is cli.Cli { file as "FILE" }
+type View = locks
+
+Options is cli.Cli { file as "FILE", show as "--show" }
 
 const bad_input: u8 = 2
+const lost_output: u8 = 3
 
 fn complain(exit_code: u8, message: Str) -> u8 {
   io.report(exit_code, "racecheck: {system.unquoted_line(message)}")
@@ -28,9 +34,17 @@ fn main() -> u8 {
 
   text = bytes.utf8() else return complain(bad_input, "{name}: the text isn't UTF-8")
   source = text.trim_prefix("\u{feff}")
-  _ = lowering.lower(parser.parse(source)) catch mistake {
+  code = lowering.lower(parser.parse(source)) catch mistake {
     place = scan.position(source, mistake.at)
     return complain(bad_input, "{name}:{place.line}:{place.column}: {mistake.message}")
+  }
+
+  output = match options.show {
+    :locks => listings.locks(code, holding.find_contexts(code))
+  }
+
+  io.with_stdout(add => add(output)) catch e {
+    return complain(lost_output, "the output is incomplete: {e}")
   }
 
   0

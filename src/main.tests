@@ -20,3 +20,34 @@ test "input that can't be analyzed is refused with 2" with scenarios {
     expect run_command("").exit_code == 2
   })
 }
+
+// What the tool prints for a program, which it has to accept.
+fn output_of(arguments: Str, source: Str, exit_code: u8 = 0) -> Text {
+  result = run_command("{arguments} -", input: source)
+  expect result.stderr == "" and result.exit_code == exit_code
+  result.stdout.trim_suffix("\n")
+}
+
+test "the locks at each statement are listed" with scenarios {
+  source = `
+    lock a, b
+    fn main() {
+      if ? { acquire b }
+      with a { helper() }
+    }
+    fn helper() { return; helper() }
+    `
+  with_tool(() => {
+    expect output_of("--show locks", source) == `
+      at    statement    held
+      2:1   fn main()
+      3:3     if ?       -
+      3:10    acquire b  -
+      4:3     with a     maybe b
+      4:12    helper()   a, maybe b
+      6:1   fn helper()
+      6:15    return     a, maybe b
+      6:23    helper()   never runs
+      `
+  })
+}

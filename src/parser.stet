@@ -57,6 +57,7 @@ fn Parser.function(edit self, start: Size) -> syntax.Function {
   @demand("(")
   @demand(")")
   site = @add_site(start)
+  @sites[site].is_heading = true
   syntax.Function { name, site, body: @block() }
 }
 

@@ -3,8 +3,10 @@
 // `at` is a byte offset in the source, for error messages.
 pub data Name { text: Text, at: Size }
 
-// Where a statement is, and how reports quote it.
-pub data Site { line: Int, column: Int, text: Text }
+// Where a statement or a function's heading is, and how reports quote it.
+pub data Site { line: Int, column: Int, text: Text, is_heading: Bool = false }
+
+pub fn Site.place(self) -> Text { "{@line}:{@column}" }
 
 // An index into a program's sites, which are in the order of the source.
 pub type SiteId = Size

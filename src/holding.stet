@@ -1,0 +1,120 @@
+// Works out which locks are held at each node.
+//
+// A function is analyzed once for each set of locks that it's entered with, which makes a context.
+// Paths aren't merged either: a node keeps each set that reaches it, unless that's redundant.
+import ./lock_set { LockSet }
+import ./program { FunctionId, Node, NodeId, Program, ThreadId }
+
+pub type ContextId = Size
+
+// A node, in one context of its function.
+pub data Point { context: ContextId, node: NodeId }
+
+pub data Context {
+  function: FunctionId,
+  held: List<List<LockSet>>,  // For each node, the sets on arrival. It's empty if none can arrive.
+  links: List<Link> = [],     // The ways in.
+}
+
+// A call, or a spawn if it `starts` a thread.
+pub data Link { source: Point, starts: ThreadId? }
+
+pub const main_context: ContextId = 0
+
+type Arrival { point: Point, held: LockSet }
+
+type Solver {
+  contexts: List<Context> = [],
+  ids: Map<(FunctionId, LockSet), ContextId> = Map(),
+  pending: Heap<Arrival> = Heap(),
+}
+
+// Returns every context that a run can enter.
+pub fn find_contexts(code: Program) -> List<Context> {
+  var solver = Solver {}
+  _ = solver.enter(code, code.threads[program.main_thread], LockSet())
+  while solver.pending.pop(is_sooner) is some(arrival) {
+    solver.visit(code, arrival.point, arrival.held)
+  }
+
+  solver.contexts
+}
+
+// Calls `visit` for each node that a run can reach, with the sets of locks that may be held there.
+pub fn each_point(code: Program, contexts: [Context], visit: fn(Point, Node, [LockSet])) {
+  for id, context in contexts {
+    for node, sets in context.held {
+      if sets.is_empty() { continue }
+      visit(Point { context: id, node }, code.functions[context.function].nodes[node], sets)
+    }
+  }
+}
+
+// For each site, the sets of locks that may be held as its statement begins.
+pub fn held_by_site(code: Program, contexts: [Context]) -> List<List<LockSet>> {
+  var held = List.filled(code.sites.size, List<LockSet>())
+  each_point(code, contexts, (_, node, sets) => {
+    if node.action is :step(_) { held[node.site].extend(sets) }
+  })
+
+  held
+}
+
+// Any order would be correct. Taking callees first, then the source's order, then small sets lets a
+// union arrive after its parts, which is when it can be seen to be redundant.
+fn is_sooner(a: Arrival, b: Arrival) -> Bool {
+  (-a.point.context, a.point.node, a.held.locks.size)
+    < (-b.point.context, b.point.node, b.held.locks.size)
+}
+
+fn Solver.visit(edit self, code: Program, point: Point, held: LockSet) {
+  edit known = @contexts[point.context].held[point.node]
+  if lock_set.is_redundant(held, known) { return }
+  is_first = known.is_empty()
+  known.push(held)
+
+  match @node_at(code, point).action {
+    :step(_) | :join(_) | :forget(_) => @go_on(code, point, held)
+    // A thread that asks for a lock that it holds never gets any further.
+    :acquire(lock) => if not held.has(lock) { @go_on(code, point, held.plus(lock)) }
+    :release(lock) => @go_on(code, point, held.minus(lock))
+    :call(function) => {
+      callee = @enter(code, function, held)
+      @contexts[callee].links.push(Link { source: point, starts: none })
+      exits = @contexts[callee].held.last() else panic("every function has an exit")
+      for after in copy exits { @go_on(code, point, after) }
+    }
+    :spawn(thread, _) => {
+      if is_first {
+        child = @enter(code, code.threads[thread], LockSet())
+        @contexts[child].links.push(Link { source: point, starts: thread })
+      }
+
+      @go_on(code, point, held)
+    }
+    :exit => for link in copy @contexts[point.context].links {
+      if link.starts is none { @go_on(code, link.source, held) }
+    }
+  }
+}
+
+fn Solver.enter(edit self, code: Program, function: FunctionId, held: LockSet) -> ContextId {
+  if @ids.get((function, held)) is some(known) { return known }
+  context = @contexts.size
+  @ids[(function, held)] = context
+  @contexts.push(Context { function, held: List.filled(code.functions[function].nodes.size, []) })
+  @pending.push(Arrival { point: Point { context, node: program.entry }, held }, is_sooner)
+  context
+}
+
+fn Solver.go_on(edit self, code: Program, point: Point, held: LockSet) {
+  for node in @node_at(code, point).next {
+    @pending.push(Arrival { point: Point { ..point, node }, held }, is_sooner)
+  }
+}
+
+fn Solver.node_at(self, code: Program, point: Point) -> read Node {
+  from code
+
+  code.functions[@contexts[point.context].function].nodes[point.node]
+}

@@ -1,0 +1,43 @@
+import ./samples { compile }
+
+// The sets of locks that reach the statement `x = 1`.
+fn held_at_write(source: Str) -> List<Text> {
+  code = compile(source)
+  site = code.sites.find_where(each => each.text == "x = 1") else panic("there's no `x = 1`")
+  sets = held_by_site(code, find_contexts(code))[site]
+  sets.map(set => set.locks.map(lock => copy code.locks[lock]).join(" ")).sorted()
+}
+
+test "locks follow branches and loops" {
+  expect held_at_write(`fn main() { acquire a; with b { release a; x = 1 } }`) == ["b"]
+  expect held_at_write(`fn main() { if ? { acquire a } else { acquire b } x = 1 }`) == ["a", "b"]
+  expect held_at_write(`fn main() { acquire a; while ? { x = 1; release a } }`) == ["", "a"]
+}
+
+test "a callee has its caller's locks, and returns to each caller with that caller's own" {
+  expect held_at_write(`fn main() { with a { f() } with b { f() } } fn f() { x = 1 }`) == ["a", "b"]
+  expect held_at_write(`fn main() { with a { f() } with b { f() x = 1 } } fn f() {}`) == ["b"]
+  expect held_at_write(`fn main() { enter() x = 1 } fn enter() { acquire c }`) == ["c"]
+}
+
+test "a recursive call may release a lock at any depth" {
+  expect held_at_write(`fn main() { acquire a; f() x = 1 } fn f() { if ? { f() release a } }`)
+    == ["", "a"]
+}
+
+test "a new thread holds nothing" {
+  expect held_at_write(`fn main() { with a { spawn f() } } fn f() { x = 1 }`) == [""]
+}
+
+test "nothing is held where no run arrives" {
+  expect held_at_write(`fn main() { return; x = 1 }`) == []
+  expect held_at_write(`fn main() { main() x = 1 }`) == []
+  expect held_at_write(`fn main() { with a { with a { x = 1 } } }`) == []
+}
+
+test "forty locks that may each be held make 41 sets" {
+  numbers = List.filled_by(40, n => n)
+  helpers = numbers.map(n => "lock m{n} fn leak{n}() \{ if ? \{ acquire m{n} } }").join(" ")
+  calls = numbers.map(n => "leak{n}()").join(" ")
+  expect held_at_write("{helpers} fn main() \{ {calls} x = 1 }").size == 41
+}
