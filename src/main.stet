@@ -3,9 +3,9 @@ import cli
 import io
 import scan
 import system
-import ./holding
 import ./listings
 import ./lowering
+import ./overlap
 import ./parser
 
 // Finds data races and lock cycles in a threaded program.
@@ -14,7 +14,7 @@ data Options {
   show: View = :locks,   // what to print
 }
 
-type View = locks
+type View = locks | overlap
 
 Options is cli.Cli { file as "FILE", show as "--show" }
 
@@ -39,8 +39,10 @@ fn main() -> u8 {
     return complain(bad_input, "{name}:{place.line}:{place.column}: {mistake.message}")
   }
 
+  analysis = overlap.analyze(code)
   output = match options.show {
-    :locks => listings.locks(code, holding.find_contexts(code))
+    :locks => listings.locks(analysis)
+    :overlap => listings.overlaps(analysis)
   }
 
   io.with_stdout(add => add(output)) catch e {

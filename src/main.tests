@@ -51,3 +51,28 @@ test "the locks at each statement are listed" with scenarios {
       `
   })
 }
+
+test "the lines that may overlap each statement are listed" with scenarios {
+  source = `
+    shared x
+    fn main() {
+      t = spawn worker()
+      x = 1
+      join t
+      x = 2
+    }
+    fn worker() { x = 3 }
+    `
+  with_tool(() => {
+    expect output_of("--show overlap", source) == `
+      at    statement             may overlap lines
+      2:1   fn main()
+      3:3     t = spawn worker()  -
+      4:3     x = 1               8
+      5:3     join t              8
+      6:3     x = 2               -
+      8:1   fn worker()
+      8:15    x = 3               4-5
+      `
+  })
+}
