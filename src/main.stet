@@ -5,19 +5,21 @@ import scan
 import system
 import ./listings
 import ./lowering
-import ./overlap
+import ./overlap { Analysis }
 import ./parser
+import ./report
 
 // Finds data races and lock cycles in a threaded program.
 data Options {
   file: cli.FileOrDash,  // the program, or - for standard input
-  show: View = :locks,   // what to print
+  show: View = :report,  // what to print
 }
 
-type View = locks | overlap
+type View = report | locks | overlap
 
 Options is cli.Cli { file as "FILE", show as "--show" }
 
+const has_findings: u8 = 1
 const bad_input: u8 = 2
 const lost_output: u8 = 3
 
@@ -39,14 +41,21 @@ fn main() -> u8 {
     return complain(bad_input, "{name}:{place.line}:{place.column}: {mistake.message}")
   }
 
-  analysis = overlap.analyze(code)
-  output = match options.show {
-    :locks => listings.locks(analysis)
-    :overlap => listings.overlaps(analysis)
+  show(overlap.analyze(code), options.show) catch e {
+    complain(lost_output, "the output is incomplete: {e}")
   }
+}
 
-  io.with_stdout(add => add(output)) catch e {
-    return complain(lost_output, "the output is incomplete: {e}")
+// Returns the exit code.
+fn show(analysis: Analysis, view: View) -> u8 {
+  match view {
+    :locks => io.with_stdout(add => add(listings.locks(analysis)))
+    :overlap => io.with_stdout(add => add(listings.overlaps(analysis)))
+    :report => {
+      findings = report.examine(analysis)
+      io.with_stdout(add => report.write(analysis, findings, add))
+      if not findings.is_clean() { return has_findings }
+    }
   }
 
   0

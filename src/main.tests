@@ -76,3 +76,20 @@ test "the lines that may overlap each statement are listed" with scenarios {
       `
   })
 }
+
+test "a race is reported with both accesses, and exits with 1" with scenarios {
+  source = `
+    shared x lock a
+    fn main() { spawn worker(); let seen = x }
+    fn worker() { with a { x += 1 } }
+    `
+  with_tool(() => {
+    expect output_of("", source, exit_code: 1) == """
+      race on x
+        2:29 `let seen = x` reads it, holding no lock
+        3:24 `x += 1` writes it, holding a
+
+      1 race
+      """
+  })
+}

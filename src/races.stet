@@ -1,0 +1,85 @@
+// Finds pairs of accesses that may happen at the same time with nothing to keep them apart.
+import ./holding { Point }
+import ./lock_set { LockSet }
+import ./overlap { Analysis, Timing, TimingKey }
+import ./program { Access, LockId, VariableId }
+import ./syntax { SiteId }
+
+// Accesses that no rule can tell apart. Comparing these, and not single accesses, keeps a variable
+// that's used all over a program cheap.
+pub data Usage {
+  access: Access,
+  held: LockSet,
+  timing: Timing,
+  points: Map<SiteId, Point> = Map(),  // One for each statement.
+}
+
+// One side of a race.
+pub data Side { site: SiteId, point: Point, access: Access, held: LockSet }
+
+pub type Race { pub readonly first: Side, pub readonly second: Side }
+  claim @first.access.variable == @second.access.variable
+  claim @first.access.writes or @second.access.writes
+  claim every lock in @first.held.locks { not @second.held.locks.has(lock) }
+
+// Returns the Usages of each variable.
+pub fn find_usages(analysis: Analysis) -> List<List<Usage>> {
+  var groups = Map<(Access, LockSet, TimingKey), Usage>()
+  holding.each_point(analysis.code, analysis.contexts, (point, node, sets) => {
+    :step(accesses) = node.action else return
+    if accesses.is_empty() { return }
+    timing = analysis.timing(point)
+    for access in accesses {
+      for held in sets {
+        key = (access, held, timing.key())
+        edit usage = groups.get_or_insert_by(key, () => Usage { access, held, timing })
+        _ = usage.points.get_or_insert(node.site, point)
+      }
+    }
+  })
+
+  var usages = List.filled(analysis.code.variables.size, List<Usage>())
+  for _, usage in take groups { usages[usage.access.variable].push(usage) }
+  usages
+}
+
+// Whether two accesses need a lock to keep them apart.
+pub fn is_conflict(a: Usage, b: Usage) -> Bool {
+  a.access.variable == b.access.variable
+    and (a.access.writes or b.access.writes)
+    and a.timing.overlaps(b.timing)
+}
+
+pub fn is_race(a: Usage, b: Usage) -> Bool {
+  not a.held.shares_a_lock(b.held) and is_conflict(a, b)
+}
+
+// Returns one race for each pair of statements that has any, in the order of the source.
+pub fn find_races(usages: [Usage]) -> List<Race> {
+  var races = Map<(SiteId, SiteId), Race>()
+  for at, a in usages {
+    for b in usages[at..] {
+      if is_race(a, b) { add_races(edit races, a, b) }
+    }
+  }
+
+  races.values().sorted_by(race => (race.first.site, race.second.site))
+}
+
+fn add_races(edit races: Map<(SiteId, SiteId), Race>, a: Usage, b: Usage) {
+  proved require is_race(a, b)
+
+  for a_site, a_point in a.points {
+    for b_site, b_point in b.points {
+      key = (min(a_site, b_site), max(a_site, b_site))
+      if races.has(key) { continue }
+      one = Side { site: a_site, point: a_point, access: a.access, held: a.held }
+      other = Side { site: b_site, point: b_point, access: b.access, held: b.held }
+      races[key] = if a_site <= b_site {
+        Race { first: one, second: other }
+      } else {
+        Race { first: other, second: one }
+      }
+    }
+  }
+}

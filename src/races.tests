@@ -1,0 +1,49 @@
+import ./samples { compile }
+
+// Each race, as its variable and its two statements.
+fn races_in(source: Str) -> List<Text> {
+  analysis = overlap.analyze(compile(source))
+  code = analysis.code
+  find_usages(analysis).flat_map(usages => find_races(usages)).map(race => {
+    variable = code.variables[race.first.access.variable]
+    "{variable}: {code.sites[race.first.site].text} / {code.sites[race.second.site].text}"
+  })
+}
+
+// The races between two threads with these bodies.
+fn races_between(one: Str, other: Str) -> List<Text> {
+  races_in("fn main() \{ spawn other() {one} } fn other() \{ {other} }")
+}
+
+test "a race needs one variable and a write" {
+  expect races_between("x = 1", "x = 2") == ["x: x = 1 / x = 2"]
+  expect races_between("x = y", "y = x") == ["x: x = y / y = x", "y: x = y / y = x"]
+  expect races_between(`while x > 0 {}`, "x -= 1") == ["x: while x > 0 / x -= 1"]
+  expect races_between("y = x", "z = x") == []
+  expect races_between("let n = 1", "let n = 2") == []
+}
+
+test "only a lock that both always hold prevents a race" {
+  expect races_between(`with a { with b { x = 1 } }`, `with b { x = 2 }`) == []
+  expect races_between(`with a { x = 1 }`, `with b { x = 2 }`).size == 1
+  expect races_between(`with a { x = 1 }`, `if ? { acquire a } x = 2`).size == 1
+}
+
+test "either of two locks will do if the other side holds both" {
+  expect races_between(`with a { with b { x = 1 } }`, `if ? { acquire a } else { acquire b } x = 2`)
+    == []
+}
+
+test "a statement can race with itself, and is reported once" {
+  expect races_in(`fn main() { while ? { spawn f() } with a { f() } } fn f() { x += 1 }`)
+    == ["x: x += 1 / x += 1"]
+}
+
+test "a helper needs no lock before the threads start or after they end" {
+  source = `
+    fn main() { set(); t = spawn worker(); worker(); join t; set() }
+    fn worker() { with a { set() } }
+    fn set() { x = 1 }
+    `
+  expect races_in(source) == []
+}
