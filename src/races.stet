@@ -31,7 +31,7 @@ pub fn find_usages(analysis: Analysis) -> List<List<Usage>> {
     timing = analysis.timing(point)
     for access in accesses {
       for held in sets {
-        key = (access, held, timing.key())
+        key = (access, copy held, timing.key())
         edit usage = groups.get_or_insert_by(key, () => Usage { access, held, timing })
         _ = usage.points.get_or_insert(node.site, point)
       }

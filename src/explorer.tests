@@ -1,0 +1,165 @@
+// Runs a Sketch in every interleaving, and records what it sees. It's written from README.md's
+// description of the language, and uses none of the tool's code.
+import ./sketches { Line, Sketch, handle_count, lock_count }
+
+const max_threads = 4
+const max_calls = 4
+const max_states = 1500
+
+pub data Sightings {
+  is_complete: Bool = true,             // No run was cut off by the limits above.
+  held: Map<Line, Set<Int>> = Map(),    // Each set of locks has a bit for each lock.
+  together: Set<(Line, Line)> = Set(),  // Two threads were about to run these, in either order.
+  ungated: Set<(Line, Line)> = Set(),   // The same, while they had no lock in common.
+  relocks: Set<Line> = Set(),
+}
+
+type Task = run(Line) | unlock(Line, lock: Int) | loop_back(Line) | end_call
+
+// The last task is the next. Each call has `handle_count` handles, with a bit for each thread.
+data Thread { tasks: List<Task> = [], held: Int = 0, handles: List<Int> = [] }
+
+type World = List<Thread>
+
+type Explorer { sketch: Sketch, locks_exclude: Bool, seen: Sightings = Sightings {} }
+
+// Unless `locks_exclude`, a thread doesn't wait for a lock that another holds. Such runs show all
+// that `spawn` and `join` allow, which is what the tool is meant to compute.
+pub fn explore(sketch: Sketch, locks_exclude: Bool) -> Sightings {
+  var explorer = Explorer { sketch, locks_exclude }
+  start: World = [explorer.entered(Thread {}, 0)]
+  var visited = Set.of([start]), queue = Deque<World>()
+  queue.push_back(start)
+  while queue.pop_front() is some(world) {
+    explorer.observe(world)
+    for id in 0..world.size {
+      for next in explorer.moves(world, id) {
+        if visited.has(next) { continue }
+        if visited.size == max_states {
+          explorer.seen.is_complete = false
+          continue
+        }
+
+        visited.add(next)
+        queue.push_back(next)
+      }
+    }
+  }
+
+  explorer.seen
+}
+
+fn Thread.line(self) -> Line? {
+  if @tasks.last() is some(:run(line)) { line } else { none }
+}
+
+fn Thread.holds(self, lock: Int) -> Bool { (@held & (1 << lock)) != 0 }
+
+fn Thread.handle(self, handle: Int) -> edit Int { @handles[@handles.size - handle_count + handle] }
+
+fn Thread.plan(edit self, body: [Line]) {
+  for line in body.reversed() { @tasks.push(:run(line)) }
+}
+
+fn Explorer.entered(self, take thread: Thread, function: Int) -> Thread {
+  thread.handles.grow_by(handle_count, 0)
+  thread.tasks.push(:end_call)
+  thread.plan(@sketch.bodies[function])
+  thread
+}
+
+fn Explorer.observe(edit self, world: World) {
+  for id, thread in world {
+    line = thread.line() else continue
+    @seen.held.get_or_insert(line, Set()).add(thread.held)
+    for other_id, other in world {
+      other_line = other.line() else continue
+      if other_id == id { continue }
+      @seen.together.add((line, other_line))
+      if (thread.held & other.held) == 0 { @seen.ungated.add((line, other_line)) }
+    }
+  }
+}
+
+// The worlds that one step of a thread can lead to. There are none if it has ended or has to wait.
+fn Explorer.moves(edit self, world: World, id: Int) -> List<World> {
+  var next = copy world
+  edit thread = next[id]
+  match thread.tasks.pop() else return [] {
+    :run(line) => return @run(next, id, line)
+    :unlock(_, lock) => thread.held &= ~(1 << lock)
+    :loop_back(line) => thread.tasks.push(:run(line))
+    :end_call => thread.handles.truncate(thread.handles.size - handle_count)
+  }
+
+  [next]
+}
+
+fn Explorer.run(edit self, take world: World, id: Int, line: Line) -> List<World> {
+  var thread = copy world[id], alternative: Thread? = none
+  statement = copy @sketch.statements.get(line) else panic("every line has a statement")
+  match statement {
+    :look(_) | :change(_) => {}
+    :acquire(lock) | :holding(lock, _) => {
+      if thread.holds(lock) { @seen.relocks.add(line) }
+      if thread.holds(lock) or (@locks_exclude and world.any(other => other.holds(lock))) {
+        return []
+      }
+
+      thread.held |= 1 << lock
+      if statement is :holding(_, body) {
+        thread.tasks.push(:unlock(line, lock))
+        thread.plan(body)
+      }
+    }
+    :release(lock) => thread.held &= ~(1 << lock)
+    :call(function) => {
+      if thread.handles.size == max_calls * handle_count { return @cut_off() }
+      thread = @entered(thread, function)
+    }
+    :spawn(function, handle, is_added) => {
+      if world.size == max_threads { return @cut_off() }
+      if handle is some(kept) {
+        if not is_added { thread.handle(kept) = 0 }
+        thread.handle(kept) |= 1 << world.size
+      }
+
+      world.push(@entered(Thread {}, function))
+    }
+    :join(handle) => for other_id, other in world {
+      if (thread.handle(handle) & (1 << other_id)) != 0 and not other.tasks.is_empty() { return [] }
+    }
+    :choose(then, otherwise) => {
+      var other = copy thread
+      other.plan(otherwise)
+      alternative = other
+      thread.plan(then)
+    }
+    :repeat(body) => {
+      alternative = thread
+      thread.tasks.push(:loop_back(line))
+      thread.plan(body)
+    }
+    :leave_loop => thread.skip_to(task => task is :loop_back(_), keeps_it: false)
+    :next_round => thread.skip_to(task => task is :loop_back(_), keeps_it: true)
+    :leave_function => thread.skip_to(task => task is :end_call, keeps_it: true)
+  }
+
+  world[id] = thread
+  other = alternative else return [world]
+  var forked = copy world
+  forked[id] = other
+  [world, forked]
+}
+
+// Drops the tasks before the nearest that `is_target`, apart from those that release a lock.
+fn Thread.skip_to(edit self, is_target: fn(Task) -> Bool, keeps_it: Bool) {
+  target = @tasks.find_last_where(is_target) else panic("a jump has a target")
+  skipped = @tasks.split_off(if keeps_it { target + 1 } else { target })
+  @tasks.append(skipped.filter(task => task is :unlock(_, _)))
+}
+
+fn Explorer.cut_off(edit self) -> List<World> {
+  @seen.is_complete = false
+  []
+}

@@ -1,0 +1,137 @@
+// Makes small random programs, both as text for the tool and as data for the explorer.
+import random
+
+pub const function_count = 4
+pub const variable_count = 2
+pub const lock_count = 3
+pub const handle_count = 2
+
+// There's one statement on a line, so a line's number identifies it.
+pub type Line = Int
+
+pub type Statement =
+  | look(variable: Int)
+  | change(variable: Int)
+  | acquire(lock: Int)
+  | release(lock: Int)
+  | holding(lock: Int, body: List<Line>)
+  | call(function: Int)
+  | spawn(function: Int, handle: Int?, is_added: Bool)
+  | join(handle: Int)
+  | choose(then: List<Line>, otherwise: List<Line>)
+  | repeat(body: List<Line>)
+  | leave_loop
+  | next_round
+  | leave_function
+
+// Function 0 is main. A tidy program only takes locks by `with`.
+pub data Sketch {
+  is_tidy: Bool,
+  text: List<Text> = [],
+  statements: Map<Line, Statement> = Map(),
+  bodies: List<List<Line>> = [],
+}
+
+data Scope { function: Int, depth: Int = 0, is_in_loop: Bool = false, held: List<Int> = [] }
+
+type Writer { rng: random.Rng, sketch: Sketch, handles: List<Int> = [] }
+
+pub fn from_seed(seed: Int) -> Sketch {
+  var writer = Writer { rng: random.new(seed), sketch: Sketch { is_tidy: seed % 3 != 0 } }
+  _ = writer.line("shared v0, v1 lock m0, m1, m2")
+  for function in 0..function_count {
+    writer.handles.clear()
+    _ = writer.line("fn {function_name(function)}() \{")
+    body = writer.block(Scope { function })
+    writer.sketch.bodies.push(body)
+  }
+
+  writer.sketch
+}
+
+fn function_name(function: Int) -> Text {
+  if function == 0 { "main" } else { "f{function}" }
+}
+
+fn Writer.line(edit self, text: Str) -> Line {
+  @sketch.text.push(text)
+  @sketch.text.size
+}
+
+fn Writer.block(edit self, scope: Scope) -> List<Line> {
+  size = if scope.depth > 0 { 1 + @rng.below(2) } else if scope.function == 0 { 5 } else { 2 }
+  var body = List<Line>()
+  for _ in 0..size {
+    line = @sketch.text.size + 1
+    statement = @statement(scope)
+    @sketch.statements[line] = statement
+    body.push(line)
+  }
+
+  _ = @line("}")
+  body
+}
+
+fn Writer.statement(edit self, scope: Scope) -> Statement {
+  inner = Scope { ..scope, depth: scope.depth + 1 }
+  can_nest = scope.depth < 3
+  lock = @rng.below(lock_count)
+  variable = @rng.below(variable_count)
+
+  // Most calls go to a later function, so that most programs can be explored to the end.
+  later = function_count - 1 - scope.function
+  can_call = later > 0 or @rng.chance(0.05)
+  function = if later > 0 {
+    scope.function + 1 + @rng.below(later)
+  } else {
+    @rng.below(function_count)
+  }
+
+  roll = if scope.function == 0 and scope.depth == 0 and @rng.chance(0.3) {
+    0
+  } else {
+    @rng.below(24)
+  }
+
+  match roll {
+    0..=2 if can_call => @spawn(function)
+    3..=4 if can_call => @simple("{function_name(function)}()", :call(function))
+    5..=7 if @rng.choice(@handles) is some(handle) => @simple("join t{handle}", :join(handle))
+    8..=14 if can_nest and not scope.held.has(lock) => {
+      _ = @line("with m{lock} \{")
+      :holding(lock, @block(Scope { ..inner, held: scope.held + [lock] }))
+    }
+    15 if can_nest => {
+      _ = @line("if ? \{")
+      then = @block(inner)
+      _ = @line("else \{")
+      :choose(then, @block(inner))
+    }
+    16 if can_nest => {
+      _ = @line("while ? \{")
+      :repeat(@block(Scope { ..inner, is_in_loop: true }))
+    }
+    17..=18 if not @sketch.is_tidy => @simple("acquire m{lock}", :acquire(lock))
+    19 if not @sketch.is_tidy => @simple("release m{lock}", :release(lock))
+    20 if scope.is_in_loop => @simple("break", :leave_loop)
+    21 if scope.is_in_loop => @simple("continue", :next_round)
+    22 if scope.depth > 0 => @simple("return", :leave_function)
+    _ if @rng.chance(0.5) => @simple("let seen = v{variable}", :look(variable))
+    else => @simple("v{variable} += 1", :change(variable))
+  }
+}
+
+fn Writer.spawn(edit self, function: Int) -> Statement {
+  spawn = "spawn {function_name(function)}()"
+  if @rng.chance(0.15) { return @simple(spawn, :spawn(function, none, false)) }
+  handle = @rng.below(handle_count)
+  is_added = @rng.chance(0.5)
+  @handles.push_unique(handle)
+  operator = if is_added { "+=" } else { "=" }
+  @simple("t{handle} {operator} {spawn}", :spawn(function, handle, is_added))
+}
+
+fn Writer.simple(edit self, text: Str, take statement: Statement) -> Statement {
+  _ = @line(text)
+  statement
+}
