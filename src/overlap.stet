@@ -5,9 +5,9 @@
 // covers a spawn in a loop or a recursion like any other.
 import bitset { BitSet }
 import graph { Graph }
-import ./holding { Context, Point }
-import ./program { Program }
-import ./running { Flow }
+import ./holding { Context, ContextId, Link, Point }
+import ./program { HandleId, Program, ThreadId }
+import ./running { Flow, Running }
 
 // When a point runs, in terms of threads.
 pub data Timing {
@@ -36,61 +36,88 @@ pub type Analysis {
   pub readonly code: Program,
   pub readonly contexts: List<Context>,
   flows: List<Flow>,
-  on_entry: List<Timing> = [],  // For each context.
+  // These have a set for each context. The first two make up the Timing of its entry.
+  beside: List<BitSet> = [],
+  under: List<BitSet> = [],
+  inside: List<BitSet> = [],
 }
 
 pub fn analyze(take code: Program) -> Analysis {
   contexts = holding.find_contexts(code)
   flows = running.find_flows(code)
   var analysis = Analysis { code, contexts, flows }
-  analysis.on_entry = analysis.entry_timings()
+  analysis.beside = spread(analysis.contexts, _ => true, link => analysis.running_at(link.source))
+  analysis.under = spread(analysis.contexts, _ => true, started_by)
+  analysis.inside = spread(analysis.contexts, link => link.starts is none, started_by)
   analysis
 }
 
 pub fn Analysis.timing(self, point: Point) -> Timing {
-  var timing = copy @on_entry[point.context]
-  timing.beside.add_all(@running_at(point))
-  timing
+  var beside = @running_at(point)
+  beside.add_all(@beside[point.context])
+  Timing { beside, under: @under[point.context] }
+}
+
+// The spawned threads that may be in this context themselves, by way of calls alone.
+pub fn Analysis.threads_in(self, context: ContextId) -> read BitSet { @inside[context] }
+
+// The threads that a `join` at this point may wait for.
+pub fn Analysis.joined_at(self, point: Point, handle: HandleId) -> List<ThreadId> {
+  @state_at(point).held_by(@function_at(point), handle)
 }
 
 // The threads that the point's own call has started, and that may still be running.
 fn Analysis.running_at(self, point: Point) -> BitSet {
-  function = @contexts[point.context].function
-  state = @flows[function][point.node] else panic("a Flow reaches all that a context does")
-  state.threads(@code.functions[function])
+  @state_at(point).threads(@function_at(point))
 }
 
-// A context gets its Timing from the points that call or start it.
-fn Analysis.entry_timings(self) -> List<Timing> {
-  var timings = List.filled(@contexts.size, Timing {})
-  for id, context in @contexts {
-    for link in context.links {
-      timings[id].beside.add_all(@running_at(link.source))
-      if link.starts is some(thread) { timings[id].under.add(thread) }
-    }
+fn Analysis.function_at(self, point: Point) -> read program.Function {
+  @code.functions[@contexts[point.context].function]
+}
+
+fn Analysis.state_at(self, point: Point) -> read Running {
+  @flows[@contexts[point.context].function][point.node]
+    else panic("a Flow reaches all that a context does")
+}
+
+fn started_by(link: Link) -> BitSet {
+  if link.starts is some(thread) { BitSet.of([thread]) } else { BitSet() }
+}
+
+// Gives each context what its links `bring`, and all that the contexts at their other ends have,
+// for the links that it `follows`.
+fn spread(
+  contexts: [Context],
+  follows: fn(Link) -> Bool,
+  bring: fn(Link) -> BitSet,
+) -> List<BitSet> {
+  var sets = List.filled(contexts.size, BitSet())
+  for id, context in contexts {
+    for link in context.links { sets[id].add_all(bring(link)) }
   }
 
   leads_to = Graph
-    .of(@contexts, (edges, context) => {
-      for link in context.links { edges.add(link.source.context) }
+    .of(contexts, (edges, context) => {
+      for link in context.links {
+        if follows(link) { edges.add(link.source.context) }
+      }
     })
     .reversed()
 
   order = leads_to.strongly_connected_components().order.reversed()
-  leads_to.iterate_to_fixed_point(order, List.filled(@contexts.size, true), id => {
+  leads_to.iterate_to_fixed_point(order, List.filled(contexts.size, true), id => {
     var has_grown = false
-    timing = copy timings[id]
+    set = copy sets[id]
     for next in leads_to.successors(id) {
-      edit known = timings[next]
-      if known.beside.has_all(timing.beside) and known.under.has_all(timing.under) { continue }
-      known.include(timing)
+      if sets[next].has_all(set) { continue }
+      sets[next].add_all(set)
       has_grown = true
     }
 
     has_grown
   })
 
-  timings
+  sets
 }
 
 // For each site, the Timing of its statement's beginning, over all contexts.

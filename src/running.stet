@@ -47,6 +47,11 @@ pub fn Running.threads(self, function: Function) -> BitSet {
   threads
 }
 
+// The threads that a handle may hold.
+pub fn Running.held_by(self, function: Function, handle: HandleId) -> List<ThreadId> {
+  BitSet.of(@spawns_in(function, handle).map(node => spawn_at(function, node).0)).list()
+}
+
 fn flow_of(code: Program, function: Function, leftovers: [BitSet?]) -> Flow {
   var flow = List<Running?>.filled(function.nodes.size, none)
   var pending = Heap<NodeId>(), is_pending = BitSet()
@@ -107,9 +112,9 @@ fn Running.after(
 
 // Returns the threads that the handle may have held.
 fn Running.empty_handle(edit self, function: Function, handle: HandleId) -> List<ThreadId> {
-  spawns = @spawns_in(function, handle)
-  for node in spawns { @kept.remove(node) }
-  spawns.map(node => spawn_at(function, node).0)
+  threads = @held_by(function, handle)
+  for node in @spawns_in(function, handle) { @kept.remove(node) }
+  threads
 }
 
 fn Running.spawns_in(self, function: Function, handle: HandleId) -> List<NodeId> {
