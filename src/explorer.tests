@@ -11,6 +11,7 @@ pub data Sightings {
   held: Map<Line, Set<Int>> = Map(),    // Each set of locks has a bit for each lock.
   together: Set<(Line, Line)> = Set(),  // Two threads were about to run these, in either order.
   ungated: Set<(Line, Line)> = Set(),   // The same, while they had no lock in common.
+  stuck: Set<(Line, Int)> = Set(),      // A thread waited here in a ring, withholding this lock.
   relocks: Set<Line> = Set(),
 }
 
@@ -78,7 +79,40 @@ fn Explorer.observe(edit self, world: World) {
       @seen.together.add((line, other_line))
       if (thread.held & other.held) == 0 { @seen.ungated.add((line, other_line)) }
     }
+
+    // If this thread waits for a lock, does its holder wait for this thread in turn?
+    lock = @wanted_lock(thread) else continue
+    for holder in @blockers(world, id) {
+      holder_line = world[holder].line() else continue
+      if @waits_for(world, holder, id) { @seen.stuck.add((holder_line, lock)) }
+    }
   }
+}
+
+fn Explorer.wanted_lock(self, thread: Thread) -> Int? {
+  match try @sketch.statements.get(try thread.line()) {
+    :acquire(lock) | :holding(lock, _) if not thread.holds(lock) => lock
+    else => none
+  }
+}
+
+// The other threads that one has to wait for.
+fn Explorer.blockers(self, world: World, id: Int) -> List<Int> {
+  ids = List.filled_by(world.size, other => other)
+  if @wanted_lock(world[id]) is some(lock) { return ids.filter(other => world[other].holds(lock)) }
+  some(:join(handle)) = @sketch.statements.get(world[id].line() else return []) else return []
+  ids.filter(
+    other => (world[id].handle(handle) & (1 << other)) != 0 and not world[other].tasks.is_empty()
+  )
+}
+
+fn Explorer.waits_for(self, world: World, id: Int, goal: Int) -> Bool {
+  var awaited = @blockers(world, id)
+  for _ in 0..world.size {
+    awaited = Set.of(awaited + awaited.flat_map(other => @blockers(world, other))).keys()
+  }
+
+  awaited.has(goal)
 }
 
 // The worlds that one step of a thread can lead to. There are none if it has ended or has to wait.

@@ -89,7 +89,26 @@ test "a race is reported with both accesses, and exits with 1" with scenarios {
         2:29 `let seen = x` reads it, holding no lock
         3:24 `x += 1` writes it, holding a
 
-      1 race
+      1 race, 0 lock cycles
+      """
+  })
+}
+
+test "a lock cycle is reported with each wait, and exits with 1" with scenarios {
+  source = `
+    lock a, b
+    fn main() { t = spawn one(); spawn two(); with b { join t } }
+    fn one() { with a {} }
+    fn two() { with a { with b {} } }
+    `
+  with_tool(() => {
+    expect output_of("", source, exit_code: 1) == """
+      lock cycle: b -> thread one -> a -> b
+        2:52 `join t` waits for thread one, holding b
+        3:12 `with a` waits for a, holding no lock
+        4:21 `with b` waits for b, holding a
+
+      0 races, 1 lock cycle
       """
   })
 }

@@ -3,21 +3,33 @@ import ./lock_set { LockSet }
 import ./overlap { Analysis }
 import ./program { Program }
 import ./races { Race, Side }
+import ./rings { Ring }
 import ./syntax { SiteId }
+import ./waits { Resource }
 
-pub data Findings { races: List<Race> }
+pub data Findings { races: List<Race>, rings: List<Ring> }
 
 pub fn examine(analysis: Analysis) -> Findings {
   usages = races.find_usages(analysis)
-  Findings { races: usages.flat_map(of_variable => races.find_races(of_variable)) }
+  Findings {
+    races: usages.flat_map(of_variable => races.find_races(of_variable)),
+    rings: rings.find_rings(analysis),
+  }
 }
 
-pub fn Findings.is_clean(self) -> Bool { @races.is_empty() }
+pub fn Findings.is_clean(self) -> Bool { @races.is_empty() and @rings.is_empty() }
 
 // Passes the report to `add` in pieces, since n accesses can make n^2 races.
 pub fn write<E>(analysis: Analysis, findings: Findings, add: fn([u8]) fails E) fails E {
   for race in findings.races { add(race_text(analysis.code, race)) }
-  add("{findings.races.size.with_noun("race", "races")}\n")
+  for ring in findings.rings { add(ring_text(analysis.code, ring)) }
+  add(summary(findings))
+}
+
+fn summary(findings: Findings) -> Text {
+  race_count = findings.races.size.with_noun("race", "races")
+  ring_count = findings.rings.size.with_noun("lock cycle", "lock cycles")
+  "{race_count}, {ring_count}\n"
 }
 
 fn race_text(code: Program, race: Race) -> Text {
@@ -30,6 +42,25 @@ fn race_text(code: Program, race: Race) -> Text {
 fn side_text(code: Program, side: Side) -> Text {
   verb = if side.access.writes { "writes" } else { "reads" }
   "  {quote(code, side.site)} {verb} it, holding {lock_names(code, side.held)}\n"
+}
+
+fn ring_text(code: Program, ring: Ring) -> Text {
+  names = ring.members.map(member => resource_name(code, member.withholds))
+  var text = "lock cycle: {names.join(" -> ")} -> {names[0]}\n"
+  for member in ring.members {
+    wait = member.wait
+    text.add("  {quote(code, wait.site)} waits for {resource_name(code, wait.wants)}")
+    text.add(", holding {lock_names(code, wait.held)}\n")
+  }
+
+  text + "\n"
+}
+
+fn resource_name(code: Program, resource: Resource) -> Text {
+  match resource {
+    :lock(lock) => code.locks[lock]
+    :end_of(thread) => "thread {code.thread_name(thread)}"
+  }
 }
 
 fn quote(code: Program, site: SiteId) -> Text {

@@ -12,6 +12,8 @@ data Answers {
   possible: Map<Line, Int> = Map(),
   together: Set<(Line, Line)> = Set(),
   races: Set<(Line, Line)> = Set(),
+  stuck: Set<(Line, Int)> = Set(),
+  ring_mates: Set<(Line, Line)> = Set(),
 }
 
 fn answers_for(sketch: Sketch) -> Answers {
@@ -33,6 +35,15 @@ fn answers_for(sketch: Sketch) -> Answers {
   for race in findings.races {
     (first, second) = (sites[race.first.site].line, sites[race.second.site].line)
     answers.races.extend([(first, second), (second, first)])
+  }
+
+  for ring in findings.rings {
+    for at, member in ring.members {
+      line = sites[member.wait.site].line
+      expect member.wait.wants == ring.members[(at + 1) % ring.members.size].withholds
+      if member.withholds is :lock(lock) { answers.stuck.add((line, lock)) }
+      for mate in ring.members[..at] { answers.ring_mates.add((line, sites[mate.wait.site].line)) }
+    }
   }
 
   answers
@@ -59,6 +70,7 @@ fn expect_nothing_missed(sketch: Sketch, answers: Answers, seen: Sightings) {
 
   expect answers.together.has_all(seen.together)
   expect answers.races.has_all(conflicts(sketch, seen.together))
+  expect answers.stuck.has_all(seen.stuck)
 }
 
 // Whatever is reported has to be allowed by `spawn` and `join`, with no lock in common.
@@ -73,10 +85,13 @@ fn expect_nothing_invented(sketch: Sketch, answers: Answers, seen: Sightings) {
   expect answers.together == seen.together
 
   // Elsewhere one branch may decide both a lock and a spawn, which the tool doesn't connect.
-  if sketch.is_tidy { expect answers.races == conflicts(sketch, seen.ungated) }
+  if sketch.is_tidy {
+    expect answers.races == conflicts(sketch, seen.ungated)
+    expect seen.ungated.has_all(answers.ring_mates)
+  }
 }
 
-data Tally { exact: Int = 0, racy: Int = 0 }
+data Tally { exact: Int = 0, racy: Int = 0, stuck: Int = 0 }
 
 fn check_seed(seed: Int, edit tally: Tally) {
   sketch = sketches.from_seed(seed)
@@ -84,6 +99,7 @@ fn check_seed(seed: Int, edit tally: Tally) {
   real = explorer.explore(sketch, locks_exclude: true)
   expect_nothing_missed(sketch, answers, real)
   tally.racy += Int(not conflicts(sketch, real.together).is_empty())
+  tally.stuck += Int(not real.stuck.is_empty())
 
   // The tool doesn't notice that joining a thread which waits for its own lock never ends.
   allowed = explorer.explore(sketch, locks_exclude: false)
@@ -99,5 +115,5 @@ test "the answers match every interleaving of a random program" {
   for seed in 0..1000 { check_seed(seed, edit tally) }
 
   // The programs have to be varied enough for that to mean something.
-  expect tally.exact >= 300 and tally.racy >= 300
+  expect tally.exact >= 300 and tally.racy >= 300 and tally.stuck >= 100
 }
