@@ -89,7 +89,7 @@ test "a race is reported with both accesses, and exits with 1" with scenarios {
         2:29 `let seen = x` reads it, holding no lock
         3:24 `x += 1` writes it, holding a
 
-      1 race, 0 lock cycles
+      1 race, 0 lock cycles, 0 lock misuses
       """
   })
 }
@@ -108,7 +108,28 @@ test "a lock cycle is reported with each wait, and exits with 1" with scenarios 
         3:12 `with a` waits for a, holding no lock
         4:21 `with b` waits for b, holding a
 
-      0 races, 1 lock cycle
+      0 races, 1 lock cycle, 0 lock misuses
+      """
+  })
+}
+
+test "each misuse of a lock is reported, and exits with 1" with scenarios {
+  source = `
+    lock a, b
+    fn main() { release b; while ? { acquire a } }
+    `
+  with_tool(() => {
+    expect output_of("", source, exit_code: 1) == """
+      misuse of lock a
+        2:1 `fn main()` may end its thread while holding it
+
+      misuse of lock b
+        2:13 `release b` may release it without holding it
+
+      misuse of lock a
+        2:34 `acquire a` may already hold it, and then waits for ever
+
+      0 races, 0 lock cycles, 3 lock misuses
       """
   })
 }

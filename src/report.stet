@@ -1,5 +1,6 @@
 // Gathers what's wrong with a program, and puts it in words.
 import ./lock_set { LockSet }
+import ./misuse { Misuse }
 import ./overlap { Analysis }
 import ./program { Program }
 import ./races { Race, Side }
@@ -7,29 +8,34 @@ import ./rings { Ring }
 import ./syntax { SiteId }
 import ./waits { Resource }
 
-pub data Findings { races: List<Race>, rings: List<Ring> }
+pub data Findings { races: List<Race>, rings: List<Ring>, misuses: List<Misuse> }
 
 pub fn examine(analysis: Analysis) -> Findings {
   usages = races.find_usages(analysis)
   Findings {
     races: usages.flat_map(of_variable => races.find_races(of_variable)),
     rings: rings.find_rings(analysis),
+    misuses: misuse.find_misuses(analysis),
   }
 }
 
-pub fn Findings.is_clean(self) -> Bool { @races.is_empty() and @rings.is_empty() }
+pub fn Findings.is_clean(self) -> Bool {
+  @races.is_empty() and @rings.is_empty() and @misuses.is_empty()
+}
 
 // Passes the report to `add` in pieces, since n accesses can make n^2 races.
 pub fn write<E>(analysis: Analysis, findings: Findings, add: fn([u8]) fails E) fails E {
   for race in findings.races { add(race_text(analysis.code, race)) }
   for ring in findings.rings { add(ring_text(analysis.code, ring)) }
+  for found in findings.misuses { add(misuse_text(analysis.code, found)) }
   add(summary(findings))
 }
 
 fn summary(findings: Findings) -> Text {
   race_count = findings.races.size.with_noun("race", "races")
   ring_count = findings.rings.size.with_noun("lock cycle", "lock cycles")
-  "{race_count}, {ring_count}\n"
+  misuse_count = findings.misuses.size.with_noun("lock misuse", "lock misuses")
+  "{race_count}, {ring_count}, {misuse_count}\n"
 }
 
 fn race_text(code: Program, race: Race) -> Text {
@@ -61,6 +67,16 @@ fn resource_name(code: Program, resource: Resource) -> Text {
     :lock(lock) => code.locks[lock]
     :end_of(thread) => "thread {code.thread_name(thread)}"
   }
+}
+
+fn misuse_text(code: Program, found: Misuse) -> Text {
+  what = match found.kind {
+    :acquired_twice => "may already hold it, and then waits for ever"
+    :released_unheld => "may release it without holding it"
+    :held_at_end => "may end its thread while holding it"
+  }
+
+  "misuse of lock {code.locks[found.lock]}\n  {quote(code, found.site)} {what}\n\n"
 }
 
 fn quote(code: Program, site: SiteId) -> Text {

@@ -13,6 +13,7 @@ data Answers {
   together: Set<(Line, Line)> = Set(),
   races: Set<(Line, Line)> = Set(),
   stuck: Set<(Line, Int)> = Set(),
+  relocks: Set<Line> = Set(),
   ring_mates: Set<(Line, Line)> = Set(),
 }
 
@@ -46,6 +47,10 @@ fn answers_for(sketch: Sketch) -> Answers {
     }
   }
 
+  for found in findings.misuses {
+    if found.kind is :acquired_twice { answers.relocks.add(sites[found.site].line) }
+  }
+
   answers
 }
 
@@ -71,6 +76,7 @@ fn expect_nothing_missed(sketch: Sketch, answers: Answers, seen: Sightings) {
   expect answers.together.has_all(seen.together)
   expect answers.races.has_all(conflicts(sketch, seen.together))
   expect answers.stuck.has_all(seen.stuck)
+  expect answers.relocks.has_all(seen.relocks)
 }
 
 // Whatever is reported has to be allowed by `spawn` and `join`, with no lock in common.
@@ -82,7 +88,7 @@ fn expect_nothing_invented(sketch: Sketch, answers: Answers, seen: Sightings) {
     expect answers.certain.get(line) == certain and answers.possible.get(line) == possible
   }
 
-  expect answers.together == seen.together
+  expect answers.together == seen.together and answers.relocks == seen.relocks
 
   // Elsewhere one branch may decide both a lock and a spawn, which the tool doesn't connect.
   if sketch.is_tidy {

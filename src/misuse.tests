@@ -1,0 +1,27 @@
+import ./samples { compile }
+
+fn misuses_in(source: Str) -> List<Text> {
+  analysis = overlap.analyze(compile(source))
+  code = analysis.code
+  find_misuses(analysis).map(misuse => {
+    "{code.locks[misuse.lock]} {misuse.kind.name}: {code.sites[misuse.site].text}"
+  })
+}
+
+test "a lock isn't reentrant" {
+  expect misuses_in(`fn main() { f() with a { f() } } fn f() { with a {} }`)
+    == ["a acquired_twice: with a"]
+}
+
+test "a lock has to be held on every path to its release" {
+  expect misuses_in(`fn main() { if ? { acquire a } release a }`)
+    == ["a released_unheld: release a"]
+  expect misuses_in(`fn main() { with a { release a } }`) == ["a released_unheld: with a"]
+}
+
+test "a function may return with a lock, but a thread may not end with one" {
+  expect misuses_in(`fn main() { f() release a } fn f() { acquire a }`) == []
+  expect misuses_in(`fn main() { acquire a }`) == ["a held_at_end: fn main()"]
+  expect misuses_in(`fn main() { spawn f() } fn f() { acquire a; if ? { return } release a }`)
+    == ["a held_at_end: fn f()"]
+}
