@@ -89,6 +89,9 @@ test "a race is reported with both accesses, and exits with 1" with scenarios {
         2:29 `let seen = x` reads it, holding no lock
         3:24 `x += 1` writes it, holding a
 
+      variable  guard
+      x         RACY: appears to need a, which may be missing at 2:29
+
       1 race, 0 lock cycles, 0 lock misuses
       """
   })
@@ -130,6 +133,26 @@ test "each misuse of a lock is reported, and exits with 1" with scenarios {
         2:34 `acquire a` may already hold it, and then waits for ever
 
       0 races, 0 lock cycles, 3 lock misuses
+      """
+  })
+}
+
+test "a sound program has its guards listed, and exits with 0" with scenarios {
+  source = `
+    shared count, limit, mode, spare
+    lock a, b
+    fn main() { limit = 9; while ? { spawn worker() } with a { with b { mode = 1 } } }
+    fn worker() { with a { count += limit * mode } with b { let seen = mode } }
+    `
+  with_tool(() => {
+    expect output_of("", source) == """
+      variable  guard
+      count     guarded by a
+      limit     none needed: no write overlaps another access
+      mode      no single lock, but each pair of conflicting accesses shares one
+      spare     none needed: it's never used
+
+      0 races, 0 lock cycles, 0 lock misuses
       """
   })
 }

@@ -1,14 +1,20 @@
 // Gathers what's wrong with a program, and puts it in words.
-import ./lock_set { LockSet }
+import unicode
+import ./guards { Guard }
 import ./misuse { Misuse }
 import ./overlap { Analysis }
-import ./program { Program }
+import ./program { LockId, Program }
 import ./races { Race, Side }
 import ./rings { Ring }
 import ./syntax { SiteId }
 import ./waits { Resource }
 
-pub data Findings { races: List<Race>, rings: List<Ring>, misuses: List<Misuse> }
+pub data Findings {
+  races: List<Race>,
+  rings: List<Ring>,
+  misuses: List<Misuse>,
+  guards: List<Guard>,  // For each variable.
+}
 
 pub fn examine(analysis: Analysis) -> Findings {
   usages = races.find_usages(analysis)
@@ -16,6 +22,7 @@ pub fn examine(analysis: Analysis) -> Findings {
     races: usages.flat_map(of_variable => races.find_races(of_variable)),
     rings: rings.find_rings(analysis),
     misuses: misuse.find_misuses(analysis),
+    guards: usages.map(of_variable => guards.infer(of_variable)),
   }
 }
 
@@ -28,6 +35,7 @@ pub fn write<E>(analysis: Analysis, findings: Findings, add: fn([u8]) fails E) f
   for race in findings.races { add(race_text(analysis.code, race)) }
   for ring in findings.rings { add(ring_text(analysis.code, ring)) }
   for found in findings.misuses { add(misuse_text(analysis.code, found)) }
+  if not findings.guards.is_empty() { add(guard_table(analysis.code, findings.guards)) }
   add(summary(findings))
 }
 
@@ -47,7 +55,7 @@ fn race_text(code: Program, race: Race) -> Text {
 
 fn side_text(code: Program, side: Side) -> Text {
   verb = if side.access.writes { "writes" } else { "reads" }
-  "  {quote(code, side.site)} {verb} it, holding {lock_names(code, side.held)}\n"
+  "  {quote(code, side.site)} {verb} it, holding {lock_names(code, side.held.locks)}\n"
 }
 
 fn ring_text(code: Program, ring: Ring) -> Text {
@@ -56,7 +64,7 @@ fn ring_text(code: Program, ring: Ring) -> Text {
   for member in ring.members {
     wait = member.wait
     text.add("  {quote(code, wait.site)} waits for {resource_name(code, wait.wants)}")
-    text.add(", holding {lock_names(code, wait.held)}\n")
+    text.add(", holding {lock_names(code, wait.held.locks)}\n")
   }
 
   text + "\n"
@@ -79,11 +87,34 @@ fn misuse_text(code: Program, found: Misuse) -> Text {
   "misuse of lock {code.locks[found.lock]}\n  {quote(code, found.site)} {what}\n\n"
 }
 
+fn guard_table(code: Program, all: [Guard]) -> Text {
+  var rows: List<List<Text>> = [["variable", "guard"]]
+  for variable, guard in all {
+    rows.push([code.variables[variable], guard_text(code, guard)])
+  }
+
+  unicode.format_table(rows, []) + "\n"
+}
+
+fn guard_text(code: Program, guard: Guard) -> Text {
+  match guard {
+    :unused => "none needed: it's never used"
+    :unneeded => "none needed: no write overlaps another access"
+    :guarded(locks) => "guarded by {lock_names(code, locks)}"
+    :pairwise => "no single lock, but each pair of conflicting accesses shares one"
+    :lapsed(lock, missing_at) => {
+      places = missing_at.map(site => code.sites[site].place()).join(", ")
+      "RACY: appears to need {code.locks[lock]}, which may be missing at {places}"
+    }
+    :unguarded => "RACY: no lock guards it"
+  }
+}
+
 fn quote(code: Program, site: SiteId) -> Text {
   "{code.sites[site].place()} `{code.sites[site].text}`"
 }
 
-fn lock_names(code: Program, held: LockSet) -> Text {
-  if held.locks.is_empty() { return "no lock" }
-  held.locks.map(lock => copy code.locks[lock]).join(", ")
+fn lock_names(code: Program, locks: [LockId]) -> Text {
+  if locks.is_empty() { return "no lock" }
+  locks.map(lock => copy code.locks[lock]).join(", ")
 }

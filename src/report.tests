@@ -38,6 +38,10 @@ fn answers_for(sketch: Sketch) -> Answers {
     answers.races.extend([(first, second), (second, first)])
   }
 
+  for variable, guard in findings.guards {
+    expect guard.is_safe() == findings.races.all(race => race.first.access.variable != variable)
+  }
+
   for ring in findings.rings {
     for at, member in ring.members {
       line = sites[member.wait.site].line

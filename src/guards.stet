@@ -1,0 +1,67 @@
+// Infers the lock that protects each variable.
+//
+// Only contested accesses count, which are those that conflict with another. So setting a variable
+// up before the threads start, or reading it after they've ended, needs no lock.
+import ./lock_set { LockSet }
+import ./program { LockId }
+import ./races { Usage, is_conflict, is_race }
+import ./syntax { SiteId }
+
+pub type Guard =
+  | unused
+  | unneeded                                  // No access is contested.
+  | guarded(List<LockId>)                     // Every contested access holds all of these.
+  | pairwise                                  // No one lock does it, but each pair shares one.
+  | lapsed(LockId, missing_at: List<SiteId>)  // There's a race, but this lock looks intended.
+  | unguarded                                 // There's a race, and no lock is ever held.
+
+pub fn Guard.is_safe(self) -> Bool { self is not (:lapsed(_, _) | :unguarded) }
+
+// `usages` are those of one variable.
+pub fn infer(usages: [Usage]) -> Guard {
+  // A variable is called safe exactly when it has no race.
+  claim result.is_safe() == every a in usages {
+    every b in usages { not is_race(a, b) }
+  }
+
+  claim if result is :guarded(locks) {
+    every a in usages {
+      every b in usages {
+        if is_conflict(a, b) {
+          every lock in locks { a.held.locks.has(lock) }
+        }
+      }
+    }
+  }
+
+  if usages.is_empty() { return :unused }
+  contested = usages.filter(a => usages.any(b => is_conflict(a, b)))
+  if contested.is_empty() { return :unneeded }
+  common = lock_set.certainly_held(contested.map(usage => copy usage.held))
+  if not common.is_empty() { return :guarded(common) }
+  if not usages.any(a => usages.any(b => is_race(a, b))) { return :pairwise }
+
+  (lock, missing_at) = likeliest(contested) else return :unguarded
+  :lapsed(lock, missing_at)
+}
+
+// Returns the lock that the most statements always hold, with the statements that don't. A tie goes
+// to the one that the most statements ever hold, and then to the one that's declared first.
+fn likeliest(contested: [Usage]) -> (LockId, List<SiteId>)? {
+  var held_at = Map<SiteId, List<LockSet>>()
+  for usage in contested {
+    for site, _ in usage.points { held_at.get_or_insert(site, []).push(usage.held) }
+  }
+
+  var votes = Map<LockId, Votes>()
+  for _, sets in held_at {
+    for lock in lock_set.certainly_held(sets) { votes.get_or_insert(lock, Votes {}).always += 1 }
+    for lock in lock_set.possibly_held(sets) { votes.get_or_insert(lock, Votes {}).ever += 1 }
+  }
+
+  best =
+    (try votes.entry_list().max_by(vote => (vote.value.always, vote.value.ever, -vote.key))).key
+  (best, held_at.filter((_, sets) => not sets.all(held => held.has(best))).keys().sorted())
+}
+
+data Votes { always: Int = 0, ever: Int = 0 }
