@@ -81,13 +81,16 @@ test "a race is reported with both accesses, and exits with 1" with scenarios {
   source = `
     shared x lock a
     fn main() { spawn worker(); let seen = x }
-    fn worker() { with a { x += 1 } }
+    fn worker() { with a { add() } }
+    fn add() { x += 1 }
     `
   with_tool(() => {
     expect output_of("", source, exit_code: 1) == """
       race on x
         2:29 `let seen = x` reads it, holding no lock
-        3:24 `x += 1` writes it, holding a
+          in thread main
+        4:12 `x += 1` writes it, holding a
+          in thread worker > add at 3:24
 
       variable  guard
       x         RACY: appears to need a, which may be missing at 2:29
@@ -108,8 +111,11 @@ test "a lock cycle is reported with each wait, and exits with 1" with scenarios 
     expect output_of("", source, exit_code: 1) == """
       lock cycle: b -> thread one -> a -> b
         2:52 `join t` waits for thread one, holding b
+          in thread main
         3:12 `with a` waits for a, holding no lock
+          in thread one
         4:21 `with b` waits for b, holding a
+          in thread two
 
       0 races, 1 lock cycle, 0 lock misuses
       """
@@ -128,9 +134,11 @@ test "each misuse of a lock is reported, and exits with 1" with scenarios {
 
       misuse of lock b
         2:13 `release b` may release it without holding it
+          in thread main
 
       misuse of lock a
         2:34 `acquire a` may already hold it, and then waits for ever
+          in thread main
 
       0 races, 0 lock cycles, 3 lock misuses
       """

@@ -67,11 +67,11 @@ pub fn Analysis.joined_at(self, point: Point, handle: HandleId) -> List<ThreadId
 }
 
 // The threads that the point's own call has started, and that may still be running.
-fn Analysis.running_at(self, point: Point) -> BitSet {
+pub fn Analysis.running_at(self, point: Point) -> BitSet {
   @state_at(point).threads(@function_at(point))
 }
 
-fn Analysis.function_at(self, point: Point) -> read program.Function {
+pub fn Analysis.function_at(self, point: Point) -> read program.Function {
   @code.functions[@contexts[point.context].function]
 }
 

@@ -6,6 +6,7 @@ import ./overlap { Analysis }
 import ./program { LockId, Program }
 import ./races { Race, Side }
 import ./rings { Ring }
+import ./stacks { Stack, Tracer }
 import ./syntax { SiteId }
 import ./waits { Resource }
 
@@ -32,10 +33,12 @@ pub fn Findings.is_clean(self) -> Bool {
 
 // Passes the report to `add` in pieces, since n accesses can make n^2 races.
 pub fn write<E>(analysis: Analysis, findings: Findings, add: fn([u8]) fails E) fails E {
-  for race in findings.races { add(race_text(analysis.code, race)) }
-  for ring in findings.rings { add(ring_text(analysis.code, ring)) }
-  for found in findings.misuses { add(misuse_text(analysis.code, found)) }
-  if not findings.guards.is_empty() { add(guard_table(analysis.code, findings.guards)) }
+  code = analysis.code
+  var tracer = Tracer(analysis)
+  for race in findings.races { add(race_text(code, edit tracer, race)) }
+  for ring in findings.rings { add(ring_text(code, edit tracer, ring)) }
+  for found in findings.misuses { add(misuse_text(code, tracer, found)) }
+  if not findings.guards.is_empty() { add(guard_table(code, findings.guards)) }
   add(summary(findings))
 }
 
@@ -46,10 +49,13 @@ fn summary(findings: Findings) -> Text {
   "{race_count}, {ring_count}, {misuse_count}\n"
 }
 
-fn race_text(code: Program, race: Race) -> Text {
+fn race_text(code: Program, edit tracer: Tracer, race: Race) -> Text {
+  (first_stack, second_stack) = tracer.meeting(race.first.point, race.second.point)
   "race on {code.variables[race.first.access.variable]}\n"
     + side_text(code, race.first)
+    + stack_text(code, first_stack)
     + side_text(code, race.second)
+    + stack_text(code, second_stack)
     + "\n"
 }
 
@@ -58,13 +64,21 @@ fn side_text(code: Program, side: Side) -> Text {
   "  {quote(code, side.site)} {verb} it, holding {lock_names(code, side.held.locks)}\n"
 }
 
-fn ring_text(code: Program, ring: Ring) -> Text {
+fn ring_text(code: Program, edit tracer: Tracer, ring: Ring) -> Text {
   names = ring.members.map(member => resource_name(code, member.withholds))
   var text = "lock cycle: {names.join(" -> ")} -> {names[0]}\n"
-  for member in ring.members {
+  for at, member in ring.members {
     wait = member.wait
     text.add("  {quote(code, wait.site)} waits for {resource_name(code, wait.wants)}")
     text.add(", holding {lock_names(code, wait.held.locks)}\n")
+
+    next = ring.members[(at + 1) % ring.members.size].wait
+    stack = match member.withholds {
+      :lock(_) => tracer.meeting(wait.point, next.point).0
+      :end_of(thread) => tracer.in_thread(wait.point, thread)
+    }
+
+    text.add(stack_text(code, stack))
   }
 
   text + "\n"
@@ -77,14 +91,20 @@ fn resource_name(code: Program, resource: Resource) -> Text {
   }
 }
 
-fn misuse_text(code: Program, found: Misuse) -> Text {
+fn misuse_text(code: Program, tracer: Tracer, found: Misuse) -> Text {
   what = match found.kind {
     :acquired_twice => "may already hold it, and then waits for ever"
     :released_unheld => "may release it without holding it"
     :held_at_end => "may end its thread while holding it"
   }
 
-  "misuse of lock {code.locks[found.lock]}\n  {quote(code, found.site)} {what}\n\n"
+  stack = if found.kind is :held_at_end {
+    ""
+  } else {
+    stack_text(code, tracer.any_stack(found.point))
+  }
+
+  "misuse of lock {code.locks[found.lock]}\n  {quote(code, found.site)} {what}\n{stack}\n"
 }
 
 fn guard_table(code: Program, all: [Guard]) -> Text {
@@ -108,6 +128,13 @@ fn guard_text(code: Program, guard: Guard) -> Text {
     }
     :unguarded => "RACY: no lock guards it"
   }
+}
+
+fn stack_text(code: Program, stack: Stack) -> Text {
+  calls = stack.calls.map(
+    call => " > {code.functions[call.callee].name} at {code.sites[call.site].place()}"
+  )
+  "    in thread {code.thread_name(stack.thread)}{calls.join("")}\n"
 }
 
 fn quote(code: Program, site: SiteId) -> Text {

@@ -33,6 +33,7 @@ fn answers_for(sketch: Sketch) -> Answers {
   }
 
   findings = examine(analysis)
+  write(analysis, findings, _ => {})  // This panics if a finding has no stack to explain it.
   for race in findings.races {
     (first, second) = (sites[race.first.site].line, sites[race.second.site].line)
     answers.races.extend([(first, second), (second, first)])

@@ -1,0 +1,120 @@
+// Finds a chain of calls by which a thread reaches a finding.
+//
+// Not just any chain will do. A helper may be called safely before the threads start and unsafely
+// afterwards, and only the second call explains a race.
+import ./holding { ContextId, Link, Point }
+import ./overlap { Analysis }
+import ./program { FunctionId, ThreadId }
+import ./syntax { SiteId }
+
+// The outermost call is first.
+pub data Stack { thread: ThreadId, calls: List<Frame> }
+
+pub data Frame { site: SiteId, callee: FunctionId }
+
+// What a way into a context has to show. The first two are as in a Timing.
+type Goal = beside(ThreadId) | under(ThreadId) | inside(ThreadId)
+
+// A link, and the context that it enters.
+data Hop { link: Link, target: ContextId }
+
+// Remembers its searches, since many findings are in the same context.
+pub type Tracer { analysis: read Analysis, known: Map<(ContextId, Goal), Stack> = Map() }
+
+pub fn Tracer.new(analysis: Analysis) -> Tracer { Tracer { analysis } }
+
+// Stacks with which two points that overlap can be running at once.
+pub fn Tracer.meeting(edit self, a: Point, b: Point) -> (Stack, Stack) {
+  if @thread_between(a, b) is some(thread) {
+    return (@beside(a, thread), @stack_for(b.context, :under(thread)))
+  }
+
+  thread = @thread_between(b, a) else panic("the points overlap")
+  (@stack_for(a.context, :under(thread)), @beside(b, thread))
+}
+
+// A stack of this thread, which has to be one that can be in the point's context.
+pub fn Tracer.in_thread(edit self, point: Point, thread: ThreadId) -> Stack {
+  @stack_for(point.context, :inside(thread))
+}
+
+pub fn Tracer.any_stack(self, point: Point) -> Stack { @completed(point.context, []) }
+
+// A thread that may be running beside the first point, and that leads to the second.
+fn Tracer.thread_between(self, first: Point, second: Point) -> ThreadId? {
+  var threads = @analysis.timing(first).beside
+  threads.retain_all(@analysis.timing(second).under)
+  threads.first_from(0)
+}
+
+fn Tracer.beside(edit self, point: Point, thread: ThreadId) -> Stack {
+  if @analysis.running_at(point).has(thread) { return @any_stack(point) }
+  @stack_for(point.context, :beside(thread))
+}
+
+fn Tracer.stack_for(edit self, context: ContextId, goal: Goal) -> Stack {
+  if @known.get((context, goal)) is some(stack) { return stack }
+  stack = @completed(context, @route(context, goal))
+  @known[(context, goal)] = stack
+  stack
+}
+
+// Searches breadth first for the nearest link that meets the goal. The innermost hop is first.
+fn Tracer.route(self, start: ContextId, goal: Goal) -> List<Hop> {
+  var inward = Map<ContextId, Hop>(), queue = Deque<ContextId>()
+  queue.push_back(start)
+  while queue.pop_front() is some(target) {
+    for link in @analysis.contexts[target].links {
+      if @meets(link, goal) { return hops_to(start, Hop { link, target }, inward) }
+      source = link.source.context
+      if source == start or inward.has(source) { continue }
+      if goal is :inside(_) and link.starts is not none { continue }
+      inward[source] = Hop { link, target }
+      queue.push_back(source)
+    }
+  }
+
+  panic("a context only has threads that a link brought")
+}
+
+fn Tracer.meets(self, link: Link, goal: Goal) -> Bool {
+  match goal {
+    :beside(thread) => @analysis.running_at(link.source).has(thread)
+    :under(thread) | :inside(thread) => link.starts == thread
+  }
+}
+
+fn hops_to(start: ContextId, outermost: Hop, inward: Map<ContextId, Hop>) -> List<Hop> {
+  var hops: List<Hop> = [outermost], context = outermost.target
+  while context != start {
+    hop = inward.get(context) else panic("the search came this way")
+    hops.push(hop)
+    context = hop.target
+  }
+
+  hops.reversed()
+}
+
+// Goes outward along a route until it meets a spawn. If the route ends first, it goes on by each
+// context's first link, which comes from an older context, and so leads to main in the end.
+fn Tracer.completed(self, start: ContextId, route: [Hop]) -> Stack {
+  var calls = List<Frame>(), context = start, thread = program.main_thread
+  while calls.size < route.size or context != holding.main_context {
+    link = if route.get(calls.size) is some(hop) {
+      hop.link
+    } else {
+      @analysis.contexts[context].links[0]
+    }
+
+    if link.starts is some(started) {
+      thread = started
+      break
+    }
+
+    site = @analysis.function_at(link.source).nodes[link.source.node].site
+    calls.push(Frame { site, callee: @analysis.contexts[context].function })
+    context = link.source.context
+  }
+
+  Stack { thread, calls: calls.reversed() }
+}
