@@ -1,25 +1,36 @@
 // Looks up a Module's names, and turns its functions into control-flow graphs.
+//
+// A function gets a graph for each combination of locks and shared variables that it's passed, so
+// the analyses never meet a parameter.
 import ./parser { Mistake }
 import ./program { Access, Action, FunctionId, HandleId, LockId, Node, NodeId, Program, ThreadId }
-import ./syntax { Branch, Call, Expression, Keeper, Module, Name, SiteId, Statement }
+import ./syntax { Argument, Branch, Call, Expression, Keeper, Module, Name, SiteId, Statement }
 
 type Meaning =
   | variable(program.VariableId)
   | lock(LockId)
-  | function(FunctionId)
+  | function(index: Size, parameters: List<syntax.ParameterKind>)
   | local
   | handle(HandleId)
 
 table describe(meaning: Meaning) -> Str {
-  :variable(_) => "a shared variable"
-  :lock(_)     => "a lock"
-  :function(_) => "a function"
-  :local       => "a local variable"
-  :handle(_)   => "a thread handle"
+  :variable(_)    => "a shared variable"
+  :lock(_)        => "a lock"
+  :function(_, _) => "a function"
+  :local          => "a local variable"
+  :handle(_)      => "a thread handle"
 }
 
+// One of the Module's functions, with what each of its parameters stands for.
+data Instance { index: Size, arguments: List<Meaning> }
+
 // What all of the functions share.
-type Globals { names: Map<Text, Meaning> = Map(), threads: Map<FunctionId, ThreadId> = Map() }
+type Globals {
+  names: Map<Text, Meaning> = Map(),
+  instances: List<Instance> = [],
+  instance_ids: Map<Instance, FunctionId> = Map(),
+  threads: Map<FunctionId, ThreadId> = Map(),
+}
 
 // `depth` is how many `with` blocks are outside the loop.
 type Loop { head: NodeId, depth: Size, breaks: List<NodeId> = [] }
@@ -37,15 +48,23 @@ type Builder {
 
 pub fn lower(module: Module) -> Program {
   var globals = declare_globals(module)
-  some(:function(main)) = globals.names.get("main")
+  check_functions(module, globals)
+  some(:function(index, parameters)) = globals.names.get("main")
     else fail Mistake { at: 0, message: "there's no `fn main()`" }
 
+  if not parameters.is_empty() {
+    fail Mistake { at: module.functions[index].name.at, message: "`main` can't have parameters" }
+  }
+
+  main = globals.function_id(Instance { index, arguments: [] })
   globals.threads[main] = program.main_thread
+
+  // Building one instance may ask for more.
   var functions = List<program.Function>()
-  for function in module.functions {
-    var builder = Builder { globals }
-    functions.push(builder.function(function))
-    globals = take builder.globals
+  while globals.instances.get(functions.size) is some(next) {
+    instance = copy next
+    nodes = build(module, instance, edit globals)
+    functions.push(program.Function { name: instance_name(module, instance), nodes })
   }
 
   Program {
@@ -61,7 +80,10 @@ fn declare_globals(module: Module) -> Globals {
   var declared = List<(Name, Meaning)>(), globals = Globals {}
   for id, name in module.variables { declared.push((name, :variable(id))) }
   for id, name in module.locks { declared.push((name, :lock(id))) }
-  for id, function in module.functions { declared.push((function.name, :function(id))) }
+  for index, function in module.functions {
+    declared.push((function.name, :function(index, function.parameters.map(each => each.kind))))
+  }
+
   for (name, meaning) in declared.sorted_by(((name, _)) => name.at) {
     if globals.names.get(name.text) is some(earlier) { fail taken(name, earlier) }
     globals.names[name.text] = meaning
@@ -70,11 +92,54 @@ fn declare_globals(module: Module) -> Globals {
   globals
 }
 
-fn Builder.function(edit self, function: syntax.Function) -> program.Function {
+// Finds the mistakes in every function, even one that's never called, by building each with made-up
+// arguments and dropping the result.
+fn check_functions(module: Module, take scratch: Globals) {
+  for index, function in module.functions {
+    arguments: List<Meaning> = function.parameters.map(parameter => match parameter.kind {
+      :lock => :lock(0)
+      :variable => :variable(0)
+      :value => :local
+    })
+
+    _ = build(module, Instance { index, arguments }, edit scratch)
+  }
+}
+
+fn build(module: Module, instance: Instance, edit globals: Globals) -> List<Node> {
+  var builder = Builder { globals: replace(edit globals, Globals {}) }
+  builder.function(module.functions[instance.index], instance.arguments)
+  globals = take builder.globals
+  take builder.nodes
+}
+
+fn instance_name(module: Module, instance: Instance) -> Text {
+  name = module.functions[instance.index].name.text
+  passed = instance.arguments.filter_map(argument => match argument {
+    :lock(lock) => copy module.locks[lock].text
+    :variable(variable) => copy module.variables[variable].text
+    else => none
+  })
+
+  if passed.is_empty() { name } else { "{name}({passed.join(", ")})" }
+}
+
+fn Globals.function_id(edit self, instance: Instance) -> FunctionId {
+  if @instance_ids.get(instance) is some(id) { return id }
+  @instance_ids[instance] = @instances.size
+  @instances.push(instance)
+  @instances.size - 1
+}
+
+fn Builder.function(edit self, function: syntax.Function, arguments: [Meaning]) {
+  for at, parameter in function.parameters {
+    if @find(parameter.name) is some(earlier) { fail taken(parameter.name, earlier) }
+    @locals[parameter.name.text] = arguments[at]
+  }
+
   @block(function.body)
   @open.extend(@returns)
   @add(function.site, :exit)
-  program.Function { name: function.name.text, nodes: replace(edit @nodes, []) }
 }
 
 fn Builder.block(edit self, body: [Statement]) {
@@ -92,7 +157,10 @@ fn Builder.statement(edit self, statement: Statement) {
     :acquire(name) => @add_statement(site, :acquire(@lock(name)))
     :release(name) => @add_statement(site, :release(@lock(name)))
     :holding(name, body) => @holding(site, @lock(name), body)
-    :call(call) => @add_statement(site, :call(@callee(call)))
+    :call(call) => {
+      callee = @begin_call(site, call)
+      @add(site, :call(callee))
+    }
     :spawn(call, keeper) => @spawn(site, call, keeper)
     :join(name) => @add_statement(site, :join(@handle(name)))
     :choose(branches, otherwise) => @choose(branches, otherwise)
@@ -121,14 +189,13 @@ fn Builder.holding(edit self, site: SiteId, lock: LockId, body: [Statement]) {
 }
 
 fn Builder.spawn(edit self, site: SiteId, call: Call, keeper: Keeper) {
-  function = @callee(call)
+  function = @begin_call(site, call)
   thread = @globals.threads.get_or_insert(function, @globals.threads.size)
   handle: HandleId? = match keeper {
     :detached => none
     :replaces(name) | :adds_to(name) => @declare_handle(name)
   }
 
-  @add(site, :step([]))
   if keeper is :replaces(name) { @add(site, :forget(@handle(name))) }
   @add(site, :spawn(thread, handle))
 }
@@ -219,11 +286,38 @@ fn Builder.handle(self, name: Name) -> HandleId {
   }
 }
 
-fn Builder.callee(self, call: Call) -> FunctionId {
-  match @meaning(call.function) {
-    :function(function) => function
-    other => fail wrong_kind(call.function, other, "a function")
+// Adds the step in which the caller reads the values that it passes, and returns the callee.
+fn Builder.begin_call(edit self, site: SiteId, call: Call) -> FunctionId {
+  name = call.function
+  meaning = @meaning(name)
+  :function(index, parameters) = meaning else fail wrong_kind(name, meaning, "a function")
+  if call.arguments.size != parameters.size {
+    wanted = parameters.size.with_noun("argument", "arguments")
+    fail Mistake { at: name.at, message: "`{name.text}` takes {wanted}, not {call.arguments.size}" }
   }
+
+  var arguments = List<Meaning>(), reads = List<Name>()
+  for at, argument in call.arguments {
+    arguments.push(@pass(argument, parameters[at]))
+    if parameters[at] is :value { reads.extend(argument.value.reads) }
+  }
+
+  @add(site, :step(@reads(Expression { reads })))
+  @globals.function_id(Instance { index, arguments })
+}
+
+// Returns what a parameter stands for when it's given this argument.
+fn Builder.pass(self, argument: Argument, kind: syntax.ParameterKind) -> Meaning {
+  if kind is :value { return :local }
+  wanted = if kind is :lock { "a lock" } else { "a shared variable" }
+  name = argument.name
+    else fail Mistake { at: argument.at, message: "expected the name of {wanted}" }
+  meaning = @meaning(name)
+  if (kind, meaning) is not ((:lock, :lock(_)) | (:variable, :variable(_))) {
+    fail wrong_kind(name, meaning, wanted)
+  }
+
+  meaning
 }
 
 // A local can't take a global's name, since that would hide accesses from the reader.

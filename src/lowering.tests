@@ -1,5 +1,9 @@
 fn lower_main(body: Str) -> Program {
-  lower(parser.parse("fn main() \{ {body} } fn f() \{} shared x, y lock a, b"))
+  lower(
+    parser.parse(
+      "fn main() \{ {body} } fn f() \{} fn g(lock l, shared v, n) \{ v = n } shared x, y lock a, b"
+    )
+  )
 }
 
 // Lists main's nodes, each with those that it leads to.
@@ -63,4 +67,32 @@ test "a name has to be declared once, and used as what it is" {
   }
 
   expect lower(parser.parse("")) fails Mistake { at: 0, message: "there's no `fn main()`" }
+}
+
+test "a function has a graph for each combination of locks and variables that it's passed" {
+  code = lower_main("g(a, x, 1) g(a, x, y) spawn g(b, y, 0)")
+  expect code.functions.map(function => copy function.name) == ["main", "g(a, x)", "g(b, y)"]
+  expect code.functions[2].nodes[0].action == :step([Access { variable: 1, writes: true }])
+}
+
+test "the caller reads a value that it passes, but not a variable" {
+  expect lower_main("spawn g(a, x, y + 1)").functions[0].nodes[0].action
+    == :step([Access { variable: 1, writes: false }])
+}
+
+test "arguments have to match their parameters" {
+  expect mistake_in("f(1)") == "`f` takes 0 arguments, not 1"
+  expect mistake_in("g(x, x, 0)") == "`x` is a shared variable, not a lock"
+  expect mistake_in("g(a, x + 1, 0)") == "expected the name of a shared variable"
+  expect mistake_in("let n = 0; g(a, n, 0)") == "`n` is a local variable, not a shared variable"
+  expect mistake_in("g(a, x, a)") == "`a` is a lock, not a variable"
+  expect lower(parser.parse(`fn main(n) {}`)) fails Mistake {
+    at: 3,
+    message: "`main` can't have parameters",
+  }
+}
+
+test "a function that's never called is still checked" {
+  expect mistake_in(`} fn uncalled(lock l) { l = 1`) == "`l` is a lock, not a variable"
+  expect mistake_in(`} fn uncalled(x) {`) == "`x` is already a shared variable"
 }

@@ -1,6 +1,8 @@
 // Turns source text into a syntax.Module. README.md describes the language.
 import scan
-import ./syntax { Branch, Call, Expression, Form, Keeper, Module, Name, Site, SiteId, Statement }
+import ./syntax {
+  Argument, Branch, Call, Expression, Form, Keeper, Module, Name, Site, SiteId, Statement,
+}
 
 // A mistake in the program that's being analyzed, at a byte offset.
 pub data Mistake { at: Size, message: Text }
@@ -54,11 +56,31 @@ fn Parser.module(edit self) -> Module {
 
 fn Parser.function(edit self, start: Size) -> syntax.Function {
   name = @name()
+  var parameters = List<syntax.Parameter>()
   @demand("(")
-  @demand(")")
+  while @has_next_item(parameters.size) { parameters.push(@parameter()) }
   site = @add_site(start)
   @sites[site].is_heading = true
-  syntax.Function { name, site, body: @block() }
+  syntax.Function { name, site, parameters, body: @block() }
+}
+
+fn Parser.parameter(edit self) -> syntax.Parameter {
+  kind: syntax.ParameterKind = if @eat_keyword("lock") {
+    :lock
+  } else if @eat_keyword("shared") {
+    :variable
+  } else {
+    :value
+  }
+
+  syntax.Parameter { name: @name(), kind }
+}
+
+// Consumes the comma before a list's next item, or else the parenthesis that ends it.
+fn Parser.has_next_item(edit self, count_so_far: Size) -> Bool {
+  if @input.eat_token(")") { return false }
+  if count_so_far > 0 and not @input.eat_token(",") { fail @mistake("expected `,` or `)`") }
+  true
 }
 
 fn Parser.block(edit self) -> List<Statement> {
@@ -154,9 +176,16 @@ fn Parser.simple_form(edit self, start: Size) -> Form {
 fn Parser.spawn(edit self, take keeper: Keeper) -> Form { :spawn(@call(@name()), keeper) }
 
 fn Parser.call(edit self, take function: Name) -> Call {
+  var arguments = List<Argument>()
   @demand("(")
-  @demand(")")
-  Call { function }
+  while @has_next_item(arguments.size) {
+    at = @next_offset()
+    value = @expression()
+    text = @text_since(at)
+    arguments.push(Argument { at, value, name: value.reads.first_where(name => name.text == text) })
+  }
+
+  Call { function, arguments }
 }
 
 // Precedence makes no difference to what's read, so this only counts parentheses.
@@ -209,14 +238,17 @@ fn Parser.name(edit self, or_else: Str = "expected a name") -> Name {
   Name { text, at }
 }
 
-// Records the statement that began at `start`, up to here. Looking ahead may have gone past
-// comments and line ends, which are left out of its text.
+// Records the statement that began at `start`, up to here.
 fn Parser.add_site(edit self, start: Size) -> SiteId {
-  lines = @input.text_since(start).lines()
-  text = lines.flat_map(line => line.cut_text("//").0.words().list()).join(" ")
   position = @lines.position(start)
-  @sites.push(Site { line: position.line, column: position.column, text })
+  @sites.push(Site { line: position.line, column: position.column, text: @text_since(start) })
   @sites.size - 1
+}
+
+// Looking ahead may have gone past comments and line ends, which this leaves out.
+fn Parser.text_since(self, start: Size) -> Text {
+  lines = @input.text_since(start).lines()
+  lines.flat_map(line => line.cut_text("//").0.words().list()).join(" ")
 }
 
 fn Parser.eat_keyword(edit self, keyword: Str) -> Bool { @input.eat_keyword(keyword, name_bytes) }

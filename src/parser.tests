@@ -51,6 +51,8 @@ test "a mistake says where it is and what was expected" {
   expect mistake_in(`fn f() { x = }`) == "13: expected a value"
   expect mistake_in(`fn f() { x = (1 }`) == "16: expected `)`"
   expect mistake_in(`fn f() { x = 1y = 2 }`) == "14: expected a space or an operator"
+  expect mistake_in(`fn f(lock a b) {}`) == "12: expected `,` or `)`"
+  expect mistake_in(`fn f() { g(1,) }`) == "13: expected a value"
   expect mistake_in(`fn f() { x = g() }`) == "14: a call can't be part of an expression"
 }
 

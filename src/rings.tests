@@ -73,3 +73,9 @@ test "joining a thread that needs a held lock is a ring" {
 test "a recursion that joins its own kind is no ring" {
   expect rings_in(`fn main() { if ? { t = spawn main(); ab(); join t } }`) == []
 }
+
+test "one function makes a ring if it's passed its locks in both orders" {
+  both = `fn both(lock first, lock second) { with first { with second {} } }`
+  expect rings_in(both + `fn main() { spawn both(a, b); both(b, a) }`) == ["a b"]
+  expect rings_in(both + `fn main() { spawn both(a, b); both(a, b); both(b, c) }`) == []
+}

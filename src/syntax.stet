@@ -18,7 +18,11 @@ pub data Module {
   sites: List<Site> = [],
 }
 
-pub data Function { name: Name, site: SiteId, body: List<Statement> }
+pub data Function { name: Name, site: SiteId, parameters: List<Parameter>, body: List<Statement> }
+
+// A lock or a shared variable is passed by reference, and a value is copied to a local.
+pub data Parameter { name: Name, kind: ParameterKind }
+pub type ParameterKind = lock | variable | value
 
 // Values are never computed, so all that's kept of an expression is the names that it reads.
 pub data Expression { reads: List<Name> }
@@ -40,7 +44,10 @@ pub type Form =
   | next_round(Name)
   | leave_function
 
-pub data Call { function: Name }
+pub data Call { function: Name, arguments: List<Argument> }
+
+// `name` is set if the argument is nothing but a name.
+pub data Argument { at: Size, value: Expression, name: Name? }
 
 // What keeps a new thread for a later `join`: nothing, `t = spawn …` or `t += spawn …`.
 pub type Keeper = detached | replaces(Name) | adds_to(Name)
