@@ -23,11 +23,12 @@ const operators: List<Text> = [
   "==", "!=", "<=", ">=", "&&", "||", "<", ">", "+", "-", "*", "/", "%",
 ]
 
-type Parser { input: scan.Scanner, lines: scan.LineIndex, sites: List<Site> = [] }
+// `last_start` is the offset of the last site.
+type Parser { input: scan.Scanner, sites: List<Site> = [], last_start: Size = 0 }
 
 pub fn parse(source: Str) -> Module {
   input = scan.new(source, scan.Comments { line: "//" })
-  var parser = Parser { input, lines: scan.LineIndex.new(source) }
+  var parser = Parser { input }
   parser.module() catch TooDeep(_) {
     fail parser.mistake("blocks are nested more than {max_nesting.with_commas()} deep")
   }
@@ -238,10 +239,18 @@ fn Parser.name(edit self, or_else: Str = "expected a name") -> Name {
   Name { text, at }
 }
 
-// Records the statement that began at `start`, up to here.
+// Records the statement that began at `start`, up to here. Counting from the last site keeps a very
+// long line cheap.
 fn Parser.add_site(edit self, start: Size) -> SiteId {
-  position = @lines.position(start)
-  @sites.push(Site { line: position.line, column: position.column, text: @text_since(start) })
+  (line, column) = if @sites.last() is some(last) { (last.line, last.column) } else { (1, 1) }
+  moved = scan.position(@input.text[@last_start..], start - @last_start)
+  @last_start = start
+  @sites.push(Site {
+    line: line + moved.line - 1,
+    column: if moved.line == 1 { column + moved.column - 1 } else { moved.column },
+    text: @text_since(start),
+  })
+
   @sites.size - 1
 }
 

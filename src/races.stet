@@ -56,6 +56,9 @@ pub fn is_race(a: Usage, b: Usage) -> Bool {
 
 // Returns one race for each pair of statements that has any, in the order of the source.
 pub fn find_races(usages: [Usage]) -> List<Race> {
+  // This is the usual case, and it saves comparing every pair.
+  if not lock_set.certainly_held(usages.map(usage => copy usage.held)).is_empty() { return [] }
+
   var races = Map<(SiteId, SiteId), Race>()
   for at, a in usages {
     for b in usages[at..] {
