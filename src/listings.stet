@@ -1,16 +1,19 @@
-// Prints what the analyses know about each statement.
-import unicode
+// Prints what the analyses know about each statement. Rows are passed on as they're made, since a
+// listing can be far larger than its program.
 import ./holding
 import ./lock_set
 import ./overlap { Analysis, TimingKey }
 import ./program { Program }
 import ./syntax { Site, SiteId }
 
+const max_column_width = 48  // One long statement shouldn't widen every row.
+const max_cached_bytes = 1 << 26
+
 // Has a row for each statement, with the locks that are certainly and possibly held as it begins.
-pub fn locks(analysis: Analysis) -> Text {
+pub fn locks<E>(analysis: Analysis, add: fn([u8]) fails E) fails E {
   code = analysis.code
   held = holding.held_by_site(code, analysis.contexts)
-  statement_table(code, "held", site => {
+  statement_table(code, "held", add, site => {
     if held[site].is_empty() { return "never runs" }
     certain = lock_set.certainly_held(held[site])
     doubtful = lock_set.possibly_held(held[site]).filter(lock => not certain.has(lock))
@@ -21,19 +24,25 @@ pub fn locks(analysis: Analysis) -> Text {
 }
 
 // Has a row for each statement, with the lines that other threads may be running meanwhile.
-pub fn overlaps(analysis: Analysis) -> Text {
+pub fn overlaps<E>(analysis: Analysis, add: fn([u8]) fails E) fails E {
   code = analysis.code
   timings = analysis.timing_by_site()
-  var described = Map<TimingKey, Text>()  // Most statements share their Timing with many others.
-  statement_table(code, "may overlap lines", site => {
-    copy described.get_or_insert_by(timings[site].key(), () => {
-      var lines = List<Int>()
-      for other, timing in timings {
-        if timing.overlaps(timings[site]) { lines.push(code.sites[other].line) }
-      }
 
-      line_ranges(lines)
-    })
+  // Most statements share their Timing with many others.
+  var cache = Map<TimingKey, Text>(), cached_bytes = 0
+  statement_table(code, "may overlap lines", add, site => {
+    key = timings[site].key()
+    if cache.get(key) is some(known) { return known }
+    var lines = List<Int>()
+    for other, timing in timings {
+      if timing.overlaps(timings[site]) { lines.push(code.sites[other].line) }
+    }
+
+    if cached_bytes > max_cached_bytes { (cache, cached_bytes) = (Map(), 0) }
+    text = line_ranges(lines)
+    cached_bytes += text.size
+    cache[key] = text
+    text
   })
 }
 
@@ -54,18 +63,30 @@ fn line_ranges(lines: [Int]) -> Text {
 
 expect line_ranges([2, 2, 3, 4, 7, 9, 10]) == "2-4, 7, 9-10"
 
-// A function's first line is a site too, so it serves as a heading.
-fn statement_table(code: Program, title: Str, describe: fn(SiteId) -> Text) -> Text {
-  var rows: List<List<Text>> = [["at", "statement", title]]
-  for id, site in code.sites {
-    rows.push(
-      if site.is_heading {
-        [site.place(), site.text]
-      } else {
-        [site.place(), "  {site.text}", describe(id)]
-      }
-    )
+fn statement_table<E>(
+  code: Program,
+  title: Str,
+  add: fn([u8]) fails E,
+  describe: fn(SiteId) -> Text,
+) fails E {
+  var place_width = 0, text_width = "statement".size
+  for site in code.sites {
+    place_width = max(place_width, site.place().size)
+    text_width = max(text_width, min(indented(site).size, max_column_width))
   }
 
-  unicode.format_table(rows, [])
+  add("{"at".pad_end(place_width)}  {"statement".pad_end(text_width)}  {title}\n")
+  for id, site in code.sites {
+    rest = if site.is_heading {
+      site.text
+    } else {
+      "{indented(site).pad_end(text_width)}  {describe(id)}"
+    }
+
+    add("{site.place().pad_end(place_width)}  {rest}\n")
+  }
+}
+
+fn indented(site: Site) -> Text {
+  if site.is_heading { site.text } else { "  {site.text}" }
 }

@@ -49,8 +49,8 @@ fn main() -> u8 {
 // Returns the exit code.
 fn show(analysis: Analysis, view: View) -> u8 {
   match view {
-    :locks => io.with_stdout(add => add(listings.locks(analysis)))
-    :overlap => io.with_stdout(add => add(listings.overlaps(analysis)))
+    :locks => io.with_stdout(add => listings.locks(analysis, add))
+    :overlap => io.with_stdout(add => listings.overlaps(analysis, add))
     :report => {
       findings = report.examine(analysis)
       io.with_stdout(add => report.write(analysis, findings, add))
