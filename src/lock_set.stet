@@ -46,6 +46,10 @@ pub fn certainly_held(sets: [LockSet]) -> List<LockId> {
 
 // The locks that are in at least one of the sets.
 pub fn possibly_held(sets: [LockSet]) -> List<LockId> {
+  claim every lock: LockId {
+    result.has(lock) == any set in sets { set.locks.has(lock) }
+  }
+
   var locks = sets.flat_map(set => copy set.locks)
   locks.sort()
   locks.dedup()
@@ -57,6 +61,18 @@ pub fn possibly_held(sets: [LockSet]) -> List<LockId> {
 // locks is held can also go wrong under one of the smaller sets. Without this, n locks that may
 // each be held would make 2^n sets.
 pub fn is_redundant(set: LockSet, known: [LockSet]) -> Bool {
+  // Whatever doesn't share a lock with a dropped set doesn't share one with a kept set either, and
+  // there's such a kept set for each of the dropped one's locks.
+  claim if result {
+    every other: LockSet {
+      if not set.shares_a_lock(other) {
+        (any kept in known { not kept.shares_a_lock(other) }) and every lock in set.locks {
+          any kept in known { kept.has(lock) and not kept.shares_a_lock(other) }
+        }
+      }
+    }
+  }
+
   parts = known.filter(part => part.is_within(set))
   not parts.is_empty() and set.locks.all(lock => parts.any(part => part.has(lock)))
 }

@@ -54,23 +54,56 @@ pub fn is_race(a: Usage, b: Usage) -> Bool {
   not a.held.shares_a_lock(b.held) and is_conflict(a, b)
 }
 
+// The races on one variable, by their two statements, with the earlier first.
+type Races = Map<(SiteId, SiteId), Race>
+
+spec fn has_every_pair(races: Races, a: Usage, b: Usage) -> Bool {
+  every a_site, _ in a.points {
+    every b_site, _ in b.points { races.has((min(a_site, b_site), max(a_site, b_site))) }
+  }
+}
+
+// Whether the races between one Usage and those from it up to `end` are all there.
+spec fn has_races_of(races: Races, usages: [Usage], i: Int, end: Int) -> Bool {
+  every j in i..end {
+    if 0 <= i and j < usages.size and is_race(usages[i], usages[j]) {
+      has_every_pair(races, usages[i], usages[j])
+    }
+  }
+}
+
 // Returns one race for each pair of statements that has any, in the order of the source.
 pub fn find_races(usages: [Usage]) -> List<Race> {
-  // This is the usual case, and it saves comparing every pair.
-  if not lock_set.certainly_held(usages.map(usage => copy usage.held)).is_empty() { return [] }
+  races_by_sites(usages).values().sorted_by(race => (race.first.site, race.second.site))
+}
 
-  var races = Map<(SiteId, SiteId), Race>()
-  for at, a in usages {
-    for b in usages[at..] {
-      if is_race(a, b) { add_races(edit races, a, b) }
+fn races_by_sites(usages: [Usage]) -> Races {
+  // No pair of accesses that races is left out.
+  claim every i in 0..usages.size { has_races_of(result, usages, i, usages.size) }
+
+  var races = Races()
+
+  // This is the usual case, and it saves comparing every pair.
+  if not lock_set.certainly_held(usages.map(usage => copy usage.held)).is_empty() { return races }
+
+  for at in 0..usages.size {
+    invariant every i in 0..at { has_races_of(races, usages, i, usages.size) }
+
+    for other in at..usages.size {
+      invariant every i in 0..at { has_races_of(races, usages, i, usages.size) }
+      invariant has_races_of(races, usages, at, other)
+
+      if is_race(usages[at], usages[other]) { add_races(edit races, usages[at], usages[other]) }
     }
   }
 
-  races.values().sorted_by(race => (race.first.site, race.second.site))
+  races
 }
 
-fn add_races(edit races: Map<(SiteId, SiteId), Race>, a: Usage, b: Usage) {
+fn add_races(edit races: Races, a: Usage, b: Usage) {
   proved require is_race(a, b)
+  claim has_every_pair(races, a, b)
+  claim every key, _ in old races { races.has(key) }
 
   for a_site, a_point in a.points {
     for b_site, b_point in b.points {

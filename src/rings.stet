@@ -19,6 +19,10 @@ pub type Ring { pub readonly members: List<Member> }
       every lock in @members[i].wait.held.locks { not @members[j].wait.held.locks.has(lock) }
     }
   }
+  // And `spawn` and `join` let each two of them run at the same time.
+  claim every j in 0..@members.size {
+    every i in 0..j { @members[i].wait.timing.overlaps(@members[j].wait.timing) }
+  }
 
 // `source` and `target` are the numbers of resources, and `wait` is an index into the waits.
 data Edge { source: Size, target: Size, withholds: Resource, wait: Size }
