@@ -1,5 +1,5 @@
 // These tests run the real main on a simulated machine.
-import server/scenarios { CommandResult, run_command, write_file }
+import server/scenarios { CommandResult, run_command, start_command, write_file }
 
 fn with_tool(scene: fn()) { scenarios.run(main, autostart: false, scene) }
 
@@ -162,5 +162,45 @@ test "a sound program has its guards listed, and exits with 0" with scenarios {
 
       0 races, 0 lock cycles, 0 lock misuses
       """
+  })
+}
+
+const bank: [u8] = embed "../examples/bank.par"
+const gated: [u8] = embed "../examples/gated.par"
+const philosophers: [u8] = embed "../examples/philosophers.par"
+
+test "each example has the findings that its comment describes" with scenarios {
+  with_tool(() => {
+    expect output_of("", bank.utf8_lossy(), exit_code: 1)
+      .ends_with("\n1 race, 1 lock cycle, 0 lock misuses")
+    expect output_of("", gated.utf8_lossy()).ends_with("\n0 races, 0 lock cycles, 0 lock misuses")
+    expect output_of("", philosophers.utf8_lossy(), exit_code: 1)
+      .starts_with("lock cycle: fork1 -> fork2 -> fork3 -> fork1\n")
+  })
+}
+
+test "a damaged program is refused or analyzed, and never causes a panic" {
+  for example in [bank, gated, philosophers] {
+    for at in 0..example.size {
+      for patch in ["", "}", "(", "a", "\n", "é", " return "] {
+        source = concat([example[..at], patch, example[at + 1..]]).utf8_lossy()
+        code = lowering.lower(parser.parse(source)) catch mistake {
+          expect mistake.at <= source.size
+          continue
+        }
+
+        analysis = overlap.analyze(code)
+        report.write(analysis, report.examine(analysis), _ => {})
+      }
+    }
+  }
+}
+
+test "a reader that goes away ends the tool with 141" with scenarios {
+  with_tool(() => {
+    write_file("bank", bank)
+    process = start_command("bank")
+    process.close_output()
+    expect process.wait_for_exit(1m) == 141
   })
 }

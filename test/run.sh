@@ -18,8 +18,13 @@ expect_text() {
   grep -qF -- "$2" "$1" || { echo "expected '$2' in $1, but got: $(cat "$1")"; exit 1; }
 }
 
-echo 'fn main() {}' > empty.par
-expect_exit 0 "$PROGRAM" empty.par
+echo 'shared x lock a fn main() { spawn f() f() } fn f() { with a { x += 1 } }' > safe.par
+expect_exit 0 "$PROGRAM" safe.par
+expect_text out 'guarded by a'
+
+echo 'shared x fn main() { spawn f() f() } fn f() { x += 1 }' > racy.par
+expect_exit 1 "$PROGRAM" - < racy.par
+expect_text out 'race on x'
 
 expect_exit 2 "$PROGRAM" missing
 expect_text err 'no such file or folder'

@@ -1,0 +1,55 @@
+#!/bin/sh
+# Runs the built program, $PROGRAM, on large programs of the shapes that strain each analysis.
+set -eu
+
+# Analyzes what an awk program prints, and checks the report's last line.
+check() {
+  awk "BEGIN { $2 }" > large.par
+  summary=$("$PROGRAM" large.par | tail -n 1)
+  [ "$summary" = "$1" ] || { echo "expected '$1', but got '$summary' for: $2"; exit 1; }
+}
+
+clean='0 races, 0 lock cycles, 0 lock misuses'
+
+# A chain of 100,000 calls.
+check "$clean" 'n = 100000
+  for (i = 0; i < n; i++) print "fn f" i "() { with a { x += 1 } f" i + 1 "() }"
+  print "fn f" n "() {} fn main() { spawn f0() f0() } shared x lock a"'
+
+# A helper that is called under each of 20,000 locks.
+check "$clean" 'n = 20000
+  for (i = 0; i < n; i++) print "lock m" i
+  print "shared x lock a fn log() { with a { x += 1 } } fn main() { spawn f() f() } fn f() {"
+  for (i = 0; i < n; i++) print "with m" i " { log() }"
+  print "}"'
+
+# Blocks nested as deep as they may be.
+check "$clean" 'n = 999
+  for (i = 0; i < n; i++) print "lock m" i
+  print "shared x fn main() { spawn f() f() } fn f() {"
+  for (i = 0; i < n; i++) print "with m" i " { x += 1"
+  for (i = 0; i <= n; i++) print "}"'
+
+# A ring of 5,000 philosophers.
+check '0 races, 1 lock cycle, 0 lock misuses' 'n = 5000
+  for (i = 0; i < n; i++) print "lock m" i
+  print "fn eat(lock left, lock right) { with left { with right {} } } fn main() {"
+  for (i = 0; i < n; i++) print "spawn eat(m" i ", m" (i + 1) % n ")"
+  print "}"'
+
+# Every order of 100 locks, which makes more cycles than could ever be listed.
+orders='n = 100
+  for (i = 0; i < n; i++) print "lock m" i
+  print "fn f() {"
+  for (i = 0; i < n; i++) for (j = 0; j < n; j++) if (i != j) print "with m" i " { with m" j " {} }"
+  print "} lock gate fn gated() { with gate { f() } }"'
+check '0 races, 4,950 lock cycles, 0 lock misuses' "$orders"'
+  print "fn main() { while ? { spawn f() } }"'
+check "$clean" "$orders"'
+  print "fn main() { while ? { spawn gated() } }"'
+
+# 1,000 writes that all race with each other.
+check '500,500 races, 0 lock cycles, 0 lock misuses' '
+  print "shared x fn main() { while ? { spawn f() } } fn f() {"
+  for (i = 0; i < 1000; i++) print "x += 1"
+  print "}"'
