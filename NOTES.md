@@ -17,3 +17,19 @@
 5. Statements that `spawn` and `join` keep apart are never reported as a race or a ring.
 6. A lock that's shown as certainly held at a statement is held there in every run.
 7. A variable that's called guarded has no race.
+
+## Other rules
+- A race is reported once for each variable and pair of statements, with one example of the locks
+  and the calls. A statement that two threads can run may race with itself.
+- Not every lock cycle is listed, since there can be exponentially many. There are enough to show
+  each statement that can wait in one, with each lock that it can withhold there.
+- A thread that takes a lock that it holds waits for ever, so nothing after that on its path is
+  analyzed. Releasing a lock that it doesn't hold does nothing.
+- Only accesses that conflict with another count toward a guard. Where there's a race, the lock
+  that's suggested is the one that the most statements always hold. A tie goes to the one that the
+  most statements ever hold, and then to the one that's declared first.
+- `--show overlap` goes by `spawn` and `join` alone, and ignores locks. Both listings exit with 0.
+- A function that's never called is checked for mistakes in its names, but has no findings.
+- A local, a parameter or a handle can't have the name of a global. A handle is declared by the
+  first `spawn` that names it, which has to come before its `join` in the source.
+- Names are ASCII. Blocks nest up to 1,000 deep. Only the first mistake in a program is reported.

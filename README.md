@@ -1,3 +1,104 @@
 # racecheck
 
-Finds data races and lock cycles in programs written in a small threaded language.
+Reads a program in a small threaded language, without running it, and reports:
+
+- **races:** two accesses to one variable, at least one a write, that may happen at the same time
+  with no lock certainly held by both
+- **lock cycles:** rings of threads that could wait on each other, for a lock or in a `join`
+- **lock misuses:** a lock that's taken twice, released without being held, or kept when its thread
+  ends
+- **guards:** the lock that appears to protect each variable
+
+## Running it
+
+Build it with `stet build -o racecheck`, and then:
+
+    ./racecheck examples/bank.par                  # the report; - reads standard input
+    ./racecheck --show locks examples/bank.par     # the locks held as each statement begins
+    ./racecheck --show overlap examples/bank.par   # the lines that may run beside each statement
+
+The first prints this. Places are `line:column`, and each comes with calls that lead to it.
+
+    race on visits
+      5:14 `visits += 1` writes it, holding till, ledger
+        in thread deposit > count at 9:34
+      5:14 `visits += 1` writes it, holding no lock
+        in thread withdraw > count at 17:3
+
+    lock cycle: till -> ledger -> till
+      9:5 `with ledger` waits for ledger, holding till
+        in thread deposit
+      15:5 `with till` waits for till, holding ledger
+        in thread withdraw
+
+    variable  guard
+    balance   guarded by till, ledger
+    fee       none needed: no write overlaps another access
+    visits    RACY: appears to need till, which may be missing at 5:14
+
+    1 race, 1 lock cycle, 0 lock misuses
+
+It exits with 1 if the report has a race, a cycle or a misuse, with 2 if the command line or the
+program can't be read, with 3 if output was lost, and otherwise with 0.
+
+## The language
+
+    shared hits, limit    // variables that all threads see
+    lock table
+
+    // Locks and shared variables are passed by reference. Other parameters are values.
+    fn bump(lock guard, shared counter, amount) {
+      with guard { counter += amount }
+    }
+
+    fn main() {
+      limit = 10
+      while ? { pool += spawn bump(table, hits, 1) }
+      join pool
+      let total = hits
+    }
+
+| Statement | What it does |
+|-|-|
+| `x = e`, `x += e`, `x -= e` | Reads the variables in `e`, and writes `x`. |
+| `let n = e` | Declares a local, for the rest of the function. |
+| `acquire m`, `release m` | Takes or gives up a lock, in any order and any function. Locks aren't reentrant. |
+| `with m { … }` | Holds a lock for a block, however the block is left. |
+| `f(a, b)` | Calls a function. It may be recursive, and returns no value. |
+| `t = spawn f(a, b)` | Starts a thread that holds no locks. Any earlier thread in `t` goes on, and can't be joined. |
+| `t += spawn f()`, `spawn f()` | Adds a thread to those in `t`, or starts one that nobody joins. |
+| `join t` | Waits for every thread in `t`. A handle is local to one call of its function. |
+| `if e { … } else if e { … } else { … }` | May take any branch. |
+| `while e { … }`, `break`, `continue`, `return` | A loop may run any number of times, or none. |
+
+An expression has names, whole numbers, `?` for an unknown value, parentheses and the operators
+`+ - * / % == != < <= > >= && || !`. A `;` after a statement is optional. A run begins in `main`,
+and a thread goes on after whatever started it has ended.
+
+## False alarms and cost
+
+Values are never computed, so two `if`s with the same condition are taken to be independent. Only
+`spawn` and `join` put statements in order: a flag, or a lock that's handed over, doesn't. The
+members of a cycle are checked two at a time, so three that never all run at once can be reported.
+
+A generated program of 170,000 lines, with 200 locks and 100 threads, takes under two seconds. But a
+function is analyzed once for each set of locks that it's called with, so a program that's built to
+have very many sets, or very many cycles that are all just prevented, can take exponential time.
+
+## What's proved and what's tested
+
+These are proved, given the locks and the overlaps that were worked out for each statement:
+
+- Every race names two accesses to one variable, at least one a write, with no lock in common.
+- Comparing a variable's accesses leaves out no pair that races.
+- No two members of a lock cycle hold the same lock, and each two of them may overlap.
+- A variable is called `RACY` exactly when two of its accesses race, and a lock that it's
+  `guarded by` is held by every access that conflicts with another.
+
+Working out those locks and overlaps is only tested, apart from a few operations on sets of locks.
+So are finding every cycle, the misuses, the chains of calls, the parser and the printed words.
+
+The main test makes 1,000 random programs, and has a separate interpreter try their interleavings,
+up to a limit. Every race and deadlock that it meets has to be reported. Where it can try them all
+and no lock is taken twice, the locks and the overlaps have to match exactly, and so do the races if
+locks are only taken by `with`. Those programs have no parameters, which example tests cover.
