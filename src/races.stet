@@ -51,6 +51,13 @@ pub fn is_conflict(a: Usage, b: Usage) -> Bool {
 }
 
 pub fn is_race(a: Usage, b: Usage) -> Bool {
+  // The other claims rest on this function, so this spells out what it means.
+  claim result
+    == (a.access.variable == b.access.variable
+      and (a.access.writes or b.access.writes)
+      and b.timing.overlaps(a.timing)
+      and every lock in b.held.locks { not a.held.locks.has(lock) })
+
   not a.held.shares_a_lock(b.held) and is_conflict(a, b)
 }
 
@@ -87,8 +94,6 @@ fn races_by_sites(usages: [Usage]) -> Races {
   if not lock_set.certainly_held(usages.map(usage => copy usage.held)).is_empty() { return races }
 
   for at in 0..usages.size {
-    invariant every i in 0..at { has_races_of(races, usages, i, usages.size) }
-
     for other in at..usages.size {
       invariant every i in 0..at { has_races_of(races, usages, i, usages.size) }
       invariant has_races_of(races, usages, at, other)
