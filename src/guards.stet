@@ -38,7 +38,22 @@ pub fn infer(usages: [Usage]) -> Guard {
   contested = usages.filter(a => usages.any(b => is_conflict(a, b)))
   if contested.is_empty() { return :unneeded }
   common = lock_set.certainly_held(contested.map(usage => copy usage.held))
-  if not common.is_empty() { return :guarded(common) }
+
+  // Both sides of a conflict are contested, so both hold the common locks.
+  prove every a in usages {
+    every b in usages {
+      if is_conflict(a, b) {
+        every lock in common { a.held.locks.has(lock) and b.held.locks.has(lock) }
+      }
+    }
+  }
+
+  if common.first() is some(lock) {
+    // The first of them is enough to rule out a race.
+    prove common.has(lock)
+    return :guarded(common)
+  }
+
   if not usages.any(a => usages.any(b => is_race(a, b))) { return :pairwise }
 
   (lock, missing_at) = likeliest(contested) else return :unguarded
