@@ -122,6 +122,37 @@ test "a lock cycle is reported with each wait, and exits with 1" with scenarios 
   })
 }
 
+test "each statement at which a joined thread can be stuck is shown" with scenarios {
+  source = `
+    lock a, b
+    fn worker() {
+      with a { }
+      with b { with a { } }
+    }
+    fn main() {
+      t = spawn worker()
+      with a { join t }
+    }
+    `
+  with_tool(() => {
+    expect output_of("", source, exit_code: 1) == """
+      lock cycle: a -> thread worker -> a
+        8:12 `join t` waits for thread worker, holding a
+          in thread main
+        3:3 `with a` waits for a, holding no lock
+          in thread worker
+
+      lock cycle: a -> thread worker -> a
+        8:12 `join t` waits for thread worker, holding a
+          in thread main
+        4:12 `with a` waits for a, holding b
+          in thread worker
+
+      0 races, 2 lock cycles, 0 lock misuses
+      """
+  })
+}
+
 test "each misuse of a lock is reported, and exits with 1" with scenarios {
   source = `
     lock a, b

@@ -74,6 +74,20 @@ test "a recursion that joins its own kind is no ring" {
   expect rings_in(`fn main() { if ? { t = spawn main(); ab(); join t } }`) == []
 }
 
+test "a recursion's join is shown if a ring can pass through it" {
+  main = `fn main() { t = spawn f(); with c { join t } }`
+  expect rings_in(main + `fn f() { if ? { u = spawn f(); join u } else { with c {} } }`)
+    == ["c f()", "c f() f()"]
+
+  // The ring comes back through f's join, which two threads can't be at if it holds a lock.
+  others = `fn g() { if ? { u = spawn h(); join u } with c {} } fn h() { u = spawn f(); join u }`
+  expect rings_in(main + others + `fn f() { u = spawn g(); join u }`)
+    == ["c f() g()", "c f() g() h() f() g()"]
+  expect rings_in(main + others + `fn f() { u = spawn g(); with d { join u } }`)
+      .count(ring => ring.starts_with("c "))
+    == 1
+}
+
 test "one function makes a ring if it's passed its locks in both orders" {
   both = `fn both(lock first, lock second) { with first { with second {} } }`
   expect rings_in(both + `fn main() { spawn both(a, b); both(b, a) }`) == ["a b"]
