@@ -1,34 +1,39 @@
 // Runs a Sketch in every interleaving, and records what it sees. It's written from README.md's
 // description of the language, and uses none of the tool's code.
-import ./sketches { Line, Sketch, handle_count, lock_count }
+import ./sketches { Line, Sketch, function_name, handle_count }
 
-const max_threads = 4
 const max_calls = 4
-const max_states = 1500
+
+pub data Limits { threads: Int = 4, states: Int = 1500 }
 
 pub data Sightings {
-  is_complete: Bool = true,             // No run was cut off by the limits above.
+  is_complete: Bool = true,             // No run was cut off by a limit.
   held: Map<Line, Set<Int>> = Map(),    // Each set of locks has a bit for each lock.
   together: Set<(Line, Line)> = Set(),  // Two threads were about to run these, in either order.
   ungated: Set<(Line, Line)> = Set(),   // The same, while they had no lock in common.
-  stuck: Set<(Line, Int)> = Set(),      // A thread waited here in a ring, withholding this lock.
+  stuck: Set<(Line, Text)> = Set(),     // A thread waited here in a ring, withholding this.
   relocks: Set<Line> = Set(),
 }
 
 type Task = run(Line) | unlock(Line, lock: Int) | loop_back(Line) | end_call
 
 // The last task is the next. Each call has `handle_count` handles, with a bit for each thread.
-data Thread { tasks: List<Task> = [], held: Int = 0, handles: List<Int> = [] }
+data Thread { function: Int, tasks: List<Task> = [], held: Int = 0, handles: List<Int> = [] }
 
 type World = List<Thread>
 
-type Explorer { sketch: Sketch, locks_exclude: Bool, seen: Sightings = Sightings {} }
+type Explorer {
+  sketch: Sketch,
+  locks_exclude: Bool,
+  limits: Limits,
+  seen: Sightings = Sightings {},
+}
 
 // Unless `locks_exclude`, a thread doesn't wait for a lock that another holds. Such runs show all
 // that `spawn` and `join` allow, which is what the tool is meant to compute.
-pub fn explore(sketch: Sketch, locks_exclude: Bool) -> Sightings {
-  var explorer = Explorer { sketch, locks_exclude }
-  start: World = [explorer.entered(Thread {}, 0)]
+pub fn explore(sketch: Sketch, locks_exclude: Bool, limits: Limits = Limits {}) -> Sightings {
+  var explorer = Explorer { sketch, locks_exclude, limits }
+  start: World = [explorer.entered(Thread { function: 0 }, 0)]
   var visited = Set.of([start]), queue = Deque<World>()
   queue.push_back(start)
   while queue.pop_front() is some(world) {
@@ -36,7 +41,7 @@ pub fn explore(sketch: Sketch, locks_exclude: Bool) -> Sightings {
     for id in 0..world.size {
       for next in explorer.moves(world, id) {
         if visited.has(next) { continue }
-        if visited.size == max_states {
+        if visited.size == limits.states {
           explorer.seen.is_complete = false
           continue
         }
@@ -80,11 +85,16 @@ fn Explorer.observe(edit self, world: World) {
       if (thread.held & other.held) == 0 { @seen.ungated.add((line, other_line)) }
     }
 
-    // If this thread waits for a lock, does its holder wait for this thread in turn?
-    lock = @wanted_lock(thread) else continue
-    for holder in @blockers(world, id) {
-      holder_line = world[holder].line() else continue
-      if @waits_for(world, holder, id) { @seen.stuck.add((holder_line, lock)) }
+    // If this thread waits for another, does that one wait for this thread in turn?
+    for blocker in @blockers(world, id) {
+      blocker_line = world[blocker].line() else continue
+      if not @waits_for(world, blocker, id) { continue }
+      withheld = match @wanted_lock(thread) {
+        some(lock) => "m{lock}"
+        none => "thread {function_name(world[blocker].function)}"
+      }
+
+      @seen.stuck.add((blocker_line, withheld))
     }
   }
 }
@@ -152,13 +162,13 @@ fn Explorer.run(edit self, take world: World, id: Int, line: Line) -> List<World
       thread = @entered(thread, function)
     }
     :spawn(function, handle, is_added) => {
-      if world.size == max_threads { return @cut_off() }
+      if world.size == @limits.threads { return @cut_off() }
       if handle is some(kept) {
         if not is_added { thread.handle(kept) = 0 }
         thread.handle(kept) |= 1 << world.size
       }
 
-      world.push(@entered(Thread {}, function))
+      world.push(@entered(Thread { function }, function))
     }
     :join(handle) => for other_id, other in world {
       if (thread.handle(handle) & (1 << other_id)) != 0 and not other.tasks.is_empty() { return [] }

@@ -12,7 +12,7 @@ data Answers {
   possible: Map<Line, Int> = Map(),
   together: Set<(Line, Line)> = Set(),
   races: Set<(Line, Line)> = Set(),
-  stuck: Set<(Line, Int)> = Set(),
+  stuck: Set<(Line, Text)> = Set(),
   relocks: Set<Line> = Set(),
   ring_mates: Set<(Line, Line)> = Set(),
 }
@@ -47,7 +47,7 @@ fn answers_for(sketch: Sketch) -> Answers {
     for at, member in ring.members {
       line = sites[member.wait.site].line
       expect member.wait.wants == ring.members[(at + 1) % ring.members.size].withholds
-      if member.withholds is :lock(lock) { answers.stuck.add((line, lock)) }
+      answers.stuck.add((line, resource_name(analysis.code, member.withholds)))
       for mate in ring.members[..at] { answers.ring_mates.add((line, sites[mate.wait.site].line)) }
     }
   }

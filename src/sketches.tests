@@ -1,9 +1,9 @@
 // Makes small random programs, both as text for the tool and as data for the explorer.
 import random
 
-pub const function_count = 4
-pub const variable_count = 2
-pub const lock_count = 3
+const function_count = 4
+const variable_count = 2
+const lock_count = 3
 pub const handle_count = 2
 
 // There's one statement on a line, so a line's number identifies it.
@@ -49,7 +49,7 @@ pub fn from_seed(seed: Int) -> Sketch {
   writer.sketch
 }
 
-fn function_name(function: Int) -> Text {
+pub fn function_name(function: Int) -> Text {
   if function == 0 { "main" } else { "f{function}" }
 }
 
@@ -134,4 +134,97 @@ fn Writer.spawn(edit self, function: Int) -> Statement {
 fn Writer.simple(edit self, text: Str, take statement: Statement) -> Statement {
   _ = @line(text)
   statement
+}
+
+const tangle_function_count = 5
+const tangle_lock_count = 4
+
+// A tangle has no variables. It's nested locks, spawns and joins, so it's rich in cycles.
+pub fn tangle_from_seed(seed: Int) -> Sketch {
+  var writer = Writer { rng: random.new(seed), sketch: Sketch { is_tidy: seed % 4 != 0 } }
+  _ = writer.line("lock m0, m1, m2, m3")
+  for function in 0..tangle_function_count {
+    _ = writer.line("fn {function_name(function)}() \{")
+    var body = writer.knot(Scope { function })
+    if function == 0 or writer.rng.chance(0.5) { body.append(writer.knot(Scope { function })) }
+    _ = writer.line("}")
+    writer.sketch.bodies.push(body)
+  }
+
+  writer.sketch
+}
+
+// Writes a few statements of a tangle. The first functions mostly start threads, often inside m0,
+// and the last ones mostly take two locks.
+fn Writer.knot(edit self, scope: Scope) -> List<Line> {
+  inner = Scope { ..scope, depth: scope.depth + 1 }
+  later = tangle_function_count - 1 - scope.function
+  is_busy =
+    (later > 0 or @rng.chance(0.1)) and @rng.chance(1.0 - 0.17 * F64(scope.function + scope.depth))
+  if not is_busy { return @nested_locks(scope.held, 2) }
+
+  function = if later > 0 { scope.function + 1 + @rng.below(later) } else { 1 + @rng.below(4) }
+  call = "{function_name(function)}()"
+  gate = if @rng.chance(0.7) { 0 } else { @rng.below(tangle_lock_count) }
+  match @rng.below(20) {
+    0..=4 => @fork(inner, function)
+    5..=11 if not scope.held.has(gate) => {
+      line = @line("with m{gate} \{")
+      gated = Scope { ..inner, held: scope.held + [gate] }
+      body = if @rng.chance(0.7) { @fork(gated, function) } else { @knot(gated) }
+      [@close(line, :holding(gate, body))]
+    }
+    12..=14 => [@put("spawn {call}", :spawn(function, none, false))]
+    15 => {
+      line = @line("if ? \{")
+      then = @knot(inner)
+      _ = @line("} else \{")
+      otherwise = @knot(inner)
+      [@close(line, :choose(then, otherwise))]
+    }
+    16 if not @sketch.is_tidy => [
+      @put("release m{gate}", :release(gate)),
+      @put("acquire m{gate}", :acquire(gate)),
+    ]
+    else => [@put(call, :call(function))]
+  }
+}
+
+// A spawn, perhaps something beside the new thread, and a join that may be skipped.
+fn Writer.fork(edit self, scope: Scope, function: Int) -> List<Line> {
+  handle = @rng.below(handle_count)
+  is_added = @rng.chance(0.7)
+  operator = if is_added { "+=" } else { "=" }
+  spawn = "t{handle} {operator} spawn {function_name(function)}()"
+  var lines: List<Line> = [@put(spawn, :spawn(function, handle, is_added))]
+  if @rng.chance(0.6) { lines.append(@knot(scope)) }
+
+  lock = @rng.below(tangle_lock_count)
+  roll = @rng.below(10)
+  if roll > 1 or scope.held.has(lock) { return lines + [@put("join t{handle}", :join(handle))] }
+  line = @line(if roll == 0 { "if ? \{" } else { "with m{lock} \{" })
+  body: List<Line> = [@put("join t{handle}", :join(handle))]
+  lines + [@close(line, if roll == 0 { :choose(body, []) } else { :holding(lock, body) })]
+}
+
+fn Writer.nested_locks(edit self, held: [Int], count: Int) -> List<Line> {
+  lock = if @rng.chance(0.8) { 1 + @rng.below(2) } else { @rng.below(tangle_lock_count) }
+  if count == 0 or held.size == tangle_lock_count { return [] }
+  if held.has(lock) { return @nested_locks(held, count) }
+  line = @line("with m{lock} \{")
+  body = @nested_locks(held + [lock], count - 1)
+  [@close(line, :holding(lock, body))]
+}
+
+fn Writer.put(edit self, text: Str, take statement: Statement) -> Line {
+  line = @line(text)
+  @sketch.statements[line] = statement
+  line
+}
+
+// Ends the block of the statement that began at `line`.
+fn Writer.close(edit self, line: Line, take statement: Statement) -> Line {
+  _ = @line("}")
+  @sketch.statements[line] = statement
+  line
 }

@@ -1,0 +1,74 @@
+// Reads the lock cycles in the printed report of a random program, and compares them with its runs.
+import ./explorer { Limits, Sightings }
+import ./lowering
+import ./overlap
+import ./parser
+import ./report
+import ./sketches { Line, Sketch }
+
+// A member of a cycle, in the report's words.
+data Member { line: Line, withholds: Text, holding: Text, stack: Text }
+
+type Cycle = List<Member>
+
+fn cycles_in(sketch: Sketch) -> List<Cycle> {
+  analysis = overlap.analyze(lowering.lower(parser.parse(sketch.text.join("\n"))))
+  var printed = List<u8>()
+  report.write(analysis, report.examine(analysis), piece => printed.extend(piece))
+  printed.utf8_lossy().split_text("\n\n").filter_map(paragraph => {
+    lines = (try paragraph.strip_prefix("lock cycle: ")).lines()
+    names = lines[0].split_text(" -> ").list()
+    List.filled_by(names.size - 1, at => member(names[at], lines[2 * at + 1], lines[2 * at + 2]))
+  })
+}
+
+fn member(withholds: Str, wait: Str, stack: Str) -> Member {
+  line = wait.trim().cut(':').0.to_int() else panic("a wait begins with its place")
+  holding = wait.cut_text(", holding ").1 else panic("a wait ends with its locks")
+  Member { line, withholds, holding, stack: stack.trim_prefix("    in thread ") }
+}
+
+// Each statement that waits in a real deadlock is shown, with what it withholds there.
+fn expect_each_wait_shown(cycles: [Cycle], real: Sightings) {
+  shown = Set.of(cycles.flat_map(cycle => cycle.map(each => (each.line, copy each.withholds))))
+  expect real.stuck.difference(shown).is_empty()
+}
+
+// A cycle begins with a lock, and those that differ in one member are in that member's order.
+fn expect_source_order(cycles: [Cycle]) {
+  for at, later in cycles {
+    expect not later[0].withholds.starts_with("thread ")
+    for earlier in cycles[..at].filter(cycle => cycle.size == later.size) {
+      for turn in 0..later.size {
+        pairs = List.filled_by(later.size, i => (earlier[i], later[(i + turn) % later.size]))
+        if pairs.all(((a, b)) => a.withholds == b.withholds)
+            and pairs.filter(((a, b)) => a.line != b.line) is [(a, b)] {
+          expect a.line < b.line
+        }
+      }
+    }
+  }
+}
+
+data Tally { stuck: Int = 0, stuck_in_join: Int = 0 }
+
+fn check_seed(seed: Int, edit tally: Tally) {
+  sketch = sketches.tangle_from_seed(seed)
+  cycles = cycles_in(sketch)
+  expect_source_order(cycles)
+
+  limits = Limits { threads: 6, states: 2000 }
+  real = explorer.explore(sketch, locks_exclude: true, limits: limits)
+  expect_each_wait_shown(cycles, real)
+  tally.stuck += Int(not real.stuck.is_empty())
+  tally.stuck_in_join += Int(real.stuck.any(((_, withheld)) => withheld.starts_with("thread ")))
+}
+
+test "the cycles that are shown match every interleaving of a random program" {
+  set_time_limit(120s)
+  var tally = Tally {}
+  for seed in 0..1000 { check_seed(seed, edit tally) }
+
+  // The programs have to be varied enough for that to mean something.
+  expect tally.stuck >= 300 and tally.stuck_in_join >= 100
+}
