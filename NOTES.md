@@ -5,14 +5,13 @@
 - What is a "common outer lock"? We take it as one that two of the participants hold themselves.
   A lock that a parent holds from a `spawn` to its `join` doesn't count as the child's, so a race
   or a ring that only such a lock prevents is still reported.
-- Do "rings of threads that could wait on each other" include waits in `join`? We say yes: a
-  thread that holds a lock and joins a thread that needs it is reported as a ring.
 
 ## Rules that must always hold
 1. If some run of my program has a race, I'm told about it.
 2. A race report names two accesses to one variable, at least one a write, with no lock certainly
    held by both.
-3. If some run of my program ends with threads waiting on each other, I'm told about it.
+3. If some run of my program ends with threads waiting on each other, for locks or in `join`, I'm
+   shown each statement that can wait in that cycle.
 4. A lock cycle is never reported when a common outer lock keeps its participants from overlapping.
 5. Statements that `spawn` and `join` keep apart are never reported as a race or a ring.
 6. A lock that's shown as certainly held at a statement is held there in every run.
@@ -22,7 +21,9 @@
 - A race is reported once for each variable and pair of statements, with one example of the locks
   and the calls. A statement that two threads can run may race with itself.
 - Not every lock cycle is listed, since there can be exponentially many. There are enough to show
-  each statement that can wait in one, with each lock that it can withhold there.
+  each statement that can wait in one, with each lock or thread's end that it can withhold there.
+- A cycle is written from a member that withholds a lock. Cycles are in the source order of their
+  first members, except that those which differ in just one member are in that member's order.
 - A thread that takes a lock that it holds waits for ever, so nothing after that on its path is
   analyzed. Releasing a lock that it doesn't hold does nothing.
 - Only accesses that conflict with another count toward a guard. Where there's a race, the lock

@@ -2,16 +2,19 @@
 //
 // Each wait makes an edge from every resource that it withholds to the one that it wants. A ring is
 // a cycle whose waits can all coincide. There may be exponentially many, so this only finds enough
-// to show every statement that can wait in a ring, with every lock that it can withhold there.
+// to show every statement that can wait in a ring, with all that it can withhold there.
 import bitset { BitSet }
 import graph { Graph }
+import splitmix
 import ./overlap { Analysis }
+import ./program { Program }
 import ./syntax { SiteId }
 import ./waits { Resource, Wait, can_coincide }
 
 // One thread of a ring. It withholds what the member before it wants.
 pub data Member { withholds: Resource, wait: Wait }
 
+// The first member withholds a lock.
 pub type Ring { pub readonly members: List<Member> }
   // No two members hold the same lock, so there's no outer lock that keeps them apart.
   claim every j in 0..@members.size {
@@ -25,6 +28,10 @@ pub type Ring { pub readonly members: List<Member> }
   }
 
 // `source` and `target` are the numbers of resources, and `wait` is an index into the waits.
+//
+// A thread only joins its own children, so joins alone make no ring, even if a recursion makes them
+// a cycle. So each thread's end has a second number, for a search that hasn't yet come to a lock,
+// and the edges that leave it have a copy that leaves that number.
 data Edge { source: Size, target: Size, withholds: Resource, wait: Size }
 
 type EdgeId = Size
@@ -32,7 +39,9 @@ type EdgeId = Size
 type Search {
   waits: List<Wait>,
   edges: List<Edge>,
-  leaving: List<List<EdgeId>>,   // For each resource.
+  starts: List<EdgeId>,          // The edges apart from the copies, with those from locks first.
+  resource_count: Size,          // What's added to a number to make the second one.
+  leaving: List<List<EdgeId>>,   // For each number.
   ruled_out: BitSet = BitSet(),  // Edges that are known to be in no ring.
 }
 
@@ -43,14 +52,9 @@ data Choices { kept: List<EdgeId>, dropped: Set<EdgeId> = Set() }
 pub fn find_rings(analysis: Analysis) -> List<Ring> {
   var search = Search(analysis), rings = List<Ring>()
   var shown = Set<(SiteId, Resource, Resource)>()
-  for id in 0..search.edges.size {
-    edge = copy search.edges[id]
-    wait = search.waits[edge.wait]
-
-    // A thread only joins its own children, so every ring has a lock to start from.
-    if edge.withholds is not :lock(_) or shown.has((wait.site, edge.withholds, wait.wants)) {
-      continue
-    }
+  for id in copy search.starts {
+    wait = search.wait_of(id)
+    if shown.has((wait.site, search.edges[id].withholds, wait.wants)) { continue }
 
     ring = search.ring_through(id) else {
       search.ruled_out.add(id)
@@ -64,7 +68,44 @@ pub fn find_rings(analysis: Analysis) -> List<Ring> {
     rings.push(ring)
   }
 
-  rings
+  in_source_order(rings, analysis.code)
+}
+
+// Sorts rings by their first members, except that those which differ in just one member are in the
+// order of that member, wherever they begin.
+fn in_source_order(take rings: List<Ring>, code: Program) -> List<Ring> {
+  rings.sort_by_int(ring => ring.members[0].wait.site)
+
+  // Each ring joins a group for each member, by a hash of all but that member's statement.
+  var groups = Map<u64, List<(SiteId, Int)>>()
+  for id, ring in rings {
+    var whole: u64 = 0
+    for member in ring.members { whole +%= member.hash(code, member.wait.site) }
+    for member in ring.members {
+      rest = whole -% member.hash(code, member.wait.site) +% member.hash(code, code.sites.size)
+      groups.get_or_insert(rest, []).push((member.wait.site, id))
+    }
+  }
+
+  var comes_after = List.filled(rings.size, List<Int>())
+  for _, edit group in groups {
+    group.sort()
+    for at in 1..group.size { comes_after[group[at].1].push(group[at - 1].1) }
+  }
+
+  order = Graph.of_lists(comes_after).postorder(List.filled_by(rings.size, id => id))
+  var unplaced = List<Ring?>()
+  for ring in take rings { unplaced.push(ring) }
+  order.map(id => unplaced[id].take() else panic("an order has each ring once"))
+}
+
+fn Member.hash(self, code: Program, site: SiteId) -> u64 {
+  var hash = splitmix.increment
+  for part in [site, @withholds.number(code), @wait.wants.number(code)] {
+    hash = splitmix.mix(hash +% u64(part))
+  }
+
+  hash
 }
 
 fn Search.new(analysis: Analysis) -> Search {
@@ -83,11 +124,21 @@ fn Search.new(analysis: Analysis) -> Search {
   order = Graph.from_edges(resource_count, edges.map(edge => (Int(edge.source), Int(edge.target))))
     else panic("there are fewer than 2^30 resources and edges")
   component = order.strongly_connected_components().labels
-  edges.retain(edge => component[edge.source] == component[edge.target])
+  with_locks = Set.of(component[..code.locks.size])
+  edges.retain(edge => {
+    component[edge.source] == component[edge.target] and with_locks.has(component[edge.source])
+  })
 
-  var leaving = List.filled(resource_count, List<EdgeId>())
+  starts =
+    List<EdgeId>.filled_by(edges.size, id => id).sorted_by(id => edges[id].withholds is :end_of(_))
+  for edge in edges.filter(each => each.withholds is :end_of(_)) {
+    shift = if all_waits[edge.wait].wants is :end_of(_) { resource_count } else { 0 }
+    edges.push(Edge { ..edge, source: edge.source + resource_count, target: edge.target + shift })
+  }
+
+  var leaving = List.filled(2 * resource_count, List<EdgeId>())
   for id, edge in edges { leaving[edge.source].push(id) }
-  Search { waits: all_waits, edges, leaving }
+  Search { waits: all_waits, edges, starts, resource_count, leaving }
 }
 
 // Takes the shortest way back to `start`. If two of its waits clash, a ring either does without the
@@ -95,7 +146,7 @@ fn Search.new(analysis: Analysis) -> Search {
 fn Search.ring_through(self, start: EdgeId) -> Ring? {
   var untried: List<Choices> = [Choices { kept: [start] }]
   while untried.pop() is some(choices) {
-    cycle = @shortest_cycle(start, choices) else continue
+    cycle = @from_a_lock(@shortest_cycle(start, choices) else continue)
     members = cycle.map(id => Member { withholds: @edges[id].withholds, wait: @wait_of(id) })
     clash = first_clash(members) else return Ring { members }
 
@@ -106,6 +157,14 @@ fn Search.ring_through(self, start: EdgeId) -> Ring? {
   }
 
   none
+}
+
+// Unless a cycle begins at a lock, turns it to begin at the earliest statement that withholds one.
+fn Search.from_a_lock(self, cycle: [EdgeId]) -> List<EdgeId> {
+  if @edges[cycle[0]].withholds is :lock(_) { return cycle }
+  first = cycle.find_min_by(id => (@edges[id].withholds is :end_of(_), @wait_of(id).site))
+    else panic("a cycle isn't empty")
+  cycle[first..] + cycle[..first]
 }
 
 // Returns the position of a member that can't coincide with a later one.
@@ -125,11 +184,13 @@ fn first_clash(members: [Member]) -> Size? {
   none
 }
 
-// Searches breadth first for a cycle that begins with `start`.
+// Searches breadth first for a cycle that begins with `start`, and has a lock in it.
 fn Search.shortest_cycle(self, start: EdgeId, choices: Choices) -> List<EdgeId>? {
   goal = @edges[start].source
-  var reached_by = Map.of_pairs([(@edges[start].target, start)]), queue = Deque<Size>()
-  queue.push_back(@edges[start].target)
+  is_lockless = (@edges[start].withholds, @wait_of(start).wants) is (:end_of(_), :end_of(_))
+  first: Size = @edges[start].target + if is_lockless { @resource_count } else { 0 }
+  var reached_by = Map.of_pairs([(first, start)]), queue = Deque<Size>()
+  queue.push_back(first)
   while queue.pop_front() is some(resource) {
     for id in @leaving[resource] {
       target = @edges[id].target
