@@ -122,6 +122,90 @@ test "a lock cycle is reported with each wait, and exits with 1" with scenarios 
   })
 }
 
+test "a lock that a thread runs under prevents a cycle, but not a race" with scenarios {
+  cycle = `
+    lock gate, a, b
+    fn ab() { with a { with b { } } }
+    fn one() { with gate { t = spawn ab(); join t } }
+    fn two() { with gate { with b { with a { } } } }
+    fn main() { spawn one(); spawn two() }
+    `
+  race = `
+    shared x
+    lock gate, a, b
+    fn ab() { with a { with b { } } x += 1 }
+    fn one() { with gate { t = spawn ab(); join t } }
+    fn two() { with gate { with b { with a { } } x += 1 } }
+    fn main() { spawn one(); spawn two() }
+    `
+  with_tool(() => {
+    expect output_of("", cycle) == "0 races, 0 lock cycles, 0 lock misuses"
+    expect output_of("", race, exit_code: 1) == """
+      race on x
+        3:33 `x += 1` writes it, holding no lock
+          in thread ab
+        5:46 `x += 1` writes it, holding gate
+          in thread two
+
+      variable  guard
+      x         RACY: appears to need gate, which may be missing at 3:33
+
+      1 race, 0 lock cycles, 0 lock misuses
+      """
+  })
+}
+
+test "threads that share a hold make a cycle, and aren't said to be holding it" with scenarios {
+  source = `
+    lock gate, a, b
+    fn ab() { with a { with b { } } }
+    fn ba() { with b { with a { } } }
+    fn main() { with gate { t += spawn ab(); t += spawn ba(); join t } }
+    `
+  with_tool(() => {
+    expect output_of("", source, exit_code: 1) == """
+      lock cycle: a -> b -> a
+        2:20 `with b` waits for b, holding a
+          in thread ab
+        3:20 `with a` waits for a, holding b
+          in thread ba
+
+      0 races, 1 lock cycle, 0 lock misuses
+      """
+  })
+}
+
+test "a thread that may outlast a hold doesn't run under it" with scenarios {
+  starter = each(
+    `
+      fn pause() { if ? { release gate; acquire gate } }
+      fn one() { with gate { t = spawn ab(); pause(); join t } }
+      `,
+    `
+      fn job() { u = spawn ab(); if ? { join u } }
+      fn one() { with gate { t = spawn job(); join t } }
+      `,
+  )
+  source = """
+    lock gate, a, b
+    fn ab() \{ with a \{ with b \{ } } }
+    {starter}
+    fn two() \{ with gate \{ with b \{ with a \{ } } } }
+    fn main() \{ spawn one(); spawn two() }
+    """
+  with_tool(() => {
+    expect output_of("", source, exit_code: 1) == """
+      lock cycle: a -> b -> a
+        2:20 `with b` waits for b, holding a
+          in thread ab
+        5:33 `with a` waits for a, holding gate, b
+          in thread two
+
+      0 races, 1 lock cycle, 0 lock misuses
+      """
+  })
+}
+
 test "each statement at which a joined thread can be stuck is shown" with scenarios {
   source = `
     lock a, b

@@ -93,3 +93,83 @@ test "one function makes a ring if it's passed its locks in both orders" {
   expect rings_in(both + `fn main() { spawn both(a, b); both(b, a) }`) == ["a b"]
   expect rings_in(both + `fn main() { spawn both(a, b); both(a, b); both(b, c) }`) == []
 }
+
+// The rings when one thread runs `body`, and another takes b and then a inside the gate.
+fn rings_beside_gate(body: Str, functions: Str = "") -> List<Text> {
+  rings_in(
+    "fn one() \{ {body} } {functions}"
+      + `fn two() { with gate { ba() } } fn main() { spawn one(); spawn two() }`
+  )
+}
+
+test "a thread runs under a hold if every path joins it before the release" {
+  expect rings_beside_gate(`with gate { t = spawn ab(); if ? { join t } else { join t } }`) == []
+  expect rings_beside_gate(`with gate { while ? { t += spawn ab() } join t }`) == []
+  expect rings_beside_gate(`while ? { with gate { t = spawn ab(); join t } }`) == []
+  expect rings_beside_gate(`with gate { f() }`, `fn f() { t = spawn ab(); join t }`) == []
+  expect rings_beside_gate(`with gate { with c { t = spawn ab() } join t }`) == []
+
+  expect rings_beside_gate(`with gate { t = spawn ab() } join t`) == ["a b"]
+  expect rings_beside_gate(`t = spawn ab(); with gate { join t }`) == ["a b"]
+  expect rings_beside_gate(`with gate { t = spawn ab(); if ? { return } join t }`) == ["a b"]
+  expect rings_beside_gate(`with gate { while ? { t = spawn ab() } join t }`) == ["a b"]
+  expect rings_beside_gate(`if ? { acquire gate } t = spawn ab(); join t`) == ["a b"]
+  expect rings_beside_gate(`acquire gate; t = spawn ab()`) == ["a b"]
+}
+
+test "a release at any depth of calls ends a hold" {
+  body = `with gate { t = spawn ab(); f(); join t }`
+  expect rings_beside_gate(body, `fn f() { g() } fn g() { release gate; acquire gate }`) == ["a b"]
+  expect rings_beside_gate(body, `fn f() { g() } fn g() { with c {} }`) == []
+}
+
+test "threads run under a hold to any depth, if each is joined" {
+  body = `with gate { t = spawn f(); join t }`
+  expect rings_beside_gate(body, `fn f() { if ? { u = spawn f(); join u } ab() }`) == []
+  expect rings_beside_gate(body, `fn f() { if ? { spawn f() } ab() }`) == ["a b"]
+}
+
+test "only the spawns that may overlap the other member count" {
+  gated = `fn gated() { with gate { f() } } fn f() { t = spawn ab(); join t }`
+  expect rings_in(gated + `fn main() { f(); spawn gated(); with gate { ba() } }`) == []
+  expect rings_in(gated + `fn main() { spawn f(); spawn gated(); with gate { ba() } }`) == ["a b"]
+}
+
+test "two threads that run the same block make different holds" {
+  batches = `
+    fn batch() { with gate { t = spawn job(); join t } }
+    fn main() { spawn batch(); spawn batch() }
+    `
+  expect rings_in(batches + `fn job() { if ? { u = spawn ab(); join u } else { ba() } }`) == []
+  expect rings_in(batches + `fn job() { u = spawn ab(); ba(); join u }`) == ["a b"]
+}
+
+test "one hold doesn't keep apart those who share it" {
+  expect rings_beside_gate(`with gate { t = spawn ab(); ba(); join t }`) == ["a b"]
+  expect rings_beside_gate(`with gate { t = spawn ab(); t += spawn ba(); join t }`) == ["a b"]
+  expect rings_beside_gate(`with gate { t = spawn f(); join t }`, `fn f() { with gate {} }`)
+    == ["gate f()"]
+}
+
+test "a relative that takes the lock for itself has a different hold" {
+  expect rings_beside_gate(`with gate { t = spawn ab(); spawn two(); join t }`) == []
+  expect rings_beside_gate(
+    `with gate { t = spawn ab(); spawn f(); join t }`,
+    `fn f() { with gate { u = spawn ba(); join u } }`,
+  ) == []
+  expect rings_beside_gate(`with gate { t = spawn ab(); t += spawn two(); join t }`)
+    == ["gate two()"]
+}
+
+test "threads that share one hold are still kept apart by another lock" {
+  expect rings_beside_gate(
+    `with gate { t = spawn f(); t += spawn f(); join t }`,
+    `fn f() { with c { if ? { u = spawn ab(); join u } else { u = spawn ba(); join u } } }`,
+  ) == []
+}
+
+test "the lock that a thread runs under may differ from one spawn to another" {
+  both = `with gate { t = spawn ab(); join t } with d { t = spawn ab(); join t }`
+  expect rings_among([both, nest("gate b c"), nest("c a")]) == ["b c a"]
+  expect rings_among([both, nest("gate b c"), nest("d c a")]) == []
+}
