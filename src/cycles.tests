@@ -1,5 +1,5 @@
 // Reads the lock cycles in the printed report of a random program, and compares them with its runs.
-import ./explorer { Limits, Sightings }
+import ./explorer { Limits, Sightings, Spot }
 import ./lowering
 import ./overlap
 import ./parser
@@ -50,7 +50,15 @@ fn expect_source_order(cycles: [Cycle]) {
   }
 }
 
-data Tally { stuck: Int = 0, stuck_in_join: Int = 0 }
+// Each two members of a cycle can be there together, with no outer lock to keep them apart.
+fn expect_members_meet(cycle: Cycle, allowed: Sightings) {
+  spots = cycle.map(each => Spot { line: each.line, holding: each.holding })
+  for at, spot in spots {
+    for other in spots[..at] { expect allowed.meetings.has((spot, other)) }
+  }
+}
+
+data Tally { stuck: Int = 0, stuck_in_join: Int = 0, exact: Int = 0 }
 
 fn check_seed(seed: Int, edit tally: Tally) {
   sketch = sketches.tangle_from_seed(seed)
@@ -62,6 +70,13 @@ fn check_seed(seed: Int, edit tally: Tally) {
   expect_each_wait_shown(cycles, real)
   tally.stuck += Int(not real.stuck.is_empty())
   tally.stuck_in_join += Int(real.stuck.any(((_, withheld)) => withheld.starts_with("thread ")))
+
+  // The tool doesn't notice that joining a thread which waits for its own lock never ends.
+  if cycles.is_empty() { return }
+  allowed = explorer.explore(sketch, locks_exclude: false, limits: limits)
+  if not allowed.is_complete or not allowed.relocks.is_empty() { return }
+  for cycle in cycles { expect_members_meet(cycle, allowed) }
+  tally.exact += 1
 }
 
 test "the cycles that are shown match every interleaving of a random program" {

@@ -13,12 +13,26 @@ pub data Sightings {
   ungated: Set<(Line, Line)> = Set(),   // The same, while they had no lock in common.
   stuck: Set<(Line, Text)> = Set(),     // A thread waited here in a ring, withholding this.
   relocks: Set<Line> = Set(),
+  // Two threads were about to take a lock or to join here, and no outer lock kept them apart.
+  meetings: Set<(Spot, Spot)> = Set(),
 }
+
+// Where a thread is, in the report's words.
+pub data Spot { line: Line, holding: Text }
 
 type Task = run(Line) | unlock(Line, lock: Int) | loop_back(Line) | end_call
 
 // The last task is the next. Each call has `handle_count` handles, with a bit for each thread.
-data Thread { function: Int, tasks: List<Task> = [], held: Int = 0, handles: List<Int> = [] }
+data Thread {
+  function: Int,
+  tasks: List<Task> = [],
+  held: Int = 0,
+  handles: List<Int> = [],
+  under: List<Hold> = [],
+}
+
+// A hold lasts as long as the threads that run under it, so its holder is enough to identify it.
+data Hold { lock: Int, holder: Int }
 
 type World = List<Thread>
 
@@ -61,6 +75,31 @@ fn Thread.line(self) -> Line? {
 
 fn Thread.holds(self, lock: Int) -> Bool { (@held & (1 << lock)) != 0 }
 
+fn locks_in(held: Int) -> List<Int> {
+  List.filled_by(8, lock => lock).filter(lock => (held & (1 << lock)) != 0)
+}
+
+fn holds_of(world: World, id: Int) -> List<Hold> {
+  world[id].under + locks_in(world[id].held).map(lock => Hold { lock, holder: id })
+}
+
+// Whether each of two threads holds the same lock or runs under it, by different holds.
+fn is_kept_apart(world: World, id: Int, other_id: Int) -> Bool {
+  (ours, theirs) = (holds_of(world, id), holds_of(world, other_id))
+  ours.any(a => theirs.any(b => a.lock == b.lock and not (theirs.has(a) and ours.has(b))))
+}
+
+// Returns none unless the thread is at a statement that can wait.
+fn Explorer.spot(self, thread: Thread) -> Spot? {
+  line = try thread.line()
+  if try @sketch.statements.get(line) is not (:acquire(_) | :holding(_, _) | :join(_)) {
+    return none
+  }
+
+  names = locks_in(thread.held).map(lock => "m{lock}")
+  Spot { line, holding: if names.is_empty() { "no lock" } else { names.join(", ") } }
+}
+
 fn Thread.handle(self, handle: Int) -> edit Int { @handles[@handles.size - handle_count + handle] }
 
 fn Thread.plan(edit self, body: [Line]) {
@@ -75,6 +114,7 @@ fn Explorer.entered(self, take thread: Thread, function: Int) -> Thread {
 }
 
 fn Explorer.observe(edit self, world: World) {
+  if not @locks_exclude { @observe_meetings(world) }
   for id, thread in world {
     line = thread.line() else continue
     @seen.held.get_or_insert(line, Set()).add(thread.held)
@@ -95,6 +135,16 @@ fn Explorer.observe(edit self, world: World) {
       }
 
       @seen.stuck.add((blocker_line, withheld))
+    }
+  }
+}
+
+fn Explorer.observe_meetings(edit self, world: World) {
+  spots = world.map(thread => @spot(thread))
+  for id, spot in spots {
+    for other_id, other_spot in spots {
+      (some(a), some(b)) = (spot, other_spot) else continue
+      if id != other_id and not is_kept_apart(world, id, other_id) { @seen.meetings.add((a, b)) }
     }
   }
 }
@@ -168,7 +218,12 @@ fn Explorer.run(edit self, take world: World, id: Int, line: Line) -> List<World
         thread.handle(kept) |= 1 << world.size
       }
 
-      world.push(@entered(Thread { function }, function))
+      var child = @entered(Thread { function }, function)
+      if not @locks_exclude and @held_until_join(thread, world.size) is some(held) {
+        child.under = thread.under + locks_in(held).map(lock => Hold { lock, holder: id })
+      }
+
+      world.push(child)
     }
     :join(handle) => for other_id, other in world {
       if (thread.handle(handle) & (1 << other_id)) != 0 and not other.tasks.is_empty() { return [] }
@@ -194,6 +249,27 @@ fn Explorer.run(edit self, take world: World, id: Int, line: Line) -> List<World
   var forked = copy world
   forked[id] = other
   [world, forked]
+}
+
+// Follows a thread alone, down every path from a spawn until it joins that child. Returns the locks
+// that it holds all the way, or none if a path loses the child.
+fn Explorer.held_until_join(edit self, starter: Thread, child_id: Int) -> Int? {
+  // Here the child is thread 1, which stands still, and other threads are forgotten.
+  child = @entered(Thread { function: 0 }, 0)
+  start = Thread { ..starter, handles: starter.handles.map(bits => ((bits >> child_id) & 1) << 1) }
+  var alone = Explorer { sketch: @sketch, locks_exclude: true, limits: @limits }
+  var visited = Set.of([start]), pending: List<Thread> = [start], held = starter.held
+  while pending.pop() is some(thread) {
+    if thread.handles.all(bits => bits == 0) { return none }
+    held &= thread.held
+    for world in alone.moves([thread, child], 0) {
+      next = Thread { ..world[0], handles: world[0].handles.map(bits => bits & 2) }
+      if visited.add(next) { pending.push(next) }
+    }
+  }
+
+  if not alone.seen.is_complete { @seen.is_complete = false }
+  held
 }
 
 // Drops the tasks before the nearest that `is_target`, apart from those that release a lock.
