@@ -2,9 +2,6 @@
 
 ## Open questions
 - SPEC.md gives no syntax, so the language is ours. README.md describes it.
-- What is a "common outer lock"? We take it as one that two of the participants hold themselves.
-  A lock that a parent holds from a `spawn` to its `join` doesn't count as the child's, so a race
-  or a ring that only such a lock prevents is still reported.
 
 ## Rules that must always hold
 1. If some run of my program has a race, I'm told about it.
@@ -12,7 +9,8 @@
    held by both.
 3. If some run of my program ends with threads waiting on each other, for locks or in `join`, I'm
    shown each statement that can wait in that cycle.
-4. A lock cycle is never reported when a common outer lock keeps its participants from overlapping.
+4. A lock cycle is never reported when a common outer lock keeps its participants from overlapping,
+   whether they hold it or run under it.
 5. Statements that `spawn` and `join` keep apart are never reported as a race or a ring.
 6. A lock that's shown as certainly held at a statement is held there in every run.
 7. A variable that's called guarded has no race.

@@ -75,6 +75,21 @@ An expression has names, whole numbers, `?` for an unknown value, parentheses an
 `+ - * / % == != < <= > >= && || !`. A `;` after a statement is optional. A run begins in `main`,
 and a thread goes on after whatever started it has ended.
 
+## Outer locks
+
+Two threads can't be in one cycle if each holds the same lock or runs under it, by different holds.
+A thread *runs under* a hold when its starter holds the lock at the `spawn` and, on every path, joins
+the thread before it releases the lock or ends. So do the threads that it starts in turn and joins
+on every path, to any depth. Here `ab` can't be in a cycle with another thread that's inside `gate`:
+
+    with gate { t = spawn ab(); join t }
+
+Two threads that run the same `with gate` make different holds. Those who share one hold, such as
+the holder and its child, can still form a cycle, and a child that asks for the lock still waits.
+
+This is for cycles alone. Races, guards, misuses, both listings and the word `holding` go by the
+locks that a thread holds itself.
+
 ## False alarms and cost
 
 Values are never computed, so two `if`s with the same condition are taken to be independent. Only

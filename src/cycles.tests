@@ -85,5 +85,5 @@ test "the cycles that are shown match every interleaving of a random program" {
   for seed in 0..1000 { check_seed(seed, edit tally) }
 
   // The programs have to be varied enough for that to mean something.
-  expect tally.stuck >= 300 and tally.stuck_in_join >= 100
+  expect tally.stuck >= 300 and tally.stuck_in_join >= 100 and tally.exact >= 200
 }

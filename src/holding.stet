@@ -12,12 +12,20 @@ pub data Point { context: ContextId, node: NodeId }
 
 pub data Context {
   function: FunctionId,
-  held: List<List<LockSet>>,  // For each node, the sets on arrival. It's empty if none can arrive.
-  links: List<Link> = [],     // The ways in.
+  held: List<List<LockSet>>,   // For each node, the sets on arrival. It's empty if none can arrive.
+  links: List<Link> = [],      // The ways in. The first is from an older context.
+  outer: LockSet = LockSet(),  // The locks that its thread runs under, once holds.split has told.
 }
 
-// A call, or a spawn if it `starts` a thread.
-pub data Link { source: Point, starts: ThreadId? }
+pub fn Context.entered_with(self) -> read LockSet { @held[program.entry][0] }
+
+// A call, or a spawn if it `starts` a thread. The last two fields are set by holds.split.
+pub data Link {
+  source: Point,
+  starts: ThreadId?,
+  passes: LockSet = LockSet(),   // The source's own locks that the other end has, or runs under.
+  aliases: List<ThreadId> = [],  // What a Timing calls the new thread, if it runs under a lock.
+}
 
 pub const main_context: ContextId = 0
 

@@ -28,6 +28,17 @@ pub fn LockSet.minus(self, lock: LockId) -> LockSet {
   LockSet { locks: @locks.filter(held => held != lock) }
 }
 
+pub fn LockSet.union(self, other: LockSet) -> LockSet {
+  var locks = @locks + other.locks
+  locks.sort()
+  locks.dedup()
+  LockSet { locks }
+}
+
+pub fn LockSet.filter(self, keeps: fn(LockId) -> Bool) -> LockSet {
+  LockSet { locks: @locks.filter(keeps) }
+}
+
 pub fn LockSet.shares_a_lock(self, other: LockSet) -> Bool {
   @locks.any(lock => other.locks.has(lock))
 }

@@ -6,7 +6,8 @@
 import bitset { BitSet }
 import graph { Graph }
 import ./holding { Context, ContextId, Link, Point }
-import ./program { HandleId, Program, ThreadId }
+import ./lock_set { LockSet }
+import ./program { HandleId, LockId, Program, ThreadId }
 import ./running { Flow, Running }
 
 // When a point runs, in terms of threads.
@@ -31,11 +32,21 @@ pub data TimingKey { beside: List<u64>, under: List<u64> }
 
 pub fn Timing.key(self) -> TimingKey { TimingKey { beside: @beside.key(), under: @under.key() } }
 
+// For each lock, the aliases that stand for a shared hold of it, as holds.stet explains.
+pub data Sharers { by_lock: Map<LockId, BitSet> = Map() }
+
+pub fn Sharers.has(self, lock: LockId, alias: ThreadId) -> Bool {
+  @by_lock.get(lock) is some(aliases) and aliases.has(alias)
+}
+
 // A program, with the locks and the Timing of each of its points.
 pub type Analysis {
   pub readonly code: Program,
   pub readonly contexts: List<Context>,
   flows: List<Flow>,
+  // These two are empty unless the contexts have been split by their outer locks.
+  pub readonly sharers: Frozen<Sharers> = Frozen.of(Sharers {}),
+  started: Map<Point, List<ThreadId>> = Map(),  // What a Timing calls the threads of each spawn.
   // These have a set for each context. The first two make up the Timing of its entry.
   beside: List<BitSet> = [],
   under: List<BitSet> = [],
@@ -45,10 +56,37 @@ pub type Analysis {
 pub fn analyze(take code: Program) -> Analysis {
   contexts = holding.find_contexts(code)
   flows = running.find_flows(code)
-  var analysis = Analysis { code, contexts, flows }
-  analysis.beside = spread(analysis.contexts, _ => true, link => analysis.running_at(link.source))
-  analysis.under = spread(analysis.contexts, _ => true, started_by)
-  analysis.inside = spread(analysis.contexts, link => link.starts is none, started_by)
+  with_timings(Analysis { code, contexts, flows })
+}
+
+// Analyzes the same program again, with contexts that have been split by their outer locks.
+pub fn Analysis.with_contexts(
+  self,
+  take contexts: List<Context>,
+  take sharers: Sharers,
+) -> Analysis {
+  var started = Map<Point, List<ThreadId>>()
+  for context in contexts {
+    for link in context.links {
+      if link.starts is not none {
+        started.get_or_insert(link.source, []).append(names_of(link))
+      }
+    }
+  }
+
+  with_timings(Analysis {
+    code: @code,
+    contexts,
+    flows: @flows,
+    sharers: Frozen.of(sharers),
+    started,
+  })
+}
+
+fn with_timings(take analysis: Analysis) -> Analysis {
+  analysis.beside = analysis.spread(_ => true, link => analysis.beside_from(link))
+  analysis.under = analysis.spread(_ => true, link => analysis.under_from(link))
+  analysis.inside = analysis.spread(link => link.starts is none, started_by)
   analysis
 }
 
@@ -56,6 +94,52 @@ pub fn Analysis.timing(self, point: Point) -> Timing {
   var beside = @running_at(point)
   beside.add_all(@beside[point.context])
   Timing { beside, under: @under[point.context] }
+}
+
+// The Timing of a thread that holds these locks at the point, without the holds that it can't
+// share.
+pub fn Analysis.timing_holding(self, point: Point, held: LockSet) -> Timing {
+  var timing = Timing { beside: @beside[point.context], under: @under[point.context] }
+  stopped = @stopped(point.context, held)
+  timing.beside.remove_all(stopped)
+  timing.under.remove_all(stopped)
+  timing.beside.add_all(@without_doubled(point.context, held, @running_at(point)))
+  timing
+}
+
+// What a link itself adds to each half of the Timing of the context that it enters.
+pub fn Analysis.beside_from(self, link: Link) -> BitSet {
+  @without_doubled(link.source.context, link.passes, @running_at(link.source))
+}
+
+pub fn Analysis.under_from(self, link: Link) -> BitSet {
+  @without_doubled(link.source.context, link.passes, BitSet.of(names_of(link)))
+}
+
+// A call that has taken a lock for itself shares no hold of it from before the call. Returns the
+// aliases that stand for such a hold.
+pub fn Analysis.stopped(self, context: ContextId, held: LockSet) -> BitSet {
+  @sharers_of(held, lock => not @contexts[context].entered_with().has(lock))
+}
+
+// A thread that holds a lock that it also runs under has two holds of it, and so shares neither.
+fn Analysis.without_doubled(
+  self,
+  context: ContextId,
+  held: LockSet,
+  take threads: BitSet,
+) -> BitSet {
+  threads.remove_all(@sharers_of(held, lock => @contexts[context].outer.has(lock)))
+  threads
+}
+
+fn Analysis.sharers_of(self, held: LockSet, counts: fn(LockId) -> Bool) -> BitSet {
+  var aliases = BitSet()
+  for lock in held.locks {
+    if @sharers.by_lock.get(lock) is some(more) and counts(lock) { aliases.add_all(more) }
+  }
+
+  aliases
 }
 
 // The spawned threads that may be in this context themselves, by way of calls alone.
@@ -68,14 +152,23 @@ pub fn Analysis.joined_at(self, point: Point, handle: HandleId) -> List<ThreadId
 
 // The threads that the point's own call has started, and that may still be running.
 pub fn Analysis.running_at(self, point: Point) -> BitSet {
-  @state_at(point).threads(@function_at(point))
+  state = @state_at(point)
+  if @started.is_empty() { return state.threads(@function_at(point)) }
+
+  // The split leaves out the spawns that lead to no cycle.
+  var threads = copy state.loose
+  for node in state.kept.iter() {
+    for thread in @started.get(Point { ..point, node }) else continue { threads.add(thread) }
+  }
+
+  threads
 }
 
 pub fn Analysis.function_at(self, point: Point) -> read program.Function {
   @code.functions[@contexts[point.context].function]
 }
 
-fn Analysis.state_at(self, point: Point) -> read Running {
+pub fn Analysis.state_at(self, point: Point) -> read Running {
   @flows[@contexts[point.context].function][point.node]
     else panic("a Flow reaches all that a context does")
 }
@@ -84,20 +177,22 @@ fn started_by(link: Link) -> BitSet {
   if link.starts is some(thread) { BitSet.of([thread]) } else { BitSet() }
 }
 
-// Gives each context what its links `bring`, and all that the contexts at their other ends have,
-// for the links that it `follows`.
-fn spread(
-  contexts: [Context],
-  follows: fn(Link) -> Bool,
-  bring: fn(Link) -> BitSet,
-) -> List<BitSet> {
-  var sets = List.filled(contexts.size, BitSet())
-  for id, context in contexts {
+// What a Timing calls the thread that a link starts, if it starts one.
+fn names_of(link: Link) -> List<ThreadId> {
+  thread = link.starts else return []
+  if link.aliases.is_empty() { [thread] } else { link.aliases }
+}
+
+// Gives each context what its links `bring`, and what the contexts at their other ends pass on, for
+// the links that it `follows`.
+fn Analysis.spread(self, follows: fn(Link) -> Bool, bring: fn(Link) -> BitSet) -> List<BitSet> {
+  var sets = List.filled(@contexts.size, BitSet())
+  for id, context in @contexts {
     for link in context.links { sets[id].add_all(bring(link)) }
   }
 
   leads_to = Graph
-    .of(contexts, (edges, context) => {
+    .of(@contexts, (edges, context) => {
       for link in context.links {
         if follows(link) { edges.add(link.source.context) }
       }
@@ -105,16 +200,16 @@ fn spread(
     .reversed()
 
   order = leads_to.strongly_connected_components().order.reversed()
-  leads_to.iterate_to_fixed_point(order, List.filled(contexts.size, true), id => {
-    var has_grown = false
-    set = copy sets[id]
-    for next in leads_to.successors(id) {
-      if sets[next].has_all(set) { continue }
-      sets[next].add_all(set)
-      has_grown = true
+  leads_to.iterate_to_fixed_point(order, List.filled(@contexts.size, true), id => {
+    count = sets[id].count()
+    for link in @contexts[id].links {
+      if not follows(link) or sets[id].has_all(sets[link.source.context]) { continue }
+      var passed = copy sets[link.source.context]
+      passed.remove_all(@stopped(link.source.context, link.passes))
+      sets[id].add_all(passed)
     }
 
-    has_grown
+    sets[id].count() > count
   })
 
   sets

@@ -5,14 +5,14 @@ import ./misuse { Misuse }
 import ./overlap { Analysis }
 import ./program { LockId, Program }
 import ./races { Race, Side }
-import ./rings { Ring }
+import ./rings { Ring, Rings }
 import ./stacks { Stack, Tracer }
 import ./syntax { SiteId }
 import ./waits { Resource }
 
 pub data Findings {
   races: List<Race>,
-  rings: List<Ring>,
+  rings: Rings,
   misuses: List<Misuse>,
   guards: List<Guard>,  // For each variable.
 }
@@ -28,7 +28,7 @@ pub fn examine(analysis: Analysis) -> Findings {
 }
 
 pub fn Findings.is_clean(self) -> Bool {
-  @races.is_empty() and @rings.is_empty() and @misuses.is_empty()
+  @races.is_empty() and @rings.all.is_empty() and @misuses.is_empty()
 }
 
 // Passes the report to `add` in pieces, since n accesses can make n^2 races.
@@ -36,7 +36,8 @@ pub fn write<E>(analysis: Analysis, findings: Findings, add: fn([u8]) fails E) f
   code = analysis.code
   var tracer = Tracer(analysis)
   for race in findings.races { add(race_text(code, edit tracer, race)) }
-  for ring in findings.rings { add(ring_text(code, edit tracer, ring)) }
+  var ring_tracer = Tracer(findings.rings.split else analysis)
+  for ring in findings.rings.all { add(ring_text(code, edit ring_tracer, ring)) }
   for found in findings.misuses { add(misuse_text(code, tracer, found)) }
   if not findings.guards.is_empty() { add(guard_table(code, findings.guards)) }
   add(summary(findings))
@@ -44,7 +45,7 @@ pub fn write<E>(analysis: Analysis, findings: Findings, add: fn([u8]) fails E) f
 
 fn summary(findings: Findings) -> Text {
   race_count = findings.races.size.with_noun("race", "races")
-  ring_count = findings.rings.size.with_noun("lock cycle", "lock cycles")
+  ring_count = findings.rings.all.size.with_noun("lock cycle", "lock cycles")
   misuse_count = findings.misuses.size.with_noun("lock misuse", "lock misuses")
   "{race_count}, {ring_count}, {misuse_count}\n"
 }
@@ -74,7 +75,7 @@ fn ring_text(code: Program, edit tracer: Tracer, ring: Ring) -> Text {
 
     next = ring.members[(at + 1) % ring.members.size].wait
     stack = match member.withholds {
-      :lock(_) => tracer.meeting(wait.point, next.point).0
+      :lock(_) => tracer.meeting_of(wait, next).0
       :end_of(thread) => tracer.in_thread(wait.point, thread)
     }
 

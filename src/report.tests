@@ -43,7 +43,7 @@ fn answers_for(sketch: Sketch) -> Answers {
     expect guard.is_safe() == findings.races.all(race => race.first.access.variable != variable)
   }
 
-  for ring in findings.rings {
+  for ring in findings.rings.all {
     for at, member in ring.members {
       line = sites[member.wait.site].line
       expect member.wait.wants == ring.members[(at + 1) % ring.members.size].withholds

@@ -6,6 +6,7 @@
 import bitset { BitSet }
 import graph { Graph }
 import splitmix
+import ./holds
 import ./overlap { Analysis }
 import ./program { Program }
 import ./syntax { SiteId }
@@ -16,11 +17,15 @@ pub data Member { withholds: Resource, wait: Wait }
 
 // The first member withholds a lock.
 pub type Ring { pub readonly members: List<Member> }
-  // No two members hold the same lock, so there's no outer lock that keeps them apart.
+  // No two members hold the same lock.
   claim every j in 0..@members.size {
     every i in 0..j {
       every lock in @members[i].wait.held.locks { not @members[j].wait.held.locks.has(lock) }
     }
+  }
+  // Nor does a lock that one of them runs under keep another out.
+  claim every j in 0..@members.size {
+    every i in 0..j { waits.can_share_holds(@members[i].wait, @members[j].wait) }
   }
   // And `spawn` and `join` let each two of them run at the same time.
   claim every j in 0..@members.size {
@@ -49,8 +54,19 @@ type Search {
 // one.
 data Choices { kept: List<EdgeId>, dropped: Set<EdgeId> = Set() }
 
-pub fn find_rings(analysis: Analysis) -> List<Ring> {
-  var search = Search(analysis), rings = List<Ring>()
+// If threads run under outer locks, the points of the rings are those of the `split` Analysis.
+pub data Rings { all: List<Ring>, split: Analysis? }
+
+pub fn find_rings(analysis: Analysis) -> Rings {
+  search = Search(analysis)
+  split = holds.split(analysis, search.starts.map(id => search.wait_of(id).point.context))
+  all = if split is some(finer) { cover(Search(finer)) } else { cover(search) }
+  Rings { all: in_source_order(all, analysis.code), split }
+}
+
+// Finds a ring for each statement, and each thing that it withholds, that no earlier ring shows.
+fn cover(take search: Search) -> List<Ring> {
+  var rings = List<Ring>()
   var shown = Set<(SiteId, Resource, Resource)>()
   for id in copy search.starts {
     wait = search.wait_of(id)
@@ -68,7 +84,7 @@ pub fn find_rings(analysis: Analysis) -> List<Ring> {
     rings.push(ring)
   }
 
-  in_source_order(rings, analysis.code)
+  rings
 }
 
 // Sorts rings by their first members, except that those which differ in just one member are in the

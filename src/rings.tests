@@ -4,7 +4,7 @@ import ./samples { compile }
 fn rings_in(source: Str) -> List<Text> {
   helpers = `fn ab() { with a { with b {} } } fn ba() { with b { with a {} } } lock d`
   analysis = overlap.analyze(compile("{source} {helpers}"))
-  find_rings(analysis).map(
+  find_rings(analysis).all.map(
     ring => ring.members
       .map(member => match member.withholds {
         :lock(lock) => copy analysis.code.locks[lock]

@@ -6,8 +6,8 @@ import ./program { Function, HandleId, NodeId, Program, ThreadId }
 
 // The threads that one call of a function has started, by itself or through others, and not joined.
 pub type Running {
-  kept: BitSet = BitSet(),   // The spawn nodes whose threads a handle still holds.
-  loose: BitSet = BitSet(),  // The threads that this call has no way to join.
+  pub readonly kept: BitSet = BitSet(),   // The spawn nodes whose threads a handle still holds.
+  pub readonly loose: BitSet = BitSet(),  // The threads that this call has no way to join.
 }
 
 // What's running as each node of a function begins, or none if the node can't be reached.
@@ -117,7 +117,7 @@ fn Running.empty_handle(edit self, function: Function, handle: HandleId) -> List
   threads
 }
 
-fn Running.spawns_in(self, function: Function, handle: HandleId) -> List<NodeId> {
+pub fn Running.spawns_in(self, function: Function, handle: HandleId) -> List<NodeId> {
   @kept.iter().filter(node => spawn_at(function, node).1 == handle)
 }
 

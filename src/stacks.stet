@@ -6,6 +6,7 @@ import ./holding { ContextId, Link, Point }
 import ./overlap { Analysis }
 import ./program { FunctionId, ThreadId }
 import ./syntax { SiteId }
+import ./waits { Wait }
 
 // The outermost call is first.
 pub data Stack { thread: ThreadId, calls: List<Frame> }
@@ -25,11 +26,26 @@ pub fn Tracer.new(analysis: Analysis) -> Tracer { Tracer { analysis } }
 
 // Stacks with which two points that overlap can be running at once.
 pub fn Tracer.meeting(edit self, a: Point, b: Point) -> (Stack, Stack) {
-  if @thread_between(a, b) is some(thread) {
+  @meeting_by(a, b, @thread_between(a, b), @thread_between(b, a))
+}
+
+// The same for two waits that can coincide.
+pub fn Tracer.meeting_of(edit self, a: Wait, b: Wait) -> (Stack, Stack) {
+  @meeting_by(a.point, b.point, waits.thread_between(a, b), waits.thread_between(b, a))
+}
+
+fn Tracer.meeting_by(
+  edit self,
+  a: Point,
+  b: Point,
+  beside_a: ThreadId?,
+  beside_b: ThreadId?,
+) -> (Stack, Stack) {
+  if beside_a is some(thread) {
     return (@beside(a, thread), @stack_for(b.context, :under(thread)))
   }
 
-  thread = @thread_between(b, a) else panic("the points overlap")
+  thread = beside_b else panic("the points overlap")
   (@stack_for(a.context, :under(thread)), @beside(b, thread))
 }
 
@@ -68,7 +84,7 @@ fn Tracer.route(self, start: ContextId, goal: Goal) -> List<Hop> {
       if @meets(link, goal) { return hops_to(start, Hop { link, target }, inward) }
       source = link.source.context
       if source == start or inward.has(source) { continue }
-      if goal is :inside(_) and link.starts is not none { continue }
+      if not @passes(link, goal) { continue }
       inward[source] = Hop { link, target }
       queue.push_back(source)
     }
@@ -79,8 +95,18 @@ fn Tracer.route(self, start: ContextId, goal: Goal) -> List<Hop> {
 
 fn Tracer.meets(self, link: Link, goal: Goal) -> Bool {
   match goal {
-    :beside(thread) => @analysis.running_at(link.source).has(thread)
-    :under(thread) | :inside(thread) => link.starts == thread
+    :beside(thread) => @analysis.beside_from(link).has(thread)
+    :under(thread) => @analysis.under_from(link).has(thread)
+    :inside(thread) => link.starts == thread
+  }
+}
+
+// Whether a link that's further out can meet the goal by way of this one.
+fn Tracer.passes(self, link: Link, goal: Goal) -> Bool {
+  match goal {
+    :beside(thread) | :under(thread) =>
+      not @analysis.stopped(link.source.context, link.passes).has(thread)
+    :inside(_) => link.starts is none
   }
 }
 

@@ -1,14 +1,22 @@
 // Lists the places where a thread may have to wait for another.
 import ./holding { Point }
 import ./lock_set { LockSet }
-import ./overlap { Analysis, Timing }
+import ./overlap { Analysis, Sharers, Timing }
 import ./program { LockId, Program, ThreadId }
 import ./syntax { SiteId }
 
 // What a thread can wait for. A thread withholds the locks that it holds, and its own end.
 pub type Resource = lock(LockId) | end_of(ThreadId)
 
-pub data Wait { site: SiteId, point: Point, wants: Resource, held: LockSet, timing: Timing }
+pub data Wait {
+  site: SiteId,
+  point: Point,
+  wants: Resource,
+  held: LockSet,
+  outer: LockSet,  // The locks that its thread runs under.
+  timing: Timing,
+  sharers: Frozen<Sharers>,  // What the aliases in `timing` stand for.
+}
 
 pub fn find_waits(analysis: Analysis) -> List<Wait> {
   var waits = List<Wait>()
@@ -19,12 +27,20 @@ pub fn find_waits(analysis: Analysis) -> List<Wait> {
       else => return
     }
 
-    timing = analysis.timing(point)
+    timings = sets.map(held => analysis.timing_holding(point, held))
     for wants in wanted {
-      for held in sets {
+      for at, held in sets {
         // A thread that asks for a lock that it holds waits for nobody else.
         if wants is :lock(lock) and held.has(lock) { continue }
-        waits.push(Wait { site: node.site, point, wants, held, timing })
+        waits.push(Wait {
+          site: node.site,
+          point,
+          wants,
+          held,
+          outer: analysis.contexts[point.context].outer,
+          timing: timings[at],
+          sharers: analysis.sharers,
+        })
       }
     }
   })
@@ -40,8 +56,28 @@ pub fn Wait.withheld(self, analysis: Analysis) -> List<Resource> {
 
 // Whether two threads can be at these waits at once.
 pub fn can_coincide(a: Wait, b: Wait) -> Bool {
-  not a.held.shares_a_lock(b.held) and a.timing.overlaps(b.timing)
+  not a.held.shares_a_lock(b.held) and a.timing.overlaps(b.timing) and can_share_holds(a, b)
 }
+
+// Whether each lock that one runs under, and that the other has too, can be by the same hold.
+pub fn can_share_holds(a: Wait, b: Wait) -> Bool {
+  (not a.outer.locks.any(lock => b.has(lock)) and not b.outer.shares_a_lock(a.held))
+    or thread_between(a, b) is not none
+    or thread_between(b, a) is not none
+}
+
+// A thread that may be running beside the first wait and lead to the second, in such a way that the
+// two have each of their common locks by one hold.
+pub fn thread_between(first: Wait, second: Wait) -> ThreadId? {
+  second.timing.under.iter().first_where(thread => {
+    first.timing.beside.has(thread)
+      and first.held.locks.all(lock => not second.has(lock) or first.sharers.has(lock, thread))
+      and first.outer.locks.all(lock => not second.has(lock) or first.sharers.has(lock, thread))
+  })
+}
+
+// Whether the waiting thread holds the lock or runs under it.
+pub fn Wait.has(self, lock: LockId) -> Bool { @held.has(lock) or @outer.has(lock) }
 
 // Numbers the resources from 0, with the locks first.
 pub fn Resource.number(self, code: Program) -> Size {

@@ -1,0 +1,176 @@
+// Works out which locks each thread runs under, and which threads share a hold of them.
+//
+// A thread runs under a hold if its starter has the lock at the spawn, and on every path joins it
+// before releasing the lock. If it's joined on every path, it also runs under what its starter
+// does.
+//
+// The contexts are split by those outer locks, and Timings are worked out again. There, each spawn
+// of a thread that runs under a lock has two aliases in place of the thread's number. The first is
+// used like any thread. The second stands for the holds that the thread runs under, and is dropped
+// from a Timing where one of their locks is taken anew. So two points that overlap by way of that
+// alias have those locks by the same holds.
+import bitset { BitSet }
+import graph { Graph }
+import ./holding { Context, ContextId, Link, Point }
+import ./lock_set { LockSet }
+import ./overlap { Analysis, Sharers }
+import ./program { LockId }
+
+// Which threads may outlast their starter's holds. Each set has spawn nodes of its context.
+type Escapes {
+  unjoined: Map<ContextId, BitSet> = Map(),
+  past_release: Map<(ContextId, LockId), BitSet> = Map(),
+}
+
+// The `rank`th link into the context `target`.
+data Way { target: ContextId, rank: Size }
+
+// A way that's still to be taken from `source`, which is one of the new contexts.
+data Step { way: Way, source: ContextId }
+
+type Splitter {
+  analysis: read Analysis,
+  escapes: Escapes,
+  ways_out: List<List<Way>>,
+  alias_count: Size,
+  // The new contexts, by the old one and the outer locks, and the links into each with their ranks.
+  ids: Map<(ContextId, LockSet), ContextId> = Map(),
+  links: List<List<(Size, Link)>> = [],
+  outers: List<LockSet> = [],
+  sharers: Sharers = Sharers {},
+  pending: Heap<Step> = Heap(),
+}
+
+// Returns an Analysis of just the contexts that lead to `goals`, split by the locks that their
+// threads run under, or none if they run under none.
+pub fn split(analysis: Analysis, goals: [ContextId]) -> Analysis? {
+  if goals.is_empty() { return none }
+  var splitter = Splitter {
+    analysis,
+    escapes: find_escapes(analysis),
+    ways_out: ways_toward(analysis.contexts, goals),
+    alias_count: analysis.code.threads.size,
+  }
+
+  _ = splitter.enter(holding.main_context, LockSet())
+  while splitter.pending.pop(is_sooner) is some(step) { splitter.follow(step) }
+  if splitter.sharers.by_lock.is_empty() { return none }
+
+  contexts = splitter.ids.map(((old_id, outer), id) => {
+    // The first link has to stay first, since it's from an older context.
+    var links = copy splitter.links[id]
+    if not links.is_empty() { links[1..].sort_by_int(((rank, _)) => rank) }
+    Context { ..analysis.contexts[old_id], links: links.map(((_, link)) => link), outer }
+  })
+
+  analysis.with_contexts(contexts, splitter.sharers)
+}
+
+fn find_escapes(analysis: Analysis) -> Escapes {
+  var escapes = Escapes {}, releases = List<(Point, LockId)>()
+  holding.each_point(analysis.code, analysis.contexts, (point, node, _) => {
+    state = analysis.state_at(point)
+    lost = match node.action {
+      :forget(handle) => BitSet.of(state.spawns_in(analysis.function_at(point), handle))
+      :spawn(_, none) => BitSet.of([point.node])
+      :exit => copy state.kept
+      :release(lock) => {
+        releases.push((point, lock))
+        return
+      }
+      else => return
+    }
+
+    escapes.unjoined.get_or_insert(point.context, BitSet()).add_all(lost)
+  })
+
+  // A function that may release a lock that it was entered with makes each call of it a release.
+  var passed_up = Set<(ContextId, LockId)>()
+  while releases.pop() is some((point, lock)) {
+    kept = analysis.state_at(point).kept
+    if not kept.is_empty() {
+      escapes.past_release.get_or_insert((point.context, lock), BitSet()).add_all(kept)
+    }
+
+    context = analysis.contexts[point.context]
+    if context.entered_with().has(lock) and passed_up.add((point.context, lock)) {
+      for link in context.links { releases.push((link.source, lock)) }
+    }
+  }
+
+  escapes
+}
+
+fn Escapes.is_joined(self, spawn: Point) -> Bool {
+  not (@unjoined.get(spawn.context) is some(spawns) and spawns.has(spawn.node))
+}
+
+fn Escapes.may_outlast(self, spawn: Point, lock: LockId) -> Bool {
+  @past_release.get((spawn.context, lock)) is some(spawns) and spawns.has(spawn.node)
+}
+
+// For each context, the ways out of it that can lead to one of the goals.
+fn ways_toward(contexts: [Context], goals: [ContextId]) -> List<List<Way>> {
+  leads_to_goal = Graph
+    .of(contexts, (edges, context) => {
+      for link in context.links { edges.add(link.source.context) }
+    })
+    .reached(goals.map(goal => Int(goal)))
+
+  var ways = List.filled(contexts.size, List<Way>())
+  for target, context in contexts {
+    if not leads_to_goal[target] { continue }
+    for rank, link in context.links { ways[link.source.context].push(Way { target, rank }) }
+  }
+
+  ways
+}
+
+// Any order would be correct. This one keeps the contexts in their order, which breaks ties in the
+// report.
+fn is_sooner(a: Step, b: Step) -> Bool {
+  (a.way.target, a.way.rank, a.source) < (b.way.target, b.way.rank, b.source)
+}
+
+fn Splitter.follow(edit self, step: Step) {
+  target = @analysis.contexts[step.way.target]
+  spawn = target.links[step.way.rank].source
+  var link = copy target.links[step.way.rank]
+  link.source.context = step.source
+  outer = copy @outers[step.source]
+  if link.starts is none {
+    return @add(step.way, Link { ..link, passes: target.entered_with() }, outer)
+  }
+
+  if not @escapes.is_joined(spawn) { return @add(step.way, link, LockSet()) }
+  sets = @analysis.contexts[spawn.context].held[spawn.node]
+  covers = Set.of(sets.map(held => held.filter(lock => not @escapes.may_outlast(spawn, lock))))
+  for passes in covers {
+    under = outer.union(passes)
+    aliases = @new_aliases(under)
+    @add(step.way, Link { ..link, passes, aliases }, under)
+  }
+}
+
+fn Splitter.new_aliases(edit self, under: LockSet) -> List<program.ThreadId> {
+  if under.locks.is_empty() { return [] }
+  (plain, sharer) = (@alias_count, @alias_count + 1)
+  @alias_count += 2
+  for lock in under.locks { @sharers.by_lock.get_or_insert(lock, BitSet()).add(sharer) }
+  [plain, sharer]
+}
+
+fn Splitter.add(edit self, way: Way, take link: Link, outer: LockSet) {
+  id = @enter(way.target, outer)
+  @links[id].push((way.rank, link))
+}
+
+fn Splitter.enter(edit self, old_id: ContextId, outer: LockSet) -> ContextId {
+  if @ids.get((old_id, outer)) is some(known) { return known }
+  id = @links.size
+  @ids[(old_id, outer)] = id
+  @links.push([])
+  @outers.push(outer)
+  for way in @ways_out[old_id] { @pending.push(Step { way, source: id }, is_sooner) }
+  id
+}
