@@ -158,18 +158,40 @@ fn Search.new(analysis: Analysis) -> Search {
 }
 
 // Takes the shortest way back to `start`. If two of its waits clash, a ring either does without the
-// first of them, or does without all that clash with it, so trying both misses none.
+// first of them, or does without all that clash with it, so trying both misses none. If
+// several can't share a hold, it does without one of them.
 fn Search.ring_through(self, start: EdgeId) -> Ring? {
   var untried: List<Choices> = [Choices { kept: [start] }]
   while untried.pop() is some(choices) {
     cycle = @from_a_lock(@shortest_cycle(start, choices) else continue)
     members = cycle.map(id => Member { withholds: @edges[id].withholds, wait: @wait_of(id) })
-    clash = first_clash(members) else return Ring { members }
+    if first_clash(members) is some(clash) {
+      untried.push(choices.without(cycle[clash]))
+      untried.push(Choices { ..choices, kept: choices.kept + [cycle[clash]] })
+      continue
+    }
 
-    var without = copy choices
-    without.dropped.add(cycle[clash])
-    untried.push(without)
-    untried.push(Choices { ..choices, kept: choices.kept + [cycle[clash]] })
+    crowd = @first_crowd(cycle) else return Ring { members }
+    for id in crowd.filter(each => each != start) { untried.push(choices.without(id)) }
+  }
+
+  none
+}
+
+fn Choices.without(self, id: EdgeId) -> Choices {
+  var choices = copy self
+  choices.dropped.add(id)
+  choices
+}
+
+// Returns three or more edges whose waits have one lock, and can't all have it by the same hold.
+fn Search.first_crowd(self, cycle: [EdgeId]) -> List<EdgeId>? {
+  outer = Set.of(cycle.flat_map(id => copy @wait_of(id).outer.locks))
+  for lock in outer {
+    crowd = cycle.filter(id => @wait_of(id).has(lock))
+    if crowd.size > 2 and not waits.can_all_share(crowd.map(id => copy @wait_of(id)), lock) {
+      return crowd
+    }
   }
 
   none

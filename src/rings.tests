@@ -173,3 +173,17 @@ test "the lock that a thread runs under may differ from one spawn to another" {
   expect rings_among([both, nest("gate b c"), nest("c a")]) == ["b c a"]
   expect rings_among([both, nest("gate b c"), nest("d c a")]) == []
 }
+
+test "all the members that have a lock need one hold of it, and not just each two of them" {
+  trio = "fn f() \{ {nest("a b")} } fn g() \{ {nest("b c")} } fn h() \{ {nest("c a")} }"
+  pairs = `
+    fn fg() { with gate { t = spawn f(); t += spawn g(); join t } }
+    fn gh() { with gate { t = spawn g(); t += spawn h(); join t } }
+    fn hf() { with gate { t = spawn h(); t += spawn f(); join t } }
+    fn all() { with gate { t = spawn f(); t += spawn g(); h(); join t } }
+    fn start() { spawn fg(); spawn gh(); spawn hf() }
+    `
+  expect rings_in(trio + pairs + `fn main() { start() }`) == []
+  expect rings_in(trio + pairs + `fn main() { start(); all() }`) == ["a b c"]
+  expect rings_in(trio + pairs + `fn main() { start(); h() }`) == ["a b c"]
+}

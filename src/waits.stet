@@ -1,4 +1,5 @@
 // Lists the places where a thread may have to wait for another.
+import bitset { BitSet }
 import ./holding { Point }
 import ./lock_set { LockSet }
 import ./overlap { Analysis, Sharers, Timing }
@@ -74,6 +75,24 @@ pub fn thread_between(first: Wait, second: Wait) -> ThreadId? {
       and first.held.locks.all(lock => not second.has(lock) or first.sharers.has(lock, thread))
       and first.outer.locks.all(lock => not second.has(lock) or first.sharers.has(lock, thread))
   })
+}
+
+// Whether all of these waits, which have the lock, can have it by one hold. If they do, their
+// threads have a last common starter. The first child of it that leads to any of them shares that
+// hold, and is running beside all the rest.
+pub fn can_all_share(waits: [Wait], lock: LockId) -> Bool {
+  var children = copy waits[0].sharers.by_lock.get(lock) else return false
+  var beside_any = BitSet(), over_any = BitSet()
+  for wait in waits {
+    var near = copy wait.timing.beside
+    near.add_all(wait.timing.under)
+    children.retain_all(near)
+    beside_any.add_all(wait.timing.beside)
+    over_any.add_all(wait.timing.under)
+  }
+
+  children.retain_all(beside_any)
+  children.has_any(over_any)
 }
 
 // Whether the waiting thread holds the lock or runs under it.
