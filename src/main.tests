@@ -206,6 +206,32 @@ test "a thread that may outlast a hold doesn't run under it" with scenarios {
   })
 }
 
+test "the two members of a cycle are shown in different threads" with scenarios {
+  source = `
+    lock a, b
+    fn work() {
+      with a { with b { } }
+      with b { with a { } }
+    }
+    fn main() {
+      t = spawn work()
+      work()
+      join t
+    }
+    `
+  with_tool(() => {
+    expect output_of("", source, exit_code: 1) == """
+      lock cycle: a -> b -> a
+        3:12 `with b` waits for b, holding a
+          in thread main > work at 8:3
+        4:12 `with a` waits for a, holding b
+          in thread work
+
+      0 races, 1 lock cycle, 0 lock misuses
+      """
+  })
+}
+
 test "each statement at which a joined thread can be stuck is shown" with scenarios {
   source = `
     lock a, b
