@@ -9,6 +9,8 @@ import ./sketches { Line, Sketch }
 // A member of a cycle, in the report's words.
 data Member { line: Line, withholds: Text, holding: Text, stack: Text }
 
+fn Member.spot(self) -> Spot { Spot { line: @line, holding: @holding } }
+
 type Cycle = List<Member>
 
 fn cycles_in(sketch: Sketch) -> List<Cycle> {
@@ -52,9 +54,23 @@ fn expect_source_order(cycles: [Cycle]) {
 
 // Each two members of a cycle can be there together, with no outer lock to keep them apart.
 fn expect_members_meet(cycle: Cycle, allowed: Sightings) {
-  spots = cycle.map(each => Spot { line: each.line, holding: each.holding })
+  spots = cycle.map(each => each.spot())
   for at, spot in spots {
     for other in spots[..at] { expect allowed.meetings.has((spot, other)) }
+  }
+}
+
+// A tangle never spawns main, so that's the thread that the run begins with.
+fn is_first_thread(stack: Str) -> Bool { stack.starts_with("main") }
+
+// A cycle of two has threads and calls that meet. If either could be the first thread, the first
+// is.
+fn expect_stacks_meet(first: Member, second: Member, allowed: Sightings) {
+  stacks = allowed.meetings.get((first.spot(), second.spot())) else panic("the members meet")
+  expect stacks.has((first.stack, second.stack))
+  if [first, second].any(each => each.withholds.starts_with("thread ")) { return }
+  if stacks.any(((a, _)) => is_first_thread(a)) and stacks.any(((_, b)) => is_first_thread(b)) {
+    expect is_first_thread(first.stack)
   }
 }
 
@@ -64,6 +80,7 @@ fn check_seed(seed: Int, edit tally: Tally) {
   sketch = sketches.tangle_from_seed(seed)
   cycles = cycles_in(sketch)
   expect_source_order(cycles)
+  expect cycles.all(cycle => cycle.count(each => is_first_thread(each.stack)) <= 1)
 
   limits = Limits { threads: 6, states: 2000 }
   real = explorer.explore(sketch, locks_exclude: true, limits: limits)
@@ -75,7 +92,11 @@ fn check_seed(seed: Int, edit tally: Tally) {
   if cycles.is_empty() { return }
   allowed = explorer.explore(sketch, locks_exclude: false, limits: limits)
   if not allowed.is_complete or not allowed.relocks.is_empty() { return }
-  for cycle in cycles { expect_members_meet(cycle, allowed) }
+  for cycle in cycles {
+    expect_members_meet(cycle, allowed)
+    if cycle is [first, second] { expect_stacks_meet(first, second, allowed) }
+  }
+
   tally.exact += 1
 }
 

@@ -14,7 +14,8 @@ pub data Sightings {
   stuck: Set<(Line, Text)> = Set(),     // A thread waited here in a ring, withholding this.
   relocks: Set<Line> = Set(),
   // Two threads were about to take a lock or to join here, and no outer lock kept them apart.
-  meetings: Set<(Spot, Spot)> = Set(),
+  // Each pair comes with the threads and calls that it was seen with.
+  meetings: Map<(Spot, Spot), Set<(Text, Text)>> = Map(),
 }
 
 // Where a thread is, in the report's words.
@@ -29,6 +30,7 @@ data Thread {
   held: Int = 0,
   handles: List<Int> = [],
   under: List<Hold> = [],
+  calls: List<(Line, Int)> = [],  // Where each call was made, and its function.
 }
 
 // A hold lasts as long as the threads that run under it, so its holder is enough to identify it.
@@ -100,6 +102,11 @@ fn Explorer.spot(self, thread: Thread) -> Spot? {
   Spot { line, holding: if names.is_empty() { "no lock" } else { names.join(", ") } }
 }
 
+fn Thread.stack(self) -> Text {
+  calls = @calls.map(((line, function)) => " > {function_name(function)} at {line}:1")
+  function_name(@function) + calls.join("")
+}
+
 fn Thread.handle(self, handle: Int) -> edit Int { @handles[@handles.size - handle_count + handle] }
 
 fn Thread.plan(edit self, body: [Line]) {
@@ -141,10 +148,12 @@ fn Explorer.observe(edit self, world: World) {
 
 fn Explorer.observe_meetings(edit self, world: World) {
   spots = world.map(thread => @spot(thread))
+  stacks = world.map(thread => thread.stack())
   for id, spot in spots {
     for other_id, other_spot in spots {
       (some(a), some(b)) = (spot, other_spot) else continue
-      if id != other_id and not is_kept_apart(world, id, other_id) { @seen.meetings.add((a, b)) }
+      if id == other_id or is_kept_apart(world, id, other_id) { continue }
+      @seen.meetings.get_or_insert((a, b), Set()).add((stacks[id], stacks[other_id]))
     }
   }
 }
@@ -183,7 +192,10 @@ fn Explorer.moves(edit self, world: World, id: Int) -> List<World> {
     :run(line) => return @run(next, id, line)
     :unlock(_, lock) => thread.held &= ~(1 << lock)
     :loop_back(line) => thread.tasks.push(:run(line))
-    :end_call => thread.handles.truncate(thread.handles.size - handle_count)
+    :end_call => {
+      thread.handles.truncate(thread.handles.size - handle_count)
+      _ = thread.calls.pop()
+    }
   }
 
   [next]
@@ -210,6 +222,7 @@ fn Explorer.run(edit self, take world: World, id: Int, line: Line) -> List<World
     :call(function) => {
       if thread.handles.size == max_calls * handle_count { return @cut_off() }
       thread = @entered(thread, function)
+      thread.calls.push((line, function))
     }
     :spawn(function, handle, is_added) => {
       if world.size == @limits.threads { return @cut_off() }
