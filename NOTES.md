@@ -14,6 +14,7 @@
 5. Statements that `spawn` and `join` keep apart are never reported as a race or a ring.
 6. A lock that's shown as certainly held at a statement is held there in every run.
 7. A variable that's called guarded has no race.
+8. The threads and calls shown for a cycle of two are ones that `spawn` and `join` let run together.
 
 ## Other rules
 - A race is reported once for each variable and pair of statements, with one example of the locks
@@ -22,6 +23,8 @@
   each statement that can wait in one, with each lock or thread's end that it can withhold there.
 - A cycle is written from a member that withholds a lock. Cycles are in the source order of their
   first members, except that those which differ in just one member are in that member's order.
+- In any cycle, the thread that the run begins with is shown for one member at most. If several
+  could be in it, with the locks that they're shown holding, it's the one that's listed first.
 - A thread that takes a lock that it holds waits for ever, so nothing after that on its path is
   analyzed. Releasing a lock that it doesn't hold does nothing.
 - Only accesses that conflict with another count toward a guard. Where there's a race, the lock

@@ -153,12 +153,12 @@ test "the first thread isn't shown at a call that nothing overlaps" {
 test "a longer cycle has the first thread once, and other threads for the rest" {
   others = `fn f() { trio() } fn g() { trio() }`
   expect stacks_in(others + `fn main() { spawn f(); spawn g(); trio() }`)
-    == ["main trio", "f trio", "g trio"]
+    == ["main trio", "g trio", "f trio"]
 
   // Only the first thread can be the last member.
   expect stacks_in(`
     fn f() { two() } fn g() { two() } fn two() { with a { with b {} } with b { with c {} } }
     fn main() { spawn f(); spawn g(); two(); with c { with a {} } }
     `)
-    == ["f two", "g two", "main"]
+    == ["g two", "f two", "main"]
 }

@@ -51,6 +51,9 @@ pub type Analysis {
   beside: List<BitSet> = [],
   under: List<BitSet> = [],
   inside: List<BitSet> = [],
+  // Whether the thread that the run begins with may be in each context, and what's beside it then.
+  has_first: List<Bool> = [],
+  beside_first: List<BitSet> = [],
 }
 
 pub fn analyze(take code: Program) -> Analysis {
@@ -87,6 +90,14 @@ fn with_timings(take analysis: Analysis) -> Analysis {
   analysis.beside = analysis.spread(_ => true, link => analysis.beside_from(link))
   analysis.under = analysis.spread(_ => true, link => analysis.under_from(link))
   analysis.inside = analysis.spread(link => link.starts is none, started_by)
+
+  analysis.has_first =
+    analysis.leads_to(link => link.starts is none).reached([holding.main_context])
+  analysis.beside_first = analysis.spread(
+    link => analysis.brings_first(link),
+    link => if analysis.brings_first(link) { analysis.beside_from(link) } else { BitSet() },
+  )
+
   analysis
 }
 
@@ -99,7 +110,22 @@ pub fn Analysis.timing(self, point: Point) -> Timing {
 // The Timing of a thread that holds these locks at the point, without the holds that it can't
 // share.
 pub fn Analysis.timing_holding(self, point: Point, held: LockSet) -> Timing {
-  var timing = Timing { beside: @beside[point.context], under: @under[point.context] }
+  @timing_from(Timing { beside: @beside[point.context], under: @under[point.context] }, point, held)
+}
+
+// The same for the first thread alone, or none if that's never there.
+pub fn Analysis.first_thread_timing(self, point: Point, held: LockSet) -> Timing? {
+  if not @has_first[point.context] { return none }
+  @timing_from(Timing { beside: @beside_first[point.context] }, point, held)
+}
+
+// Whether a link is a call that the first thread may make.
+pub fn Analysis.brings_first(self, link: Link) -> Bool {
+  link.starts is none and @has_first[link.source.context]
+}
+
+// Takes the Timing of a context's entry on to one of its points.
+fn Analysis.timing_from(self, take timing: Timing, point: Point, held: LockSet) -> Timing {
   stopped = @stopped(point.context, held)
   timing.beside.remove_all(stopped)
   timing.under.remove_all(stopped)
@@ -191,14 +217,7 @@ fn Analysis.spread(self, follows: fn(Link) -> Bool, bring: fn(Link) -> BitSet) -
     for link in context.links { sets[id].add_all(bring(link)) }
   }
 
-  leads_to = Graph
-    .of(@contexts, (edges, context) => {
-      for link in context.links {
-        if follows(link) { edges.add(link.source.context) }
-      }
-    })
-    .reversed()
-
+  leads_to = @leads_to(follows)
   order = leads_to.strongly_connected_components().order.reversed()
   leads_to.iterate_to_fixed_point(order, List.filled(@contexts.size, true), id => {
     count = sets[id].count()
@@ -213,6 +232,17 @@ fn Analysis.spread(self, follows: fn(Link) -> Bool, bring: fn(Link) -> BitSet) -
   })
 
   sets
+}
+
+// The graph of the contexts, with an edge for each link that it `follows`.
+fn Analysis.leads_to(self, follows: fn(Link) -> Bool) -> Graph {
+  Graph
+    .of(@contexts, (edges, context) => {
+      for link in context.links {
+        if follows(link) { edges.add(link.source.context) }
+      }
+    })
+    .reversed()
 }
 
 // For each site, the Timing of its statement's beginning, over all contexts.

@@ -67,19 +67,13 @@ fn side_text(code: Program, side: Side) -> Text {
 
 fn ring_text(code: Program, edit tracer: Tracer, ring: Ring) -> Text {
   names = ring.members.map(member => resource_name(code, member.withholds))
+  stacks = tracer.ring_stacks(ring)
   var text = "lock cycle: {names.join(" -> ")} -> {names[0]}\n"
   for at, member in ring.members {
     wait = member.wait
     text.add("  {quote(code, wait.site)} waits for {resource_name(code, wait.wants)}")
     text.add(", holding {lock_names(code, wait.held.locks)}\n")
-
-    next = ring.members[(at + 1) % ring.members.size].wait
-    stack = match member.withholds {
-      :lock(_) => tracer.meeting_of(wait, next).0
-      :end_of(thread) => tracer.in_thread(wait.point, thread)
-    }
-
-    text.add(stack_text(code, stack))
+    text.add(stack_text(code, stacks[at]))
   }
 
   text + "\n"

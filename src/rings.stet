@@ -15,8 +15,14 @@ import ./waits { Resource, Wait, can_coincide }
 // One thread of a ring. It withholds what the member before it wants.
 pub data Member { withholds: Resource, wait: Wait }
 
+// Which member may be shown in the thread that the run begins with.
+pub type Seat =
+  | nobody
+  | open_to(Size)   // Only this member could be in it.
+  | taken_by(Size)  // This is the first of several that could, and its Timing is that thread's.
+
 // The first member withholds a lock.
-pub type Ring { pub readonly members: List<Member> }
+pub type Ring { pub readonly members: List<Member>, pub readonly seat: Seat = :nobody }
   // No two members hold the same lock.
   claim every j in 0..@members.size {
     every i in 0..j {
@@ -60,19 +66,19 @@ pub data Rings { all: List<Ring>, split: Analysis? }
 pub fn find_rings(analysis: Analysis) -> Rings {
   search = Search(analysis)
   split = holds.split(analysis, search.starts.map(id => search.wait_of(id).point.context))
-  all = if split is some(finer) { cover(Search(finer)) } else { cover(search) }
+  all = if split is some(finer) { cover(Search(finer), finer) } else { cover(search, analysis) }
   Rings { all: in_source_order(all, analysis.code), split }
 }
 
 // Finds a ring for each statement, and each thing that it withholds, that no earlier ring shows.
-fn cover(take search: Search) -> List<Ring> {
+fn cover(take search: Search, analysis: Analysis) -> List<Ring> {
   var rings = List<Ring>()
   var shown = Set<(SiteId, Resource, Resource)>()
   for id in copy search.starts {
     wait = search.wait_of(id)
     if shown.has((wait.site, search.edges[id].withholds, wait.wants)) { continue }
 
-    ring = search.ring_through(id) else {
+    ring = search.ring_through(id, analysis) else {
       search.ruled_out.add(id)
       continue
     }
@@ -160,19 +166,21 @@ fn Search.new(analysis: Analysis) -> Search {
 // Takes the shortest way back to `start`. If two of its waits clash, a ring either does without the
 // first of them, or does without all that clash with it, so trying both misses none. If
 // several can't share a hold, it does without one of them.
-fn Search.ring_through(self, start: EdgeId) -> Ring? {
+fn Search.ring_through(self, start: EdgeId, analysis: Analysis) -> Ring? {
   var untried: List<Choices> = [Choices { kept: [start] }]
   while untried.pop() is some(choices) {
     cycle = @from_a_lock(@shortest_cycle(start, choices) else continue)
-    members = cycle.map(id => Member { withholds: @edges[id].withholds, wait: @wait_of(id) })
+    members = cycle.map(id => @member(id))
     if first_clash(members) is some(clash) {
       untried.push(choices.without(cycle[clash]))
       untried.push(Choices { ..choices, kept: choices.kept + [cycle[clash]] })
       continue
     }
 
-    crowd = @first_crowd(cycle) else return Ring { members }
-    for id in crowd.filter(each => each != start) { untried.push(choices.without(id)) }
+    crowd = first_crowd(members) else return @with_seat(Ring { members }, cycle, analysis)
+    for at in crowd {
+      if cycle[at] != start { untried.push(choices.without(cycle[at])) }
+    }
   }
 
   none
@@ -184,17 +192,73 @@ fn Choices.without(self, id: EdgeId) -> Choices {
   choices
 }
 
-// Returns three or more edges whose waits have one lock, and can't all have it by the same hold.
-fn Search.first_crowd(self, cycle: [EdgeId]) -> List<EdgeId>? {
-  outer = Set.of(cycle.flat_map(id => copy @wait_of(id).outer.locks))
-  for lock in outer {
-    crowd = cycle.filter(id => @wait_of(id).has(lock))
-    if crowd.size > 2 and not waits.can_all_share(crowd.map(id => copy @wait_of(id)), lock) {
+// Returns the positions of three or more members that have one lock, and can't all have it by the
+// same hold.
+fn first_crowd(members: [Member]) -> List<Size>? {
+  for lock in Set.of(members.flat_map(member => copy member.wait.outer.locks)) {
+    crowd = List<Size>.filled_by(members.size, at => at).filter(at => members[at].wait.has(lock))
+    if crowd.size > 2 and not waits.can_all_share(crowd.map(at => copy members[at].wait), lock) {
       return crowd
     }
   }
 
   none
+}
+
+// Works out which of a ring's members may be shown in the first thread.
+fn Search.with_seat(self, take ring: Ring, cycle: [EdgeId], analysis: Analysis) -> Ring {
+  for at in 0..cycle.size {
+    seated = @seating(cycle, at, analysis) else continue
+    for later in at + 1..cycle.size {
+      if @seating(cycle, later, analysis) is not none { return seated }
+    }
+
+    return Ring { ..ring, seat: :open_to(at) }
+  }
+
+  ring
+}
+
+// Returns a ring that reads like this cycle and has one member in the first thread, if it finds
+// one.
+fn Search.seating(self, cycle: [EdgeId], at: Size, analysis: Analysis) -> Ring? {
+  if @edges[cycle[at]].withholds is :end_of(_) { return none }
+  for id in @lookalikes(cycle[at]) {
+    timing = analysis.first_thread_timing(@wait_of(id).point, @wait_of(id).held) else continue
+    var seated = @member(id)
+    seated.wait.timing = timing
+
+    var members = List<Member>()
+    for position, edge in cycle {
+      members.push(
+        if position == at {
+          seated
+        } else {
+          twin = @lookalikes(edge).first_where(each => can_coincide(seated.wait, @wait_of(each)))
+          @member(twin else break)
+        }
+      )
+    }
+
+    if members.size == cycle.size
+        and first_clash(members) is none
+        and first_crowd(members) is none {
+      return Ring { members, seat: :taken_by(at) }
+    }
+  }
+
+  none
+}
+
+// An edge, and then the others that the report tells from it only by their threads and calls.
+fn Search.lookalikes(self, id: EdgeId) -> List<EdgeId> {
+  wait = @wait_of(id)
+  by_site = @leaving[@edges[id].source]
+  first = by_site.partition_point(other => @wait_of(other).site < wait.site)
+  end = by_site.partition_point(other => @wait_of(other).site <= wait.site)
+  [id] + by_site[first..end].filter(other => {
+    other != id and @wait_of(other).wants == wait.wants and @wait_of(other).held == wait.held
+  })
 }
 
 // Unless a cycle begins at a lock, turns it to begin at the earliest statement that withholds one.
@@ -265,3 +329,7 @@ fn Search.is_allowed(self, id: EdgeId, choices: Choices) -> Bool {
 }
 
 fn Search.wait_of(self, id: EdgeId) -> read Wait { @waits[@edges[id].wait] }
+
+fn Search.member(self, id: EdgeId) -> Member {
+  Member { withholds: @edges[id].withholds, wait: @wait_of(id) }
+}

@@ -5,16 +5,23 @@
 import ./holding { ContextId, Link, Point }
 import ./overlap { Analysis }
 import ./program { FunctionId, ThreadId }
+import ./rings { Ring }
 import ./syntax { SiteId }
 import ./waits { Wait }
 
-// The outermost call is first.
-pub data Stack { thread: ThreadId, calls: List<Frame> }
+// The outermost call is first. `is_first` tells the thread that the run begins with from a spawn of
+// `main`.
+pub data Stack { thread: ThreadId, is_first: Bool, calls: List<Frame> }
 
 pub data Frame { site: SiteId, callee: FunctionId }
 
 // What a way into a context has to show. The first two are as in a Timing.
-type Goal = beside(ThreadId) | under(ThreadId) | inside(ThreadId)
+type Goal =
+  | beside(ThreadId)
+  | under(ThreadId)
+  | inside(ThreadId)
+  | first                   // It's the first thread's.
+  | first_beside(ThreadId)  // It's the first thread's, and this other one may be running.
 
 // A link, and the context that it enters.
 data Hop { link: Link, target: ContextId }
@@ -29,8 +36,55 @@ pub fn Tracer.meeting(edit self, a: Point, b: Point) -> (Stack, Stack) {
   @meeting_by(a, b, @thread_between(a, b), @thread_between(b, a))
 }
 
-// The same for two waits that can coincide.
-pub fn Tracer.meeting_of(edit self, a: Wait, b: Wait) -> (Stack, Stack) {
+// A stack for each member of a ring. Those of a ring of two can be running at once, and no ring has
+// the first thread twice.
+pub fn Tracer.ring_stacks(edit self, ring: Ring) -> List<Stack> {
+  members = ring.members
+  var stacks = List<Stack>()
+  for at, member in members {
+    next = members[(at + 1) % members.size].wait
+    stacks.push(match member.withholds {
+      :end_of(thread) => @stack_for(member.wait.point.context, :inside(thread))
+      :lock(_) if ring.seat == :taken_by(at) => @first_thread_beside(member.wait, next)
+      :lock(_) if members.size == 2 and at == 1 => @meeting_of(next, member.wait).1
+      :lock(_) => @meeting_of(member.wait, next).0
+    })
+  }
+
+  seated: Size? = if ring.seat is :open_to(at) | :taken_by(at) { at } else { none }
+  for at, member in members {
+    if stacks[at].is_first and seated != at {
+      witness = members[seated else ((at + 1) % members.size)].wait
+      stacks[at] = @spawned_stack(member.wait, witness, Set.of(stacks.map(stack => stack.thread)))
+    }
+  }
+
+  stacks
+}
+
+fn Tracer.first_thread_beside(edit self, wait: Wait, other: Wait) -> Stack {
+  thread = waits.thread_between(wait, other) else panic("nothing leads to the first thread")
+  is_own = @analysis.running_at(wait.point).has(thread)
+  @stack_for(wait.point.context, if is_own { :first } else { :first_beside(thread) })
+}
+
+// A stack that isn't the first thread's. If it can, it runs beside the witness, and isn't in one of
+// the threads that are `shown` already.
+fn Tracer.spawned_stack(edit self, wait: Wait, witness: Wait, shown: Set<ThreadId>) -> Stack {
+  var threads = copy wait.timing.under
+  if threads.has_any(witness.timing.beside) { threads.retain_all(witness.timing.beside) }
+  for thread in threads.iter() {
+    stack = @stack_for(wait.point.context, :under(thread))
+    if not shown.has(stack.thread) { return stack }
+  }
+
+  thread =
+    threads.first_from(0) else panic("a member that only the first thread can be has the seat")
+  @stack_for(wait.point.context, :under(thread))
+}
+
+// Stacks with which two waits that can coincide do so.
+fn Tracer.meeting_of(edit self, a: Wait, b: Wait) -> (Stack, Stack) {
   @meeting_by(a.point, b.point, waits.thread_between(a, b), waits.thread_between(b, a))
 }
 
@@ -49,11 +103,6 @@ fn Tracer.meeting_by(
   (@stack_for(a.context, :under(thread)), @beside(b, thread))
 }
 
-// A stack of this thread, which has to be one that can be in the point's context.
-pub fn Tracer.in_thread(edit self, point: Point, thread: ThreadId) -> Stack {
-  @stack_for(point.context, :inside(thread))
-}
-
 pub fn Tracer.any_stack(self, point: Point) -> Stack { @completed(point.context, []) }
 
 // A thread that may be running beside the first point, and that leads to the second.
@@ -70,13 +119,19 @@ fn Tracer.beside(edit self, point: Point, thread: ThreadId) -> Stack {
 
 fn Tracer.stack_for(edit self, context: ContextId, goal: Goal) -> Stack {
   if @known.get((context, goal)) is some(stack) { return stack }
-  stack = @completed(context, @route(context, goal))
+  var hops = @route(context, goal)
+  if goal is :first_beside(_) and hops.last() is some(outermost) {
+    hops.append(@route(outermost.link.source.context, :first))
+  }
+
+  stack = @completed(context, hops)
   @known[(context, goal)] = stack
   stack
 }
 
 // Searches breadth first for the nearest link that meets the goal. The innermost hop is first.
 fn Tracer.route(self, start: ContextId, goal: Goal) -> List<Hop> {
+  if goal is :first and start == holding.main_context { return [] }
   var inward = Map<ContextId, Hop>(), queue = Deque<ContextId>()
   queue.push_back(start)
   while queue.pop_front() is some(target) {
@@ -98,6 +153,8 @@ fn Tracer.meets(self, link: Link, goal: Goal) -> Bool {
     :beside(thread) => @analysis.beside_from(link).has(thread)
     :under(thread) => @analysis.under_from(link).has(thread)
     :inside(thread) => link.starts == thread
+    :first => link.starts is none and link.source.context == holding.main_context
+    :first_beside(thread) => @analysis.brings_first(link) and @meets(link, :beside(thread))
   }
 }
 
@@ -107,6 +164,8 @@ fn Tracer.passes(self, link: Link, goal: Goal) -> Bool {
     :beside(thread) | :under(thread) =>
       not @analysis.stopped(link.source.context, link.passes).has(thread)
     :inside(_) => link.starts is none
+    :first => @analysis.brings_first(link)
+    :first_beside(thread) => @analysis.brings_first(link) and @passes(link, :beside(thread))
   }
 }
 
@@ -124,7 +183,7 @@ fn hops_to(start: ContextId, outermost: Hop, inward: Map<ContextId, Hop>) -> Lis
 // Goes outward along a route until it meets a spawn. If the route ends first, it goes on by each
 // context's first link, which comes from an older context, and so leads to main in the end.
 fn Tracer.completed(self, start: ContextId, route: [Hop]) -> Stack {
-  var calls = List<Frame>(), context = start, thread = program.main_thread
+  var calls = List<Frame>(), context = start
   while calls.size < route.size or context != holding.main_context {
     link = if route.get(calls.size) is some(hop) {
       hop.link
@@ -132,9 +191,8 @@ fn Tracer.completed(self, start: ContextId, route: [Hop]) -> Stack {
       @analysis.contexts[context].links[0]
     }
 
-    if link.starts is some(started) {
-      thread = started
-      break
+    if link.starts is some(thread) {
+      return Stack { thread, is_first: false, calls: calls.reversed() }
     }
 
     site = @analysis.function_at(link.source).nodes[link.source.node].site
@@ -142,5 +200,5 @@ fn Tracer.completed(self, start: ContextId, route: [Hop]) -> Stack {
     context = link.source.context
   }
 
-  Stack { thread, calls: calls.reversed() }
+  Stack { thread: program.main_thread, is_first: true, calls: calls.reversed() }
 }
