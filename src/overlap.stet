@@ -35,15 +35,11 @@ pub fn Timing.key(self) -> TimingKey { TimingKey { beside: @beside.key(), under:
 // For each lock, the aliases that stand for a shared hold of it, as holds.stet explains.
 pub data Sharers { by_lock: Map<LockId, BitSet> = Map() }
 
-pub fn Sharers.has(self, lock: LockId, alias: ThreadId) -> Bool {
-  @by_lock.get(lock) is some(aliases) and aliases.has(alias)
-}
-
 // A program, with the locks and the Timing of each of its points.
 pub type Analysis {
   pub readonly code: Program,
   pub readonly contexts: List<Context>,
-  flows: List<Flow>,
+  flows: Frozen<List<Flow>>,
   // These two are empty unless the contexts have been split by their outer locks.
   pub readonly sharers: Frozen<Sharers> = Frozen.of(Sharers {}),
   started: Map<Point, List<ThreadId>> = Map(),  // What a Timing calls the threads of each spawn.
@@ -58,7 +54,7 @@ pub type Analysis {
 
 pub fn analyze(take code: Program) -> Analysis {
   contexts = holding.find_contexts(code)
-  flows = running.find_flows(code)
+  flows = Frozen.of(running.find_flows(code))
   with_timings(Analysis { code, contexts, flows })
 }
 
@@ -195,7 +191,7 @@ pub fn Analysis.function_at(self, point: Point) -> read program.Function {
 }
 
 pub fn Analysis.state_at(self, point: Point) -> read Running {
-  @flows[@contexts[point.context].function][point.node]
+  @flows.value[@contexts[point.context].function][point.node]
     else panic("a Flow reaches all that a context does")
 }
 

@@ -70,11 +70,14 @@ pub fn can_share_holds(a: Wait, b: Wait) -> Bool {
 // A thread that may be running beside the first wait and lead to the second, in such a way that the
 // two have each of their common locks by one hold.
 pub fn thread_between(first: Wait, second: Wait) -> ThreadId? {
-  second.timing.under.iter().first_where(thread => {
-    first.timing.beside.has(thread)
-      and first.held.locks.all(lock => not second.has(lock) or first.sharers.has(lock, thread))
-      and first.outer.locks.all(lock => not second.has(lock) or first.sharers.has(lock, thread))
-  })
+  if not first.timing.beside.has_any(second.timing.under) { return none }
+  var threads = copy first.timing.beside
+  threads.retain_all(second.timing.under)
+  for lock in first.held.locks + first.outer.locks {
+    if second.has(lock) { threads.retain_all(try first.sharers.by_lock.get(lock)) }
+  }
+
+  threads.first_from(0)
 }
 
 // Whether all of these waits, which have the lock, can have it by one hold. If they do, their

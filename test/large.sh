@@ -48,6 +48,23 @@ check '0 races, 4,950 lock cycles, 0 lock misuses' "$orders"'
 check "$clean" "$orders"'
   print "fn main() { while ? { spawn gated() } }"'
 
+# The philosophers again, all under one hold of a lock that two threads take.
+check '0 races, 1 lock cycle, 0 lock misuses' 'n = 5000
+  for (i = 0; i < n; i++) print "lock m" i
+  print "fn eat(lock left, lock right) { with left { with right {} } }"
+  print "lock gate fn main() { spawn dine() dine() } fn dine() { with gate {"
+  for (i = 0; i < n; i++) print "t += spawn eat(m" i ", m" (i + 1) % n ")"
+  print "join t } }"'
+
+# A chain of 2,000 threads that each join the next, under a lock that prevents or makes a cycle.
+chain='n = 2000
+  for (i = 0; i < n; i++) print "fn f" i "() { t = spawn f" i + 1 "() join t }"
+  print "lock gate, a, b fn f" n "() { with a { with b {} } with b { with a {} } }"'
+check "$clean" "$chain"'
+  print "fn main() { spawn gated() gated() } fn gated() { with gate { f0() } }"'
+check '0 races, 2 lock cycles, 0 lock misuses' "$chain"'
+  print "fn main() { with a { f0() } }"'
+
 # 1,000 writes that all race with each other.
 check '500,500 races, 0 lock cycles, 0 lock misuses' '
   print "shared x fn main() { while ? { spawn f() } } fn f() {"
