@@ -13,7 +13,7 @@ import bitset { BitSet }
 import graph { Graph }
 import ./holding { Context, ContextId, Link, Point }
 import ./lock_set { LockSet }
-import ./overlap { Analysis, Sharers }
+import ./overlap { Analysis, Sharers, Timing }
 import ./program { LockId }
 
 // Which threads may outlast their starter's holds. Each set has spawn nodes of its context.
@@ -30,6 +30,7 @@ data Step { way: Way, source: ContextId }
 
 type Splitter {
   analysis: read Analysis,
+  contested: Set<LockId>,
   escapes: Escapes,
   ways_out: List<List<Way>>,
   alias_count: Size,
@@ -45,8 +46,11 @@ type Splitter {
 // threads run under, or none if they run under none.
 pub fn split(analysis: Analysis, goals: [ContextId]) -> Analysis? {
   if goals.is_empty() { return none }
+  contested = find_contested(analysis)
+  if contested.is_empty() { return none }
   var splitter = Splitter {
     analysis,
+    contested,
     escapes: find_escapes(analysis),
     ways_out: ways_toward(analysis.contexts, goals),
     alias_count: analysis.code.threads.size,
@@ -64,6 +68,26 @@ pub fn split(analysis: Analysis, goals: [ContextId]) -> Analysis? {
   })
 
   analysis.with_contexts(contexts, splitter.sharers)
+}
+
+// The locks that are held at a spawn, and that one thread may ask for while another has them. No
+// other lock can keep a thread that runs under it from anything, and each one may double the split.
+fn find_contested(analysis: Analysis) -> Set<LockId> {
+  // For each lock, when it's taken. A thread that's started inside it counts as beside that.
+  var takers = Map<LockId, Timing>()
+  holding.each_point(analysis.code, analysis.contexts, (_, node, sets) => {
+    :spawn(thread, some(_)) = node.action else return
+    for lock in lock_set.possibly_held(sets) {
+      takers.get_or_insert(lock, Timing {}).beside.add(thread)
+    }
+  })
+
+  holding.each_point(analysis.code, analysis.contexts, (point, node, _) => {
+    :acquire(lock) = node.action else return
+    if edit takers.get(lock) is some(timing) { timing.include(analysis.timing(point)) }
+  })
+
+  Set.of(takers.filter((_, timing) => timing.overlaps(timing)).keys())
 }
 
 fn find_escapes(analysis: Analysis) -> Escapes {
@@ -144,7 +168,11 @@ fn Splitter.follow(edit self, step: Step) {
 
   if not @escapes.is_joined(spawn) { return @add(step.way, link, LockSet()) }
   sets = @analysis.contexts[spawn.context].held[spawn.node]
-  covers = Set.of(sets.map(held => held.filter(lock => not @escapes.may_outlast(spawn, lock))))
+  covers = Set.of(
+    sets.map(
+      held => held.filter(lock => @contested.has(lock) and not @escapes.may_outlast(spawn, lock))
+    )
+  )
   for passes in covers {
     under = outer.union(passes)
     aliases = @new_aliases(under)

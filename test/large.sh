@@ -65,6 +65,15 @@ check "$clean" "$chain"'
 check '0 races, 2 lock cycles, 0 lock misuses' "$chain"'
   print "fn main() { with a { f0() } }"'
 
+# 100 levels of threads that are each started with and without a lock that nothing else takes.
+check '0 races, 1 lock cycle, 0 lock misuses' 'n = 100
+  for (i = 0; i < n; i++) {
+    fork = "t = spawn f" i + 1 "() join t"
+    print "lock m" i " fn f" i "() { if ? { with m" i " { " fork " } } else { " fork " } }"
+  }
+  print "lock a, b fn f" n "() { with a { with b {} } }"
+  print "fn main() { spawn f0() with b { with a {} } }"'
+
 # 1,000 writes that all race with each other.
 check '500,500 races, 0 lock cycles, 0 lock misuses' '
   print "shared x fn main() { while ? { spawn f() } } fn f() {"
