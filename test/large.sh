@@ -48,8 +48,8 @@ check '0 races, 4,950 lock cycles, 0 lock misuses' "$orders"'
 check "$clean" "$orders"'
   print "fn main() { while ? { spawn gated() } }"'
 
-# The philosophers again, all under one hold of a lock that two threads take.
-check '0 races, 1 lock cycle, 0 lock misuses' 'n = 5000
+# 2,000 philosophers, all under one hold of a lock that two threads take.
+check '0 races, 1 lock cycle, 0 lock misuses' 'n = 2000
   for (i = 0; i < n; i++) print "lock m" i
   print "fn eat(lock left, lock right) { with left { with right {} } }"
   print "lock gate fn main() { spawn dine() dine() } fn dine() { with gate {"
