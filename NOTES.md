@@ -2,6 +2,9 @@
 
 ## Open questions
 - SPEC.md gives no syntax, so the language is ours. README.md describes it.
+- When could "either of two members" be in the thread that the run begins with? We take a member to
+  be a statement with the locks that it's shown holding. So if that thread only reaches the first
+  member while holding something more, it may be shown for the second.
 
 ## Rules that must always hold
 1. If some run of my program has a race, I'm told about it.
@@ -24,7 +27,7 @@
 - A cycle is written from a member that withholds a lock. Cycles are in the source order of their
   first members, except that those which differ in just one member are in that member's order.
 - In any cycle, the thread that the run begins with is shown for one member at most. If several
-  could be in it, with the locks that they're shown holding, it's the one that's listed first.
+  could be in it, it's the one that's listed first.
 - A thread that takes a lock that it holds waits for ever, so nothing after that on its path is
   analyzed. Releasing a lock that it doesn't hold does nothing.
 - Only accesses that conflict with another count toward a guard. Where there's a race, the lock

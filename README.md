@@ -97,8 +97,9 @@ Values are never computed, so two `if`s with the same condition are taken to be 
 members of a cycle are checked two at a time, so three that never all run at once can be reported.
 
 A generated program of 170,000 lines, with 200 locks and 100 threads, takes under two seconds. But a
-function is analyzed once for each set of locks that it's called with, so a program that's built to
-have very many sets, or very many cycles that are all just prevented, can take exponential time.
+function is analyzed once for each set of locks that it's called with, and if it leads to a cycle,
+for each set of contested locks that it runs under. So a program that's built to have very many
+sets, or very many cycles that are all just prevented, can take exponential time and memory.
 
 ## What's proved and what's tested
 
@@ -106,14 +107,21 @@ These are proved, given the locks and the overlaps that were worked out for each
 
 - Every race names two accesses to one variable, at least one a write, with no lock in common.
 - Comparing a variable's accesses leaves out no pair that races.
-- No two members of a lock cycle hold the same lock, and each two of them may overlap.
+- No two members of a lock cycle hold the same lock, and each two of them may overlap. That no lock
+  which one of them runs under keeps another out is checked for every cycle before it's reported.
 - A variable is called `RACY` exactly when two of its accesses race, and a lock that it's
   `guarded by` is held by every access that conflicts with another.
 
 Working out those locks and overlaps is only tested, apart from a few operations on sets of locks.
-So are finding every cycle, the misuses, the chains of calls, the parser and the printed words.
+So are which holds a thread runs under and shares, finding every cycle, the order of the cycles, the
+misuses, the threads and calls that are shown, the parser and the printed words.
 
 The main test makes 1,000 random programs, and has a separate interpreter try their interleavings,
 up to a limit. Every race and deadlock that it meets has to be reported. Where it can try them all
 and no lock is taken twice, the locks and the overlaps have to match exactly, and so do the races if
-locks are only taken by `with`. Those programs have no parameters, which example tests cover.
+locks are only taken by `with`.
+
+Another 1,000 programs, which are rich in cycles, have their printed reports checked. Each statement
+that waits in a deadlock has to be shown. Where every interleaving can be tried, each two members of
+a cycle have to meet with no outer lock between them, and those of a cycle of two have to meet with
+the threads and calls that are shown. No random program has parameters, which example tests cover.

@@ -14,7 +14,7 @@ pub data Context {
   function: FunctionId,
   held: List<List<LockSet>>,   // For each node, the sets on arrival. It's empty if none can arrive.
   links: List<Link> = [],      // The ways in. The first is from an older context.
-  outer: LockSet = LockSet(),  // The locks that its thread runs under, once holds.split has told.
+  outer: LockSet = LockSet(),  // The locks that its thread runs under, which holds.split sets.
 }
 
 pub fn Context.entered_with(self) -> read LockSet { @held[program.entry][0] }
