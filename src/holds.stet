@@ -76,7 +76,7 @@ fn find_contested(analysis: Analysis) -> Set<LockId> {
   // For each lock, when it's taken. A thread that's started inside it counts as beside that.
   var takers = Map<LockId, Timing>()
   holding.each_point(analysis.code, analysis.contexts, (_, node, sets) => {
-    :spawn(thread, some(_)) = node.action else return
+    :spawn(thread, _) = node.action else return
     for lock in lock_set.possibly_held(sets) {
       takers.get_or_insert(lock, Timing {}).beside.add(thread)
     }

@@ -161,6 +161,11 @@ test "a relative that takes the lock for itself has a different hold" {
     == ["gate two()"]
 }
 
+test "a lock counts even if its only other taker was started inside it, and is never joined" {
+  late = `fn late() { with gate { ba() } }`
+  expect rings_in(late + `fn main() { with gate { t = spawn ab(); spawn late(); join t } }`) == []
+}
+
 test "threads that share one hold are still kept apart by another lock" {
   expect rings_beside_gate(
     `with gate { t = spawn f(); t += spawn f(); join t }`,
