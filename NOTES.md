@@ -30,6 +30,8 @@
   could be in it, it's the one that's listed first.
 - A thread that takes a lock that it holds waits for ever, so nothing after that on its path is
   analyzed. Releasing a lock that it doesn't hold does nothing.
+- A thread that asks for a lock that it runs under never gets it. If the code beyond would make a
+  cycle with another thread that has that lock, only the wait for the lock is shown.
 - Only accesses that conflict with another count toward a guard. Where there's a race, the lock
   that's suggested is the one that the most statements always hold. A tie goes to the one that the
   most statements ever hold, and then to the one that's declared first.

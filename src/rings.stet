@@ -109,13 +109,15 @@ fn in_source_order(take rings: List<Ring>, code: Program) -> List<Ring> {
     }
   }
 
-  var comes_after = List.filled(rings.size, List<Int>())
+  var comes_before = List.filled(rings.size, List<Int>())
   for _, edit group in groups {
     group.sort()
-    for at in 1..group.size { comes_after[group[at].1].push(group[at - 1].1) }
+    for at in 1..group.size { comes_before[group[at - 1].1].push(group[at].1) }
   }
 
-  order = Graph.of_lists(comes_after).postorder(List.filled_by(rings.size, id => id))
+  // Going backward moves a ring down to follow another, and leaves that other one in its place.
+  last_first = List.filled_by(rings.size, id => id).reversed()
+  order = Graph.of_lists(comes_before).postorder(last_first).reversed()
   var unplaced = List<Ring?>()
   for ring in take rings { unplaced.push(ring) }
   order.map(id => unplaced[id].take() else panic("an order has each ring once"))
