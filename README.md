@@ -98,8 +98,9 @@ members of a cycle are checked two at a time, so three that never all run at onc
 
 A generated program of 170,000 lines, with 200 locks and 100 threads, takes under two seconds. But a
 function is analyzed once for each set of locks that it's called with, and if it leads to a cycle,
-for each set of contested locks that it runs under. So a program that's built to have very many
-sets, or very many cycles that are all just prevented, can take exponential time and memory.
+for each set of locks that it runs under and that another thread may ask for. So a program that's
+built to have very many sets, or very many cycles that are all just prevented, can take exponential
+time and memory.
 
 ## What's proved and what's tested
 
