@@ -106,7 +106,7 @@ test "the cycles that are shown match every interleaving of a random program" {
   for seed in 0..1000 { check_seed(seed, edit tally) }
 
   // The programs have to be varied enough for that to mean something.
-  expect tally.stuck >= 300 and tally.stuck_in_join >= 100 and tally.exact >= 200
+  expect tally.stuck >= 500 and tally.stuck_in_join >= 300 and tally.exact >= 300
 }
 
 // The threads and calls of the one cycle in a program.

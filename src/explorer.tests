@@ -186,19 +186,31 @@ fn Explorer.waits_for(self, world: World, id: Int, goal: Int) -> Bool {
 
 // The worlds that one step of a thread can lead to. There are none if it has ended or has to wait.
 fn Explorer.moves(edit self, world: World, id: Int) -> List<World> {
+  line = world[id].line() else return []
   var next = copy world
-  edit thread = next[id]
-  match thread.tasks.pop() else return [] {
-    :run(line) => return @run(next, id, line)
-    :unlock(_, lock) => thread.held &= ~(1 << lock)
-    :loop_back(line) => thread.tasks.push(:run(line))
-    :end_call => {
-      thread.handles.truncate(thread.handles.size - handle_count)
-      _ = thread.calls.pop()
-    }
+  _ = next[id].tasks.pop()
+  var worlds = @run(next, id, line)
+  for edit after in worlds {
+    for edit thread in after { thread.settle() }
   }
 
-  [next]
+  worlds
+}
+
+// Takes a thread on to its next statement, or to its end. Nothing on the way can make another
+// thread wait, so doing it all at once hides nothing, and leaves far fewer worlds to try.
+fn Thread.settle(edit self) {
+  while @line() is none {
+    match @tasks.pop() else return {
+      :run(_) => panic("the thread is between statements")
+      :unlock(_, lock) => @held &= ~(1 << lock)
+      :loop_back(line) => @tasks.push(:run(line))
+      :end_call => {
+        @handles.truncate(@handles.size - handle_count)
+        _ = @calls.pop()
+      }
+    }
+  }
 }
 
 fn Explorer.run(edit self, take world: World, id: Int, line: Line) -> List<World> {
