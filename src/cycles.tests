@@ -1,33 +1,21 @@
-// Reads the lock cycles in the printed report of a random program, and compares them with its runs.
-import ./explorer { Limits, Sightings, Spot }
-import ./lowering
-import ./overlap
-import ./parser
-import ./report
-import ./sketches { Line, Sketch }
+// Compares the lock cycles in the printed report of a random program with its runs.
+import ./explorer { Limits, Sightings }
+import ./printed { Cycle, Member }
+import ./sketches { Sketch }
 
-// A member of a cycle, in the report's words.
-data Member { line: Line, withholds: Text, holding: Text, stack: Text }
+fn cycles_in(sketch: Sketch) -> List<Cycle> { printed.report_for(sketch).cycles }
 
-fn Member.spot(self) -> Spot { Spot { line: @line, holding: @holding } }
-
-type Cycle = List<Member>
-
-fn cycles_in(sketch: Sketch) -> List<Cycle> {
-  analysis = overlap.analyze(lowering.lower(parser.parse(sketch.text.join("\n"))))
-  var printed = List<u8>()
-  report.write(analysis, report.examine(analysis), piece => printed.extend(piece))
-  printed.utf8_lossy().split_text("\n\n").filter_map(paragraph => {
-    lines = (try paragraph.strip_prefix("lock cycle: ")).lines()
-    names = lines[0].split_text(" -> ").list()
-    List.filled_by(names.size - 1, at => member(names[at], lines[2 * at + 1], lines[2 * at + 2]))
-  })
-}
-
-fn member(withholds: Str, wait: Str, stack: Str) -> Member {
-  line = wait.trim().cut(':').0.to_int() else panic("a wait begins with its place")
-  holding = wait.cut_text(", holding ").1 else panic("a wait ends with its locks")
-  Member { line, withholds, holding, stack: stack.trim_prefix("    in thread ") }
+// Each member waits for what the next one withholds, and that one is shown holding it.
+fn expect_closed(cycle: Cycle) {
+  for at, member in cycle {
+    next = cycle[(at + 1) % cycle.size]
+    expect member.wants == next.withholds
+    expect if next.withholds.strip_prefix("thread ") is some(thread) {
+      next.stack.split_text(" > ").first() == thread
+    } else {
+      next.holding.split_text(", ").has(next.withholds)
+    }
+  }
 }
 
 // Each statement that waits in a real deadlock is shown, with what it withholds there.
@@ -79,6 +67,7 @@ data Tally { stuck: Int = 0, stuck_in_join: Int = 0, exact: Int = 0 }
 fn check_seed(seed: Int, edit tally: Tally) {
   sketch = sketches.tangle_from_seed(seed)
   cycles = cycles_in(sketch)
+  for cycle in cycles { expect_closed(cycle) }
   expect_source_order(cycles)
   expect cycles.all(cycle => cycle.count(each => is_first_thread(each.stack)) <= 1)
 
@@ -88,10 +77,10 @@ fn check_seed(seed: Int, edit tally: Tally) {
   tally.stuck += Int(not real.stuck.is_empty())
   tally.stuck_in_join += Int(real.stuck.any(((_, withheld)) => withheld.starts_with("thread ")))
 
-  // The tool doesn't notice that joining a thread which waits for its own lock never ends.
+  // The tool takes a thread to be running even if its spawn is beyond a lock that's taken twice.
   if cycles.is_empty() { return }
   allowed = explorer.explore(sketch, locks_exclude: false, limits: limits)
-  if not allowed.is_complete or not allowed.relocks.is_empty() { return }
+  if not allowed.is_complete or allowed.has_relock() { return }
   for cycle in cycles {
     expect_members_meet(cycle, allowed)
     if cycle is [first, second] { expect_stacks_meet(first, second, allowed) }

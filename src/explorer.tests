@@ -12,11 +12,18 @@ pub data Sightings {
   together: Set<(Line, Line)> = Set(),  // Two threads were about to run these, in either order.
   ungated: Set<(Line, Line)> = Set(),   // The same, while they had no lock in common.
   stuck: Set<(Line, Text)> = Set(),     // A thread waited here in a ring, withholding this.
-  relocks: Set<Line> = Set(),
+  // Each misuse comes with the threads and calls that it was seen with.
+  misuses: Map<Misuse, Set<Text>> = Map(),
   // Two threads were about to take a lock or to join here, and no outer lock kept them apart.
   // Each pair comes with the threads and calls that it was seen with.
   meetings: Map<(Spot, Spot), Set<(Text, Text)>> = Map(),
 }
+
+pub fn Sightings.has_relock(self) -> Bool { @misuses.any((misuse, _) => misuse.kind is :relock) }
+
+// The line of a leak is the heading of the function that its thread began in.
+pub data Misuse { kind: MisuseKind, line: Line, lock: Text }
+pub type MisuseKind = relock | stray_release | leak
 
 // Where a thread is, in the report's words.
 pub data Spot { line: Line, holding: Text }
@@ -191,7 +198,7 @@ fn Explorer.moves(edit self, world: World, id: Int) -> List<World> {
   _ = next[id].tasks.pop()
   var worlds = @run(next, id, line)
   for edit after in worlds {
-    for edit thread in after { thread.settle() }
+    for edit thread in after { @settle(edit thread) }
   }
 
   worlds
@@ -199,18 +206,30 @@ fn Explorer.moves(edit self, world: World, id: Int) -> List<World> {
 
 // Takes a thread on to its next statement, or to its end. Nothing on the way can make another
 // thread wait, so doing it all at once hides nothing, and leaves far fewer worlds to try.
-fn Thread.settle(edit self) {
-  while @line() is none {
-    match @tasks.pop() else return {
+fn Explorer.settle(edit self, edit thread: Thread) {
+  while thread.line() is none {
+    match thread.tasks.pop() else break {
       :run(_) => panic("the thread is between statements")
-      :unlock(_, lock) => @held &= ~(1 << lock)
-      :loop_back(line) => @tasks.push(:run(line))
+      :unlock(line, lock) => @release(edit thread, line, lock)
+      :loop_back(line) => thread.tasks.push(:run(line))
       :end_call => {
-        @handles.truncate(@handles.size - handle_count)
-        _ = @calls.pop()
+        thread.handles.truncate(thread.handles.size - handle_count)
+        if thread.calls.pop() is not none { continue }
+        for lock in locks_in(thread.held) {
+          @note_misuse(thread, :leak, @sketch.headings[thread.function], lock)
+        }
       }
     }
   }
+}
+
+fn Explorer.release(edit self, edit thread: Thread, line: Line, lock: Int) {
+  if not thread.holds(lock) { @note_misuse(thread, :stray_release, line, lock) }
+  thread.held &= ~(1 << lock)
+}
+
+fn Explorer.note_misuse(edit self, thread: Thread, kind: MisuseKind, line: Line, lock: Int) {
+  @seen.misuses.get_or_insert(Misuse { kind, line, lock: "m{lock}" }, Set()).add(thread.stack())
 }
 
 fn Explorer.run(edit self, take world: World, id: Int, line: Line) -> List<World> {
@@ -219,18 +238,15 @@ fn Explorer.run(edit self, take world: World, id: Int, line: Line) -> List<World
   match statement {
     :look(_) | :change(_) => {}
     :acquire(lock) | :holding(lock, _) => {
-      if thread.holds(lock) { @seen.relocks.add(line) }
-      if thread.holds(lock) or (@locks_exclude and world.any(other => other.holds(lock))) {
-        return []
-      }
-
+      if thread.holds(lock) { return @relock(world, id, line, lock) }
+      if @locks_exclude and world.any(other => other.holds(lock)) { return [] }
       thread.held |= 1 << lock
       if statement is :holding(_, body) {
         thread.tasks.push(:unlock(line, lock))
         thread.plan(body)
       }
     }
-    :release(lock) => thread.held &= ~(1 << lock)
+    :release(lock) => @release(edit thread, line, lock)
     :call(function) => {
       if thread.handles.size == max_calls * handle_count { return @cut_off() }
       thread = @entered(thread, function)
@@ -274,6 +290,15 @@ fn Explorer.run(edit self, take world: World, id: Int, line: Line) -> List<World
   var forked = copy world
   forked[id] = other
   [world, forked]
+}
+
+// A thread that asks for a lock that it holds gets no further. The tool doesn't notice that joining
+// it never ends, so in the runs that show what the tool should compute, it counts as having ended.
+fn Explorer.relock(edit self, take world: World, id: Int, line: Line, lock: Int) -> List<World> {
+  @note_misuse(world[id], :relock, line, lock)
+  if @locks_exclude { return [] }
+  world[id].tasks.clear()
+  [world]
 }
 
 // Follows a thread alone, down every path from a spawn until it joins that child. Returns the locks

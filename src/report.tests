@@ -4,6 +4,7 @@ import ./holding
 import ./lock_set
 import ./lowering
 import ./parser
+import ./printed { Report }
 import ./sketches { Line, Sketch }
 
 // The tool's answers, in the explorer's terms.
@@ -13,7 +14,6 @@ data Answers {
   together: Set<(Line, Line)> = Set(),
   races: Set<(Line, Line)> = Set(),
   stuck: Set<(Line, Text)> = Set(),
-  relocks: Set<Line> = Set(),
   ring_mates: Set<(Line, Line)> = Set(),
 }
 
@@ -33,7 +33,6 @@ fn answers_for(sketch: Sketch) -> Answers {
   }
 
   findings = examine(analysis)
-  write(analysis, findings, _ => {})  // This panics if a finding has no stack to explain it.
   for race in findings.races {
     (first, second) = (sites[race.first.site].line, sites[race.second.site].line)
     answers.races.extend([(first, second), (second, first)])
@@ -52,10 +51,6 @@ fn answers_for(sketch: Sketch) -> Answers {
     }
   }
 
-  for found in findings.misuses {
-    if found.kind is :acquired_twice { answers.relocks.add(sites[found.site].line) }
-  }
-
   answers
 }
 
@@ -71,7 +66,7 @@ fn conflicts(sketch: Sketch, pairs: Set<(Line, Line)>) -> Set<(Line, Line)> {
 }
 
 // Whatever happens in a real run has to be reported.
-fn expect_nothing_missed(sketch: Sketch, answers: Answers, seen: Sightings) {
+fn expect_nothing_missed(sketch: Sketch, answers: Answers, shown: Report, seen: Sightings) {
   for line, sets in seen.held {
     certain = answers.certain.get(line) else panic("line {line} runs")
     possible = answers.possible.get(line) else panic("line {line} runs")
@@ -81,19 +76,21 @@ fn expect_nothing_missed(sketch: Sketch, answers: Answers, seen: Sightings) {
   expect answers.together.has_all(seen.together)
   expect answers.races.has_all(conflicts(sketch, seen.together))
   expect answers.stuck.has_all(seen.stuck)
-  expect answers.relocks.has_all(seen.relocks)
+  expect seen.misuses.all((misuse, _) => shown.misuses.has(misuse))
 }
 
-// Whatever is reported has to be allowed by `spawn` and `join`, with no lock in common.
-fn expect_nothing_invented(sketch: Sketch, answers: Answers, seen: Sightings) {
+fn expect_exact_locks(answers: Answers, seen: Sightings) {
   expect answers.certain.size == seen.held.size
   for line, sets in seen.held {
     var certain = -1, possible = 0
     for held in sets { (certain, possible) = (certain & held, possible | held) }
     expect answers.certain.get(line) == certain and answers.possible.get(line) == possible
   }
+}
 
-  expect answers.together == seen.together and answers.relocks == seen.relocks
+// Whatever is reported has to be allowed by `spawn` and `join`, with no lock in common.
+fn expect_nothing_invented(sketch: Sketch, answers: Answers, seen: Sightings) {
+  expect answers.together == seen.together
 
   // Elsewhere one branch may decide both a lock and a spawn, which the tool doesn't connect.
   if sketch.is_tidy {
@@ -102,22 +99,47 @@ fn expect_nothing_invented(sketch: Sketch, answers: Answers, seen: Sightings) {
   }
 }
 
-data Tally { exact: Int = 0, racy: Int = 0, stuck: Int = 0 }
+// Each misuse that's shown happens, and in the thread and the calls that are shown.
+fn expect_exact_misuses(shown: Report, seen: Sightings) {
+  expect Set.of(shown.misuses.keys()) == Set.of(seen.misuses.keys())
+  for misuse, stacks in seen.misuses {
+    stack = shown.misuses.get(misuse) else panic("the misuses are the same")
+    expect if stack is some(text) { stacks.has(text) } else { misuse.kind is :leak }
+  }
+}
+
+// How many of the programs had each thing.
+data Tally {
+  racy: Int = 0,
+  stuck: Int = 0,
+  // The rest count only those whose answers had to match exactly.
+  relocks: Int = 0,
+  stray_releases: Int = 0,
+  leaks: Int = 0,
+  exact: Int = 0,
+}
 
 fn check_seed(seed: Int, edit tally: Tally) {
   sketch = sketches.from_seed(seed)
   answers = answers_for(sketch)
+  shown = printed.report_for(sketch)
   real = explorer.explore(sketch, locks_exclude: true)
-  expect_nothing_missed(sketch, answers, real)
+  expect_nothing_missed(sketch, answers, shown, real)
   tally.racy += Int(not conflicts(sketch, real.together).is_empty())
   tally.stuck += Int(not real.stuck.is_empty())
 
-  // The tool doesn't notice that joining a thread which waits for its own lock never ends.
   allowed = explorer.explore(sketch, locks_exclude: false)
-  if allowed.is_complete and allowed.relocks.is_empty() {
-    expect_nothing_invented(sketch, answers, allowed)
-    tally.exact += 1
-  }
+  if not allowed.is_complete { return }
+  expect_exact_locks(answers, allowed)
+  expect_exact_misuses(shown, allowed)
+  tally.relocks += Int(allowed.has_relock())
+  tally.stray_releases += Int(allowed.misuses.any((misuse, _) => misuse.kind is :stray_release))
+  tally.leaks += Int(allowed.misuses.any((misuse, _) => misuse.kind is :leak))
+
+  // The tool takes a thread to be running even if its spawn is beyond a lock that's taken twice.
+  if allowed.has_relock() { return }
+  expect_nothing_invented(sketch, answers, allowed)
+  tally.exact += 1
 }
 
 test "the answers match every interleaving of a random program" {
@@ -127,4 +149,5 @@ test "the answers match every interleaving of a random program" {
 
   // The programs have to be varied enough for that to mean something.
   expect tally.exact >= 300 and tally.racy >= 300 and tally.stuck >= 100
+  expect tally.relocks >= 100 and tally.stray_releases >= 50 and tally.leaks >= 50
 }

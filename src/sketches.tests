@@ -29,6 +29,7 @@ pub data Sketch {
   is_tidy: Bool,
   text: List<Text> = [],
   statements: Map<Line, Statement> = Map(),
+  headings: List<Line> = [],
   bodies: List<List<Line>> = [],
 }
 
@@ -41,7 +42,7 @@ pub fn from_seed(seed: Int) -> Sketch {
   _ = writer.line("shared v0, v1 lock m0, m1, m2")
   for function in 0..function_count {
     writer.handles.clear()
-    _ = writer.line("fn {function_name(function)}() \{")
+    writer.heading(function)
     body = writer.block(Scope { function })
     writer.sketch.bodies.push(body)
   }
@@ -56,6 +57,11 @@ pub fn function_name(function: Int) -> Text {
 fn Writer.line(edit self, text: Str) -> Line {
   @sketch.text.push(text)
   @sketch.text.size
+}
+
+fn Writer.heading(edit self, function: Int) {
+  line = @line("fn {function_name(function)}() \{")
+  @sketch.headings.push(line)
 }
 
 fn Writer.block(edit self, scope: Scope) -> List<Line> {
@@ -144,7 +150,7 @@ pub fn tangle_from_seed(seed: Int) -> Sketch {
   var writer = Writer { rng: random.new(seed), sketch: Sketch { is_tidy: seed % 4 != 0 } }
   _ = writer.line("lock m0, m1, m2, m3")
   for function in 0..tangle_function_count {
-    _ = writer.line("fn {function_name(function)}() \{")
+    writer.heading(function)
     var body = writer.knot(Scope { function })
     if function == 0 or writer.rng.chance(0.5) { body.append(writer.knot(Scope { function })) }
     _ = writer.line("}")

@@ -1,0 +1,69 @@
+// Runs the tool on a Sketch, and reads its report back from the words that it prints.
+import ./explorer { Misuse, Spot }
+import ./lowering
+import ./overlap
+import ./parser
+import ./report
+import ./sketches { Line, Sketch }
+
+pub data Report {
+  cycles: List<Cycle> = [],
+  misuses: Map<Misuse, Text?> = Map(),  // With the thread and calls, if they're shown.
+}
+
+pub type Cycle = List<Member>
+
+pub data Member { line: Line, withholds: Text, wants: Text, holding: Text, stack: Text }
+
+pub fn Member.spot(self) -> Spot { Spot { line: @line, holding: @holding } }
+
+pub fn report_for(sketch: Sketch) -> Report {
+  analysis = overlap.analyze(lowering.lower(parser.parse(sketch.text.join("\n"))))
+  var bytes = List<u8>(), found = Report {}
+  report.write(analysis, report.examine(analysis), piece => bytes.extend(piece))
+  for paragraph in bytes.utf8_lossy().split_text("\n\n") {
+    lines = paragraph.lines()
+    if lines[0].strip_prefix("lock cycle: ") is some(title) {
+      names = title.split_text(" -> ").list()
+      found.cycles.push(
+        List.filled_by(
+          names.size - 1,
+          at => member(names[at], lines[2 * at + 1], lines[2 * at + 2]),
+        )
+      )
+    } else if lines[0].strip_prefix("misuse of lock ") is some(lock) {
+      misuse = Misuse { line: line_of(lines[1]), lock, kind: misuse_kind(after(lines[1], "` ")) }
+      expect not found.misuses.has(misuse)
+      found.misuses[misuse] = lines.get(2).map(line => stack_in(line))
+    }
+  }
+
+  found
+}
+
+fn member(withholds: Str, wait: Str, stack: Str) -> Member {
+  Member {
+    line: line_of(wait),
+    withholds,
+    wants: after(wait, " waits for ").cut_text(", holding ").0,
+    holding: after(wait, ", holding "),
+    stack: stack_in(stack),
+  }
+}
+
+fn misuse_kind(words: Str) -> explorer.MisuseKind {
+  match words {
+    "may already hold it, and then waits for ever" => :relock
+    "may release it without holding it" => :stray_release
+    "may end its thread while holding it" => :leak
+    else => panic("there are three kinds of misuse")
+  }
+}
+
+fn line_of(quote: Str) -> Line {
+  quote.trim().cut(':').0.to_int() else panic("a quote begins with its place")
+}
+
+fn stack_in(line: Str) -> Text { after(line, "    in thread ") }
+
+fn after(text: Str, mark: Str) -> Text { text.cut_text(mark).1 else panic("the mark is missing") }
