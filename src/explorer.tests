@@ -12,6 +12,10 @@ pub data Sightings {
   together: Set<(Line, Line)> = Set(),  // Two threads were about to run these, in either order.
   ungated: Set<(Line, Line)> = Set(),   // The same, while they had no lock in common.
   stuck: Set<(Line, Text)> = Set(),     // A thread waited here in a ring, withholding this.
+  // Each access comes with the sets of locks that it was made with.
+  accesses: Map<Access, Set<Int>> = Map(),
+  // Two threads were about to make these accesses to one variable, and one of them is a write.
+  conflicts: Set<(Access, Access)> = Set(),
   // Each misuse comes with the threads and calls that it was seen with.
   misuses: Map<Misuse, Set<Text>> = Map(),
   // Two threads were about to take a lock or to join here, and no outer lock kept them apart.
@@ -20,6 +24,9 @@ pub data Sightings {
 }
 
 pub fn Sightings.has_relock(self) -> Bool { @misuses.any((misuse, _) => misuse.kind is :relock) }
+
+// `stack` is the thread and its calls, in the report's words.
+pub data Access { line: Line, variable: Text, writes: Bool, stack: Text }
 
 // The line of a leak is the heading of the function that its thread began in.
 pub data Misuse { kind: MisuseKind, line: Line, lock: Text }
@@ -128,6 +135,7 @@ fn Explorer.entered(self, take thread: Thread, function: Int) -> Thread {
 }
 
 fn Explorer.observe(edit self, world: World) {
+  @observe_accesses(world)
   if not @locks_exclude { @observe_meetings(world) }
   for id, thread in world {
     line = thread.line() else continue
@@ -151,6 +159,35 @@ fn Explorer.observe(edit self, world: World) {
       @seen.stuck.add((blocker_line, withheld))
     }
   }
+}
+
+fn Explorer.observe_accesses(edit self, world: World) {
+  var earlier = List<Access>()
+  for thread in world {
+    accesses = @accesses_of(thread)
+    for access in accesses {
+      @seen.accesses.get_or_insert(access, Set()).add(thread.held)
+      for other in earlier {
+        if other.variable == access.variable and (other.writes or access.writes) {
+          @seen.conflicts.extend([(access, other), (other, access)])
+        }
+      }
+    }
+
+    earlier.extend(accesses)
+  }
+}
+
+// The accesses that a thread is about to make.
+fn Explorer.accesses_of(self, thread: Thread) -> List<Access> {
+  line = thread.line() else return []
+  (variable, writes) = match @sketch.statements.get(line) {
+    some(:look(variable)) => (variable, false)
+    some(:change(variable)) => (variable, true)
+    else => return []
+  }
+
+  [Access { line, variable: "v{variable}", writes, stack: thread.stack() }]
 }
 
 fn Explorer.observe_meetings(edit self, world: World) {

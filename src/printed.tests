@@ -1,5 +1,5 @@
 // Runs the tool on a Sketch, and reads its report back from the words that it prints.
-import ./explorer { Misuse, Spot }
+import ./explorer { Access, Misuse, Spot }
 import ./lowering
 import ./overlap
 import ./parser
@@ -7,9 +7,13 @@ import ./report
 import ./sketches { Line, Sketch }
 
 pub data Report {
+  races: List<(Side, Side)> = [],
   cycles: List<Cycle> = [],
   misuses: Map<Misuse, Text?> = Map(),  // With the thread and calls, if they're shown.
 }
+
+// `held` has a bit for each lock.
+pub data Side { access: Access, held: Int }
 
 pub type Cycle = List<Member>
 
@@ -23,7 +27,9 @@ pub fn report_for(sketch: Sketch) -> Report {
   report.write(analysis, report.examine(analysis), piece => bytes.extend(piece))
   for paragraph in bytes.utf8_lossy().split_text("\n\n") {
     lines = paragraph.lines()
-    if lines[0].strip_prefix("lock cycle: ") is some(title) {
+    if lines[0].strip_prefix("race on ") is some(variable) {
+      found.races.push((side(variable, lines[1], lines[2]), side(variable, lines[3], lines[4])))
+    } else if lines[0].strip_prefix("lock cycle: ") is some(title) {
       names = title.split_text(" -> ").list()
       found.cycles.push(
         List.filled_by(
@@ -39,6 +45,15 @@ pub fn report_for(sketch: Sketch) -> Report {
   }
 
   found
+}
+
+fn side(variable: Str, quote: Str, stack: Str) -> Side {
+  writes = after(quote, "` ").starts_with("writes it")
+  locks = after(quote, ", holding ").split_text(", ").filter_map(name => name[1..].to_int())
+  Side {
+    access: Access { line: line_of(quote), variable, writes, stack: stack_in(stack) },
+    held: locks.sum(lock => 1 << lock),
+  }
 }
 
 fn member(withholds: Str, wait: Str, stack: Str) -> Member {

@@ -1,5 +1,5 @@
 // Compares the tool's answers for random programs with what happens when they run.
-import ./explorer { Sightings }
+import ./explorer { Access, Sightings }
 import ./holding
 import ./lock_set
 import ./lowering
@@ -12,7 +12,6 @@ data Answers {
   certain: Map<Line, Int> = Map(),
   possible: Map<Line, Int> = Map(),
   together: Set<(Line, Line)> = Set(),
-  races: Set<(Line, Line)> = Set(),
   stuck: Set<(Line, Text)> = Set(),
   ring_mates: Set<(Line, Line)> = Set(),
 }
@@ -33,11 +32,6 @@ fn answers_for(sketch: Sketch) -> Answers {
   }
 
   findings = examine(analysis)
-  for race in findings.races {
-    (first, second) = (sites[race.first.site].line, sites[race.second.site].line)
-    answers.races.extend([(first, second), (second, first)])
-  }
-
   for variable, guard in findings.guards {
     expect guard.is_safe() == findings.races.all(race => race.first.access.variable != variable)
   }
@@ -54,19 +48,48 @@ fn answers_for(sketch: Sketch) -> Answers {
   answers
 }
 
-// The pairs whose statements use one variable, with at least one write.
-fn conflicts(sketch: Sketch, pairs: Set<(Line, Line)>) -> Set<(Line, Line)> {
-  pairs.filter(((first, second)) => {
-    match (sketch.statements.get(first), sketch.statements.get(second)) {
-      (some(:change(a)), some(:change(b))) => a == b
-      (some(:change(a)), some(:look(b))) | (some(:look(a)), some(:change(b))) => a == b
-      else => false
-    }
-  })
+// A race is shown once for each of these: a variable and two lines, with the earlier first.
+type RaceKey = (Text, Line, Line)
+
+fn races_shown(shown: Report) -> List<RaceKey> {
+  shown.races.map(((a, b)) => (copy a.access.variable, a.access.line, b.access.line))
+}
+
+fn held_at(access: Access, seen: Sightings) -> read Set<Int> {
+  from seen
+
+  seen.accesses.get(access) else panic("an access in a conflict was seen")
+}
+
+// The conflicts whose two sides may have no lock in common. One branch may decide both a lock and a
+// spawn, which the tool doesn't connect, so each side's locks may be from a different run.
+fn races_seen(seen: Sightings) -> Set<RaceKey> {
+  Set.of(seen.conflicts.filter_map(((a, b)) => {
+    is_open = held_at(a, seen).any(ours => held_at(b, seen).any(theirs => (ours & theirs) == 0))
+    if is_open and a.line <= b.line { (copy a.variable, a.line, b.line) } else { none }
+  }))
+}
+
+// This much holds of a report whether or not its program can be explored.
+fn expect_well_formed_races(shown: Report) {
+  expect Set.of(races_shown(shown)).size == shown.races.size
+  for (a, b) in shown.races {
+    expect (a.access.writes or b.access.writes) and (a.held & b.held) == 0
+  }
+}
+
+// Both sides of each race can be reached at once by the threads and calls that are shown, and each
+// can be reached that way with just the locks that are shown.
+fn expect_exact_races(shown: Report, seen: Sightings) {
+  expect Set.of(races_shown(shown)) == races_seen(seen)
+  for (a, b) in shown.races {
+    expect seen.conflicts.has((a.access, b.access))
+    expect held_at(a.access, seen).has(a.held) and held_at(b.access, seen).has(b.held)
+  }
 }
 
 // Whatever happens in a real run has to be reported.
-fn expect_nothing_missed(sketch: Sketch, answers: Answers, shown: Report, seen: Sightings) {
+fn expect_nothing_missed(answers: Answers, shown: Report, seen: Sightings) {
   for line, sets in seen.held {
     certain = answers.certain.get(line) else panic("line {line} runs")
     possible = answers.possible.get(line) else panic("line {line} runs")
@@ -74,7 +97,7 @@ fn expect_nothing_missed(sketch: Sketch, answers: Answers, shown: Report, seen: 
   }
 
   expect answers.together.has_all(seen.together)
-  expect answers.races.has_all(conflicts(sketch, seen.together))
+  expect Set.of(races_shown(shown)).has_all(races_seen(seen))
   expect answers.stuck.has_all(seen.stuck)
   expect seen.misuses.all((misuse, _) => shown.misuses.has(misuse))
 }
@@ -89,13 +112,13 @@ fn expect_exact_locks(answers: Answers, seen: Sightings) {
 }
 
 // Whatever is reported has to be allowed by `spawn` and `join`, with no lock in common.
-fn expect_nothing_invented(sketch: Sketch, answers: Answers, seen: Sightings) {
+fn expect_nothing_invented(sketch: Sketch, answers: Answers, shown: Report, seen: Sightings) {
   expect answers.together == seen.together
 
   // Elsewhere one branch may decide both a lock and a spawn, which the tool doesn't connect.
   if sketch.is_tidy {
-    expect answers.races == conflicts(sketch, seen.ungated)
     expect seen.ungated.has_all(answers.ring_mates)
+    expect shown.races.all(((a, b)) => seen.ungated.has((a.access.line, b.access.line)))
   }
 }
 
@@ -116,6 +139,7 @@ data Tally {
   relocks: Int = 0,
   stray_releases: Int = 0,
   leaks: Int = 0,
+  called_races: Int = 0,
   exact: Int = 0,
 }
 
@@ -123,9 +147,11 @@ fn check_seed(seed: Int, edit tally: Tally) {
   sketch = sketches.from_seed(seed)
   answers = answers_for(sketch)
   shown = printed.report_for(sketch)
+  expect_well_formed_races(shown)
+
   real = explorer.explore(sketch, locks_exclude: true)
-  expect_nothing_missed(sketch, answers, shown, real)
-  tally.racy += Int(not conflicts(sketch, real.together).is_empty())
+  expect_nothing_missed(answers, shown, real)
+  tally.racy += Int(not real.conflicts.is_empty())
   tally.stuck += Int(not real.stuck.is_empty())
 
   allowed = explorer.explore(sketch, locks_exclude: false)
@@ -138,7 +164,9 @@ fn check_seed(seed: Int, edit tally: Tally) {
 
   // The tool takes a thread to be running even if its spawn is beyond a lock that's taken twice.
   if allowed.has_relock() { return }
-  expect_nothing_invented(sketch, answers, allowed)
+  expect_nothing_invented(sketch, answers, shown, allowed)
+  expect_exact_races(shown, allowed)
+  tally.called_races += Int(shown.races.any(((a, _)) => a.access.stack.contains(" > ")))
   tally.exact += 1
 }
 
@@ -150,4 +178,5 @@ test "the answers match every interleaving of a random program" {
   // The programs have to be varied enough for that to mean something.
   expect tally.exact >= 300 and tally.racy >= 300 and tally.stuck >= 100
   expect tally.relocks >= 100 and tally.stray_releases >= 50 and tally.leaks >= 50
+  expect tally.called_races >= 40
 }
