@@ -91,8 +91,12 @@ fn Thread.line(self) -> Line? {
 
 fn Thread.holds(self, lock: Int) -> Bool { (@held & (1 << lock)) != 0 }
 
-fn locks_in(held: Int) -> List<Int> {
+pub fn locks_in(held: Int) -> List<Int> {
   List.filled_by(8, lock => lock).filter(lock => (held & (1 << lock)) != 0)
+}
+
+pub fn lock_names(held: Int) -> Text {
+  if held == 0 { "no lock" } else { locks_in(held).map(lock => "m{lock}").join(", ") }
 }
 
 fn holds_of(world: World, id: Int) -> List<Hold> {
@@ -112,8 +116,7 @@ fn Explorer.spot(self, thread: Thread) -> Spot? {
     return none
   }
 
-  names = locks_in(thread.held).map(lock => "m{lock}")
-  Spot { line, holding: if names.is_empty() { "no lock" } else { names.join(", ") } }
+  Spot { line, holding: lock_names(thread.held) }
 }
 
 fn Thread.stack(self) -> Text {

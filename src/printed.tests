@@ -10,6 +10,7 @@ pub data Report {
   races: List<(Side, Side)> = [],
   cycles: List<Cycle> = [],
   misuses: Map<Misuse, Text?> = Map(),  // With the thread and calls, if they're shown.
+  guards: Map<Text, Text> = Map(),      // What's said of each variable.
 }
 
 // `held` has a bit for each lock.
@@ -41,6 +42,8 @@ pub fn report_for(sketch: Sketch) -> Report {
       misuse = Misuse { line: line_of(lines[1]), lock, kind: misuse_kind(after(lines[1], "` ")) }
       expect not found.misuses.has(misuse)
       found.misuses[misuse] = lines.get(2).map(line => stack_in(line))
+    } else if lines[0].starts_with("variable ") {
+      for row in lines[1..] { found.guards[row.cut(' ').0] = after(row, " ").trim() }
     }
   }
 

@@ -32,10 +32,6 @@ fn answers_for(sketch: Sketch) -> Answers {
   }
 
   findings = examine(analysis)
-  for variable, guard in findings.guards {
-    expect guard.is_safe() == findings.races.all(race => race.first.access.variable != variable)
-  }
-
   for ring in findings.rings.all {
     for at, member in ring.members {
       line = sites[member.wait.site].line
@@ -71,10 +67,14 @@ fn races_seen(seen: Sightings) -> Set<RaceKey> {
 }
 
 // This much holds of a report whether or not its program can be explored.
-fn expect_well_formed_races(shown: Report) {
+fn expect_well_formed(shown: Report) {
   expect Set.of(races_shown(shown)).size == shown.races.size
   for (a, b) in shown.races {
     expect (a.access.writes or b.access.writes) and (a.held & b.held) == 0
+  }
+
+  for variable, words in shown.guards {
+    expect words.starts_with("RACY") == shown.races.any(((a, _)) => a.access.variable == variable)
   }
 }
 
@@ -86,6 +86,46 @@ fn expect_exact_races(shown: Report, seen: Sightings) {
     expect seen.conflicts.has((a.access, b.access))
     expect held_at(a.access, seen).has(a.held) and held_at(b.access, seen).has(b.held)
   }
+}
+
+// What the table of guards should say of a variable, by the rules in NOTES.md.
+fn guard_words(variable: Str, seen: Sightings) -> Text {
+  if not seen.accesses.any((access, _) => access.variable == variable) {
+    return "none needed: it's never used"
+  }
+
+  // The locks that each line always and ever holds, where its access conflicts with another.
+  var always = Map<Line, Int>(), ever = Map<Line, Int>(), common = -1
+  for (access, _) in seen.conflicts.filter(((a, _)) => a.variable == variable) {
+    for held in held_at(access, seen) {
+      always.get_or_insert(access.line, -1) &= held
+      ever.get_or_insert(access.line, 0) |= held
+      common &= held
+    }
+  }
+
+  if always.is_empty() { return "none needed: no write overlaps another access" }
+  if common != 0 { return "guarded by {explorer.lock_names(common)}" }
+  if not races_seen(seen).any(((name, _, _)) => name == variable) {
+    return "no single lock, but each pair of conflicting accesses shares one"
+  }
+
+  lock = ever.values().flat_map(held => explorer.locks_in(held)).max_by(each => {
+    (lines_with(always, each).size, lines_with(ever, each).size, -each)
+  }) else return "RACY: no lock guards it"
+
+  missing = always.keys().filter(line => not lines_with(always, lock).has(line)).sorted()
+  "RACY: appears to need m{lock}, which may be missing at "
+    + missing.map(line => "{line}:1").join(", ")
+}
+
+fn lines_with(held_by_line: Map<Line, Int>, lock: Int) -> List<Line> {
+  held_by_line.filter((_, held) => (held & (1 << lock)) != 0).keys()
+}
+
+fn expect_exact_guards(shown: Report, seen: Sightings) {
+  expect shown.guards.keys() == ["v0", "v1"]
+  for variable, words in shown.guards { expect words == guard_words(variable, seen) }
 }
 
 // Whatever happens in a real run has to be reported.
@@ -140,6 +180,8 @@ data Tally {
   stray_releases: Int = 0,
   leaks: Int = 0,
   called_races: Int = 0,
+  guarded: Int = 0,
+  suggested: Int = 0,
   exact: Int = 0,
 }
 
@@ -147,7 +189,7 @@ fn check_seed(seed: Int, edit tally: Tally) {
   sketch = sketches.from_seed(seed)
   answers = answers_for(sketch)
   shown = printed.report_for(sketch)
-  expect_well_formed_races(shown)
+  expect_well_formed(shown)
 
   real = explorer.explore(sketch, locks_exclude: true)
   expect_nothing_missed(answers, shown, real)
@@ -166,6 +208,9 @@ fn check_seed(seed: Int, edit tally: Tally) {
   if allowed.has_relock() { return }
   expect_nothing_invented(sketch, answers, shown, allowed)
   expect_exact_races(shown, allowed)
+  expect_exact_guards(shown, allowed)
+  tally.guarded += Int(shown.guards.any((_, words) => words.starts_with("guarded")))
+  tally.suggested += Int(shown.guards.any((_, words) => words.contains("appears to need")))
   tally.called_races += Int(shown.races.any(((a, _)) => a.access.stack.contains(" > ")))
   tally.exact += 1
 }
@@ -178,5 +223,5 @@ test "the answers match every interleaving of a random program" {
   // The programs have to be varied enough for that to mean something.
   expect tally.exact >= 300 and tally.racy >= 300 and tally.stuck >= 100
   expect tally.relocks >= 100 and tally.stray_releases >= 50 and tally.leaks >= 50
-  expect tally.called_races >= 40
+  expect tally.called_races >= 40 and tally.guarded >= 15 and tally.suggested >= 100
 }
