@@ -64,8 +64,7 @@ fn expect_stacks_meet(first: Member, second: Member, allowed: Sightings) {
 
 data Tally { stuck: Int = 0, stuck_in_join: Int = 0, exact: Int = 0 }
 
-fn check_seed(seed: Int, edit tally: Tally) {
-  sketch = sketches.tangle_from_seed(seed)
+fn check_program(sketch: Sketch, edit tally: Tally) {
   cycles = cycles_in(sketch)
   for cycle in cycles { expect_closed(cycle) }
   expect_source_order(cycles)
@@ -92,10 +91,22 @@ fn check_seed(seed: Int, edit tally: Tally) {
 test "the cycles that are shown match every interleaving of a random program" {
   set_time_limit(120s)
   var tally = Tally {}
-  for seed in 0..1000 { check_seed(seed, edit tally) }
+  for seed in 0..1000 {
+    check_program(sketches.tangle_from_seed(seed, has_parameters: false), edit tally)
+  }
 
   // The programs have to be varied enough for that to mean something.
   expect tally.stuck >= 500 and tally.stuck_in_join >= 300 and tally.exact >= 300
+}
+
+test "the cycles match every interleaving of a random program that passes locks" {
+  set_time_limit(120s)
+  var tally = Tally {}
+  for seed in 0..1000 {
+    check_program(sketches.tangle_from_seed(seed, has_parameters: true), edit tally)
+  }
+
+  expect tally.stuck >= 400 and tally.stuck_in_join >= 300 and tally.exact >= 100
 }
 
 // The threads and calls of the one cycle in a program.

@@ -1,6 +1,6 @@
 // Runs a Sketch in every interleaving, and records what it sees. It's written from README.md's
 // description of the language, and uses none of the tool's code.
-import ./sketches { Line, Sketch, function_name, handle_count }
+import ./sketches { Call, Line, Name, Sketch, function_name, handle_count }
 
 const max_calls = 4
 
@@ -39,13 +39,18 @@ type Task = run(Line) | unlock(Line, lock: Int) | loop_back(Line) | end_call
 
 // The last task is the next. Each call has `handle_count` handles, with a bit for each thread.
 data Thread {
-  function: Int,
   tasks: List<Task> = [],
   held: Int = 0,
   handles: List<Int> = [],
   under: List<Hold> = [],
-  calls: List<(Line, Int)> = [],  // Where each call was made, and its function.
+  frames: List<Frame> = [],  // The first is the function that it began in.
 }
+
+// `line` is where the call was made. An argument is the number of a lock or a shared variable, or
+// none for a value.
+data Frame { line: Line, function: Int, arguments: List<Int?> }
+
+const main_frame = Frame { line: 0, function: 0, arguments: [] }
 
 // A hold lasts as long as the threads that run under it, so its holder is enough to identify it.
 data Hold { lock: Int, holder: Int }
@@ -63,7 +68,7 @@ type Explorer {
 // that `spawn` and `join` allow, which is what the tool is meant to compute.
 pub fn explore(sketch: Sketch, locks_exclude: Bool, limits: Limits = Limits {}) -> Sightings {
   var explorer = Explorer { sketch, locks_exclude, limits }
-  start: World = [explorer.entered(Thread { function: 0 }, 0)]
+  start: World = [explorer.entered(Thread {}, main_frame)]
   var visited = Set.of([start]), queue = Deque<World>()
   queue.push_back(start)
   while queue.pop_front() is some(world) {
@@ -119,10 +124,39 @@ fn Explorer.spot(self, thread: Thread) -> Spot? {
   Spot { line, holding: lock_names(thread.held) }
 }
 
-fn Thread.stack(self) -> Text {
-  calls = @calls.map(((line, function)) => " > {function_name(function)} at {line}:1")
-  function_name(@function) + calls.join("")
+fn Explorer.stack(self, thread: Thread) -> Text {
+  calls = thread.frames[1..].map(frame => " > {@frame_name(frame)} at {frame.line}:1")
+  @frame_name(thread.frames[0]) + calls.join("")
 }
+
+// A function is named with the locks and the shared variables that it was passed.
+fn Explorer.frame_name(self, frame: Frame) -> Text {
+  var passed = List<Text>()
+  for at, kind in @sketch.parameters[frame.function] {
+    if frame.arguments[at] is some(number) { passed.push("{kind.prefix}{number}") }
+  }
+
+  function_name(frame.function) + if passed.is_empty() { "" } else { "({passed.join(", ")})" }
+}
+
+fn Explorer.frame_for(self, caller: Thread, line: Line, call: Call) -> Frame {
+  arguments = List<Int?>.filled_by(call.arguments.size, at => {
+    if @sketch.parameters[call.function][at] is :value { return none }
+    caller.resolve(call.arguments[at])
+  })
+
+  Frame { line, function: call.function, arguments }
+}
+
+// Returns none for a parameter that's a value, which is a local.
+fn Thread.resolve(self, name: Name) -> Int? {
+  match name {
+    :global(number) => number
+    :parameter(at) => @frames[@frames.size - 1].arguments[at]
+  }
+}
+
+fn Thread.lock(self, name: Name) -> Int { @resolve(name) else panic("a lock isn't a value") }
 
 fn Thread.handle(self, handle: Int) -> edit Int { @handles[@handles.size - handle_count + handle] }
 
@@ -130,10 +164,11 @@ fn Thread.plan(edit self, body: [Line]) {
   for line in body.reversed() { @tasks.push(:run(line)) }
 }
 
-fn Explorer.entered(self, take thread: Thread, function: Int) -> Thread {
+fn Explorer.entered(self, take thread: Thread, frame: Frame) -> Thread {
+  thread.frames.push(frame)
   thread.handles.grow_by(handle_count, 0)
   thread.tasks.push(:end_call)
-  thread.plan(@sketch.bodies[function])
+  thread.plan(@sketch.bodies[frame.function])
   thread
 }
 
@@ -156,7 +191,7 @@ fn Explorer.observe(edit self, world: World) {
       if not @waits_for(world, blocker, id) { continue }
       withheld = match @wanted_lock(thread) {
         some(lock) => "m{lock}"
-        none => "thread {function_name(world[blocker].function)}"
+        none => "thread {@frame_name(world[blocker].frames[0])}"
       }
 
       @seen.stuck.add((blocker_line, withheld))
@@ -181,21 +216,23 @@ fn Explorer.observe_accesses(edit self, world: World) {
   }
 }
 
-// The accesses that a thread is about to make.
+// The accesses that a thread is about to make. It has one for each variable, however that's named.
 fn Explorer.accesses_of(self, thread: Thread) -> List<Access> {
   line = thread.line() else return []
-  (variable, writes) = match @sketch.statements.get(line) {
-    some(:look(variable)) => (variable, false)
-    some(:change(variable)) => (variable, true)
-    else => return []
+  var is_written = Map<Int, Bool>()
+  for use in @sketch.uses.get(line) else return [] {
+    edit writes = is_written.get_or_insert(thread.resolve(use.variable) else continue, false)
+    writes = writes or use.writes
   }
 
-  [Access { line, variable: "v{variable}", writes, stack: thread.stack() }]
+  is_written.map((variable, writes) => {
+    Access { line, variable: "v{variable}", writes, stack: @stack(thread) }
+  })
 }
 
 fn Explorer.observe_meetings(edit self, world: World) {
   spots = world.map(thread => @spot(thread))
-  stacks = world.map(thread => thread.stack())
+  stacks = world.map(thread => @stack(thread))
   for id, spot in spots {
     for other_id, other_spot in spots {
       (some(a), some(b)) = (spot, other_spot) else continue
@@ -207,7 +244,7 @@ fn Explorer.observe_meetings(edit self, world: World) {
 
 fn Explorer.wanted_lock(self, thread: Thread) -> Int? {
   match try @sketch.statements.get(try thread.line()) {
-    :acquire(lock) | :holding(lock, _) if not thread.holds(lock) => lock
+    :acquire(name) | :holding(name, _) if not thread.holds(thread.lock(name)) => thread.lock(name)
     else => none
   }
 }
@@ -254,9 +291,13 @@ fn Explorer.settle(edit self, edit thread: Thread) {
       :loop_back(line) => thread.tasks.push(:run(line))
       :end_call => {
         thread.handles.truncate(thread.handles.size - handle_count)
-        if thread.calls.pop() is not none { continue }
+        if thread.frames.size > 1 {
+          _ = thread.frames.pop()
+          continue
+        }
+
         for lock in locks_in(thread.held) {
-          @note_misuse(thread, :leak, @sketch.headings[thread.function], lock)
+          @note_misuse(thread, :leak, @sketch.headings[thread.frames[0].function], lock)
         }
       }
     }
@@ -269,15 +310,16 @@ fn Explorer.release(edit self, edit thread: Thread, line: Line, lock: Int) {
 }
 
 fn Explorer.note_misuse(edit self, thread: Thread, kind: MisuseKind, line: Line, lock: Int) {
-  @seen.misuses.get_or_insert(Misuse { kind, line, lock: "m{lock}" }, Set()).add(thread.stack())
+  @seen.misuses.get_or_insert(Misuse { kind, line, lock: "m{lock}" }, Set()).add(@stack(thread))
 }
 
 fn Explorer.run(edit self, take world: World, id: Int, line: Line) -> List<World> {
   var thread = copy world[id], alternative: Thread? = none
   statement = copy @sketch.statements.get(line) else panic("every line has a statement")
   match statement {
-    :look(_) | :change(_) => {}
-    :acquire(lock) | :holding(lock, _) => {
+    :step => {}
+    :acquire(name) | :holding(name, _) => {
+      lock = thread.lock(name)
       if thread.holds(lock) { return @relock(world, id, line, lock) }
       if @locks_exclude and world.any(other => other.holds(lock)) { return [] }
       thread.held |= 1 << lock
@@ -286,20 +328,19 @@ fn Explorer.run(edit self, take world: World, id: Int, line: Line) -> List<World
         thread.plan(body)
       }
     }
-    :release(lock) => @release(edit thread, line, lock)
-    :call(function) => {
+    :release(name) => @release(edit thread, line, thread.lock(name))
+    :call(call) => {
       if thread.handles.size == max_calls * handle_count { return @cut_off() }
-      thread = @entered(thread, function)
-      thread.calls.push((line, function))
+      thread = @entered(thread, @frame_for(thread, line, call))
     }
-    :spawn(function, handle, is_added) => {
+    :spawn(call, handle, is_added) => {
       if world.size == @limits.threads { return @cut_off() }
       if handle is some(kept) {
         if not is_added { thread.handle(kept) = 0 }
         thread.handle(kept) |= 1 << world.size
       }
 
-      var child = @entered(Thread { function }, function)
+      var child = @entered(Thread {}, Frame { ..@frame_for(thread, line, call), line: 0 })
       if not @locks_exclude and @held_until_join(thread, world.size) is some(held) {
         child.under = thread.under + locks_in(held).map(lock => Hold { lock, holder: id })
       }
@@ -345,7 +386,7 @@ fn Explorer.relock(edit self, take world: World, id: Int, line: Line, lock: Int)
 // that it holds all the way, or none if a path loses the child.
 fn Explorer.held_until_join(edit self, starter: Thread, child_id: Int) -> Int? {
   // Here the child is thread 1, which stands still, and other threads are forgotten.
-  child = @entered(Thread { function: 0 }, 0)
+  child = @entered(Thread {}, main_frame)
   start = Thread { ..starter, handles: starter.handles.map(bits => ((bits >> child_id) & 1) << 1) }
   var alone = Explorer { sketch: @sketch, locks_exclude: true, limits: @limits }
   var visited = Set.of([start]), pending: List<Thread> = [start], held = starter.held

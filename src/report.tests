@@ -185,8 +185,7 @@ data Tally {
   exact: Int = 0,
 }
 
-fn check_seed(seed: Int, edit tally: Tally) {
-  sketch = sketches.from_seed(seed)
+fn check_program(sketch: Sketch, edit tally: Tally) {
   answers = answers_for(sketch)
   shown = printed.report_for(sketch)
   expect_well_formed(shown)
@@ -218,10 +217,24 @@ fn check_seed(seed: Int, edit tally: Tally) {
 test "the answers match every interleaving of a random program" {
   set_time_limit(120s)
   var tally = Tally {}
-  for seed in 0..1000 { check_seed(seed, edit tally) }
+  for seed in 0..1000 {
+    check_program(sketches.from_seed(seed, has_parameters: false), edit tally)
+  }
 
   // The programs have to be varied enough for that to mean something.
   expect tally.exact >= 300 and tally.racy >= 300 and tally.stuck >= 100
   expect tally.relocks >= 100 and tally.stray_releases >= 50 and tally.leaks >= 50
   expect tally.called_races >= 40 and tally.guarded >= 15 and tally.suggested >= 100
+}
+
+test "the answers match every interleaving of a random program that has parameters" {
+  set_time_limit(120s)
+  var tally = Tally {}
+  for seed in 0..1000 {
+    check_program(sketches.from_seed(seed, has_parameters: true), edit tally)
+  }
+
+  expect tally.exact >= 300 and tally.racy >= 300 and tally.stuck >= 80
+  expect tally.relocks >= 100 and tally.stray_releases >= 50 and tally.leaks >= 50
+  expect tally.called_races >= 40 and tally.guarded >= 10 and tally.suggested >= 100
 }

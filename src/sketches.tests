@@ -9,14 +9,25 @@ pub const handle_count = 2
 // There's one statement on a line, so a line's number identifies it.
 pub type Line = Int
 
+// A lock or a variable. A parameter goes by its position.
+pub type Name = global(Int) | parameter(Int)
+
+pub table Kind | prefix: Str | keyword: Str {
+  lock         | "m"         | "lock "
+  variable     | "v"         | "shared "
+  value        | "v"         | ""
+}
+
+// The argument for a value is a variable that the caller reads.
+pub data Call { function: Int, arguments: List<Name> = [] }
+
 pub type Statement =
-  | look(variable: Int)
-  | change(variable: Int)
-  | acquire(lock: Int)
-  | release(lock: Int)
-  | holding(lock: Int, body: List<Line>)
-  | call(function: Int)
-  | spawn(function: Int, handle: Int?, is_added: Bool)
+  | step  // It does nothing but use variables.
+  | acquire(lock: Name)
+  | release(lock: Name)
+  | holding(lock: Name, body: List<Line>)
+  | call(Call)
+  | spawn(Call, handle: Int?, is_added: Bool)
   | join(handle: Int)
   | choose(then: List<Line>, otherwise: List<Line>)
   | repeat(body: List<Line>)
@@ -24,21 +35,37 @@ pub type Statement =
   | next_round
   | leave_function
 
+pub data Use { variable: Name, writes: Bool }
+
 // Function 0 is main. A tidy program only takes locks by `with`.
 pub data Sketch {
   is_tidy: Bool,
   text: List<Text> = [],
   statements: Map<Line, Statement> = Map(),
+  uses: Map<Line, List<Use>> = Map(),
+  // These three have an item for each function.
+  parameters: List<List<Kind>> = [],
   headings: List<Line> = [],
   bodies: List<List<Line>> = [],
 }
 
-data Scope { function: Int, depth: Int = 0, is_in_loop: Bool = false, held: List<Int> = [] }
+data Scope { function: Int, depth: Int = 0, is_in_loop: Bool = false, held: List<Name> = [] }
 
-type Writer { rng: random.Rng, sketch: Sketch, handles: List<Int> = [] }
+// Nothing that's only for parameters draws a number unless the program has them, so a seed that
+// once found a bug still makes the same program.
+type Writer {
+  rng: random.Rng,
+  sketch: Sketch,
+  lock_count: Int,
+  has_parameters: Bool,
+  handles: List<Int> = [],
+}
 
-pub fn from_seed(seed: Int) -> Sketch {
-  var writer = Writer { rng: random.new(seed), sketch: Sketch { is_tidy: seed % 3 != 0 } }
+// A program that has parameters also reads variables in its conditions and assignments.
+pub fn from_seed(seed: Int, has_parameters: Bool) -> Sketch {
+  sketch = Sketch { is_tidy: seed % 3 != 0 }
+  var writer = Writer { rng: random.new(seed), sketch, lock_count, has_parameters }
+  writer.choose_parameters(function_count, Kind.all)
   _ = writer.line("shared v0, v1 lock m0, m1, m2")
   for function in 0..function_count {
     writer.handles.clear()
@@ -59,9 +86,74 @@ fn Writer.line(edit self, text: Str) -> Line {
   @sketch.text.size
 }
 
+fn Writer.choose_parameters(edit self, functions: Int, kinds: [Kind]) {
+  for function in 0..functions {
+    count = if @has_parameters and function > 0 { 1 + @rng.below(3) } else { 0 }
+    chosen = List.filled_by(count, _ => kinds[@rng.below(kinds.size)])
+    @sketch.parameters.push(chosen)
+  }
+}
+
 fn Writer.heading(edit self, function: Int) {
-  line = @line("fn {function_name(function)}() \{")
+  kinds = @sketch.parameters[function]
+  parameters = List.filled_by(kinds.size, at => "{kinds[at].keyword}p{at}")
+  line = @line("fn {function_name(function)}({parameters.join(", ")}) \{")
   @sketch.headings.push(line)
+}
+
+fn Name.spelled(self, kind: Kind) -> Text {
+  match self {
+    :global(number) => "{kind.prefix}{number}"
+    :parameter(at) => "p{at}"
+  }
+}
+
+// Returns this global, or more often a parameter that can stand in for it.
+fn Writer.name(edit self, scope: Scope, kind: Kind, global: Int) -> Name {
+  kinds = copy @sketch.parameters[scope.function]
+  fitting = List
+    .filled_by(kinds.size, at => at)
+    .filter(at => kinds[at] == kind or (kind, kinds[at]) is (:value, :variable))
+  if not fitting.is_empty() and @rng.chance(0.7) {
+    :parameter(fitting[@rng.below(fitting.size)])
+  } else {
+    :global(global)
+  }
+}
+
+// Has the line that's written next use a variable, and returns that variable's name.
+fn Writer.use(edit self, variable: Name, writes: Bool = false) -> Text {
+  @sketch.uses.get_or_insert(@sketch.text.size + 1, []).push(Use { variable, writes })
+  variable.spelled(:variable)
+}
+
+// A variable for the next line to read, or else `otherwise`.
+fn Writer.value(edit self, scope: Scope, otherwise: Str) -> Text {
+  if not @has_parameters or @rng.chance(0.5) { return otherwise }
+  variable = @name(scope, :value, @rng.below(variable_count))
+  @use(variable)
+}
+
+// Chooses the arguments of a call on the next line, and returns the call with its text.
+fn Writer.call(edit self, scope: Scope, function: Int) -> (Call, Text) {
+  var call = Call { function }, texts = List<Text>(), locks = copy scope.held
+  for kind in copy @sketch.parameters[function] {
+    count = if kind is :lock { @lock_count } else { variable_count }
+    var name = @name(scope, kind, @rng.below(count))
+    if kind is :lock {
+      // A lock that's held or passed twice would often be taken twice, so that's made rarer.
+      for _ in 0..3 {
+        if locks.has(name) { name = @name(scope, kind, @rng.below(count)) }
+      }
+
+      locks.push(name)
+    }
+
+    call.arguments.push(name)
+    texts.push(if kind is :value { @use(name) } else { name.spelled(kind) })
+  }
+
+  (call, "{function_name(function)}({texts.join(", ")})")
 }
 
 fn Writer.block(edit self, scope: Scope) -> List<Line> {
@@ -81,8 +173,8 @@ fn Writer.block(edit self, scope: Scope) -> List<Line> {
 fn Writer.statement(edit self, scope: Scope) -> Statement {
   inner = Scope { ..scope, depth: scope.depth + 1 }
   can_nest = scope.depth < 3
-  lock = @rng.below(lock_count)
-  variable = @rng.below(variable_count)
+  lock = @name(scope, :lock, @rng.below(lock_count))
+  variable = @name(scope, :value, @rng.below(variable_count))
 
   // Most calls go to a later function, so that most programs can be explored to the end.
   later = function_count - 1 - scope.function
@@ -100,41 +192,44 @@ fn Writer.statement(edit self, scope: Scope) -> Statement {
   }
 
   match roll {
-    0..=2 if can_call => @spawn(function)
-    3..=4 if can_call => @simple("{function_name(function)}()", :call(function))
+    0..=2 if can_call => @spawn(scope, function)
+    3..=4 if can_call => {
+      (call, text) = @call(scope, function)
+      @simple(text, :call(call))
+    }
     5..=7 if @rng.choice(@handles) is some(handle) => @simple("join t{handle}", :join(handle))
     8..=14 if can_nest and not scope.held.has(lock) => {
-      _ = @line("with m{lock} \{")
+      _ = @line("with {lock.spelled(:lock)} \{")
       :holding(lock, @block(Scope { ..inner, held: scope.held + [lock] }))
     }
     15 if can_nest => {
-      _ = @line("if ? \{")
+      _ = @line("if {@value(scope, "?")} \{")
       then = @block(inner)
       _ = @line("else \{")
       :choose(then, @block(inner))
     }
     16 if can_nest => {
-      _ = @line("while ? \{")
+      _ = @line("while {@value(scope, "?")} \{")
       :repeat(@block(Scope { ..inner, is_in_loop: true }))
     }
-    17..=18 if not @sketch.is_tidy => @simple("acquire m{lock}", :acquire(lock))
-    19 if not @sketch.is_tidy => @simple("release m{lock}", :release(lock))
+    17..=18 if not @sketch.is_tidy => @simple("acquire {lock.spelled(:lock)}", :acquire(lock))
+    19 if not @sketch.is_tidy => @simple("release {lock.spelled(:lock)}", :release(lock))
     20 if scope.is_in_loop => @simple("break", :leave_loop)
     21 if scope.is_in_loop => @simple("continue", :next_round)
     22 if scope.depth > 0 => @simple("return", :leave_function)
-    _ if @rng.chance(0.5) => @simple("let seen = v{variable}", :look(variable))
-    else => @simple("v{variable} += 1", :change(variable))
+    _ if @rng.chance(0.5) => @simple("let seen = {@use(variable)}", :step)
+    else => @simple("{@use(variable, writes: true)} += {@value(scope, "1")}", :step)
   }
 }
 
-fn Writer.spawn(edit self, function: Int) -> Statement {
-  spawn = "spawn {function_name(function)}()"
-  if @rng.chance(0.15) { return @simple(spawn, :spawn(function, none, false)) }
+fn Writer.spawn(edit self, scope: Scope, function: Int) -> Statement {
+  (call, text) = @call(scope, function)
+  if @rng.chance(0.15) { return @simple("spawn {text}", :spawn(call, none, false)) }
   handle = @rng.below(handle_count)
   is_added = @rng.chance(0.5)
   @handles.push_unique(handle)
   operator = if is_added { "+=" } else { "=" }
-  @simple("t{handle} {operator} {spawn}", :spawn(function, handle, is_added))
+  @simple("t{handle} {operator} spawn {text}", :spawn(call, handle, is_added))
 }
 
 fn Writer.simple(edit self, text: Str, take statement: Statement) -> Statement {
@@ -146,8 +241,16 @@ const tangle_function_count = 5
 const tangle_lock_count = 4
 
 // A tangle has no variables. It's nested locks, spawns and joins, so it's rich in cycles.
-pub fn tangle_from_seed(seed: Int) -> Sketch {
-  var writer = Writer { rng: random.new(seed), sketch: Sketch { is_tidy: seed % 4 != 0 } }
+pub fn tangle_from_seed(seed: Int, has_parameters: Bool) -> Sketch {
+  sketch = Sketch { is_tidy: seed % 4 != 0 }
+  var writer = Writer {
+    rng: random.new(seed),
+    sketch,
+    lock_count: tangle_lock_count,
+    has_parameters,
+  }
+
+  writer.choose_parameters(tangle_function_count, [:lock])
   _ = writer.line("lock m0, m1, m2, m3")
   for function in 0..tangle_function_count {
     writer.heading(function)
@@ -167,20 +270,20 @@ fn Writer.knot(edit self, scope: Scope) -> List<Line> {
   later = tangle_function_count - 1 - scope.function
   is_busy =
     (later > 0 or @rng.chance(0.1)) and @rng.chance(1.0 - 0.17 * F64(scope.function + scope.depth))
-  if not is_busy { return @nested_locks(scope.held, 2) }
+  if not is_busy { return @nested_locks(scope, 2) }
 
   function = if later > 0 { scope.function + 1 + @rng.below(later) } else { 1 + @rng.below(4) }
-  call = "{function_name(function)}()"
-  gate = if @rng.chance(0.7) { 0 } else { @rng.below(tangle_lock_count) }
+  (call, text) = @call(scope, function)
+  gate = @name(scope, :lock, if @rng.chance(0.7) { 0 } else { @rng.below(tangle_lock_count) })
   match @rng.below(20) {
     0..=4 => @fork(inner, function)
     5..=11 if not scope.held.has(gate) => {
-      line = @line("with m{gate} \{")
+      line = @line("with {gate.spelled(:lock)} \{")
       gated = Scope { ..inner, held: scope.held + [gate] }
       body = if @rng.chance(0.7) { @fork(gated, function) } else { @knot(gated) }
       [@close(line, :holding(gate, body))]
     }
-    12..=14 => [@put("spawn {call}", :spawn(function, none, false))]
+    12..=14 => [@put("spawn {text}", :spawn(call, none, false))]
     15 => {
       line = @line("if ? \{")
       then = @knot(inner)
@@ -189,10 +292,10 @@ fn Writer.knot(edit self, scope: Scope) -> List<Line> {
       [@close(line, :choose(then, otherwise))]
     }
     16 if not @sketch.is_tidy => [
-      @put("release m{gate}", :release(gate)),
-      @put("acquire m{gate}", :acquire(gate)),
+      @put("release {gate.spelled(:lock)}", :release(gate)),
+      @put("acquire {gate.spelled(:lock)}", :acquire(gate)),
     ]
-    else => [@put(call, :call(function))]
+    else => [@put(text, :call(call))]
   }
 }
 
@@ -201,24 +304,26 @@ fn Writer.fork(edit self, scope: Scope, function: Int) -> List<Line> {
   handle = @rng.below(handle_count)
   is_added = @rng.chance(0.7)
   operator = if is_added { "+=" } else { "=" }
-  spawn = "t{handle} {operator} spawn {function_name(function)}()"
-  var lines: List<Line> = [@put(spawn, :spawn(function, handle, is_added))]
+  (call, text) = @call(scope, function)
+  spawn = "t{handle} {operator} spawn {text}"
+  var lines: List<Line> = [@put(spawn, :spawn(call, handle, is_added))]
   if @rng.chance(0.6) { lines.append(@knot(scope)) }
 
-  lock = @rng.below(tangle_lock_count)
+  lock = @name(scope, :lock, @rng.below(tangle_lock_count))
   roll = @rng.below(10)
   if roll > 1 or scope.held.has(lock) { return lines + [@put("join t{handle}", :join(handle))] }
-  line = @line(if roll == 0 { "if ? \{" } else { "with m{lock} \{" })
+  line = @line(if roll == 0 { "if ? \{" } else { "with {lock.spelled(:lock)} \{" })
   body: List<Line> = [@put("join t{handle}", :join(handle))]
   lines + [@close(line, if roll == 0 { :choose(body, []) } else { :holding(lock, body) })]
 }
 
-fn Writer.nested_locks(edit self, held: [Int], count: Int) -> List<Line> {
-  lock = if @rng.chance(0.8) { 1 + @rng.below(2) } else { @rng.below(tangle_lock_count) }
-  if count == 0 or held.size == tangle_lock_count { return [] }
-  if held.has(lock) { return @nested_locks(held, count) }
-  line = @line("with m{lock} \{")
-  body = @nested_locks(held + [lock], count - 1)
+fn Writer.nested_locks(edit self, scope: Scope, count: Int) -> List<Line> {
+  global = if @rng.chance(0.8) { 1 + @rng.below(2) } else { @rng.below(tangle_lock_count) }
+  lock = @name(scope, :lock, global)
+  if count == 0 or scope.held.size >= tangle_lock_count { return [] }
+  if scope.held.has(lock) { return @nested_locks(scope, count) }
+  line = @line("with {lock.spelled(:lock)} \{")
+  body = @nested_locks(Scope { ..scope, held: scope.held + [lock] }, count - 1)
   [@close(line, :holding(lock, body))]
 }
 
