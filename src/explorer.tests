@@ -387,8 +387,13 @@ fn Explorer.relock(edit self, take world: World, id: Int, line: Line, lock: Int)
 fn Explorer.held_until_join(edit self, starter: Thread, child_id: Int) -> Int? {
   // Here the child is thread 1, which stands still, and other threads are forgotten.
   child = @entered(Thread {}, main_frame)
-  start = Thread { ..starter, handles: starter.handles.map(bits => ((bits >> child_id) & 1) << 1) }
+  var start = Thread {
+    ..starter,
+    handles: starter.handles.map(bits => ((bits >> child_id) & 1) << 1),
+  }
+
   var alone = Explorer { sketch: @sketch, locks_exclude: true, limits: @limits }
+  alone.settle(edit start)
   var visited = Set.of([start]), pending: List<Thread> = [start], held = starter.held
   while pending.pop() is some(thread) {
     if thread.handles.all(bits => bits == 0) { return none }
