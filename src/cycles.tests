@@ -1,5 +1,5 @@
 // Compares the lock cycles in the printed report of a random program with its runs.
-import ./explorer { Limits, Sightings }
+import ./explorer { Limits, Sightings, Spot }
 import ./printed { Cycle, Member }
 import ./sketches { Sketch }
 
@@ -48,7 +48,45 @@ fn expect_members_meet(cycle: Cycle, allowed: Sightings) {
   }
 }
 
-// A tangle never spawns main, so that's the thread that the run begins with.
+// For each lock that threads contend for, those of the spots that always hold it or run under it.
+fn crowds(spots: [Spot], allowed: Sightings) -> List<(Int, List<Spot>)> {
+  allowed.contested.map(lock => {
+    (
+      lock,
+      spots.filter(
+        spot => holds_at(spot, allowed).all(holds => holds.any(hold => hold.lock == lock))
+      ),
+    )
+  })
+}
+
+fn holds_at(spot: Spot, allowed: Sightings) -> read Set<List<explorer.Taking>> {
+  from allowed
+
+  allowed.holds.get(spot) else panic("a thread gets there")
+}
+
+// Whether, for each lock, one statement takes it for all of the spots that have it.
+fn has_one_hold_each(spots: [Spot], allowed: Sightings) -> Bool {
+  crowds(spots, allowed).all(((lock, crowd)) => {
+    choices = crowd.map(spot => {
+      holds_at(spot, allowed).keys().flat_map(holds => holds.filter(hold => hold.lock == lock))
+    })
+
+    choices.is_empty() or choices[0].any(hold => choices.all(others => others.has(hold)))
+  })
+}
+
+// Whether three threads that hold locks meet two at a time, but have a lock by no single hold.
+fn has_scattered_trio(allowed: Sightings) -> Bool {
+  pairs =
+    allowed.meetings.keys().filter(((a, b)) => a.holding != "no lock" and b.holding != "no lock")
+  pairs.any(((a, b)) => pairs.any(((middle, c)) => {
+    middle == b and allowed.meetings.has((c, a)) and not has_one_hold_each([a, b, c], allowed)
+  }))
+}
+
+// A tangle or a banquet never spawns main, so that's the thread that the run begins with.
 fn is_first_thread(stack: Str) -> Bool { stack.starts_with("main") }
 
 // A cycle of two has threads and calls that meet. If either could be the first thread, the first
@@ -62,15 +100,18 @@ fn expect_stacks_meet(first: Member, second: Member, allowed: Sightings) {
   }
 }
 
-data Tally { stuck: Int = 0, stuck_in_join: Int = 0, exact: Int = 0 }
+// How many of the programs had each thing.
+data Tally { stuck: Int = 0, stuck_in_join: Int = 0, exact: Int = 0, crowded: Int = 0 }
 
-fn check_program(sketch: Sketch, edit tally: Tally) {
+const tangle_limits = Limits { threads: 6, states: 2000 }
+const banquet_limits = Limits { threads: 14, states: 2000 }
+
+fn check_program(sketch: Sketch, limits: Limits, edit tally: Tally) {
   cycles = cycles_in(sketch)
   for cycle in cycles { expect_closed(cycle) }
   expect_source_order(cycles)
   expect cycles.all(cycle => cycle.count(each => is_first_thread(each.stack)) <= 1)
 
-  limits = Limits { threads: 6, states: 2000 }
   real = explorer.explore(sketch, locks_exclude: true, limits: limits)
   expect_each_wait_shown(cycles, real)
   tally.stuck += Int(not real.stuck.is_empty())
@@ -82,6 +123,9 @@ fn check_program(sketch: Sketch, edit tally: Tally) {
   if not allowed.is_complete or allowed.has_relock() { return }
   for cycle in cycles {
     expect_members_meet(cycle, allowed)
+    spots = cycle.map(each => each.spot())
+    expect has_one_hold_each(spots, allowed)
+    tally.crowded += Int(crowds(spots, allowed).any(((_, crowd)) => crowd.size > 2))
     if cycle is [first, second] { expect_stacks_meet(first, second, allowed) }
   }
 
@@ -92,7 +136,7 @@ test "the cycles that are shown match every interleaving of a random program" {
   set_time_limit(120s)
   var tally = Tally {}
   for seed in 0..1000 {
-    check_program(sketches.tangle_from_seed(seed, has_parameters: false), edit tally)
+    check_program(sketches.tangle_from_seed(seed, has_parameters: false), tangle_limits, edit tally)
   }
 
   // The programs have to be varied enough for that to mean something.
@@ -103,10 +147,28 @@ test "the cycles match every interleaving of a random program that passes locks"
   set_time_limit(120s)
   var tally = Tally {}
   for seed in 0..1000 {
-    check_program(sketches.tangle_from_seed(seed, has_parameters: true), edit tally)
+    check_program(sketches.tangle_from_seed(seed, has_parameters: true), tangle_limits, edit tally)
   }
 
   expect tally.stuck >= 400 and tally.stuck_in_join >= 300 and tally.exact >= 100
+}
+
+test "the members of a random ring share one hold of each lock, and no such ring is missed" {
+  set_time_limit(120s)
+  var tally = Tally {}
+  for seed in 0..300 {
+    check_program(sketches.banquet_from_seed(seed), banquet_limits, edit tally)
+  }
+
+  expect tally.stuck >= 150 and tally.exact >= 100 and tally.crowded >= 40
+
+  // Some have to be free of cycles only because no one hold has all of the members.
+  scattered = List.filled_by(100, seed => sketches.banquet_from_seed(seed)).count(sketch => {
+    cycles_in(sketch).is_empty()
+      and has_scattered_trio(explorer.explore(sketch, locks_exclude: false, limits: banquet_limits))
+  })
+
+  expect scattered >= 10
 }
 
 // The threads and calls of the one cycle in a program.

@@ -3,6 +3,7 @@
 import ./sketches { Call, Line, Name, Sketch, function_name, handle_count }
 
 const max_calls = 4
+const max_locks = 8
 
 pub data Limits { threads: Int = 4, states: Int = 1500 }
 
@@ -21,6 +22,9 @@ pub data Sightings {
   // Two threads were about to take a lock or to join here, and no outer lock kept them apart.
   // Each pair comes with the threads and calls that it was seen with.
   meetings: Map<(Spot, Spot), Set<(Text, Text)>> = Map(),
+  // What a thread that was about to take a lock or to join here held or ran under, each time.
+  holds: Map<Spot, Set<List<Taking>>> = Map(),
+  contested: Set<Int> = Set(),  // One thread asked for this lock while another held it.
 }
 
 pub fn Sightings.has_relock(self) -> Bool { @misuses.any((misuse, _) => misuse.kind is :relock) }
@@ -35,12 +39,16 @@ pub type MisuseKind = relock | stray_release | leak
 // Where a thread is, in the report's words.
 pub data Spot { line: Line, holding: Text }
 
+// A lock, and the statement that took it.
+pub data Taking { lock: Int, line: Line }
+
 type Task = run(Line) | unlock(Line, lock: Int) | loop_back(Line) | end_call
 
 // The last task is the next. Each call has `handle_count` handles, with a bit for each thread.
 data Thread {
   tasks: List<Task> = [],
   held: Int = 0,
+  taken_at: [Line; max_locks] = [0; max_locks],  // For each lock that it holds.
   handles: List<Int> = [],
   under: List<Hold> = [],
   frames: List<Frame> = [],  // The first is the function that it began in.
@@ -53,7 +61,7 @@ data Frame { line: Line, function: Int, arguments: List<Int?> }
 const main_frame = Frame { line: 0, function: 0, arguments: [] }
 
 // A hold lasts as long as the threads that run under it, so its holder is enough to identify it.
-data Hold { lock: Int, holder: Int }
+data Hold { lock: Int, holder: Int, line: Line }
 
 type World = List<Thread>
 
@@ -97,16 +105,19 @@ fn Thread.line(self) -> Line? {
 fn Thread.holds(self, lock: Int) -> Bool { (@held & (1 << lock)) != 0 }
 
 pub fn locks_in(held: Int) -> List<Int> {
-  List.filled_by(8, lock => lock).filter(lock => (held & (1 << lock)) != 0)
+  List.filled_by(max_locks, lock => lock).filter(lock => (held & (1 << lock)) != 0)
 }
 
 pub fn lock_names(held: Int) -> Text {
   if held == 0 { "no lock" } else { locks_in(held).map(lock => "m{lock}").join(", ") }
 }
 
-fn holds_of(world: World, id: Int) -> List<Hold> {
-  world[id].under + locks_in(world[id].held).map(lock => Hold { lock, holder: id })
+// The holds that a thread runs under, and its own holds of these locks.
+fn Thread.holds_among(self, held: Int, id: Int) -> List<Hold> {
+  @under + locks_in(held).map(lock => Hold { lock, holder: id, line: @taken_at[lock] })
 }
+
+fn holds_of(world: World, id: Int) -> List<Hold> { world[id].holds_among(world[id].held, id) }
 
 // Whether each of two threads holds the same lock or runs under it, by different holds.
 fn is_kept_apart(world: World, id: Int, other_id: Int) -> Bool {
@@ -174,7 +185,11 @@ fn Explorer.entered(self, take thread: Thread, frame: Frame) -> Thread {
 
 fn Explorer.observe(edit self, world: World) {
   @observe_accesses(world)
-  if not @locks_exclude { @observe_meetings(world) }
+  if not @locks_exclude {
+    @observe_meetings(world)
+    @observe_holds(world)
+  }
+
   for id, thread in world {
     line = thread.line() else continue
     @seen.held.get_or_insert(line, Set()).add(thread.held)
@@ -238,6 +253,17 @@ fn Explorer.observe_meetings(edit self, world: World) {
       (some(a), some(b)) = (spot, other_spot) else continue
       if id == other_id or is_kept_apart(world, id, other_id) { continue }
       @seen.meetings.get_or_insert((a, b), Set()).add((stacks[id], stacks[other_id]))
+    }
+  }
+}
+
+fn Explorer.observe_holds(edit self, world: World) {
+  for id, thread in world {
+    spot = @spot(thread) else continue
+    takings = holds_of(world, id).map(hold => Taking { lock: hold.lock, line: hold.line })
+    @seen.holds.get_or_insert(spot, Set()).add(takings)
+    if @wanted_lock(thread) is some(lock) and world.any(other => other.holds(lock)) {
+      @seen.contested.add(lock)
     }
   }
 }
@@ -307,6 +333,7 @@ fn Explorer.settle(edit self, edit thread: Thread) {
 fn Explorer.release(edit self, edit thread: Thread, line: Line, lock: Int) {
   if not thread.holds(lock) { @note_misuse(thread, :stray_release, line, lock) }
   thread.held &= ~(1 << lock)
+  thread.taken_at[lock] = 0
 }
 
 fn Explorer.note_misuse(edit self, thread: Thread, kind: MisuseKind, line: Line, lock: Int) {
@@ -323,6 +350,7 @@ fn Explorer.run(edit self, take world: World, id: Int, line: Line) -> List<World
       if thread.holds(lock) { return @relock(world, id, line, lock) }
       if @locks_exclude and world.any(other => other.holds(lock)) { return [] }
       thread.held |= 1 << lock
+      thread.taken_at[lock] = line
       if statement is :holding(_, body) {
         thread.tasks.push(:unlock(line, lock))
         thread.plan(body)
@@ -342,7 +370,7 @@ fn Explorer.run(edit self, take world: World, id: Int, line: Line) -> List<World
 
       var child = @entered(Thread {}, Frame { ..@frame_for(thread, line, call), line: 0 })
       if not @locks_exclude and @held_until_join(thread, world.size) is some(held) {
-        child.under = thread.under + locks_in(held).map(lock => Hold { lock, holder: id })
+        child.under = thread.holds_among(held, id)
       }
 
       world.push(child)

@@ -327,6 +327,103 @@ fn Writer.nested_locks(edit self, scope: Scope, count: Int) -> List<Line> {
   [@close(line, :holding(lock, body))]
 }
 
+const party_count = 3
+const diner = party_count + 1
+const rival = party_count + 2
+const gates = [0, 5]
+
+// A banquet has a ring of three or four diners, who each take two locks. Each party starts most of
+// them, usually inside a gate, so each two of them may share a hold although all of them can't.
+pub fn banquet_from_seed(seed: Int) -> Sketch {
+  sketch = Sketch { is_tidy: true, parameters: List.filled(rival + 1, []) }
+  var writer = Writer { rng: random.new(seed), sketch, lock_count: 6, has_parameters: true }
+  writer.sketch.parameters[diner] = [:lock, :lock]
+  seats = if seed % 3 == 0 { 4 } else { 3 }
+  _ = writer.line("lock m0, m1, m2, m3, m4, m5")
+  for function in 0..=rival {
+    writer.heading(function)
+    body = if function == 0 {
+      writer.host(seats)
+    } else if function == diner {
+      writer.inside([:parameter(0), :parameter(1)], (edit _) => [])
+    } else if function == rival {
+      writer.inside(gates.map(gate => Name.global(gate)), (edit _) => [])
+    } else {
+      writer.party(function, seats)
+    }
+
+    _ = writer.line("}")
+    writer.sketch.bodies.push(body)
+  }
+
+  writer.sketch
+}
+
+// Most parties come one after another, which keeps the runs few. The rival contests their gates.
+fn Writer.host(edit self, seats: Int) -> List<Line> {
+  var lines: List<Line> = [@put_call(Call { function: rival }, :detached)]
+  if @rng.chance(0.2) {
+    lines.push(@put_call(seated(@rng.below(seats), seats), :detached))
+  }
+
+  for function in 1..=party_count {
+    lines.push(@put_call(Call { function }, if @rng.chance(0.05) { :detached } else { :called }))
+  }
+
+  lines
+}
+
+fn Writer.party(edit self, function: Int, seats: Int) -> List<Line> {
+  absent = if @rng.chance(0.75) { function - 1 } else { @rng.below(seats + 3) }
+  var guests = List.filled_by(seats, seat => seat).filter(seat => seat != absent)
+  @rng.shuffle(edit guests)
+  locks = match @rng.below(12) {
+    0 => gates[..0]
+    1 => gates[1..]
+    2..=4 => gates[..]
+    else => gates[..1]
+  }
+
+  @inside(locks.map(gate => Name.global(gate)), (edit writer) => {
+    var lines = List<Line>()
+    for at, seat in guests {
+      is_own = at == guests.size - 1 and writer.rng.chance(0.2)
+      lines.push(writer.put_call(seated(seat, seats), if is_own { :called } else { :kept }))
+    }
+
+    if function < party_count and writer.rng.chance(0.05) {
+      lines.push(writer.put_call(Call { function: function + 1 }, :kept))
+    }
+
+    if writer.rng.chance(0.95) { lines.push(writer.put("join t0", :join(0))) }
+    lines
+  })
+}
+
+fn seated(seat: Int, seats: Int) -> Call {
+  Call { function: diner, arguments: [:global(1 + seat), :global(1 + (seat + 1) % seats)] }
+}
+
+type Start = called | detached | kept
+
+fn Writer.put_call(edit self, call: Call, start: Start) -> Line {
+  locks = call.arguments.map(lock => lock.spelled(:lock))
+  text = "{function_name(call.function)}({locks.join(", ")})"
+  match start {
+    :called => @put(text, :call(call))
+    :detached => @put("spawn {text}", :spawn(call, none, false))
+    :kept => @put("t0 += spawn {text}", :spawn(call, 0, true))
+  }
+}
+
+// Writes a body inside a `with` for each of the locks.
+fn Writer.inside(edit self, locks: [Name], write: fn(edit Writer) -> List<Line>) -> List<Line> {
+  openings = locks.map(lock => @line("with {lock.spelled(:lock)} \{"))
+  var body = write(edit self)
+  for at, line in reverse openings { body = [@close(line, :holding(locks[at], body))] }
+  body
+}
+
 fn Writer.put(edit self, text: Str, take statement: Statement) -> Line {
   line = @line(text)
   @sketch.statements[line] = statement
