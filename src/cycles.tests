@@ -171,6 +171,11 @@ test "the members of a random ring share one hold of each lock, and no such ring
   expect scattered >= 10
 }
 
+test "a seed that once found a bug in a longer run still passes" {
+  var tally = Tally {}
+  check_program(sketches.tangle_from_seed(5665, has_parameters: false), tangle_limits, edit tally)
+}
+
 // The threads and calls of the one cycle in a program.
 fn stacks_in(source: Str) -> List<Text> {
   helpers = `

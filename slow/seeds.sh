@@ -1,0 +1,29 @@
+#!/bin/sh
+# Usage: slow/seeds.sh [FIRST END]
+#
+# Runs the random tests' checks on each seed from FIRST up to END, for every kind of program, and
+# names the seeds that fail. It takes about ten minutes as it is, so `stet test` doesn't run it.
+set -eu
+cd "$(dirname "$0")/.."
+first=${1:-0}
+end=${2:-20000}
+status=0
+
+# Takes a file of tests, and the arguments for its check_program that come before the tally.
+sweep() {
+  echo "$2"
+  result=$(stet eval "$1" --for 24h \
+    "fn check(seed: Int) { var tally = Tally {}; check_program($2, edit tally) }" \
+    "check(each($first..$end))") || status=1
+  echo "$result"
+
+  # Running out of time or of cases doesn't make eval fail.
+  case $result in *"weren't tried"*) status=1 ;; esac
+}
+
+for has_parameters in false true; do
+  sweep src/report.tests "sketches.from_seed(seed, $has_parameters)"
+  sweep src/cycles.tests "sketches.tangle_from_seed(seed, $has_parameters), tangle_limits"
+done
+sweep src/cycles.tests "sketches.banquet_from_seed(seed), banquet_limits"
+exit $status
