@@ -3,8 +3,9 @@
 ## Open questions
 - SPEC.md gives no syntax, so the language is ours. README.md describes it.
 - When could "either of two members" be in the thread that the run begins with? We take a member to
-  be a statement with the locks that it's shown holding. So if that thread only reaches the first
-  member while holding something more, it may be shown for the second.
+  be a statement with what it's shown holding and waiting for. So if that thread only reaches the
+  first member while holding something more, or with another lock to ask for, it may be shown for
+  the second.
 
 ## Rules that must always hold
 1. If some run of my program has a race, I'm told about it.

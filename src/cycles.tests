@@ -171,9 +171,11 @@ test "the members of a random ring share one hold of each lock, and no such ring
   expect scattered >= 10
 }
 
-test "a seed that once found a bug in a longer run still passes" {
+test "the seeds that once failed in a longer run still pass" {
+  (seed, has_parameters) = each((5665, false), (1991, true), (14397, true))
   var tally = Tally {}
-  check_program(sketches.tangle_from_seed(5665, has_parameters: false), tangle_limits, edit tally)
+  check_program(sketches.tangle_from_seed(seed, has_parameters), tangle_limits, edit tally)
+  expect tally.exact == 1
 }
 
 // The threads and calls of the one cycle in a program.

@@ -36,8 +36,8 @@ pub data Access { line: Line, variable: Text, writes: Bool, stack: Text }
 pub data Misuse { kind: MisuseKind, line: Line, lock: Text }
 pub type MisuseKind = relock | stray_release | leak
 
-// Where a thread is, in the report's words.
-pub data Spot { line: Line, holding: Text }
+// Where a thread is, in the report's words. `wants` is the lock that it asks for, unless it joins.
+pub data Spot { line: Line, holding: Text, wants: Text? }
 
 // A lock, and the statement that took it.
 pub data Taking { lock: Int, line: Line }
@@ -128,11 +128,13 @@ fn is_kept_apart(world: World, id: Int, other_id: Int) -> Bool {
 // Returns none unless the thread is at a statement that can wait.
 fn Explorer.spot(self, thread: Thread) -> Spot? {
   line = try thread.line()
-  if try @sketch.statements.get(line) is not (:acquire(_) | :holding(_, _) | :join(_)) {
-    return none
+  wants: Text? = match try @sketch.statements.get(line) {
+    :acquire(name) | :holding(name, _) => "m{thread.lock(name)}"
+    :join(_) => none
+    else => return none
   }
 
-  Spot { line, holding: lock_names(thread.held) }
+  Spot { line, holding: lock_names(thread.held), wants }
 }
 
 fn Explorer.stack(self, thread: Thread) -> Text {

@@ -20,7 +20,13 @@ pub type Cycle = List<Member>
 
 pub data Member { line: Line, withholds: Text, wants: Text, holding: Text, stack: Text }
 
-pub fn Member.spot(self) -> Spot { Spot { line: @line, holding: @holding } }
+pub fn Member.spot(self) -> Spot {
+  Spot {
+    line: @line,
+    holding: @holding,
+    wants: if @wants.starts_with("thread ") { none } else { @wants },
+  }
+}
 
 pub fn report_for(sketch: Sketch) -> Report {
   analysis = overlap.analyze(lowering.lower(parser.parse(sketch.text.join("\n"))))
