@@ -18,6 +18,12 @@ pub data Timing {
 
 // A Timing overlaps itself if two threads can be there at once.
 pub fn Timing.overlaps(self, other: Timing) -> Bool {
+  // The claims about races and rings rest on this function, so this spells out what it means.
+  claim result == any thread: Int {
+    (@beside.has(thread) and other.under.has(thread))
+      or (@under.has(thread) and other.beside.has(thread))
+  }
+
   @beside.has_any(other.under) or other.beside.has_any(@under)
 }
 

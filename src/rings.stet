@@ -29,9 +29,9 @@ pub type Ring { pub readonly members: List<Member>, pub readonly seat: Seat = :n
       every lock in @members[i].wait.held.locks { not @members[j].wait.held.locks.has(lock) }
     }
   }
-  // Nor does a lock that one of them runs under keep another out.
+  // Where two of them have a lock, held or run under, they can have it by the same hold.
   claim every j in 0..@members.size {
-    every i in 0..j { waits.can_share_holds(@members[i].wait, @members[j].wait) }
+    every i in 0..j { waits.are_connected(@members[i].wait, @members[j].wait) }
   }
   // And `spawn` and `join` let each two of them run at the same time.
   claim every j in 0..@members.size {

@@ -55,13 +55,38 @@ pub fn Wait.withheld(self, analysis: Analysis) -> List<Resource> {
     + analysis.threads_in(@point.context).iter().map(thread => Resource.end_of(thread))
 }
 
+// The claims use these in place of the code's own helpers, so that one slip can't change both.
+pub spec fn has_lock(wait: Wait, lock: LockId) -> Bool {
+  wait.held.locks.has(lock) or wait.outer.locks.has(lock)
+}
+
+pub spec fn stands_for_a_hold(wait: Wait, alias: Int, lock: LockId) -> Bool {
+  wait.sharers.by_lock.get(lock) is some(aliases) and aliases.has(alias)
+}
+
+// Whether a thread may be running beside the first wait and lead to the second, and shares the hold
+// of every lock that both of them have.
+pub spec fn connects(thread: Int, first: Wait, second: Wait) -> Bool {
+  first.timing.beside.has(thread) and second.timing.under.has(thread) and every lock: LockId {
+    if has_lock(first, lock) and has_lock(second, lock) { stands_for_a_hold(first, thread, lock) }
+  }
+}
+
+pub spec fn are_connected(a: Wait, b: Wait) -> Bool {
+  any thread: Int { connects(thread, a, b) or connects(thread, b, a) }
+}
+
 // Whether two threads can be at these waits at once.
 pub fn can_coincide(a: Wait, b: Wait) -> Bool {
+  // Saying no too often would lose a deadlock, so this holds both ways.
+  claim result
+    == (are_connected(a, b) and every lock in a.held.locks { not b.held.locks.has(lock) })
+
   not a.held.shares_a_lock(b.held) and a.timing.overlaps(b.timing) and can_share_holds(a, b)
 }
 
 // Whether each lock that one runs under, and that the other has too, can be by the same hold.
-pub fn can_share_holds(a: Wait, b: Wait) -> Bool {
+fn can_share_holds(a: Wait, b: Wait) -> Bool {
   (not a.outer.locks.any(lock => b.has(lock)) and not b.outer.shares_a_lock(a.held))
     or thread_between(a, b) is not none
     or thread_between(b, a) is not none
@@ -70,10 +95,25 @@ pub fn can_share_holds(a: Wait, b: Wait) -> Bool {
 // A thread that may be running beside the first wait and lead to the second, in such a way that the
 // two have each of their common locks by one hold.
 pub fn thread_between(first: Wait, second: Wait) -> ThreadId? {
+  claim if result is some(thread) { connects(thread, first, second) }
+  claim every thread: Int {
+    if connects(thread, first, second) { result is not none }
+  }
+
   if not first.timing.beside.has_any(second.timing.under) { return none }
   var threads = copy first.timing.beside
   threads.retain_all(second.timing.under)
-  for lock in first.held.locks + first.outer.locks {
+  locks = first.held.locks + first.outer.locks
+  for at, lock in locks {
+    invariant every thread: Int {
+      threads.has(thread)
+        == (first.timing.beside.has(thread)
+          and second.timing.under.has(thread)
+          and every done in locks[..at] {
+            if has_lock(second, done) { stands_for_a_hold(first, thread, done) }
+          })
+    }
+
     if second.has(lock) { threads.retain_all(try first.sharers.by_lock.get(lock)) }
   }
 
