@@ -8,7 +8,7 @@ import graph { Graph }
 import splitmix
 import ./holds
 import ./overlap { Analysis }
-import ./program { Program }
+import ./program { LockId, Program }
 import ./syntax { SiteId }
 import ./waits { Resource, Wait, can_coincide }
 
@@ -33,10 +33,23 @@ pub type Ring { pub readonly members: List<Member>, pub readonly seat: Seat = :n
   claim every j in 0..@members.size {
     every i in 0..j { waits.are_connected(@members[i].wait, @members[j].wait) }
   }
+  // If three or more of them have a lock, there's one hold of it for them all.
+  claim every lock: LockId { has_one_hold(@members, lock) }
   // And `spawn` and `join` let each two of them run at the same time.
   claim every j in 0..@members.size {
     every i in 0..j { @members[i].wait.timing.overlaps(@members[j].wait.timing) }
   }
+
+spec fn waits_with(members: [Member], lock: LockId) -> [Wait] {
+  members.filter(member => waits.has_lock(member.wait, lock)).map(member => member.wait)
+}
+
+spec fn has_one_hold(members: [Member], lock: LockId) -> Bool {
+  opaque
+
+  crowd = waits_with(members, lock)
+  crowd.size <= 2 or any child: Int { waits.gathers(child, crowd, lock) }
+}
 
 // `source` and `target` are the numbers of resources, and `wait` is an index into the waits.
 //
@@ -197,14 +210,48 @@ fn Choices.without(self, id: EdgeId) -> Choices {
 // Returns the positions of three or more members that have one lock, and can't all have it by the
 // same hold.
 fn first_crowd(members: [Member]) -> List<Size>? {
-  for lock in Set.of(members.flat_map(member => copy member.wait.outer.locks)) {
-    crowd = List<Size>.filled_by(members.size, at => at).filter(at => members[at].wait.has(lock))
-    if crowd.size > 2 and not waits.can_all_share(crowd.map(at => copy members[at].wait), lock) {
-      return crowd
-    }
+  proved require holds_apart(members)
+  claim if result is none {
+    every lock: LockId { has_one_hold(members, lock) }
   }
 
-  none
+  outer = members.flat_map(member => copy member.wait.outer.locks)
+  lock = Set.of(outer).keys().first_where(each => not can_have_one_hold(members, each)) else {
+    prove every other: LockId {
+      if not outer.has(other) { has_one_hold(members, other) }
+    } by {
+      one_holder_at_most(members, other)
+    }
+
+    return none
+  }
+
+  List<Size>.filled_by(members.size, at => at).filter(at => members[at].wait.has(lock))
+}
+
+fn can_have_one_hold(members: [Member], lock: LockId) -> Bool {
+  claim result == has_one_hold(members, lock)
+
+  crowd = members.filter(member => member.wait.has(lock)).map(member => copy member.wait)
+  prove crowd == waits_with(members, lock)
+  crowd.size <= 2 or waits.can_all_share(crowd, lock)
+}
+
+// A lock that no member runs under makes no crowd, since two members never hold the same one.
+proof fn one_holder_at_most(members: [Member], lock: LockId) {
+  require holds_apart(members)
+  require every member in members { not member.wait.outer.locks.has(lock) }
+  claim members.count(member => waits.has_lock(member.wait, lock)) <= 1
+
+  if members.size > 0 { one_holder_at_most(members[..members.size - 1], lock) }
+}
+
+spec fn holds_apart(members: [Member]) -> Bool {
+  every j in 0..members.size {
+    every i in 0..j {
+      every lock in members[i].wait.held.locks { not members[j].wait.held.locks.has(lock) }
+    }
+  }
 }
 
 // Works out which of a ring's members may be shown in the first thread.

@@ -120,13 +120,43 @@ pub fn thread_between(first: Wait, second: Wait) -> ThreadId? {
   threads.first_from(0)
 }
 
+pub spec fn is_near(thread: Int, wait: Wait) -> Bool {
+  wait.timing.beside.has(thread) or wait.timing.under.has(thread)
+}
+
+// Whether a child that shares a hold of the lock leads to some of the waits, and is running beside
+// the rest.
+pub spec fn gathers(child: Int, waits: [Wait], lock: LockId) -> Bool {
+  waits.size > 0
+    and stands_for_a_hold(waits[0], child, lock)
+    and (every wait in waits { is_near(child, wait) })
+    and (any wait in waits { wait.timing.beside.has(child) })
+    and (any wait in waits { wait.timing.under.has(child) })
+}
+
 // Whether all of these waits, which have the lock, can have it by one hold. If they do, their
 // threads have a last common starter. The first child of it that leads to any of them shares that
 // hold, and is running beside all the rest.
 pub fn can_all_share(waits: [Wait], lock: LockId) -> Bool {
+  claim result == any child: Int { gathers(child, waits, lock) }
+
   var children = copy waits[0].sharers.by_lock.get(lock) else return false
   var beside_any = BitSet(), over_any = BitSet()
-  for wait in waits {
+  for at, wait in waits {
+    invariant every child: Int {
+      children.has(child)
+        == (stands_for_a_hold(waits[0], child, lock)
+          and every done in waits[..at] { is_near(child, done) })
+    }
+
+    invariant every child: Int {
+      beside_any.has(child) == any done in waits[..at] { done.timing.beside.has(child) }
+    }
+
+    invariant every child: Int {
+      over_any.has(child) == any done in waits[..at] { done.timing.under.has(child) }
+    }
+
     var near = copy wait.timing.beside
     near.add_all(wait.timing.under)
     children.retain_all(near)
