@@ -23,6 +23,14 @@ pub type Seat =
 
 // The first member withholds a lock.
 pub type Ring { pub readonly members: List<Member>, pub readonly seat: Seat = :nobody }
+  // It closes: each member wants what the next one withholds, and the last what the first does.
+  claim @members.size >= 2
+  claim every i in 1..@members.size { @members[i - 1].wait.wants == @members[i].withholds }
+  claim @members[@members.size - 1].wait.wants == @members[0].withholds
+  // A member holds the lock that it withholds.
+  claim every member in @members {
+    if member.withholds is :lock(lock) { member.wait.held.locks.has(lock) }
+  }
   // No two members hold the same lock.
   claim every j in 0..@members.size {
     every i in 0..j {
@@ -63,10 +71,45 @@ type EdgeId = Size
 type Search {
   waits: List<Wait>,
   edges: List<Edge>,
-  starts: List<EdgeId>,          // The edges apart from the copies, with those from locks first.
+  starts: List<EdgeId>,  // The edges apart from the copies, with those from locks first.
+  lock_count: Size,
   resource_count: Size,          // What's added to a number to make the second one.
   leaving: List<List<EdgeId>>,   // For each number.
   ruled_out: BitSet = BitSet(),  // Edges that are known to be in no ring.
+}
+  claim every edge in @edges { is_sound(edge, @waits, @lock_count, @resource_count) }
+  claim every number, ids in @leaving {
+    every id in ids { id < @edges.size and @edges[id].source == number }
+  }
+
+// Whether a number is a resource's first or second one.
+spec fn names(number: Int, resource: Resource, lock_count: Int, resource_count: Int) -> Bool {
+  waits.is_numbered(
+    resource,
+    if number < resource_count { number } else { number - resource_count },
+    lock_count,
+  )
+}
+
+// Whether an edge leads from something that its wait withholds to what that wait wants.
+spec fn is_sound(edge: Edge, all_waits: [Wait], lock_count: Int, resource_count: Int) -> Bool {
+  edge.wait < all_waits.size
+    and names(edge.source, edge.withholds, lock_count, resource_count)
+    and names(edge.target, all_waits[edge.wait].wants, lock_count, resource_count)
+    and if edge.withholds is :lock(lock) { all_waits[edge.wait].held.locks.has(lock) }
+}
+
+spec fn Search.leads(self, from_id: Int, to_id: Int) -> Bool {
+  0 <= from_id < @edges.size
+    and 0 <= to_id < @edges.size
+    and @waits.get(@edges[from_id].wait) is some(wait)
+    and wait.wants == @edges[to_id].withholds
+}
+
+spec fn Search.is_closed(self, cycle: [EdgeId]) -> Bool {
+  cycle.size >= 2
+    and (every i in 1..cycle.size { @leads(cycle[i - 1], cycle[i]) })
+    and @leads(cycle[cycle.size - 1], cycle[0])
 }
 
 // One branch of a search. Its path avoids the `dropped` edges, and all that clash with a `kept`
@@ -148,13 +191,7 @@ fn Member.hash(self, code: Program, site: SiteId) -> u64 {
 fn Search.new(analysis: Analysis) -> Search {
   code = analysis.code
   all_waits = waits.find_waits(analysis).sorted_by(wait => wait.site)
-  var edges = List<Edge>()
-  for id, wait in all_waits {
-    target = wait.wants.number(code)
-    for withholds in wait.withheld(analysis) {
-      edges.push(Edge { source: withholds.number(code), target, withholds, wait: id })
-    }
-  }
+  var edges = edges_of(all_waits, analysis)
 
   // Only an edge within a component is on a cycle. Where locks have an order, that leaves none.
   resource_count = code.locks.size + code.threads.size
@@ -169,13 +206,38 @@ fn Search.new(analysis: Analysis) -> Search {
   starts =
     List<EdgeId>.filled_by(edges.size, id => id).sorted_by(id => edges[id].withholds is :end_of(_))
   for edge in edges.filter(each => each.withholds is :end_of(_)) {
+    invariant every known in edges { is_sound(known, all_waits, code.locks.size, resource_count) }
+
     shift = if all_waits[edge.wait].wants is :end_of(_) { resource_count } else { 0 }
     edges.push(Edge { ..edge, source: edge.source + resource_count, target: edge.target + shift })
   }
 
   var leaving = List.filled(2 * resource_count, List<EdgeId>())
   for id, edge in edges { leaving[edge.source].push(id) }
-  Search { waits: all_waits, edges, starts, resource_count, leaving }
+  Search { waits: all_waits, edges, starts, lock_count: code.locks.size, resource_count, leaving }
+}
+
+fn edges_of(all_waits: [Wait], analysis: Analysis) -> List<Edge> {
+  spec lock_count = analysis.code.locks.size
+  spec resource_count = lock_count + analysis.code.threads.size
+  claim every edge in result { is_original(edge, all_waits, lock_count, resource_count) }
+
+  var edges = List<Edge>()
+  for id, wait in all_waits {
+    target = wait.wants.number(analysis.code)
+    for withholds in wait.withheld(analysis) {
+      invariant every edge in edges { is_original(edge, all_waits, lock_count, resource_count) }
+
+      edges.push(Edge { source: withholds.number(analysis.code), target, withholds, wait: id })
+    }
+  }
+
+  edges
+}
+
+spec fn is_original(edge: Edge, all_waits: [Wait], lock_count: Int, resource_count: Int) -> Bool {
+  is_sound(edge, all_waits, lock_count, resource_count)
+    and max(edge.source, edge.target) < resource_count
 }
 
 // Takes the shortest way back to `start`. If two of its waits clash, a ring either does without the
@@ -256,6 +318,8 @@ spec fn holds_apart(members: [Member]) -> Bool {
 
 // Works out which of a ring's members may be shown in the first thread.
 fn Search.with_seat(self, take ring: Ring, cycle: [EdgeId], analysis: Analysis) -> Ring {
+  proved require @is_closed(cycle)
+
   for at in 0..cycle.size {
     seated = @seating(cycle, at, analysis) else continue
     for later in at + 1..cycle.size {
@@ -271,6 +335,8 @@ fn Search.with_seat(self, take ring: Ring, cycle: [EdgeId], analysis: Analysis) 
 // Returns a ring that reads like this cycle and has one member in the first thread, if it finds
 // one.
 fn Search.seating(self, cycle: [EdgeId], at: Size, analysis: Analysis) -> Ring? {
+  proved require @is_closed(cycle)
+
   if @edges[cycle[at]].withholds is :end_of(_) { return none }
   for id in @lookalikes(cycle[at]) {
     timing = analysis.first_thread_timing(@wait_of(id).point, @wait_of(id).held) else continue
@@ -279,6 +345,9 @@ fn Search.seating(self, cycle: [EdgeId], at: Size, analysis: Analysis) -> Ring? 
 
     var members = List<Member>()
     for position, edge in cycle {
+      invariant members.size == position
+      invariant every i in 0..position { @is_like(members[i], cycle[i]) }
+
       members.push(
         if position == at {
           seated
@@ -299,8 +368,23 @@ fn Search.seating(self, cycle: [EdgeId], at: Size, analysis: Analysis) -> Ring? 
   none
 }
 
+// Whether a member withholds and wants what an edge does.
+spec fn Search.is_like(self, member: Member, id: Int) -> Bool {
+  @edges.get(id) is some(edge)
+    and @waits.get(edge.wait) is some(wait)
+    and member.withholds == edge.withholds
+    and member.wait.wants == wait.wants
+    and if member.withholds is :lock(lock) { member.wait.held.locks.has(lock) }
+}
+
 // An edge, and then the others that the report tells from it only by their threads and calls.
 fn Search.lookalikes(self, id: EdgeId) -> List<EdgeId> {
+  claim every other in result {
+    other < @edges.size
+      and @edges[other].withholds == @edges[id].withholds
+      and @wait_of(other).wants == @wait_of(id).wants
+  }
+
   wait = @wait_of(id)
   by_site = @leaving[@edges[id].source]
   first = by_site.partition_point(other => @wait_of(other).site < wait.site)
@@ -312,6 +396,8 @@ fn Search.lookalikes(self, id: EdgeId) -> List<EdgeId> {
 
 // Unless a cycle begins at a lock, turns it to begin at the earliest statement that withholds one.
 fn Search.from_a_lock(self, cycle: [EdgeId]) -> List<EdgeId> {
+  claim if @is_closed(cycle) { @is_closed(result) }
+
   if @edges[cycle[0]].withholds is :lock(_) { return cycle }
   first = cycle.find_min_by(id => (@edges[id].withholds is :end_of(_), @wait_of(id).site))
     else panic("a cycle isn't empty")
@@ -337,13 +423,22 @@ fn first_clash(members: [Member]) -> Size? {
 
 // Searches breadth first for a cycle that begins with `start`, and has a lock in it.
 fn Search.shortest_cycle(self, start: EdgeId, choices: Choices) -> List<EdgeId>? {
+  require @edges[start].target < @resource_count  // No search starts at a copy.
+  claim if result is some(cycle) { @is_closed(cycle) }
+
   goal = @edges[start].source
   is_lockless = (@edges[start].withholds, @wait_of(start).wants) is (:end_of(_), :end_of(_))
   first: Size = @edges[start].target + if is_lockless { @resource_count } else { 0 }
   var reached_by = Map.of_pairs([(first, start)]), queue = Deque<Size>()
   queue.push_back(first)
   while queue.pop_front() is some(resource) {
+    invariant @is_trail(reached_by)
+    invariant every number in queue { reached_by.has(number) }
+
     for id in @leaving[resource] {
+      invariant @is_trail(reached_by) and reached_by.has(resource)
+      invariant every number in queue { reached_by.has(number) }
+
       target = @edges[id].target
       if reached_by.has(target) or not @is_allowed(id, choices) { continue }
       reached_by[target] = id
@@ -355,14 +450,30 @@ fn Search.shortest_cycle(self, start: EdgeId, choices: Choices) -> List<EdgeId>?
   none
 }
 
+// Whether each number was reached by an edge that wants the resource which it stands for.
+spec fn Search.is_trail(self, reached_by: Map<Size, EdgeId>) -> Bool {
+  every number, id in reached_by {
+    @edges.get(id) is some(edge)
+      and @waits.get(edge.wait) is some(wait)
+      and names(number, wait.wants, @lock_count, @resource_count)
+  }
+}
+
 fn Search.path_to(
   self,
   last: EdgeId,
   start: EdgeId,
   reached_by: Map<Size, EdgeId>,
 ) -> List<EdgeId> {
+  proved require @is_trail(reached_by)
+  claim result.size > 0 and result[0] == start and result[result.size - 1] == last
+  claim every i in 1..result.size { @leads(result[i - 1], result[i]) }
+
   var path: List<EdgeId> = [last], id = last
   while id != start {
+    invariant path.size > 0 and path[0] == last and path[path.size - 1] == id
+    invariant every i in 1..path.size { @leads(path[i], path[i - 1]) }
+
     id = reached_by.get(@edges[id].source)
       else panic("an edge is followed from where the search is")
     path.push(id)

@@ -51,6 +51,10 @@ pub fn find_waits(analysis: Analysis) -> List<Wait> {
 
 // What other threads may be kept waiting for while this one waits.
 pub fn Wait.withheld(self, analysis: Analysis) -> List<Resource> {
+  claim every resource in result {
+    if resource is :lock(lock) { @held.locks.has(lock) }
+  }
+
   @held.locks.map(lock => Resource.lock(lock))
     + analysis.threads_in(@point.context).iter().map(thread => Resource.end_of(thread))
 }
@@ -171,8 +175,22 @@ pub fn can_all_share(waits: [Wait], lock: LockId) -> Bool {
 // Whether the waiting thread holds the lock or runs under it.
 pub fn Wait.has(self, lock: LockId) -> Bool { @held.has(lock) or @outer.has(lock) }
 
+pub spec fn is_numbered(resource: Resource, number: Int, lock_count: Int) -> Bool {
+  match resource {
+    :lock(lock) => number == lock and number < lock_count
+    :end_of(thread) => number == lock_count + thread
+  }
+}
+
 // Numbers the resources from 0, with the locks first.
 pub fn Resource.number(self, code: Program) -> Size {
+  require match self {
+    :lock(lock) => lock < code.locks.size
+    :end_of(thread) => thread < code.threads.size
+  }
+
+  claim is_numbered(self, result, code.locks.size) and result < code.locks.size + code.threads.size
+
   match self {
     :lock(lock) => lock
     :end_of(thread) => code.locks.size + thread
