@@ -27,8 +27,18 @@ pub fn Timing.overlaps(self, other: Timing) -> Bool {
   @beside.has_any(other.under) or other.beside.has_any(@under)
 }
 
+// Whether this has all of the other's threads, and so overlaps whatever that does.
+pub spec fn Timing.covers(self, other: Timing) -> Bool {
+  every thread: Int {
+    (if other.beside.has(thread) { @beside.has(thread) })
+      and (if other.under.has(thread) { @under.has(thread) })
+  }
+}
+
 // Afterwards this overlaps exactly what either of the two did.
 pub fn Timing.include(edit self, other: Timing) {
+  claim @covers(old self) and @covers(other)
+
   @beside.add_all(other.beside)
   @under.add_all(other.under)
 }
