@@ -24,6 +24,12 @@ pub fn infer(usages: [Usage]) -> Guard {
     every b in usages { not is_race(a, b) }
   }
 
+  // It's said to need no lock exactly when no two accesses conflict.
+  claim (result is :unused | :unneeded) == every a in usages {
+    every b in usages { not is_conflict(a, b) }
+  }
+
+  claim if result is :guarded(locks) { locks.size > 0 }
   claim if result is :guarded(locks) {
     every a in usages {
       every b in usages {

@@ -34,6 +34,18 @@ pub spec fn is_made(side: Side, analysis: Analysis) -> Bool {
     and accesses.has(side.access)
 }
 
+// Whether a run can make both accesses at once, as far as the analysis says, and one writes what
+// the other uses.
+pub spec fn collide(a: Side, b: Side, analysis: Analysis) -> Bool {
+  is_made(a, analysis)
+    and is_made(b, analysis)
+    and a.access.variable == b.access.variable
+    and (a.access.writes or b.access.writes)
+    and analysis.timing(a.point) returns _
+    and analysis.timing(b.point) returns _
+    and analysis.timing(a.point).overlaps(analysis.timing(b.point))
+}
+
 // Whether a Usage stands for an access, with its statement, its locks and all that it overlaps.
 pub spec fn Usage.keeps(self, side: Side, analysis: Analysis) -> Bool {
   @access == side.access
@@ -186,6 +198,12 @@ fn add_side(edit groups: Groups, analysis: Analysis, side: Side, timing: Timing)
 
 // Whether two accesses need a lock to keep them apart.
 pub fn is_conflict(a: Usage, b: Usage) -> Bool {
+  // The claims about guards rest on this function, even where the two share a lock.
+  claim result
+    == not (a.access.variable != b.access.variable
+      or (not a.access.writes and not b.access.writes)
+      or not b.timing.overlaps(a.timing))
+
   a.access.variable == b.access.variable
     and (a.access.writes or b.access.writes)
     and a.timing.overlaps(b.timing)
@@ -220,14 +238,128 @@ spec fn has_races_of(races: Races, usages: [Usage], i: Int, end: Int) -> Bool {
   }
 }
 
+pub spec fn Race.is_between(self, a: SiteId, b: SiteId) -> Bool {
+  @first.site == min(a, b) and @second.site == max(a, b)
+}
+
+// Whether each two of the Usages that race have a race listed for each two of their statements.
+pub spec fn has_races_among(races: [Race], usages: [Usage]) -> Bool {
+  every a in usages {
+    every b in usages {
+      if is_race(a, b) { lists_every_pair(races, usages, a, b) }
+    }
+  }
+}
+
+pub spec fn lists_every_pair(races: [Race], usages: [Usage], a: Usage, b: Usage) -> Bool {
+  every a_site, _ in a.points {
+    every b_site, _ in b.points {
+      any race in races {
+        race.is_between(a_site, b_site) and is_drawn_from(race, usages)
+      }
+    }
+  }
+}
+
+pub spec fn Usage.has_side(self, side: Side) -> Bool {
+  @access == side.access and @held == side.held and @points.get(side.site) == side.point
+}
+
+pub spec fn is_drawn_from(race: Race, usages: [Usage]) -> Bool {
+  (any usage in usages { usage.has_side(race.first) })
+    and (any usage in usages { usage.has_side(race.second) })
+}
+
+spec fn is_filed_rightly(races: Races, usages: [Usage]) -> Bool {
+  every key, race in races {
+    key == (race.first.site, race.second.site) and is_drawn_from(race, usages)
+  }
+}
+
+pub spec fn is_unguarded_collision(a: Side, b: Side, analysis: Analysis) -> Bool {
+  collide(a, b, analysis) and every lock in a.held.locks { not b.held.locks.has(lock) }
+}
+
+pub spec fn is_listed(a: Side, b: Side, races: [Race]) -> Bool {
+  any race in races {
+    race.first.access.variable == a.access.variable and race.is_between(a.site, b.site)
+  }
+}
+
+// A race between two accesses is one between the Usages that keep them.
+pub proof fn kept_race_is_listed(
+  a: Side,
+  b: Side,
+  analysis: Analysis,
+  usages: [Usage],
+  races: [Race],
+) {
+  require is_unguarded_collision(a, b, analysis) and has_races_among(races, usages)
+  require every usage in usages { usage.access.variable == a.access.variable }
+  require any usage in usages { usage.keeps(a, analysis) }
+  require any usage in usages { usage.keeps(b, analysis) }
+  claim is_listed(a, b, races)
+
+  if usages.first_where(usage => usage.keeps(a, analysis)) is some(one)
+      and usages.first_where(usage => usage.keeps(b, analysis)) is some(other) {
+    prove is_race(one, other)
+    prove lists_every_pair(races, usages, one, other)
+    prove any race in races {
+      race.is_between(a.site, b.site) and is_drawn_from(race, usages)
+    }
+  }
+}
+
+// Returns the races on each variable in turn, given the Usages of each.
+pub fn find_all_races(usages: [List<Usage>]) -> List<Race> {
+  claim every race in result {
+    any of_variable in usages { is_drawn_from(race, of_variable) }
+  }
+
+  claim every of_variable in usages { has_races_among(result, of_variable) }
+
+  var all = List<Race>()
+  for at, of_variable in usages {
+    invariant every race in all {
+      any done in usages { is_drawn_from(race, done) }
+    }
+
+    invariant every done in usages[..at] { has_races_among(all, done) }
+
+    all.append(find_races(of_variable))
+  }
+
+  all
+}
+
 // Returns one race for each pair of statements that has any, in the order of the source.
 pub fn find_races(usages: [Usage]) -> List<Race> {
-  races_by_sites(usages).values().sorted_by(race => (race.first.site, race.second.site))
+  claim every race in result { is_drawn_from(race, usages) }
+  claim has_races_among(result, usages)
+
+  races = races_by_sites(usages)
+  sorted = races.values().sorted_by(race => (race.first.site, race.second.site))
+  prove every key, _ in races {
+    any race in sorted { (race.first.site, race.second.site) == key }
+  }
+
+  prove every i in 0..usages.size {
+    every j in 0..usages.size {
+      if is_race(usages[i], usages[j]) { has_every_pair(races, usages[i], usages[j]) }
+    }
+  } by {
+    prove has_races_of(races, usages, min(i, j), usages.size)
+    prove is_race(usages[j], usages[i])
+    cases i <= j
+  }
+
+  sorted
 }
 
 fn races_by_sites(usages: [Usage]) -> Races {
   // No pair of accesses that races is left out.
   claim every i in 0..usages.size { has_races_of(result, usages, i, usages.size) }
+  claim is_filed_rightly(result, usages)
 
   var races = Races()
 
@@ -238,6 +370,7 @@ fn races_by_sites(usages: [Usage]) -> Races {
     for other in at..usages.size {
       invariant every i in 0..at { has_races_of(races, usages, i, usages.size) }
       invariant has_races_of(races, usages, at, other)
+      invariant is_filed_rightly(races, usages)
 
       if is_race(usages[at], usages[other]) { add_races(edit races, usages[at], usages[other]) }
     }
@@ -246,10 +379,17 @@ fn races_by_sites(usages: [Usage]) -> Races {
   races
 }
 
+spec fn joins(race: Race, key: (SiteId, SiteId), a: Usage, b: Usage) -> Bool {
+  key == (race.first.site, race.second.site)
+    and (a.has_side(race.first) or b.has_side(race.first))
+    and (a.has_side(race.second) or b.has_side(race.second))
+}
+
 fn add_races(edit races: Races, a: Usage, b: Usage) {
   proved require is_race(a, b)
   claim has_every_pair(races, a, b)
   claim every key, _ in old races { races.has(key) }
+  claim every key, race in races { (old races).get(key) == race or joins(race, key, a, b) }
 
   for a_site, a_point in a.points {
     for b_site, b_point in b.points {

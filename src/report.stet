@@ -18,9 +18,44 @@ pub data Findings {
 }
 
 pub fn examine(analysis: Analysis) -> Findings {
+  // Two accesses that collide with no lock in common are reported, and their variable is racy.
+  claim every a: Side {
+    every b: Side {
+      if races.is_unguarded_collision(a, b, analysis) {
+        races.is_listed(a, b, result.races)
+          and result.guards.get(a.access.variable) is some(:lapsed(_, _) | :unguarded)
+      }
+    }
+  }
+
+  // A lock that's said to guard a variable is held by every access to it that collides with
+  // another.
+  claim every a: Side {
+    every b: Side {
+      if races.collide(a, b, analysis)
+          and result.guards.get(a.access.variable) is some(:guarded(locks)) {
+        every lock in locks { a.held.locks.has(lock) }
+      }
+    }
+  }
+
+  // Each side of a race is an access that its statement makes, with locks that it may hold.
+  claim every race in result.races {
+    races.is_made(race.first, analysis) and races.is_made(race.second, analysis)
+  }
+
   usages = races.find_usages(analysis)
+  found = races.find_all_races(usages)
+  prove every a: Side {
+    every b: Side {
+      if races.is_unguarded_collision(a, b, analysis) { races.is_listed(a, b, found) }
+    }
+  } by {
+    races.kept_race_is_listed(a, b, analysis, usages[a.access.variable], found)
+  }
+
   Findings {
-    races: usages.flat_map(of_variable => races.find_races(of_variable)),
+    races: found,
     rings: rings.find_rings(analysis),
     misuses: misuse.find_misuses(analysis),
     guards: usages.map(of_variable => guards.infer(of_variable)),
