@@ -2,9 +2,10 @@
 //
 // Only contested accesses count, which are those that conflict with another. So setting a variable
 // up before the threads start, or reading it after they've ended, needs no lock.
+import ./gathering { Usage }
 import ./lock_set { LockSet }
 import ./program { LockId }
-import ./races { Usage, is_conflict, is_race }
+import ./races { is_conflict, is_race }
 import ./syntax { SiteId }
 
 pub type Guard =

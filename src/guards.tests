@@ -1,3 +1,4 @@
+import ./gathering
 import ./overlap
 import ./samples { compile }
 
@@ -12,7 +13,7 @@ fn guard_between(one: Str, other: Str) -> Guard {
 }
 
 fn guard_in(source: Str) -> Guard {
-  infer(races.find_usages(overlap.analyze(compile(source)))[0])
+  infer(gathering.find_usages(overlap.analyze(compile(source)))[0])
 }
 
 test "a variable needs no lock unless a write can overlap another access" {

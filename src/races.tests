@@ -1,10 +1,11 @@
+import ./gathering
 import ./samples { compile }
 
 // Each race, as its variable and its two statements.
 fn races_in(source: Str) -> List<Text> {
   analysis = overlap.analyze(compile(source))
   code = analysis.code
-  find_usages(analysis).flat_map(usages => find_races(usages)).map(race => {
+  gathering.find_usages(analysis).flat_map(usages => find_races(usages)).map(race => {
     variable = code.variables[race.first.access.variable]
     "{variable}: {code.sites[race.first.site].text} / {code.sites[race.second.site].text}"
   })

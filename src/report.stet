@@ -1,10 +1,11 @@
 // Gathers what's wrong with a program, and puts it in words.
 import unicode
+import ./gathering { Side }
 import ./guards { Guard }
 import ./misuse { Misuse }
 import ./overlap { Analysis }
 import ./program { LockId, Program }
-import ./races { Race, Side }
+import ./races { Race }
 import ./rings { Ring, Rings }
 import ./stacks { Stack, Tracer }
 import ./syntax { SiteId }
@@ -32,7 +33,7 @@ pub fn examine(analysis: Analysis) -> Findings {
   // another.
   claim every a: Side {
     every b: Side {
-      if races.collide(a, b, analysis)
+      if gathering.collide(a, b, analysis)
           and result.guards.get(a.access.variable) is some(:guarded(locks)) {
         every lock in locks { a.held.locks.has(lock) }
       }
@@ -41,10 +42,10 @@ pub fn examine(analysis: Analysis) -> Findings {
 
   // Each side of a race is an access that its statement makes, with locks that it may hold.
   claim every race in result.races {
-    races.is_made(race.first, analysis) and races.is_made(race.second, analysis)
+    gathering.is_made(race.first, analysis) and gathering.is_made(race.second, analysis)
   }
 
-  usages = races.find_usages(analysis)
+  usages = gathering.find_usages(analysis)
   found = races.find_all_races(usages)
   prove every a: Side {
     every b: Side {
