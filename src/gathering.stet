@@ -96,7 +96,6 @@ fn by_variable(take all: List<(GroupKey, Usage)>, count: Size) -> List<List<Usag
 
   var usages = List.filled(count, List<Usage>())
   for at, (_, usage) in take all {
-    invariant usages.size == count
     invariant every (_, done) in (old all)[..at] {
       done.access.variable < count
         and any filed in usages[done.access.variable] { identical(filed, done) }
@@ -130,7 +129,6 @@ fn group_accesses(analysis: Analysis) -> Groups {
   var groups = Groups()
   for id, context in analysis.contexts {
     for node in 0..context.held.size {
-      invariant are_genuine(groups, analysis)
       invariant every side: Side {
         if is_made(side, analysis) and (side.point.context, side.point.node) < (id, node) {
           is_kept(side, groups, analysis)
@@ -160,7 +158,6 @@ fn add_point(edit groups: Groups, analysis: Analysis, point: Point) {
   timing = analysis.timing(point)
   for access_at, access in accesses {
     for held_at, held in sets {
-      invariant are_genuine(groups, analysis)
       invariant every side: Side {
         if is_kept(side, old groups, analysis) { is_kept(side, groups, analysis) }
       }

@@ -129,10 +129,6 @@ pub fn find_all_races(usages: [List<Usage>]) -> List<Race> {
 
   var all = List<Race>()
   for at, of_variable in usages {
-    invariant every race in all {
-      any done in usages { is_drawn_from(race, done) }
-    }
-
     invariant every done in usages[..at] { has_races_among(all, done) }
 
     all.append(find_races(of_variable))
@@ -158,8 +154,6 @@ pub fn find_races(usages: [Usage]) -> List<Race> {
     }
   } by {
     prove has_races_of(races, usages, min(i, j), usages.size)
-    prove is_race(usages[j], usages[i])
-    cases i <= j
   }
 
   sorted

@@ -206,8 +206,6 @@ fn Search.new(analysis: Analysis) -> Search {
   starts =
     List<EdgeId>.filled_by(edges.size, id => id).sorted_by(id => edges[id].withholds is :end_of(_))
   for edge in edges.filter(each => each.withholds is :end_of(_)) {
-    invariant every known in edges { is_sound(known, all_waits, code.locks.size, resource_count) }
-
     shift = if all_waits[edge.wait].wants is :end_of(_) { resource_count } else { 0 }
     edges.push(Edge { ..edge, source: edge.source + resource_count, target: edge.target + shift })
   }
