@@ -95,6 +95,7 @@ locks that a thread holds itself.
 Values are never computed, so two `if`s with the same condition are taken to be independent. Only
 `spawn` and `join` put statements in order: a flag, or a lock that's handed over, doesn't. The
 members of a cycle are checked two at a time, so three that never all run at once can be reported.
+Three or more that have one lock need one hold of it, but may be on different branches inside it.
 
 A generated program of 170,000 lines, with 200 locks and 100 threads, takes under two seconds. But a
 function is analyzed once for each set of locks that it's called with, and if it leads to a cycle,
@@ -104,25 +105,48 @@ time and memory.
 
 ## What's proved and what's tested
 
-These are proved, given the locks and the overlaps that were worked out for each statement:
+The proofs begin at the locks, the outer locks and the overlaps that were worked out for each
+statement, and end at the findings, before they're put in words. They cover the runs that finish,
+and don't rule out a panic.
 
-- Every race names two accesses to one variable, at least one a write, with no lock in common.
-- Comparing a variable's accesses leaves out no pair that races.
-- No two members of a lock cycle hold the same lock, and each two of them may overlap. That no lock
-  which one of them runs under keeps another out is checked for every cycle before it's reported.
-- A variable is called `RACY` exactly when two of its accesses race, and a lock that it's
-  `guarded by` is held by every access that conflicts with another.
+**Proved about races and guards:**
 
-Working out those locks and overlaps is only tested, apart from a few operations on sets of locks.
-So are which holds a thread runs under and shares, finding every cycle, the order of the cycles, the
-misuses, the threads and calls that are shown, the parser and the printed words.
+- Whenever two accesses to one variable may overlap, one is a write and they have no lock in common,
+  a race is reported for that variable and those two statements, and the variable is called `RACY`.
+  No access is lost on the way.
+- Every race names two accesses to one variable, at least one a write, with no lock in common. Each
+  is one that its statement makes, with locks that it may hold there.
+- A lock that a variable is `guarded by` is held by every access that conflicts with another.
 
-The main test makes 1,000 random programs, and has a separate interpreter try their interleavings,
-up to a limit. Every race and deadlock that it meets has to be reported. Where it can try them all
-and no lock is taken twice, the locks and the overlaps have to match exactly, and so do the races if
-locks are only taken by `with`.
+Accesses that are alike are compared as one group. A variable is proved to be called `RACY` only if
+two groups race, but that grouping adds no overlap is only tested. So is that the two sides of a
+reported race can overlap.
 
-Another 1,000 programs, which are rich in cycles, have their printed reports checked. Each statement
-that waits in a deadlock has to be shown. Where every interleaving can be tried, each two members of
-a cycle have to meet with no outer lock between them, and those of a cycle of two have to meet with
-the threads and calls that are shown. No random program has parameters, which example tests cover.
+**Proved about each lock cycle that's reported:**
+
+- It closes. It has two members or more, each waits for what the next withholds, and a member that
+  withholds a lock holds it. That one which withholds a thread's end is in that thread is only
+  tested.
+- No two members hold the same lock, and each two of them may overlap.
+- Where two members have a lock, held or run under, they overlap by way of a thread that shares one
+  hold of it. Where three or more have it, one such thread leads to or runs beside each of them.
+
+The search checks the last two for every cycle before it keeps it. Those checks are proved to accept
+exactly what the rules allow, but that the search finds every cycle is only tested.
+
+**Only tested:** the parser, names and parameters; working out the locks and the overlaps, apart from
+a few operations on sets; which holds a thread runs under and shares; the order of the cycles; the
+misuses; the lock that's suggested for a racy variable; the threads and calls that are shown; and the
+printed words.
+
+For those, a separate interpreter tries the interleavings of random programs, up to a limit, and the
+printed report is compared with what it sees. Half of each of the first two kinds have parameters.
+
+| Programs | In every one | Where every interleaving can be tried |
+|-|-|-|
+| 2,000 of every statement | Each race, deadlock and misuse that's met is reported. | The locks and the misuses match exactly. If no lock is taken twice, so do the overlaps, the races and the table of guards. Each race and misuse can happen with the threads and calls that are shown. |
+| 2,000 that are rich in cycles, and 300 with a ring of three or four inside outer locks | Each statement that waits in a deadlock is shown. Each cycle closes, and they're in order. | If no lock is taken twice, each two members meet with no outer lock between them, and those of a cycle of two meet with the threads and calls that are shown. Members that always have a lock which threads contend for can all have it from one statement. |
+
+`slow/seeds.sh` runs the same checks on 100,000 programs, in about ten minutes, and names the seeds
+that fail. Run it after changing an analysis. `slow/seeds.sh 0 1000` finds the seed behind a failure
+in `stet test`.
