@@ -134,17 +134,17 @@ reported race can overlap.
 The search checks the last two for every cycle before it keeps it. Those checks are proved to accept
 exactly what the rules allow, but that the search finds every cycle is only tested.
 
-**Only tested:** the parser, names and parameters; working out the locks and the overlaps, apart from
-a few operations on sets; which holds a thread runs under and shares; the order of the cycles; the
-misuses; the lock that's suggested for a racy variable; the threads and calls that are shown; and the
-printed words.
+**Only tested:** the parser, names and parameters; working out the locks and the overlaps, apart
+from a few operations on sets; which holds a thread runs under and shares; the order of the cycles;
+the misuses; the lock that's suggested for a racy variable; the threads and calls that are shown;
+and the printed words.
 
 For those, a separate interpreter tries the interleavings of random programs, up to a limit, and the
 printed report is compared with what it sees. Half of each of the first two kinds have parameters.
 
 | Programs | In every one | Where every interleaving can be tried |
 |-|-|-|
-| 2,000 of every statement | Each race, deadlock and misuse that's met is reported. | The locks and the misuses match exactly. If no lock is taken twice, so do the overlaps, the races and the table of guards. Each race and misuse can happen with the threads and calls that are shown. |
+| 2,000 of every statement | Each race, deadlock and misuse that's met is reported. | The locks and the misuses match exactly, and each misuse happens with the threads and calls that are shown. If no lock is taken twice, the same goes for the races, and the overlaps and the table of guards match too. |
 | 2,000 that are rich in cycles, and 300 with a ring of three or four inside outer locks | Each statement that waits in a deadlock is shown. Each cycle closes, and they're in order. | If no lock is taken twice, each two members meet with no outer lock between them, and those of a cycle of two meet with the threads and calls that are shown. Members that always have a lock which threads contend for can all have it from one statement. |
 
 `slow/seeds.sh` runs the same checks on 100,000 programs, in about ten minutes, and names the seeds
