@@ -271,9 +271,9 @@ fn Choices.without(self, id: EdgeId) -> Choices {
 // same hold.
 fn first_crowd(members: [Member]) -> List<Size>? {
   proved require holds_apart(members)
-  claim if result is none {
-    every lock: LockId { has_one_hold(members, lock) }
-  }
+
+  // Finding a crowd where there's none would lose a deadlock, so this holds both ways.
+  claim (result is none) == every lock: LockId { has_one_hold(members, lock) }
 
   outer = members.flat_map(member => copy member.wait.outer.locks)
   lock = Set.of(outer).keys().first_where(each => not can_have_one_hold(members, each)) else {
@@ -408,6 +408,11 @@ fn first_clash(members: [Member]) -> Size? {
     every j in 0..members.size {
       every i in 0..j { can_coincide(members[i].wait, members[j].wait) }
     }
+  }
+
+  // A clash that isn't real would lose a deadlock.
+  claim if result is some(i) {
+    any j in i + 1..members.size { not can_coincide(members[i].wait, members[j].wait) }
   }
 
   for j, later in members {
