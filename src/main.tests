@@ -21,6 +21,18 @@ test "input that can't be analyzed is refused with 2" with scenarios {
   })
 }
 
+test "a call that's written as the value of a return isn't passed over" with scenarios {
+  source = `
+    shared x
+    fn add() { x += 1 }
+    fn work() { return add() }
+    fn main() { spawn work(); work() }
+    `
+  with_tool(() => {
+    expect run_command("-", input: source) == refusal("-:3:20: `return` takes no value")
+  })
+}
+
 // What the tool prints for a program, which it has to accept.
 fn output_of(arguments: Str, source: Str, exit_code: u8 = 0) -> Text {
   result = run_command("{arguments} -", input: source)
