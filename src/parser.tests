@@ -56,6 +56,32 @@ test "a mistake says where it is and what was expected" {
   expect mistake_in(`fn f() { x = g() }`) == "14: a call can't be part of an expression"
 }
 
+test "nothing that reads as the value of a return is taken for a statement that never runs" {
+  statement = each(
+    "f()",
+    "f(x + 1)",
+    "spawn f()",
+    "t = spawn f()",
+    "t += spawn f()",
+    "join t",
+    "x = 1",
+    "x += 1",
+    "x -= 1",
+    "let n = x",
+    "acquire m",
+    "release m",
+    `with m {}`,
+    `if x {}`,
+    `while x {}`,
+    "return",
+  )
+
+  expect mistake_in("fn f() \{ return {statement} }") == "16: `return` takes no value"
+  for gap in ["; ", " ;", "\n", "\r\n", " // done\n", ` } fn g() { `] {
+    expect mistake_in("fn f() \{ return{gap}{statement} }") == "none"
+  }
+}
+
 test "blocks nest up to the limit, and an else-if chain isn't nesting" {
   nested = "fn f() \{" + "if ? \{".repeat(999) + "}".repeat(1000)
   expect mistake_in(nested) == "none"
