@@ -72,8 +72,9 @@ program can't be read, with 3 if output was lost, and otherwise with 0.
 | `while e { … }`, `break`, `continue`, `return` | A loop may run any number of times, or none. |
 
 An expression has names, whole numbers, `?` for an unknown value, parentheses and the operators
-`+ - * / % == != < <= > >= && || !`. A `;` after a statement is optional. A run begins in `main`,
-and a thread goes on after whatever started it has ended.
+`+ - * / % == != < <= > >= && || !`. A `;` after a statement is optional, but `return f()` is
+refused, since `return` takes no value. A run begins in `main`, and a thread goes on after whatever
+started it has ended.
 
 ## Outer locks
 

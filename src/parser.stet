@@ -148,7 +148,12 @@ fn Parser.simple_form(edit self, start: Size) -> Form {
   if @eat_keyword("join") { return :join(@name()) }
   if @eat_keyword("break") { return :leave_loop(Name { text: "break", at: start }) }
   if @eat_keyword("continue") { return :next_round(Name { text: "continue", at: start }) }
-  if @eat_keyword("return") { return :leave_function }
+  if @eat_keyword("return") {
+    // A `;` is optional, so `return f()` would otherwise be read as a call that never runs.
+    if @has_more_on_line() { fail @mistake("`return` takes no value") }
+    return :leave_function
+  }
+
   if @eat_keyword("let") {
     local = @name()
     @demand("=")
@@ -172,6 +177,14 @@ fn Parser.simple_form(edit self, start: Size) -> Form {
   }
 
   :assign(name, Expression { reads: [name] + @expression().reads })
+}
+
+// Whether the next token is on this line, and doesn't end a statement.
+fn Parser.has_more_on_line(edit self) -> Bool {
+  here = @input.offset()
+  @input.skip_to_token() is some(byte)
+    and byte is not (';' | '}')
+    and not @input.text_since(here).has('\n')
 }
 
 fn Parser.spawn(edit self, take keeper: Keeper) -> Form { :spawn(@call(@name()), keeper) }
