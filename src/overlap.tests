@@ -58,3 +58,13 @@ test "a recursion may leave a thread behind, unless it never returns" {
   )
   expect not overlap(`fn main() { if ? { spawn one(); f() } x = 2 } fn f() { f() }`)
 }
+
+test "a spawn beyond a lock that's taken twice starts nothing" {
+  stuck = `if ? { with a { with a { spawn one() } } }`
+  expect not overlap("fn main() \{ t = spawn one(); join t; {stuck} x = 2 }")
+
+  // The same function does start its thread when it's called without the lock.
+  start = `fn start() { with a { spawn one() } }`
+  expect not overlap(start + `fn main() { acquire a; if ? { start() } x = 2; release a; start() }`)
+  expect overlap(start + `fn main() { if ? { start() } x = 2 }`)
+}
