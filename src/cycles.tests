@@ -117,10 +117,15 @@ fn check_program(sketch: Sketch, limits: Limits, edit tally: Tally) {
   tally.stuck += Int(not real.stuck.is_empty())
   tally.stuck_in_join += Int(real.stuck.any(((_, withheld)) => withheld.starts_with("thread ")))
 
-  // The tool takes a thread to be running even if its spawn is beyond a lock that's taken twice.
   if cycles.is_empty() { return }
   allowed = explorer.explore(sketch, locks_exclude: false, limits: limits)
-  if not allowed.is_complete or allowed.has_relock() { return }
+  if not allowed.is_complete { return }
+  if sketch.is_tidy {
+    for cycle in cycles { expect_members_meet(cycle, allowed) }
+  }
+
+  // These runs go on past a join of a thread that's stuck, so they show more than the tool has to.
+  if allowed.has_relock() { return }
   for cycle in cycles {
     expect_members_meet(cycle, allowed)
     spots = cycle.map(each => each.spot())

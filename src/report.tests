@@ -152,14 +152,10 @@ fn expect_exact_locks(answers: Answers, seen: Sightings) {
 }
 
 // Whatever is reported has to be allowed by `spawn` and `join`, with no lock in common.
-fn expect_nothing_invented(sketch: Sketch, answers: Answers, shown: Report, seen: Sightings) {
-  expect answers.together == seen.together
-
-  // Elsewhere one branch may decide both a lock and a spawn, which the tool doesn't connect.
-  if sketch.is_tidy {
-    expect seen.ungated.has_all(answers.ring_mates)
-    expect shown.races.all(((a, b)) => seen.ungated.has((a.access.line, b.access.line)))
-  }
+fn expect_nothing_invented(answers: Answers, shown: Report, seen: Sightings) {
+  expect seen.together.has_all(answers.together)
+  expect seen.ungated.has_all(answers.ring_mates)
+  expect shown.races.all(((a, b)) => seen.ungated.has((a.access.line, b.access.line)))
 }
 
 // Each misuse that's shown happens, and in the thread and the calls that are shown.
@@ -203,9 +199,12 @@ fn check_program(sketch: Sketch, edit tally: Tally) {
   tally.stray_releases += Int(allowed.misuses.any((misuse, _) => misuse.kind is :stray_release))
   tally.leaks += Int(allowed.misuses.any((misuse, _) => misuse.kind is :leak))
 
-  // The tool takes a thread to be running even if its spawn is beyond a lock that's taken twice.
+  // Elsewhere one branch may decide both a lock and a spawn, which the tool doesn't connect.
+  if sketch.is_tidy { expect_nothing_invented(answers, shown, allowed) }
+
+  // These runs go on past a join of a thread that's stuck, so they show more than the tool has to.
   if allowed.has_relock() { return }
-  expect_nothing_invented(sketch, answers, shown, allowed)
+  expect answers.together == allowed.together
   expect_exact_races(shown, allowed)
   expect_exact_guards(shown, allowed)
   tally.guarded += Int(shown.guards.any((_, words) => words.starts_with("guarded")))
