@@ -12,6 +12,7 @@ pub data Point { context: ContextId, node: NodeId }
 
 pub data Context {
   function: FunctionId,
+  origin: ContextId,           // Its own id, or that of the context which holds.split made it from.
   held: List<List<LockSet>>,   // For each node, the sets on arrival. It's empty if none can arrive.
   links: List<Link> = [],      // The ways in. The first is from an older context.
   outer: LockSet = LockSet(),  // The locks that its thread runs under, which holds.split sets.
@@ -110,7 +111,12 @@ fn Solver.enter(edit self, code: Program, function: FunctionId, held: LockSet) -
   if @ids.get((function, held)) is some(known) { return known }
   context = @contexts.size
   @ids[(function, held)] = context
-  @contexts.push(Context { function, held: List.filled(code.functions[function].nodes.size, []) })
+  @contexts.push(Context {
+    function,
+    origin: context,
+    held: List.filled(code.functions[function].nodes.size, []),
+  })
+
   @pending.push(Arrival { point: Point { context, node: program.entry }, held }, is_sooner)
   context
 }

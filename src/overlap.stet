@@ -70,7 +70,7 @@ pub type Analysis {
 
 pub fn analyze(take code: Program) -> Analysis {
   contexts = holding.find_contexts(code)
-  flows = Frozen.of(running.find_flows(code))
+  flows = Frozen.of(running.find_flows(code, contexts))
   with_timings(Analysis { code, contexts, flows })
 }
 
@@ -207,7 +207,7 @@ pub fn Analysis.function_at(self, point: Point) -> read program.Function {
 }
 
 pub fn Analysis.state_at(self, point: Point) -> read Running {
-  @flows.value[@contexts[point.context].function][point.node]
+  @flows.value[@contexts[point.context].origin][point.node]
     else panic("a Flow reaches all that a context does")
 }
 

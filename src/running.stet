@@ -1,7 +1,8 @@
 // Works out which of the threads that a function has started may still be running at each of its
-// nodes. Locks make no difference to that, so each function is analyzed without regard to context.
+// nodes. That's done for each context, since a path ends where it takes a lock that it holds.
 import bitset { BitSet }
 import graph { Graph }
+import ./holding { Context, ContextId, Point }
 import ./program { Function, HandleId, NodeId, Program, ThreadId }
 
 // The threads that one call of a function has started, by itself or through others, and not joined.
@@ -13,28 +14,34 @@ pub type Running {
 // What's running as each node of a function begins, or none if the node can't be reached.
 pub type Flow = List<Running?>
 
-// Returns the Flow of each function.
-pub fn find_flows(code: Program) -> List<Flow> {
-  users = Graph
-    .of(code.functions, (edges, function) => {
-      for node in function.nodes {
-        if node.action is :call(callee) { edges.add(callee) }
-        if node.action is :spawn(thread, _) { edges.add(code.threads[thread]) }
-      }
-    })
-    .reversed()
+type Solver {
+  contexts: [Context],
+  entered: Map<Point, List<ContextId>>,  // Where each call or spawn may lead.
+  // The threads that each context may leave behind, or none until it's known to return.
+  leftovers: List<BitSet?>,
+}
 
-  // The threads that each function may leave behind, or none until it's known to return.
-  var leftovers = List<BitSet?>.filled(code.functions.size, none)
-  var flows = List<Flow>.filled(code.functions.size, [])
+// Returns the Flow of each context.
+pub fn find_flows(code: Program, contexts: [Context]) -> List<Flow> {
+  var entered = Map<Point, List<ContextId>>()
+  for id, context in contexts {
+    for link in context.links { entered.get_or_insert(link.source, []).push(id) }
+  }
+
+  users = Graph.of(contexts, (edges, context) => {
+    for link in context.links { edges.add(link.source.context) }
+  })
+
+  var solver = Solver { contexts, entered, leftovers: List.filled(contexts.size, none) }
+  var flows = List<Flow>.filled(contexts.size, [])
   order = users.strongly_connected_components().order.reversed()
   users.iterate_to_fixed_point(order, List.filled(users.node_count, true), id => {
-    function = code.functions[id]
-    flows[id] = flow_of(code, function, leftovers)
+    function = code.functions[contexts[id].function]
+    flows[id] = solver.flow_of(id, function)
     at_exit = flows[id][function.nodes.size - 1] else return false
     left = at_exit.threads(function)
-    if leftovers[id] is some(known) and known.has_all(left) { return false }
-    leftovers[id] = left
+    if solver.leftovers[id] is some(known) and known.has_all(left) { return false }
+    solver.leftovers[id] = left
     true
   })
 
@@ -52,7 +59,7 @@ pub fn Running.held_by(self, function: Function, handle: HandleId) -> List<Threa
   BitSet.of(@spawns_in(function, handle).map(node => spawn_at(function, node).0)).list()
 }
 
-fn flow_of(code: Program, function: Function, leftovers: [BitSet?]) -> Flow {
+fn Solver.flow_of(self, context: ContextId, function: Function) -> Flow {
   var flow = List<Running?>.filled(function.nodes.size, none)
   var pending = Heap<NodeId>(), is_pending = BitSet()
   flow[program.entry] = Running {}
@@ -60,7 +67,7 @@ fn flow_of(code: Program, function: Function, leftovers: [BitSet?]) -> Flow {
   while pending.pop((a, b) => a < b) is some(node) {
     is_pending.remove(node)
     before = flow[node] else panic("a node is only pending once it's reached")
-    after = before.after(code, function, node, leftovers) else continue
+    after = @after(before, function, Point { context, node }) else continue
     for next in function.nodes[node].next {
       if merge(edit flow[next], after) and is_pending.add(next) {
         pending.push(next, (a, b) => a < b)
@@ -84,37 +91,44 @@ fn merge(edit known: Running?, more: Running) -> Bool {
   true
 }
 
-// Returns none after a call that never returns.
-fn Running.after(
-  self,
-  code: Program,
-  function: Function,
-  node: NodeId,
-  leftovers: [BitSet?],
-) -> Running? {
-  var running = copy self
-  match function.nodes[node].action {
-    :step(_) | :acquire(_) | :release(_) | :exit => {}
-    :call(callee) => running.loose.add_all(try leftovers[callee])
-    :spawn(_, some(_)) => running.kept.add(node)
+// Returns none after a call that never returns, or a lock that's sure to be taken twice.
+fn Solver.after(self, take running: Running, function: Function, point: Point) -> Running? {
+  match function.nodes[point.node].action {
+    :step(_) | :release(_) | :exit => {}
+    :acquire(lock) => if @contexts[point.context].held[point.node].all(held => held.has(lock)) {
+      return none
+    }
+    :call(_) => running.loose.add_all(try @left_by(point))
+    :spawn(_, some(_)) => running.kept.add(point.node)
     :spawn(thread, none) => running.loose.add(thread)
-    :forget(handle) => for thread in running.empty_handle(function, handle) {
-      running.loose.add(thread)
+    :forget(handle) => for node in running.empty_handle(function, handle) {
+      running.loose.add(spawn_at(function, node).0)
     }
     // A thread that has ended may have left threads of its own running.
-    :join(handle) => for thread in running.empty_handle(function, handle) {
-      if leftovers[code.threads[thread]] is some(left) { running.loose.add_all(left) }
+    :join(handle) => for node in running.empty_handle(function, handle) {
+      if @left_by(Point { ..point, node }) is some(left) { running.loose.add_all(left) }
     }
   }
 
   running
 }
 
-// Returns the threads that the handle may have held.
-fn Running.empty_handle(edit self, function: Function, handle: HandleId) -> List<ThreadId> {
-  threads = @held_by(function, handle)
-  for node in @spawns_in(function, handle) { @kept.remove(node) }
-  threads
+// The threads that a call, or the thread of a spawn, may leave behind, or none if it never ends.
+fn Solver.left_by(self, point: Point) -> BitSet? {
+  var all: BitSet? = none
+  for context in @entered.get(point) else panic("a call or a spawn that's reached has a link") {
+    left = @leftovers[context] else continue
+    if edit all is some(known) { known.add_all(left) } else { all = left }
+  }
+
+  all
+}
+
+// Returns the spawns whose threads the handle may have held.
+fn Running.empty_handle(edit self, function: Function, handle: HandleId) -> List<NodeId> {
+  spawns = @spawns_in(function, handle)
+  for node in spawns { @kept.remove(node) }
+  spawns
 }
 
 pub fn Running.spawns_in(self, function: Function, handle: HandleId) -> List<NodeId> {
