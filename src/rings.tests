@@ -192,3 +192,21 @@ test "all the members that have a lock need one hold of it, and not just each tw
   expect rings_in(trio + pairs + `fn main() { start(); all() }`) == ["a b c"]
   expect rings_in(trio + pairs + `fn main() { start(); h() }`) == ["a b c"]
 }
+
+// Takes each of `size` locks, and the next one inside it. A ring of them needs `size` threads.
+fn round_of(size: Int) -> Text {
+  List.filled_by(size, at => nest("m{at} m{(at + 1) % size}")).join(" ")
+}
+
+fn locks_for_round(size: Int) -> Text { "lock " + List.filled_by(size, at => "m{at}").join(", ") }
+
+// Each of the threads has a function of its own.
+fn rings_in_round(size: Int, threads: Int) -> List<Text> {
+  functions = List.filled_by(threads, id => "fn f{id}() \{ {round_of(size)} }").join(" ")
+  spawns = List.filled_by(threads, id => "spawn f{id}()").join(" ")
+  rings_in("{locks_for_round(size)} {functions} fn main() \{ {spawns} }")
+}
+
+test "a ring that needs more threads than there are is ruled out at once" {
+  expect rings_in_round(12, threads: 10) == []
+}
