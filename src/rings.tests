@@ -210,3 +210,35 @@ fn rings_in_round(size: Int, threads: Int) -> List<Text> {
 test "a ring that needs more threads than there are is ruled out at once" {
   expect rings_in_round(12, threads: 10) == []
 }
+
+test "a ring is found just when there's a thread for each member, however they're started" {
+  size = each(3, 4, 7, 14)
+  threads = size + each(-1, 0, 1)
+  expect rings_in_round(size, threads).is_empty() == (threads < size)
+
+  main = each(
+    "spawn work() ".repeat(threads),
+    "t += spawn work() ".repeat(threads - 1) + "work() join t",
+    "start() ".repeat(threads),
+    "spawn start() ".repeat(threads),
+    "two() ".repeat(threads / 2) + "start() ".repeat(threads % 2),
+    `while ? { spawn idle() } ` + "start() ".repeat(threads),
+  )
+  functions = "{locks_for_round(size)} fn work() \{ {round_of(size)} }"
+    + `fn start() { spawn work() } fn two() { start() start() } fn idle() {}`
+  expect rings_in("{functions} fn main() \{ {main} }").is_empty() == (threads < size)
+}
+
+test "a loop or a recursion starts enough threads for any ring" {
+  main = each(
+    `while ? { spawn work() }`,
+    `while ? { start() }`,
+    `while ? { spawn start(); if ? { continue } break }`,
+    `start(); if ? { main() }`,
+    `if ? { spawn main() } work()`,
+    `again()`,
+  )
+  functions = "{locks_for_round(7)} fn work() \{ {round_of(7)} }"
+    + `fn start() { spawn work() } fn again() { if ? { more() } start() } fn more() { again() }`
+  expect rings_in("{functions} fn main() \{ {main} }").size == 1
+}
