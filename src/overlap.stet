@@ -183,6 +183,8 @@ fn Analysis.sharers_of(self, held: LockSet, counts: fn(LockId) -> Bool) -> BitSe
 // The spawned threads that may be in this context themselves, by way of calls alone.
 pub fn Analysis.threads_in(self, context: ContextId) -> read BitSet { @inside[context] }
 
+pub fn Analysis.has_first_thread(self, context: ContextId) -> Bool { @has_first[context] }
+
 // The threads that a `join` at this point may wait for.
 pub fn Analysis.joined_at(self, point: Point, handle: HandleId) -> List<ThreadId> {
   @state_at(point).held_by(@function_at(point), handle)

@@ -6,11 +6,13 @@
 import bitset { BitSet }
 import graph { Graph }
 import splitmix
+import ./headcount { Count, Headcount }
 import ./holds
 import ./overlap { Analysis }
 import ./program { LockId, Program }
 import ./syntax { SiteId }
 import ./waits { Resource, Wait, can_coincide }
+import ./holding
 
 // One thread of a ring. It withholds what the member before it wants.
 pub data Member { withholds: Resource, wait: Wait }
@@ -73,8 +75,9 @@ type Search {
   edges: List<Edge>,
   starts: List<EdgeId>,  // The edges apart from the copies, with those from locks first.
   lock_count: Size,
-  resource_count: Size,          // What's added to a number to make the second one.
-  leaving: List<List<EdgeId>>,   // For each number.
+  resource_count: Size,  // What's added to a number to make the second one.
+  leaving: List<List<EdgeId>>,  // For each number.
+  longest: List<Count>,  // For each resource, the most members that a ring through it can have.
   ruled_out: BitSet = BitSet(),  // Edges that are known to be in no ring.
 }
   claim every edge in @edges { is_sound(edge, @waits, @lock_count, @resource_count) }
@@ -203,6 +206,7 @@ fn Search.new(analysis: Analysis) -> Search {
     component[edge.source] == component[edge.target] and with_locks.has(component[edge.source])
   })
 
+  longest = longest_rings(edges, all_waits, component, analysis)
   starts =
     List<EdgeId>.filled_by(edges.size, id => id).sorted_by(id => edges[id].withholds is :end_of(_))
   for edge in edges.filter(each => each.withholds is :end_of(_)) {
@@ -212,7 +216,32 @@ fn Search.new(analysis: Analysis) -> Search {
 
   var leaving = List.filled(2 * resource_count, List<EdgeId>())
   for id, edge in edges { leaving[edge.source].push(id) }
-  Search { waits: all_waits, edges, starts, lock_count: code.locks.size, resource_count, leaving }
+  Search {
+    waits: all_waits,
+    edges,
+    starts,
+    lock_count: code.locks.size,
+    resource_count,
+    leaving,
+    longest,
+  }
+}
+
+// A ring stays in one component, and needs a thread for each member.
+fn longest_rings(
+  edges: [Edge],
+  all_waits: [Wait],
+  component: [u32],
+  analysis: Analysis,
+) -> List<Count> {
+  var contexts = List.filled(component.size, List<holding.ContextId>())
+  for edge in edges {
+    contexts[component[edge.source]].push(all_waits[edge.wait].point.context)
+  }
+
+  threads = Headcount(analysis)
+  counts = contexts.map(each => threads.among(each, analysis))
+  component.map(label => counts[label])
 }
 
 fn edges_of(all_waits: [Wait], analysis: Analysis) -> List<Edge> {
@@ -240,11 +269,13 @@ spec fn is_original(edge: Edge, all_waits: [Wait], lock_count: Int, resource_cou
 
 // Takes the shortest way back to `start`. If two of its waits clash, a ring either does without the
 // first of them, or does without all that clash with it, so trying both misses none. If
-// several can't share a hold, it does without one of them.
+// several can't share a hold, it does without one of them. If even the shortest way needs more
+// threads than there are, so do the rest.
 fn Search.ring_through(self, start: EdgeId, analysis: Analysis) -> Ring? {
   var untried: List<Choices> = [Choices { kept: [start] }]
   while untried.pop() is some(choices) {
     cycle = @from_a_lock(@shortest_cycle(start, choices) else continue)
+    if @longest[@edges[start].source] is some(most) and cycle.size > most { continue }
     members = cycle.map(id => @member(id))
     if first_clash(members) is some(clash) {
       untried.push(choices.without(cycle[clash]))

@@ -48,6 +48,17 @@ check '0 races, 4,950 lock cycles, 0 lock misuses' "$orders"'
 check "$clean" "$orders"'
   print "fn main() { while ? { spawn gated() } }"'
 
+# 16 threads that take 200 locks in order, but for a few pairs that would need far more threads.
+check "$clean" 'n = 200; threads = 16
+  for (i = 0; i < n; i++) print "lock m" i
+  for (t = 0; t < threads; t++) {
+    print "fn f" t "() { with m" n - 1 - t " { with m" t " {} }"
+    for (i = 0; i < n - 4; i++) print "with m" i " { with m" i + 1 + (i + t) % 4 " {} }"
+    print "}"
+    spawns = spawns " spawn f" t "()"
+  }
+  print "fn main() {" spawns " }"'
+
 # 2,000 philosophers, all under one hold of a lock that two threads take.
 check '0 races, 1 lock cycle, 0 lock misuses' 'n = 2000
   for (i = 0; i < n; i++) print "lock m" i
