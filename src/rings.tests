@@ -242,3 +242,22 @@ test "a loop or a recursion starts enough threads for any ring" {
     + `fn start() { spawn work() } fn again() { if ? { more() } start() } fn more() { again() }`
   expect rings_in("{functions} fn main() \{ {main} }").size == 1
 }
+
+const diners = `
+  fn f() { with a { with b {} } } fn g() { with b { with c {} } } fn h() { with c { with a {} } }
+  `
+
+test "three members that only share a hold two at a time make no ring" {
+  batches = `
+    fn one() { with gate { t = spawn f(); if ? { t += spawn g() } else { h() } join t } }
+    fn two() { with gate { t = spawn g(); h(); join t } }
+    `
+  expect rings_in(diners + batches + `fn main() { spawn one(); spawn two() }`) == []
+  expect rings_in(diners + batches + `fn main() { spawn one(); spawn two(); h() }`) == ["a b c"]
+}
+
+test "three members that only run two at a time make no ring" {
+  start = `t = spawn f(); u = spawn g(); join t; t = spawn h()`
+  expect rings_in(diners + "fn main() \{ {start}; join u; f() }") == []
+  expect rings_in(diners + "fn main() \{ {start}; f(); join u }") == ["a b c"]
+}
