@@ -26,4 +26,5 @@ for has_parameters in false true; do
   sweep src/cycles.tests "sketches.tangle_from_seed(seed, $has_parameters), tangle_limits"
 done
 sweep src/cycles.tests "sketches.banquet_from_seed(seed), banquet_limits"
+sweep src/cycles.tests "sketches.relay_from_seed(seed), banquet_limits"
 exit $status

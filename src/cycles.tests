@@ -1,5 +1,5 @@
 // Compares the lock cycles in the printed report of a random program with its runs.
-import ./explorer { Limits, Sightings, Spot }
+import ./explorer { Actor, Limits, Sightings, Spot }
 import ./printed { Cycle, Member }
 import ./sketches { Sketch }
 
@@ -46,6 +46,18 @@ fn expect_members_meet(cycle: Cycle, allowed: Sightings) {
   for at, spot in spots {
     for other in spots[..at] { expect allowed.meetings.has((spot, other)) }
   }
+}
+
+// Whether each member can be a thread of its own from the scene, with no outer lock between any.
+fn can_cast(members: [Member], scene: [Actor]) -> Bool {
+  member = members.first() else return true
+  for at, actor in scene {
+    if actor.spot != member.spot() { continue }
+    others = (scene[..at] + scene[at + 1..]).filter(other => not actor.is_kept_from(other))
+    if can_cast(members[1..], others) { return true }
+  }
+
+  false
 }
 
 // For each lock that threads contend for, those of the spots that always hold it or run under it.
@@ -101,7 +113,13 @@ fn expect_stacks_meet(first: Member, second: Member, allowed: Sightings) {
 }
 
 // How many of the programs had each thing.
-data Tally { stuck: Int = 0, stuck_in_join: Int = 0, exact: Int = 0, crowded: Int = 0 }
+data Tally {
+  stuck: Int = 0,
+  stuck_in_join: Int = 0,
+  exact: Int = 0,
+  crowded: Int = 0,
+  long: Int = 0,
+}
 
 const tangle_limits = Limits { threads: 6, states: 2000 }
 const banquet_limits = Limits { threads: 14, states: 2000 }
@@ -121,7 +139,12 @@ fn check_program(sketch: Sketch, limits: Limits, edit tally: Tally) {
   allowed = explorer.explore(sketch, locks_exclude: false, limits: limits)
   if not allowed.is_complete { return }
   if sketch.is_tidy {
-    for cycle in cycles { expect_members_meet(cycle, allowed) }
+    for cycle in cycles {
+      expect_members_meet(cycle, allowed)
+      if cycle.size == 2 { continue }
+      expect allowed.scenes.any(scene => can_cast(cycle, scene))
+      tally.long += 1
+    }
   }
 
   // These runs go on past a join of a thread that's stuck, so they show more than the tool has to.
@@ -174,6 +197,18 @@ test "the members of a random ring share one hold of each lock, and no such ring
   })
 
   expect scattered >= 10
+}
+
+test "the members of a random ring can all be there at once, and no such ring is missed" {
+  set_time_limit(120s)
+  var tally = Tally {}, ringless = 0
+  for seed in 0..300 {
+    sketch = sketches.relay_from_seed(seed)
+    check_program(sketch, banquet_limits, edit tally)
+    ringless += Int(cycles_in(sketch).is_empty())
+  }
+
+  expect tally.stuck >= 60 and tally.long >= 60 and ringless >= 60
 }
 
 test "the seeds that once failed in a longer run still pass" {

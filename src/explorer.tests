@@ -22,6 +22,8 @@ pub data Sightings {
   // Two threads were about to take a lock or to join here, and no outer lock kept them apart.
   // Each pair comes with the threads and calls that it was seen with.
   meetings: Map<(Spot, Spot), Set<(Text, Text)>> = Map(),
+  // Three or more threads were about to take a lock or to join at once.
+  scenes: Set<List<Actor>> = Set(),
   // What a thread that was about to take a lock or to join here held or ran under, each time.
   holds: Map<Spot, Set<List<Taking>>> = Map(),
   contested: Set<Int> = Set(),  // One thread asked for this lock while another held it.
@@ -38,6 +40,9 @@ pub type MisuseKind = relock | stray_release | leak
 
 // Where a thread is, in the report's words. `wants` is the lock that it asks for, unless it joins.
 pub data Spot { line: Line, holding: Text, wants: Text? }
+
+// A thread at a spot, with its calls and the holds that it has or runs under.
+pub data Actor { spot: Spot, stack: Text, holds: List<Hold> }
 
 // A lock, and the statement that took it.
 pub data Taking { lock: Int, line: Line }
@@ -61,7 +66,7 @@ data Frame { line: Line, function: Int, arguments: List<Int?> }
 const main_frame = Frame { line: 0, function: 0, arguments: [] }
 
 // A hold lasts as long as the threads that run under it, so its holder is enough to identify it.
-data Hold { lock: Int, holder: Int, line: Line }
+pub data Hold { lock: Int, holder: Int, line: Line }
 
 type World = List<Thread>
 
@@ -120,8 +125,8 @@ fn Thread.holds_among(self, held: Int, id: Int) -> List<Hold> {
 fn holds_of(world: World, id: Int) -> List<Hold> { world[id].holds_among(world[id].held, id) }
 
 // Whether each of two threads holds the same lock or runs under it, by different holds.
-fn is_kept_apart(world: World, id: Int, other_id: Int) -> Bool {
-  (ours, theirs) = (holds_of(world, id), holds_of(world, other_id))
+pub fn Actor.is_kept_from(self, other: Actor) -> Bool {
+  (ours, theirs) = (@holds, other.holds)
   ours.any(a => theirs.any(b => a.lock == b.lock and not (theirs.has(a) and ours.has(b))))
 }
 
@@ -248,15 +253,20 @@ fn Explorer.accesses_of(self, thread: Thread) -> List<Access> {
 }
 
 fn Explorer.observe_meetings(edit self, world: World) {
-  spots = world.map(thread => @spot(thread))
-  stacks = world.map(thread => @stack(thread))
-  for id, spot in spots {
-    for other_id, other_spot in spots {
-      (some(a), some(b)) = (spot, other_spot) else continue
-      if id == other_id or is_kept_apart(world, id, other_id) { continue }
-      @seen.meetings.get_or_insert((a, b), Set()).add((stacks[id], stacks[other_id]))
+  var actors = List<Actor>()
+  for id, thread in world {
+    spot = @spot(thread) else continue
+    actors.push(Actor { spot, stack: @stack(thread), holds: holds_of(world, id) })
+  }
+
+  for at, a in actors {
+    for other_at, b in actors {
+      if at == other_at or a.is_kept_from(b) { continue }
+      @seen.meetings.get_or_insert((a.spot, b.spot), Set()).add((a.stack, b.stack))
     }
   }
+
+  if actors.size > 2 { @seen.scenes.add(actors) }
 }
 
 fn Explorer.observe_holds(edit self, world: World) {

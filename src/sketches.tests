@@ -404,11 +404,95 @@ fn seated(seat: Int, seats: Int) -> Call {
   Call { function: diner, arguments: [:global(1 + seat), :global(1 + (seat + 1) % seats)] }
 }
 
+const leg_count = party_count
+const any_diner = diner + 1
+
+// A relay has a ring of three diners too. Its legs start them on different branches, or join one
+// before they start the next, so each two of them may meet although all three can't.
+pub fn relay_from_seed(seed: Int) -> Sketch {
+  sketch = Sketch { is_tidy: true, parameters: List.filled(any_diner + 1, []) }
+  var writer = Writer { rng: random.new(seed), sketch, lock_count: 4, has_parameters: true }
+  writer.sketch.parameters[diner] = [:lock, :lock]
+  _ = writer.line("lock m0, m1, m2, m3")
+  for function in 0..=any_diner {
+    writer.heading(function)
+    writer.handles.clear()
+    body = if function == diner {
+      writer.inside([:parameter(0), :parameter(1)], (edit _) => [])
+    } else if function == any_diner {
+      List.filled_by(3, seat => writer.put_call(seated(seat, 3), :called))
+    } else if function == 0 {
+      [
+        writer.put_call(Call { function: 1 }, :detached),
+        writer.put_call(Call { function: 2 }, :called),
+      ]
+    } else {
+      gate: List<Name> = if function < leg_count and writer.rng.chance(0.9) {
+        [:global(0)]
+      } else {
+        []
+      }
+
+      writer.inside(gate, (edit inner) => inner.leg(function))
+    }
+
+    _ = writer.line("}")
+    writer.sketch.bodies.push(body)
+  }
+
+  writer.sketch
+}
+
+fn Writer.leg(edit self, function: Int) -> List<Line> {
+  var lines = List<Line>()
+  first = @rng.below(3)
+  for seat in first..first + if @rng.chance(0.2) { 3 } else { 2 } {
+    if @rng.chance(0.5) {
+      line = @line("if ? \{")
+      then = @stride(function, seat)
+      _ = @line("} else \{")
+      otherwise = @stride(function, seat + 1)
+      lines.push(@close(line, :choose(then, otherwise)))
+    } else {
+      lines.append(@stride(function, seat))
+    }
+  }
+
+  for handle in copy @handles {
+    if @rng.chance(0.9) { lines.push(@put("join t{handle}", :join(handle))) }
+  }
+
+  lines
+}
+
+// Calls or starts a diner or the last leg, and may then join a thread.
+fn Writer.stride(edit self, function: Int, seat: Int) -> List<Line> {
+  call = match @rng.below(10) {
+    0 if function < leg_count => Call { function: leg_count }
+    1 => Call { function: any_diner }
+    else => seated(seat % 3, 3)
+  }
+
+  if @rng.chance(0.2) { return [@put_call(call, :called)] }
+  handle = @rng.below(handle_count)
+  @handles.push_unique(handle)
+  is_added = @rng.chance(0.9)
+  operator = if is_added { "+=" } else { "=" }
+  spawn = @put("t{handle} {operator} spawn {call.spelled()}", :spawn(call, handle, is_added))
+  if @rng.chance(0.7) { return [spawn] }
+  joined = @handles[@rng.below(@handles.size)]
+  [spawn, @put("join t{joined}", :join(joined))]
+}
+
 type Start = called | detached | kept
 
+// All of the call's arguments have to be locks.
+fn Call.spelled(self) -> Text {
+  "{function_name(@function)}({@arguments.map(lock => lock.spelled(:lock)).join(", ")})"
+}
+
 fn Writer.put_call(edit self, call: Call, start: Start) -> Line {
-  locks = call.arguments.map(lock => lock.spelled(:lock))
-  text = "{function_name(call.function)}({locks.join(", ")})"
+  text = call.spelled()
   match start {
     :called => @put(text, :call(call))
     :detached => @put("spawn {text}", :spawn(call, none, false))
