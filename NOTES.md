@@ -1,11 +1,10 @@
 # Notes
 
 ## Open questions
-- Does rule 4 cover three members that share a hold, but never all at once? If one thread runs `with
-  gate { t = spawn f(); if ? { t += spawn g() } else { h() } join t }` and another runs `with gate {
-  t = spawn g(); h(); join t }`, a cycle of `f`, `g` and `h` is reported, although `gate` is all
-  that keeps the three from overlapping. We take it to be the false alarm that README.md describes,
-  since ruling it out means comparing whole sets of members and not pairs.
+- May a cycle be shown as `unconfirmed`? Rules 4 and 5 say never to show one whose members can't
+  overlap, and rule 3 says never to lose one, but for three or more members no quick method can
+  always tell. When the effort runs out we keep rule 3, and mark the cycle. The alternative is to go
+  on for as long as it takes, which can be hours.
 - SPEC.md gives no syntax, so the language is ours. README.md describes it.
 - When could "either of two members" be in the thread that the run begins with? We take a member to
   be a statement with what it's shown holding and waiting for. So if that thread only reaches the

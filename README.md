@@ -94,9 +94,13 @@ locks that a thread holds itself.
 ## False alarms and cost
 
 Values are never computed, so two `if`s with the same condition are taken to be independent. Only
-`spawn` and `join` put statements in order: a flag, or a lock that's handed over, doesn't. The
-members of a cycle are checked two at a time, so three that never all run at once can be reported.
-Three or more that have one lock need one hold of it, but may be on different branches inside it.
+`spawn` and `join` put statements in order: a flag, or a lock that's handed over, doesn't.
+
+The members of a cycle have to be able to wait all at once. For three or more, deciding that can take
+exponential time, so it's given a fixed effort, of a few seconds for the whole program. A cycle
+that's left undecided is still reported and counted, since a real one mustn't be lost. It ends with
+`unconfirmed: these may never all wait at once`. That can happen with a dozen threads that could each
+be any member, or with ten locks that are taken in every order.
 
 A generated program of 170,000 lines, with 200 locks and 100 threads, takes under two seconds. But a
 function is analyzed once for each set of locks that it's called with, and if it leads to a cycle,

@@ -49,10 +49,7 @@ pub fn Headcount.among(self, contexts: [ContextId], analysis: Analysis) -> Count
 fn add(a: Count, b: Count) -> Count { (try a).checked_add(try b) }
 
 fn nodes_in_loops(function: Function) -> List<Bool> {
-  flow = Graph.of(function.nodes, (edges, node) => {
-    for next in node.next { edges.add(next) }
-  })
-
+  flow = function.graph()
   components = flow.strongly_connected_components()
   List.filled_by(function.nodes.size, node => flow.is_on_cycle(components, node))
 }

@@ -2,6 +2,7 @@
 //
 // A function is analyzed once for each set of locks that it's entered with, which makes a context.
 // Paths aren't merged either: a node keeps each set that reaches it, unless that's redundant.
+import bitset { BitSet }
 import ./lock_set { LockSet }
 import ./program { FunctionId, Node, NodeId, Program, ThreadId }
 
@@ -12,9 +13,10 @@ pub data Point { context: ContextId, node: NodeId }
 
 pub data Context {
   function: FunctionId,
-  origin: ContextId,           // Its own id, or that of the context which holds.split made it from.
-  held: List<List<LockSet>>,   // For each node, the sets on arrival. It's empty if none can arrive.
-  links: List<Link> = [],      // The ways in. The first is from an older context.
+  origin: ContextId,  // Its own id, or that of the context which holds.split made it from.
+  held: List<List<LockSet>>,  // For each node, the sets on arrival. It's empty if none can arrive.
+  passable: BitSet = BitSet(),  // The nodes that some path gets past.
+  links: List<Link> = [],  // The ways in. The first is from an older context.
   outer: LockSet = LockSet(),  // The locks that its thread runs under, which holds.split sets.
 }
 
@@ -122,6 +124,7 @@ fn Solver.enter(edit self, code: Program, function: FunctionId, held: LockSet) -
 }
 
 fn Solver.go_on(edit self, code: Program, point: Point, held: LockSet) {
+  @contexts[point.context].passable.add(point.node)
   for node in @node_at(code, point).next {
     @pending.push(Arrival { point: Point { ..point, node }, held }, is_sooner)
   }

@@ -17,10 +17,7 @@ import ./overlap { Analysis, Sharers, Timing }
 import ./program { LockId }
 
 // Which threads may outlast their starter's holds. Each set has spawn nodes of its context.
-type Escapes {
-  unjoined: Map<ContextId, BitSet> = Map(),
-  past_release: Map<(ContextId, LockId), BitSet> = Map(),
-}
+type Escapes { unjoined: List<BitSet>, past_release: Map<(ContextId, LockId), BitSet> = Map() }
 
 // The `rank`th link into the context `target`.
 data Way { target: ContextId, rank: Size }
@@ -91,21 +88,10 @@ fn find_contested(analysis: Analysis) -> Set<LockId> {
 }
 
 fn find_escapes(analysis: Analysis) -> Escapes {
-  var escapes = Escapes {}, releases = List<(Point, LockId)>()
+  unjoined = List.filled_by(analysis.contexts.size, context => analysis.unjoined_spawns(context))
+  var escapes = Escapes { unjoined }, releases = List<(Point, LockId)>()
   holding.each_point(analysis.code, analysis.contexts, (point, node, _) => {
-    state = analysis.state_at(point)
-    lost = match node.action {
-      :forget(handle) => BitSet.of(state.spawns_in(analysis.function_at(point), handle))
-      :spawn(_, none) => BitSet.of([point.node])
-      :exit => copy state.kept
-      :release(lock) => {
-        releases.push((point, lock))
-        return
-      }
-      else => return
-    }
-
-    escapes.unjoined.get_or_insert(point.context, BitSet()).add_all(lost)
+    if node.action is :release(lock) { releases.push((point, lock)) }
   })
 
   // A function that may release a lock that it was entered with makes each call of it a release.
@@ -125,9 +111,7 @@ fn find_escapes(analysis: Analysis) -> Escapes {
   escapes
 }
 
-fn Escapes.is_joined(self, spawn: Point) -> Bool {
-  not (@unjoined.get(spawn.context) is some(spawns) and spawns.has(spawn.node))
-}
+fn Escapes.is_joined(self, spawn: Point) -> Bool { not @unjoined[spawn.context].has(spawn.node) }
 
 fn Escapes.may_outlast(self, spawn: Point, lock: LockId) -> Bool {
   @past_release.get((spawn.context, lock)) is some(spawns) and spawns.has(spawn.node)

@@ -275,6 +275,21 @@ test "each statement at which a joined thread can be stuck is shown" with scenar
   })
 }
 
+test "a cycle that's too hard to confirm says so, and exits with 1" with scenarios {
+  locks = List.filled_by(12, at => "m{at}")
+  round = List.filled_by(12, at => "with {locks[at]} \{ with {locks[(at + 1) % 12]} \{} }")
+  source = "lock {locks.join(", ")} fn work() \{ {round.join(" ")} }"
+    + "fn main() \{ {"spawn work() ".repeat(12)} }"
+  with_tool(() => {
+    expect output_of("", source, exit_code: 1).ends_with("""
+        in thread work
+        unconfirmed: these may never all wait at once
+
+      0 races, 1 lock cycle, 0 lock misuses
+      """)
+  })
+}
+
 test "each misuse of a lock is reported, and exits with 1" with scenarios {
   source = `
     lock a, b

@@ -204,6 +204,23 @@ pub fn Analysis.running_at(self, point: Point) -> BitSet {
   threads
 }
 
+// The spawn nodes of a context whose threads aren't joined on every path.
+pub fn Analysis.unjoined_spawns(self, context: ContextId) -> BitSet {
+  function = @code.functions[@contexts[context].function]
+  var spawns = BitSet()
+  for node, state in @flows.value[@contexts[context].origin] {
+    some(running) = state else continue
+    match function.nodes[node].action {
+      :forget(handle) => spawns.add_all(BitSet.of(running.spawns_in(function, handle)))
+      :spawn(_, none) => spawns.add(node)
+      :exit => spawns.add_all(running.kept)
+      else => {}
+    }
+  }
+
+  spawns
+}
+
 pub fn Analysis.function_at(self, point: Point) -> read program.Function {
   @code.functions[@contexts[point.context].function]
 }

@@ -1,4 +1,5 @@
 // A program as the analyses see it: a control-flow graph for each function, with numbers for names.
+import graph { Graph }
 import ./syntax { Site, SiteId }
 
 // Each of these is an index into the Program's list of that kind.
@@ -24,6 +25,12 @@ pub const main_thread: ThreadId = 0
 
 // Nodes are in the order of the source. The first is the entry, and the last is the only exit.
 pub data Function { name: Text, nodes: List<Node> }
+
+pub fn Function.graph(self) -> Graph {
+  Graph.of(@nodes, (edges, node) => {
+    for next in node.next { edges.add(next) }
+  })
+}
 
 pub const entry: NodeId = 0
 

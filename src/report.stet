@@ -112,6 +112,10 @@ fn ring_text(code: Program, edit tracer: Tracer, ring: Ring) -> Text {
     text.add(stack_text(code, stacks[at]))
   }
 
+  if not ring.is_confirmed {
+    text.add("  unconfirmed: these may never all wait at once\n")
+  }
+
   text + "\n"
 }
 

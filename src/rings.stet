@@ -7,12 +7,13 @@ import bitset { BitSet }
 import graph { Graph }
 import splitmix
 import ./headcount { Count, Headcount }
+import ./holding { ContextId }
 import ./holds
+import ./lineups { Effort, Role }
 import ./overlap { Analysis }
 import ./program { LockId, Program }
 import ./syntax { SiteId }
 import ./waits { Resource, Wait, can_coincide }
-import ./holding
 
 // One thread of a ring. It withholds what the member before it wants.
 pub data Member { withholds: Resource, wait: Wait }
@@ -24,7 +25,11 @@ pub type Seat =
   | taken_by(Size)  // This is the first of several that could, and its Timing is that thread's.
 
 // The first member withholds a lock.
-pub type Ring { pub readonly members: List<Member>, pub readonly seat: Seat = :nobody }
+pub type Ring {
+  pub readonly members: List<Member>,
+  pub readonly seat: Seat = :nobody,
+  pub readonly is_confirmed: Bool = true,  // If not, its members only meet two at a time for sure.
+}
   // It closes: each member wants what the next one withholds, and the last what the first does.
   claim @members.size >= 2
   claim every i in 1..@members.size { @members[i - 1].wait.wants == @members[i].withholds }
@@ -116,28 +121,41 @@ spec fn Search.is_closed(self, cycle: [EdgeId]) -> Bool {
 }
 
 // One branch of a search. Its path avoids the `dropped` edges, and all that clash with a `kept`
-// one.
-data Choices { kept: List<EdgeId>, dropped: Set<EdgeId> = Set() }
+// one. Other branches look for the rings that have no lookalike of a `needed` edge.
+data Choices { kept: List<EdgeId>, dropped: Set<EdgeId> = Set(), needed: Set<EdgeId> = Set() }
 
 // If threads run under outer locks, the points of the rings are those of the `split` Analysis.
 pub data Rings { all: List<Ring>, split: Analysis? }
 
-pub fn find_rings(analysis: Analysis) -> Rings {
+// The steps that may go into confirming the rings of one program, which take a few seconds.
+const max_effort = 400_000_000
+const steps_per_edge = 5
+
+pub fn find_rings(analysis: Analysis, effort: Size = max_effort) -> Rings {
   search = Search(analysis)
   split = holds.split(analysis, search.starts.map(id => search.wait_of(id).point.context))
-  all = if split is some(finer) { cover(Search(finer), finer) } else { cover(search, analysis) }
+  all = if split is some(finer) {
+    cover(Search(finer), finer, effort)
+  } else {
+    cover(search, analysis, effort)
+  }
+
   Rings { all: in_source_order(all, analysis.code), split }
 }
 
 // Finds a ring for each statement, and each thing that it withholds, that no earlier ring shows.
-fn cover(take search: Search, analysis: Analysis) -> List<Ring> {
-  var rings = List<Ring>()
+fn cover(take search: Search, analysis: Analysis, effort: Size) -> List<Ring> {
+  var rings = List<Ring>(), saved: Int = effort
   var shown = Set<(SiteId, Resource, Resource)>()
   for id in copy search.starts {
     wait = search.wait_of(id)
     if shown.has((wait.site, search.edges[id].withholds, wait.wants)) { continue }
 
-    ring = search.ring_through(id, analysis) else {
+    // One hard search mustn't use up the effort of all the rest.
+    var share = Effort { left: saved - saved / 2 }
+    found = search.ring_through(id, analysis, edit share)
+    saved = saved / 2 + share.left
+    ring = found else {
       search.ruled_out.add(id)
       continue
     }
@@ -234,7 +252,7 @@ fn longest_rings(
   component: [u32],
   analysis: Analysis,
 ) -> List<Count> {
-  var contexts = List.filled(component.size, List<holding.ContextId>())
+  var contexts = List.filled(component.size, List<ContextId>())
   for edge in edges {
     contexts[component[edge.source]].push(all_waits[edge.wait].point.context)
   }
@@ -269,33 +287,68 @@ spec fn is_original(edge: Edge, all_waits: [Wait], lock_count: Int, resource_cou
 
 // Takes the shortest way back to `start`. If two of its waits clash, a ring either does without the
 // first of them, or does without all that clash with it, so trying both misses none. If
-// several can't share a hold, it does without one of them. If even the shortest way needs more
-// threads than there are, so do the rest.
-fn Search.ring_through(self, start: EdgeId, analysis: Analysis) -> Ring? {
-  var untried: List<Choices> = [Choices { kept: [start] }]
+// several can't share a hold or be there at once, it does without one of them. If even the shortest
+// way needs more threads than there are, so do the rest.
+//
+// If the effort runs out, there may still be a ring through `start`, so it returns one unconfirmed.
+fn Search.ring_through(self, start: EdgeId, analysis: Analysis, edit effort: Effort) -> Ring? {
+  var untried: List<Choices> = [Choices { kept: [start] }], doubted: Ring? = none
   while untried.pop() is some(choices) {
+    if doubted is not none {
+      effort.spend(@edges.size * choices.kept.size * steps_per_edge) catch _ { return doubted }
+    }
+
     cycle = @from_a_lock(@shortest_cycle(start, choices) else continue)
     if @longest[@edges[start].source] is some(most) and cycle.size > most { continue }
     members = cycle.map(id => @member(id))
     if first_clash(members) is some(clash) {
-      untried.push(choices.without(cycle[clash]))
+      untried.push(choices.without([cycle[clash]]))
       untried.push(Choices { ..choices, kept: choices.kept + [cycle[clash]] })
       continue
     }
 
-    crowd = first_crowd(members) else return @with_seat(Ring { members }, cycle, analysis)
-    for at in crowd {
-      if cycle[at] != start { untried.push(choices.without(cycle[at])) }
+    if first_crowd(members) is some(crowd) {
+      for at in crowd {
+        if cycle[at] != start { untried.push(choices.without([cycle[at]])) }
+      }
+
+      continue
+    }
+
+    ring = @with_seat(Ring { members }, cycle, analysis)
+    if cycle.size == 2 { return ring }
+    can_line_up = lineups.can_line_up(analysis, cycle.map(id => @role(id)), edit effort) catch _ {
+      return Ring { ..ring, is_confirmed: false }
+    }
+
+    if can_line_up { return ring }
+    if doubted is none { doubted = Ring { ..ring, is_confirmed: false } }
+
+    // Each branch leaves to the earlier ones the rings that do without their members.
+    var rest = copy choices
+    for id in cycle {
+      if id == start or rest.needed.has(id) { continue }
+      untried.push(rest.without(@lookalikes(id)))
+      rest.needed.extend(@lookalikes(id))
     }
   }
 
   none
 }
 
-fn Choices.without(self, id: EdgeId) -> Choices {
+fn Choices.without(self, ids: [EdgeId]) -> Choices {
   var choices = copy self
-  choices.dropped.add(id)
+  choices.dropped.extend(ids)
   choices
+}
+
+// The report doesn't tell an edge from its lookalikes, so any of them can be the member.
+fn Search.role(self, id: EdgeId) -> Role {
+  Role {
+    points: @lookalikes(id).map(each => @wait_of(each).point),
+    held: @wait_of(id).held,
+    thread: if @edges[id].withholds is :end_of(thread) { thread } else { none },
+  }
 }
 
 // Returns the positions of three or more members that have one lock, and can't all have it by the

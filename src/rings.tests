@@ -261,3 +261,41 @@ test "three members that only run two at a time make no ring" {
   expect rings_in(diners + "fn main() \{ {start}; join u; f() }") == []
   expect rings_in(diners + "fn main() \{ {start}; f(); join u }") == ["a b c"]
 }
+
+// Whether each ring is confirmed.
+fn confirmations(source: Str, effort: Size = max_effort) -> List<Bool> {
+  find_rings(overlap.analyze(compile(source)), effort).all.map(ring => ring.is_confirmed)
+}
+
+test "a ring is only ever left out once it's ruled out, however little effort there is" {
+  effort = 250 * each(0..80)
+  real = `fn main() { spawn f(); spawn g(); h() }`
+  expect confirmations(diners + real, effort).size == 1
+
+  // The shortest way back is impossible, and the next is real.
+  detour = `
+    lock e fn far() { spawn ce(); with e { with a {} } } fn ce() { with c { with e {} } }
+    fn main() { t = spawn f(); u = spawn g(); far(); join t; t = spawn h(); join u; f() }
+    `
+  expect rings_in(diners + detour) == ["a b c e"]
+  found = find_rings(overlap.analyze(compile(diners + detour)), effort)
+  expect found.all.any(ring => ring.members.size == 4)
+}
+
+test "a ring that takes too much effort to confirm or rule out is marked" {
+  false_ring = `fn main() { t = spawn f(); u = spawn g(); join t; t = spawn h(); join u; f() }`
+  expect confirmations(diners + false_ring, effort: 0) == [false]
+  expect confirmations(diners + false_ring) == []
+  expect confirmations(`fn main() { t = spawn f(); with a { join t } }` + diners, 0) == [true]
+}
+
+test "a long ring is confirmed, whether its threads have a handle each or come from a pool" {
+  size = 40
+  eats = List.filled_by(size, at => "eat(m{at}, m{(at + 1) % size})")
+  spawns = List.filled_by(size, at => "t{at} = spawn {eats[at]}").join(" ")
+  joins = List.filled_by(size, at => "join t{at}").join(" ")
+  main = each(spawns, "{spawns} {joins}", `while ? { t += spawn work() } join t`)
+  functions = "{locks_for_round(size)} fn work() \{ {eats.join(" ")} }"
+    + `fn eat(lock left, lock right) { with left { with right {} } }`
+  expect confirmations("{functions} fn main() \{ {main} }") == [true]
+}

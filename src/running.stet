@@ -95,9 +95,7 @@ fn merge(edit known: Running?, more: Running) -> Bool {
 fn Solver.after(self, take running: Running, function: Function, point: Point) -> Running? {
   match function.nodes[point.node].action {
     :step(_) | :release(_) | :exit => {}
-    :acquire(lock) => if @contexts[point.context].held[point.node].all(held => held.has(lock)) {
-      return none
-    }
+    :acquire(_) => if not @contexts[point.context].passable.has(point.node) { return none }
     :call(_) => running.loose.add_all(try @left_by(point))
     :spawn(_, some(_)) => running.kept.add(point.node)
     :spawn(thread, none) => running.loose.add(thread)

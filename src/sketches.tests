@@ -422,10 +422,9 @@ pub fn relay_from_seed(seed: Int) -> Sketch {
     } else if function == any_diner {
       List.filled_by(3, seat => writer.put_call(seated(seat, 3), :called))
     } else if function == 0 {
-      [
-        writer.put_call(Call { function: 1 }, :detached),
-        writer.put_call(Call { function: 2 }, :called),
-      ]
+      // Legs that come one after another keep the runs few.
+      start: Start = if writer.rng.chance(0.4) { :detached } else { :called }
+      [writer.put_call(Call { function: 1 }, start), writer.put_call(Call { function: 2 }, :called)]
     } else {
       gate: List<Name> = if function < leg_count and writer.rng.chance(0.9) {
         [:global(0)]
@@ -446,8 +445,9 @@ pub fn relay_from_seed(seed: Int) -> Sketch {
 fn Writer.leg(edit self, function: Int) -> List<Line> {
   var lines = List<Line>()
   first = @rng.below(3)
-  for seat in first..first + if @rng.chance(0.2) { 3 } else { 2 } {
-    if @rng.chance(0.5) {
+  count = if function == 1 and @rng.chance(0.5) { 3 } else { 2 }
+  for seat in first..first + count {
+    if function == 1 and @rng.chance(0.4) {
       line = @line("if ? \{")
       then = @stride(function, seat)
       _ = @line("} else \{")
@@ -467,7 +467,7 @@ fn Writer.leg(edit self, function: Int) -> List<Line> {
 
 // Calls or starts a diner or the last leg, and may then join a thread.
 fn Writer.stride(edit self, function: Int, seat: Int) -> List<Line> {
-  call = match @rng.below(10) {
+  call = match @rng.below(16) {
     0 if function < leg_count => Call { function: leg_count }
     1 => Call { function: any_diner }
     else => seated(seat % 3, 3)

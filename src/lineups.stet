@@ -1,0 +1,297 @@
+// Works out whether three or more members of a ring can all be at their waits at once. Each two of
+// them may overlap although one is on another branch, or is joined before the third is started.
+//
+// It follows the calls and spawns that lead to the members. A spawned thread may stop anywhere, and
+// then its starter can't get past a `join` of it, and keeps the locks that it runs under. As in a
+// Timing, no thread has to wait for a lock on the way.
+import bitset { BitSet }
+import graph { Graph }
+import ./holding { ContextId, Link, Point }
+import ./lock_set { LockSet }
+import ./overlap { Analysis }
+import ./program { HandleId, NodeId, ThreadId }
+
+// A member: where it can wait, what it holds there, and which kind of thread it has to be, if any.
+pub data Role { points: List<Point>, held: LockSet, thread: ThreadId? }
+
+// The answer can take exponential time, so there's a limit to the steps that are spent on it.
+pub data Effort { left: Int }
+pub data TooHard {}
+
+pub fn Effort.spend(edit self, steps: Size) {
+  if steps > @left { fail TooHard {} }
+  @left -= steps
+}
+
+// Ten threads that can each be any of ten members make 252 Crews.
+const max_rivals = 300
+
+// What making a Crew costs, beside its bits. This also keeps their memory in bounds.
+const crew_steps = 50
+
+// The members that one call has brought to their waits, by itself or through other threads.
+data Crew {
+  placed: BitSet = BitSet(),
+  own: Size? = none,           // The member that the call's own thread has stopped as.
+  busy: BitSet = BitSet(),     // The handles that can't be joined, since a thread has stopped.
+  is_pinned: Bool = false,     // The call can't return, since it would join such a thread first.
+  holds: LockSet = LockSet(),  // The outer locks that its own thread can't release.
+  taken: LockSet = LockSet(),  // The outer locks that its other threads can't release.
+}
+
+type CrewId = Size
+const nobody: CrewId = 0
+
+// Whether this has all that the other has, and can go on wherever that can.
+fn Crew.beats(self, other: Crew) -> Bool {
+  @placed.has_all(other.placed)
+    and other.busy.has_all(@busy)
+    and (other.is_pinned or not @is_pinned)
+    and @holds.is_within(other.holds)
+    and @taken.is_within(other.taken)
+}
+
+// Returns none if two threads would hold one lock.
+fn Crew.plus(self, more: Crew) -> Crew? {
+  (holds, taken) = (@holds.union(more.holds), @taken.union(more.taken))
+  if @taken.shares_a_lock(more.taken) or holds.shares_a_lock(taken) { return none }
+  var crew = Crew { ..self, own: more.own, is_pinned: @is_pinned or more.is_pinned, holds, taken }
+  crew.placed.add_all(more.placed)
+  crew.busy.add_all(more.busy)
+  crew
+}
+
+// The best Crews with which a call of one context can return, and can stop as each member or none.
+data Summary { returns: List<CrewId> = [], stops: Map<Size?, List<CrewId>> = Map() }
+
+// A link, and the context that it enters.
+data Hop { link: Link, target: ContextId }
+
+type Solver {
+  analysis: read Analysis,
+  roles: [Role],
+  effort: Effort,
+  roles_at: Map<Point, List<Size>> = Map(),
+  // These two have just the contexts that lead to a member.
+  summaries: Map<ContextId, Summary> = Map(),
+  hops_from: Map<Point, List<Hop>> = Map(),
+  crews: List<Crew> = [Crew {}],
+}
+
+pub fn can_line_up(analysis: Analysis, roles: [Role], edit effort: Effort) -> Bool {
+  var solver = Solver { analysis, roles, effort }
+  solver.solve() catch too_hard {
+    effort = solver.effort
+    fail too_hard
+  }
+
+  effort = solver.effort
+  solver.summary(holding.main_context).stops.any((own, ids) => {
+    solver.suits(own, none) and ids.any(id => solver.crews[id].placed.count() == roles.size)
+  })
+}
+
+fn Solver.solve(edit self) {
+  contexts = @find_contexts()
+  positions = Map.of_pairs(List.filled_by(contexts.size, at => (contexts[at], at)))
+  users = Graph.of(contexts, (edges, context) => {
+    for link in @analysis.contexts[context].links {
+      edges.add(positions.get(link.source.context) else panic("what leads to one is one too"))
+    }
+  })
+
+  order = users.strongly_connected_components().order.reversed()
+  users.iterate_to_fixed_point(order, List.filled(contexts.size, true), at => {
+    @summarize(contexts[at])
+  })
+}
+
+// Returns the contexts that lead to a member.
+fn Solver.find_contexts(edit self) -> List<ContextId> {
+  var pending = List<ContextId>()
+  for at, role in @roles {
+    @effort.spend(role.points.size)
+    for point in role.points {
+      @roles_at.get_or_insert(point, []).push(at)
+      pending.push(point.context)
+    }
+  }
+
+  while pending.pop() is some(target) {
+    if @summaries.has(target) { continue }
+    @summaries[target] = Summary {}
+    @effort.spend(crew_steps * (1 + @analysis.contexts[target].links.size))
+    for link in @analysis.contexts[target].links {
+      @hops_from.get_or_insert(link.source, []).push(Hop { link, target })
+      pending.push(link.source.context)
+    }
+  }
+
+  @summaries.keys()
+}
+
+fn Solver.summary(self, context: ContextId) -> edit Summary {
+  @summaries.get(context) else panic("the context leads to a member")
+}
+
+// Whether a thread of this kind, or else the first thread, can stop as this member or as none.
+fn Solver.suits(self, own: Size?, thread: ThreadId?) -> Bool {
+  needed = @roles[own else return true].thread
+  needed is none or needed == thread
+}
+
+// A Crew that has reached a node.
+data Arrival { node: NodeId, size: Size, crew: CrewId }
+
+// Any order would be correct. Taking the largest first lets a loop beat the rest before they go on.
+fn is_sooner(a: Arrival, b: Arrival) -> Bool {
+  (a.node, -a.size, a.crew) < (b.node, -b.size, b.crew)
+}
+
+// Takes each Crew through the context's function, and returns whether its Summary has grown.
+fn Solver.summarize(edit self, context: ContextId) -> Bool {
+  nodes = @analysis.code.functions[@analysis.contexts[context].function].nodes
+  @effort.spend(10 * nodes.size)
+  joins = @joins_in(context)
+  var best = List.filled(nodes.size, List<CrewId>()), pending = Heap<Arrival>(), has_grown = false
+  best[program.entry].push(nobody)
+  pending.push(Arrival { node: program.entry, size: 0, crew: nobody }, is_sooner)
+  while pending.pop(is_sooner) is some(arrival) {
+    if not best[arrival.node].has(arrival.crew) { continue }
+    point = Point { context, node: arrival.node }
+    moves = @moves(point, arrival.crew, joins)
+    has_grown = @record(context, moves) or has_grown
+    for id in moves.go_on {
+      for node in nodes[point.node].next {
+        if not @admit(edit best[node], id) { continue }
+        pending.push(Arrival { node, size: @crews[id].placed.count(), crew: id }, is_sooner)
+      }
+    }
+  }
+
+  has_grown
+}
+
+// Keeps a Crew unless one of its rivals beats it, and drops those that it beats.
+fn Solver.admit(edit self, edit rivals: List<CrewId>, id: CrewId) -> Bool {
+  @effort.spend((1 + rivals.size) * (1 + @roles.size / 64))
+  if rivals.any(rival => @crews[rival].beats(@crews[id])) { return false }
+  rivals.retain(rival => not @crews[id].beats(@crews[rival]))
+  if rivals.size == max_rivals { fail TooHard {} }
+  rivals.push(id)
+  true
+}
+
+fn Solver.record(edit self, context: ContextId, moves: Moves) -> Bool {
+  var has_grown = false
+  for id in moves.stop {
+    own = @crews[id].own
+    var rivals = replace(edit @summary(context).stops.get_or_insert(own, []), [])
+    has_grown = @admit(edit rivals, id) or has_grown
+    @summary(context).stops[own] = rivals
+  }
+
+  for id in moves.leave {
+    var rivals = replace(edit @summary(context).returns, [])
+    has_grown = @admit(edit rivals, id) or has_grown
+    @summary(context).returns = rivals
+  }
+
+  has_grown
+}
+
+// What one Crew can become at a node.
+data Moves { go_on: List<CrewId> = [], stop: List<CrewId> = [], leave: List<CrewId> = [] }
+
+fn Solver.moves(edit self, point: Point, id: CrewId, joins: Joins) -> Moves {
+  var moves = Moves {}
+  for at in copy @roles_at.get(point) else [] {
+    holds = @roles[at].held.filter(lock => @analysis.sharers.by_lock.has(lock))
+    @stop_with(edit moves, id, Crew { placed: BitSet.of([at]), own: at, holds })
+  }
+
+  action = @analysis.function_at(point).nodes[point.node].action
+  match action {
+    :join(handle) if @crews[id].busy.has(handle) => {}
+    :forget(handle) if @crews[id].busy.has(handle) => {
+      var crew = copy @crews[id]
+      crew.busy.remove(handle)
+      moves.go_on.push(@add(crew))
+    }
+    :exit => if not @crews[id].is_pinned {
+      moves.leave.push(@add(Crew { ..@crews[id], busy: BitSet() }))
+    }
+    else => if @analysis.contexts[point.context].passable.has(point.node) { moves.go_on.push(id) }
+  }
+
+  for hop in copy @hops_from.get(point) else return moves {
+    summary = copy @summary(hop.target)
+    for inner in summary.returns { @go_on_with(edit moves, id, copy @crews[inner]) }
+    for inner in summary.stops.values().flat_map(ids => copy ids) {
+      stopped = copy @crews[inner]
+      if action is not :spawn(thread, handle) {
+        @stop_with(edit moves, id, stopped)
+      } else if @suits(stopped.own, thread) {
+        var child = joins.hindrance(point.node, handle)
+        child.placed = stopped.placed
+        child.holds = hop.link.passes
+        child.taken = stopped.taken.union(stopped.holds)
+        @go_on_with(edit moves, id, child)
+      }
+    }
+  }
+
+  moves
+}
+
+// Wherever a thread can go on with more members, it can also stop with them.
+fn Solver.go_on_with(edit self, edit moves: Moves, id: CrewId, more: Crew) {
+  crew = @crews[id].plus(more) else return
+  moves.go_on.push(@add(crew))
+  @stop_with(edit moves, id, more)
+}
+
+fn Solver.stop_with(edit self, edit moves: Moves, id: CrewId, more: Crew) {
+  crew = @crews[id].plus(more) else return
+  moves.stop.push(@add(Crew { ..crew, busy: BitSet(), is_pinned: false }))
+}
+
+fn Solver.add(edit self, take crew: Crew) -> CrewId {
+  @effort.spend(crew_steps + @roles.size / 64)
+  @crews.push(crew)
+  @crews.size - 1
+}
+
+// What the joins of one context can keep it from.
+type Joins {
+  handles: BitSet = BitSet(),        // Those that are joined anywhere.
+  before_member: BitSet = BitSet(),  // Those with a join that leads on to a member.
+  unjoined: BitSet,                  // The spawns that some path doesn't join.
+}
+
+fn Solver.joins_in(self, context: ContextId) -> Joins {
+  nodes = @analysis.code.functions[@analysis.contexts[context].function].nodes
+  is_way_in = List.filled_by(nodes.size, node => {
+    @roles_at.has(Point { context, node }) or @hops_from.has(Point { context, node })
+  })
+
+  leads_in =
+    @analysis.code.functions[@analysis.contexts[context].function].graph().ancestors(is_way_in)
+  var joins = Joins { unjoined: @analysis.unjoined_spawns(context) }
+  for node in nodes {
+    :join(handle) = node.action else continue
+    joins.handles.add(handle)
+    if node.next.any(next => leads_in[next]) { joins.before_member.add(handle) }
+  }
+
+  joins
+}
+
+// What it costs a call if the thread of this spawn stops. Marking the handle would always be right,
+// but n threads with a handle each would then make 2^n Crews.
+fn Joins.hindrance(self, spawn: NodeId, handle: HandleId?) -> Crew {
+  some(kept) = handle else return Crew {}
+  if not @handles.has(kept) { return Crew {} }
+  if @before_member.has(kept) or @unjoined.has(spawn) { return Crew { busy: BitSet.of([kept]) } }
+  Crew { is_pinned: true }
+}
