@@ -271,3 +271,9 @@ test "a longer cycle has the first thread once, and other threads for the rest" 
     `)
     == ["g two", "f two", "main"]
 }
+
+test "a thread that's started once isn't shown for two members" {
+  others = `fn f() { trio() } fn g() { trio() } fn h() { trio() }`
+  expect stacks_in(others + `fn main() { spawn f(); spawn g(); spawn h() }`).sorted()
+    == ["f trio", "g trio", "h trio"]
+}
