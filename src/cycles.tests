@@ -49,12 +49,12 @@ fn expect_members_meet(cycle: Cycle, allowed: Sightings) {
 }
 
 // Whether each member can be a thread of its own from the scene, with no outer lock between any.
-fn can_cast(members: [Member], scene: [Actor]) -> Bool {
+fn can_cast(members: [Member], scene: [Actor], fits: fn(Member, Actor) -> Bool) -> Bool {
   member = members.first() else return true
   for at, actor in scene {
-    if actor.spot != member.spot() { continue }
+    if actor.spot != member.spot() or not fits(member, actor) { continue }
     others = (scene[..at] + scene[at + 1..]).filter(other => not actor.is_kept_from(other))
-    if can_cast(members[1..], others) { return true }
+    if can_cast(members[1..], others, fits) { return true }
   }
 
   false
@@ -112,6 +112,27 @@ fn expect_stacks_meet(first: Member, second: Member, allowed: Sightings) {
   }
 }
 
+// A longer cycle has threads and calls that are all there at once. If several of its members could
+// be in the first thread, the earliest is.
+fn expect_lineup(cycle: Cycle, allowed: Sightings) {
+  expect allowed.scenes.any(
+    scene => can_cast(cycle, scene, (member, actor) => member.stack == actor.stack)
+  )
+
+  could_be_first = cycle.filter(seated => {
+    allowed.scenes.any(scene => can_cast(cycle, scene, (member, actor) => {
+      (member == seated) == is_first_thread(actor.stack) and can_withhold(actor, member)
+    }))
+  })
+
+  if could_be_first.size > 1 { expect is_first_thread(could_be_first[0].stack) }
+}
+
+fn can_withhold(actor: Actor, member: Member) -> Bool {
+  thread = member.withholds.strip_prefix("thread ") else return true
+  actor.stack.split_text(" > ").first() == thread
+}
+
 // How many of the programs had each thing.
 data Tally {
   stuck: Int = 0,
@@ -142,7 +163,7 @@ fn check_program(sketch: Sketch, limits: Limits, edit tally: Tally) {
     for cycle in cycles {
       expect_members_meet(cycle, allowed)
       if cycle.size == 2 { continue }
-      expect allowed.scenes.any(scene => can_cast(cycle, scene))
+      expect_lineup(cycle, allowed)
       tally.long += 1
     }
   }
