@@ -22,7 +22,8 @@
 5. Statements that `spawn` and `join` keep apart are never reported as a race or a ring.
 6. A lock that's shown as certainly held at a statement is held there in every run.
 7. A variable that's called guarded has no race.
-8. The threads and calls shown for a cycle of two are ones that `spawn` and `join` let run together.
+8. The threads and calls shown for a cycle are ones that `spawn` and `join` let run together, unless
+   it's marked `unconfirmed`.
 
 ## Other rules
 - A race is reported once for each variable and pair of statements, with one example of the locks

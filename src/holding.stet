@@ -30,6 +30,9 @@ pub data Link {
   aliases: List<ThreadId> = [],  // What a Timing calls the new thread, if it runs under a lock.
 }
 
+// A link, and the context that it enters.
+pub data Hop { link: Link, target: ContextId }
+
 pub const main_context: ContextId = 0
 
 type Arrival { point: Point, held: LockSet }

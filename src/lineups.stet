@@ -6,10 +6,10 @@
 // Timing, no thread has to wait for a lock on the way.
 import bitset { BitSet }
 import graph { Graph }
-import ./holding { ContextId, Link, Point }
+import ./holding { ContextId, Hop, Point }
 import ./lock_set { LockSet }
 import ./overlap { Analysis }
-import ./program { HandleId, NodeId, ThreadId }
+import ./program { Frame, HandleId, NodeId, Stack, ThreadId }
 
 // A member: where it can wait, what it holds there, and which kind of thread it has to be, if any.
 pub data Role { points: List<Point>, held: LockSet, thread: ThreadId? }
@@ -37,7 +37,16 @@ data Crew {
   is_pinned: Bool = false,     // The call can't return, since it would join such a thread first.
   holds: LockSet = LockSet(),  // The outer locks that its own thread can't release.
   taken: LockSet = LockSet(),  // The outer locks that its other threads can't release.
+  making: Making = :empty,
 }
+
+// What a Crew has added to an `earlier` one of the same call.
+type Making =
+  | empty
+  | member(at: Size, earlier: CrewId)
+  | through(Way, inner: CrewId, earlier: CrewId)
+
+type Way = call(Frame) | spawn(ThreadId)
 
 type CrewId = Size
 const nobody: CrewId = 0
@@ -55,17 +64,16 @@ fn Crew.beats(self, other: Crew) -> Bool {
 fn Crew.plus(self, more: Crew) -> Crew? {
   (holds, taken) = (@holds.union(more.holds), @taken.union(more.taken))
   if @taken.shares_a_lock(more.taken) or holds.shares_a_lock(taken) { return none }
-  var crew = Crew { ..self, own: more.own, is_pinned: @is_pinned or more.is_pinned, holds, taken }
-  crew.placed.add_all(more.placed)
-  crew.busy.add_all(more.busy)
+  var crew = Crew { ..more, is_pinned: @is_pinned or more.is_pinned, holds, taken }
+  crew.placed.add_all(@placed)
+  crew.busy.add_all(@busy)
   crew
 }
 
 // The best Crews with which a call of one context can return, and can stop as each member or none.
 data Summary { returns: List<CrewId> = [], stops: Map<Size?, List<CrewId>> = Map() }
 
-// A link, and the context that it enters.
-data Hop { link: Link, target: ContextId }
+fn Summary.all_stops(self) -> List<CrewId> { @stops.values().flat_map(ids => copy ids) }
 
 type Solver {
   analysis: read Analysis,
@@ -78,7 +86,9 @@ type Solver {
   crews: List<Crew> = [Crew {}],
 }
 
-pub fn can_line_up(analysis: Analysis, roles: [Role], edit effort: Effort) -> Bool {
+// Returns the threads and calls of members that are all there at once, or none if they never are.
+// The first thread is given to the earliest member that can have it.
+pub fn find_lineup(analysis: Analysis, roles: [Role], edit effort: Effort) -> List<Stack>? {
   var solver = Solver { analysis, roles, effort }
   solver.solve() catch too_hard {
     effort = solver.effort
@@ -86,9 +96,11 @@ pub fn can_line_up(analysis: Analysis, roles: [Role], edit effort: Effort) -> Bo
   }
 
   effort = solver.effort
-  solver.summary(holding.main_context).stops.any((own, ids) => {
-    solver.suits(own, none) and ids.any(id => solver.crews[id].placed.count() == roles.size)
+  full = solver.summary(holding.main_context).all_stops().filter(id => {
+    solver.crews[id].placed.count() == roles.size and solver.suits(solver.crews[id].own, none)
   })
+
+  solver.stacks_of(try full.min_by(id => solver.crews[id].own else roles.size))
 }
 
 fn Solver.solve(edit self) {
@@ -145,7 +157,7 @@ data Arrival { node: NodeId, size: Size, crew: CrewId }
 
 // Any order would be correct. Taking the largest first lets a loop beat the rest before they go on.
 fn is_sooner(a: Arrival, b: Arrival) -> Bool {
-  (a.node, -a.size, a.crew) < (b.node, -b.size, b.crew)
+  (a.node, -a.size, -a.crew) < (b.node, -b.size, -b.crew)
 }
 
 // Takes each Crew through the context's function, and returns whether its Summary has grown.
@@ -207,7 +219,12 @@ fn Solver.moves(edit self, point: Point, id: CrewId, joins: Joins) -> Moves {
   var moves = Moves {}
   for at in copy @roles_at.get(point) else [] {
     holds = @roles[at].held.filter(lock => @analysis.sharers.by_lock.has(lock))
-    @stop_with(edit moves, id, Crew { placed: BitSet.of([at]), own: at, holds })
+    @stop_with(edit moves, id, Crew {
+      placed: BitSet.of([at]),
+      own: at,
+      holds,
+      making: :member(at, id),
+    })
   }
 
   action = @analysis.function_at(point).nodes[point.node].action
@@ -226,14 +243,24 @@ fn Solver.moves(edit self, point: Point, id: CrewId, joins: Joins) -> Moves {
 
   for hop in copy @hops_from.get(point) else return moves {
     summary = copy @summary(hop.target)
-    for inner in summary.returns { @go_on_with(edit moves, id, copy @crews[inner]) }
-    for inner in summary.stops.values().flat_map(ids => copy ids) {
-      stopped = copy @crews[inner]
+    way: Way = if hop.link.starts is some(thread) {
+      :spawn(thread)
+    } else {
+      :call(@analysis.frame(point, hop.target))
+    }
+
+    for inner in summary.returns {
+      @go_on_with(edit moves, id, Crew { ..@crews[inner], making: :through(way, inner, id) })
+    }
+
+    for inner in summary.all_stops() {
+      stopped = Crew { ..@crews[inner], making: :through(way, inner, id) }
       if action is not :spawn(thread, handle) {
         @stop_with(edit moves, id, stopped)
       } else if @suits(stopped.own, thread) {
         var child = joins.hindrance(point.node, handle)
         child.placed = stopped.placed
+        child.making = stopped.making
         child.holds = hop.link.passes
         child.taken = stopped.taken.union(stopped.holds)
         @go_on_with(edit moves, id, child)
@@ -294,4 +321,44 @@ fn Joins.hindrance(self, spawn: NodeId, handle: HandleId?) -> Crew {
   if not @handles.has(kept) { return Crew {} }
   if @before_member.has(kept) or @unjoined.has(spawn) { return Crew { busy: BitSet.of([kept]) } }
   Crew { is_pinned: true }
+}
+
+// A call or a spawn on the way to a member, and the position of the one before it.
+data Leg { way: Way, before: Size? }
+
+// Goes back through the making of a Crew that has every member. It may have one twice, and then the
+// later counts, since that's where a thread has its `own`.
+fn Solver.stacks_of(self, full: CrewId) -> List<Stack> {
+  var stacks = List<Stack?>.filled(@roles.size, none), missing = copy @crews[full].placed
+  var legs = List<Leg>(), pending: List<(CrewId, Size?)> = [(full, none)]
+  while pending.pop() is some((id, leg)) {
+    if not missing.has_any(@crews[id].placed) { continue }
+    match @crews[id].making {
+      :empty => panic("an empty Crew has no member")
+      :member(at, earlier) => {
+        if missing.remove(at) { stacks[at] = stack_ending(leg, legs) }
+        pending.push((earlier, leg))
+      }
+      :through(way, inner, earlier) => {
+        legs.push(Leg { way, before: leg })
+        pending.extend([(earlier, leg), (inner, legs.size - 1)])
+      }
+    }
+  }
+
+  stacks.map(stack => stack else panic("the Crew has every member"))
+}
+
+fn stack_ending(last: Size?, legs: [Leg]) -> Stack {
+  var calls = List<Frame>(), next = last
+  while next is some(at) {
+    match legs[at].way {
+      :call(frame) => calls.push(frame)
+      :spawn(thread) => return Stack { thread, is_first: false, calls: calls.reversed() }
+    }
+
+    next = legs[at].before
+  }
+
+  Stack { thread: program.main_thread, is_first: true, calls: calls.reversed() }
 }

@@ -7,7 +7,7 @@ import bitset { BitSet }
 import graph { Graph }
 import ./holding { Context, ContextId, Link, Point }
 import ./lock_set { LockSet }
-import ./program { HandleId, LockId, Program, ThreadId }
+import ./program { Frame, HandleId, LockId, Program, ThreadId }
 import ./running { Flow, Running }
 
 // When a point runs, in terms of threads.
@@ -223,6 +223,10 @@ pub fn Analysis.unjoined_spawns(self, context: ContextId) -> BitSet {
 
 pub fn Analysis.function_at(self, point: Point) -> read program.Function {
   @code.functions[@contexts[point.context].function]
+}
+
+pub fn Analysis.frame(self, call: Point, callee: ContextId) -> Frame {
+  Frame { site: @function_at(call).nodes[call.node].site, callee: @contexts[callee].function }
 }
 
 pub fn Analysis.state_at(self, point: Point) -> read Running {

@@ -51,4 +51,10 @@ pub type Action =
 // A statement that both reads and writes a variable has one access, which is a write.
 pub data Access { variable: VariableId, writes: Bool }
 
+// The outermost call is first. `is_first` tells the thread that the run begins with from a spawn of
+// `main`.
+pub data Stack { thread: ThreadId, is_first: Bool, calls: List<Frame> }
+
+pub data Frame { site: SiteId, callee: FunctionId }
+
 pub fn Program.thread_name(self, thread: ThreadId) -> Str { @functions[@threads[thread]].name }

@@ -4,10 +4,10 @@ import ./gathering { Side }
 import ./guards { Guard }
 import ./misuse { Misuse }
 import ./overlap { Analysis }
-import ./program { LockId, Program }
+import ./program { LockId, Program, Stack }
 import ./races { Race }
 import ./rings { Ring, Rings }
-import ./stacks { Stack, Tracer }
+import ./stacks { Tracer }
 import ./syntax { SiteId }
 import ./waits { Resource }
 
@@ -112,7 +112,7 @@ fn ring_text(code: Program, edit tracer: Tracer, ring: Ring) -> Text {
     text.add(stack_text(code, stacks[at]))
   }
 
-  if not ring.is_confirmed {
+  if not ring.is_confirmed() {
     text.add("  unconfirmed: these may never all wait at once\n")
   }
 

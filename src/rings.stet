@@ -11,14 +11,14 @@ import ./holding { ContextId }
 import ./holds
 import ./lineups { Effort, Role }
 import ./overlap { Analysis }
-import ./program { LockId, Program }
+import ./program { LockId, Program, Stack }
 import ./syntax { SiteId }
 import ./waits { Resource, Wait, can_coincide }
 
 // One thread of a ring. It withholds what the member before it wants.
 pub data Member { withholds: Resource, wait: Wait }
 
-// Which member may be shown in the thread that the run begins with.
+// Which member may be shown in the thread that the run begins with, if the ring has no lineup.
 pub type Seat =
   | nobody
   | open_to(Size)   // Only this member could be in it.
@@ -28,7 +28,8 @@ pub type Seat =
 pub type Ring {
   pub readonly members: List<Member>,
   pub readonly seat: Seat = :nobody,
-  pub readonly is_confirmed: Bool = true,  // If not, its members only meet two at a time for sure.
+  // For three or more members, threads and calls with which they can all wait at once.
+  pub readonly lineup: List<Stack>? = none,
 }
   // It closes: each member wants what the next one withholds, and the last what the first does.
   claim @members.size >= 2
@@ -54,6 +55,9 @@ pub type Ring {
   claim every j in 0..@members.size {
     every i in 0..j { @members[i].wait.timing.overlaps(@members[j].wait.timing) }
   }
+
+// If not, each two members can wait at once, but perhaps not all of them.
+pub fn Ring.is_confirmed(self) -> Bool { @members.size == 2 or @lineup is not none }
 
 spec fn waits_with(members: [Member], lock: LockId) -> [Wait] {
   members.filter(member => waits.has_lock(member.wait, lock)).map(member => member.wait)
@@ -315,14 +319,14 @@ fn Search.ring_through(self, start: EdgeId, analysis: Analysis, edit effort: Eff
       continue
     }
 
-    ring = @with_seat(Ring { members }, cycle, analysis)
-    if cycle.size == 2 { return ring }
-    can_line_up = lineups.can_line_up(analysis, cycle.map(id => @role(id)), edit effort) catch _ {
-      return Ring { ..ring, is_confirmed: false }
+    ring = Ring { members }
+    if cycle.size == 2 { return @with_seat(ring, cycle, analysis) }
+    lineup = lineups.find_lineup(analysis, cycle.map(id => @role(id)), edit effort) catch _ {
+      return @with_seat(ring, cycle, analysis)
     }
 
-    if can_line_up { return ring }
-    if doubted is none { doubted = Ring { ..ring, is_confirmed: false } }
+    if lineup is not none { return Ring { ..ring, lineup } }
+    if doubted is none { doubted = @with_seat(ring, cycle, analysis) }
 
     // Each branch leaves to the earlier ones the rings that do without their members.
     var rest = copy choices

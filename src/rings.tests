@@ -264,7 +264,7 @@ test "three members that only run two at a time make no ring" {
 
 // Whether each ring is confirmed.
 fn confirmations(source: Str, effort: Size = max_effort) -> List<Bool> {
-  find_rings(overlap.analyze(compile(source)), effort).all.map(ring => ring.is_confirmed)
+  find_rings(overlap.analyze(compile(source)), effort).all.map(ring => ring.is_confirmed())
 }
 
 test "a ring is only ever left out once it's ruled out, however little effort there is" {

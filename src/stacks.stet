@@ -2,18 +2,11 @@
 //
 // Not just any chain will do. A helper may be called safely before the threads start and unsafely
 // afterwards, and only the second call explains a race.
-import ./holding { ContextId, Link, Point }
+import ./holding { ContextId, Hop, Link, Point }
 import ./overlap { Analysis }
-import ./program { FunctionId, ThreadId }
+import ./program { Frame, Stack, ThreadId }
 import ./rings { Ring }
-import ./syntax { SiteId }
 import ./waits { Wait }
-
-// The outermost call is first. `is_first` tells the thread that the run begins with from a spawn of
-// `main`.
-pub data Stack { thread: ThreadId, is_first: Bool, calls: List<Frame> }
-
-pub data Frame { site: SiteId, callee: FunctionId }
 
 // What a way into a context has to show. The first two are as in a Timing.
 type Goal =
@@ -22,9 +15,6 @@ type Goal =
   | inside(ThreadId)
   | first                   // It's the first thread's.
   | first_beside(ThreadId)  // It's the first thread's, and this other one may be running.
-
-// A link, and the context that it enters.
-data Hop { link: Link, target: ContextId }
 
 // Remembers its searches, since many findings are in the same context.
 pub type Tracer { analysis: read Analysis, known: Map<(ContextId, Goal), Stack> = Map() }
@@ -36,9 +26,10 @@ pub fn Tracer.meeting(edit self, a: Point, b: Point) -> (Stack, Stack) {
   @meeting_by(a, b, @thread_between(a, b), @thread_between(b, a))
 }
 
-// A stack for each member of a ring. Those of a ring of two can be running at once, and no ring has
-// the first thread twice.
+// A stack for each member of a ring. Unless it's unconfirmed, they can all be running at once, and
+// no ring has the first thread twice.
 pub fn Tracer.ring_stacks(edit self, ring: Ring) -> List<Stack> {
+  if ring.lineup is some(lineup) { return lineup }
   members = ring.members
   var stacks = List<Stack>()
   for at, member in members {
@@ -195,8 +186,7 @@ fn Tracer.completed(self, start: ContextId, route: [Hop]) -> Stack {
       return Stack { thread, is_first: false, calls: calls.reversed() }
     }
 
-    site = @analysis.function_at(link.source).nodes[link.source.node].site
-    calls.push(Frame { site, callee: @analysis.contexts[context].function })
+    calls.push(@analysis.frame(link.source, context))
     context = link.source.context
   }
 
