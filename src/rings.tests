@@ -262,6 +262,13 @@ test "three members that only run two at a time make no ring" {
   expect rings_in(diners + "fn main() \{ {start}; f(); join u }") == ["a b c"]
 }
 
+test "members aren't brought together by a path that gets stuck" {
+  (stop, rings) = each((`with gate { with gate {} }`, 0), ("forever()", 0), (`with gate {}`, 1))
+  main = "spawn f(); if ? \{ spawn g(); {stop} } h()"
+  source = "fn main() \{ if ? \{ {main} } else \{ spawn g(); h() } }"
+  expect rings_in(diners + source + `fn forever() { forever() }`).size == rings
+}
+
 // Whether each ring is confirmed.
 fn confirmations(source: Str, effort: Size = max_effort) -> List<Bool> {
   find_rings(overlap.analyze(compile(source)), effort).all.map(ring => ring.is_confirmed())

@@ -2,11 +2,18 @@
 # Runs the built program, $PROGRAM, on large programs of the shapes that strain each analysis.
 set -eu
 
-# Analyzes what an awk program prints, and checks the report's last line.
+# Analyzes what an awk program prints.
+analyze() {
+  awk "BEGIN { $1 }" > large.par
+  "$PROGRAM" large.par > report || [ $? = 1 ]
+}
+
+# Also checks the report's last line, and that every cycle is confirmed.
 check() {
-  awk "BEGIN { $2 }" > large.par
-  summary=$("$PROGRAM" large.par | tail -n 1)
+  analyze "$2"
+  summary=$(tail -n 1 report)
   [ "$summary" = "$1" ] || { echo "expected '$1', but got '$summary' for: $2"; exit 1; }
+  if grep -q '^  unconfirmed' report; then echo "a cycle is unconfirmed in: $2"; exit 1; fi
 }
 
 clean='0 races, 0 lock cycles, 0 lock misuses'
@@ -58,6 +65,19 @@ check "$clean" 'n = 200; threads = 16
     spawns = spawns " spawn f" t "()"
   }
   print "fn main() {" spawns " }"'
+
+# 2^40 rings that each need more than the two threads that run at once. The effort has to run out,
+# and each cycle that's left has to say so.
+analyze 'n = 40
+  for (i = 0; i <= n; i++) print "lock m" i ", left" i ", right" i
+  print "fn two(lock a, lock b, lock c) { with a { with b {} } with b { with c {} } } fn f() {"
+  for (i = 0; i < n; i++) {
+    print "two(m" i ", left" i ", m" i + 1 ") two(m" i ", right" i ", m" i + 1 ")"
+  }
+  print "with m" n " { with m0 {} } }"
+  print "fn main() { while ? { t = spawn f() f() join t } }"'
+cycles=$(grep -c '^lock cycle' report)
+[ "$(grep -c '^  unconfirmed' report)" = "$cycles" ] || { echo "a false cycle isn't marked"; exit 1; }
 
 # 2,000 philosophers, all under one hold of a lock that two threads take.
 check '0 races, 1 lock cycle, 0 lock misuses' 'n = 2000
