@@ -162,7 +162,7 @@ fn is_sooner(a: Arrival, b: Arrival) -> Bool {
 
 // Takes each Crew through the context's function, and returns whether its Summary has grown.
 fn Solver.summarize(edit self, context: ContextId) -> Bool {
-  nodes = @analysis.code.functions[@analysis.contexts[context].function].nodes
+  nodes = @analysis.function_of(context).nodes
   @effort.spend(10 * nodes.size)
   joins = @joins_in(context)
   var best = List.filled(nodes.size, List<CrewId>()), pending = Heap<Arrival>(), has_grown = false
@@ -297,15 +297,14 @@ type Joins {
 }
 
 fn Solver.joins_in(self, context: ContextId) -> Joins {
-  nodes = @analysis.code.functions[@analysis.contexts[context].function].nodes
-  is_way_in = List.filled_by(nodes.size, node => {
+  function = @analysis.function_of(context)
+  is_way_in = List.filled_by(function.nodes.size, node => {
     @roles_at.has(Point { context, node }) or @hops_from.has(Point { context, node })
   })
 
-  leads_in =
-    @analysis.code.functions[@analysis.contexts[context].function].graph().ancestors(is_way_in)
+  leads_in = function.graph().ancestors(is_way_in)
   var joins = Joins { unjoined: @analysis.unjoined_spawns(context) }
-  for node in nodes {
+  for node in function.nodes {
     :join(handle) = node.action else continue
     joins.handles.add(handle)
     if node.next.any(next => leads_in[next]) { joins.before_member.add(handle) }
@@ -326,8 +325,8 @@ fn Joins.hindrance(self, spawn: NodeId, handle: HandleId?) -> Crew {
 // A call or a spawn on the way to a member, and the position of the one before it.
 data Leg { way: Way, before: Size? }
 
-// Goes back through the making of a Crew that has every member. It may have one twice, and then the
-// later counts, since that's where a thread has its `own`.
+// Goes back through the making of a Crew that has every member. Two threads may have stopped as the
+// same member. Taking the later step first makes sure that the first thread keeps its `own`.
 fn Solver.stacks_of(self, full: CrewId) -> List<Stack> {
   var stacks = List<Stack?>.filled(@roles.size, none), missing = copy @crews[full].placed
   var legs = List<Leg>(), pending: List<(CrewId, Size?)> = [(full, none)]

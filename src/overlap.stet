@@ -206,7 +206,7 @@ pub fn Analysis.running_at(self, point: Point) -> BitSet {
 
 // The spawn nodes of a context whose threads aren't joined on every path.
 pub fn Analysis.unjoined_spawns(self, context: ContextId) -> BitSet {
-  function = @code.functions[@contexts[context].function]
+  function = @function_of(context)
   var spawns = BitSet()
   for node, state in @flows.value[@contexts[context].origin] {
     some(running) = state else continue
@@ -221,8 +221,12 @@ pub fn Analysis.unjoined_spawns(self, context: ContextId) -> BitSet {
   spawns
 }
 
+pub fn Analysis.function_of(self, context: ContextId) -> read program.Function {
+  @code.functions[@contexts[context].function]
+}
+
 pub fn Analysis.function_at(self, point: Point) -> read program.Function {
-  @code.functions[@contexts[point.context].function]
+  @function_of(point.context)
 }
 
 pub fn Analysis.frame(self, call: Point, callee: ContextId) -> Frame {
