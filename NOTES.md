@@ -5,6 +5,14 @@
   overlap, and rule 3 says never to lose one, but for three or more members no quick method can
   always tell. When the effort runs out we keep rule 3, and mark the cycle. The alternative is to go
   on for as long as it takes, which can be hours.
+- Should the rest of the search have a limit too? README.md names two kinds of program that can run
+  for minutes or far longer. We let them run. The alternative is to stop after a fixed effort and say
+  what wasn't checked, which needs an exit code of its own.
+- Does rule 4 have to hold in a program that misuses the outer lock? After `if ? { acquire gate;
+  spawn two() }`, the starter's next statements are reported in a cycle with `two`'s `with gate`,
+  although it holds `gate` whenever `two` runs. We leave that, since the misuse that's reported
+  beside it has to be mended anyway. The alternative is to track the threads for each set of locks,
+  which gives up the saving that keeps many optional locks cheap.
 - SPEC.md gives no syntax, so the language is ours. README.md describes it.
 - When could "either of two members" be in the thread that the run begins with? We take a member to
   be a statement with what it's shown holding and waiting for. So if that thread only reaches the
@@ -18,8 +26,9 @@
 3. If some run of my program ends with threads waiting on each other, for locks or in `join`, I'm
    shown each statement that can wait in that cycle.
 4. A lock cycle is never reported when a common outer lock keeps its participants from overlapping,
-   whether they hold it or run under it.
-5. Statements that `spawn` and `join` keep apart are never reported as a race or a ring.
+   whether they hold it or run under it. The open questions name two exceptions.
+5. Statements that `spawn` and `join` keep apart are never reported as a race, or as a ring that
+   isn't marked `unconfirmed`.
 6. A lock that's shown as certainly held at a statement is held there in every run.
 7. A variable that's called guarded has no race.
 8. The threads and calls shown for a cycle are ones that `spawn` and `join` let run together, unless
@@ -45,4 +54,6 @@
 - A function that's never called is checked for mistakes in its names, but has no findings.
 - A local, a parameter or a handle can't have the name of a global. A handle is declared by the
   first `spawn` that names it, which has to come before its `join` in the source.
+- What follows `return` on its line needs a `;` first. A line ends with LF or CR LF, so a comment
+  goes on past a CR that's alone.
 - Names are ASCII. Blocks nest up to 1,000 deep. Only the first mistake in a program is reported.

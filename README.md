@@ -96,17 +96,25 @@ locks that a thread holds itself.
 Values are never computed, so two `if`s with the same condition are taken to be independent. Only
 `spawn` and `join` put statements in order: a flag, or a lock that's handed over, doesn't.
 
-The members of a cycle have to be able to wait all at once. For three or more, deciding that can take
-exponential time, so it's given a fixed effort, of a few seconds for the whole program. A cycle
-that's left undecided is still reported and counted, since a real one mustn't be lost. It ends with
-`unconfirmed: these may never all wait at once`. That can happen with a dozen threads that could each
-be any member, or with ten locks that are taken in every order.
+A program with a lock misuse can have more false alarms, so mend those first. A branch that both
+takes a lock and starts a thread is taken as two choices, and a `join` is taken to end even if its
+thread takes a lock twice.
 
-A generated program of 170,000 lines, with 200 locks and 100 threads, takes under two seconds. But a
-function is analyzed once for each set of locks that it's called with, and if it leads to a cycle,
-for each set of locks that it runs under and that another thread may ask for. So a program that's
-built to have very many sets, or very many cycles that are all just prevented, can take exponential
-time and memory.
+The members of a cycle have to be able to wait all at once. For three or more, deciding that can
+take exponential time, so it gets a fixed effort, of a few seconds for the whole program. A cycle
+that's left undecided is still reported and counted, since a real one mustn't be lost. It ends with
+`unconfirmed: these may never all wait at once`. That can happen with a dozen threads that could
+each be any member, or with ten locks that are taken in many orders.
+
+A generated program of 170,000 lines, with 200 locks and 100 threads, takes under two seconds. But
+two things have no limit, and can take exponential time and memory:
+
+- **Very many sets of locks.** A function is analyzed once for each set that it's called with, and
+  if it leads to a cycle, for each set that it runs under and that another thread may ask for. A
+  chain of 18 functions that each call the next with and without a lock takes minutes.
+- **Very many cycles that are all just prevented.** For example, 24 threads that are started once
+  each may take 200 locks nearly in order, so that a cycle would need almost all of the threads. One such
+  program takes half a minute.
 
 ## What's proved and what's tested
 
@@ -136,22 +144,24 @@ reported race can overlap.
 - Where two members have a lock, held or run under, they overlap by way of a thread that shares one
   hold of it. Where three or more have it, one such thread leads to or runs beside each of them.
 
-The search checks the last two for every cycle before it keeps it. Those checks are proved to accept
-exactly what the rules allow, but that the search finds every cycle is only tested.
+The search checks the last two for every cycle before it keeps it, and those checks are proved to
+turn down nothing else. But a report with no cycles would meet all of these claims. That the search
+finds every cycle is only tested, and so is that three or more members can all wait at once.
 
 **Only tested:** the parser, names and parameters; working out the locks and the overlaps, apart
-from a few operations on sets; which holds a thread runs under and shares; the order of the cycles;
-the misuses; the lock that's suggested for a racy variable; the threads and calls that are shown;
-and the printed words.
+from a few operations on sets; which holds a thread runs under and shares; how many threads a run
+can start; the order of the cycles; the misuses; the lock that's suggested for a racy variable; the
+threads and calls that are shown; the printed words; and the exit code.
 
 For those, a separate interpreter tries the interleavings of random programs, up to a limit, and the
 printed report is compared with what it sees. Half of each of the first two kinds have parameters.
+A program is *tidy* if it only takes locks by `with`, as most of them do.
 
 | Programs | In every one | Where every interleaving can be tried |
 |-|-|-|
-| 2,000 of every statement | Each race, deadlock and misuse that's met is reported. | The locks and the misuses match exactly, and each misuse happens with the threads and calls that are shown. If no lock is taken twice, the same goes for the races, and the overlaps and the table of guards match too. |
-| 2,000 that are rich in cycles, and 300 with a ring of three or four inside outer locks | Each statement that waits in a deadlock is shown. Each cycle closes, and they're in order. | If no lock is taken twice, each two members meet with no outer lock between them, and those of a cycle of two meet with the threads and calls that are shown. Members that always have a lock which threads contend for can all have it from one statement. |
+| 2,000 of every statement | Each race, deadlock and misuse that's met is reported. | The locks and the misuses match exactly, and each misuse happens with the threads and calls that are shown. If no lock is taken twice, the same goes for the races, and the overlaps and the table of guards match too. A tidy program has no race or overlap that can't happen, even if a lock is taken twice. |
+| 2,000 that are rich in cycles, 300 with a ring of three or four inside outer locks, and 300 with a ring of three across branches and joins | Each statement that waits in a deadlock is shown. Each cycle closes, and they're in order. | If no lock is taken twice, each two members meet with no outer lock between them, and those of a cycle of two meet with the threads and calls that are shown. Members that always have a lock which threads contend for can all have it from one statement. In a tidy program, the members of a longer cycle are all there at once, with the threads and calls that are shown. |
 
-`slow/seeds.sh` runs the same checks on 100,000 programs, in about ten minutes, and names the seeds
-that fail. Run it after changing an analysis. `slow/seeds.sh 0 1000` finds the seed behind a failure
-in `stet test`.
+`slow/seeds.sh` runs the same checks on 120,000 programs, in about fifteen minutes, and names the
+seeds that fail. Run it after changing an analysis. `slow/seeds.sh 0 1000` finds the seed behind a
+failure in `stet test`.
