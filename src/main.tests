@@ -33,6 +33,16 @@ test "a call that's written as the value of a return isn't passed over" with sce
   })
 }
 
+test "a comment doesn't hide the code after a lone CR" with scenarios {
+  complaint = "a carriage return has to be followed by a line feed"
+  with_tool(() => {
+    hidden = "shared x\nfn f() \{ // bump\r x += 1\n}\nfn main() \{ spawn f(); f() }\n"
+    expect run_command("-", input: hidden) == refusal("-:2:17: {complaint}")
+    expect run_command("--show locks -", input: "shared x\rfn main() \{ x = 1 }\r")
+      == refusal("-:1:9: {complaint}")
+  })
+}
+
 // What the tool prints for a program, which it has to accept.
 fn output_of(arguments: Str, source: Str, exit_code: u8 = 0) -> Text {
   result = run_command("{arguments} -", input: source)
@@ -106,6 +116,25 @@ test "a race is reported with both accesses, and exits with 1" with scenarios {
 
       variable  guard
       x         RACY: appears to need a, which may be missing at 2:29
+
+      1 race, 0 lock cycles, 0 lock misuses
+      """
+  })
+}
+
+test "a comment ends at CR LF" with scenarios {
+  source =
+    "shared x\r\nfn f() \{ // bump\r\n  x += 1\r\n}\r\nfn main() \{ spawn f(); spawn f() }\r\n"
+  with_tool(() => {
+    expect output_of("", source, exit_code: 1) == """
+      race on x
+        3:3 `x += 1` writes it, holding no lock
+          in thread f
+        3:3 `x += 1` writes it, holding no lock
+          in thread f
+
+      variable  guard
+      x         RACY: no lock guards it
 
       1 race, 0 lock cycles, 0 lock misuses
       """
