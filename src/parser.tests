@@ -82,6 +82,21 @@ test "nothing that reads as the value of a return is taken for a statement that 
   }
 }
 
+test "however a line is ended, what follows is read as a new line or the program is refused" {
+  source = "shared x // one\nfn f() \{ // two\n  x += 1\n  return // three\n}\n// four"
+  at = each(0..=source.size)
+  line_end = each("\n", "\r\n", "\r", "\r\r\n", "\n\r")
+  changed = source[..at] + line_end + source[at..]
+  as_seen = changed.replace("\r\n", "\n")
+  if as_seen.find('\r') is some(lone) {
+    expect mistake_in(changed) == "{lone}: a carriage return has to be followed by a line feed"
+  } else if mistake_in(as_seen) == "none" {
+    expect quoted_sites(changed) == quoted_sites(as_seen)
+  } else {
+    expect mistake_in(changed) != "none"
+  }
+}
+
 test "blocks nest up to the limit, and an else-if chain isn't nesting" {
   nested = "fn f() \{" + "if ? \{".repeat(999) + "}".repeat(1000)
   expect mistake_in(nested) == "none"
