@@ -54,6 +54,7 @@
 - A function that's never called is checked for mistakes in its names, but has no findings.
 - A local, a parameter or a handle can't have the name of a global. A handle is declared by the
   first `spawn` that names it, which has to come before its `join` in the source.
-- What follows `return` on its line needs a `;` first. A line ends with LF or CR LF, so a comment
-  goes on past a CR that's alone.
+- What follows `return` on its line needs a `;` first.
+- Only LF or CR LF ends a line. A CR that no LF follows is refused, even in a comment, and is
+  reported ahead of any other mistake.
 - Names are ASCII. Blocks nest up to 1,000 deep. Only the first mistake in a program is reported.

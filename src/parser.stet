@@ -27,6 +27,13 @@ const operators: List<Text> = [
 type Parser { input: scan.Scanner, sites: List<Site> = [], last_start: Size = 0 }
 
 pub fn parse(source: Str) -> Module {
+  // An editor may show a lone CR as a line's end, and a comment would hide the code after it.
+  for at, byte in source.bytes {
+    if byte == '\r' and source.get(at + 1) != '\n' {
+      fail Mistake { at, message: "a carriage return has to be followed by a line feed" }
+    }
+  }
+
   input = scan.new(source, scan.Comments { line: "//" })
   var parser = Parser { input }
   parser.module() catch TooDeep(_) {
