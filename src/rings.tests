@@ -296,6 +296,11 @@ test "a ring that takes too much effort to confirm or rule out is marked" {
   expect confirmations(`fn main() { t = spawn f(); with a { join t } }` + diners, 0) == [true]
 }
 
+test "a ring that can't happen isn't a lock cycle, even with no effort to rule it out" {
+  false_ring = `fn main() { t = spawn f(); u = spawn g(); join t; t = spawn h(); join u; f() }`
+  expect find_rings(overlap.analyze(compile(diners + false_ring)), effort: 0).all.size == 0
+}
+
 test "a long ring is confirmed, whether its threads have a handle each or come from a pool" {
   size = 40
   eats = List.filled_by(size, at => "eat(m{at}, m{(at + 1) % size})")
