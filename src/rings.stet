@@ -55,6 +55,8 @@ pub type Ring {
   claim every j in 0..@members.size {
     every i in 0..j { @members[i].wait.timing.overlaps(@members[j].wait.timing) }
   }
+  // That's not enough for three or more, so they've also been lined up.
+  claim @members.size == 2 or @lineup is not none
 
 // If not, each two members can wait at once, but perhaps not all of them.
 pub fn Ring.is_confirmed(self) -> Bool { @members.size == 2 or @lineup is not none }
