@@ -1,10 +1,6 @@
 # Notes
 
 ## Open questions
-- May a cycle be shown as `unconfirmed`? Rules 4 and 5 say never to show one whose members can't
-  overlap, and rule 3 says never to lose one, but for three or more members no quick method can
-  always tell. When the effort runs out we keep rule 3, and mark the cycle. The alternative is to go
-  on for as long as it takes, which can be hours.
 - Should the rest of the search have a limit too? README.md names two kinds of program that can run
   for minutes or far longer. We let them run. The alternative is to stop after a fixed effort and say
   what wasn't checked, which needs an exit code of its own.
@@ -24,15 +20,13 @@
 2. A race report names two accesses to one variable, at least one a write, with no lock certainly
    held by both.
 3. If some run of my program ends with threads waiting on each other, for locks or in `join`, I'm
-   shown each statement that can wait in that cycle.
+   shown each statement that can wait in that cycle, either in a lock cycle or as undecided.
 4. A lock cycle is never reported when a common outer lock keeps its participants from overlapping,
-   whether they hold it or run under it. The open questions name two exceptions.
-5. Statements that `spawn` and `join` keep apart are never reported as a race, or as a ring that
-   isn't marked `unconfirmed`.
+   whether they hold it or run under it. The open questions name one exception.
+5. Statements that `spawn` and `join` keep apart are never reported as a race or a lock cycle.
 6. A lock that's shown as certainly held at a statement is held there in every run.
 7. A variable that's called guarded has no race.
-8. The threads and calls shown for a cycle are ones that `spawn` and `join` let run together, unless
-   it's marked `unconfirmed`.
+8. The threads and calls shown for a cycle are ones that `spawn` and `join` let run together.
 
 ## Other rules
 - A race is reported once for each variable and pair of statements, with one example of the locks

@@ -22,6 +22,7 @@ Options is cli.Cli { file as "FILE", show as "--show" }
 const has_findings: u8 = 1
 const bad_input: u8 = 2
 const lost_output: u8 = 3
+const too_hard: u8 = 4
 
 fn complain(exit_code: u8, message: Str) -> u8 {
   io.report(exit_code, "racecheck: {system.unquoted_line(message)}")
@@ -54,7 +55,8 @@ fn show(analysis: Analysis, view: View) -> u8 {
     :report => {
       findings = report.examine(analysis)
       io.with_stdout(add => report.write(analysis, findings, add))
-      if not findings.is_clean() { return has_findings }
+      if findings.has_faults() { return has_findings }
+      if not findings.rings.undecided.is_empty() { return too_hard }
     }
   }
 

@@ -304,18 +304,96 @@ test "each statement at which a joined thread can be stuck is shown" with scenar
   })
 }
 
-test "a cycle that's too hard to confirm says so, and exits with 1" with scenarios {
+// Twelve threads that could each be any member of a ring of twelve, which is too hard to confirm.
+// Its waits are on lines 3 to 14. The first thread also runs `rest`.
+fn hard_ring(rest: Str) -> Text {
   locks = List.filled_by(12, at => "m{at}")
-  round = List.filled_by(12, at => "with {locks[at]} \{ with {locks[(at + 1) % 12]} \{} }")
-  source = "lock {locks.join(", ")} fn work() \{ {round.join(" ")} }"
-    + "fn main() \{ {"spawn work() ".repeat(12)} }"
-  with_tool(() => {
-    expect output_of("", source, exit_code: 1).ends_with("""
-        in thread work
-        unconfirmed: these may never all wait at once
+  round = List.filled_by(12, at => "with {locks[at]} \{ with {locks[(at + 1) % 12]} \{} }\n")
+  "lock {locks.join(", ")}\nfn work() \{\n{round.join("")}}\n"
+    + "fn main() \{ {"spawn work() ".repeat(12)}\n{rest} }\n"
+}
 
-      0 races, 1 lock cycle, 0 lock misuses
-      """)
+fn hard_ring_block() -> Text {
+  waits = List.filled_by(12, at => {
+    (place, wanted) = ("{at + 3}:{if at < 10 { 11 } else { 12 }}", "m{(at + 1) % 12}")
+    "  {place} `with {wanted}` waits for {wanted}, holding m{at}\n    in thread work\n"
+  })
+
+  "undecided: these may wait in a lock cycle\n{waits.join("")}"
+}
+
+test "a ring that's too hard to confirm has its waits listed, and exits with 4" with scenarios {
+  with_tool(() => {
+    expect output_of("", hard_ring(""), exit_code: 4)
+      == "{hard_ring_block()}\n0 races, 0 lock cycles, 0 lock misuses, 12 undecided"
+  })
+}
+
+test "what's undecided follows the cycles, and hides no other finding" with scenarios {
+  source = hard_ring(`spawn other() x = 1 with a { with b {} } release a`)
+    + `shared x lock a, b fn other() { with b { with a {} } let seen = x }`
+  with_tool(() => {
+    expect output_of("", source, exit_code: 1) == """
+      race on x
+        17:15 `x = 1` writes it, holding no lock
+          in thread main
+        18:54 `let seen = x` reads it, holding no lock
+          in thread other
+
+      lock cycle: a -> b -> a
+        17:30 `with b` waits for b, holding a
+          in thread main
+        18:42 `with a` waits for a, holding b
+          in thread other
+
+      {hard_ring_block()}
+      misuse of lock a
+        17:42 `release a` may release it without holding it
+          in thread main
+
+      variable  guard
+      x         RACY: no lock guards it
+
+      1 race, 1 lock cycle, 1 lock misuse, 12 undecided
+      """
+  })
+}
+
+test "three threads make a cycle only if they can all wait at once" with scenarios {
+  trio = `
+    lock p, q, r
+    fn pq() { with p { with q {} } }
+    fn qr() { with q { with r {} } }
+    fn rp() { with r { with p {} } }
+    `
+  in_pairs = `
+    fn main() {
+      t = spawn pq(); t += spawn qr(); join t
+      t = spawn qr(); t += spawn rp(); join t
+      t = spawn rp(); t += spawn pq(); join t
+    }
+    `
+  in_batches = `
+    lock gate
+    fn one() { with gate { t = spawn pq(); if ? { t += spawn qr() } else { rp() } join t } }
+    fn two() { with gate { t = spawn qr(); rp(); join t } }
+    fn main() { spawn one(); spawn two() }
+    `
+  with_tool(() => {
+    expect output_of("", trio + in_pairs) == "0 races, 0 lock cycles, 0 lock misuses"
+    expect output_of("", trio + in_batches) == "0 races, 0 lock cycles, 0 lock misuses"
+    expect output_of("", trio + `fn main() { spawn pq(); spawn qr(); spawn rp() }`, exit_code: 1)
+      == """
+        lock cycle: p -> q -> r -> p
+          2:20 `with q` waits for q, holding p
+            in thread pq
+          3:20 `with r` waits for r, holding q
+            in thread qr
+          4:20 `with p` waits for p, holding r
+            in thread rp
+
+        0 races, 1 lock cycle, 0 lock misuses
+        """
   })
 }
 

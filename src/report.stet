@@ -9,7 +9,7 @@ import ./races { Race }
 import ./rings { Ring, Rings }
 import ./stacks { Tracer }
 import ./syntax { SiteId }
-import ./waits { Resource }
+import ./waits { Resource, Wait }
 
 pub data Findings {
   races: List<Race>,
@@ -63,8 +63,8 @@ pub fn examine(analysis: Analysis) -> Findings {
   }
 }
 
-pub fn Findings.is_clean(self) -> Bool {
-  @races.is_empty() and @rings.all.is_empty() and @misuses.is_empty()
+pub fn Findings.has_faults(self) -> Bool {
+  not (@races.is_empty() and @rings.all.is_empty() and @misuses.is_empty())
 }
 
 // Passes the report to `add` in pieces, since n accesses can make n^2 races.
@@ -74,6 +74,15 @@ pub fn write<E>(analysis: Analysis, findings: Findings, add: fn([u8]) fails E) f
   for race in findings.races { add(race_text(code, edit tracer, race)) }
   var ring_tracer = Tracer(findings.rings.split else analysis)
   for ring in findings.rings.all { add(ring_text(code, edit ring_tracer, ring)) }
+  if not findings.rings.undecided.is_empty() {
+    add("undecided: these may wait in a lock cycle\n")
+    for wait in findings.rings.undecided {
+      add(wait_text(code, wait, ring_tracer.stack_in_company(wait)))
+    }
+
+    add("\n")
+  }
+
   for found in findings.misuses { add(misuse_text(code, tracer, found)) }
   if not findings.guards.is_empty() { add(guard_table(code, findings.guards)) }
   add(summary(findings))
@@ -83,7 +92,9 @@ fn summary(findings: Findings) -> Text {
   race_count = findings.races.size.with_noun("race", "races")
   ring_count = findings.rings.all.size.with_noun("lock cycle", "lock cycles")
   misuse_count = findings.misuses.size.with_noun("lock misuse", "lock misuses")
-  "{race_count}, {ring_count}, {misuse_count}\n"
+  undecided = findings.rings.undecided.size
+  rest = if undecided == 0 { "" } else { ", {undecided.with_commas()} undecided" }
+  "{race_count}, {ring_count}, {misuse_count}{rest}\n"
 }
 
 fn race_text(code: Program, edit tracer: Tracer, race: Race) -> Text {
@@ -105,18 +116,14 @@ fn ring_text(code: Program, edit tracer: Tracer, ring: Ring) -> Text {
   names = ring.members.map(member => resource_name(code, member.withholds))
   stacks = tracer.ring_stacks(ring)
   var text = "lock cycle: {names.join(" -> ")} -> {names[0]}\n"
-  for at, member in ring.members {
-    wait = member.wait
-    text.add("  {quote(code, wait.site)} waits for {resource_name(code, wait.wants)}")
-    text.add(", holding {lock_names(code, wait.held.locks)}\n")
-    text.add(stack_text(code, stacks[at]))
-  }
-
-  if not ring.is_confirmed() {
-    text.add("  unconfirmed: these may never all wait at once\n")
-  }
-
+  for at, member in ring.members { text.add(wait_text(code, member.wait, stacks[at])) }
   text + "\n"
+}
+
+fn wait_text(code: Program, wait: Wait, stack: Stack) -> Text {
+  "  {quote(code, wait.site)} waits for {resource_name(code, wait.wants)}"
+    + ", holding {lock_names(code, wait.held.locks)}\n"
+    + stack_text(code, stack)
 }
 
 fn resource_name(code: Program, resource: Resource) -> Text {

@@ -18,11 +18,11 @@ import ./waits { Resource, Wait, can_coincide }
 // One thread of a ring. It withholds what the member before it wants.
 pub data Member { withholds: Resource, wait: Wait }
 
-// Which member may be shown in the thread that the run begins with, if the ring has no lineup.
+// Which member of a ring of two may be shown in the thread that the run begins with.
 pub type Seat =
   | nobody
   | open_to(Size)   // Only this member could be in it.
-  | taken_by(Size)  // This is the first of several that could, and its Timing is that thread's.
+  | taken_by(Size)  // Both could, and this is the first. Its Timing is that thread's.
 
 // The first member withholds a lock.
 pub type Ring {
@@ -57,9 +57,6 @@ pub type Ring {
   }
   // That's not enough for three or more, so they've also been lined up.
   claim @members.size == 2 or @lineup is not none
-
-// If not, each two members can wait at once, but perhaps not all of them.
-pub fn Ring.is_confirmed(self) -> Bool { @members.size == 2 or @lineup is not none }
 
 spec fn waits_with(members: [Member], lock: LockId) -> [Wait] {
   members.filter(member => waits.has_lock(member.wait, lock)).map(member => member.wait)
@@ -130,8 +127,19 @@ spec fn Search.is_closed(self, cycle: [EdgeId]) -> Bool {
 // one. Other branches look for the rings that have no lookalike of a `needed` edge.
 data Choices { kept: List<EdgeId>, dropped: Set<EdgeId> = Set(), needed: Set<EdgeId> = Set() }
 
-// If threads run under outer locks, the points of the rings are those of the `split` Analysis.
-pub data Rings { all: List<Ring>, split: Analysis? }
+pub data Rings {
+  all: List<Ring>,
+  undecided: List<Wait>,  // Those that the effort ran out on, in the order of the source.
+  split: Analysis?,       // If threads run under outer locks, the points above are this one's.
+}
+
+// The rings that a Search has found so far.
+type Cover {
+  search: Search,
+  analysis: read Analysis,
+  rings: List<Ring> = [],
+  shown: Set<(SiteId, Resource, Resource)> = Set(),  // With what's withheld and wanted there.
+}
 
 // The steps that may go into confirming the rings of one program, which take a few seconds.
 const max_effort = 400_000_000
@@ -140,40 +148,63 @@ const steps_per_edge = 5
 pub fn find_rings(analysis: Analysis, effort: Size = max_effort) -> Rings {
   search = Search(analysis)
   split = holds.split(analysis, search.starts.map(id => search.wait_of(id).point.context))
-  all = if split is some(finer) {
-    cover(Search(finer), finer, effort)
+  (all, undecided) = if split is some(finer) {
+    find_cover(Search(finer), finer, effort)
   } else {
-    cover(search, analysis, effort)
+    find_cover(search, analysis, effort)
   }
 
-  Rings { all: in_source_order(all, analysis.code), split }
+  Rings { all: in_source_order(all, analysis.code), undecided, split }
 }
 
 // Finds a ring for each statement, and each thing that it withholds, that no earlier ring shows.
-fn cover(take search: Search, analysis: Analysis, effort: Size) -> List<Ring> {
-  var rings = List<Ring>(), saved: Int = effort
-  var shown = Set<(SiteId, Resource, Resource)>()
-  for id in copy search.starts {
-    wait = search.wait_of(id)
-    if shown.has((wait.site, search.edges[id].withholds, wait.wants)) { continue }
-
+fn find_cover(take search: Search, analysis: Analysis, effort: Size) -> (List<Ring>, List<Wait>) {
+  var cover = Cover { search, analysis }, saved: Int = effort
+  for id in copy cover.search.starts {
     // One hard search mustn't use up the effort of all the rest.
     var share = Effort { left: saved - saved / 2 }
-    found = search.ring_through(id, analysis, edit share)
+    cover.decide(id, edit share) catch _ {}
     saved = saved / 2 + share.left
-    ring = found else {
-      search.ruled_out.add(id)
-      continue
-    }
-
-    for member in ring.members {
-      shown.add((member.wait.site, member.withholds, member.wait.wants))
-    }
-
-    rings.push(ring)
   }
 
-  rings
+  undecided = cover.undecided()
+  (take cover.rings, undecided)
+}
+
+// Whether an edge is still to be shown in a ring or ruled out.
+fn Cover.is_open(self, id: EdgeId) -> Bool {
+  wait = @search.wait_of(id)
+  not @search.ruled_out.has(id)
+    and not @shown.has((wait.site, @search.edges[id].withholds, wait.wants))
+}
+
+// If the effort runs out, the edge stays open.
+fn Cover.decide(edit self, id: EdgeId, edit effort: Effort) {
+  if not @is_open(id) { return }
+  match @search.ring_through(id, @analysis, edit effort) {
+    some(ring) => @add(ring)
+    none => @search.ruled_out.add(id)
+  }
+}
+
+fn Cover.add(edit self, take ring: Ring) {
+  for member in ring.members {
+    @shown.add((member.wait.site, member.withholds, member.wait.wants))
+  }
+
+  @rings.push(ring)
+}
+
+// The waits of the open edges, without those that read like a ring's member or like each other.
+fn Cover.undecided(self) -> List<Wait> {
+  var listed = Set.of(@rings.flat_map(ring => ring.members.map(member => member.wait.key())))
+  var undecided = List<Wait>()
+  for id in @search.starts.filter(each => @is_open(each)).sorted() {
+    wait = @search.wait_of(id)
+    if listed.add(wait.key()) { undecided.push(wait) }
+  }
+
+  undecided
 }
 
 // Sorts rings by their first members, except that those which differ in just one member are in the
@@ -295,13 +326,11 @@ spec fn is_original(edge: Edge, all_waits: [Wait], lock_count: Int, resource_cou
 // first of them, or does without all that clash with it, so trying both misses none. If
 // several can't share a hold or be there at once, it does without one of them. If even the shortest
 // way needs more threads than there are, so do the rest.
-//
-// If the effort runs out, there may still be a ring through `start`, so it returns one unconfirmed.
 fn Search.ring_through(self, start: EdgeId, analysis: Analysis, edit effort: Effort) -> Ring? {
-  var untried: List<Choices> = [Choices { kept: [start] }], doubted: Ring? = none
+  var untried: List<Choices> = [Choices { kept: [start] }], is_doubted = false
   while untried.pop() is some(choices) {
-    if doubted is not none {
-      effort.spend(@edges.size * choices.kept.size * steps_per_edge) catch _ { return doubted }
+    if is_doubted {
+      effort.spend(@edges.size * choices.kept.size * steps_per_edge)
     }
 
     cycle = @from_a_lock(@shortest_cycle(start, choices) else continue)
@@ -321,14 +350,10 @@ fn Search.ring_through(self, start: EdgeId, analysis: Analysis, edit effort: Eff
       continue
     }
 
-    ring = Ring { members }
-    if cycle.size == 2 { return @with_seat(ring, cycle, analysis) }
-    lineup = lineups.find_lineup(analysis, cycle.map(id => @role(id)), edit effort) catch _ {
-      return @with_seat(ring, cycle, analysis)
-    }
-
-    if lineup is not none { return Ring { ..ring, lineup } }
-    if doubted is none { doubted = @with_seat(ring, cycle, analysis) }
+    if cycle.size == 2 { return @with_seat(Ring { members }, cycle, analysis) }
+    lineup = lineups.find_lineup(analysis, cycle.map(id => @role(id)), edit effort)
+    if lineup is not none { return Ring { members, lineup } }
+    is_doubted = true
 
     // Each branch leaves to the earlier ones the rings that do without their members.
     var rest = copy choices
@@ -404,9 +429,9 @@ spec fn holds_apart(members: [Member]) -> Bool {
   }
 }
 
-// Works out which of a ring's members may be shown in the first thread.
+// Works out which of a ring's two members may be shown in the first thread.
 fn Search.with_seat(self, take ring: Ring, cycle: [EdgeId], analysis: Analysis) -> Ring {
-  proved require @is_closed(cycle)
+  proved require @is_closed(cycle) and cycle.size == 2
 
   for at in 0..cycle.size {
     seated = @seating(cycle, at, analysis) else continue
@@ -423,7 +448,7 @@ fn Search.with_seat(self, take ring: Ring, cycle: [EdgeId], analysis: Analysis) 
 // Returns a ring that reads like this cycle and has one member in the first thread, if it finds
 // one.
 fn Search.seating(self, cycle: [EdgeId], at: Size, analysis: Analysis) -> Ring? {
-  proved require @is_closed(cycle)
+  proved require @is_closed(cycle) and cycle.size == 2
 
   if @edges[cycle[at]].withholds is :end_of(_) { return none }
   for id in @lookalikes(cycle[at]) {

@@ -4,7 +4,9 @@ import ./samples { compile }
 fn rings_in(source: Str) -> List<Text> {
   helpers = `fn ab() { with a { with b {} } } fn ba() { with b { with a {} } } lock d`
   analysis = overlap.analyze(compile("{source} {helpers}"))
-  find_rings(analysis).all.map(
+  found = find_rings(analysis)
+  expect found.undecided.is_empty()
+  found.all.map(
     ring => ring.members
       .map(member => match member.withholds {
         :lock(lock) => copy analysis.code.locks[lock]
@@ -226,7 +228,10 @@ test "a ring is found just when there's a thread for each member, however they'r
   )
   functions = "{locks_for_round(size)} fn work() \{ {round_of(size)} }"
     + `fn start() { spawn work() } fn two() { start() start() } fn idle() {}`
-  expect rings_in("{functions} fn main() \{ {main} }").is_empty() == (threads < size)
+
+  // Fourteen threads that could each be any member are too many to line up.
+  expected = if threads < size { (0, 0) } else if size < 14 { (1, 0) } else { (0, size) }
+  expect counts("{functions} fn main() \{ {main} }") == expected
 }
 
 test "a loop or a recursion starts enough threads for any ring" {
@@ -269,15 +274,20 @@ test "members aren't brought together by a path that gets stuck" {
   expect rings_in(diners + source + `fn forever() { forever() }`).size == rings
 }
 
-// Whether each ring is confirmed.
-fn confirmations(source: Str, effort: Size = max_effort) -> List<Bool> {
-  find_rings(overlap.analyze(compile(source)), effort).all.map(ring => ring.is_confirmed())
+fn rings_with(source: Str, effort: Size = max_effort) -> Rings {
+  find_rings(overlap.analyze(compile(source)), effort)
+}
+
+// How many rings there are, and how many undecided waits.
+fn counts(source: Str, effort: Size = max_effort) -> (Int, Int) {
+  found = rings_with(source, effort)
+  (found.all.size, found.undecided.size)
 }
 
 test "a ring is only ever left out once it's ruled out, however little effort there is" {
   effort = 250 * each(0..80)
   real = `fn main() { spawn f(); spawn g(); h() }`
-  expect confirmations(diners + real, effort).size == 1
+  expect counts(diners + real, effort) is (1, 0) | (0, 3)
 
   // The shortest way back is impossible, and the next is real.
   detour = `
@@ -285,20 +295,20 @@ test "a ring is only ever left out once it's ruled out, however little effort th
     fn main() { t = spawn f(); u = spawn g(); far(); join t; t = spawn h(); join u; f() }
     `
   expect rings_in(diners + detour) == ["a b c e"]
-  found = find_rings(overlap.analyze(compile(diners + detour)), effort)
-  expect found.all.any(ring => ring.members.size == 4)
-}
-
-test "a ring that takes too much effort to confirm or rule out is marked" {
-  false_ring = `fn main() { t = spawn f(); u = spawn g(); join t; t = spawn h(); join u; f() }`
-  expect confirmations(diners + false_ring, effort: 0) == [false]
-  expect confirmations(diners + false_ring) == []
-  expect confirmations(`fn main() { t = spawn f(); with a { join t } }` + diners, 0) == [true]
+  found = rings_with(diners + detour, effort)
+  expect found.all.all(ring => ring.members.size == 4)
+  listed =
+    found.all.flat_map(ring => ring.members.map(member => copy member.wait)) + found.undecided
+  for member in rings_with(diners + detour).all[0].members {
+    expect listed.any(wait => wait.key() == member.wait.key())
+  }
 }
 
 test "a ring that can't happen isn't a lock cycle, even with no effort to rule it out" {
   false_ring = `fn main() { t = spawn f(); u = spawn g(); join t; t = spawn h(); join u; f() }`
-  expect find_rings(overlap.analyze(compile(diners + false_ring)), effort: 0).all.size == 0
+  expect counts(diners + false_ring, effort: 0) == (0, 3)
+  expect counts(diners + false_ring) == (0, 0)
+  expect counts(`fn main() { t = spawn f(); with a { join t } }` + diners, 0) == (1, 0)
 }
 
 test "a long ring is confirmed, whether its threads have a handle each or come from a pool" {
@@ -309,5 +319,5 @@ test "a long ring is confirmed, whether its threads have a handle each or come f
   main = each(spawns, "{spawns} {joins}", `while ? { t += spawn work() } join t`)
   functions = "{locks_for_round(size)} fn work() \{ {eats.join(" ")} }"
     + `fn eat(lock left, lock right) { with left { with right {} } }`
-  expect confirmations("{functions} fn main() \{ {main} }") == [true]
+  expect counts("{functions} fn main() \{ {main} }") == (1, 0)
 }

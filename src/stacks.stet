@@ -26,8 +26,8 @@ pub fn Tracer.meeting(edit self, a: Point, b: Point) -> (Stack, Stack) {
   @meeting_by(a, b, @thread_between(a, b), @thread_between(b, a))
 }
 
-// A stack for each member of a ring. Unless it's unconfirmed, they can all be running at once, and
-// no ring has the first thread twice.
+// A stack for each member of a ring. They can all be running at once, and no ring has the first
+// thread twice.
 pub fn Tracer.ring_stacks(edit self, ring: Ring) -> List<Stack> {
   if ring.lineup is some(lineup) { return lineup }
   members = ring.members
@@ -37,7 +37,7 @@ pub fn Tracer.ring_stacks(edit self, ring: Ring) -> List<Stack> {
     stacks.push(match member.withholds {
       :end_of(thread) => @stack_for(member.wait.point.context, :inside(thread))
       :lock(_) if ring.seat == :taken_by(at) => @first_thread_beside(member.wait, next)
-      :lock(_) if members.size == 2 and at == 1 => @meeting_of(next, member.wait).1
+      :lock(_) if at == 1 => @meeting_of(next, member.wait).1
       :lock(_) => @meeting_of(member.wait, next).0
     })
   }
@@ -92,6 +92,15 @@ fn Tracer.meeting_by(
 
   thread = beside_b else panic("the points overlap")
   (@stack_for(a.context, :under(thread)), @beside(b, thread))
+}
+
+// A stack with which another thread may be running beside the wait, if it has such a stack.
+pub fn Tracer.stack_in_company(edit self, wait: Wait) -> Stack {
+  if wait.timing.under.first_from(0) is some(thread) {
+    return @stack_for(wait.point.context, :under(thread))
+  }
+
+  @beside(wait.point, wait.timing.beside.first_from(0) else return @any_stack(wait.point))
 }
 
 pub fn Tracer.any_stack(self, point: Point) -> Stack { @completed(point.context, []) }

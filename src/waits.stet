@@ -59,6 +59,9 @@ pub fn Wait.withheld(self, analysis: Analysis) -> List<Resource> {
     + analysis.threads_in(@point.context).iter().map(thread => Resource.end_of(thread))
 }
 
+// The report tells two waits with the same key apart only by their threads and calls.
+pub fn Wait.key(self) -> (SiteId, Resource, LockSet) { (@site, @wants, @held) }
+
 // The claims use these in place of the code's own helpers, so that one slip can't change both.
 pub spec fn has_lock(wait: Wait, lock: LockId) -> Bool {
   wait.held.locks.has(lock) or wait.outer.locks.has(lock)

@@ -2,18 +2,15 @@
 # Runs the built program, $PROGRAM, on large programs of the shapes that strain each analysis.
 set -eu
 
-# Analyzes what an awk program prints.
-analyze() {
-  awk "BEGIN { $1 }" > large.par
-  "$PROGRAM" large.par > report || [ $? = 1 ]
-}
-
-# Also checks the report's last line, and that every cycle is confirmed.
+# Analyzes what an awk program prints, and checks the report's last line and the exit code.
 check() {
-  analyze "$2"
+  awk "BEGIN { $2 }" > large.par
+  code=0
+  "$PROGRAM" large.par > report || code=$?
   summary=$(tail -n 1 report)
   [ "$summary" = "$1" ] || { echo "expected '$1', but got '$summary' for: $2"; exit 1; }
-  if grep -q '^  unconfirmed' report; then echo "a cycle is unconfirmed in: $2"; exit 1; fi
+  case $1 in "$clean") expected=0 ;; "$clean, "*) expected=4 ;; *) expected=1 ;; esac
+  [ $code = $expected ] || { echo "expected exit code $expected, but got $code for: $2"; exit 1; }
 }
 
 clean='0 races, 0 lock cycles, 0 lock misuses'
@@ -67,8 +64,8 @@ check "$clean" 'n = 200; threads = 16
   print "fn main() {" spawns " }"'
 
 # 2^40 rings that each need more than the two threads that run at once. The effort has to run out,
-# and each cycle that's left has to say so.
-analyze 'n = 40
+# and none of them may be called a lock cycle.
+check "$clean, 161 undecided" 'n = 40
   for (i = 0; i <= n; i++) print "lock m" i ", left" i ", right" i
   print "fn two(lock a, lock b, lock c) { with a { with b {} } with b { with c {} } } fn f() {"
   for (i = 0; i < n; i++) {
@@ -76,8 +73,6 @@ analyze 'n = 40
   }
   print "with m" n " { with m0 {} } }"
   print "fn main() { while ? { t = spawn f() f() join t } }"'
-cycles=$(grep -c '^lock cycle' report)
-[ "$(grep -c '^  unconfirmed' report)" = "$cycles" ] || { echo "a false cycle isn't marked"; exit 1; }
 
 # 2,000 philosophers, all under one hold of a lock that two threads take.
 check '0 races, 1 lock cycle, 0 lock misuses' 'n = 2000
