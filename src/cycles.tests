@@ -1,6 +1,6 @@
 // Compares the lock cycles in the printed report of a random program with its runs.
 import ./explorer { Actor, Limits, Sightings, Spot }
-import ./printed { Cycle, Member }
+import ./printed { Cycle, Member, Report }
 import ./sketches { Sketch }
 
 fn cycles_in(sketch: Sketch) -> List<Cycle> { printed.report_for(sketch).cycles }
@@ -22,6 +22,25 @@ fn expect_closed(cycle: Cycle) {
 fn expect_each_wait_shown(cycles: [Cycle], real: Sightings) {
   shown = Set.of(cycles.flat_map(cycle => cycle.map(each => (each.line, copy each.withholds))))
   expect real.stuck.difference(shown).is_empty()
+}
+
+fn wait_of(member: Member) -> (Int, Text, Text) { (member.line, member.wants, member.holding) }
+
+// A report that ran out of effort still has each statement that waits in a real deadlock, and each
+// cycle of two. An undecided wait is listed once, in order, and isn't in a cycle too.
+fn expect_nothing_lost(hurried: Report, full: [Cycle], real: Sightings) {
+  shown = hurried.cycles.flat_map(cycle => copy cycle)
+  for (line, _) in real.stuck {
+    expect (shown + hurried.undecided).any(each => each.line == line)
+  }
+
+  for member in full.filter(cycle => cycle.size == 2).flat_map(cycle => copy cycle) {
+    expect shown.any(each => each.line == member.line and each.withholds == member.withholds)
+  }
+
+  waits = hurried.undecided.map(wait_of)
+  expect Set.of(waits).size == waits.size and waits.map(wait => wait.0).is_sorted()
+  expect not shown.any(member => waits.has(wait_of(member)))
 }
 
 // A cycle begins with a lock, and those that differ in one member are in that member's order.
@@ -140,19 +159,31 @@ data Tally {
   exact: Int = 0,
   crowded: Int = 0,
   long: Int = 0,
+  stuck_and_undecided: Int = 0,
 }
 
 const tangle_limits = Limits { threads: 6, states: 2000 }
 const banquet_limits = Limits { threads: 14, states: 2000 }
 
 fn check_program(sketch: Sketch, limits: Limits, edit tally: Tally) {
-  cycles = cycles_in(sketch)
-  for cycle in cycles { expect_closed(cycle) }
+  var cycles = cycles_in(sketch)
   expect_source_order(cycles)
-  expect cycles.all(cycle => cycle.count(each => is_first_thread(each.stack)) <= 1)
-
   real = explorer.explore(sketch, locks_exclude: true, limits: limits)
   expect_each_wait_shown(cycles, real)
+
+  // A cycle that's found with little effort has to be as real as any other.
+  hurried = printed.hurried_reports(sketch, [0, 10_000])
+  for report in hurried { expect_nothing_lost(report, cycles, real) }
+  for report in hurried {
+    expect_source_order(report.cycles)
+    for cycle in report.cycles { cycles.push_unique(cycle) }
+  }
+
+  for cycle in cycles { expect_closed(cycle) }
+  expect cycles.all(cycle => cycle.count(each => is_first_thread(each.stack)) <= 1)
+  tally.stuck_and_undecided += Int(
+    not real.stuck.is_empty() and not hurried[0].undecided.is_empty()
+  )
   tally.stuck += Int(not real.stuck.is_empty())
   tally.stuck_in_join += Int(real.stuck.any(((_, withheld)) => withheld.starts_with("thread ")))
 
@@ -190,6 +221,7 @@ test "the cycles that are shown match every interleaving of a random program" {
 
   // The programs have to be varied enough for that to mean something.
   expect tally.stuck >= 500 and tally.stuck_in_join >= 300 and tally.exact >= 300
+  expect tally.stuck_and_undecided >= 150
 }
 
 test "the cycles match every interleaving of a random program that passes locks" {

@@ -1,14 +1,16 @@
 // Runs the tool on a Sketch, and reads its report back from the words that it prints.
 import ./explorer { Access, Misuse, Spot }
 import ./lowering
-import ./overlap
+import ./overlap { Analysis }
 import ./parser
-import ./report
+import ./report { Findings }
+import ./rings
 import ./sketches { Line, Sketch }
 
 pub data Report {
   races: List<(Side, Side)> = [],
   cycles: List<Cycle> = [],
+  undecided: List<Member> = [],         // These don't say what they withhold.
   misuses: Map<Misuse, Text?> = Map(),  // With the thread and calls, if they're shown.
   guards: Map<Text, Text> = Map(),      // What's said of each variable.
 }
@@ -29,9 +31,28 @@ pub fn Member.spot(self) -> Spot {
 }
 
 pub fn report_for(sketch: Sketch) -> Report {
-  analysis = overlap.analyze(lowering.lower(parser.parse(sketch.text.join("\n"))))
+  analysis = analysis_of(sketch)
+  found = read_back(analysis, report.examine(analysis))
+  expect found.undecided.is_empty()
+  found
+}
+
+// A report for each amount of effort that the search for cycles is given.
+pub fn hurried_reports(sketch: Sketch, efforts: [Size]) -> List<Report> {
+  analysis = analysis_of(sketch)
+  findings = report.examine(analysis)
+  efforts.map(effort => {
+    read_back(analysis, Findings { ..findings, rings: rings.find_rings(analysis, effort) })
+  })
+}
+
+fn analysis_of(sketch: Sketch) -> Analysis {
+  overlap.analyze(lowering.lower(parser.parse(sketch.text.join("\n"))))
+}
+
+fn read_back(analysis: Analysis, findings: Findings) -> Report {
   var bytes = List<u8>(), found = Report {}
-  report.write(analysis, report.examine(analysis), piece => bytes.extend(piece))
+  report.write(analysis, findings, piece => bytes.extend(piece))
   for paragraph in bytes.utf8_lossy().split_text("\n\n") {
     lines = paragraph.lines()
     if lines[0].strip_prefix("race on ") is some(variable) {
@@ -44,6 +65,9 @@ pub fn report_for(sketch: Sketch) -> Report {
           at => member(names[at], lines[2 * at + 1], lines[2 * at + 2]),
         )
       )
+    } else if lines[0] == "undecided: these may wait in a lock cycle" {
+      expect found.undecided.is_empty()
+      found.undecided = lines[1..].chunks(2).map(pair => member("", pair[0], pair[1]))
     } else if lines[0].strip_prefix("misuse of lock ") is some(lock) {
       misuse = Misuse { line: line_of(lines[1]), lock, kind: misuse_kind(after(lines[1], "` ")) }
       expect not found.misuses.has(misuse)
