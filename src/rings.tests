@@ -321,3 +321,23 @@ test "a long ring is confirmed, whether its threads have a handle each or come f
     + `fn eat(lock left, lock right) { with left { with right {} } }`
   expect counts("{functions} fn main() \{ {main} }") == (1, 0)
 }
+
+// 2^size rings that each need more than the two threads that run at once, in locks that begin with
+// `name`. The function of that name runs them.
+fn ladder(name: Str, size: Int) -> Text {
+  rungs = List.filled_by(size, at => {
+    (low, high) = ("{name}{at}", "{name}{at + 1}")
+    ["{low}_left", "{low}_right"].map(side => nest("{low} {side}") + nest("{side} {high}")).join("")
+  })
+
+  locks = List.filled_by(size + 1, at => "lock {name}{at}, {name}{at}_left, {name}{at}_right")
+  "{locks.join(" ")} fn {name}_climb() \{ {rungs.join(" ")} {nest("{name}{size} {name}0")} }"
+    + "fn {name}() \{ while ? \{ t = spawn {name}_climb() {name}_climb() join t } }"
+}
+
+const small_effort = 2_000_000
+
+test "an easy ring is found after a hard part that shares no lock with it" {
+  main = `fn main() { spawn f() spawn g() spawn h() hard() }`
+  expect counts(ladder("hard", 40) + diners + main, small_effort) == (1, 161)
+}
