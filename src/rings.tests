@@ -341,3 +341,28 @@ test "an easy ring is found after a hard part that shares no lock with it" {
   main = `fn main() { spawn f() spawn g() spawn h() hard() }`
   expect counts(ladder("hard", 40) + diners + main, small_effort) == (1, 161)
 }
+
+// Like a ladder, but its false rings have as few as four members.
+fn wheel(name: Str) -> Text {
+  spokes = List.filled_by(36, at => nest("{name}{at / 3} {name}{(at / 3 + 1 + at % 3) % 12}"))
+  "lock {List.filled_by(12, at => "{name}{at}").join(", ")} fn {name}_turn() \{ {spokes.join("")} }"
+    + "fn {name}() \{ while ? \{ t = spawn {name}_turn() {name}_turn() join t } }"
+}
+
+test "hard parts never keep an easy ring from being found, wherever it stands among them" {
+  set_time_limit(120s)
+  (size, first_lock) = each((3, "m0"), (20, "m0"), (3, "hard0_5"))
+  names = List.filled_by(each(1, 6), id => "hard{id}_")
+  is_ladder = each(true, false)
+  var pieces = names.map(name => if is_ladder { ladder(name, 20) } else { wheel(name) })
+
+  locks = [first_lock] + List.filled_by(size - 1, at => "m{at + 1}")
+  easy =
+    List.filled_by(size, at => "fn e{at}() \{ {nest("{locks[at]} {locks[(at + 1) % size]}")} }")
+  pieces.insert(names.size * each(0, 1, 2) / 2, easy.join(" "))
+  spawns = (List.filled_by(size, at => "e{at}") + names).map(name => "spawn {name}()")
+  source = "{locks_for_round(size)} {pieces.join(" ")} fn main() \{ {spawns.join(" ")} }"
+  found = rings_with(source, small_effort)
+  expect found.all.map(ring => ring.members.size) == [size]
+  expect not found.undecided.is_empty()
+}
