@@ -6,6 +6,7 @@
 // Timing, no thread has to wait for a lock on the way.
 import bitset { BitSet }
 import graph { Graph }
+import ./budget { Effort, TooHard }
 import ./holding { ContextId, Hop, Point }
 import ./lock_set { LockSet }
 import ./overlap { Analysis }
@@ -13,15 +14,6 @@ import ./program { Frame, HandleId, NodeId, Stack, ThreadId }
 
 // A member: where it can wait, what it holds there, and which kind of thread it has to be, if any.
 pub data Role { points: List<Point>, held: LockSet, thread: ThreadId? }
-
-// The answer can take exponential time, so there's a limit to the steps that are spent on it.
-pub data Effort { left: Int }
-pub data TooHard {}
-
-pub fn Effort.spend(edit self, steps: Size) {
-  if steps > @left { fail TooHard {} }
-  @left -= steps
-}
 
 // Ten threads that can each be any of ten members make 252 Crews.
 const max_rivals = 300

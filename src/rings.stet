@@ -3,13 +3,16 @@
 // Each wait makes an edge from every resource that it withholds to the one that it wants. A ring is
 // a cycle whose waits can all coincide. There may be exponentially many, so this only finds enough
 // to show every statement that can wait in a ring, with all that it can withhold there.
+part covering
+
 import bitset { BitSet }
 import graph { Graph }
 import splitmix
+import ./budget { Effort }
 import ./headcount { Count, Headcount }
 import ./holding { ContextId }
 import ./holds
-import ./lineups { Effort, Role }
+import ./lineups { Role }
 import ./overlap { Analysis }
 import ./program { LockId, Program, Stack }
 import ./syntax { SiteId }
@@ -85,6 +88,7 @@ type Search {
   lock_count: Size,
   resource_count: Size,  // What's added to a number to make the second one.
   leaving: List<List<EdgeId>>,  // For each number.
+  component: List<u32>,  // For each resource. A ring stays in one.
   longest: List<Count>,  // For each resource, the most members that a ring through it can have.
   ruled_out: BitSet = BitSet(),  // Edges that are known to be in no ring.
 }
@@ -133,14 +137,6 @@ pub data Rings {
   split: Analysis?,       // If threads run under outer locks, the points above are this one's.
 }
 
-// The rings that a Search has found so far.
-type Cover {
-  search: Search,
-  analysis: read Analysis,
-  rings: List<Ring> = [],
-  shown: Set<(SiteId, Resource, Resource)> = Set(),  // With what's withheld and wanted there.
-}
-
 // The steps that may go into confirming the rings of one program, which take a few seconds.
 const max_effort = 400_000_000
 const steps_per_edge = 5
@@ -155,56 +151,6 @@ pub fn find_rings(analysis: Analysis, effort: Size = max_effort) -> Rings {
   }
 
   Rings { all: in_source_order(all, analysis.code), undecided, split }
-}
-
-// Finds a ring for each statement, and each thing that it withholds, that no earlier ring shows.
-fn find_cover(take search: Search, analysis: Analysis, effort: Size) -> (List<Ring>, List<Wait>) {
-  var cover = Cover { search, analysis }, saved: Int = effort
-  for id in copy cover.search.starts {
-    // One hard search mustn't use up the effort of all the rest.
-    var share = Effort { left: saved - saved / 2 }
-    cover.decide(id, edit share) catch _ {}
-    saved = saved / 2 + share.left
-  }
-
-  undecided = cover.undecided()
-  (take cover.rings, undecided)
-}
-
-// Whether an edge is still to be shown in a ring or ruled out.
-fn Cover.is_open(self, id: EdgeId) -> Bool {
-  wait = @search.wait_of(id)
-  not @search.ruled_out.has(id)
-    and not @shown.has((wait.site, @search.edges[id].withholds, wait.wants))
-}
-
-// If the effort runs out, the edge stays open.
-fn Cover.decide(edit self, id: EdgeId, edit effort: Effort) {
-  if not @is_open(id) { return }
-  match @search.ring_through(id, @analysis, edit effort) {
-    some(ring) => @add(ring)
-    none => @search.ruled_out.add(id)
-  }
-}
-
-fn Cover.add(edit self, take ring: Ring) {
-  for member in ring.members {
-    @shown.add((member.wait.site, member.withholds, member.wait.wants))
-  }
-
-  @rings.push(ring)
-}
-
-// The waits of the open edges, without those that read like a ring's member or like each other.
-fn Cover.undecided(self) -> List<Wait> {
-  var listed = Set.of(@rings.flat_map(ring => ring.members.map(member => member.wait.key())))
-  var undecided = List<Wait>()
-  for id in @search.starts.filter(each => @is_open(each)).sorted() {
-    wait = @search.wait_of(id)
-    if listed.add(wait.key()) { undecided.push(wait) }
-  }
-
-  undecided
 }
 
 // Sorts rings by their first members, except that those which differ in just one member are in the
@@ -278,6 +224,7 @@ fn Search.new(analysis: Analysis) -> Search {
     lock_count: code.locks.size,
     resource_count,
     leaving,
+    component,
     longest,
   }
 }
@@ -545,8 +492,7 @@ fn Search.shortest_cycle(self, start: EdgeId, choices: Choices) -> List<EdgeId>?
   claim if result is some(cycle) { @is_closed(cycle) }
 
   goal = @edges[start].source
-  is_lockless = (@edges[start].withholds, @wait_of(start).wants) is (:end_of(_), :end_of(_))
-  first: Size = @edges[start].target + if is_lockless { @resource_count } else { 0 }
+  first = @first_number(start)
   var reached_by = Map.of_pairs([(first, start)]), queue = Deque<Size>()
   queue.push_back(first)
   while queue.pop_front() is some(resource) {
@@ -566,6 +512,12 @@ fn Search.shortest_cycle(self, start: EdgeId, choices: Choices) -> List<EdgeId>?
   }
 
   none
+}
+
+// Where the way back to `start` begins.
+fn Search.first_number(self, start: EdgeId) -> Size {
+  is_lockless = (@edges[start].withholds, @wait_of(start).wants) is (:end_of(_), :end_of(_))
+  @edges[start].target + if is_lockless { @resource_count } else { 0 }
 }
 
 // Whether each number was reached by an edge that wants the resource which it stands for.

@@ -1,0 +1,46 @@
+// Limits the work that can take exponential time. It's counted in steps and never by the clock, so
+// a program always gets the same answer.
+
+pub data Effort { left: Int }
+pub data TooHard {}
+
+// Work that can't be paid for uses up what's left, since it may have been done already.
+pub fn Effort.spend(edit self, steps: Size) {
+  if steps > @left {
+    @left = 0
+    fail TooHard {}
+  }
+
+  @left -= steps
+}
+
+// Gives each of `count` jobs a share in turn, and takes back what it doesn't spend. Half of the
+// effort is reserved for them equally, so no job can starve another. Each may also use a quarter of
+// what's spare, so the most promising should come first.
+pub fn Effort.share_out(edit self, count: Size, run: fn(Size, edit Effort)) {
+  if count == 0 { return }
+  reserved = @left / 2 / count
+  for job in 0..count {
+    waiting = count - job
+    spare = @left - reserved * waiting
+    var share = Effort { left: reserved + spare / min(waiting, 4) }
+    @left -= share.left
+    run(job, edit share)
+    @left += share.left
+  }
+}
+
+test "each job gets half of an equal share at least, and they spend no more than there is" (
+  total: u32,
+  appetites: List<u32>,
+) {
+  var effort = Effort { left: total }, spent = 0
+  effort.share_out(appetites.size, (job, edit share) => {
+    expect share.left >= Int(total) / 2 / appetites.size
+    before = share.left
+    share.spend(appetites[job]) catch _ {}
+    spent += before - share.left
+  })
+
+  expect effort.left >= 0 and spent + effort.left == total
+}
