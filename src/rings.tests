@@ -1,3 +1,4 @@
+import random
 import ./samples { compile }
 
 // Each ring, as the resources that its members withhold.
@@ -365,4 +366,26 @@ test "hard parts never keep an easy ring from being found, wherever it stands am
   found = rings_with(source, small_effort)
   expect found.all.map(ring => ring.members.size) == [size]
   expect not found.undecided.is_empty()
+}
+
+// Each thread takes pairs of 60 locks that are close together, in order. The first also takes the
+// two ends in the wrong order, which makes rings that need about all of the threads.
+fn nearly_ordered(seed: Int, threads: Int) -> Text {
+  var rng = random.new(seed)
+  functions = List.filled_by(threads, id => {
+    pairs = List.filled_by(40, _ => {
+      low = rng.below(59)
+      nest("m{low} m{min(low + 1 + rng.below(4), 59)}")
+    })
+
+    "fn t{id}() \{ {pairs.join(" ")} {if id == 0 { nest("m59 m0") } else { "" }} }"
+  })
+
+  spawns = List.filled_by(threads, id => "spawn t{id}()").join(" ")
+  "{locks_for_round(60)} {functions.join(" ")} fn main() \{ {spawns} spawn f() spawn g() h() }"
+}
+
+test "the search ends when its effort does, however the threads and locks fall" {
+  found = rings_with(nearly_ordered(each(0..4), threads: each(16, 17, 18)) + diners, small_effort)
+  expect found.all.count(ring => ring.members.size == 3) == 1
 }
