@@ -31,8 +31,12 @@
 ## Other rules
 - A race is reported once for each variable and pair of statements, with one example of the locks
   and the calls. A statement that two threads can run may race with itself.
-- Not every lock cycle is listed, since there can be exponentially many. There are enough to show
-  each statement that can wait in one, with each lock or thread's end that it can withhold there.
+- Not every lock cycle is listed, since there can be exponentially many. Unless the effort runs out,
+  there are enough to show each statement that can wait in one, with each lock or thread's end that
+  it can withhold there.
+- A wait isn't listed as undecided if a cycle shows it as a member, or shows its statement waiting
+  for the same thing and withholding all that was in doubt. Its thread and calls are one way to get
+  there, beside another thread if there can be one.
 - A cycle is written from a member that withholds a lock. Cycles are in the source order of their
   first members, except that those which differ in just one member are in that member's order.
 - In any cycle, the thread that the run begins with is shown for one member at most. If several

@@ -13,12 +13,13 @@ type Cover {
 // Also returns the waits that are left undecided.
 //
 // The edges are taken in order for as long as `effort` lasts, which is to the end for most
-// programs. Half as much again is kept back, so that a hard edge doesn't leave the rest with
+// programs. A third as much again is kept back, so that a hard edge doesn't leave the rest with
 // nothing.
 fn find_cover(take search: Search, analysis: Analysis, effort: Size) -> (List<Ring>, List<Wait>) {
   var cover = Cover { search, analysis }, steps = Effort { left: effort }
   cover.decide_in_order(edit steps) catch _ {
-    steps.left += effort / 2
+    steps.left += effort / 3
+    cover.find_pairs()
     cover.decide_fairly(edit steps)
   }
 
@@ -30,13 +31,38 @@ fn Cover.decide_in_order(edit self, edit effort: Effort) {
   for id in copy @search.starts { @decide(id, edit effort) }
 }
 
+// Finds the rings of two through the open edges. That takes no search, so it's never given up.
+fn Cover.find_pairs(edit self) {
+  by_ends = List<EdgeId>
+    .filled_by(@search.edges.size, id => id)
+    .group_by(id => (@search.edges[id].source, @search.edges[id].target))
+
+  for id in copy @search.starts {
+    if not @is_open(id) { continue }
+    ways_back = by_ends.get(@search.ends_of_way_back(id)) else continue
+    if ways_back.any(other => @search.is_pair(id, other)) {
+      // A pair is the shortest ring there can be, so it's the first that's tried.
+      var unlimited = Effort { left: Int.max_value() }
+      @decide(id, edit unlimited) catch _ { panic("a pair is found at once") }
+    }
+  }
+}
+
+fn Search.is_pair(self, id: EdgeId, other: EdgeId) -> Bool {
+  not @ruled_out.has(other) and can_coincide(@wait_of(id), @wait_of(other))
+}
+
 // Shares the effort among the components of the lock order, and each one's among its open edges. A
-// short ring is the cheapest to confirm and the likeliest to happen, so those come first.
+// short ring is the cheapest to confirm and the likeliest to happen, so those come first. The pairs
+// have been found already, so an edge that's in no longer ring is in none.
 fn Cover.decide_fairly(edit self, edit effort: Effort) {
-  open = @open_edges()
-  sizes = @search.long_ring_sizes(open)
-  parts = open
-    .sorted_by(id => sizes.get(id) else 2)
+  sizes = @search.long_ring_sizes(@open_edges())
+  for id in @open_edges() {
+    if not sizes.has(id) { @search.ruled_out.add(id) }
+  }
+
+  parts = @open_edges()
+    .sorted_by(id => sizes.get(id) else panic("the rest are ruled out"))
     .group_by(id => @search.component[@search.edges[id].source])
     .values()
 
@@ -47,17 +73,18 @@ fn Cover.decide_fairly(edit self, edit effort: Effort) {
   })
 }
 
-// For each of these edges that's in a ring of three or more by the lock order alone, the fewest
-// members that such a ring has.
+// For each of these edges that the lock order and the count of threads allow in a ring of three or
+// more, the fewest members that such a ring has.
 fn Search.long_ring_sizes(self, ids: [EdgeId]) -> Map<EdgeId, Int> {
   order = Graph.of(@leaving, (edges, leaving) => {
     for target in Set.of(leaving.map(id => @edges[id].target)) { edges.add(target) }
   })
 
   var sizes = Map<EdgeId, Int>()
-  for (first, goal), alike in ids.group_by(id => (@first_number(id), @edges[id].source)) {
-    length = detour_length(order, first, goal) else continue
-    for id in alike { sizes[id] = length + 1 }
+  for (first, goal), alike in ids.group_by(id => @ends_of_way_back(id)) {
+    size = 1 + (detour_length(order, first, goal) else continue)
+    if @longest[goal] is some(most) and size > most { continue }
+    for id in alike { sizes[id] = size }
   }
 
   sizes

@@ -178,7 +178,7 @@ fn Solver.summarize(edit self, context: ContextId) -> Bool {
 
 // Keeps a Crew unless one of its rivals beats it, and drops those that it beats.
 fn Solver.admit(edit self, edit rivals: List<CrewId>, id: CrewId) -> Bool {
-  @effort.spend((1 + rivals.size) * (1 + @roles.size / 64))
+  @effort.spend((1 + rivals.size / 3) * (1 + @roles.size / 64))
   if rivals.any(rival => @crews[rival].beats(@crews[id])) { return false }
   rivals.retain(rival => not @crews[id].beats(@crews[rival]))
   if rivals.size == max_rivals { fail TooHard {} }

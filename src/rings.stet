@@ -137,9 +137,12 @@ pub data Rings {
   split: Analysis?,       // If threads run under outer locks, the points above are this one's.
 }
 
-// The steps that may go into confirming the rings of one program, which take a few seconds.
+// The steps that the search may take in order, which last three or four seconds.
 const max_effort = 400_000_000
-const steps_per_edge = 5
+
+// What it costs to look at a resource's edges, and to take up one member of a cycle.
+const resource_steps = 4
+const member_steps = 20
 
 pub fn find_rings(analysis: Analysis, effort: Size = max_effort) -> Rings {
   search = Search(analysis)
@@ -274,16 +277,14 @@ spec fn is_original(edge: Edge, all_waits: [Wait], lock_count: Int, resource_cou
 // several can't share a hold or be there at once, it does without one of them. If even the shortest
 // way needs more threads than there are, so do the rest.
 fn Search.ring_through(self, start: EdgeId, analysis: Analysis, edit effort: Effort) -> Ring? {
-  var untried: List<Choices> = [Choices { kept: [start] }], is_doubted = false
+  var untried: List<Choices> = [Choices { kept: [start] }]
   while untried.pop() is some(choices) {
-    if is_doubted {
-      effort.spend(@edges.size * choices.kept.size * steps_per_edge)
-    }
-
-    cycle = @from_a_lock(@shortest_cycle(start, choices) else continue)
+    effort.spend(choices.kept.size + choices.dropped.size + choices.needed.size)
+    cycle = @from_a_lock(@shortest_cycle(start, choices, edit effort) else continue)
     if @longest[@edges[start].source] is some(most) and cycle.size > most { continue }
     members = cycle.map(id => @member(id))
-    if first_clash(members) is some(clash) {
+    effort.spend(member_steps * cycle.size)
+    if first_clash(members, edit effort) is some(clash) {
       untried.push(choices.without([cycle[clash]]))
       untried.push(Choices { ..choices, kept: choices.kept + [cycle[clash]] })
       continue
@@ -300,12 +301,12 @@ fn Search.ring_through(self, start: EdgeId, analysis: Analysis, edit effort: Eff
     if cycle.size == 2 { return @with_seat(Ring { members }, cycle, analysis) }
     lineup = lineups.find_lineup(analysis, cycle.map(id => @role(id)), edit effort)
     if lineup is not none { return Ring { members, lineup } }
-    is_doubted = true
 
     // Each branch leaves to the earlier ones the rings that do without their members.
     var rest = copy choices
     for id in cycle {
       if id == start or rest.needed.has(id) { continue }
+      effort.spend(rest.dropped.size + rest.needed.size)
       untried.push(rest.without(@lookalikes(id)))
       rest.needed.extend(@lookalikes(id))
     }
@@ -419,7 +420,7 @@ fn Search.seating(self, cycle: [EdgeId], at: Size, analysis: Analysis) -> Ring? 
     }
 
     if members.size == cycle.size
-        and first_clash(members) is none
+        and can_coincide(members[0].wait, members[1].wait)
         and first_crowd(members) is none {
       return Ring { members, seat: :taken_by(at) }
     }
@@ -465,19 +466,20 @@ fn Search.from_a_lock(self, cycle: [EdgeId]) -> List<EdgeId> {
 }
 
 // Returns the position of a member that can't coincide with a later one.
-fn first_clash(members: [Member]) -> Size? {
-  claim if result is none {
+fn first_clash(members: [Member], edit effort: Effort) -> Size? {
+  claim if succeeds and result is none {
     every j in 0..members.size {
       every i in 0..j { can_coincide(members[i].wait, members[j].wait) }
     }
   }
 
   // A clash that isn't real would lose a deadlock.
-  claim if result is some(i) {
+  claim if succeeds and result is some(i) {
     any j in i + 1..members.size { not can_coincide(members[i].wait, members[j].wait) }
   }
 
   for j, later in members {
+    effort.spend(j)
     if members[..j].find_where(earlier => not can_coincide(earlier.wait, later.wait)) is some(i) {
       return i
     }
@@ -487,24 +489,30 @@ fn first_clash(members: [Member]) -> Size? {
 }
 
 // Searches breadth first for a cycle that begins with `start`, and has a lock in it.
-fn Search.shortest_cycle(self, start: EdgeId, choices: Choices) -> List<EdgeId>? {
+fn Search.shortest_cycle(
+  self,
+  start: EdgeId,
+  choices: Choices,
+  edit effort: Effort,
+) -> List<EdgeId>? {
   require @edges[start].target < @resource_count  // No search starts at a copy.
-  claim if result is some(cycle) { @is_closed(cycle) }
+  claim if succeeds and result is some(cycle) { @is_closed(cycle) }
 
-  goal = @edges[start].source
-  first = @first_number(start)
+  (first, goal) = @ends_of_way_back(start)
   var reached_by = Map.of_pairs([(first, start)]), queue = Deque<Size>()
   queue.push_back(first)
   while queue.pop_front() is some(resource) {
     invariant @is_trail(reached_by)
     invariant every number in queue { reached_by.has(number) }
 
+    effort.spend(resource_steps)
     for id in @leaving[resource] {
       invariant @is_trail(reached_by) and reached_by.has(resource)
       invariant every number in queue { reached_by.has(number) }
 
       target = @edges[id].target
-      if reached_by.has(target) or not @is_allowed(id, choices) { continue }
+      effort.spend(1)
+      if reached_by.has(target) or not @is_allowed(id, choices, edit effort) { continue }
       reached_by[target] = id
       if target == goal { return @path_to(id, start, reached_by) }
       queue.push_back(target)
@@ -514,10 +522,10 @@ fn Search.shortest_cycle(self, start: EdgeId, choices: Choices) -> List<EdgeId>?
   none
 }
 
-// Where the way back to `start` begins.
-fn Search.first_number(self, start: EdgeId) -> Size {
+// The numbers at which a way back to `start` begins and ends.
+fn Search.ends_of_way_back(self, start: EdgeId) -> (Size, Size) {
   is_lockless = (@edges[start].withholds, @wait_of(start).wants) is (:end_of(_), :end_of(_))
-  @edges[start].target + if is_lockless { @resource_count } else { 0 }
+  (@edges[start].target + if is_lockless { @resource_count } else { 0 }, @edges[start].source)
 }
 
 // Whether each number was reached by an edge that wants the resource which it stands for.
@@ -552,10 +560,14 @@ fn Search.path_to(
   path.reversed()
 }
 
-fn Search.is_allowed(self, id: EdgeId, choices: Choices) -> Bool {
-  not @ruled_out.has(id)
-    and not choices.dropped.has(id)
-    and choices.kept.all(kept => kept == id or can_coincide(@wait_of(kept), @wait_of(id)))
+fn Search.is_allowed(self, id: EdgeId, choices: Choices, edit effort: Effort) -> Bool {
+  if @ruled_out.has(id) or choices.dropped.has(id) { return false }
+  for kept in choices.kept {
+    effort.spend(1)
+    if kept != id and not can_coincide(@wait_of(kept), @wait_of(id)) { return false }
+  }
+
+  true
 }
 
 fn Search.wait_of(self, id: EdgeId) -> read Wait { @waits[@edges[id].wait] }

@@ -389,3 +389,20 @@ test "the search ends when its effort does, however the threads and locks fall" 
   found = rings_with(nearly_ordered(each(0..4), threads: each(16, 17, 18)) + diners, small_effort)
   expect found.all.count(ring => ring.members.size == 3) == 1
 }
+
+test "a cycle of two is decided, and a wait that's in no ring is left out, with no effort at all" {
+  lock = each("a", "hard3")
+  (gate, rings) = each(("", 1), ("gate", 0))
+  pair = "fn p() \{ {nest("{gate} {lock} b")} } fn q() \{ {nest("{gate} b {lock}")} }"
+  main = "fn main() \{ spawn p() spawn q() spawn hard() {nest("c hard0")} }"
+
+  // The ladder has 33 waits of its own.
+  expect counts("{ladder("hard", 8)} {pair} {main}", effort: 0) == (rings, 33)
+}
+
+test "a cycle of two is decided among the locks of a longer ring" {
+  (gate, expected) = each(("", (1, 2)), ("gate", (0, 3)))
+  others = "fn ab() \{ {nest("{gate} a b")} } fn ba() \{ {nest("{gate} b a")} }"
+  main = `fn main() { spawn ab() spawn ba() spawn g() h() }`
+  expect counts(diners + others + main, effort: 0) == expected
+}
