@@ -24,3 +24,24 @@ expect_line() {
 expect_exit 1 "$here/nearly-ordered.par"
 expect_line out 'waits for m9, holding m15$'
 expect_line out '^0 races, [1-9][0-9]* lock cycles, 0 lock misuses, [0-9]+ undecided$'
+
+expect_refusal() {
+  expect_exit 4 "$@"
+  expect_line err '`f[0-9]*` .* too many sets of locks'
+  [ ! -s out ] || { echo "$*: something was printed before the refusal"; exit 1; }
+}
+
+# Writes a chain of $1 functions that each call the next with and without a lock, and then run $2.
+chain() {
+  awk -v n="$1" -v last="$2" 'BEGIN {
+    print "shared x lock a, b, gate"
+    for (i = 0; i < n; i++) {
+      call = "f" i + 1 "()"
+      print "lock m" i " fn f" i "() { if ? { with m" i " { " call " } } else { " call " } }"
+    }
+    print "fn f" n "() { " last " } fn main() { spawn f0(); f0() }"
+  }' > sets.par
+}
+
+chain 18 'x += 1'
+expect_refusal sets.par
