@@ -1,9 +1,6 @@
 # Notes
 
 ## Open questions
-- Should the rest of the search have a limit too? README.md names two kinds of program that can run
-  for minutes or far longer. We let them run. The alternative is to stop after a fixed effort and say
-  what wasn't checked, which needs an exit code of its own.
 - Does rule 4 have to hold in a program that misuses the outer lock? After `if ? { acquire gate;
   spawn two() }`, the starter's next statements are reported in a cycle with `two`'s `with gate`,
   although it holds `gate` whenever `two` runs. We leave that, since the misuse that's reported

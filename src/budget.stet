@@ -1,8 +1,15 @@
 // Limits the work that can take exponential time. It's counted in steps and never by the clock, so
 // a program always gets the same answer.
 
+// What each kind of work may take. A step is weighed so that this lasts three seconds or a little
+// more, and slow/limits.sh times that. A program that's quicker mustn't run out.
+pub const max_steps = 400_000_000
+
 pub data Effort { left: Int }
 pub data TooHard {}
+
+// The effort ran out on the sets of locks, and this function has the most.
+pub data TooManySets { function: Text, are_arguments: Bool = false }
 
 // Work that can't be paid for uses up what's left, since it may have been done already.
 pub fn Effort.spend(edit self, steps: Size) {

@@ -3,6 +3,7 @@
 // A function is analyzed once for each set of locks that it's entered with, which makes a context.
 // Paths aren't merged either: a node keeps each set that reaches it, unless that's redundant.
 import bitset { BitSet }
+import ./budget { Effort, TooManySets }
 import ./lock_set { LockSet }
 import ./program { FunctionId, Node, NodeId, Program, ThreadId }
 
@@ -37,7 +38,12 @@ pub const main_context: ContextId = 0
 
 type Arrival { point: Point, held: LockSet }
 
+// What each of these costs, with the work that later analyses do for it.
+const context_steps = 400
+const arrival_steps = 15
+
 type Solver {
+  effort: Effort,
   contexts: List<Context> = [],
   ids: Map<(FunctionId, LockSet), ContextId> = Map(),
   pending: Heap<Arrival> = Heap(),
@@ -45,13 +51,22 @@ type Solver {
 
 // Returns every context that a run can enter.
 pub fn find_contexts(code: Program) -> List<Context> {
-  var solver = Solver {}
-  _ = solver.enter(code, code.threads[program.main_thread], LockSet())
-  while solver.pending.pop(is_sooner) is some(arrival) {
-    solver.visit(code, arrival.point, arrival.held)
+  // A program isn't refused for its size, so one pass over it is free.
+  one_pass = code.functions.sum(function => context_steps + 3 * arrival_steps * function.nodes.size)
+  var solver = Solver { effort: Effort { left: budget.max_steps + one_pass } }
+  solver.solve(code) catch _ { fail too_many_sets(code, solver.contexts) }
+  solver.contexts
+}
+
+// Names the function that has the most sets at one node, over all of its contexts.
+pub fn too_many_sets(code: Program, contexts: [Context]) -> TooManySets {
+  var counts = code.functions.map(function => List.filled(function.nodes.size, 0))
+  for context in contexts {
+    for node, sets in context.held { counts[context.function][node] += sets.size }
   }
 
-  solver.contexts
+  worst = counts.find_max_by(by_node => by_node.max() else 0) else panic("there's a main")
+  TooManySets { function: code.functions[worst].name }
 }
 
 // Calls `visit` for each node that a run can reach, with the sets of locks that may be held there.
@@ -81,7 +96,13 @@ fn is_sooner(a: Arrival, b: Arrival) -> Bool {
     < (-b.point.context, b.point.node, b.held.locks.size)
 }
 
+fn Solver.solve(edit self, code: Program) {
+  _ = @enter(code, code.threads[program.main_thread], LockSet())
+  while @pending.pop(is_sooner) is some(arrival) { @visit(code, arrival.point, arrival.held) }
+}
+
 fn Solver.visit(edit self, code: Program, point: Point, held: LockSet) {
+  @effort.spend(@contexts[point.context].held[point.node].size * (1 + held.locks.size) / 4)
   edit known = @contexts[point.context].held[point.node]
   if lock_set.is_redundant(held, known) { return }
   is_first = known.is_empty()
@@ -114,6 +135,7 @@ fn Solver.visit(edit self, code: Program, point: Point, held: LockSet) {
 
 fn Solver.enter(edit self, code: Program, function: FunctionId, held: LockSet) -> ContextId {
   if @ids.get((function, held)) is some(known) { return known }
+  @effort.spend(context_steps + code.functions[function].nodes.size)
   context = @contexts.size
   @ids[(function, held)] = context
   @contexts.push(Context {
@@ -129,6 +151,7 @@ fn Solver.enter(edit self, code: Program, function: FunctionId, held: LockSet) -
 fn Solver.go_on(edit self, code: Program, point: Point, held: LockSet) {
   @contexts[point.context].passable.add(point.node)
   for node in @node_at(code, point).next {
+    @effort.spend(arrival_steps + held.locks.size)
     @pending.push(Arrival { point: Point { ..point, node }, held }, is_sooner)
   }
 }

@@ -11,6 +11,7 @@
 // alias have those locks by the same holds.
 import bitset { BitSet }
 import graph { Graph }
+import ./budget { Effort, TooManySets }
 import ./holding { Context, ContextId, Link, Point }
 import ./lock_set { LockSet }
 import ./overlap { Analysis, Sharers, Timing }
@@ -25,8 +26,13 @@ data Way { target: ContextId, rank: Size }
 // A way that's still to be taken from `source`, which is one of the new contexts.
 data Step { way: Way, source: ContextId }
 
+// What it costs to add a link, and to copy a node's set of locks to a new context.
+const link_steps = 100
+const set_steps = 20
+
 type Splitter {
   analysis: read Analysis,
+  effort: Effort,
   contested: Set<LockId>,
   escapes: Escapes,
   ways_out: List<List<Way>>,
@@ -47,14 +53,14 @@ pub fn split(analysis: Analysis, goals: [ContextId]) -> Analysis? {
   if contested.is_empty() { return none }
   var splitter = Splitter {
     analysis,
+    effort: Effort { left: budget.max_steps + analysis.contexts.sum(cost_of_splitting) },
     contested,
     escapes: find_escapes(analysis),
     ways_out: ways_toward(analysis.contexts, goals),
     alias_count: analysis.code.threads.size,
   }
 
-  _ = splitter.enter(holding.main_context, LockSet())
-  while splitter.pending.pop(is_sooner) is some(step) { splitter.follow(step) }
+  splitter.solve() catch _ { fail splitter.too_many_sets() }
   if splitter.sharers.by_lock.is_empty() { return none }
 
   contexts = splitter.ids.map(((old_id, outer), id) => {
@@ -140,6 +146,42 @@ fn is_sooner(a: Step, b: Step) -> Bool {
   (a.way.target, a.way.rank, a.source) < (b.way.target, b.way.rank, b.source)
 }
 
+// A context's first part is free, since a program isn't refused for its size.
+fn cost_of_splitting(context: Context) -> Int {
+  link_steps * context.links.size + cost_of_copying(context)
+}
+
+fn cost_of_copying(context: Context) -> Int { set_steps * context.held.sum(sets => sets.size) }
+
+fn Splitter.solve(edit self) {
+  _ = @enter(holding.main_context, LockSet())
+  while @pending.pop(is_sooner) is some(step) { @follow(step) }
+
+  // Each context and each of its waits will have a Timing, with a bit for each alias.
+  var seen = BitSet()
+  for (old_id, _) in @ids.keys() {
+    if not seen.add(old_id) {
+      @effort.spend((1 + @wait_count(old_id)) * @alias_count / 128)
+    }
+  }
+}
+
+fn Splitter.wait_count(self, old_id: ContextId) -> Int {
+  var count = 0
+  for at, node in @analysis.function_of(old_id).nodes {
+    if node.action is :acquire(_) | :join(_) { count += @analysis.contexts[old_id].held[at].size }
+  }
+
+  count
+}
+
+fn Splitter.too_many_sets(self) -> TooManySets {
+  var counts = List.filled(@analysis.code.functions.size, 0)
+  for (old_id, _) in @ids.keys() { counts[@analysis.contexts[old_id].function] += 1 }
+  worst = counts.find_max_by(count => count) else panic("there's a main")
+  TooManySets { function: @analysis.code.functions[worst].name }
+}
+
 fn Splitter.follow(edit self, step: Step) {
   target = @analysis.contexts[step.way.target]
   spawn = target.links[step.way.rank].source
@@ -173,12 +215,14 @@ fn Splitter.new_aliases(edit self, under: LockSet) -> List<program.ThreadId> {
 }
 
 fn Splitter.add(edit self, way: Way, take link: Link, outer: LockSet) {
+  @effort.spend(link_steps)
   id = @enter(way.target, outer)
   @links[id].push((way.rank, link))
 }
 
 fn Splitter.enter(edit self, old_id: ContextId, outer: LockSet) -> ContextId {
   if @ids.get((old_id, outer)) is some(known) { return known }
+  @effort.spend(cost_of_copying(@analysis.contexts[old_id]))
   id = @links.size
   @ids[(old_id, outer)] = id
   @links.push([])

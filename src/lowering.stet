@@ -2,6 +2,7 @@
 //
 // A function gets a graph for each combination of locks and shared variables that it's passed, so
 // the analyses never meet a parameter.
+import ./budget { Effort, TooManySets }
 import ./parser { Mistake }
 import ./program { Access, Action, FunctionId, HandleId, LockId, Node, NodeId, Program, ThreadId }
 import ./syntax { Argument, Branch, Call, Expression, Keeper, Module, Name, SiteId, Statement }
@@ -46,6 +47,10 @@ type Builder {
   blocks: List<(SiteId, LockId)> = [],  // The enclosing `with` blocks, outermost first.
 }
 
+// What each of these adds to the cost of a graph, with the work that the analyses do for it.
+const node_steps = 50
+const argument_steps = 100
+
 pub fn lower(module: Module) -> Program {
   var globals = declare_globals(module)
   check_functions(module, globals)
@@ -60,10 +65,21 @@ pub fn lower(module: Module) -> Program {
   globals.threads[main] = program.main_thread
 
   // Building one instance may ask for more.
-  var functions = List<program.Function>()
+  var functions = List<program.Function>(), effort = Effort { left: budget.max_steps }
+  var counts = List.filled(module.functions.size, 0)
   while globals.instances.get(functions.size) is some(next) {
     instance = copy next
     nodes = build(module, instance, edit globals)
+    counts[instance.index] += 1
+
+    // A program isn't refused for its size, so each function's first graph is free.
+    if counts[instance.index] > 1 {
+      effort.spend(node_steps * nodes.size + argument_steps * instance.arguments.size) catch _ {
+        worst = counts.find_max_by(count => count) else panic("there's a main")
+        fail TooManySets { function: module.functions[worst].name.text, are_arguments: true }
+      }
+    }
+
     functions.push(program.Function { name: instance_name(module, instance), nodes })
   }
 

@@ -23,7 +23,7 @@ table action_name(action: Action) -> Str {
 }
 
 fn mistake_in(body: Str) -> Text {
-  _ = lower_main(body) catch e { return e.message }
+  _ = lower_main(body) catch Mistake(e) { return e.message }
   "none"
 }
 

@@ -3,10 +3,11 @@ import cli
 import io
 import scan
 import system
+import ./budget { TooManySets }
 import ./listings
 import ./lowering
 import ./overlap { Analysis }
-import ./parser
+import ./parser { Mistake }
 import ./report
 
 // Finds data races and lock cycles in a threaded program.
@@ -37,13 +38,23 @@ fn main() -> u8 {
 
   text = bytes.utf8() else return complain(bad_input, "{name}: the text isn't UTF-8")
   source = text.trim_prefix("\u{feff}")
-  code = lowering.lower(parser.parse(source)) catch mistake {
-    place = scan.position(source, mistake.at)
-    return complain(bad_input, "{name}:{place.line}:{place.column}: {mistake.message}")
+  show(overlap.analyze(lowering.lower(parser.parse(source))), options.show) catch e {
+    match e {
+      Mistake(mistake) => {
+        place = scan.position(source, mistake.at)
+        complain(bad_input, "{name}:{place.line}:{place.column}: {mistake.message}")
+      }
+      TooManySets(crowded) => complain(too_hard, "{name}: {excuse(crowded)}")
+      io.Error(reason) => complain(lost_output, "the output is incomplete: {reason}")
+    }
   }
+}
 
-  show(overlap.analyze(code), options.show) catch e {
-    complain(lost_output, "the output is incomplete: {e}")
+fn excuse(crowded: TooManySets) -> Text {
+  if crowded.are_arguments {
+    "`{crowded.function}` is passed too many sets of locks and variables to analyze"
+  } else {
+    "`{crowded.function}` has too many sets of locks to analyze"
   }
 }
 

@@ -420,6 +420,22 @@ test "each misuse of a lock is reported, and exits with 1" with scenarios {
   })
 }
 
+test "ten optional locks aren't too many" with scenarios {
+  chain = List.filled_by(10, at => {
+    "lock m{at} fn f{at}() \{ if ? \{ with m{at} \{ f{at + 1}() } } else \{ f{at + 1}() } }\n"
+  })
+
+  rest = `shared x lock a fn f10() { with a { x += 1 } } fn main() { spawn f0(); f0() }`
+  with_tool(() => {
+    expect output_of("", chain.join("") + rest) == """
+      variable  guard
+      x         guarded by a
+
+      0 races, 0 lock cycles, 0 lock misuses
+      """
+  })
+}
+
 test "a sound program has its guards listed, and exits with 0" with scenarios {
   source = `
     shared count, limit, mode, spare
@@ -459,7 +475,7 @@ test "a damaged program is refused or analyzed, and never causes a panic" {
     for at in 0..example.size {
       for patch in ["", "}", "(", "a", "\n", "é", " return "] {
         source = concat([example[..at], patch, example[at + 1..]]).utf8_lossy()
-        code = lowering.lower(parser.parse(source)) catch mistake {
+        code = lowering.lower(parser.parse(source)) catch Mistake(mistake) {
           expect mistake.at <= source.size
           continue
         }

@@ -22,7 +22,7 @@ pub fn examine(analysis: Analysis) -> Findings {
   // Two accesses that collide with no lock in common are reported, and their variable is racy.
   claim every a: Side {
     every b: Side {
-      if races.is_unguarded_collision(a, b, analysis) {
+      if succeeds and races.is_unguarded_collision(a, b, analysis) {
         races.is_listed(a, b, result.races)
           and result.guards.get(a.access.variable) is some(:lapsed(_, _) | :unguarded)
       }
@@ -33,7 +33,8 @@ pub fn examine(analysis: Analysis) -> Findings {
   // another.
   claim every a: Side {
     every b: Side {
-      if gathering.collide(a, b, analysis)
+      if succeeds
+          and gathering.collide(a, b, analysis)
           and result.guards.get(a.access.variable) is some(:guarded(locks)) {
         every lock in locks { a.held.locks.has(lock) }
       }
@@ -41,8 +42,10 @@ pub fn examine(analysis: Analysis) -> Findings {
   }
 
   // Each side of a race is an access that its statement makes, with locks that it may hold.
-  claim every race in result.races {
-    gathering.is_made(race.first, analysis) and gathering.is_made(race.second, analysis)
+  claim if succeeds {
+    every race in result.races {
+      gathering.is_made(race.first, analysis) and gathering.is_made(race.second, analysis)
+    }
   }
 
   usages = gathering.find_usages(analysis)

@@ -137,14 +137,11 @@ pub data Rings {
   split: Analysis?,       // If threads run under outer locks, the points above are this one's.
 }
 
-// The steps that the search may take in order, which last three or four seconds.
-const max_effort = 400_000_000
-
 // What it costs to look at a resource's edges, and to take up one member of a cycle.
 const resource_steps = 4
 const member_steps = 20
 
-pub fn find_rings(analysis: Analysis, effort: Size = max_effort) -> Rings {
+pub fn find_rings(analysis: Analysis, effort: Size = budget.max_steps) -> Rings {
   search = Search(analysis)
   split = holds.split(analysis, search.starts.map(id => search.wait_of(id).point.context))
   (all, undecided) = if split is some(finer) {

@@ -275,12 +275,12 @@ test "members aren't brought together by a path that gets stuck" {
   expect rings_in(diners + source + `fn forever() { forever() }`).size == rings
 }
 
-fn rings_with(source: Str, effort: Size = max_effort) -> Rings {
+fn rings_with(source: Str, effort: Size = budget.max_steps) -> Rings {
   find_rings(overlap.analyze(compile(source)), effort)
 }
 
 // How many rings there are, and how many undecided waits.
-fn counts(source: Str, effort: Size = max_effort) -> (Int, Int) {
+fn counts(source: Str, effort: Size = budget.max_steps) -> (Int, Int) {
   found = rings_with(source, effort)
   (found.all.size, found.undecided.size)
 }
