@@ -1,12 +1,19 @@
 // Chooses which rings to look for, and how much effort each search gets.
 part of rings
 
+// A statement, with what's withheld and what's wanted there. One ring is enough to show each.
+type Stand = (SiteId, Resource, Resource)
+
+fn Search.stand_of(self, id: EdgeId) -> Stand {
+  (@wait_of(id).site, @edges[id].withholds, @wait_of(id).wants)
+}
+
 // The rings that a Search has found so far.
 type Cover {
   search: Search,
   analysis: read Analysis,
   rings: List<Ring> = [],
-  shown: Set<(SiteId, Resource, Resource)> = Set(),  // With what's withheld and wanted there.
+  shown: Set<Stand> = Set(),
 }
 
 // Finds a ring for each statement, and each thing that it withholds, that no earlier ring shows.
@@ -19,7 +26,7 @@ fn find_cover(take search: Search, analysis: Analysis, effort: Size) -> (List<Ri
   var cover = Cover { search, analysis }, steps = Effort { left: effort }
   cover.decide_in_order(edit steps) catch _ {
     steps.left += effort / 3
-    cover.find_pairs()
+    cover.find_pairs() catch _ { fail analysis.too_many_sets() }
     cover.decide_fairly(edit steps)
   }
 
@@ -31,8 +38,13 @@ fn Cover.decide_in_order(edit self, edit effort: Effort) {
   for id in copy @search.starts { @decide(id, edit effort) }
 }
 
-// Finds the rings of two through the open edges. That takes no search, so it's never given up.
+// This is more than comparing two waits costs, since the search has had all of its effort by then.
+const pair_steps = 8
+
+// Finds the rings of two through the open edges. They're never left undecided, so this fails if
+// statements wait with too many sets of locks. Each one's first set is free.
 fn Cover.find_pairs(edit self) {
+  var effort = Effort { left: budget.max_steps }, tried = Set<Stand>()
   by_ends = List<EdgeId>
     .filled_by(@search.edges.size, id => id)
     .group_by(id => (@search.edges[id].source, @search.edges[id].target))
@@ -40,11 +52,16 @@ fn Cover.find_pairs(edit self) {
   for id in copy @search.starts {
     if not @is_open(id) { continue }
     ways_back = by_ends.get(@search.ends_of_way_back(id)) else continue
-    if ways_back.any(other => @search.is_pair(id, other)) {
-      // A pair is the shortest ring there can be, so it's the first that's tried.
-      var unlimited = Effort { left: Int.max_value() }
-      @decide(id, edit unlimited) catch _ { panic("a pair is found at once") }
+    partner = ways_back.find_where(other => @search.is_pair(id, other))
+    if not tried.add(@search.stand_of(id)) {
+      effort.spend(pair_steps * (partner else ways_back.size))
     }
+
+    if partner is none { continue }
+
+    // A pair is the shortest ring there can be, so it's the first that's tried.
+    var unlimited = Effort { left: Int.max_value() }
+    @decide(id, edit unlimited)
   }
 }
 
@@ -106,9 +123,7 @@ fn detour_length(order: Graph, first: Size, goal: Size) -> Int? {
 
 // Whether an edge is still to be shown in a ring or ruled out.
 fn Cover.is_open(self, id: EdgeId) -> Bool {
-  wait = @search.wait_of(id)
-  not @search.ruled_out.has(id)
-    and not @shown.has((wait.site, @search.edges[id].withholds, wait.wants))
+  not @search.ruled_out.has(id) and not @shown.has(@search.stand_of(id))
 }
 
 fn Cover.open_edges(self) -> List<EdgeId> { @search.starts.filter(id => @is_open(id)) }

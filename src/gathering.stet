@@ -2,7 +2,7 @@
 import ./holding { Point }
 import ./lock_set { LockSet }
 import ./overlap { Analysis, Timing, TimingKey }
-import ./program { Access }
+import ./program { Access, Node }
 import ./syntax { SiteId }
 
 // Accesses that no rule can tell apart. Comparing these, and not single accesses, keeps a variable
@@ -79,6 +79,33 @@ pub fn find_usages(analysis: Analysis) -> List<List<Usage>> {
   }
 
   by_variable(group_accesses(analysis).into_list(), analysis.code.variables.size)
+}
+
+const access_steps = 50
+
+// What `find_usages` costs beyond one set of locks for each access in the program.
+pub fn cost_of_repeats(analysis: Analysis) -> Size {
+  var repeats = -analysis.code.functions.sum(function => function.nodes.sum(access_count))
+  holding.each_point(analysis.code, analysis.contexts, (_, node, sets) => {
+    repeats += access_count(node) * sets.size
+  })
+
+  access_steps * max(repeats, 0)
+}
+
+fn access_count(node: Node) -> Int {
+  if node.action is :step(accesses) { accesses.size } else { 0 }
+}
+
+// For each Usage, whether all of its statements are in earlier ones, with other locks. Only such
+// repeats are counted against an Effort, so that a program isn't refused for its size.
+pub fn find_repeats(usages: [Usage]) -> List<Bool> {
+  var seen = Set<SiteId>()
+  usages.map(usage => {
+    count = seen.size
+    for site, _ in usage.points { seen.add(site) }
+    seen.size == count
+  })
 }
 
 fn by_variable(take all: List<(GroupKey, Usage)>, count: Size) -> List<List<Usage>> {

@@ -2,6 +2,7 @@
 //
 // Only contested accesses count, which are those that conflict with another. So setting a variable
 // up before the threads start, or reading it after they've ended, needs no lock.
+import ./budget { Effort }
 import ./gathering { Usage }
 import ./lock_set { LockSet }
 import ./program { LockId }
@@ -19,19 +20,23 @@ pub type Guard =
 pub fn Guard.is_safe(self) -> Bool { self is not (:lapsed(_, _) | :unguarded) }
 
 // `usages` are those of one variable.
-pub fn infer(usages: [Usage]) -> Guard {
+pub fn infer(usages: [Usage], edit effort: Effort) -> Guard {
   // A variable is called safe exactly when it has no race.
-  claim result.is_safe() == every a in usages {
-    every b in usages { not is_race(a, b) }
+  claim if succeeds {
+    result.is_safe() == every a in usages {
+      every b in usages { not is_race(a, b) }
+    }
   }
 
   // It's said to need no lock exactly when no two accesses conflict.
-  claim (result is :unused | :unneeded) == every a in usages {
-    every b in usages { not is_conflict(a, b) }
+  claim if succeeds {
+    (result is :unused | :unneeded) == every a in usages {
+      every b in usages { not is_conflict(a, b) }
+    }
   }
 
-  claim if result is :guarded(locks) { locks.size > 0 }
-  claim if result is :guarded(locks) {
+  claim if succeeds and result is :guarded(locks) { locks.size > 0 }
+  claim if succeeds and result is :guarded(locks) {
     every a in usages {
       every b in usages {
         if is_conflict(a, b) {
@@ -42,7 +47,7 @@ pub fn infer(usages: [Usage]) -> Guard {
   }
 
   if usages.is_empty() { return :unused }
-  contested = usages.filter(a => usages.any(b => is_conflict(a, b)))
+  contested = find_contested(usages, edit effort)
   if contested.is_empty() { return :unneeded }
   common = lock_set.certainly_held(contested.map(usage => copy usage.held))
 
@@ -65,6 +70,22 @@ pub fn infer(usages: [Usage]) -> Guard {
 
   (lock, missing_at) = likeliest(contested) else return :unguarded
   :lapsed(lock, missing_at)
+}
+
+fn find_contested(usages: [Usage], edit effort: Effort) -> List<Usage> {
+  claim if succeeds {
+    result == usages.filter(a => usages.any(b => is_conflict(a, b)))
+  }
+
+  var contested = List<Usage>()
+  is_repeat = gathering.find_repeats(usages)
+  for at, usage in usages {
+    rival = usages.find_where(other => is_conflict(usage, other))
+    if is_repeat[at] { effort.spend((rival else usages.size) / 3) }
+    if rival is not none { contested.push(usage) }
+  }
+
+  contested
 }
 
 // Returns the lock that the most statements always hold, with the statements that don't. A tie goes

@@ -13,7 +13,8 @@ fn guard_between(one: Str, other: Str) -> Guard {
 }
 
 fn guard_in(source: Str) -> Guard {
-  infer(gathering.find_usages(overlap.analyze(compile(source)))[0])
+  var effort = Effort { left: budget.max_steps }
+  infer(gathering.find_usages(overlap.analyze(compile(source)))[0], edit effort)
 }
 
 test "a variable needs no lock unless a write can overlap another access" {

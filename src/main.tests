@@ -420,14 +420,27 @@ test "each misuse of a lock is reported, and exits with 1" with scenarios {
   })
 }
 
-test "ten optional locks aren't too many" with scenarios {
-  chain = List.filled_by(10, at => {
+// Each function calls the next with and without a lock, and the last runs `body`.
+fn optional_locks(count: Int, body: Str) -> Text {
+  chain = List.filled_by(count, at => {
     "lock m{at} fn f{at}() \{ if ? \{ with m{at} \{ f{at + 1}() } } else \{ f{at + 1}() } }\n"
   })
 
-  rest = `shared x lock a fn f10() { with a { x += 1 } } fn main() { spawn f0(); f0() }`
+  chain.join("") + "shared x lock a fn f{count}() \{ {body} } fn main() \{ spawn f0(); f0() }"
+}
+
+test "too many sets of locks are refused with 4, and their function is named" with scenarios {
   with_tool(() => {
-    expect output_of("", chain.join("") + rest) == """
+    expect run_command("-", input: optional_locks(15, "x += 1")) == CommandResult {
+      exit_code: 4,
+      stderr: "racecheck: -: `f15` has too many sets of locks to analyze\n",
+    }
+  })
+}
+
+test "ten optional locks aren't too many" with scenarios {
+  with_tool(() => {
+    expect output_of("", optional_locks(10, `with a { x += 1 }`)) == """
       variable  guard
       x         guarded by a
 

@@ -5,6 +5,7 @@
 // covers a spawn in a loop or a recursion like any other.
 import bitset { BitSet }
 import graph { Graph }
+import ./budget { TooManySets }
 import ./holding { Context, ContextId, Link, Point }
 import ./lock_set { LockSet }
 import ./program { Frame, HandleId, LockId, Program, ThreadId }
@@ -220,6 +221,8 @@ pub fn Analysis.unjoined_spawns(self, context: ContextId) -> BitSet {
 
   spawns
 }
+
+pub fn Analysis.too_many_sets(self) -> TooManySets { holding.too_many_sets(@code, @contexts) }
 
 pub fn Analysis.function_of(self, context: ContextId) -> read program.Function {
   @code.functions[@contexts[context].function]

@@ -1,4 +1,5 @@
 // Finds pairs of accesses that may happen at the same time with nothing to keep them apart.
+import ./budget { Effort }
 import ./gathering { Side, Usage }
 import ./lock_set
 import ./overlap { Analysis }
@@ -120,29 +121,36 @@ pub proof fn kept_race_is_listed(
 }
 
 // Returns the races on each variable in turn, given the Usages of each.
-pub fn find_all_races(usages: [List<Usage>]) -> List<Race> {
-  claim every race in result {
-    any of_variable in usages { is_drawn_from(race, of_variable) }
+pub fn find_all_races(usages: [List<Usage>], edit effort: Effort) -> List<Race> {
+  claim if succeeds {
+    every race in result {
+      any of_variable in usages { is_drawn_from(race, of_variable) }
+    }
   }
 
-  claim every of_variable in usages { has_races_among(result, of_variable) }
+  claim if succeeds {
+    every of_variable in usages { has_races_among(result, of_variable) }
+  }
 
   var all = List<Race>()
   for at, of_variable in usages {
     invariant every done in usages[..at] { has_races_among(all, done) }
 
-    all.append(find_races(of_variable))
+    all.append(find_races(of_variable, edit effort))
   }
 
   all
 }
 
 // Returns one race for each pair of statements that has any, in the order of the source.
-pub fn find_races(usages: [Usage]) -> List<Race> {
-  claim every race in result { is_drawn_from(race, usages) }
-  claim has_races_among(result, usages)
+pub fn find_races(usages: [Usage], edit effort: Effort) -> List<Race> {
+  claim if succeeds {
+    every race in result { is_drawn_from(race, usages) }
+  }
 
-  races = races_by_sites(usages)
+  claim if succeeds { has_races_among(result, usages) }
+
+  races = races_by_sites(usages, edit effort)
   sorted = races.values().sorted_by(race => (race.first.site, race.second.site))
   prove every key, _ in races {
     any race in sorted { (race.first.site, race.second.site) == key }
@@ -159,23 +167,33 @@ pub fn find_races(usages: [Usage]) -> List<Race> {
   sorted
 }
 
-fn races_by_sites(usages: [Usage]) -> Races {
+fn races_by_sites(usages: [Usage], edit effort: Effort) -> Races {
   // No pair of accesses that races is left out.
-  claim every i in 0..usages.size { has_races_of(result, usages, i, usages.size) }
-  claim is_filed_rightly(result, usages)
+  claim if succeeds {
+    every i in 0..usages.size { has_races_of(result, usages, i, usages.size) }
+  }
+
+  claim if succeeds { is_filed_rightly(result, usages) }
 
   var races = Races()
 
   // This is the usual case, and it saves comparing every pair.
   if not lock_set.certainly_held(usages.map(usage => copy usage.held)).is_empty() { return races }
 
+  is_repeat = gathering.find_repeats(usages)
+  effort.spend(is_repeat.count(each => each).pow(2) / 2)
   for at in 0..usages.size {
     for other in at..usages.size {
       invariant every i in 0..at { has_races_of(races, usages, i, usages.size) }
       invariant has_races_of(races, usages, at, other)
       invariant is_filed_rightly(races, usages)
 
-      if is_race(usages[at], usages[other]) { add_races(edit races, usages[at], usages[other]) }
+      if not is_race(usages[at], usages[other]) { continue }
+      if is_repeat[at] or is_repeat[other] {
+        effort.spend(usages[at].points.size * usages[other].points.size)
+      }
+
+      add_races(edit races, usages[at], usages[other])
     }
   }
 

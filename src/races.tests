@@ -2,10 +2,11 @@ import ./gathering
 import ./samples { compile }
 
 // Each race, as its variable and its two statements.
-fn races_in(source: Str) -> List<Text> {
+fn races_in(source: Str, steps: Size = budget.max_steps) -> List<Text> {
   analysis = overlap.analyze(compile(source))
   code = analysis.code
-  gathering.find_usages(analysis).flat_map(usages => find_races(usages)).map(race => {
+  var effort = Effort { left: steps }
+  find_all_races(gathering.find_usages(analysis), edit effort).map(race => {
     variable = code.variables[race.first.access.variable]
     "{variable}: {code.sites[race.first.site].text} / {code.sites[race.second.site].text}"
   })
@@ -47,4 +48,13 @@ test "a helper needs no lock before the threads start or after they end" {
     fn set() { x = 1 }
     `
   expect races_in(source) == []
+}
+
+test "only a statement's further sets of locks take effort to compare" {
+  main = `fn main() { spawn f() f() }`
+  expect races_in(main + `fn f() { x = 1 with a { x = 2 } with b { x = 3 } }`, steps: 0).size == 4
+  expect races_in(
+    main + `fn f() { g() with a { g() } } fn g() { x = 1 }`,
+    steps: 0,
+  ) fails budget.TooHard {}
 }

@@ -1,5 +1,6 @@
 // Gathers what's wrong with a program, and puts it in words.
 import unicode
+import ./budget { Effort }
 import ./gathering { Side }
 import ./guards { Guard }
 import ./misuse { Misuse }
@@ -48,8 +49,10 @@ pub fn examine(analysis: Analysis) -> Findings {
     }
   }
 
+  var effort = Effort { left: budget.max_steps }
+  effort.spend(gathering.cost_of_repeats(analysis)) catch _ { fail analysis.too_many_sets() }
   usages = gathering.find_usages(analysis)
-  found = races.find_all_races(usages)
+  found = races.find_all_races(usages, edit effort) catch _ { fail analysis.too_many_sets() }
   prove every a: Side {
     every b: Side {
       if races.is_unguarded_collision(a, b, analysis) { races.is_listed(a, b, found) }
@@ -58,11 +61,15 @@ pub fn examine(analysis: Analysis) -> Findings {
     races.kept_race_is_listed(a, b, analysis, usages[a.access.variable], found)
   }
 
+  inferred = usages.map(of_variable => guards.infer(of_variable, edit effort)) catch _ {
+    fail analysis.too_many_sets()
+  }
+
   Findings {
     races: found,
     rings: rings.find_rings(analysis),
     misuses: misuse.find_misuses(analysis),
-    guards: usages.map(of_variable => guards.infer(of_variable)),
+    guards: inferred,
   }
 }
 

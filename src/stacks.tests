@@ -1,3 +1,4 @@
+import ./budget { Effort }
 import ./gathering
 import ./races
 import ./samples { compile }
@@ -6,7 +7,8 @@ import ./samples { compile }
 fn stacks_in(source: Str) -> List<Text> {
   analysis = overlap.analyze(compile(source))
   code = analysis.code
-  race = races.find_races(gathering.find_usages(analysis)[0])[0]
+  var effort = Effort { left: budget.max_steps }
+  race = races.find_races(gathering.find_usages(analysis)[0], edit effort)[0]
   var tracer = Tracer(analysis)
   (first, second) = tracer.meeting(race.first.point, race.second.point)
   [first, second].map(stack => {
