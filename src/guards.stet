@@ -3,8 +3,9 @@
 // Only contested accesses count, which are those that conflict with another. So setting a variable
 // up before the threads start, or reading it after they've ended, needs no lock.
 import ./budget { Effort }
-import ./gathering { Usage }
+import ./gathering { Side, Usage }
 import ./lock_set { LockSet }
+import ./overlap { Analysis }
 import ./program { LockId }
 import ./races { is_conflict, is_race }
 import ./syntax { SiteId }
@@ -18,6 +19,60 @@ pub type Guard =
   | unguarded                                 // There's a race, and no lock is ever held.
 
 pub fn Guard.is_safe(self) -> Bool { self is not (:lapsed(_, _) | :unguarded) }
+
+// Whether a guard is only called safe if there's no race, and only names locks that every conflict
+// has.
+pub spec fn Guard.fits(self, usages: [Usage]) -> Bool {
+  every a in usages {
+    every b in usages {
+      (if is_race(a, b) { self is :lapsed(_, _) | :unguarded })
+        and if is_conflict(a, b) and self is :guarded(locks) {
+          every lock in locks { a.held.locks.has(lock) }
+        }
+    }
+  }
+}
+
+// Returns the guard of each variable, given the Usages of each.
+pub fn infer_all(usages: [List<Usage>], edit effort: Effort) -> List<Guard> {
+  claim if succeeds {
+    result.size == usages.size and every i in 0..usages.size { result[i].fits(usages[i]) }
+  }
+
+  var all = List<Guard>()
+  for at, of_variable in usages {
+    invariant all.size == at and every i in 0..at { all[i].fits(usages[i]) }
+
+    guard = infer(of_variable, edit effort)
+    prove guard.fits(of_variable)
+    all.push(guard)
+  }
+
+  all
+}
+
+// A guard that fits a variable's Usages fits the accesses that they keep.
+pub proof fn fits_kept_accesses(
+  a: Side,
+  b: Side,
+  analysis: Analysis,
+  usages: [Usage],
+  guard: Guard,
+) {
+  require gathering.collide(a, b, analysis) and guard.fits(usages)
+  require any usage in usages { usage.keeps(a, analysis) }
+  require any usage in usages { usage.keeps(b, analysis) }
+  claim if races.is_unguarded_collision(a, b, analysis) { guard is :lapsed(_, _) | :unguarded }
+  claim if guard is :guarded(locks) {
+    every lock in locks { a.held.locks.has(lock) }
+  }
+
+  if usages.first_where(usage => usage.keeps(a, analysis)) is some(one)
+      and usages.first_where(usage => usage.keeps(b, analysis)) is some(other) {
+    prove is_conflict(one, other)
+    prove if races.is_unguarded_collision(a, b, analysis) { is_race(one, other) }
+  }
+}
 
 // `usages` are those of one variable.
 pub fn infer(usages: [Usage], edit effort: Effort) -> Guard {

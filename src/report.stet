@@ -61,8 +61,27 @@ pub fn examine(analysis: Analysis) -> Findings {
     races.kept_race_is_listed(a, b, analysis, usages[a.access.variable], found)
   }
 
-  inferred = usages.map(of_variable => guards.infer(of_variable, edit effort)) catch _ {
-    fail analysis.too_many_sets()
+  inferred = guards.infer_all(usages, edit effort) catch _ { fail analysis.too_many_sets() }
+  prove every a: Side {
+    every b: Side {
+      if gathering.collide(a, b, analysis) {
+        inferred.get(a.access.variable) is some(guard)
+          and (if races.is_unguarded_collision(a, b, analysis) {
+            guard is :lapsed(_, _) | :unguarded
+          })
+          and if guard is :guarded(locks) {
+            every lock in locks { a.held.locks.has(lock) }
+          }
+      }
+    }
+  } by {
+    guards.fits_kept_accesses(
+      a,
+      b,
+      analysis,
+      usages[a.access.variable],
+      inferred[a.access.variable],
+    )
   }
 
   Findings {
