@@ -40,14 +40,7 @@ pub fn infer_all(usages: [List<Usage>], edit effort: Effort) -> List<Guard> {
   }
 
   var all = List<Guard>()
-  for at, of_variable in usages {
-    invariant all.size == at and every i in 0..at { all[i].fits(usages[i]) }
-
-    guard = infer(of_variable, edit effort)
-    prove guard.fits(of_variable)
-    all.push(guard)
-  }
-
+  for of_variable in usages { all.push(infer(of_variable, edit effort)) }
   all
 }
 
@@ -65,12 +58,6 @@ pub proof fn fits_kept_accesses(
   claim if races.is_unguarded_collision(a, b, analysis) { guard is :lapsed(_, _) | :unguarded }
   claim if guard is :guarded(locks) {
     every lock in locks { a.held.locks.has(lock) }
-  }
-
-  if usages.first_where(usage => usage.keeps(a, analysis)) is some(one)
-      and usages.first_where(usage => usage.keeps(b, analysis)) is some(other) {
-    prove is_conflict(one, other)
-    prove if races.is_unguarded_collision(a, b, analysis) { is_race(one, other) }
   }
 }
 

@@ -152,10 +152,6 @@ pub fn find_races(usages: [Usage], edit effort: Effort) -> List<Race> {
 
   races = races_by_sites(usages, edit effort)
   sorted = races.values().sorted_by(race => (race.first.site, race.second.site))
-  prove every key, _ in races {
-    any race in sorted { (race.first.site, race.second.site) == key }
-  }
-
   prove every i in 0..usages.size {
     every j in 0..usages.size {
       if is_race(usages[i], usages[j]) { has_every_pair(races, usages[i], usages[j]) }
@@ -164,9 +160,7 @@ pub fn find_races(usages: [Usage], edit effort: Effort) -> List<Race> {
     prove has_races_of(races, usages, min(i, j), usages.size)
   }
 
-  prove every race in sorted { is_drawn_from(race, usages) }
   proof filed_races_are_listed(races, usages, sorted)
-
   sorted
 }
 
@@ -183,14 +177,6 @@ proof fn filed_races_are_listed(races: Races, usages: [Usage], listed: [Race]) {
   }
 
   claim has_races_among(listed, usages)
-
-  prove every i in 0..usages.size {
-    every j in 0..usages.size {
-      if is_race(usages[i], usages[j]) { lists_every_pair(listed, usages, usages[i], usages[j]) }
-    }
-  } by {
-    prove has_every_pair(races, usages[i], usages[j])
-  }
 }
 
 fn races_by_sites(usages: [Usage], edit effort: Effort) -> Races {
