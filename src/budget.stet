@@ -2,7 +2,8 @@
 // a program always gets the same answer.
 
 // What each kind of work may take. A step is weighed so that this lasts three seconds or a little
-// more, and slow/limits.sh times that. A program that's quicker mustn't run out.
+// more, since a program that's quicker mustn't run out. slow/limits.sh checks that it isn't too
+// long.
 pub const max_steps = 400_000_000
 
 pub data Effort { left: Int }

@@ -138,7 +138,7 @@ pub data Rings {
 }
 
 // What it costs to look at a resource's edges, and to take up one member of a cycle.
-const resource_steps = 4
+const resource_steps = 8
 const member_steps = 20
 
 pub fn find_rings(analysis: Analysis, effort: Size = budget.max_steps) -> Rings {
