@@ -82,6 +82,7 @@ fn Cover.decide_fairly(edit self, edit effort: Effort) {
     .sorted_by(id => sizes.get(id) else panic("the rest are ruled out"))
     .group_by(id => @search.component[@search.edges[id].source])
     .values()
+    .sorted_by(ids => (sizes.get(ids[0]) else panic("the rest are ruled out"), ids.size))
 
   effort.share_out(parts.size, (part, edit of_part) => {
     of_part.share_out(parts[part].size, (at, edit of_edge) => {

@@ -558,6 +558,7 @@ fn Search.path_to(
 }
 
 fn Search.is_allowed(self, id: EdgeId, choices: Choices, edit effort: Effort) -> Bool {
+  if not choices.dropped.is_empty() { effort.spend(1) }
   if @ruled_out.has(id) or choices.dropped.has(id) { return false }
   for kept in choices.kept {
     effort.spend(1)
