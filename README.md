@@ -38,8 +38,13 @@ The first prints this. Places are `line:column`, and each comes with calls that 
 
     1 race, 1 lock cycle, 0 lock misuses
 
-It exits with 1 if the report has a race, a cycle or a misuse, with 2 if the command line or the
-program can't be read, with 3 if output was lost, and otherwise with 0.
+| Exit code | When |
+|-|-|
+| 0 | The report has nothing wrong and nothing undecided, or a listing was printed. |
+| 1 | It has a race, a cycle or a misuse. |
+| 2 | The command line or the program can't be read. |
+| 3 | Output was lost. |
+| 4 | It has none of those three findings, but something is undecided. Or the program is refused for too many sets of locks. See [Limits](#limits). |
 
 ## The language
 
@@ -74,7 +79,7 @@ program can't be read, with 3 if output was lost, and otherwise with 0.
 An expression has names, whole numbers, `?` for an unknown value, parentheses and the operators
 `+ - * / % == != < <= > >= && || !`. A `;` after a statement is optional, but `return f()` is
 refused, since `return` takes no value. A run begins in `main`, and a thread goes on after whatever
-started it has ended.
+started it has ended. A line ends with LF or CR LF, and any other carriage return is refused.
 
 ## Outer locks
 
@@ -91,7 +96,7 @@ the holder and its child, can still form a cycle, and a child that asks for the 
 This is for cycles alone. Races, guards, misuses, both listings and the word `holding` go by the
 locks that a thread holds itself.
 
-## False alarms and cost
+## False alarms
 
 Values are never computed, so two `if`s with the same condition are taken to be independent. Only
 `spawn` and `join` put statements in order: a flag, or a lock that's handed over, doesn't.
@@ -100,27 +105,52 @@ A program with a lock misuse can have more false alarms, so mend those first. A 
 takes a lock and starts a thread is taken as two choices, and a `join` is taken to end even if its
 thread takes a lock twice.
 
-The members of a cycle have to be able to wait all at once. For three or more, deciding that can
-take exponential time, so it gets a fixed effort, of a few seconds for the whole program. A cycle
-that's left undecided is still reported and counted, since a real one mustn't be lost. It ends with
-`unconfirmed: these may never all wait at once`. That can happen with a dozen threads that could
-each be any member, or with ten locks that are taken in many orders.
+## Limits
 
-A generated program of 170,000 lines, with 200 locks and 100 threads, takes under two seconds. But
-two things have no limit, and can take exponential time and memory:
+Two jobs can take exponential time, so each has a limited effort. That's counted in steps and never
+by the clock, so a program always gets the same answer. Each limit below is 400 million steps, which
+last three seconds or somewhat more, and several times that if there are thousands of threads or
+a hundred thousand waits. An ordinary program is far from them: a generated one of 170,000 lines,
+with 200 locks and 100 threads, takes under two seconds.
 
-- **Very many sets of locks.** A function is analyzed once for each set that it's called with, and
-  if it leads to a cycle, for each set that it runs under and that another thread may ask for. A
-  chain of 18 functions that each call the next with and without a lock takes minutes.
-- **Very many cycles that are all just prevented.** For example, 24 threads that are started once
-  each may take 200 locks nearly in order, so that a cycle would need almost all of the threads. One such
-  program takes half a minute.
+**Sets of locks.** A function is analyzed once for each combination of locks and variables that it's
+passed, for each set of locks that it's called with, and if it leads to a cycle, for each set that it
+runs under and that another thread may ask for. Each of those has a limit, and so does comparing the
+sets, for races and guards and for cycles of two. If one runs out, nothing is printed on standard
+output, and the exit code is 4:
+
+    racecheck: chain.par: `f18` has too many sets of locks to analyze
+
+The listings only need the first two. Take a chain of functions that each call the next with and
+without a lock. It can be listed up to a length of 18, which takes 1 GB, and reported up to 14 if
+the last function has a race. A statement's first set isn't counted, so a program isn't refused for
+its size, but some of that work grows with the square of the size.
+
+**Cycles.** The members of a cycle have to be able to wait all at once, and for three or more that
+takes a search. It can run out if a dozen threads could each be any member, or if a ring would need
+nearly all of the threads. The races, misuses and guards are still complete, and the cycles that
+were confirmed are shown. After them comes each wait that was neither shown nor ruled out, and the
+last line counts those:
+
+    undecided: these may wait in a lock cycle
+      3:11 `with m1` waits for m1, holding m0
+        in thread work
+      4:11 `with m2` waits for m2, holding m1
+        in thread work
+      …
+
+    0 races, 0 lock cycles, 0 lock misuses, 12 undecided
+
+A cycle of two is always decided, and a wait that's in no ring of lock order is never undecided. So
+that a hard part of a program doesn't hide its easy parts, the search gets a third as much effort
+again. Each group of locks that make rings together has a share of that, and so does each of its
+waits, with the shortest rings first.
 
 ## What's proved and what's tested
 
 The proofs begin at the locks, the outer locks and the overlaps that were worked out for each
-statement, and end at the findings, before they're put in words. They cover the runs that finish,
-and don't rule out a panic.
+statement, and end at the findings, before they're put in words. They cover the programs that
+aren't refused, and don't rule out a panic.
 
 **Proved about races and guards:**
 
@@ -143,15 +173,18 @@ reported race can overlap.
 - No two members hold the same lock, and each two of them may overlap.
 - Where two members have a lock, held or run under, they overlap by way of a thread that shares one
   hold of it. Where three or more have it, one such thread leads to or runs beside each of them.
+- If it has three members or more, it comes with threads and calls that were found for them all.
 
-The search checks the last two for every cycle before it keeps it, and those checks are proved to
-turn down nothing else. But a report with no cycles would meet all of these claims. That the search
-finds every cycle is only tested, and so is that three or more members can all wait at once.
+The search checks the last three for every cycle before it keeps it, and the checks for the second
+and third are proved to turn down nothing else. But a report with no cycles would meet all of these
+claims. It's only tested that each wait of a deadlock is in a cycle or is undecided, and that three
+or more members can really all wait at once with those threads and calls.
 
 **Only tested:** the parser, names and parameters; working out the locks and the overlaps, apart
 from a few operations on sets; which holds a thread runs under and shares; how many threads a run
 can start; the order of the cycles; the misuses; the lock that's suggested for a racy variable; the
-threads and calls that are shown; the printed words; and the exit code.
+threads and calls that are shown; the limits, and which programs they refuse; the printed words; and
+the exit code.
 
 For those, a separate interpreter tries the interleavings of random programs, up to a limit, and the
 printed report is compared with what it sees. Half of each of the first two kinds have parameters.
@@ -160,8 +193,8 @@ A program is *tidy* if it only takes locks by `with`, as most of them do.
 | Programs | In every one | Where every interleaving can be tried |
 |-|-|-|
 | 2,000 of every statement | Each race, deadlock and misuse that's met is reported. | The locks and the misuses match exactly, and each misuse happens with the threads and calls that are shown. If no lock is taken twice, the same goes for the races, and the overlaps and the table of guards match too. A tidy program has no race or overlap that can't happen, even if a lock is taken twice. |
-| 2,000 that are rich in cycles, 300 with a ring of three or four inside outer locks, and 300 with a ring of three across branches and joins | Each statement that waits in a deadlock is shown. Each cycle closes, and they're in order. | If no lock is taken twice, each two members meet with no outer lock between them, and those of a cycle of two meet with the threads and calls that are shown. Members that always have a lock which threads contend for can all have it from one statement. In a tidy program, the members of a longer cycle are all there at once, with the threads and calls that are shown. |
+| 2,000 that are rich in cycles, 300 with a ring of three or four inside outer locks, and 300 with a ring of three across branches and joins | Each statement that waits in a deadlock is shown. Each cycle closes, and they're in order. With little or no effort, each such statement is shown or undecided, and the cycles that are left meet the same checks. | If no lock is taken twice, each two members meet with no outer lock between them, and those of a cycle of two meet with the threads and calls that are shown. Members that always have a lock which threads contend for can all have it from one statement. In a tidy program, the members of a longer cycle are all there at once, with the threads and calls that are shown. |
 
 `slow/seeds.sh` runs the same checks on 120,000 programs, in about fifteen minutes, and names the
 seeds that fail. Run it after changing an analysis. `slow/seeds.sh 0 1000` finds the seed behind a
-failure in `stet test`.
+failure in `stet test`. `slow/limits.sh` checks that some hard programs each end within ten seconds.
