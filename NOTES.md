@@ -3,8 +3,10 @@
 ## Open questions
 - Do the locks and variables that a function is *passed* count as sets of locks? Their combinations
   can multiply without end too, so we refuse those in the same way, with exit code 4.
-- What if there are too many sets of locks to decide every cycle of two? Those can't be undecided,
-  so we refuse the program, although its races are known by then.
+- Should a program be refused if its races are known, and only the cycles meet too many sets of
+  locks? That happens with the sets that threads run under, and with so many that not every cycle of
+  two can be decided. We refuse it with exit code 4, so rules 1 and 3 are about the programs that
+  aren't refused. The alternative is to print the races, and call every wait in a ring undecided.
 
 ## Rules that must always hold
 1. If some run of my program has a race, I'm told about it.
