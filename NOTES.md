@@ -1,30 +1,28 @@
 # Notes
 
-## Open questions
-- Do the locks and variables that a function is *passed* count as sets of locks? Their combinations
-  can multiply without end too, so we refuse those in the same way, with exit code 4.
-- Should a program be refused if its races are known, and only the cycles meet too many sets of
-  locks? That happens with the sets that threads run under, and with so many that not every cycle of
-  two can be decided. We refuse it with exit code 4, so rules 1 and 3 are about the programs that
-  aren't refused. The alternative is to print the races, and call every wait in a ring undecided.
-
 ## Rules that must always hold
-1. If some run of my program has a race, I'm told about it.
+1. If some run of my program has a race, I'm told about it, unless the program is refused.
 2. A race report names two accesses to one variable, at least one a write, with no lock certainly
-   held by both.
-3. If some run of my program ends with threads waiting on each other, for locks or in `join`, I'm
-   shown each statement that can wait in that cycle, either in a lock cycle or as undecided.
+   held by both. A lock only counts as held by both if at least one holds it exclusively.
+3. If some run of my program ends with threads waiting on each other, for locks, behind a writer or
+   in `join`, I'm shown each statement that can wait in that cycle, either in a lock cycle or as
+   undecided, unless the program is refused. That includes each statement that can be the writer.
 4. A lock cycle is never reported when a common outer lock keeps its participants from overlapping,
-   whether they hold it or run under it. The one exception is a branch that both takes the outer
-   lock and starts the thread, as in `if ? { acquire gate; spawn two() }`, and then a misuse is
-   reported beside the cycle.
+   whether they hold it or run under it. Two holds only do that if at least one is exclusive. The
+   one exception is a branch that both takes the outer lock and starts the thread, as in
+   `if ? { acquire gate; spawn two() }`, and then a misuse is reported beside the cycle.
 5. Statements that `spawn` and `join` keep apart are never reported as a race or a lock cycle.
-6. A lock that's shown as certainly held at a statement is held there in every run.
+6. A lock that's shown as certainly held at a statement is held there in every run, in either mode.
 7. A variable that's called guarded has no race.
 8. The threads and calls shown for a cycle are ones that `spawn` and `join` let run together.
 9. If my program can race or deadlock, the report never exits with 0. Unless the program is refused,
    each statement that can wait in a deadlock is in a cycle or is undecided.
 10. The same program always gets the same answer, however busy the computer is.
+11. A lock that two threads both hold shared never hides a race or a deadlock between them.
+12. A reader is never shown waiting for another reader, unless a writer that can wait between them
+    is shown too.
+13. A program that takes no lock shared gets the answer that it would if there were no shared holds
+    in the language, about as quickly.
 
 ## Other rules
 - SPEC.md gives no syntax, so the language is the one that README.md describes.
@@ -32,26 +30,35 @@
   and the calls. A statement that two threads can run may race with itself.
 - Not every lock cycle is listed, since there can be exponentially many. Unless the effort runs out,
   there are enough to show each statement that can wait in one, with each lock or thread's end that
-  it can withhold there.
+  it can withhold there, and as a writer if it can be one. The mode of the hold that it withholds or
+  waits for doesn't call for another cycle.
 - A wait isn't listed as undecided if a cycle shows it as a member, or shows its statement waiting
   for the same thing and withholding all that was in doubt. Its thread and calls are one way to get
   there, beside another thread if there can be one.
-- A cycle is written from a member that withholds a lock. Cycles are in the source order of their
-  first members, except that those which differ in just one member are in that member's order.
+- A cycle is written from a member that withholds a lock, and so never from a writer. Cycles are in
+  the source order of their first members, except that those which differ in just one member are in
+  that member's order.
 - A member is a statement with what it's shown holding and waiting for.
 - In any cycle, the thread that the run begins with is shown for one member at most. If several
   could be in it, it's the one that's listed first. So if that thread only reaches the first member
   while holding something more, or with another lock to ask for, it may be shown for the second.
 - A thread that takes a lock that it holds waits for ever, so nothing after that on its path is
-  analyzed. Releasing a lock that it doesn't hold does nothing.
-- A thread that asks for a lock that it runs under never gets it. If the code beyond would make a
-  cycle with another thread that has that lock, only the wait for the lock is shown.
+  analyzed. That wait is a misuse and is in no cycle, even as a writer. Releasing a lock that it
+  doesn't hold does nothing.
+- A thread that asks for a lock that it runs under never gets it, unless the hold and the request
+  are both shared. If the code beyond would make a cycle with another thread that has that lock,
+  only the wait for the lock is shown.
 - Only accesses that conflict with another count toward a guard. Where there's a race, the lock
   that's suggested is the one that the most statements always hold. A tie goes to the one that the
-  most statements ever hold, and then to the one that's declared first.
+  most statements ever hold, and then to the one that's declared first. Holds of either mode count.
+- A conflicting write is listed as `only shared` even if each access that it conflicts with holds
+  the lock exclusively. One statement can be listed as both `missing` and `only shared`.
 - `--show overlap` goes by `spawn` and `join` alone, and ignores locks. Both listings exit with 0,
   unless the program is refused.
-- A refusal for too many sets of locks names the function that had the most.
+- The combinations of locks and variables that a function is passed count as sets of locks. So do
+  sets that differ only in their modes.
+- A refusal for too many sets of locks names the function that had the most. A refused program
+  prints no races, even if they're known and only the cycles met too many sets.
 - A function that's never called is checked for mistakes in its names, but has no findings.
 - A local, a parameter or a handle can't have the name of a global. A handle is declared by the
   first `spawn` that names it, which has to come before its `join` in the source.
