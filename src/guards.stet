@@ -27,7 +27,7 @@ pub spec fn Guard.fits(self, usages: [Usage]) -> Bool {
     every b in usages {
       (if is_race(a, b) { self is :lapsed(_, _) | :unguarded })
         and if is_conflict(a, b) and self is :guarded(locks) {
-          every lock in locks { a.held.locks.has(lock) }
+          every lock in locks { a.held.has(lock) }
         }
     }
   }
@@ -57,7 +57,7 @@ pub proof fn fits_kept_accesses(
   require any usage in usages { usage.keeps(b, analysis) }
   claim if races.is_unguarded_collision(a, b, analysis) { guard is :lapsed(_, _) | :unguarded }
   claim if guard is :guarded(locks) {
-    every lock in locks { a.held.locks.has(lock) }
+    every lock in locks { a.held.has(lock) }
   }
 }
 
@@ -82,7 +82,7 @@ pub fn infer(usages: [Usage], edit effort: Effort) -> Guard {
     every a in usages {
       every b in usages {
         if is_conflict(a, b) {
-          every lock in locks { a.held.locks.has(lock) }
+          every lock in locks { a.held.has(lock) }
         }
       }
     }
@@ -97,7 +97,7 @@ pub fn infer(usages: [Usage], edit effort: Effort) -> Guard {
   prove every a in usages {
     every b in usages {
       if is_conflict(a, b) {
-        every lock in common { a.held.locks.has(lock) and b.held.locks.has(lock) }
+        every lock in common { a.held.has(lock) and b.held.has(lock) }
       }
     }
   }

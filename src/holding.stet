@@ -92,8 +92,7 @@ pub fn held_by_site(code: Program, contexts: [Context]) -> List<List<LockSet>> {
 // Any order would be correct. Taking callees first, then the source's order, then small sets lets a
 // union arrive after its parts, which is when it can be seen to be redundant.
 fn is_sooner(a: Arrival, b: Arrival) -> Bool {
-  (-a.point.context, a.point.node, a.held.locks.size)
-    < (-b.point.context, b.point.node, b.held.locks.size)
+  (-a.point.context, a.point.node, a.held.size()) < (-b.point.context, b.point.node, b.held.size())
 }
 
 fn Solver.solve(edit self, code: Program) {
@@ -102,7 +101,7 @@ fn Solver.solve(edit self, code: Program) {
 }
 
 fn Solver.visit(edit self, code: Program, point: Point, held: LockSet) {
-  @effort.spend(@contexts[point.context].held[point.node].size * (1 + held.locks.size) / 4)
+  @effort.spend(@contexts[point.context].held[point.node].size * (1 + held.size()) / 4)
   edit known = @contexts[point.context].held[point.node]
   if lock_set.is_redundant(held, known) { return }
   is_first = known.is_empty()
@@ -110,8 +109,8 @@ fn Solver.visit(edit self, code: Program, point: Point, held: LockSet) {
 
   match @node_at(code, point).action {
     :step(_) | :join(_) | :forget(_) => @go_on(code, point, held)
-    // A thread that asks for a lock that it holds never gets any further.
-    :acquire(lock) => if not held.has(lock) { @go_on(code, point, held.plus(lock)) }
+    // A thread that asks for a lock that it holds, in either mode, never gets any further.
+    :acquire(lock, mode) => if not held.has(lock) { @go_on(code, point, held.plus(lock, mode)) }
     :release(lock) => @go_on(code, point, held.minus(lock))
     :call(function) => {
       callee = @enter(code, function, held)
@@ -151,7 +150,7 @@ fn Solver.enter(edit self, code: Program, function: FunctionId, held: LockSet) -
 fn Solver.go_on(edit self, code: Program, point: Point, held: LockSet) {
   @contexts[point.context].passable.add(point.node)
   for node in @node_at(code, point).next {
-    @effort.spend(arrival_steps + held.locks.size)
+    @effort.spend(arrival_steps + held.size())
     @pending.push(Arrival { point: Point { ..point, node }, held }, is_sooner)
   }
 }

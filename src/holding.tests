@@ -1,11 +1,16 @@
 import ./samples { compile }
 
-// The sets of locks that reach the statement `x = 1`.
+// The sets of locks that reach the statement `x = 1`. A shared hold is in parentheses.
 fn held_at_write(source: Str) -> List<Text> {
   code = compile(source)
   site = code.sites.find_where(each => each.text == "x = 1") else panic("there's no `x = 1`")
   sets = held_by_site(code, find_contexts(code))[site]
-  sets.map(set => set.locks.map(lock => copy code.locks[lock]).join(" ")).sorted()
+  names = sets.map(set => {
+    set.exclusive.map(lock => copy code.locks[lock])
+      + set.shared.map(lock => "({code.locks[lock]})")
+  })
+
+  names.map(each => each.join(" ")).sorted()
 }
 
 test "locks follow branches and loops" {
@@ -23,6 +28,24 @@ test "a callee has its caller's locks, and returns to each caller with that call
 test "a recursive call may release a lock at any depth" {
   expect held_at_write(`fn main() { acquire a; f() x = 1 } fn f() { if ? { f() release a } }`)
     == ["", "a"]
+}
+
+test "a hold keeps its mode until it's released, in a callee too" {
+  expect held_at_write(`fn main() { if ? { acquire a } else { acquire shared a } x = 1 }`)
+    == ["(a)", "a"]
+  expect held_at_write(`fn main() { with shared a { f() } with a { f() } } fn f() { x = 1 }`)
+    == ["(a)", "a"]
+  expect held_at_write(`fn main() { acquire shared a; release a; with a { x = 1 } }`) == ["a"]
+  expect held_at_write(`fn main() { f(b) } fn f(lock l) { with shared l { x = 1 } }`) == ["(b)"]
+}
+
+test "a set isn't dropped for one that has its lock in the other mode" {
+  (one, other) = each(("a", "shared a"), ("shared a", "a"))
+  sets = held_at_write(
+    "fn main() \{ if ? \{ acquire {one} } else \{ if ? \{ acquire {other} } acquire b } x = 1 }"
+  )
+
+  expect sets.size == 3
 }
 
 test "a new thread holds nothing" {

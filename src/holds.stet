@@ -86,7 +86,7 @@ fn find_contested(analysis: Analysis) -> Set<LockId> {
   })
 
   holding.each_point(analysis.code, analysis.contexts, (point, node, _) => {
-    :acquire(lock) = node.action else return
+    :acquire(lock, _) = node.action else return
     if edit takers.get(lock) is some(timing) { timing.include(analysis.timing(point)) }
   })
 
@@ -169,7 +169,9 @@ fn Splitter.solve(edit self) {
 fn Splitter.wait_count(self, old_id: ContextId) -> Int {
   var count = 0
   for at, node in @analysis.function_of(old_id).nodes {
-    if node.action is :acquire(_) | :join(_) { count += @analysis.contexts[old_id].held[at].size }
+    if node.action is :acquire(_, _) | :join(_) {
+      count += @analysis.contexts[old_id].held[at].size
+    }
   }
 
   count
@@ -207,10 +209,10 @@ fn Splitter.follow(edit self, step: Step) {
 }
 
 fn Splitter.new_aliases(edit self, under: LockSet) -> List<program.ThreadId> {
-  if under.locks.is_empty() { return [] }
+  if under.size() == 0 { return [] }
   (plain, sharer) = (@alias_count, @alias_count + 1)
   @alias_count += 2
-  for lock in under.locks { @sharers.by_lock.get_or_insert(lock, BitSet()).add(sharer) }
+  for lock in under.locks() { @sharers.by_lock.get_or_insert(lock, BitSet()).add(sharer) }
   [plain, sharer]
 }
 

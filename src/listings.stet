@@ -1,9 +1,9 @@
 // Prints what the analyses know about each statement. Rows are passed on as they're made, since a
 // listing can be far larger than its program.
 import ./holding
-import ./lock_set
+import ./lock_set { LockSet }
 import ./overlap { Analysis, TimingKey }
-import ./program { Program }
+import ./program { LockId, Program }
 import ./syntax { Site, SiteId }
 
 const max_column_width = 48  // One long statement shouldn't widen every row.
@@ -17,10 +17,16 @@ pub fn locks<E>(analysis: Analysis, add: fn([u8]) fails E) fails E {
     if held[site].is_empty() { return "never runs" }
     certain = lock_set.certainly_held(held[site])
     doubtful = lock_set.possibly_held(held[site]).filter(lock => not certain.has(lock))
-    names =
-      certain.map(lock => copy code.locks[lock]) + doubtful.map(lock => "maybe {code.locks[lock]}")
+    names = certain.map(lock => name_with_mode(code, lock, held[site]))
+      + doubtful.map(lock => "maybe {name_with_mode(code, lock, held[site])}")
     if names.is_empty() { "-" } else { names.join(", ") }
   })
+}
+
+fn name_with_mode(code: Program, lock: LockId, sets: [LockSet]) -> Text {
+  name = code.locks[lock]
+  if not sets.any(set => set.shared.has(lock)) { return name }
+  if sets.any(set => set.exclusive.has(lock)) { "{name} (maybe shared)" } else { "{name} (shared)" }
 }
 
 // Has a row for each statement, with the lines that other threads may be running meanwhile.

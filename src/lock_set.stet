@@ -1,67 +1,100 @@
-// The locks that one thread holds at one moment.
+// The locks that one thread holds at one moment, each in its mode.
 import ./program { LockId }
+import ./syntax { Mode }
 
-// The list is kept in order, so that equal sets are equal values. Few locks are held at once, so
+// The lists are kept in order, so that equal sets are equal values. Few locks are held at once, so
 // this is smaller than a bit for each of a program's locks.
-pub type LockSet { pub readonly locks: List<LockId> }
+pub type LockSet { pub readonly exclusive: List<LockId>, pub readonly shared: List<LockId> }
 
-pub fn LockSet.new() -> LockSet { LockSet { locks: [] } }
+pub fn LockSet.new() -> LockSet { LockSet { exclusive: [], shared: [] } }
 
-pub fn LockSet.has(self, lock: LockId) -> Bool { @locks.has(lock) }
+// Whether the lock is held in either mode.
+pub fn LockSet.has(self, lock: LockId) -> Bool { @exclusive.has(lock) or @shared.has(lock) }
 
-pub fn LockSet.plus(self, lock: LockId) -> LockSet {
+pub fn LockSet.has_as(self, lock: LockId, mode: Mode) -> Bool {
+  match mode {
+    :exclusive => @exclusive.has(lock)
+    :shared => @shared.has(lock)
+  }
+}
+
+pub fn LockSet.size(self) -> Int { @exclusive.size + @shared.size }
+
+// The locks of both modes, in order.
+pub fn LockSet.locks(self) -> List<LockId> {
+  claim every lock: LockId { result.has(lock) == @has(lock) }
+
+  if @shared.is_empty() { @exclusive } else { merged(@exclusive, @shared) }
+}
+
+pub fn LockSet.plus(self, lock: LockId, mode: Mode) -> LockSet {
   claim every other: LockId {
-    result.locks.has(other) == (other == lock or @locks.has(other))
+    every its_mode: Mode {
+      result.has_as(other, its_mode)
+        == ((other == lock and its_mode == mode) or @has_as(other, its_mode))
+    }
   }
 
-  var locks = copy @locks
-  locks.push_unique(lock)
-  locks.sort()
-  LockSet { locks }
+  match mode {
+    :exclusive => LockSet { exclusive: merged(@exclusive, [lock]), shared: @shared }
+    :shared => LockSet { exclusive: @exclusive, shared: merged(@shared, [lock]) }
+  }
 }
 
 pub fn LockSet.minus(self, lock: LockId) -> LockSet {
   claim every other: LockId {
-    result.locks.has(other) == (other != lock and @locks.has(other))
+    every mode: Mode {
+      result.has_as(other, mode) == (other != lock and @has_as(other, mode))
+    }
   }
 
-  LockSet { locks: @locks.filter(held => held != lock) }
+  @filter(held => held != lock)
 }
 
+// A lock that the two have in different modes is in both of the result's lists.
 pub fn LockSet.union(self, other: LockSet) -> LockSet {
-  var locks = @locks + other.locks
+  LockSet { exclusive: merged(@exclusive, other.exclusive), shared: merged(@shared, other.shared) }
+}
+
+fn merged(a: [LockId], b: [LockId]) -> List<LockId> {
+  claim every lock: LockId { result.has(lock) == (a.has(lock) or b.has(lock)) }
+
+  var locks = a + b
   locks.sort()
   locks.dedup()
-  LockSet { locks }
+  locks
 }
 
 pub fn LockSet.filter(self, keeps: fn(LockId) -> Bool) -> LockSet {
-  LockSet { locks: @locks.filter(keeps) }
+  LockSet { exclusive: @exclusive.filter(keeps), shared: @shared.filter(keeps) }
 }
 
 pub fn LockSet.shares_a_lock(self, other: LockSet) -> Bool {
-  @locks.any(lock => other.locks.has(lock))
+  @exclusive.any(lock => other.has(lock)) or @shared.any(lock => other.has(lock))
 }
 
-pub fn LockSet.is_within(self, other: LockSet) -> Bool { @locks.all(lock => other.locks.has(lock)) }
+// Whether the other has each of these locks in the same mode.
+pub fn LockSet.is_within(self, other: LockSet) -> Bool {
+  @exclusive.all(lock => other.exclusive.has(lock)) and @shared.all(lock => other.shared.has(lock))
+}
 
 // The locks that are in every one of the sets, if there are any sets.
 pub fn certainly_held(sets: [LockSet]) -> List<LockId> {
   claim every lock: LockId {
-    result.has(lock) == (sets.size > 0 and every set in sets { set.locks.has(lock) })
+    result.has(lock) == (sets.size > 0 and every set in sets { set.has(lock) })
   }
 
   first = sets.first() else return []
-  first.locks.filter(lock => sets.all(set => set.has(lock)))
+  first.locks().filter(lock => sets.all(set => set.has(lock)))
 }
 
 // The locks that are in at least one of the sets.
 pub fn possibly_held(sets: [LockSet]) -> List<LockId> {
   claim every lock: LockId {
-    result.has(lock) == any set in sets { set.locks.has(lock) }
+    result.has(lock) == any set in sets { set.has(lock) }
   }
 
-  var locks = sets.flat_map(set => copy set.locks)
+  var locks = sets.flat_map(set => set.locks())
   locks.sort()
   locks.dedup()
   locks
@@ -73,17 +106,23 @@ pub fn possibly_held(sets: [LockSet]) -> List<LockId> {
 // each be held would make 2^n sets.
 pub fn is_redundant(set: LockSet, known: [LockSet]) -> Bool {
   // Whatever doesn't share a lock with a dropped set doesn't share one with a kept set either, and
-  // there's such a kept set for each of the dropped one's locks.
+  // there's such a kept set for each of the dropped one's locks, in its mode.
   claim if result {
     every other: LockSet {
       if not set.shares_a_lock(other) {
-        (any kept in known { not kept.shares_a_lock(other) }) and every lock in set.locks {
-          any kept in known { kept.has(lock) and not kept.shares_a_lock(other) }
+        (any kept in known { not kept.shares_a_lock(other) }) and every lock: LockId {
+          every mode: Mode {
+            if set.has_as(lock, mode) {
+              any kept in known { kept.has_as(lock, mode) and not kept.shares_a_lock(other) }
+            }
+          }
         }
       }
     }
   }
 
   parts = known.filter(part => part.is_within(set))
-  not parts.is_empty() and set.locks.all(lock => parts.any(part => part.has(lock)))
+  not parts.is_empty()
+    and set.exclusive.all(lock => parts.any(part => part.exclusive.has(lock)))
+    and set.shared.all(lock => parts.any(part => part.shared.has(lock)))
 }

@@ -5,7 +5,9 @@
 import ./budget { Effort, TooManySets }
 import ./parser { Mistake }
 import ./program { Access, Action, FunctionId, HandleId, LockId, Node, NodeId, Program, ThreadId }
-import ./syntax { Argument, Branch, Call, Expression, Keeper, Module, Name, SiteId, Statement }
+import ./syntax {
+  Argument, Branch, Call, Expression, Keeper, Mode, Module, Name, SiteId, Statement,
+}
 
 type Meaning =
   | variable(program.VariableId)
@@ -170,9 +172,9 @@ fn Builder.statement(edit self, statement: Statement) {
       @declare_local(name)
     }
     :assign(name, value) => @add(site, :step(@assignment(name, value)))
-    :acquire(name) => @add_statement(site, :acquire(@lock(name)))
+    :acquire(name, mode) => @add_statement(site, :acquire(@lock(name), mode))
     :release(name) => @add_statement(site, :release(@lock(name)))
-    :holding(name, body) => @holding(site, @lock(name), body)
+    :holding(name, mode, body) => @holding(site, @lock(name), mode, body)
     :call(call) => {
       callee = @begin_call(site, call)
       @add(site, :call(callee))
@@ -196,8 +198,8 @@ fn Builder.statement(edit self, statement: Statement) {
   }
 }
 
-fn Builder.holding(edit self, site: SiteId, lock: LockId, body: [Statement]) {
-  @add_statement(site, :acquire(lock))
+fn Builder.holding(edit self, site: SiteId, lock: LockId, mode: Mode, body: [Statement]) {
+  @add_statement(site, :acquire(lock, mode))
   @blocks.push((site, lock))
   @block(body)
   _ = @blocks.pop()

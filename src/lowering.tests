@@ -12,14 +12,14 @@ fn graph_of(body: Str) -> Text {
 }
 
 table action_name(action: Action) -> Str {
-  :step(_)     => "step"
-  :acquire(_)  => "acquire"
-  :release(_)  => "release"
-  :call(_)     => "call"
-  :spawn(_, _) => "spawn"
-  :join(_)     => "join"
-  :forget(_)   => "forget"
-  :exit        => "exit"
+  :step(_)       => "step"
+  :acquire(_, _) => "acquire"
+  :release(_)    => "release"
+  :call(_)       => "call"
+  :spawn(_, _)   => "spawn"
+  :join(_)       => "join"
+  :forget(_)     => "forget"
+  :exit          => "exit"
 }
 
 fn mistake_in(body: Str) -> Text {

@@ -469,6 +469,69 @@ test "a sound program has its guards listed, and exits with 0" with scenarios {
   })
 }
 
+test "the listing of locks says which holds are shared" with scenarios {
+  source = `
+    shared x
+    lock a, b
+    fn one() { x = 1 }
+    fn two() { x = 2 }
+    fn main() {
+      with a { one(); two() }
+      acquire shared a
+      with shared b { one() }
+      two()
+      release a
+      two()
+    }
+    `
+  with_tool(() => {
+    expect output_of("--show locks", source) == """
+      at    statement           held
+      3:1   fn one()
+      3:12    x = 1             a (maybe shared), maybe b (shared)
+      4:1   fn two()
+      4:12    x = 2             maybe a (maybe shared)
+      5:1   fn main()
+      6:3     with a            -
+      6:12    one()             a
+      6:19    two()             a
+      7:3     acquire shared a  -
+      8:3     with shared b     a (shared)
+      8:19    one()             a (shared), b (shared)
+      9:3     two()             a (shared)
+      10:3    release a         a (shared)
+      11:3    two()             -
+      """
+  })
+}
+
+test "a lock that's held shared can be misused like any other" with scenarios {
+  source = `
+    lock m
+    fn again() { with shared m { with shared m {} } }
+    fn upgrade() { acquire shared m; acquire m }
+    fn leak() { acquire shared m }
+    fn tidy() { acquire shared m; release m }
+    fn main() { spawn again(); spawn upgrade(); spawn leak(); spawn tidy() }
+    `
+  with_tool(() => {
+    expect output_of("", source, exit_code: 1) == """
+      misuse of lock m
+        2:30 `with shared m` may already hold it, and then waits for ever
+          in thread again
+
+      misuse of lock m
+        3:34 `acquire m` may already hold it, and then waits for ever
+          in thread upgrade
+
+      misuse of lock m
+        4:1 `fn leak()` may end its thread while holding it
+
+      0 races, 0 lock cycles, 3 lock misuses
+      """
+  })
+}
+
 const bank: [u8] = embed "../examples/bank.par"
 const gated: [u8] = embed "../examples/gated.par"
 const philosophers: [u8] = embed "../examples/philosophers.par"

@@ -15,7 +15,7 @@ pub fn find_misuses(analysis: Analysis) -> List<Misuse> {
   var found = Map<(SiteId, LockId, Kind), Misuse>()
   holding.each_point(analysis.code, analysis.contexts, (point, node, sets) => {
     (kind, locks): (Kind, List<LockId>) = match node.action {
-      :acquire(lock) if sets.any(held => held.has(lock)) => (:acquired_twice, [lock])
+      :acquire(lock, _) if sets.any(held => held.has(lock)) => (:acquired_twice, [lock])
       :release(lock) if not sets.all(held => held.has(lock)) => (:released_unheld, [lock])
       :exit if starts_a_thread(analysis, point.context) =>
         (:held_at_end, lock_set.possibly_held(sets))

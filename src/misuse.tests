@@ -25,3 +25,13 @@ test "a function may return with a lock, but a thread may not end with one" {
   expect misuses_in(`fn main() { spawn f() } fn f() { acquire a; if ? { return } release a }`)
     == ["a held_at_end: fn f()"]
 }
+
+test "each misuse applies to both modes" {
+  (one, other) = (each("a", "shared a"), each("a", "shared a"))
+  expect misuses_in("fn main() \{ with {one} \{ acquire {other} } }")
+    == ["a acquired_twice: acquire {other}"]
+  expect misuses_in("fn main() \{ with {one} \{ release a } }") == ["a released_unheld: with {one}"]
+  expect misuses_in("fn main() \{ acquire {one} }") == ["a held_at_end: fn main()"]
+  expect misuses_in("fn main() \{ if ? \{ acquire {one} } else \{ acquire {other} } release a }")
+    == []
+}

@@ -174,7 +174,7 @@ fn Analysis.without_doubled(
 
 fn Analysis.sharers_of(self, held: LockSet, counts: fn(LockId) -> Bool) -> BitSet {
   var aliases = BitSet()
-  for lock in held.locks {
+  for lock in held.locks() {
     if @sharers.by_lock.get(lock) is some(more) and counts(lock) { aliases.add_all(more) }
   }
 

@@ -1,7 +1,7 @@
 // Turns source text into a syntax.Module. README.md describes the language.
 import scan
 import ./syntax {
-  Argument, Branch, Call, Expression, Form, Keeper, Module, Name, Site, SiteId, Statement,
+  Argument, Branch, Call, Expression, Form, Keeper, Mode, Module, Name, Site, SiteId, Statement,
 }
 
 // A mistake in the program that's being analyzed, at a byte offset.
@@ -116,9 +116,10 @@ fn Parser.statement(edit self) -> Statement {
   }
 
   if @eat_keyword("with") {
+    mode = @mode()
     lock = @name()
     site = @add_site(start)
-    return Statement { site, form: :holding(lock, @block()) }
+    return Statement { site, form: :holding(lock, mode, @block()) }
   }
 
   form = @simple_form(start)
@@ -149,7 +150,11 @@ fn Parser.branch(edit self, start: Size) -> Branch {
 
 // Parses a statement that has no block.
 fn Parser.simple_form(edit self, start: Size) -> Form {
-  if @eat_keyword("acquire") { return :acquire(@name()) }
+  if @eat_keyword("acquire") {
+    mode = @mode()
+    return :acquire(@name(), mode)
+  }
+
   if @eat_keyword("release") { return :release(@name()) }
   if @eat_keyword("spawn") { return @spawn(:detached) }
   if @eat_keyword("join") { return :join(@name()) }
@@ -184,6 +189,10 @@ fn Parser.simple_form(edit self, start: Size) -> Form {
   }
 
   :assign(name, Expression { reads: [name] + @expression().reads })
+}
+
+fn Parser.mode(edit self) -> Mode {
+  if @eat_keyword("shared") { :shared } else { :exclusive }
 }
 
 // Whether the next token is on this line, and doesn't end a statement.

@@ -41,6 +41,15 @@ test "a name may begin with a keyword" {
   expect quoted_sites("fn f() \{ iffy = locked }") == ["1:1 fn f()", "1:10 iffy = locked"]
 }
 
+test "a lock is taken shared by that word, and released without it" {
+  body = parse(`fn f() { acquire shared m; with shared m {} acquire shared_m }`).functions[0].body
+  expect body[0].form is :acquire(_, :shared) and body[1].form is :holding(_, :shared, _)
+  expect body[2].form is :acquire(_, :exclusive)
+  expect mistake_in(`fn f() { with shared {} }`) == "21: expected a name"
+  expect mistake_in(`fn f() { release shared m }`)
+    == "17: expected a name, but `shared` is a keyword"
+}
+
 test "a mistake says where it is and what was expected" {
   expect mistake_in("x = 1") == "0: expected `shared`, `lock` or `fn`"
   expect mistake_in("lock a,") == "7: expected a name"

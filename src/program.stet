@@ -1,6 +1,6 @@
 // A program as the analyses see it: a control-flow graph for each function, with numbers for names.
 import graph { Graph }
-import ./syntax { Site, SiteId }
+import ./syntax { Mode, Site, SiteId }
 
 // Each of these is an index into the Program's list of that kind.
 pub type VariableId = Size
@@ -40,7 +40,7 @@ pub data Node { site: SiteId, action: Action, next: List<NodeId> = [] }
 // nodes of its own.
 pub type Action =
   | step(List<Access>)
-  | acquire(LockId)
+  | acquire(LockId, Mode)
   | release(LockId)
   | call(FunctionId)
   | spawn(ThreadId, handle: HandleId?)

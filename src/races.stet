@@ -3,12 +3,13 @@ import ./budget { Effort }
 import ./gathering { Side, Usage }
 import ./lock_set
 import ./overlap { Analysis }
+import ./program { LockId }
 import ./syntax { SiteId }
 
 pub type Race { pub readonly first: Side, pub readonly second: Side }
   claim @first.access.variable == @second.access.variable
   claim @first.access.writes or @second.access.writes
-  claim every lock in @first.held.locks { not @second.held.locks.has(lock) }
+  claim every lock: LockId { not (@first.held.has(lock) and @second.held.has(lock)) }
 
 // Whether two accesses need a lock to keep them apart.
 pub fn is_conflict(a: Usage, b: Usage) -> Bool {
@@ -29,7 +30,7 @@ pub fn is_race(a: Usage, b: Usage) -> Bool {
     == (a.access.variable == b.access.variable
       and (a.access.writes or b.access.writes)
       and b.timing.overlaps(a.timing)
-      and every lock in b.held.locks { not a.held.locks.has(lock) })
+      and every lock: LockId { not (b.held.has(lock) and a.held.has(lock)) })
 
   not a.held.shares_a_lock(b.held) and is_conflict(a, b)
 }
@@ -87,7 +88,8 @@ spec fn is_filed_rightly(races: Races, usages: [Usage]) -> Bool {
 }
 
 pub spec fn is_unguarded_collision(a: Side, b: Side, analysis: Analysis) -> Bool {
-  gathering.collide(a, b, analysis) and every lock in a.held.locks { not b.held.locks.has(lock) }
+  gathering.collide(a, b, analysis)
+    and every lock: LockId { not (a.held.has(lock) and b.held.has(lock)) }
 }
 
 pub spec fn is_listed(a: Side, b: Side, races: [Race]) -> Bool {

@@ -3,6 +3,7 @@ import unicode
 import ./budget { Effort }
 import ./gathering { Side }
 import ./guards { Guard }
+import ./lock_set { LockSet }
 import ./misuse { Misuse }
 import ./overlap { Analysis }
 import ./program { LockId, Program, Stack }
@@ -37,7 +38,7 @@ pub fn examine(analysis: Analysis) -> Findings {
       if succeeds
           and gathering.collide(a, b, analysis)
           and result.guards.get(a.access.variable) is some(:guarded(locks)) {
-        every lock in locks { a.held.locks.has(lock) }
+        every lock in locks { a.held.has(lock) }
       }
     }
   }
@@ -70,7 +71,7 @@ pub fn examine(analysis: Analysis) -> Findings {
             guard is :lapsed(_, _) | :unguarded
           })
           and if guard is :guarded(locks) {
-            every lock in locks { a.held.locks.has(lock) }
+            every lock in locks { a.held.has(lock) }
           }
       }
     }
@@ -138,7 +139,7 @@ fn race_text(code: Program, edit tracer: Tracer, race: Race) -> Text {
 
 fn side_text(code: Program, side: Side) -> Text {
   verb = if side.access.writes { "writes" } else { "reads" }
-  "  {quote(code, side.site)} {verb} it, holding {lock_names(code, side.held.locks)}\n"
+  "  {quote(code, side.site)} {verb} it, holding {hold_names(code, side.held)}\n"
 }
 
 fn ring_text(code: Program, edit tracer: Tracer, ring: Ring) -> Text {
@@ -151,7 +152,7 @@ fn ring_text(code: Program, edit tracer: Tracer, ring: Ring) -> Text {
 
 fn wait_text(code: Program, wait: Wait, stack: Stack) -> Text {
   "  {quote(code, wait.site)} waits for {resource_name(code, wait.wants)}"
-    + ", holding {lock_names(code, wait.held.locks)}\n"
+    + ", holding {hold_names(code, wait.held)}\n"
     + stack_text(code, stack)
 }
 
@@ -191,7 +192,7 @@ fn guard_text(code: Program, guard: Guard) -> Text {
   match guard {
     :unused => "none needed: it's never used"
     :unneeded => "none needed: no write overlaps another access"
-    :guarded(locks) => "guarded by {lock_names(code, locks)}"
+    :guarded(locks) => "guarded by {locks.map(lock => copy code.locks[lock]).join(", ")}"
     :pairwise => "no single lock, but each pair of conflicting accesses shares one"
     :lapsed(lock, missing_at) => {
       places = missing_at.map(site => code.sites[site].place()).join(", ")
@@ -212,7 +213,9 @@ fn quote(code: Program, site: SiteId) -> Text {
   "{code.sites[site].place()} `{code.sites[site].text}`"
 }
 
-fn lock_names(code: Program, locks: [LockId]) -> Text {
-  if locks.is_empty() { return "no lock" }
-  locks.map(lock => copy code.locks[lock]).join(", ")
+fn hold_names(code: Program, held: LockSet) -> Text {
+  if held.size() == 0 { return "no lock" }
+  held.locks()
+    .map(lock => code.locks[lock] + if held.shared.has(lock) { " (shared)" } else { "" })
+    .join(", ")
 }

@@ -40,12 +40,14 @@ pub type Ring {
   claim @members[@members.size - 1].wait.wants == @members[0].withholds
   // A member holds the lock that it withholds.
   claim every member in @members {
-    if member.withholds is :lock(lock) { member.wait.held.locks.has(lock) }
+    if member.withholds is :lock(lock) { member.wait.held.has(lock) }
   }
   // No two members hold the same lock.
   claim every j in 0..@members.size {
     every i in 0..j {
-      every lock in @members[i].wait.held.locks { not @members[j].wait.held.locks.has(lock) }
+      every lock: LockId {
+        not (@members[i].wait.held.has(lock) and @members[j].wait.held.has(lock))
+      }
     }
   }
   // Where two of them have a lock, held or run under, they can have it by the same hold.
@@ -111,7 +113,7 @@ spec fn is_sound(edge: Edge, all_waits: [Wait], lock_count: Int, resource_count:
   edge.wait < all_waits.size
     and names(edge.source, edge.withholds, lock_count, resource_count)
     and names(edge.target, all_waits[edge.wait].wants, lock_count, resource_count)
-    and if edge.withholds is :lock(lock) { all_waits[edge.wait].held.locks.has(lock) }
+    and if edge.withholds is :lock(lock) { all_waits[edge.wait].held.has(lock) }
 }
 
 spec fn Search.leads(self, from_id: Int, to_id: Int) -> Bool {
@@ -335,7 +337,7 @@ fn first_crowd(members: [Member]) -> List<Size>? {
   // Finding a crowd where there's none would lose a deadlock, so this holds both ways.
   claim (result is none) == every lock: LockId { has_one_hold(members, lock) }
 
-  outer = members.flat_map(member => copy member.wait.outer.locks)
+  outer = members.flat_map(member => member.wait.outer.locks())
   lock = Set.of(outer).keys().first_where(each => not can_have_one_hold(members, each)) else {
     prove every other: LockId {
       if not outer.has(other) { has_one_hold(members, other) }
@@ -360,7 +362,7 @@ fn can_have_one_hold(members: [Member], lock: LockId) -> Bool {
 // A lock that no member runs under makes no crowd, since two members never hold the same one.
 proof fn one_holder_at_most(members: [Member], lock: LockId) {
   require holds_apart(members)
-  require every member in members { not member.wait.outer.locks.has(lock) }
+  require every member in members { not member.wait.outer.has(lock) }
   claim members.count(member => waits.has_lock(member.wait, lock)) <= 1
 
   if members.size > 0 { one_holder_at_most(members[..members.size - 1], lock) }
@@ -369,7 +371,9 @@ proof fn one_holder_at_most(members: [Member], lock: LockId) {
 spec fn holds_apart(members: [Member]) -> Bool {
   every j in 0..members.size {
     every i in 0..j {
-      every lock in members[i].wait.held.locks { not members[j].wait.held.locks.has(lock) }
+      every lock: LockId {
+        not (members[i].wait.held.has(lock) and members[j].wait.held.has(lock))
+      }
     }
   }
 }
@@ -432,7 +436,7 @@ spec fn Search.is_like(self, member: Member, id: Int) -> Bool {
     and @waits.get(edge.wait) is some(wait)
     and member.withholds == edge.withholds
     and member.wait.wants == wait.wants
-    and if member.withholds is :lock(lock) { member.wait.held.locks.has(lock) }
+    and if member.withholds is :lock(lock) { member.wait.held.has(lock) }
 }
 
 // An edge, and then the others that the report tells from it only by their threads and calls.

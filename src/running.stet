@@ -95,7 +95,7 @@ fn merge(edit known: Running?, more: Running) -> Bool {
 fn Solver.after(self, take running: Running, function: Function, point: Point) -> Running? {
   match function.nodes[point.node].action {
     :step(_) | :release(_) | :exit => {}
-    :acquire(_) => if not @contexts[point.context].passable.has(point.node) { return none }
+    :acquire(_, _) => if not @contexts[point.context].passable.has(point.node) { return none }
     :call(_) => running.loose.add_all(try @left_by(point))
     :spawn(_, some(_)) => running.kept.add(point.node)
     :spawn(thread, none) => running.loose.add(thread)

@@ -32,9 +32,9 @@ pub data Statement { site: SiteId, form: Form }
 pub type Form =
   | declare(name: Name, value: Expression)
   | assign(name: Name, value: Expression)
-  | acquire(Name)
+  | acquire(Name, Mode)
   | release(Name)
-  | holding(lock: Name, body: List<Statement>)
+  | holding(lock: Name, mode: Mode, body: List<Statement>)
   | call(Call)
   | spawn(Call, Keeper)
   | join(Name)
@@ -43,6 +43,9 @@ pub type Form =
   | leave_loop(Name)
   | next_round(Name)
   | leave_function
+
+// Any number of threads can hold a lock shared, and an exclusive hold keeps all others out.
+pub type Mode = exclusive | shared
 
 pub data Call { function: Name, arguments: List<Argument> }
 

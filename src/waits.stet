@@ -23,7 +23,7 @@ pub fn find_waits(analysis: Analysis) -> List<Wait> {
   var waits = List<Wait>()
   holding.each_point(analysis.code, analysis.contexts, (point, node, sets) => {
     wanted: List<Resource> = match node.action {
-      :acquire(lock) => [:lock(lock)]
+      :acquire(lock, _) => [:lock(lock)]
       :join(handle) => analysis.joined_at(point, handle).map(thread => :end_of(thread))
       else => return
     }
@@ -52,10 +52,10 @@ pub fn find_waits(analysis: Analysis) -> List<Wait> {
 // What other threads may be kept waiting for while this one waits.
 pub fn Wait.withheld(self, analysis: Analysis) -> List<Resource> {
   claim every resource in result {
-    if resource is :lock(lock) { @held.locks.has(lock) }
+    if resource is :lock(lock) { @held.has(lock) }
   }
 
-  @held.locks.map(lock => Resource.lock(lock))
+  @held.locks().map(lock => Resource.lock(lock))
     + analysis.threads_in(@point.context).iter().map(thread => Resource.end_of(thread))
 }
 
@@ -64,7 +64,7 @@ pub fn Wait.key(self) -> (SiteId, Resource, LockSet) { (@site, @wants, @held) }
 
 // The claims use these in place of the code's own helpers, so that one slip can't change both.
 pub spec fn has_lock(wait: Wait, lock: LockId) -> Bool {
-  wait.held.locks.has(lock) or wait.outer.locks.has(lock)
+  wait.held.has(lock) or wait.outer.has(lock)
 }
 
 pub spec fn stands_for_a_hold(wait: Wait, alias: Int, lock: LockId) -> Bool {
@@ -87,14 +87,14 @@ pub spec fn are_connected(a: Wait, b: Wait) -> Bool {
 pub fn can_coincide(a: Wait, b: Wait) -> Bool {
   // Saying no too often would lose a deadlock, so this holds both ways.
   claim result
-    == (are_connected(a, b) and every lock in a.held.locks { not b.held.locks.has(lock) })
+    == (are_connected(a, b) and every lock: LockId { not (a.held.has(lock) and b.held.has(lock)) })
 
   not a.held.shares_a_lock(b.held) and a.timing.overlaps(b.timing) and can_share_holds(a, b)
 }
 
 // Whether each lock that one runs under, and that the other has too, can be by the same hold.
 fn can_share_holds(a: Wait, b: Wait) -> Bool {
-  (not a.outer.locks.any(lock => b.has(lock)) and not b.outer.shares_a_lock(a.held))
+  (not a.outer.locks().any(lock => b.has(lock)) and not b.outer.shares_a_lock(a.held))
     or thread_between(a, b) is not none
     or thread_between(b, a) is not none
 }
@@ -110,7 +110,7 @@ pub fn thread_between(first: Wait, second: Wait) -> ThreadId? {
   if not first.timing.beside.has_any(second.timing.under) { return none }
   var threads = copy first.timing.beside
   threads.retain_all(second.timing.under)
-  locks = first.held.locks + first.outer.locks
+  locks = first.held.locks() + first.outer.locks()
   for at, lock in locks {
     invariant every thread: Int {
       threads.has(thread)
