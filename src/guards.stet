@@ -4,7 +4,7 @@
 // up before the threads start, or reading it after they've ended, needs no lock.
 import ./budget { Effort }
 import ./gathering { Side, Usage }
-import ./lock_set { LockSet }
+import ./lock_set { LockSet, separates }
 import ./overlap { Analysis }
 import ./program { LockId }
 import ./races { is_conflict, is_race }
@@ -12,22 +12,25 @@ import ./syntax { SiteId }
 
 pub type Guard =
   | unused
-  | unneeded                                  // No access is contested.
-  | guarded(List<LockId>)                     // Every contested access holds all of these.
-  | pairwise                                  // No one lock does it, but each pair shares one.
-  | lapsed(LockId, missing_at: List<SiteId>)  // There's a race, but this lock looks intended.
-  | unguarded                                 // There's a race, and no lock is ever held.
+  | unneeded               // No access is contested.
+  | guarded(List<LockId>)  // Each of these protects every pair of accesses that conflict.
+  | pairwise               // No one lock does it, but each pair has one that does.
+  | lapsed(Lapse)          // There's a race, but a lock looks intended.
+  | unguarded              // There's a race, and no lock is ever held.
 
-pub fn Guard.is_safe(self) -> Bool { self is not (:lapsed(_, _) | :unguarded) }
+// `shared_at` has the contested writes that may hold the lock shared.
+pub data Lapse { lock: LockId, missing_at: List<SiteId>, shared_at: List<SiteId> }
 
-// Whether a guard is only called safe if there's no race, and only names locks that every conflict
-// has.
+pub fn Guard.is_safe(self) -> Bool { self is not (:lapsed(_) | :unguarded) }
+
+// Whether a guard is only called safe if there's no race, and only names locks that protect
+// every conflict.
 pub spec fn Guard.fits(self, usages: [Usage]) -> Bool {
   every a in usages {
     every b in usages {
-      (if is_race(a, b) { self is :lapsed(_, _) | :unguarded })
+      (if is_race(a, b) { self is :lapsed(_) | :unguarded })
         and if is_conflict(a, b) and self is :guarded(locks) {
-          every lock in locks { a.held.has(lock) }
+          every lock in locks { separates(lock, a.held, b.held) }
         }
     }
   }
@@ -55,9 +58,9 @@ pub proof fn fits_kept_accesses(
   require gathering.collide(a, b, analysis) and guard.fits(usages)
   require any usage in usages { usage.keeps(a, analysis) }
   require any usage in usages { usage.keeps(b, analysis) }
-  claim if races.is_unguarded_collision(a, b, analysis) { guard is :lapsed(_, _) | :unguarded }
+  claim if races.is_unguarded_collision(a, b, analysis) { guard is :lapsed(_) | :unguarded }
   claim if guard is :guarded(locks) {
-    every lock in locks { a.held.has(lock) }
+    every lock in locks { separates(lock, a.held, b.held) }
   }
 }
 
@@ -82,25 +85,26 @@ pub fn infer(usages: [Usage], edit effort: Effort) -> Guard {
     every a in usages {
       every b in usages {
         if is_conflict(a, b) {
-          every lock in locks { a.held.has(lock) }
+          every lock in locks { separates(lock, a.held, b.held) }
         }
       }
+    }
+  }
+
+  // No such lock is left out.
+  claim every lock: LockId {
+    if succeeds and result is not (:unused | :unneeded) and protects(lock, usages) {
+      result is :guarded(locks) and locks.has(lock)
     }
   }
 
   if usages.is_empty() { return :unused }
   contested = find_contested(usages, edit effort)
   if contested.is_empty() { return :unneeded }
-  common = lock_set.certainly_held(contested.map(usage => copy usage.held))
+  common = find_protectors(contested, edit effort)
 
-  // Both sides of a conflict are contested, so both hold the common locks.
-  prove every a in usages {
-    every b in usages {
-      if is_conflict(a, b) {
-        every lock in common { a.held.has(lock) and b.held.has(lock) }
-      }
-    }
-  }
+  // Both sides of a conflict are contested.
+  prove every lock: LockId { protects(lock, usages) == protects(lock, contested) }
 
   if common.first() is some(lock) {
     // The first of them is enough to rule out a race.
@@ -110,8 +114,36 @@ pub fn infer(usages: [Usage], edit effort: Effort) -> Guard {
 
   if not usages.any(a => usages.any(b => is_race(a, b))) { return :pairwise }
 
-  (lock, missing_at) = likeliest(contested) else return :unguarded
-  :lapsed(lock, missing_at)
+  :lapsed(likeliest(contested) else return :unguarded)
+}
+
+spec fn protects(lock: LockId, usages: [Usage]) -> Bool {
+  every a in usages {
+    every b in usages {
+      if is_conflict(a, b) { separates(lock, a.held, b.held) }
+    }
+  }
+}
+
+// The locks that every Usage holds, and that no two which conflict both hold shared.
+fn find_protectors(contested: [Usage], edit effort: Effort) -> List<LockId> {
+  proved require contested.size > 0
+  claim every lock: LockId {
+    if succeeds {
+      result.has(lock)
+        == (protects(lock, contested) and every usage in contested { usage.held.has(lock) })
+    }
+  }
+
+  lock_set.certainly_held(contested.map(usage => copy usage.held))
+    .filter(lock => not conflict_while_shared(contested, lock, edit effort))
+}
+
+fn conflict_while_shared(usages: [Usage], lock: LockId, edit effort: Effort) -> Bool {
+  readers = usages.filter(usage => not usage.held.exclusive.has(lock))
+
+  // Usually none of them writes, and that saves comparing every pair.
+  readers.any(usage => usage.access.writes) and not find_contested(readers, edit effort).is_empty()
 }
 
 fn find_contested(usages: [Usage], edit effort: Effort) -> List<Usage> {
@@ -130,9 +162,9 @@ fn find_contested(usages: [Usage], edit effort: Effort) -> List<Usage> {
   contested
 }
 
-// Returns the lock that the most statements always hold, with the statements that don't. A tie goes
-// to the one that the most statements ever hold, and then to the one that's declared first.
-fn likeliest(contested: [Usage]) -> (LockId, List<SiteId>)? {
+// Chooses the lock that the most statements always hold, in either mode. A tie goes to the one that
+// the most statements ever hold, and then to the one that's declared first.
+fn likeliest(contested: [Usage]) -> Lapse? {
   var held_at = Map<SiteId, List<LockSet>>()
   for usage in contested {
     for site, _ in usage.points { held_at.get_or_insert(site, []).push(usage.held) }
@@ -146,7 +178,12 @@ fn likeliest(contested: [Usage]) -> (LockId, List<SiteId>)? {
 
   best =
     (try votes.entry_list().max_by(vote => (vote.value.always, vote.value.ever, -vote.key))).key
-  (best, held_at.filter((_, sets) => not sets.all(held => held.has(best))).keys().sorted())
+  shared_writes = contested.filter(usage => usage.access.writes and usage.held.shared.has(best))
+  Lapse {
+    lock: best,
+    missing_at: held_at.filter((_, sets) => not sets.all(held => held.has(best))).keys().sorted(),
+    shared_at: Set.of(shared_writes.flat_map(usage => usage.points.keys())).keys().sorted(),
+  }
 }
 
 data Votes { always: Int = 0, ever: Int = 0 }

@@ -35,8 +35,46 @@ test "a writer that holds both locks lets readers hold either" {
 }
 
 test "where there's a race, the lock that most accesses hold looks intended" {
-  expect guard_between(`with a { x = 1 }`, `with b { x = 2; x = 3 }`) is :lapsed(1, [_])
-  expect guard_between(`with b { x = 1 }`, `with a { x = 2 }`) is :lapsed(0, [_])
-  expect guard_between(`if ? { acquire b } x = 1`, "x = 2") is :lapsed(1, [_, _])
+  expect guard_between(`with a { x = 1 }`, `with b { x = 2; x = 3 }`)
+    is :lapsed(Lapse { lock: 1, missing_at: [_], shared_at: [] })
+  expect guard_between(`with b { x = 1 }`, `with a { x = 2 }`)
+    is :lapsed(Lapse { lock: 0, missing_at: [_], shared_at: [] })
+  expect guard_between(`if ? { acquire b } x = 1`, "x = 2")
+    is :lapsed(Lapse { lock: 1, missing_at: [_, _], shared_at: [] })
   expect guard_between("x = 1", "x = 2") == :unguarded
+}
+
+test "a lock is a guard if one side of each conflict holds it exclusively, whichever side that is" {
+  expect guard_between(`with a { x = 1 }`, `with shared a { y = x }`) == :guarded([a])
+  expect guard_between(`with shared a { x = 1 }`, `with a { y = x }`) == :guarded([a])
+  expect guard_between(`with shared a { with b { x = 1 } }`, `with shared a { with b { x = 2 } }`)
+    == :guarded([b])
+
+  // The two that hold it shared are in one thread, so they don't conflict.
+  expect guard_between(`with shared a { x = 1; y = x }`, `with a { x = 2 }`) == :guarded([a])
+}
+
+test "a lock that every access holds is no guard if it only protects some of the pairs" {
+  expect guard_between(
+    `with shared a { with b { x = 1 } }`,
+    `with a { y = x } with shared a { with b { z = x } }`,
+  ) == :pairwise
+}
+
+test "shared holds count toward the suggested lock, and the writes among them are listed" {
+  expect guard_between(`with a { x = 1 }`, `with shared b { y = x; z = x }`)
+    is :lapsed(Lapse { lock: 1, missing_at: [_], shared_at: [] })
+  expect guard_between(`with shared a { x = 1; x = 2 }`, `with shared a { y = x }`)
+    is :lapsed(Lapse { lock: 0, missing_at: [], shared_at: [_, _] })
+
+  // One statement is in both lists.
+  :lapsed(lapse) = guard_between(`if ? { acquire shared a } x = 1`, `with a { x = 2 }`)
+    else panic("there's a race")
+  expect lapse.shared_at.size == 1 and lapse.shared_at == lapse.missing_at
+}
+
+test "a write that conflicts with nothing isn't listed as only shared" {
+  expect guard_in(
+    `fn main() { with shared a { x = 0 } spawn f(); with a { x = 1 } } fn f() { y = x }`
+  ) is :lapsed(Lapse { lock: 0, missing_at: [_], shared_at: [] })
 }

@@ -73,6 +73,23 @@ pub fn LockSet.shares_a_lock(self, other: LockSet) -> Bool {
   @exclusive.any(lock => other.has(lock)) or @shared.any(lock => other.has(lock))
 }
 
+// Whether a lock keeps two threads with these sets apart: both hold it, and not both just shared.
+pub spec fn separates(lock: LockId, a: LockSet, b: LockSet) -> Bool {
+  (a.exclusive.has(lock) or a.shared.has(lock))
+    and (b.exclusive.has(lock) or b.shared.has(lock))
+    and (a.exclusive.has(lock) or b.exclusive.has(lock))
+}
+
+// Whether two threads can't have these sets at once.
+pub fn LockSet.excludes(self, other: LockSet) -> Bool {
+  claim result == any lock: LockId { separates(lock, self, other) }
+
+  // Two readers never keep each other out.
+  claim if @exclusive.is_empty() and other.exclusive.is_empty() { not result }
+
+  @exclusive.any(lock => other.has(lock)) or @shared.any(lock => other.exclusive.has(lock))
+}
+
 // Whether the other has each of these locks in the same mode.
 pub fn LockSet.is_within(self, other: LockSet) -> Bool {
   @exclusive.all(lock => other.exclusive.has(lock)) and @shared.all(lock => other.shared.has(lock))
@@ -105,15 +122,15 @@ pub fn possibly_held(sets: [LockSet]) -> List<LockId> {
 // locks is held can also go wrong under one of the smaller sets. Without this, n locks that may
 // each be held would make 2^n sets.
 pub fn is_redundant(set: LockSet, known: [LockSet]) -> Bool {
-  // Whatever doesn't share a lock with a dropped set doesn't share one with a kept set either, and
-  // there's such a kept set for each of the dropped one's locks, in its mode.
+  // Whatever a dropped set doesn't exclude, a kept set doesn't either, and there's such a kept set
+  // for each of the dropped one's locks, in its mode.
   claim if result {
     every other: LockSet {
-      if not set.shares_a_lock(other) {
-        (any kept in known { not kept.shares_a_lock(other) }) and every lock: LockId {
+      if not set.excludes(other) {
+        (any kept in known { not kept.excludes(other) }) and every lock: LockId {
           every mode: Mode {
             if set.has_as(lock, mode) {
-              any kept in known { kept.has_as(lock, mode) and not kept.shares_a_lock(other) }
+              any kept in known { kept.has_as(lock, mode) and not kept.excludes(other) }
             }
           }
         }

@@ -532,6 +532,71 @@ test "a lock that's held shared can be misused like any other" with scenarios {
   })
 }
 
+test "a write among readers is a race, and its lock is said to be only shared" with scenarios {
+  source = `
+    shared entries, hits
+    lock table
+    fn lookup() {
+      with shared table {
+        let found = entries
+        hits += 1
+      }
+    }
+    fn store() {
+      with table { entries += 1 }
+    }
+    fn main() {
+      while ? { spawn lookup() }
+      spawn store()
+    }
+    `
+  with_tool(() => {
+    expect output_of("", source, exit_code: 1) == """
+      race on hits
+        6:5 `hits += 1` writes it, holding table (shared)
+          in thread lookup
+        6:5 `hits += 1` writes it, holding table (shared)
+          in thread lookup
+
+      variable  guard
+      entries   guarded by table
+      hits      RACY: appears to need table, which may be only shared at 6:5
+
+      1 race, 0 lock cycles, 0 lock misuses
+      """
+  })
+}
+
+test "a racy variable's row says where its lock is missing, and where it's only shared"
+    with scenarios {
+  source = `
+    shared count, total
+    lock m
+    fn bump(lock g, shared c) { with shared g { c += 1 } }
+    fn sum() { with m { let n = count } }
+    fn peek() { let n = total }
+    fn main() {
+      spawn bump(m, count); spawn sum()
+      spawn bump(m, total); spawn peek()
+    }
+    `
+  with_tool(() => {
+    expect output_of("", source, exit_code: 1) == """
+      race on total
+        3:45 `c += 1` writes it, holding m (shared)
+          in thread bump(m, total)
+        5:13 `let n = total` reads it, holding no lock
+          in thread peek
+
+      variable  guard
+      count     guarded by m
+      total     RACY: appears to need m, which may be missing at 5:13 and only shared at 3:45
+
+      1 race, 0 lock cycles, 0 lock misuses
+      """
+  })
+}
+
 const bank: [u8] = embed "../examples/bank.par"
 const gated: [u8] = embed "../examples/gated.par"
 const philosophers: [u8] = embed "../examples/philosophers.par"

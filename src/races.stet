@@ -1,7 +1,7 @@
 // Finds pairs of accesses that may happen at the same time with nothing to keep them apart.
 import ./budget { Effort }
 import ./gathering { Side, Usage }
-import ./lock_set
+import ./lock_set { separates }
 import ./overlap { Analysis }
 import ./program { LockId }
 import ./syntax { SiteId }
@@ -9,7 +9,7 @@ import ./syntax { SiteId }
 pub type Race { pub readonly first: Side, pub readonly second: Side }
   claim @first.access.variable == @second.access.variable
   claim @first.access.writes or @second.access.writes
-  claim every lock: LockId { not (@first.held.has(lock) and @second.held.has(lock)) }
+  claim every lock: LockId { not separates(lock, @first.held, @second.held) }
 
 // Whether two accesses need a lock to keep them apart.
 pub fn is_conflict(a: Usage, b: Usage) -> Bool {
@@ -30,9 +30,9 @@ pub fn is_race(a: Usage, b: Usage) -> Bool {
     == (a.access.variable == b.access.variable
       and (a.access.writes or b.access.writes)
       and b.timing.overlaps(a.timing)
-      and every lock: LockId { not (b.held.has(lock) and a.held.has(lock)) })
+      and every lock: LockId { not separates(lock, b.held, a.held) })
 
-  not a.held.shares_a_lock(b.held) and is_conflict(a, b)
+  not a.held.excludes(b.held) and is_conflict(a, b)
 }
 
 // The races on one variable, by their two statements, with the earlier first.
@@ -88,8 +88,7 @@ spec fn is_filed_rightly(races: Races, usages: [Usage]) -> Bool {
 }
 
 pub spec fn is_unguarded_collision(a: Side, b: Side, analysis: Analysis) -> Bool {
-  gathering.collide(a, b, analysis)
-    and every lock: LockId { not (a.held.has(lock) and b.held.has(lock)) }
+  gathering.collide(a, b, analysis) and every lock: LockId { not separates(lock, a.held, b.held) }
 }
 
 pub spec fn is_listed(a: Side, b: Side, races: [Race]) -> Bool {
@@ -192,7 +191,7 @@ fn races_by_sites(usages: [Usage], edit effort: Effort) -> Races {
   var races = Races()
 
   // This is the usual case, and it saves comparing every pair.
-  if not lock_set.certainly_held(usages.map(usage => copy usage.held)).is_empty() { return races }
+  if has_one_guard(usages) { return races }
 
   is_repeat = gathering.find_repeats(usages)
   effort.spend(is_repeat.count(each => each).pow(2) / 2)
@@ -212,6 +211,18 @@ fn races_by_sites(usages: [Usage], edit effort: Effort) -> Races {
   }
 
   races
+}
+
+// Whether there's a lock that every access holds, and that every write holds exclusively.
+fn has_one_guard(usages: [Usage]) -> Bool {
+  claim if result {
+    every a in usages {
+      every b in usages { not is_race(a, b) }
+    }
+  }
+
+  lock_set.certainly_held(usages.map(usage => copy usage.held))
+    .any(lock => usages.all(usage => not usage.access.writes or usage.held.exclusive.has(lock)))
 }
 
 spec fn joins(race: Race, key: (SiteId, SiteId), a: Usage, b: Usage) -> Bool {

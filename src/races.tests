@@ -31,6 +31,19 @@ test "only a lock that both always hold prevents a race" {
   expect races_between(`with a { x = 1 }`, `if ? { acquire a } x = 2`).size == 1
 }
 
+test "a lock prevents a race unless both hold it shared" {
+  (one, other) = (each("a", "shared a"), each("a", "shared a"))
+  access = each("x = 2", "y = x")
+  expect races_between("with {one} \{ x = 1 }", "with {other} \{ {access} }").size
+    == Int(one != "a" and other != "a")
+}
+
+test "a lock that may be shared on one path doesn't prevent a race" {
+  either = `if ? { acquire a } else { acquire shared a } x = 1`
+  expect races_between(either, `with shared a { y = x }`).size == 1
+  expect races_between(either, `with a { y = x }`) == []
+}
+
 test "either of two locks will do if the other side holds both" {
   expect races_between(`with a { with b { x = 1 } }`, `if ? { acquire a } else { acquire b } x = 2`)
     == []

@@ -3,7 +3,7 @@ import unicode
 import ./budget { Effort }
 import ./gathering { Side }
 import ./guards { Guard }
-import ./lock_set { LockSet }
+import ./lock_set { LockSet, separates }
 import ./misuse { Misuse }
 import ./overlap { Analysis }
 import ./program { LockId, Program, Stack }
@@ -21,24 +21,36 @@ pub data Findings {
 }
 
 pub fn examine(analysis: Analysis) -> Findings {
-  // Two accesses that collide with no lock in common are reported, and their variable is racy.
+  // Two accesses that collide with no lock to protect them are reported, and their variable is
+  // racy.
   claim every a: Side {
     every b: Side {
       if succeeds and races.is_unguarded_collision(a, b, analysis) {
         races.is_listed(a, b, result.races)
-          and result.guards.get(a.access.variable) is some(:lapsed(_, _) | :unguarded)
+          and result.guards.get(a.access.variable) is some(:lapsed(_) | :unguarded)
       }
     }
   }
 
-  // A lock that's said to guard a variable is held by every access to it that collides with
-  // another.
+  // A lock that two threads both hold shared never hides a race between them.
+  claim every a: Side {
+    every b: Side {
+      if succeeds
+          and gathering.collide(a, b, analysis)
+          and not a.held.exclusive.any(lock => b.held.has(lock))
+          and not b.held.exclusive.any(lock => a.held.has(lock)) {
+        not result.races.is_empty()
+      }
+    }
+  }
+
+  // A lock that's said to guard a variable protects each two accesses to it that collide.
   claim every a: Side {
     every b: Side {
       if succeeds
           and gathering.collide(a, b, analysis)
           and result.guards.get(a.access.variable) is some(:guarded(locks)) {
-        every lock in locks { a.held.has(lock) }
+        every lock in locks { separates(lock, a.held, b.held) }
       }
     }
   }
@@ -67,11 +79,9 @@ pub fn examine(analysis: Analysis) -> Findings {
     every b: Side {
       if gathering.collide(a, b, analysis) {
         inferred.get(a.access.variable) is some(guard)
-          and (if races.is_unguarded_collision(a, b, analysis) {
-            guard is :lapsed(_, _) | :unguarded
-          })
+          and (if races.is_unguarded_collision(a, b, analysis) { guard is :lapsed(_) | :unguarded })
           and if guard is :guarded(locks) {
-            every lock in locks { a.held.has(lock) }
+            every lock in locks { separates(lock, a.held, b.held) }
           }
       }
     }
@@ -194,9 +204,13 @@ fn guard_text(code: Program, guard: Guard) -> Text {
     :unneeded => "none needed: no write overlaps another access"
     :guarded(locks) => "guarded by {locks.map(lock => copy code.locks[lock]).join(", ")}"
     :pairwise => "no single lock, but each pair of conflicting accesses shares one"
-    :lapsed(lock, missing_at) => {
-      places = missing_at.map(site => code.sites[site].place()).join(", ")
-      "RACY: appears to need {code.locks[lock]}, which may be missing at {places}"
+    :lapsed(lapse) => {
+      faults = [("missing", lapse.missing_at), ("only shared", lapse.shared_at)]
+        .filter(((_, sites)) => not sites.is_empty())
+        .map(
+          ((fault, sites)) => "{fault} at {sites.map(site => code.sites[site].place()).join(", ")}"
+        )
+      "RACY: appears to need {code.locks[lapse.lock]}, which may be {faults.join(" and ")}"
     }
     :unguarded => "RACY: no lock guards it"
   }
