@@ -4,8 +4,8 @@ part of rings
 // A statement, with what's withheld and what's wanted there. One ring is enough to show each.
 type Stand = (SiteId, Resource, Resource)
 
-fn Search.stand_of(self, id: EdgeId) -> Stand {
-  (@wait_of(id).site, @edges[id].withholds, @wait_of(id).wants)
+fn stand(wait: Wait, withholds: Resource) -> Stand {
+  (wait.site, withholds.as_shown(), wait.wants.as_shown())
 }
 
 // The rings that a Search has found so far.
@@ -44,7 +44,7 @@ const pair_steps = 8
 // Finds the rings of two through the open edges. They're never left undecided, so this fails if
 // statements wait with too many sets of locks. Each one's first set is free.
 fn Cover.find_pairs(edit self) {
-  var effort = Effort { left: budget.max_steps }, tried = Set<Stand>()
+  var effort = Effort { left: budget.max_steps }, tried = Set<(SiteId, Size, Size)>()
   by_ends = List<EdgeId>
     .filled_by(@search.edges.size, id => id)
     .group_by(id => (@search.edges[id].source, @search.edges[id].target))
@@ -53,7 +53,8 @@ fn Cover.find_pairs(edit self) {
     if not @is_open(id) { continue }
     ways_back = by_ends.get(@search.ends_of_way_back(id)) else continue
     partner = ways_back.find_where(other => @search.is_pair(id, other))
-    if not tried.add(@search.stand_of(id)) {
+    edge = @search.edges[id]
+    if not tried.add((@search.wait_of(id).site, edge.source, edge.target)) {
       effort.spend(pair_steps * (partner else ways_back.size))
     }
 
@@ -124,7 +125,8 @@ fn detour_length(order: Graph, first: Size, goal: Size) -> Int? {
 
 // Whether an edge is still to be shown in a ring or ruled out.
 fn Cover.is_open(self, id: EdgeId) -> Bool {
-  not @search.ruled_out.has(id) and not @shown.has(@search.stand_of(id))
+  not @search.ruled_out.has(id)
+    and not @shown.has(stand(@search.wait_of(id), @search.edges[id].withholds))
 }
 
 fn Cover.open_edges(self) -> List<EdgeId> { @search.starts.filter(id => @is_open(id)) }
@@ -139,10 +141,7 @@ fn Cover.decide(edit self, id: EdgeId, edit effort: Effort) {
 }
 
 fn Cover.add(edit self, take ring: Ring) {
-  for member in ring.members {
-    @shown.add((member.wait.site, member.withholds, member.wait.wants))
-  }
-
+  for member in ring.members { @shown.add(stand(member.wait, member.withholds)) }
   @rings.push(ring)
 }
 

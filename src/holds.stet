@@ -6,9 +6,10 @@
 //
 // The contexts are split by those outer locks, and Timings are worked out again. There, each spawn
 // of a thread that runs under a lock has two aliases in place of the thread's number. The first is
-// used like any thread. The second stands for the holds that the thread runs under, and is dropped
-// from a Timing where one of their locks is taken anew. So two points that overlap by way of that
-// alias have those locks by the same holds.
+// used like any thread. The second stands for the exclusive holds that the thread runs under, and
+// is dropped from a Timing where one of their locks is taken anew. So two points that overlap by
+// way of that alias have those locks by the same holds. It doesn't matter whether shared holds are
+// the same, since they never keep each other out.
 import bitset { BitSet }
 import graph { Graph }
 import ./budget { Effort, TooManySets }
@@ -73,11 +74,12 @@ pub fn split(analysis: Analysis, goals: [ContextId]) -> Analysis? {
   analysis.with_contexts(contexts, splitter.sharers)
 }
 
-// The locks that are held at a spawn, and that one thread may ask for while another has them. No
-// other lock can keep a thread that runs under it from anything, and each one may double the split.
+// The locks that are held at a spawn, that one thread may ask for while another has them, and that
+// are ever taken exclusively. No other lock can keep a thread that runs under it from anything, and
+// each one may double the split.
 fn find_contested(analysis: Analysis) -> Set<LockId> {
   // For each lock, when it's taken. A thread that's started inside it counts as beside that.
-  var takers = Map<LockId, Timing>()
+  var takers = Map<LockId, Timing>(), has_writers = BitSet()
   holding.each_point(analysis.code, analysis.contexts, (_, node, sets) => {
     :spawn(thread, _) = node.action else return
     for lock in lock_set.possibly_held(sets) {
@@ -86,11 +88,12 @@ fn find_contested(analysis: Analysis) -> Set<LockId> {
   })
 
   holding.each_point(analysis.code, analysis.contexts, (point, node, _) => {
-    :acquire(lock, _) = node.action else return
+    :acquire(lock, mode) = node.action else return
+    if mode is :exclusive { has_writers.add(lock) }
     if edit takers.get(lock) is some(timing) { timing.include(analysis.timing(point)) }
   })
 
-  Set.of(takers.filter((_, timing) => timing.overlaps(timing)).keys())
+  Set.of(takers.filter((lock, timing) => has_writers.has(lock) and timing.overlaps(timing)).keys())
 }
 
 fn find_escapes(analysis: Analysis) -> Escapes {
@@ -212,7 +215,8 @@ fn Splitter.new_aliases(edit self, under: LockSet) -> List<program.ThreadId> {
   if under.size() == 0 { return [] }
   (plain, sharer) = (@alias_count, @alias_count + 1)
   @alias_count += 2
-  for lock in under.locks() { @sharers.by_lock.get_or_insert(lock, BitSet()).add(sharer) }
+  for lock in under.exclusive { @sharers.by_lock.get_or_insert(lock, BitSet()).add(sharer) }
+  for lock in under.shared { _ = @sharers.by_lock.get_or_insert(lock, BitSet()) }
   [plain, sharer]
 }
 

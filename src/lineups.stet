@@ -52,10 +52,10 @@ fn Crew.beats(self, other: Crew) -> Bool {
     and @taken.is_within(other.taken)
 }
 
-// Returns none if two threads would hold one lock.
+// Returns none if two threads would hold one lock, and not both shared.
 fn Crew.plus(self, more: Crew) -> Crew? {
   (holds, taken) = (@holds.union(more.holds), @taken.union(more.taken))
-  if @taken.shares_a_lock(more.taken) or holds.shares_a_lock(taken) { return none }
+  if @taken.excludes(more.taken) or holds.excludes(taken) { return none }
   var crew = Crew { ..more, is_pinned: @is_pinned or more.is_pinned, holds, taken }
   crew.placed.add_all(@placed)
   crew.busy.add_all(@busy)

@@ -69,10 +69,6 @@ pub fn LockSet.filter(self, keeps: fn(LockId) -> Bool) -> LockSet {
   LockSet { exclusive: @exclusive.filter(keeps), shared: @shared.filter(keeps) }
 }
 
-pub fn LockSet.shares_a_lock(self, other: LockSet) -> Bool {
-  @exclusive.any(lock => other.has(lock)) or @shared.any(lock => other.has(lock))
-}
-
 // Whether a lock keeps two threads with these sets apart: both hold it, and not both just shared.
 pub spec fn separates(lock: LockId, a: LockSet, b: LockSet) -> Bool {
   (a.exclusive.has(lock) or a.shared.has(lock))

@@ -597,6 +597,28 @@ test "a racy variable's row says where its lock is missing, and where it's only 
   })
 }
 
+test "an outer lock that's shared by both doesn't prevent a cycle" with scenarios {
+  source = `
+    lock gate, a, b, c, d
+    fn ab() { with shared gate { with a { with shared b {} } } }
+    fn ba() { with shared gate { with b { with a {} } } }
+    fn cd() { with shared gate { with c { with d {} } } }
+    fn dc() { with gate { with d { with c {} } } }
+    fn main() { spawn ab(); spawn ba(); spawn cd(); spawn dc() }
+    `
+  with_tool(() => {
+    expect output_of("", source, exit_code: 1) == """
+      lock cycle: a -> b -> a
+        2:39 `with shared b` waits for b, holding gate (shared), a
+          in thread ab
+        3:39 `with a` waits for a, holding gate (shared), b
+          in thread ba
+
+      0 races, 1 lock cycle, 0 lock misuses
+      """
+  })
+}
+
 const bank: [u8] = embed "../examples/bank.par"
 const gated: [u8] = embed "../examples/gated.par"
 const philosophers: [u8] = embed "../examples/philosophers.par"

@@ -49,7 +49,8 @@ pub data TimingKey { beside: List<u64>, under: List<u64> }
 
 pub fn Timing.key(self) -> TimingKey { TimingKey { beside: @beside.key(), under: @under.key() } }
 
-// For each lock, the aliases that stand for a shared hold of it, as holds.stet explains.
+// For each lock that a thread runs under, the aliases that stand for an exclusive hold of it, as
+// holds.stet explains.
 pub data Sharers { by_lock: Map<LockId, BitSet> = Map() }
 
 // A program, with the locks and the Timing of each of its points.
@@ -162,6 +163,7 @@ pub fn Analysis.stopped(self, context: ContextId, held: LockSet) -> BitSet {
 }
 
 // A thread that holds a lock that it also runs under has two holds of it, and so shares neither.
+// Shared holds have no aliases, so a reader under a reader's hold loses nothing by this.
 fn Analysis.without_doubled(
   self,
   context: ContextId,

@@ -168,7 +168,7 @@ fn wait_text(code: Program, wait: Wait, stack: Stack) -> Text {
 
 fn resource_name(code: Program, resource: Resource) -> Text {
   match resource {
-    :lock(lock) => code.locks[lock]
+    :hold(lock, _) => code.locks[lock]
     :end_of(thread) => "thread {code.thread_name(thread)}"
   }
 }

@@ -13,6 +13,7 @@ import ./headcount { Count, Headcount }
 import ./holding { ContextId }
 import ./holds
 import ./lineups { Role }
+import ./lock_set { separates }
 import ./overlap { Analysis }
 import ./program { LockId, Program, Stack }
 import ./syntax { SiteId }
@@ -38,23 +39,24 @@ pub type Ring {
   claim @members.size >= 2
   claim every i in 1..@members.size { @members[i - 1].wait.wants == @members[i].withholds }
   claim @members[@members.size - 1].wait.wants == @members[0].withholds
-  // A member holds the lock that it withholds.
+  // A member has the hold that it withholds, in the mode that the one before it waits for.
   claim every member in @members {
-    if member.withholds is :lock(lock) { member.wait.held.has(lock) }
+    if member.withholds is :hold(lock, mode) { member.wait.held.has_as(lock, mode) }
   }
-  // No two members hold the same lock.
+  // No two members hold the same lock, unless both hold it shared.
   claim every j in 0..@members.size {
     every i in 0..j {
       every lock: LockId {
-        not (@members[i].wait.held.has(lock) and @members[j].wait.held.has(lock))
+        not separates(lock, @members[i].wait.held, @members[j].wait.held)
       }
     }
   }
-  // Where two of them have a lock, held or run under, they can have it by the same hold.
+  // Where two of them have a lock, held or run under, both have it shared, or they can have it by
+  // the same hold.
   claim every j in 0..@members.size {
     every i in 0..j { waits.are_connected(@members[i].wait, @members[j].wait) }
   }
-  // If three or more of them have a lock, there's one hold of it for them all.
+  // If three or more of them have a lock exclusively, there's one hold of it for them all.
   claim every lock: LockId { has_one_hold(@members, lock) }
   // And `spawn` and `join` let each two of them run at the same time.
   claim every j in 0..@members.size {
@@ -64,7 +66,7 @@ pub type Ring {
   claim @members.size == 2 or @lineup is not none
 
 spec fn waits_with(members: [Member], lock: LockId) -> [Wait] {
-  members.filter(member => waits.has_lock(member.wait, lock)).map(member => member.wait)
+  members.filter(member => waits.has_exclusive(member.wait, lock)).map(member => member.wait)
 }
 
 spec fn has_one_hold(members: [Member], lock: LockId) -> Bool {
@@ -113,7 +115,7 @@ spec fn is_sound(edge: Edge, all_waits: [Wait], lock_count: Int, resource_count:
   edge.wait < all_waits.size
     and names(edge.source, edge.withholds, lock_count, resource_count)
     and names(edge.target, all_waits[edge.wait].wants, lock_count, resource_count)
-    and if edge.withholds is :lock(lock) { all_waits[edge.wait].held.has(lock) }
+    and if edge.withholds is :hold(lock, mode) { all_waits[edge.wait].held.has_as(lock, mode) }
 }
 
 spec fn Search.leads(self, from_id: Int, to_id: Int) -> Bool {
@@ -187,7 +189,7 @@ fn in_source_order(take rings: List<Ring>, code: Program) -> List<Ring> {
 
 fn Member.hash(self, code: Program, site: SiteId) -> u64 {
   var hash = splitmix.increment
-  for part in [site, @withholds.number(code), @wait.wants.number(code)] {
+  for part in [site, @withholds.as_shown().number(code), @wait.wants.as_shown().number(code)] {
     hash = splitmix.mix(hash +% u64(part))
   }
 
@@ -200,11 +202,11 @@ fn Search.new(analysis: Analysis) -> Search {
   var edges = edges_of(all_waits, analysis)
 
   // Only an edge within a component is on a cycle. Where locks have an order, that leaves none.
-  resource_count = code.locks.size + code.threads.size
+  resource_count = waits.lock_numbers(code.locks.size) + code.threads.size
   order = Graph.from_edges(resource_count, edges.map(edge => (Int(edge.source), Int(edge.target))))
     else panic("there are fewer than 2^30 resources and edges")
   component = order.strongly_connected_components().labels
-  with_locks = Set.of(component[..code.locks.size])
+  with_locks = Set.of(component[..waits.lock_numbers(code.locks.size)])
   edges.retain(edge => {
     component[edge.source] == component[edge.target] and with_locks.has(component[edge.source])
   })
@@ -250,7 +252,7 @@ fn longest_rings(
 
 fn edges_of(all_waits: [Wait], analysis: Analysis) -> List<Edge> {
   spec lock_count = analysis.code.locks.size
-  spec resource_count = lock_count + analysis.code.threads.size
+  spec resource_count = waits.lock_numbers(analysis.code.locks.size) + analysis.code.threads.size
   claim every edge in result { is_original(edge, all_waits, lock_count, resource_count) }
 
   var edges = List<Edge>()
@@ -329,15 +331,15 @@ fn Search.role(self, id: EdgeId) -> Role {
   }
 }
 
-// Returns the positions of three or more members that have one lock, and can't all have it by the
-// same hold.
+// Returns the positions of three or more members that have one lock exclusively, and can't all have
+// it by the same hold.
 fn first_crowd(members: [Member]) -> List<Size>? {
   proved require holds_apart(members)
 
   // Finding a crowd where there's none would lose a deadlock, so this holds both ways.
   claim (result is none) == every lock: LockId { has_one_hold(members, lock) }
 
-  outer = members.flat_map(member => member.wait.outer.locks())
+  outer = members.flat_map(member => copy member.wait.outer.exclusive)
   lock = Set.of(outer).keys().first_where(each => not can_have_one_hold(members, each)) else {
     prove every other: LockId {
       if not outer.has(other) { has_one_hold(members, other) }
@@ -348,22 +350,23 @@ fn first_crowd(members: [Member]) -> List<Size>? {
     return none
   }
 
-  List<Size>.filled_by(members.size, at => at).filter(at => members[at].wait.has(lock))
+  List<Size>.filled_by(members.size, at => at).filter(at => members[at].wait.has_exclusively(lock))
 }
 
 fn can_have_one_hold(members: [Member], lock: LockId) -> Bool {
   claim result == has_one_hold(members, lock)
 
-  crowd = members.filter(member => member.wait.has(lock)).map(member => copy member.wait)
+  crowd =
+    members.filter(member => member.wait.has_exclusively(lock)).map(member => copy member.wait)
   prove crowd == waits_with(members, lock)
   crowd.size <= 2 or waits.can_all_share(crowd, lock)
 }
 
-// A lock that no member runs under makes no crowd, since two members never hold the same one.
+// A lock that no member runs under exclusively makes no crowd, since two never hold it that way.
 proof fn one_holder_at_most(members: [Member], lock: LockId) {
   require holds_apart(members)
-  require every member in members { not member.wait.outer.has(lock) }
-  claim members.count(member => waits.has_lock(member.wait, lock)) <= 1
+  require every member in members { not member.wait.outer.exclusive.has(lock) }
+  claim members.count(member => waits.has_exclusive(member.wait, lock)) <= 1
 
   if members.size > 0 { one_holder_at_most(members[..members.size - 1], lock) }
 }
@@ -372,7 +375,7 @@ spec fn holds_apart(members: [Member]) -> Bool {
   every j in 0..members.size {
     every i in 0..j {
       every lock: LockId {
-        not (members[i].wait.held.has(lock) and members[j].wait.held.has(lock))
+        not separates(lock, members[i].wait.held, members[j].wait.held)
       }
     }
   }
@@ -436,7 +439,7 @@ spec fn Search.is_like(self, member: Member, id: Int) -> Bool {
     and @waits.get(edge.wait) is some(wait)
     and member.withholds == edge.withholds
     and member.wait.wants == wait.wants
-    and if member.withholds is :lock(lock) { member.wait.held.has(lock) }
+    and if member.withholds is :hold(lock, mode) { member.wait.held.has_as(lock, mode) }
 }
 
 // An edge, and then the others that the report tells from it only by their threads and calls.
@@ -460,7 +463,7 @@ fn Search.lookalikes(self, id: EdgeId) -> List<EdgeId> {
 fn Search.from_a_lock(self, cycle: [EdgeId]) -> List<EdgeId> {
   claim if @is_closed(cycle) { @is_closed(result) }
 
-  if @edges[cycle[0]].withholds is :lock(_) { return cycle }
+  if @edges[cycle[0]].withholds is :hold(_, _) { return cycle }
   first = cycle.find_min_by(id => (@edges[id].withholds is :end_of(_), @wait_of(id).site))
     else panic("a cycle isn't empty")
   cycle[first..] + cycle[..first]

@@ -10,7 +10,7 @@ fn rings_in(source: Str) -> List<Text> {
   found.all.map(
     ring => ring.members
       .map(member => match member.withholds {
-        :lock(lock) => copy analysis.code.locks[lock]
+        :hold(lock, _) => copy analysis.code.locks[lock]
         :end_of(thread) => "{analysis.code.thread_name(thread)}()"
       })
       .join(" ")
@@ -28,10 +28,10 @@ fn rings_among(bodies: [Text]) -> List<Text> {
   rings_in("{source} fn main() \{ {spawns} }")
 }
 
-// Takes the locks one inside the other.
+// Takes the locks one inside the other. One that's written with a `+` is taken shared.
 fn nest(locks: Str) -> Text {
   names = locks.words().list()
-  names.map(lock => "with {lock} \{ ").join("") + "}".repeat(names.size)
+  names.map(lock => "with {lock.replace("+", "shared ")} \{ ").join("") + "}".repeat(names.size)
 }
 
 test "opposite orders make a ring, and one order doesn't" {
@@ -405,4 +405,78 @@ test "a cycle of two is decided among the locks of a longer ring" {
   others = "fn ab() \{ {nest("{gate} a b")} } fn ba() \{ {nest("{gate} b a")} }"
   main = `fn main() { spawn ab() spawn ba() spawn g() h() }`
   expect counts(diners + others + main, effort: 0) == expected
+}
+
+test "a request waits for a hold unless both are shared" {
+  (first, second) = (each("", "+"), each("", "+"))
+  (third, fourth) = (each("", "+"), each("", "+"))
+  is_free = first + fourth == "++" or second + third == "++"
+  expect rings_among([nest("{first}a {second}b"), nest("{third}b {fourth}a")])
+    == if is_free { [] } else { ["a b"] }
+}
+
+test "one ring is enough for a statement, whatever the modes of its holds" {
+  one = `with a { f() } with shared a { f() }`
+  other = `with b { g() } with shared b { g() }`
+  functions = "fn f() \{ {nest("b")} } fn g() \{ {nest("a")} } fn one() \{ {one} }"
+  expect rings_in("{functions} fn main() \{ spawn one() {other} }") == ["a b"]
+}
+
+test "an outer lock prevents a ring unless both have it shared, held or run under" {
+  (ours, theirs) = (each("", "shared"), each("", "shared"))
+  one = each("ab()", "t = spawn ab(); join t", "t = spawn deep_ab(); join t")
+  two = each("ba()", "t = spawn ba(); join t")
+  expect rings_in("""
+    fn one() \{ with {ours} gate \{ {one} } } fn two() \{ with {theirs} gate \{ {two} } }
+    fn deep_ab() \{ u = spawn ab(); join u }
+    fn main() \{ spawn one(); spawn two(); with gate \{} }
+    """)
+    == if ours == "" or theirs == "" { [] } else { ["a b"] }
+}
+
+test "any number of members can run under shared holds of their own" {
+  parents = ["f", "g", "h"].map(name => {
+    "fn start_{name}() \{ with shared gate \{ t = spawn {name}(); join t } }"
+  })
+
+  main = `fn main() { spawn start_f(); spawn start_g(); spawn start_h(); with gate {} }`
+  expect rings_in(diners + parents.join(" ") + main) == ["a b c"]
+}
+
+test "a child can take the lock that it runs under only if both take it shared" {
+  (hold, request) = (each("", "shared"), each("", "shared"))
+  main = "fn main() \{ with {hold} gate \{ t = spawn child(); ba(); join t } }"
+  expect rings_in(main + "fn child() \{ with {request} gate \{ ab() } }")
+    == if hold == "" or request == "" { ["gate child()"] } else { ["a b"] }
+}
+
+test "a child that takes a lock shared again still shares its starter's exclusive hold" {
+  expect rings_in(`
+    fn main() { spawn rival(); with c { with shared gate { t = spawn child(); ba(); join t } } }
+    fn child() { with shared gate { ab() } }
+    fn rival() { with c { with gate {} } }
+    `)
+    == ["a b"]
+}
+
+test "a child runs under its starter's hold in the mode that the starter has" {
+  expect rings_in(`
+    fn main() {
+      spawn rival()
+      if ? { acquire gate } else { acquire shared gate; t = spawn ab() }
+      with b { join t }
+      release gate
+    }
+    fn rival() { with gate {} }
+    `)
+    == ["b ab()"]
+  expect rings_in(`
+    fn main() {
+      if ? { acquire gate } else { acquire shared gate; t = spawn child() }
+      join t
+      release gate
+    }
+    fn child() { with shared gate {} }
+    `)
+    == []
 }

@@ -36,9 +36,9 @@ pub fn Tracer.ring_stacks(edit self, ring: Ring) -> List<Stack> {
     next = members[(at + 1) % members.size].wait
     stacks.push(match member.withholds {
       :end_of(thread) => @stack_for(member.wait.point.context, :inside(thread))
-      :lock(_) if ring.seat == :taken_by(at) => @first_thread_beside(member.wait, next)
-      :lock(_) if at == 1 => @meeting_of(next, member.wait).1
-      :lock(_) => @meeting_of(member.wait, next).0
+      :hold(_, _) if ring.seat == :taken_by(at) => @first_thread_beside(member.wait, next)
+      :hold(_, _) if at == 1 => @meeting_of(next, member.wait).1
+      :hold(_, _) => @meeting_of(member.wait, next).0
     })
   }
 

@@ -1,14 +1,32 @@
 // Lists the places where a thread may have to wait for another.
 import bitset { BitSet }
 import ./holding { Point }
-import ./lock_set { LockSet }
+import ./lock_set { LockSet, separates }
 import ./overlap { Analysis, Sharers, Timing }
 import ./program { LockId, Program, ThreadId }
-import ./syntax { SiteId }
+import ./syntax { Mode, SiteId }
 
-// What a thread can wait for. A thread withholds the locks that it holds, and its own end.
-pub type Resource = lock(LockId) | end_of(ThreadId)
+// What a thread can wait for. A thread withholds its holds of locks, and its own end.
+pub type Resource = hold(LockId, Mode) | end_of(ThreadId)
 
+// The report says that a thread waits for a lock, whatever the mode of the hold that's in its way.
+pub fn Resource.as_shown(self) -> Resource {
+  if self is :hold(lock, _) { :hold(lock, :exclusive) } else { self }
+}
+
+// What a request for a lock may have to wait for.
+fn obstacles(lock: LockId, request: Mode) -> List<Resource> {
+  // An exclusive hold keeps all others out, and a shared one keeps out exclusive requests alone.
+  claim result.has(:hold(lock, :exclusive))
+  claim result.has(:hold(lock, :shared)) == (request is :exclusive)
+
+  match request {
+    :exclusive => [:hold(lock, :exclusive), :hold(lock, :shared)]
+    :shared => [:hold(lock, :exclusive)]
+  }
+}
+
+// A statement has one of these for each thing that it may wait for, and each set of locks.
 pub data Wait {
   site: SiteId,
   point: Point,
@@ -20,10 +38,15 @@ pub data Wait {
 }
 
 pub fn find_waits(analysis: Analysis) -> List<Wait> {
-  var waits = List<Wait>()
+  var has_readers = BitSet(), waits = List<Wait>()
+  holding.each_point(analysis.code, analysis.contexts, (_, node, _) => {
+    if node.action is :acquire(lock, :shared) { has_readers.add(lock) }
+  })
+
   holding.each_point(analysis.code, analysis.contexts, (point, node, sets) => {
     wanted: List<Resource> = match node.action {
-      :acquire(lock, _) => [:lock(lock)]
+      :acquire(lock, mode) if has_readers.has(lock) => obstacles(lock, mode)
+      :acquire(lock, _) => [:hold(lock, :exclusive)]
       :join(handle) => analysis.joined_at(point, handle).map(thread => :end_of(thread))
       else => return
     }
@@ -32,7 +55,7 @@ pub fn find_waits(analysis: Analysis) -> List<Wait> {
     for wants in wanted {
       for at, held in sets {
         // A thread that asks for a lock that it holds waits for nobody else.
-        if wants is :lock(lock) and held.has(lock) { continue }
+        if node.action is :acquire(lock, _) and held.has(lock) { continue }
         waits.push(Wait {
           site: node.site,
           point,
@@ -52,31 +75,45 @@ pub fn find_waits(analysis: Analysis) -> List<Wait> {
 // What other threads may be kept waiting for while this one waits.
 pub fn Wait.withheld(self, analysis: Analysis) -> List<Resource> {
   claim every resource in result {
-    if resource is :lock(lock) { @held.has(lock) }
+    if resource is :hold(lock, mode) { @held.has_as(lock, mode) }
   }
 
-  @held.locks().map(lock => Resource.lock(lock))
+  @held.locks()
+      .map(lock => Resource.hold(lock, if @held.shared.has(lock) { :shared } else { :exclusive }))
     + analysis.threads_in(@point.context).iter().map(thread => Resource.end_of(thread))
 }
 
 // The report tells two waits with the same key apart only by their threads and calls.
-pub fn Wait.key(self) -> (SiteId, Resource, LockSet) { (@site, @wants, @held) }
+pub fn Wait.key(self) -> (SiteId, Resource, LockSet) { (@site, @wants.as_shown(), @held) }
 
 // The claims use these in place of the code's own helpers, so that one slip can't change both.
 pub spec fn has_lock(wait: Wait, lock: LockId) -> Bool {
   wait.held.has(lock) or wait.outer.has(lock)
 }
 
+pub spec fn has_exclusive(wait: Wait, lock: LockId) -> Bool {
+  wait.held.exclusive.has(lock) or wait.outer.exclusive.has(lock)
+}
+
 pub spec fn stands_for_a_hold(wait: Wait, alias: Int, lock: LockId) -> Bool {
   wait.sharers.by_lock.get(lock) is some(aliases) and aliases.has(alias)
 }
 
-// Whether a thread may be running beside the first wait and lead to the second, and shares the hold
-// of every lock that both of them have.
-pub spec fn connects(thread: Int, first: Wait, second: Wait) -> Bool {
-  first.timing.beside.has(thread) and second.timing.under.has(thread) and every lock: LockId {
-    if has_lock(first, lock) and has_lock(second, lock) { stands_for_a_hold(first, thread, lock) }
+// Whether a lock lets two waits coincide, given a thread that's beside the first and leads to the
+// second. If both have the lock, either both have it shared, or they share one exclusive hold.
+pub spec fn lets_meet(lock: LockId, thread: Int, first: Wait, second: Wait) -> Bool {
+  if has_lock(first, lock) and has_lock(second, lock) {
+    has_exclusive(first, lock) == has_exclusive(second, lock)
+      and if has_exclusive(first, lock) { stands_for_a_hold(first, thread, lock) }
   }
+}
+
+// Whether a thread may be running beside the first wait and lead to the second, in a way that every
+// lock allows.
+pub spec fn connects(thread: Int, first: Wait, second: Wait) -> Bool {
+  first.timing.beside.has(thread)
+    and second.timing.under.has(thread)
+    and every lock: LockId { lets_meet(lock, thread, first, second) }
 }
 
 pub spec fn are_connected(a: Wait, b: Wait) -> Bool {
@@ -87,20 +124,30 @@ pub spec fn are_connected(a: Wait, b: Wait) -> Bool {
 pub fn can_coincide(a: Wait, b: Wait) -> Bool {
   // Saying no too often would lose a deadlock, so this holds both ways.
   claim result
-    == (are_connected(a, b) and every lock: LockId { not (a.held.has(lock) and b.held.has(lock)) })
+    == (are_connected(a, b) and every lock: LockId { not separates(lock, a.held, b.held) })
 
-  not a.held.shares_a_lock(b.held) and a.timing.overlaps(b.timing) and can_share_holds(a, b)
+  // Locks that the two only have shared never keep them apart.
+  claim if every lock: LockId {
+    if has_lock(a, lock) and has_lock(b, lock) {
+      not has_exclusive(a, lock) and not has_exclusive(b, lock)
+    }
+  } {
+    result == a.timing.overlaps(b.timing)
+  }
+
+  not a.held.excludes(b.held) and a.timing.overlaps(b.timing) and can_share_holds(a, b)
 }
 
-// Whether each lock that one runs under, and that the other has too, can be by the same hold.
+// Whether each lock that one runs under, and that would keep the other out, can be by the same
+// hold.
 fn can_share_holds(a: Wait, b: Wait) -> Bool {
-  (not a.outer.locks().any(lock => b.has(lock)) and not b.outer.shares_a_lock(a.held))
+  not (a.outer.excludes(b.held) or a.outer.excludes(b.outer) or b.outer.excludes(a.held))
     or thread_between(a, b) is not none
     or thread_between(b, a) is not none
 }
 
 // A thread that may be running beside the first wait and lead to the second, in such a way that the
-// two have each of their common locks by one hold.
+// two have each of their common locks shared, or else by one hold.
 pub fn thread_between(first: Wait, second: Wait) -> ThreadId? {
   claim if result is some(thread) { connects(thread, first, second) }
   claim every thread: Int {
@@ -116,12 +163,12 @@ pub fn thread_between(first: Wait, second: Wait) -> ThreadId? {
       threads.has(thread)
         == (first.timing.beside.has(thread)
           and second.timing.under.has(thread)
-          and every done in locks[..at] {
-            if has_lock(second, done) { stands_for_a_hold(first, thread, done) }
-          })
+          and every done in locks[..at] { lets_meet(done, thread, first, second) })
     }
 
-    if second.has(lock) { threads.retain_all(try first.sharers.by_lock.get(lock)) }
+    if not second.has(lock) { continue }
+    if first.has_exclusively(lock) != second.has_exclusively(lock) { return none }
+    if first.has_exclusively(lock) { threads.retain_all(try first.sharers.by_lock.get(lock)) }
   }
 
   threads.first_from(0)
@@ -141,9 +188,9 @@ pub spec fn gathers(child: Int, waits: [Wait], lock: LockId) -> Bool {
     and (any wait in waits { wait.timing.under.has(child) })
 }
 
-// Whether all of these waits, which have the lock, can have it by one hold. If they do, their
-// threads have a last common starter. The first child of it that leads to any of them shares that
-// hold, and is running beside all the rest.
+// Whether all of these waits, which have the lock exclusively, can have it by one hold. If they do,
+// their threads have a last common starter. The first child of it that leads to any of them shares
+// that hold, and is running beside all the rest.
 pub fn can_all_share(waits: [Wait], lock: LockId) -> Bool {
   claim result == any child: Int { gathers(child, waits, lock) }
 
@@ -176,26 +223,36 @@ pub fn can_all_share(waits: [Wait], lock: LockId) -> Bool {
 }
 
 // Whether the waiting thread holds the lock or runs under it.
-pub fn Wait.has(self, lock: LockId) -> Bool { @held.has(lock) or @outer.has(lock) }
+fn Wait.has(self, lock: LockId) -> Bool { @held.has(lock) or @outer.has(lock) }
+
+pub fn Wait.has_exclusively(self, lock: LockId) -> Bool {
+  @held.exclusive.has(lock) or @outer.exclusive.has(lock)
+}
+
+// How many of the numbers are for locks.
+pub fn lock_numbers(lock_count: Size) -> Int { 2 * lock_count }
 
 pub spec fn is_numbered(resource: Resource, number: Int, lock_count: Int) -> Bool {
   match resource {
-    :lock(lock) => number == lock and number < lock_count
-    :end_of(thread) => number == lock_count + thread
+    :hold(lock, :exclusive) => lock < lock_count and number == lock
+    :hold(lock, :shared) => lock < lock_count and number == lock_count + lock
+    :end_of(thread) => number == 2 * lock_count + thread
   }
 }
 
-// Numbers the resources from 0, with the locks first.
+// Numbers the resources from 0, with those of the locks first.
 pub fn Resource.number(self, code: Program) -> Size {
   require match self {
-    :lock(lock) => lock < code.locks.size
+    :hold(lock, _) => lock < code.locks.size
     :end_of(thread) => thread < code.threads.size
   }
 
-  claim is_numbered(self, result, code.locks.size) and result < code.locks.size + code.threads.size
+  claim is_numbered(self, result, code.locks.size)
+  claim result < lock_numbers(code.locks.size) + code.threads.size
 
   match self {
-    :lock(lock) => lock
-    :end_of(thread) => code.locks.size + thread
+    :hold(lock, :exclusive) => lock
+    :hold(lock, :shared) => code.locks.size + lock
+    :end_of(thread) => lock_numbers(code.locks.size) + thread
   }
 }
