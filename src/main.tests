@@ -619,6 +619,81 @@ test "an outer lock that's shared by both doesn't prevent a cycle" with scenario
   })
 }
 
+test "readers make no cycle unless their writers can all wait between them" with scenarios {
+  source = `
+    lock a, b
+    fn one() { with shared a { with shared b {} } }
+    fn two() { with shared b { with shared a {} } }
+    fn main() {
+      with a { with b {} }
+      t = spawn one()
+      t += spawn two()
+      with a {}
+      join t
+      with b {}
+    }
+    `
+  with_tool(() => {
+    expect output_of("", source) == """
+      0 races, 0 lock cycles, 0 lock misuses
+      """
+  })
+}
+
+test "a writer is shown between two readers" with scenarios {
+  source = `
+    lock a, b
+    fn one() { with a { with shared b {} } }
+    fn two() { with shared b { with a {} } }
+    fn update() { with b {} }
+    fn main() { spawn one(); spawn two(); spawn update() }
+    `
+  with_tool(() => {
+    expect output_of("", source, exit_code: 1) == """
+      lock cycle: a -> b's writer -> b -> a
+        2:21 `with shared b` waits for b's writer, holding a
+          in thread one
+        4:15 `with b` waits for b, holding no lock
+          in thread update
+        3:28 `with a` waits for a, holding b (shared)
+          in thread two
+
+      0 races, 1 lock cycle, 0 lock misuses
+      """
+  })
+}
+
+test "a writer can get between a child and the shared hold that it runs under" with scenarios {
+  source = `
+    lock m, n
+    fn parent(lock g) {
+      with shared g {
+        t = spawn child(g)
+        join t
+      }
+    }
+    fn child(lock g) { with shared g {} }
+    fn main() {
+      spawn parent(m)
+      spawn parent(n)
+      with m {}
+    }
+    `
+  with_tool(() => {
+    expect output_of("", source, exit_code: 1) == """
+      lock cycle: m -> thread child(m) -> m's writer -> m
+        5:5 `join t` waits for thread child(m), holding m (shared)
+          in thread parent(m)
+        8:20 `with shared g` waits for m's writer, holding no lock
+          in thread child(m)
+        12:3 `with m` waits for m, holding no lock
+          in thread main
+
+      0 races, 1 lock cycle, 0 lock misuses
+      """
+  })
+}
+
 const bank: [u8] = embed "../examples/bank.par"
 const gated: [u8] = embed "../examples/gated.par"
 const philosophers: [u8] = embed "../examples/philosophers.par"

@@ -169,6 +169,7 @@ fn wait_text(code: Program, wait: Wait, stack: Stack) -> Text {
 fn resource_name(code: Program, resource: Resource) -> Text {
   match resource {
     :hold(lock, _) => code.locks[lock]
+    :writer(lock) => "{code.locks[lock]}'s writer"
     :end_of(thread) => "thread {code.thread_name(thread)}"
   }
 }

@@ -39,10 +39,9 @@ pub type Ring {
   claim @members.size >= 2
   claim every i in 1..@members.size { @members[i - 1].wait.wants == @members[i].withholds }
   claim @members[@members.size - 1].wait.wants == @members[0].withholds
-  // A member has the hold that it withholds, in the mode that the one before it waits for.
-  claim every member in @members {
-    if member.withholds is :hold(lock, mode) { member.wait.held.has_as(lock, mode) }
-  }
+  // A member has the hold that it withholds, in the mode that the one before it waits for. One
+  // that's a lock's writer waits for a shared hold of that lock.
+  claim every member in @members { waits.can_withhold(member.wait, member.withholds) }
   // No two members hold the same lock, unless both hold it shared.
   claim every j in 0..@members.size {
     every i in 0..j {
@@ -88,7 +87,7 @@ type EdgeId = Size
 type Search {
   waits: List<Wait>,
   edges: List<Edge>,
-  starts: List<EdgeId>,  // The edges apart from the copies, with those from locks first.
+  starts: List<EdgeId>,  // The edges apart from the copies, with those from holds first.
   lock_count: Size,
   resource_count: Size,  // What's added to a number to make the second one.
   leaving: List<List<EdgeId>>,  // For each number.
@@ -115,7 +114,7 @@ spec fn is_sound(edge: Edge, all_waits: [Wait], lock_count: Int, resource_count:
   edge.wait < all_waits.size
     and names(edge.source, edge.withholds, lock_count, resource_count)
     and names(edge.target, all_waits[edge.wait].wants, lock_count, resource_count)
-    and if edge.withholds is :hold(lock, mode) { all_waits[edge.wait].held.has_as(lock, mode) }
+    and waits.can_withhold(all_waits[edge.wait], edge.withholds)
 }
 
 spec fn Search.leads(self, from_id: Int, to_id: Int) -> Bool {
@@ -212,8 +211,9 @@ fn Search.new(analysis: Analysis) -> Search {
   })
 
   longest = longest_rings(edges, all_waits, component, analysis)
-  starts =
-    List<EdgeId>.filled_by(edges.size, id => id).sorted_by(id => edges[id].withholds is :end_of(_))
+  starts = List<EdgeId>
+    .filled_by(edges.size, id => id)
+    .sorted_by(id => edges[id].withholds is not :hold(_, _))
   for edge in edges.filter(each => each.withholds is :end_of(_)) {
     shift = if all_waits[edge.wait].wants is :end_of(_) { resource_count } else { 0 }
     edges.push(Edge { ..edge, source: edge.source + resource_count, target: edge.target + shift })
@@ -439,7 +439,7 @@ spec fn Search.is_like(self, member: Member, id: Int) -> Bool {
     and @waits.get(edge.wait) is some(wait)
     and member.withholds == edge.withholds
     and member.wait.wants == wait.wants
-    and if member.withholds is :hold(lock, mode) { member.wait.held.has_as(lock, mode) }
+    and waits.can_withhold(member.wait, member.withholds)
 }
 
 // An edge, and then the others that the report tells from it only by their threads and calls.
@@ -464,7 +464,7 @@ fn Search.from_a_lock(self, cycle: [EdgeId]) -> List<EdgeId> {
   claim if @is_closed(cycle) { @is_closed(result) }
 
   if @edges[cycle[0]].withholds is :hold(_, _) { return cycle }
-  first = cycle.find_min_by(id => (@edges[id].withholds is :end_of(_), @wait_of(id).site))
+  first = cycle.find_min_by(id => (@edges[id].withholds is not :hold(_, _), @wait_of(id).site))
     else panic("a cycle isn't empty")
   cycle[first..] + cycle[..first]
 }

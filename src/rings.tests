@@ -1,7 +1,7 @@
 import random
 import ./samples { compile }
 
-// Each ring, as the resources that its members withhold.
+// Each ring, as the resources that its members withhold. A lock's writer has a `!`.
 fn rings_in(source: Str) -> List<Text> {
   helpers = `fn ab() { with a { with b {} } } fn ba() { with b { with a {} } } lock d`
   analysis = overlap.analyze(compile("{source} {helpers}"))
@@ -11,6 +11,7 @@ fn rings_in(source: Str) -> List<Text> {
     ring => ring.members
       .map(member => match member.withholds {
         :hold(lock, _) => copy analysis.code.locks[lock]
+        :writer(lock) => "{analysis.code.locks[lock]}!"
         :end_of(thread) => "{analysis.code.thread_name(thread)}()"
       })
       .join(" ")
@@ -479,4 +480,57 @@ test "a child runs under its starter's hold in the mode that the starter has" {
     fn child() { with shared gate {} }
     `)
     == []
+}
+
+test "a reader waits for another only behind a writer, which needs a thread of its own" {
+  readers = [nest("a +b"), nest("+b a")]
+  expect rings_among(readers) == []
+  expect rings_among(readers + [nest("b")]) == ["a b! b"]
+  expect rings_among(readers + [nest("+b")]) == []
+  expect rings_among([nest("a +b") + nest("b"), nest("+b a") + nest("b")]) == []
+}
+
+test "readers alone need a writer for each lock" {
+  readers = [nest("+a +b"), nest("+b +a")]
+  expect rings_among(readers + [nest("a") + nest("b")]) == []
+  expect rings_among(readers + [nest("a"), nest("b")]) == ["a b! b a!"]
+}
+
+test "each statement that can be the writer is shown" {
+  writers = [nest("b"), "acquire b; release b", nest("c b")]
+  expect rings_among(writers + [nest("a +b"), nest("+b a")]) == ["a b! b", "a b! b", "a b! b"]
+}
+
+test "a writer has to be able to wait while the rest do" {
+  functions =
+    "fn one() \{ {nest("+gate a +b")} } fn two() \{ {nest("+b a")} }" + `fn write() { with b {} }`
+  (main, rings) = each(
+    (`write(); spawn one(); spawn two()`, 0),
+    (`t = spawn one(); spawn two(); join t; write()`, 0),
+    (`spawn one(); if ? { spawn two() } else { write() }`, 0),
+    (`spawn one(); spawn two(); with gate { write() }`, 0),
+    (`spawn one(); spawn two(); with gate { t = spawn write(); join t }`, 0),
+    (`spawn one(); spawn two(); with shared gate { t = spawn write(); join t }`, 1),
+    (`spawn one(); spawn two(); write()`, 1),
+  )
+
+  expect rings_in("{functions} fn main() \{ {main} }").size == rings
+}
+
+test "nothing but a reader waits behind a writer, and only while the lock is held shared" {
+  expect rings_among([nest("a b"), nest("+b a"), nest("b")]) == ["a b"]
+  expect rings_among([nest("a +b"), nest("b a"), nest("b")]) == ["a b"]
+}
+
+test "a thread that asks for a lock that it holds isn't a writer or a reader in a ring" {
+  expect rings_among([nest("a +b"), nest("+b a"), nest("+b b")]) == []
+  expect rings_among([nest("+b +b"), nest("b")]) == []
+}
+
+test "a ring with a writer is undecided if there's no effort, and each wait is listed once" {
+  source = "fn f() \{ {nest("a +b")} } fn g() \{ {nest("+b a")} }"
+    + `fn main() { spawn f(); spawn g(); with b {} with shared a {} }`
+  expect counts(source) == (1, 0)
+  expect rings_with(source, effort: 0).undecided.map(wait => wait.wants.as_shown())
+    == [:writer(1), :hold(0, :exclusive), :hold(1, :exclusive)]
 }

@@ -36,6 +36,7 @@ pub fn Tracer.ring_stacks(edit self, ring: Ring) -> List<Stack> {
     next = members[(at + 1) % members.size].wait
     stacks.push(match member.withholds {
       :end_of(thread) => @stack_for(member.wait.point.context, :inside(thread))
+      :writer(_) => panic("a writer stands between two other members")
       :hold(_, _) if ring.seat == :taken_by(at) => @first_thread_beside(member.wait, next)
       :hold(_, _) if at == 1 => @meeting_of(next, member.wait).1
       :hold(_, _) => @meeting_of(member.wait, next).0

@@ -6,8 +6,9 @@ import ./overlap { Analysis, Sharers, Timing }
 import ./program { LockId, Program, ThreadId }
 import ./syntax { Mode, SiteId }
 
-// What a thread can wait for. A thread withholds its holds of locks, and its own end.
-pub type Resource = hold(LockId, Mode) | end_of(ThreadId)
+// What a thread can wait for. A thread withholds its holds of locks, and its own end. While it
+// waits for a shared hold it's that lock's writer, and new readers may wait behind it.
+pub type Resource = hold(LockId, Mode) | writer(LockId) | end_of(ThreadId)
 
 // The report says that a thread waits for a lock, whatever the mode of the hold that's in its way.
 pub fn Resource.as_shown(self) -> Resource {
@@ -20,9 +21,12 @@ fn obstacles(lock: LockId, request: Mode) -> List<Resource> {
   claim result.has(:hold(lock, :exclusive))
   claim result.has(:hold(lock, :shared)) == (request is :exclusive)
 
+  // Only a reader waits behind a writer.
+  claim result.has(:writer(lock)) == (request is :shared)
+
   match request {
     :exclusive => [:hold(lock, :exclusive), :hold(lock, :shared)]
-    :shared => [:hold(lock, :exclusive)]
+    :shared => [:hold(lock, :exclusive), :writer(lock)]
   }
 }
 
@@ -74,13 +78,22 @@ pub fn find_waits(analysis: Analysis) -> List<Wait> {
 
 // What other threads may be kept waiting for while this one waits.
 pub fn Wait.withheld(self, analysis: Analysis) -> List<Resource> {
-  claim every resource in result {
-    if resource is :hold(lock, mode) { @held.has_as(lock, mode) }
-  }
+  claim every resource in result { can_withhold(self, resource) }
 
-  @held.locks()
-      .map(lock => Resource.hold(lock, if @held.shared.has(lock) { :shared } else { :exclusive }))
-    + analysis.threads_in(@point.context).iter().map(thread => Resource.end_of(thread))
+  var resources = @held.locks().map(lock => {
+    Resource.hold(lock, if @held.shared.has(lock) { :shared } else { :exclusive })
+  })
+
+  if @wants is :hold(lock, :shared) { resources.push(:writer(lock)) }
+  resources + analysis.threads_in(@point.context).iter().map(thread => Resource.end_of(thread))
+}
+
+pub spec fn can_withhold(wait: Wait, resource: Resource) -> Bool {
+  match resource {
+    :hold(lock, mode) => wait.held.has_as(lock, mode)
+    :writer(lock) => wait.wants == :hold(lock, :shared)
+    :end_of(_) => true
+  }
 }
 
 // The report tells two waits with the same key apart only by their threads and calls.
@@ -230,20 +243,21 @@ pub fn Wait.has_exclusively(self, lock: LockId) -> Bool {
 }
 
 // How many of the numbers are for locks.
-pub fn lock_numbers(lock_count: Size) -> Int { 2 * lock_count }
+pub fn lock_numbers(lock_count: Size) -> Int { 3 * lock_count }
 
 pub spec fn is_numbered(resource: Resource, number: Int, lock_count: Int) -> Bool {
   match resource {
     :hold(lock, :exclusive) => lock < lock_count and number == lock
     :hold(lock, :shared) => lock < lock_count and number == lock_count + lock
-    :end_of(thread) => number == 2 * lock_count + thread
+    :writer(lock) => lock < lock_count and number == 2 * lock_count + lock
+    :end_of(thread) => number == 3 * lock_count + thread
   }
 }
 
 // Numbers the resources from 0, with those of the locks first.
 pub fn Resource.number(self, code: Program) -> Size {
   require match self {
-    :hold(lock, _) => lock < code.locks.size
+    :hold(lock, _) | :writer(lock) => lock < code.locks.size
     :end_of(thread) => thread < code.threads.size
   }
 
@@ -253,6 +267,7 @@ pub fn Resource.number(self, code: Program) -> Size {
   match self {
     :hold(lock, :exclusive) => lock
     :hold(lock, :shared) => code.locks.size + lock
+    :writer(lock) => 2 * code.locks.size + lock
     :end_of(thread) => lock_numbers(code.locks.size) + thread
   }
 }
