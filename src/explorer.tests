@@ -5,13 +5,26 @@ import ./sketches { Call, Line, Name, Sketch, function_name, handle_count }
 const max_calls = 4
 const max_locks = 8
 
+// A set of locks has a bit for each lock that's held, and a higher one for each that's held shared.
+pub fn bits_for(lock: Int, is_shared: Bool) -> Int {
+  (1 << lock) | (Int(is_shared) << (max_locks + lock))
+}
+
+pub fn is_shared_in(held: Int, lock: Int) -> Bool { (held & (1 << (max_locks + lock))) != 0 }
+
+// The locks that are in both sets, and that at least one has exclusively.
+pub fn locks_between(ours: Int, theirs: Int) -> Int {
+  both = ours & theirs
+  both & ~(both >> max_locks) & ((1 << max_locks) - 1)
+}
+
 pub data Limits { threads: Int = 4, states: Int = 1500 }
 
 pub data Sightings {
   is_complete: Bool = true,             // No run was cut off by a limit.
-  held: Map<Line, Set<Int>> = Map(),    // Each set of locks has a bit for each lock.
+  held: Map<Line, Set<Int>> = Map(),    // The sets of locks that each line began with.
   together: Set<(Line, Line)> = Set(),  // Two threads were about to run these, in either order.
-  ungated: Set<(Line, Line)> = Set(),   // The same, while they had no lock in common.
+  ungated: Set<(Line, Line)> = Set(),   // The same, while no lock kept them apart.
   stuck: Set<(Line, Text)> = Set(),     // A thread waited here in a ring, withholding this.
   // Each access comes with the sets of locks that it was made with.
   accesses: Map<Access, Set<Int>> = Map(),
@@ -45,7 +58,7 @@ pub data Spot { line: Line, holding: Text, wants: Text? }
 pub data Actor { spot: Spot, stack: Text, holds: List<Hold> }
 
 // A lock, and the statement that took it.
-pub data Taking { lock: Int, line: Line }
+pub data Taking { lock: Int, line: Line, is_shared: Bool }
 
 type Task = run(Line) | unlock(Line, lock: Int) | loop_back(Line) | end_call
 
@@ -66,7 +79,7 @@ data Frame { line: Line, function: Int, arguments: List<Int?> }
 const main_frame = Frame { line: 0, function: 0, arguments: [] }
 
 // A hold lasts as long as the threads that run under it, so its holder is enough to identify it.
-pub data Hold { lock: Int, holder: Int, line: Line }
+pub data Hold { lock: Int, holder: Int, line: Line, is_shared: Bool }
 
 type World = List<Thread>
 
@@ -114,20 +127,28 @@ pub fn locks_in(held: Int) -> List<Int> {
 }
 
 pub fn lock_names(held: Int) -> Text {
-  if held == 0 { "no lock" } else { locks_in(held).map(lock => "m{lock}").join(", ") }
+  if held == 0 { return "no lock" }
+  locks_in(held)
+    .map(lock => if is_shared_in(held, lock) { "m{lock} (shared)" } else { "m{lock}" })
+    .join(", ")
 }
 
 // The holds that a thread runs under, and its own holds of these locks.
 fn Thread.holds_among(self, held: Int, id: Int) -> List<Hold> {
-  @under + locks_in(held).map(lock => Hold { lock, holder: id, line: @taken_at[lock] })
+  @under + locks_in(held).map(lock => {
+    Hold { lock, holder: id, line: @taken_at[lock], is_shared: is_shared_in(@held, lock) }
+  })
 }
 
 fn holds_of(world: World, id: Int) -> List<Hold> { world[id].holds_among(world[id].held, id) }
 
-// Whether each of two threads holds the same lock or runs under it, by different holds.
+// Whether each of two threads holds the same lock or runs under it, by different holds of which
+// at least one is exclusive.
 pub fn Actor.is_kept_from(self, other: Actor) -> Bool {
   (ours, theirs) = (@holds, other.holds)
-  ours.any(a => theirs.any(b => a.lock == b.lock and not (theirs.has(a) and ours.has(b))))
+  ours.any(a => theirs.any(b => {
+    a.lock == b.lock and not (a.is_shared and b.is_shared) and not (theirs.has(a) and ours.has(b))
+  }))
 }
 
 // Returns none unless the thread is at a statement that can wait.
@@ -204,7 +225,7 @@ fn Explorer.observe(edit self, world: World) {
       other_line = other.line() else continue
       if other_id == id { continue }
       @seen.together.add((line, other_line))
-      if (thread.held & other.held) == 0 { @seen.ungated.add((line, other_line)) }
+      if locks_between(thread.held, other.held) == 0 { @seen.ungated.add((line, other_line)) }
     }
 
     // If this thread waits for another, does that one wait for this thread in turn?
@@ -212,7 +233,7 @@ fn Explorer.observe(edit self, world: World) {
       blocker_line = world[blocker].line() else continue
       if not @waits_for(world, blocker, id) { continue }
       withheld = match @wanted_lock(thread) {
-        some(lock) => "m{lock}"
+        some(lock) => if world[blocker].holds(lock) { "m{lock}" } else { "m{lock}'s writer" }
         none => "thread {@frame_name(world[blocker].frames[0])}"
       }
 
@@ -272,7 +293,10 @@ fn Explorer.observe_meetings(edit self, world: World) {
 fn Explorer.observe_holds(edit self, world: World) {
   for id, thread in world {
     spot = @spot(thread) else continue
-    takings = holds_of(world, id).map(hold => Taking { lock: hold.lock, line: hold.line })
+    takings = holds_of(world, id).map(hold => {
+      Taking { lock: hold.lock, line: hold.line, is_shared: hold.is_shared }
+    })
+
     @seen.holds.get_or_insert(spot, Set()).add(takings)
     if @wanted_lock(thread) is some(lock) and world.any(other => other.holds(lock)) {
       @seen.contested.add(lock)
@@ -287,10 +311,25 @@ fn Explorer.wanted_lock(self, thread: Thread) -> Int? {
   }
 }
 
-// The other threads that one has to wait for.
+fn Explorer.is_reader(self, thread: Thread) -> Bool {
+  thread.line() is some(line) and @sketch.readers.has(line)
+}
+
+// Whether a thread's hold of a lock, if it has one, keeps out a request.
+fn Thread.keeps_out(self, lock: Int, is_shared: Bool) -> Bool {
+  @holds(lock) and not (is_shared and is_shared_in(@held, lock))
+}
+
+// The other threads that one may have to wait for. A reader can always pass a writer, so `run` lets
+// it, but it may wait behind the writer instead.
 fn Explorer.blockers(self, world: World, id: Int) -> List<Int> {
   ids = List.filled_by(world.size, other => other)
-  if @wanted_lock(world[id]) is some(lock) { return ids.filter(other => world[other].holds(lock)) }
+  if @wanted_lock(world[id]) is some(lock) {
+    holders = ids.filter(other => world[other].keeps_out(lock, @is_reader(world[id])))
+    if not holders.is_empty() or not world.any(other => other.holds(lock)) { return holders }
+    return ids.filter(other => @wanted_lock(world[other]) == lock and not @is_reader(world[other]))
+  }
+
   some(:join(handle)) = @sketch.statements.get(world[id].line() else return []) else return []
   ids.filter(
     other => (world[id].handle(handle) & (1 << other)) != 0 and not world[other].tasks.is_empty()
@@ -344,7 +383,7 @@ fn Explorer.settle(edit self, edit thread: Thread) {
 
 fn Explorer.release(edit self, edit thread: Thread, line: Line, lock: Int) {
   if not thread.holds(lock) { @note_misuse(thread, :stray_release, line, lock) }
-  thread.held &= ~(1 << lock)
+  thread.held &= ~bits_for(lock, is_shared: true)
   thread.taken_at[lock] = 0
 }
 
@@ -360,8 +399,9 @@ fn Explorer.run(edit self, take world: World, id: Int, line: Line) -> List<World
     :acquire(name) | :holding(name, _) => {
       lock = thread.lock(name)
       if thread.holds(lock) { return @relock(world, id, line, lock) }
-      if @locks_exclude and world.any(other => other.holds(lock)) { return [] }
-      thread.held |= 1 << lock
+      is_shared = @sketch.readers.has(line)
+      if @locks_exclude and world.any(other => other.keeps_out(lock, is_shared)) { return [] }
+      thread.held |= bits_for(lock, is_shared)
       thread.taken_at[lock] = line
       if statement is :holding(_, body) {
         thread.tasks.push(:unlock(line, lock))

@@ -1,5 +1,6 @@
 // Runs the tool on a Sketch, and reads its report back from the words that it prints.
 import ./explorer { Access, Misuse, Spot }
+import ./listings
 import ./lowering
 import ./overlap { Analysis }
 import ./parser
@@ -15,7 +16,7 @@ pub data Report {
   guards: Map<Text, Text> = Map(),      // What's said of each variable.
 }
 
-// `held` has a bit for each lock.
+// `held` is a set of locks, as the explorer writes one.
 pub data Side { access: Access, held: Int }
 
 pub type Cycle = List<Member>
@@ -44,6 +45,21 @@ pub fn hurried_reports(sketch: Sketch, efforts: [Size]) -> List<Report> {
   efforts.map(effort => {
     read_back(analysis, Findings { ..findings, rings: rings.find_rings(analysis, effort) })
   })
+}
+
+// What `--show locks` says is held at each line that runs.
+pub fn locks_for(sketch: Sketch) -> Map<Line, Text> {
+  var bytes = List<u8>(), held = Map<Line, Text>()
+  listings.locks(analysis_of(sketch), piece => bytes.extend(piece))
+  table_text = bytes.utf8_lossy()
+  rows = table_text.lines()
+  column = rows[0].size - "held".size
+  for row in rows[1..] {
+    if row.contains(" fn ") or row.ends_with("never runs") { continue }
+    held[line_of(row)] = row[column..]
+  }
+
+  held
 }
 
 fn analysis_of(sketch: Sketch) -> Analysis {
@@ -82,11 +98,18 @@ fn read_back(analysis: Analysis, findings: Findings) -> Report {
 
 fn side(variable: Str, quote: Str, stack: Str) -> Side {
   writes = after(quote, "` ").starts_with("writes it")
-  locks = after(quote, ", holding ").split_text(", ").filter_map(name => name[1..].to_int())
   Side {
     access: Access { line: line_of(quote), variable, writes, stack: stack_in(stack) },
-    held: locks.sum(lock => 1 << lock),
+    held: held_in(after(quote, ", holding ")),
   }
+}
+
+pub fn held_in(holding: Str) -> Int {
+  if holding == "no lock" { return 0 }
+  holding.split_text(", ").list().sum(name => {
+    lock = name.trim_suffix(" (shared)")[1..].to_int() else panic("a lock is m and a number")
+    explorer.bits_for(lock, name.ends_with(" (shared)"))
+  })
 }
 
 fn member(withholds: Str, wait: Str, stack: Str) -> Member {

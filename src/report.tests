@@ -1,5 +1,5 @@
 // Compares the tool's answers for random programs with what happens when they run.
-import ./explorer { Access, Sightings }
+import ./explorer { Access, Sightings, is_shared_in, locks_between, locks_in }
 import ./holding
 import ./lock_set
 import ./lowering
@@ -9,6 +9,7 @@ import ./sketches { Line, Sketch }
 
 // The tool's answers, in the explorer's terms.
 data Answers {
+  listed: Map<Line, Text>,
   certain: Map<Line, Int> = Map(),
   possible: Map<Line, Int> = Map(),
   together: Set<(Line, Line)> = Set(),
@@ -20,7 +21,7 @@ fn answers_for(sketch: Sketch) -> Answers {
   analysis = overlap.analyze(lowering.lower(parser.parse(sketch.text.join("\n"))))
   sites = analysis.code.sites
   timings = analysis.timing_by_site()
-  var answers = Answers {}
+  var answers = Answers { listed: printed.locks_for(sketch) }
   for id, sets in holding.held_by_site(analysis.code, analysis.contexts) {
     if sets.is_empty() { continue }
     line = sites[id].line
@@ -57,11 +58,12 @@ fn held_at(access: Access, seen: Sightings) -> read Set<Int> {
   seen.accesses.get(access) else panic("an access in a conflict was seen")
 }
 
-// The conflicts whose two sides may have no lock in common. One branch may decide both a lock and a
-// spawn, which the tool doesn't connect, so each side's locks may be from a different run.
+// The conflicts whose two sides may have no lock between them. One branch may decide both a lock
+// and a spawn, which the tool doesn't connect, so each side's locks may be from a different run.
 fn races_seen(seen: Sightings) -> Set<RaceKey> {
   Set.of(seen.conflicts.filter_map(((a, b)) => {
-    is_open = held_at(a, seen).any(ours => held_at(b, seen).any(theirs => (ours & theirs) == 0))
+    is_open =
+      held_at(a, seen).any(ours => held_at(b, seen).any(theirs => locks_between(ours, theirs) == 0))
     if is_open and a.line <= b.line { (copy a.variable, a.line, b.line) } else { none }
   }))
 }
@@ -70,7 +72,7 @@ fn races_seen(seen: Sightings) -> Set<RaceKey> {
 fn expect_well_formed(shown: Report) {
   expect Set.of(races_shown(shown)).size == shown.races.size
   for (a, b) in shown.races {
-    expect (a.access.writes or b.access.writes) and (a.held & b.held) == 0
+    expect (a.access.writes or b.access.writes) and locks_between(a.held, b.held) == 0
   }
 
   for variable, words in shown.guards {
@@ -96,11 +98,12 @@ fn guard_words(variable: Str, seen: Sightings) -> Text {
 
   // The locks that each line always and ever holds, where its access conflicts with another.
   var always = Map<Line, Int>(), ever = Map<Line, Int>(), common = -1
-  for (access, _) in seen.conflicts.filter(((a, _)) => a.variable == variable) {
+  conflicts = seen.conflicts.filter(((a, _)) => a.variable == variable)
+  for (access, rival) in conflicts {
     for held in held_at(access, seen) {
       always.get_or_insert(access.line, -1) &= held
       ever.get_or_insert(access.line, 0) |= held
-      common &= held
+      for theirs in held_at(rival, seen) { common &= locks_between(held, theirs) }
     }
   }
 
@@ -110,14 +113,26 @@ fn guard_words(variable: Str, seen: Sightings) -> Text {
     return "no single lock, but each pair of conflicting accesses shares one"
   }
 
-  lock = ever.values().flat_map(held => explorer.locks_in(held)).max_by(each => {
+  lock = ever.values().flat_map(held => locks_in(held)).max_by(each => {
     (lines_with(always, each).size, lines_with(ever, each).size, -each)
   }) else return "RACY: no lock guards it"
 
-  missing = always.keys().filter(line => not lines_with(always, lock).has(line)).sorted()
-  "RACY: appears to need m{lock}, which may be missing at "
-    + missing.map(line => "{line}:1").join(", ")
+  missing = always.keys().filter(line => not lines_with(always, lock).has(line))
+  only_shared = Set.of(conflicts.filter_map(((a, _)) => {
+    if a.writes and held_at(a, seen).any(held => is_shared_in(held, lock)) { a.line } else { none }
+  }))
+
+  "RACY: appears to need m{lock}, which may be "
+    + if only_shared.is_empty() {
+      "missing at {places(missing)}"
+    } else if missing.is_empty() {
+      "only shared at {places(only_shared.keys())}"
+    } else {
+      "missing at {places(missing)} and only shared at {places(only_shared.keys())}"
+    }
 }
+
+fn places(lines: [Line]) -> Text { lines.sorted().map(line => "{line}:1").join(", ") }
 
 fn lines_with(held_by_line: Map<Line, Int>, lock: Int) -> List<Line> {
   held_by_line.filter((_, held) => (held & (1 << lock)) != 0).keys()
@@ -133,7 +148,7 @@ fn expect_nothing_missed(answers: Answers, shown: Report, seen: Sightings) {
   for line, sets in seen.held {
     certain = answers.certain.get(line) else panic("line {line} runs")
     possible = answers.possible.get(line) else panic("line {line} runs")
-    expect sets.all(held => (certain & ~held) == 0 and (held & ~possible) == 0)
+    expect sets.all(held => (certain & ~held) == 0 and locks_in(held & ~possible).is_empty())
   }
 
   expect answers.together.has_all(seen.together)
@@ -147,11 +162,40 @@ fn expect_exact_locks(answers: Answers, seen: Sightings) {
   for line, sets in seen.held {
     var certain = -1, possible = 0
     for held in sets { (certain, possible) = (certain & held, possible | held) }
-    expect answers.certain.get(line) == certain and answers.possible.get(line) == possible
+    expect answers.certain.get(line) == without_modes(certain)
+    expect answers.possible.get(line) == without_modes(possible)
+    expect answers.listed.get(line) == listing_words(sets.keys())
   }
 }
 
-// Whatever is reported has to be allowed by `spawn` and `join`, with no lock in common.
+fn without_modes(held: Int) -> Int { locks_in(held).sum(lock => 1 << lock) }
+
+// What `--show locks` should say of a line that's reached with these sets.
+fn listing_words(sets: [Int]) -> Text {
+  var certain = List<Text>(), doubtful = List<Text>()
+  for lock in locks_in(-1) {
+    holders = sets.filter(held => locks_in(held).has(lock))
+    readers = holders.count(held => is_shared_in(held, lock))
+    if holders.is_empty() { continue }
+    mode = if readers == 0 {
+      ""
+    } else if readers < holders.size {
+      " (maybe shared)"
+    } else {
+      " (shared)"
+    }
+
+    if holders.size == sets.size {
+      certain.push("m{lock}{mode}")
+    } else {
+      doubtful.push("maybe m{lock}{mode}")
+    }
+  }
+
+  if certain.is_empty() and doubtful.is_empty() { "-" } else { (certain + doubtful).join(", ") }
+}
+
+// Whatever is reported has to be allowed by `spawn` and `join`, with no lock between the two.
 fn expect_nothing_invented(answers: Answers, shown: Report, seen: Sightings) {
   expect seen.together.has_all(answers.together)
   expect seen.ungated.has_all(answers.ring_mates)
@@ -178,6 +222,7 @@ data Tally {
   called_races: Int = 0,
   guarded: Int = 0,
   suggested: Int = 0,
+  only_shared: Int = 0,
   exact: Int = 0,
 }
 
@@ -209,6 +254,7 @@ fn check_program(sketch: Sketch, edit tally: Tally) {
   expect_exact_guards(shown, allowed)
   tally.guarded += Int(shown.guards.any((_, words) => words.starts_with("guarded")))
   tally.suggested += Int(shown.guards.any((_, words) => words.contains("appears to need")))
+  tally.only_shared += Int(shown.guards.any((_, words) => words.contains("only shared")))
   tally.called_races += Int(shown.races.any(((a, _)) => a.access.stack.contains(" > ")))
   tally.exact += 1
 }
@@ -236,4 +282,17 @@ test "the answers match every interleaving of a random program that has paramete
   expect tally.exact >= 300 and tally.racy >= 300 and tally.stuck >= 80
   expect tally.relocks >= 100 and tally.stray_releases >= 50 and tally.leaks >= 50
   expect tally.called_races >= 40 and tally.guarded >= 10 and tally.suggested >= 100
+}
+
+test "the answers match every interleaving of a random program that takes locks shared" {
+  set_time_limit(120s)
+  var tally = Tally {}
+  for seed in 0..1000 {
+    sketch = sketches.from_seed(seed, has_parameters: seed % 2 == 1)
+    check_program(sketch.with_readers(seed), edit tally)
+  }
+
+  expect tally.exact >= 300 and tally.racy >= 300 and tally.stuck >= 50
+  expect tally.relocks >= 100 and tally.stray_releases >= 50 and tally.leaks >= 50
+  expect tally.guarded >= 10 and tally.suggested >= 100 and tally.only_shared >= 50
 }

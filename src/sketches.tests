@@ -43,6 +43,7 @@ pub data Sketch {
   text: List<Text> = [],
   statements: Map<Line, Statement> = Map(),
   uses: Map<Line, List<Use>> = Map(),
+  readers: Set<Line> = Set(),  // The statements that take their lock shared.
   // These three have an item for each function.
   parameters: List<List<Kind>> = [],
   headings: List<Line> = [],
@@ -75,6 +76,20 @@ pub fn from_seed(seed: Int, has_parameters: Bool) -> Sketch {
   }
 
   writer.sketch
+}
+
+// The same program, with some of its locks taken shared. The seed also decides how many.
+pub fn Sketch.with_readers(self, seed: Int) -> Sketch {
+  var sketch = copy self, rng = random.new(-1 - seed)
+  share = [0.3, 0.5, 0.7][rng.below(3)]
+  for line, statement in @statements {
+    if statement is not (:acquire(_) | :holding(_, _)) or not rng.chance(share) { continue }
+    sketch.readers.add(line)
+    (keyword, rest) = @text[line - 1].cut(' ')
+    sketch.text[line - 1] = "{keyword} shared {rest else panic("it names a lock")}"
+  }
+
+  sketch
 }
 
 pub fn function_name(function: Int) -> Text {
