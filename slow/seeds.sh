@@ -30,4 +30,9 @@ sweep src/cycles.tests "sketches.relay_from_seed(seed), banquet_limits"
 
 # The same kinds again, with locks that are taken shared.
 sweep src/report.tests "sketches.from_seed(seed, seed % 2 == 1).with_readers(seed)"
+sweep src/cycles.tests \
+  "sketches.tangle_from_seed(seed, seed % 2 == 1).with_readers(seed), tangle_limits"
+sweep src/cycles.tests "sketches.banquet_from_seed(seed).with_readers(seed), banquet_limits"
+sweep src/cycles.tests "sketches.relay_from_seed(seed).with_readers(seed), banquet_limits"
+sweep src/cycles.tests "sketches.library_from_seed(seed), banquet_limits"
 exit $status

@@ -5,18 +5,28 @@ import ./sketches { Sketch }
 
 fn cycles_in(sketch: Sketch) -> List<Cycle> { printed.report_for(sketch).cycles }
 
-// Each member waits for what the next one withholds, and that one is shown holding it.
-fn expect_closed(cycle: Cycle) {
+// Each member waits for what the next one withholds, and that one is shown holding it. A reader
+// only waits for an exclusive hold or a writer, and a writer that it waits for is kept out by a
+// reader.
+fn expect_closed(cycle: Cycle, sketch: Sketch) {
   for at, member in cycle {
     next = cycle[(at + 1) % cycle.size]
+    is_reader = sketch.readers.has(member.line)
+    holds = next.holding.split_text(", ").list()
     expect member.wants == next.withholds
     expect if next.withholds.strip_prefix("thread ") is some(thread) {
       next.stack.split_text(" > ").first() == thread
+    } else if next.withholds.strip_suffix("'s writer") is some(lock) {
+      is_reader and next.wants == lock and not sketch.readers.has(next.line)
+    } else if holds.has("{next.withholds} (shared)") {
+      not is_reader
     } else {
-      next.holding.split_text(", ").has(next.withholds)
+      holds.has(next.withholds) and not is_writer(member)
     }
   }
 }
+
+fn is_writer(member: Member) -> Bool { member.withholds.ends_with("'s writer") }
 
 // Each statement that waits in a real deadlock is shown, with what it withholds there.
 fn expect_each_wait_shown(cycles: [Cycle], real: Sightings) {
@@ -46,7 +56,7 @@ fn expect_nothing_lost(hurried: Report, full: [Cycle], real: Sightings) {
 // A cycle begins with a lock, and those that differ in one member are in that member's order.
 fn expect_source_order(cycles: [Cycle]) {
   for at, later in cycles {
-    expect not later[0].withholds.starts_with("thread ")
+    expect not later[0].withholds.starts_with("thread ") and not is_writer(later[0])
     for earlier in cycles[..at].filter(cycle => cycle.size == later.size) {
       for turn in 0..later.size {
         pairs = List.filled_by(later.size, i => (earlier[i], later[(i + turn) % later.size]))
@@ -79,13 +89,15 @@ fn can_cast(members: [Member], scene: [Actor], fits: fn(Member, Actor) -> Bool) 
   false
 }
 
-// For each lock that threads contend for, those of the spots that always hold it or run under it.
+// For each lock that threads contend for, those of the spots that always hold it or run under it,
+// exclusively.
 fn crowds(spots: [Spot], allowed: Sightings) -> List<(Int, List<Spot>)> {
   allowed.contested.map(lock => {
     (
       lock,
       spots.filter(
-        spot => holds_at(spot, allowed).all(holds => holds.any(hold => hold.lock == lock))
+        spot => holds_at(spot, allowed)
+          .all(holds => holds.any(hold => hold.lock == lock and not hold.is_shared))
       ),
     )
   })
@@ -156,9 +168,11 @@ fn can_withhold(actor: Actor, member: Member) -> Bool {
 data Tally {
   stuck: Int = 0,
   stuck_in_join: Int = 0,
+  stuck_behind_writer: Int = 0,
   exact: Int = 0,
   crowded: Int = 0,
   long: Int = 0,
+  with_writer: Int = 0,
   stuck_and_undecided: Int = 0,
 }
 
@@ -179,13 +193,14 @@ fn check_program(sketch: Sketch, limits: Limits, edit tally: Tally) {
     for cycle in report.cycles { cycles.push_unique(cycle) }
   }
 
-  for cycle in cycles { expect_closed(cycle) }
+  for cycle in cycles { expect_closed(cycle, sketch) }
   expect cycles.all(cycle => cycle.count(each => is_first_thread(each.stack)) <= 1)
   tally.stuck_and_undecided += Int(
     not real.stuck.is_empty() and not hurried[0].undecided.is_empty()
   )
   tally.stuck += Int(not real.stuck.is_empty())
   tally.stuck_in_join += Int(real.stuck.any(((_, withheld)) => withheld.starts_with("thread ")))
+  tally.stuck_behind_writer += Int(real.stuck.any(((_, withheld)) => withheld.ends_with("writer")))
 
   if cycles.is_empty() { return }
   allowed = explorer.explore(sketch, locks_exclude: false, limits: limits)
@@ -196,6 +211,7 @@ fn check_program(sketch: Sketch, limits: Limits, edit tally: Tally) {
       if cycle.size == 2 { continue }
       expect_lineup(cycle, allowed)
       tally.long += 1
+      tally.with_writer += Int(cycle.any(is_writer))
     }
   }
 
@@ -262,6 +278,38 @@ test "the members of a random ring can all be there at once, and no such ring is
   }
 
   expect tally.stuck >= 60 and tally.long >= 60 and ringless >= 60
+}
+
+test "the cycles match every interleaving of a random program that takes locks shared" {
+  set_time_limit(120s)
+  var tally = Tally {}
+  for seed in 0..500 {
+    sketch = sketches.tangle_from_seed(seed, has_parameters: seed % 2 == 1)
+    check_program(sketch.with_readers(seed), tangle_limits, edit tally)
+  }
+
+  expect tally.stuck >= 150 and tally.stuck_behind_writer >= 20 and tally.exact >= 50
+}
+
+test "a random ring is kept apart by its outer locks only where one is exclusive" {
+  set_time_limit(120s)
+  var tally = Tally {}
+  for seed in 0..150 {
+    check_program(sketches.banquet_from_seed(seed).with_readers(seed), banquet_limits, edit tally)
+    check_program(sketches.relay_from_seed(seed).with_readers(seed), banquet_limits, edit tally)
+  }
+
+  expect tally.stuck >= 70 and tally.long >= 50 and tally.exact >= 50
+}
+
+test "a random ring's writers can wait while the rest do, and none that can is missed" {
+  set_time_limit(120s)
+  var tally = Tally {}
+  for seed in 0..300 {
+    check_program(sketches.library_from_seed(seed), banquet_limits, edit tally)
+  }
+
+  expect tally.stuck_behind_writer >= 60 and tally.with_writer >= 100 and tally.exact >= 150
 }
 
 test "the seeds that once failed in a longer run still pass" {

@@ -27,7 +27,7 @@ pub fn Member.spot(self) -> Spot {
   Spot {
     line: @line,
     holding: @holding,
-    wants: if @wants.starts_with("thread ") { none } else { @wants },
+    wants: if @wants.starts_with("thread ") { none } else { @wants.trim_suffix("'s writer") },
   }
 }
 

@@ -499,6 +499,59 @@ fn Writer.stride(edit self, function: Int, seat: Int) -> List<Line> {
   [spawn, @put("join t{joined}", :join(joined))]
 }
 
+const visitor_count = 4
+
+// A library has four visitors who take up to three locks, often shared, so it has the threads for a
+// ring with writers in it. Some take one lock, and leave the rest to a child that they join.
+pub fn library_from_seed(seed: Int) -> Sketch {
+  functions = 1 + 2 * visitor_count
+  sketch = Sketch { is_tidy: true, parameters: List.filled(functions, []) }
+  var writer = Writer { rng: random.new(seed), sketch, lock_count: 3, has_parameters: false }
+  _ = writer.line("lock m0, m1, m2")
+  for function in 0..functions {
+    writer.heading(function)
+    body = if function == 0 {
+      writer.admissions()
+    } else if function <= visitor_count and writer.rng.chance(0.35) {
+      writer.inside(writer.some_locks(1), (edit inner) => {
+        spawn = inner.put_call(Call { function: function + visitor_count }, :kept)
+        [spawn, inner.put("join t0", :join(0))]
+      })
+    } else {
+      writer.inside(writer.some_locks([1, 2, 2, 2, 3][writer.rng.below(5)]), (edit _) => [])
+    }
+
+    _ = writer.line("}")
+    writer.sketch.bodies.push(body)
+  }
+
+  writer.sketch.with_readers(seed)
+}
+
+// Starts the visitors, and may join some on the way. The first thread may be the last of them.
+fn Writer.admissions(edit self) -> List<Line> {
+  var lines = List<Line>()
+  for function in 1..=visitor_count {
+    if function == visitor_count and @rng.chance(0.5) {
+      lines.push(@put_call(Call { function }, :called))
+    } else if @rng.chance(0.7) {
+      lines.push(@put_call(Call { function }, :detached))
+    } else {
+      lines.push(@put_call(Call { function }, :kept))
+      if @rng.chance(0.3) { lines.push(@put("join t0", :join(0))) }
+    }
+  }
+
+  lines
+}
+
+// Most of the time these are m0 and m1 in either order.
+fn Writer.some_locks(edit self, count: Int) -> List<Name> {
+  var locks = List.filled_by(if count < 3 and @rng.chance(0.8) { 2 } else { 3 }, lock => lock)
+  @rng.shuffle(edit locks)
+  locks[..count].map(lock => Name.global(lock))
+}
+
 type Start = called | detached | kept
 
 // All of the call's arguments have to be locks.
