@@ -135,20 +135,32 @@ fn find_protectors(contested: [Usage], edit effort: Effort) -> List<LockId> {
     }
   }
 
-  lock_set.certainly_held(contested.map(usage => copy usage.held))
-    .filter(lock => not conflict_while_shared(contested, lock, edit effort))
+  var protectors = List<LockId>()
+  common = lock_set.certainly_held(contested.map(usage => copy usage.held))
+  for at, lock in common {
+    invariant every each: LockId {
+      protectors.has(each) == (common[..at].has(each) and protects(each, contested))
+    }
+
+    if is_protector(lock, contested, edit effort) { protectors.push(lock) }
+  }
+
+  protectors
 }
 
-fn conflict_while_shared(usages: [Usage], lock: LockId, edit effort: Effort) -> Bool {
+fn is_protector(lock: LockId, usages: [Usage], edit effort: Effort) -> Bool {
+  proved require every usage in usages { usage.held.has(lock) }
+  claim if succeeds { result == protects(lock, usages) }
+
   readers = usages.filter(usage => not usage.held.exclusive.has(lock))
 
   // Usually none of them writes, and that saves comparing every pair.
-  readers.any(usage => usage.access.writes) and not find_contested(readers, edit effort).is_empty()
+  not readers.any(usage => usage.access.writes) or find_contested(readers, edit effort).is_empty()
 }
 
 fn find_contested(usages: [Usage], edit effort: Effort) -> List<Usage> {
   claim if succeeds {
-    result == usages.filter(a => usages.any(b => is_conflict(a, b)))
+    identical(result, usages.filter(a => usages.any(b => is_conflict(a, b))))
   }
 
   var contested = List<Usage>()
