@@ -77,7 +77,7 @@ pub spec fn separates(lock: LockId, a: LockSet, b: LockSet) -> Bool {
 }
 
 // Whether two threads can't have these sets at once.
-pub fn LockSet.excludes(self, other: LockSet) -> Bool {
+pub inline fn LockSet.excludes(self, other: LockSet) -> Bool {
   claim result == any lock: LockId { separates(lock, self, other) }
 
   // Two readers never keep each other out.

@@ -154,6 +154,9 @@ pub fn can_coincide(a: Wait, b: Wait) -> Bool {
 // Whether each lock that one runs under, and that would keep the other out, can be by the same
 // hold.
 fn can_share_holds(a: Wait, b: Wait) -> Bool {
+  // This is the usual case, and the search spends most of its time here.
+  if a.outer.size() == 0 and b.outer.size() == 0 { return true }
+
   not (a.outer.excludes(b.held) or a.outer.excludes(b.outer) or b.outer.excludes(a.held))
     or thread_between(a, b) is not none
     or thread_between(b, a) is not none
