@@ -100,6 +100,48 @@ check '0 races, 1 lock cycle, 0 lock misuses' 'n = 100
   print "lock a, b fn f" n "() { with a { with b {} } }"
   print "fn main() { spawn f0() with b { with a {} } }"'
 
+# Readers that take 100 locks in every order, with no writer.
+check "$clean" 'n = 100
+  for (i = 0; i < n; i++) print "lock m" i
+  print "fn main() { while ? { spawn f() } } fn f() {"
+  for (i = 0; i < n; i++) for (j = 0; j < n; j++) {
+    if (i != j) print "with shared m" i " { with shared m" j " {} }"
+  }
+  print "}"'
+
+# A ring of 2,000 readers, with a writer between each two.
+check '0 races, 1 lock cycle, 0 lock misuses' 'n = 2000
+  for (i = 0; i < n; i++) print "lock m" i
+  print "fn look(lock left, lock right) { with shared left { with shared right {} } }"
+  print "fn write(lock own) { with own {} } fn main() {"
+  for (i = 0; i < n; i++) print "spawn look(m" i ", m" (i + 1) % n ") spawn write(m" i ")"
+  print "}"'
+
+# 2,000 statements that can each be the writer between two readers.
+check '0 races, 2,000 lock cycles, 0 lock misuses' 'n = 2000
+  for (i = 0; i < n; i++) print "fn w" i "() { with b {} }"
+  print "lock a, b fn one() { with a { with shared b {} } } fn two() { with shared b { with a {} } }"
+  print "fn main() { spawn one() spawn two()"
+  for (i = 0; i < n; i++) print "spawn w" i "()"
+  print "}"'
+
+# A cache that is read and written under each of 20,000 other locks.
+check "$clean" 'n = 20000
+  for (i = 0; i < n; i++) print "lock m" i
+  print "shared x lock a fn use() { with shared a { let seen = x } with a { x += 1 } }"
+  print "fn main() { spawn f() f() } fn f() {"
+  for (i = 0; i < n; i++) print "with shared m" i " { use() }"
+  print "}"'
+
+# 100 levels of threads that are each started with and without a lock that only readers take.
+check '0 races, 1 lock cycle, 0 lock misuses' 'n = 100
+  for (i = 0; i < n; i++) {
+    fork = "t = spawn f" i + 1 "() join t"
+    print "lock m" i " fn f" i "() { if ? { with shared m" i " { " fork " } } else { " fork " } }"
+  }
+  print "lock a, b fn f" n "() { with a { with b {} } }"
+  print "fn main() { spawn f0() spawn f0() with b { with a {} } }"'
+
 # 1,000 writes that all race with each other.
 check '500,500 races, 0 lock cycles, 0 lock misuses' '
   print "shared x fn main() { while ? { spawn f() } } fn f() {"

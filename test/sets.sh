@@ -13,6 +13,15 @@ awk 'BEGIN {
 }' > sets.par
 expect_refusal --show overlap sets.par
 
+# Taken in either mode.
+awk 'BEGIN {
+  for (i = 0; i < 30; i++) print "lock m" i
+  print "fn main() { f() } fn f() {"
+  for (i = 0; i < 30; i++) print "if ? { acquire m" i " } else { acquire shared m" i " }"
+  print "}"
+}' > sets.par
+expect_refusal sets.par
+
 # Held at calls.
 chain 30 ''
 expect_refusal --show locks sets.par
@@ -48,4 +57,8 @@ expect_refusal sets.par
 chain 17 'with a { let seen = x }'
 expect_refusal sets.par
 chain 15 'with gate { with a { with b {} } with b { with a {} } }'
+expect_refusal sets.par
+
+# Every access has the lock here, but the readers' writes still have to be compared.
+chain 15 'with shared a { x += 1 }'
 expect_refusal sets.par
