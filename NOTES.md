@@ -1,5 +1,13 @@
 # Notes
 
+## Open questions
+- Is this false alarm acceptable? Rule 4's exception used to come with a misuse every time. But
+  `release` gives up either mode, so a branch can now choose a mode and start or join a thread with
+  no misuse: `if ? { acquire gate; spawn two() } else { acquire shared gate }`. We still take the
+  branch as two choices, so `two` is taken to run beside the shared hold too, and may be shown in a
+  race or a cycle with it. Nothing is missed. Ruling it out means working out the running threads
+  for each set of locks, and not just for each statement.
+
 ## Rules that must always hold
 1. If some run of my program has a race, I'm told about it, unless the program is refused.
 2. A race report names two accesses to one variable, at least one a write, with no lock certainly
@@ -10,7 +18,8 @@
 4. A lock cycle is never reported when a common outer lock keeps its participants from overlapping,
    whether they hold it or run under it. Two holds only do that if at least one is exclusive. The
    one exception is a branch that both takes the outer lock and starts the thread, as in
-   `if ? { acquire gate; spawn two() }`, and then a misuse is reported beside the cycle.
+   `if ? { acquire gate; spawn two() }`, and then a misuse is reported beside the cycle, unless the
+   other branch takes the lock in the other mode.
 5. Statements that `spawn` and `join` keep apart are never reported as a race or a lock cycle.
 6. A lock that's shown as certainly held at a statement is held there in every run, in either mode.
 7. A variable that's called guarded has no race.

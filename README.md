@@ -3,8 +3,9 @@
 Reads a program in a small threaded language, without running it, and reports:
 
 - **races:** two accesses to one variable, at least one a write, that may happen at the same time
-  with no lock certainly held by both
-- **lock cycles:** rings of threads that could wait on each other, for a lock or in a `join`
+  with no lock certainly held by both, and exclusively by one
+- **lock cycles:** rings of threads that could wait on each other, for a lock, behind a writer or in
+  a `join`
 - **lock misuses:** a lock that's taken twice, released without being held, or kept when its thread
   ends
 - **guards:** the lock that appears to protect each variable
@@ -69,6 +70,7 @@ The first prints this. Places are `line:column`, and each comes with calls that 
 | `let n = e` | Declares a local, for the rest of the function. |
 | `acquire m`, `release m` | Takes or gives up a lock, in any order and any function. Locks aren't reentrant. |
 | `with m { … }` | Holds a lock for a block, however the block is left. |
+| `acquire shared m`, `with shared m { … }` | Takes a lock *shared*, where the forms above take it *exclusively*. `release m` gives up either. |
 | `f(a, b)` | Calls a function. It may be recursive, and returns no value. |
 | `t = spawn f(a, b)` | Starts a thread that holds no locks. Any earlier thread in `t` goes on, and can't be joined. |
 | `t += spawn f()`, `spawn f()` | Adds a thread to those in `t`, or starts one that nobody joins. |
@@ -81,17 +83,57 @@ An expression has names, whole numbers, `?` for an unknown value, parentheses an
 refused, since `return` takes no value. A run begins in `main`, and a thread goes on after whatever
 started it has ended. A line ends with LF or CR LF, and any other carriage return is refused.
 
+## Readers and writers
+
+Any number of threads can hold a lock shared, and an exclusive hold keeps all others out. Taking a
+lock that the thread already holds is a misuse in any mix of modes, and waits for ever. The other
+misuses apply to both modes.
+
+**Races and guards.** A lock *protects* two accesses if both hold it and at least one holds it
+exclusively. So `with shared table { hits += 1 }` races with itself, and is shown `holding table
+(shared)`. A variable is `guarded by` each lock that protects every pair of its conflicting
+accesses. For a racy one, holds of either mode count toward the lock that's suggested, and the row
+also lists each conflicting write that may hold that lock shared:
+
+    hits      RACY: appears to need table, which may be only shared at 6:5
+    total     RACY: appears to need m, which may be missing at 5:13 and only shared at 3:45
+
+**Cycles.** An exclusive request waits for any hold. A shared request waits for an exclusive hold,
+and never directly for a shared one. But while an exclusive request waits for a shared hold, a new
+shared request may either pass it or wait behind it. That *writer* is then a member of the cycle, in
+a thread of its own:
+
+    lock cycle: a -> b's writer -> b -> a
+      2:21 `with shared b` waits for b's writer, holding a
+        in thread one
+      4:15 `with b` waits for b, holding no lock
+        in thread update
+      3:28 `with a` waits for a, holding b (shared)
+        in thread two
+
+Like any member, the writer has to be able to wait while all the rest do, as far as `spawn`, `join`
+and outer locks go. Each statement that can be that writer is shown or undecided. Nothing else
+queues: no writer waits behind a request, and a reader that meets an exclusive hold waits only for
+that hold.
+
+**`--show locks`** calls a lock certain if it's held on every path, in either mode. After its name
+comes `(shared)` if every hold of it there is shared, or `(maybe shared)` if only some are, as in
+`a (maybe shared), maybe b (shared)`.
+
 ## Outer locks
 
-Two threads can't be in one cycle if each holds the same lock or runs under it, by different holds.
-A thread *runs under* a hold when its starter holds the lock at the `spawn` and, on every path, joins
-the thread before it releases the lock or ends. So do the threads that it starts in turn and joins
-on every path, to any depth. Here `ab` can't be in a cycle with another thread that's inside `gate`:
+Two threads can't be in one cycle if each holds the same lock or runs under it, by different holds
+of which at least one is exclusive. A thread *runs under* a hold when its starter holds the lock at
+the `spawn` and, on every path, joins the thread before it releases the lock or ends. So do the
+threads that it starts in turn and joins on every path, to any depth. Here `ab` can't be in a cycle
+with another thread that's inside `gate`:
 
     with gate { t = spawn ab(); join t }
 
-Two threads that run the same `with gate` make different holds. Those who share one hold, such as
-the holder and its child, can still form a cycle, and a child that asks for the lock still waits.
+Two threads that run the same `with gate` make different holds. Those who have it by one hold, such
+as the holder and its child, can still form a cycle, and a child that asks for the lock still waits.
+The exception is a child that runs under a shared hold and takes the lock shared, which only waits
+if a writer gets between them. It never gets the lock exclusively.
 
 This is for cycles alone. Races, guards, misuses, both listings and the word `holding` go by the
 locks that a thread holds itself.
@@ -103,7 +145,9 @@ Values are never computed, so two `if`s with the same condition are taken to be 
 
 A program with a lock misuse can have more false alarms, so mend those first. A branch that both
 takes a lock and starts a thread is taken as two choices, and a `join` is taken to end even if its
-thread takes a lock twice.
+thread takes a lock twice. The first of those needs no misuse if the branch only chooses the lock's
+mode, as in `if ? { acquire m; spawn f() } else { acquire shared m }`. There `f` is taken to run
+beside either hold.
 
 ## Limits
 
@@ -114,10 +158,11 @@ a hundred thousand waits. An ordinary program is far from them: a generated one 
 with 200 locks and 100 threads, takes under two seconds.
 
 **Sets of locks.** A function is analyzed once for each combination of locks and variables that it's
-passed, for each set of locks that it's called with, and if it leads to a cycle, for each set that it
-runs under and that another thread may ask for. Each of those has a limit, and so does comparing the
-sets, for races and guards and for cycles of two. If one runs out, nothing is printed on standard
-output, and the exit code is 4:
+passed, for each set of locks that it's called with, and if it leads to a cycle, for each set that
+it runs under and that another thread may ask for. Sets that differ in a mode are different sets.
+Each of those has a limit, and so does comparing the sets, for races and guards and for cycles of
+two. If one runs out, nothing is printed on standard output, not even the races, and the exit code
+is 4:
 
     racecheck: chain.par: `f18` has too many sets of locks to analyze
 
@@ -128,9 +173,10 @@ its size, but some of that work grows with the square of the size.
 
 **Cycles.** The members of a cycle have to be able to wait all at once, and for three or more that
 takes a search. It can run out if a dozen threads could each be any member, or if a ring would need
-nearly all of the threads. The races, misuses and guards are still complete, and the cycles that
-were confirmed are shown. After them comes each wait that was neither shown nor ruled out, and the
-last line counts those:
+nearly all of the threads. A cycle with a writer has three members or more, so it always takes that
+search, and thousands of such cycles can use it up. The races, misuses and guards are still
+complete, and the cycles that were confirmed are shown. After them comes each wait that was neither
+shown nor ruled out, and the last line counts those:
 
     undecided: these may wait in a lock cycle
       3:11 `with m1` waits for m1, holding m0
@@ -154,47 +200,56 @@ aren't refused, and don't rule out a panic.
 
 **Proved about races and guards:**
 
-- Whenever two accesses to one variable may overlap, one is a write and they have no lock in common,
-  a race is reported for that variable and those two statements, and the variable is called `RACY`.
-  No access is lost on the way.
-- Every race names two accesses to one variable, at least one a write, with no lock in common. Each
+- Whenever two accesses to one variable may overlap, one is a write and no lock protects them, a
+  race is reported for that variable and those two statements, and the variable is called `RACY`.
+  No access is lost on the way, and a lock that both hold shared never hides the race.
+- Every race names two accesses to one variable, at least one a write, that no lock protects. Each
   is one that its statement makes, with locks that it may hold there.
-- A lock that a variable is `guarded by` is held by every access that conflicts with another.
+- A lock that a variable is `guarded by` protects each two of its accesses that conflict.
 
 Accesses that are alike are compared as one group. A variable is proved to be called `RACY` only if
-two groups race, but that grouping adds no overlap is only tested. So is that the two sides of a
-reported race can overlap.
+two groups race, and to be `guarded by` every lock that protects all of the groups that conflict,
+but that grouping adds no overlap is only tested. So is that the two sides of a reported race can
+overlap.
 
 **Proved about each lock cycle that's reported:**
 
 - It closes. It has two members or more, each waits for what the next withholds, and a member that
-  withholds a lock holds it. That one which withholds a thread's end is in that thread is only
-  tested.
-- No two members hold the same lock, and each two of them may overlap.
-- Where two members have a lock, held or run under, they overlap by way of a thread that shares one
-  hold of it. Where three or more have it, one such thread leads to or runs beside each of them.
+  withholds a hold has it in the mode that's waited for. A lock's writer waits for a member that
+  holds that lock shared. That one which withholds a thread's end is in that thread is only tested.
+- No two members hold the same lock unless both hold it shared, and each two of them may overlap.
+- Where two members have a lock, held or run under, both have it shared, or they overlap by way of
+  a thread that has one exclusive hold of it for both. Where three or more have it exclusively, one
+  such thread leads to or runs beside each of them.
 - If it has three members or more, it comes with threads and calls that were found for them all.
 
 The search checks the last three for every cycle before it keeps it, and the checks for the second
-and third are proved to turn down nothing else. But a report with no cycles would meet all of these
-claims. It's only tested that each wait of a deadlock is in a cycle or is undecided, and that three
-or more members can really all wait at once with those threads and calls.
+and third are proved to turn down nothing else. So they never part two members for a lock that both
+have shared. But a report with no cycles would meet all of these claims. It's only tested that each
+wait of a deadlock is in a cycle or is undecided, and that three or more members can really all wait
+at once with those threads and calls.
 
-**Only tested:** the parser, names and parameters; working out the locks and the overlaps, apart
-from a few operations on sets; which holds a thread runs under and shares; how many threads a run
-can start; the order of the cycles; the misuses; the lock that's suggested for a racy variable; the
-threads and calls that are shown; the limits, and which programs they refuse; the printed words; and
-the exit code.
+The rule for what a request waits for is proved by itself: a shared one never waits for a shared
+hold, and only a shared one waits behind a writer. Applying it to each statement is only tested, and
+so is that a reader is never shown waiting for another without a writer between them.
+
+**Only tested:** the parser, names and parameters; working out the locks, their modes and the
+overlaps, apart from a few operations on sets; which holds a thread runs under and shares; how many
+threads a run can start; the order of the cycles; the misuses; the lock that's suggested for a racy
+variable, and where it's missing or only shared; the threads and calls that are shown; the limits,
+and which programs they refuse; the printed words; and the exit code.
 
 For those, a separate interpreter tries the interleavings of random programs, up to a limit, and the
 printed report is compared with what it sees. Half of each of the first two kinds have parameters.
-A program is *tidy* if it only takes locks by `with`, as most of them do.
+Another 1,800 of those kinds take some of their locks shared, and so do 300 that are rich in cycles
+with writers. They get the same checks, and the interpreter lets a reader pass a writer or wait
+behind it. A program is *tidy* if it only takes locks by `with`, as most of them do.
 
 | Programs | In every one | Where every interleaving can be tried |
 |-|-|-|
 | 2,000 of every statement | Each race, deadlock and misuse that's met is reported. | The locks and the misuses match exactly, and each misuse happens with the threads and calls that are shown. If no lock is taken twice, the same goes for the races, and the overlaps and the table of guards match too. A tidy program has no race or overlap that can't happen, even if a lock is taken twice. |
 | 2,000 that are rich in cycles, 300 with a ring of three or four inside outer locks, and 300 with a ring of three across branches and joins | Each statement that waits in a deadlock is shown. Each cycle closes, and they're in order. With little or no effort, each such statement is shown or undecided, and the cycles that are left meet the same checks. | If no lock is taken twice, each two members meet with no outer lock between them, and those of a cycle of two meet with the threads and calls that are shown. Members that always have a lock which threads contend for can all have it from one statement. In a tidy program, the members of a longer cycle are all there at once, with the threads and calls that are shown. |
 
-`slow/seeds.sh` runs the same checks on 120,000 programs, in about fifteen minutes, and names the
+`slow/seeds.sh` runs the same checks on 220,000 programs, in about half an hour, and names the
 seeds that fail. Run it after changing an analysis. `slow/seeds.sh 0 1000` finds the seed behind a
 failure in `stet test`. `slow/limits.sh` checks that some hard programs each end within ten seconds.
