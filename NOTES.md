@@ -56,7 +56,8 @@
   doesn't hold does nothing.
 - A thread that asks for a lock that it runs under never gets it, unless the hold and the request
   are both shared. If the code beyond would make a cycle with another thread that has that lock,
-  only the wait for the lock is shown.
+  only the wait for the lock is shown. If the two modes differ, no wait inside the child's hold is
+  in any cycle.
 - Only accesses that conflict with another count toward a guard. Where there's a race, the lock
   that's suggested is the one that the most statements always hold. A tie goes to the one that the
   most statements ever hold, and then to the one that's declared first. Holds of either mode count.

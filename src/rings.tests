@@ -451,6 +451,13 @@ test "a child can take the lock that it runs under only if both take it shared" 
     == if hold == "" or request == "" { ["gate child()"] } else { ["a b"] }
 }
 
+test "a child is never shown with a lock in one mode while it runs under the other" {
+  (hold, request) = each(("shared", ""), ("", "shared"))
+  body = each("ab()", "u = spawn ab(); join u")
+  main = "fn main() \{ spawn ba(); with {hold} gate \{ t = spawn child(); join t } }"
+  expect rings_in(main + "fn child() \{ with {request} gate \{ {body} } }") == ["gate child()"]
+}
+
 test "a child that takes a lock shared again still shares its starter's exclusive hold" {
   expect rings_in(`
     fn main() { spawn rival(); with c { with shared gate { t = spawn child(); ba(); join t } } }

@@ -55,17 +55,19 @@ pub fn find_waits(analysis: Analysis) -> List<Wait> {
       else => return
     }
 
+    outer = analysis.contexts[point.context].outer
     timings = sets.map(held => analysis.timing_holding(point, held))
     for wants in wanted {
       for at, held in sets {
         // A thread that asks for a lock that it holds waits for nobody else.
         if node.action is :acquire(lock, _) and held.has(lock) { continue }
+        if is_out_of_reach(held, outer) { continue }
         waits.push(Wait {
           site: node.site,
           point,
           wants,
           held,
-          outer: analysis.contexts[point.context].outer,
+          outer,
           timing: timings[at],
           sharers: analysis.sharers,
         })
@@ -74,6 +76,12 @@ pub fn find_waits(analysis: Analysis) -> List<Wait> {
   })
 
   waits
+}
+
+// A thread never gets a lock in one mode while it runs under that lock in the other.
+fn is_out_of_reach(held: LockSet, outer: LockSet) -> Bool {
+  outer.shared.any(lock => held.exclusive.has(lock) or outer.exclusive.has(lock))
+    or held.shared.any(lock => outer.exclusive.has(lock))
 }
 
 // What other threads may be kept waiting for while this one waits.
