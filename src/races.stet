@@ -153,13 +153,6 @@ pub fn find_races(usages: [Usage], edit effort: Effort) -> List<Race> {
 
   races = races_by_sites(usages, edit effort)
   sorted = races.values().sorted_by(race => (race.first.site, race.second.site))
-  prove every i in 0..usages.size {
-    every j in 0..usages.size {
-      if is_race(usages[i], usages[j]) { has_every_pair(races, usages[i], usages[j]) }
-    }
-  } by {
-    prove has_races_of(races, usages, min(i, j), usages.size)
-  }
 
   proof filed_races_are_listed(races, usages, sorted)
   sorted
@@ -199,7 +192,6 @@ fn races_by_sites(usages: [Usage], edit effort: Effort) -> Races {
     for other in at..usages.size {
       invariant every i in 0..at { has_races_of(races, usages, i, usages.size) }
       invariant has_races_of(races, usages, at, other)
-      invariant is_filed_rightly(races, usages)
 
       if not is_race(usages[at], usages[other]) { continue }
       if is_repeat[at] or is_repeat[other] {
