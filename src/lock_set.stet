@@ -9,9 +9,14 @@ pub type LockSet { pub readonly exclusive: List<LockId>, pub readonly shared: Li
 pub fn LockSet.new() -> LockSet { LockSet { exclusive: [], shared: [] } }
 
 // Whether the lock is held in either mode.
-pub fn LockSet.has(self, lock: LockId) -> Bool { @exclusive.has(lock) or @shared.has(lock) }
+pub fn LockSet.has(self, lock: LockId) -> Bool {
+  // Other claims rest on this function, so this spells out what it means.
+  claim result == (@has_as(lock, :exclusive) or @has_as(lock, :shared))
 
-pub fn LockSet.has_as(self, lock: LockId, mode: Mode) -> Bool {
+  @exclusive.has(lock) or @shared.has(lock)
+}
+
+pub spec fn LockSet.has_as(self, lock: LockId, mode: Mode) -> Bool {
   match mode {
     :exclusive => @exclusive.has(lock)
     :shared => @shared.has(lock)

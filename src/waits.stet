@@ -109,7 +109,7 @@ pub fn Wait.key(self) -> (SiteId, Resource, LockSet) { (@site, @wants.as_shown()
 
 // The claims use these in place of the code's own helpers, so that one slip can't change both.
 pub spec fn has_lock(wait: Wait, lock: LockId) -> Bool {
-  wait.held.has(lock) or wait.outer.has(lock)
+  has_exclusive(wait, lock) or wait.held.shared.has(lock) or wait.outer.shared.has(lock)
 }
 
 pub spec fn has_exclusive(wait: Wait, lock: LockId) -> Bool {
