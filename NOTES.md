@@ -1,12 +1,11 @@
 # Notes
 
 ## Open questions
-- Is this false alarm acceptable? Rule 4's exception used to come with a misuse every time. But
-  `release` gives up either mode, so a branch can now choose a mode and start or join a thread with
-  no misuse: `if ? { acquire gate; spawn two() } else { acquire shared gate }`. We still take the
-  branch as two choices, so `two` is taken to run beside the shared hold too, and may be shown in a
-  race or a cycle with it. Nothing is missed. Ruling it out means working out the running threads
-  for each set of locks, and not just for each statement.
+- Should two downgraded holds of one lock keep each other out? Both began exclusive, so no run has
+  them at once. But the ticket says that a downgraded lock is held shared, and rules 2, 4 and 15 say
+  that two shared holds keep nothing apart. We follow those, so two threads that each run
+  `with m { downgrade m; hits += 1 }` are shown in a race, and likewise in a cycle. Nothing is
+  missed. Ruling it out means a third mode, and rewording those rules.
 
 ## Rules that must always hold
 1. If some run of my program has a race, I'm told about it, unless the program is refused.
@@ -16,10 +15,10 @@
    in `join`, I'm shown each statement that can wait in that cycle, either in a lock cycle or as
    undecided, unless the program is refused. That includes each statement that can be the writer.
 4. A lock cycle is never reported when a common outer lock keeps its participants from overlapping,
-   whether they hold it or run under it. Two holds only do that if at least one is exclusive. The
-   one exception is a branch that both takes the outer lock and starts the thread, as in
-   `if ? { acquire gate; spawn two() }`, and then a misuse is reported beside the cycle, unless the
-   other branch takes the lock in the other mode.
+   whether they hold it or run under it. Two holds only do that if at least one is exclusive. There
+   are two exceptions. One is a branch that both takes the outer lock and starts the thread, as in
+   `if ? { acquire gate; spawn two() }`, and then a misuse is reported beside the cycle. The other
+   is rule 17.
 5. Statements that `spawn` and `join` keep apart are never reported as a race or a lock cycle.
 6. A lock that's shown as certainly held at a statement is held there in every run, in either mode.
 7. A variable that's called guarded has no race.
@@ -30,8 +29,16 @@
 11. A lock that two threads both hold shared never hides a race or a deadlock between them.
 12. A reader is never shown waiting for another reader, unless a writer that can wait between them
     is shown too.
-13. A program that takes no lock shared gets the answer that it would if there were no shared holds
-    in the language, about as quickly.
+13. A program that takes no lock shared, and downgrades none, gets the answer that it would if there
+    were no shared holds in the language, about as quickly.
+14. A `downgrade` is never shown waiting, in a cycle or as undecided.
+15. A hold that's been downgraded never protects a write from another thread that holds that lock
+    shared.
+16. A program without the word `downgrade` gets the answer that it would if the language had no such
+    statement, about as quickly.
+17. A branch that both chooses a lock's mode and starts or joins a thread may be taken as two
+    choices, with no misuse beside the false alarm. That goes for a branch that downgrades too.
+    Nothing is missed.
 
 ## Other rules
 - SPEC.md gives no syntax, so the language is the one that README.md describes.
@@ -57,7 +64,9 @@
 - A thread that asks for a lock that it runs under never gets it, unless the hold and the request
   are both shared. If the code beyond would make a cycle with another thread that has that lock,
   only the wait for the lock is shown. If the two modes differ, no wait inside the child's hold is
-  in any cycle.
+  in any cycle, up to a `downgrade` of it.
+- A `downgrade` doesn't end a hold, so the threads that run under it go on doing so. They have it
+  exclusively until the downgrade, and shared from then on.
 - Only accesses that conflict with another count toward a guard. Where there's a race, the lock
   that's suggested is the one that the most statements always hold. A tie goes to the one that the
   most statements ever hold, and then to the one that's declared first. Holds of either mode count.
