@@ -112,6 +112,7 @@ fn Solver.visit(edit self, code: Program, point: Point, held: LockSet) {
     // A thread that asks for a lock that it holds, in either mode, never gets any further.
     :acquire(lock, mode) => if not held.has(lock) { @go_on(code, point, held.plus(lock, mode)) }
     :release(lock) => @go_on(code, point, held.minus(lock))
+    :downgrade(lock) => @go_on(code, point, held.downgraded(lock))
     :call(function) => {
       callee = @enter(code, function, held)
       @contexts[callee].links.push(Link { source: point, starts: none })

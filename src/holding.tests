@@ -39,6 +39,15 @@ test "a hold keeps its mode until it's released, in a callee too" {
   expect held_at_write(`fn main() { f(b) } fn f(lock l) { with shared l { x = 1 } }`) == ["(b)"]
 }
 
+test "a downgrade makes an exclusive hold shared until it's given up, and does nothing else" {
+  expect held_at_write(`fn main() { with a { with b { downgrade a; x = 1 } } }`) == ["b (a)"]
+  expect held_at_write(`fn main() { with a { f(a) x = 1 } } fn f(lock l) { downgrade l }`)
+    == ["(a)"]
+  expect held_at_write(`fn main() { with a { while ? { x = 1; downgrade a } } }`) == ["(a)", "a"]
+  expect held_at_write(`fn main() { with a { downgrade a } x = 1 }`) == [""]
+  expect held_at_write(`fn main() { with shared a { downgrade a; downgrade b; x = 1 } }`) == ["(a)"]
+}
+
 test "a set isn't dropped for one that has its lock in the other mode" {
   (one, other) = each(("a", "shared a"), ("shared a", "a"))
   sets = held_at_write(

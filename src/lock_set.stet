@@ -56,6 +56,24 @@ pub fn LockSet.minus(self, lock: LockId) -> LockSet {
   @filter(held => held != lock)
 }
 
+// The same locks, with this one shared if it was exclusive.
+pub fn LockSet.downgraded(self, lock: LockId) -> LockSet {
+  // No lock is given up or gained, and no other changes its mode.
+  claim every other: LockId {
+    result.has(other) == @has(other)
+      and if other != lock {
+        every mode: Mode { result.has_as(other, mode) == @has_as(other, mode) }
+      }
+  }
+
+  // The lock no longer keeps a reader out, and still keeps a writer out.
+  claim every other: LockSet {
+    separates(lock, result, other) == (@has(lock) and other.has_as(lock, :exclusive))
+  }
+
+  if @exclusive.has(lock) { @minus(lock).plus(lock, :shared) } else { self }
+}
+
 // A lock that the two have in different modes is in both of the result's lists.
 pub fn LockSet.union(self, other: LockSet) -> LockSet {
   LockSet { exclusive: merged(@exclusive, other.exclusive), shared: merged(@shared, other.shared) }

@@ -174,6 +174,7 @@ fn Builder.statement(edit self, statement: Statement) {
     :assign(name, value) => @add(site, :step(@assignment(name, value)))
     :acquire(name, mode) => @add_statement(site, :acquire(@lock(name), mode))
     :release(name) => @add_statement(site, :release(@lock(name)))
+    :downgrade(name) => @add_statement(site, :downgrade(@lock(name)))
     :holding(name, mode, body) => @holding(site, @lock(name), mode, body)
     :call(call) => {
       callee = @begin_call(site, call)

@@ -15,6 +15,7 @@ table action_name(action: Action) -> Str {
   :step(_)       => "step"
   :acquire(_, _) => "acquire"
   :release(_)    => "release"
+  :downgrade(_)  => "downgrade"
   :call(_)       => "call"
   :spawn(_, _)   => "spawn"
   :join(_)       => "join"

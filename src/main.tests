@@ -694,6 +694,177 @@ test "a writer can get between a child and the shared hold that it runs under" w
   })
 }
 
+test "a downgrade doesn't wait, so it makes no cycle with a lock that's taken inside its hold"
+    with scenarios {
+  source = `
+    shared table
+    lock cache, entry
+    fn fill() {
+      acquire cache
+      table = 1
+      with entry {
+        downgrade cache
+        let v = table
+      }
+      release cache
+    }
+    fn main() { while ? { spawn fill() } }
+    `
+  with_tool(() => {
+    expect output_of("", source) == """
+      variable  guard
+      table     guarded by cache
+
+      0 races, 0 lock cycles, 0 lock misuses
+      """
+  })
+}
+
+test "a write after a downgrade races with a reader" with scenarios {
+  source = `
+    shared table, hits
+    lock cache
+    fn fill() {
+      with cache {
+        table = 1
+        downgrade cache
+        hits += 1
+      }
+    }
+    fn look() { with shared cache { let v = table + hits } }
+    fn main() {
+      spawn fill()
+      spawn look()
+    }
+    `
+  with_tool(() => {
+    expect output_of("", source, exit_code: 1) == """
+      race on hits
+        7:5 `hits += 1` writes it, holding cache (shared)
+          in thread fill
+        10:33 `let v = table + hits` reads it, holding cache (shared)
+          in thread look
+
+      variable  guard
+      table     guarded by cache
+      hits      RACY: appears to need cache, which may be only shared at 7:5
+
+      1 race, 0 lock cycles, 0 lock misuses
+      """
+  })
+}
+
+test "a downgraded lock is listed as shared from the next statement on" with scenarios {
+  source = `
+    shared x
+    lock m
+    fn relax(lock g) {
+      downgrade g
+      let seen = x
+    }
+    fn main() {
+      with m {
+        x = 1
+        if ? { relax(m) }
+        let v = x
+      }
+      x = 2
+    }
+    `
+  with_tool(() => {
+    expect output_of("--show locks", source) == """
+      at     statement         held
+      3:1    fn relax(lock g)
+      4:3      downgrade g     m
+      5:3      let seen = x    m (shared)
+      7:1    fn main()
+      8:3      with m          -
+      9:5      x = 1           m
+      10:5     if ?            m
+      10:12    relax(m)        m
+      11:5     let v = x       m (maybe shared)
+      13:3     x = 2           -
+      """
+  })
+}
+
+test "a downgraded hold keeps a writer waiting, and no reader" with scenarios {
+  source = `
+    lock a, b
+    fn one() { with a { downgrade a; with b {} } }
+    fn two() { with b { with a {} } }
+    fn three() { with b { with shared a {} } }
+    fn main() { spawn one(); spawn two(); spawn three() }
+    `
+  with_tool(() => {
+    expect output_of("", source, exit_code: 1) == """
+      lock cycle: a -> b -> a
+        2:34 `with b` waits for b, holding a (shared)
+          in thread one
+        3:21 `with a` waits for a, holding b
+          in thread two
+
+      0 races, 1 lock cycle, 0 lock misuses
+      """
+  })
+}
+
+test "a reader can wait behind the writer of a downgraded hold" with scenarios {
+  source = `
+    lock a, b
+    fn one() { with a { downgrade a; with b {} } }
+    fn two() { with b { with shared a {} } }
+    fn update() { with a {} }
+    fn main() { spawn one(); spawn two(); spawn update() }
+    `
+  with_tool(() => {
+    expect output_of("", source, exit_code: 1) == """
+      lock cycle: a -> b -> a's writer -> a
+        2:34 `with b` waits for b, holding a (shared)
+          in thread one
+        3:21 `with shared a` waits for a's writer, holding b
+          in thread two
+        4:15 `with a` waits for a, holding no lock
+          in thread update
+
+      0 races, 1 lock cycle, 0 lock misuses
+      """
+  })
+}
+
+test "a downgrade without an exclusive hold is a misuse" with scenarios {
+  source = `
+    lock m
+    fn main() {
+      downgrade m
+      with m {
+        if ? { downgrade m }
+        downgrade m
+      }
+    }
+    `
+  with_tool(() => {
+    expect output_of("", source, exit_code: 1) == """
+      misuse of lock m
+        3:3 `downgrade m` may downgrade it without holding it exclusively
+          in thread main
+
+      misuse of lock m
+        6:5 `downgrade m` may downgrade it without holding it exclusively
+          in thread main
+
+      0 races, 0 lock cycles, 2 lock misuses
+      """
+  })
+}
+
+test "only a lock can be downgraded" with scenarios {
+  with_tool(() => {
+    expect run_command("-", input: "shared x\nfn main() \{ downgrade x }\n")
+      == refusal("-:2:23: `x` is a shared variable, not a lock")
+  })
+}
+
 const bank: [u8] = embed "../examples/bank.par"
 const gated: [u8] = embed "../examples/gated.par"
 const philosophers: [u8] = embed "../examples/philosophers.par"

@@ -5,7 +5,7 @@ import ./overlap { Analysis }
 import ./program { LockId }
 import ./syntax { SiteId }
 
-pub type Kind = acquired_twice | released_unheld | held_at_end
+pub type Kind = acquired_twice | released_unheld | downgraded_unheld | held_at_end
 
 // The site of `held_at_end` is the heading of the thread's function.
 pub data Misuse { kind: Kind, lock: LockId, site: SiteId, point: Point }
@@ -17,6 +17,8 @@ pub fn find_misuses(analysis: Analysis) -> List<Misuse> {
     (kind, locks): (Kind, List<LockId>) = match node.action {
       :acquire(lock, _) if sets.any(held => held.has(lock)) => (:acquired_twice, [lock])
       :release(lock) if not sets.all(held => held.has(lock)) => (:released_unheld, [lock])
+      :downgrade(lock) if not sets.all(held => held.exclusive.has(lock)) =>
+        (:downgraded_unheld, [lock])
       :exit if starts_a_thread(analysis, point.context) =>
         (:held_at_end, lock_set.possibly_held(sets))
       else => return

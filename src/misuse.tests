@@ -35,3 +35,22 @@ test "each misuse applies to both modes" {
   expect misuses_in("fn main() \{ if ? \{ acquire {one} } else \{ acquire {other} } release a }")
     == []
 }
+
+test "a lock has to be held exclusively on every path to its downgrade" {
+  expect misuses_in(`fn main() { acquire a; downgrade a; release a }`) == []
+  body = each(
+    "downgrade a",
+    `with shared a { downgrade a }`,
+    `with a { while ? { downgrade a } }`,
+    `with a { t = spawn f(); join t }`,
+  )
+
+  expect misuses_in("fn main() \{ {body} } fn f() \{ downgrade a }")
+    == ["a downgraded_unheld: downgrade a"]
+}
+
+test "a lock that's been downgraded is still held" {
+  expect misuses_in(`fn main() { acquire a; downgrade a }`) == ["a held_at_end: fn main()"]
+  expect misuses_in(`fn main() { with a { downgrade a; acquire a } }`)
+    == ["a acquired_twice: acquire a"]
+}

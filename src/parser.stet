@@ -14,8 +14,8 @@ const digits = ascii_set("0123456789")
 const name_bytes = ascii_set_where(c => c is 'a'..='z' | 'A'..='Z' | '0'..='9' | '_')
 
 const keywords: List<Text> = [
-  "shared", "lock", "fn", "let", "acquire", "release", "with", "spawn", "join", "if", "else",
-  "while", "break", "continue", "return",
+  "shared", "lock", "fn", "let", "acquire", "release", "downgrade", "with", "spawn", "join", "if",
+  "else", "while", "break", "continue", "return",
 ]
 
 // An operator comes before any that's a prefix of it.
@@ -156,6 +156,7 @@ fn Parser.simple_form(edit self, start: Size) -> Form {
   }
 
   if @eat_keyword("release") { return :release(@name()) }
+  if @eat_keyword("downgrade") { return :downgrade(@name()) }
   if @eat_keyword("spawn") { return @spawn(:detached) }
   if @eat_keyword("join") { return :join(@name()) }
   if @eat_keyword("break") { return :leave_loop(Name { text: "break", at: start }) }

@@ -50,6 +50,14 @@ test "a lock is taken shared by that word, and released without it" {
     == "17: expected a name, but `shared` is a keyword"
 }
 
+test "`downgrade` is a keyword, and takes a name with no mode" {
+  expect parse(`fn f() { downgrade m }`).functions[0].body[0].form is :downgrade(_)
+  expect mistake_in("lock downgrade") == "5: expected a name, but `downgrade` is a keyword"
+  expect mistake_in(`fn f() { downgraded = 1 }`) == "none"
+  expect mistake_in(`fn f() { downgrade shared m }`)
+    == "19: expected a name, but `shared` is a keyword"
+}
+
 test "a mistake says where it is and what was expected" {
   expect mistake_in("x = 1") == "0: expected `shared`, `lock` or `fn`"
   expect mistake_in("lock a,") == "7: expected a name"
@@ -79,6 +87,7 @@ test "nothing that reads as the value of a return is taken for a statement that 
     "let n = x",
     "acquire m",
     "release m",
+    "downgrade m",
     `with m {}`,
     `if x {}`,
     `while x {}`,

@@ -42,6 +42,7 @@ pub type Action =
   | step(List<Access>)
   | acquire(LockId, Mode)
   | release(LockId)
+  | downgrade(LockId)
   | call(FunctionId)
   | spawn(ThreadId, handle: HandleId?)
   | join(HandleId)

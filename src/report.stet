@@ -178,6 +178,7 @@ fn misuse_text(code: Program, tracer: Tracer, found: Misuse) -> Text {
   what = match found.kind {
     :acquired_twice => "may already hold it, and then waits for ever"
     :released_unheld => "may release it without holding it"
+    :downgraded_unheld => "may downgrade it without holding it exclusively"
     :held_at_end => "may end its thread while holding it"
   }
 

@@ -94,7 +94,7 @@ fn merge(edit known: Running?, more: Running) -> Bool {
 // Returns none after a call that never returns, or a lock that's sure to be taken twice.
 fn Solver.after(self, take running: Running, function: Function, point: Point) -> Running? {
   match function.nodes[point.node].action {
-    :step(_) | :release(_) | :exit => {}
+    :step(_) | :release(_) | :downgrade(_) | :exit => {}
     :acquire(_, _) => if not @contexts[point.context].passable.has(point.node) { return none }
     :call(_) => running.loose.add_all(try @left_by(point))
     :spawn(_, some(_)) => running.kept.add(point.node)

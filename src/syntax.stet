@@ -34,6 +34,7 @@ pub type Form =
   | assign(name: Name, value: Expression)
   | acquire(Name, Mode)
   | release(Name)
+  | downgrade(Name)
   | holding(lock: Name, mode: Mode, body: List<Statement>)
   | call(Call)
   | spawn(Call, Keeper)

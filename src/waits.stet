@@ -44,7 +44,7 @@ pub data Wait {
 pub fn find_waits(analysis: Analysis) -> List<Wait> {
   var has_readers = BitSet(), waits = List<Wait>()
   holding.each_point(analysis.code, analysis.contexts, (_, node, _) => {
-    if node.action is :acquire(lock, :shared) { has_readers.add(lock) }
+    if node.action is :acquire(lock, :shared) | :downgrade(lock) { has_readers.add(lock) }
   })
 
   holding.each_point(analysis.code, analysis.contexts, (point, node, sets) => {
