@@ -2,7 +2,7 @@
 //
 // A thread runs under a hold if its starter has the lock at the spawn, and on every path joins it
 // before releasing the lock. If it's joined on every path, it also runs under what its starter
-// does.
+// does. A downgrade doesn't end a hold, but adds a link for the thread in the new mode.
 //
 // The contexts are split by those outer locks, and Timings are worked out again. There, each spawn
 // of a thread that runs under a lock has two aliases in place of the thread's number. The first is
@@ -13,6 +13,7 @@
 import bitset { BitSet }
 import graph { Graph }
 import ./budget { Effort, TooManySets }
+import ./downgrades { Downgrades }
 import ./holding { Context, ContextId, Link, Point }
 import ./lock_set { LockSet }
 import ./overlap { Analysis, Sharers, Timing }
@@ -36,6 +37,7 @@ type Splitter {
   effort: Effort,
   contested: Set<LockId>,
   escapes: Escapes,
+  downgrades: Downgrades,
   ways_out: List<List<Way>>,
   alias_count: Size,
   // The new contexts, by the old one and the outer locks, and the links into each with their ranks.
@@ -52,11 +54,17 @@ pub fn split(analysis: Analysis, goals: [ContextId]) -> Analysis? {
   if goals.is_empty() { return none }
   contested = find_contested(analysis)
   if contested.is_empty() { return none }
+  var effort = Effort { left: budget.max_steps + analysis.contexts.sum(cost_of_splitting) }
+  changes = downgrades.find_downgrades(analysis, contested, edit effort) catch _ {
+    fail analysis.too_many_sets()
+  }
+
   var splitter = Splitter {
     analysis,
-    effort: Effort { left: budget.max_steps + analysis.contexts.sum(cost_of_splitting) },
+    effort,
     contested,
     escapes: find_escapes(analysis),
+    downgrades: changes,
     ways_out: ways_toward(analysis.contexts, goals),
     alias_count: analysis.code.threads.size,
   }
@@ -204,7 +212,7 @@ fn Splitter.follow(edit self, step: Step) {
       held => held.filter(lock => @contested.has(lock) and not @escapes.may_outlast(spawn, lock))
     )
   )
-  for passes in covers {
+  for passes in covers.union(@downgrades.after(spawn, covers, @analysis, edit @effort)) {
     under = outer.union(passes)
     aliases = @new_aliases(under)
     @add(step.way, Link { ..link, passes, aliases }, under)

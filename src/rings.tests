@@ -541,3 +541,99 @@ test "a ring with a writer is undecided if there's no effort, and each wait is l
   expect rings_with(source, effort: 0).undecided.map(wait => wait.wants.as_shown())
     == [:writer(1), :hold(0, :exclusive), :hold(1, :exclusive)]
 }
+
+// The rings when one thread runs `body`, and another takes b and then a while it shares the gate.
+fn rings_beside_reader(body: Str, functions: Str = "") -> List<Text> {
+  rings_in(
+    "fn one() \{ {body} } {functions}"
+      + `fn two() { with shared gate { ba() } } fn main() { spawn one(); spawn two() }`
+  )
+}
+
+test "a downgrade lets readers in beside the threads that run under the hold, but no writer" {
+  body = each(
+    `with gate { downgrade gate; ab() }`,
+    `with gate { downgrade gate; t = spawn ab(); join t }`,
+    `with gate { t = spawn ab(); downgrade gate; join t }`,
+    `with gate { t = spawn ab(); if ? { downgrade gate } join t }`,
+    `with gate { t = spawn ab(); relax(gate); join t }`,
+    `with gate { t = spawn deep_ab(); downgrade gate; join t }`,
+    `with gate { t = spawn ab(); linger() }`,
+  )
+
+  functions = `
+    fn relax(lock l) { if ? { relax(l) } else { downgrade l } }
+    fn deep_ab() { u = spawn ab(); join u }
+    fn linger() { downgrade gate; forever() } fn forever() { forever() }
+    `
+  expect rings_beside_reader(body, functions) == ["a b"]
+  expect rings_beside_gate(body, functions) == []
+}
+
+test "a hold stays exclusive for a thread unless its holder downgrades it before the join" {
+  body = each(
+    `with gate { t = spawn ab(); join t; downgrade gate }`,
+    `with gate { t = spawn ab(); u = spawn idle(); join t; downgrade gate; join u }`,
+    `with gate { if ? { t = spawn ab() } else { downgrade gate } join t }`,
+    `with gate { with c { t = spawn ab(); downgrade c; join t } }`,
+    `with gate { t = spawn meddle(); join t }`,
+    `while ? { with gate { t = spawn ab(); join t; downgrade gate } }`,
+  )
+
+  expect rings_beside_reader(body, `fn idle() {} fn meddle() { downgrade gate; ab() }`) == []
+}
+
+test "those who have one hold can form a ring on either side of its downgrade" {
+  body = each(
+    `t = spawn ab(); ba(); downgrade gate; join t`,
+    `t = spawn ab(); downgrade gate; ba(); join t`,
+    `t = spawn ab(); u = spawn ba(); join u; downgrade gate; join t`,
+    `t = spawn ab(); downgrade gate; t += spawn ba(); join t`,
+  )
+
+  expect rings_in("fn main() \{ spawn rival(); with gate \{ {body} } }" + rival) == ["a b"]
+}
+
+const rival = `fn rival() { with gate {} }`
+
+test "a child's shared request waits for its starter's hold only until that's downgraded" {
+  (body, rings): (Str, List<Text>) = each(
+    (`t = spawn look(); downgrade gate; join t`, []),
+    (`t = spawn look(); join t; downgrade gate`, ["gate look()"]),
+    (`t = spawn look(); downgrade gate; spawn rival(); join t`, ["gate look() gate!"]),
+    (`t = spawn rival(); downgrade gate; join t`, ["gate rival()"]),
+    (`t = spawn inside(); downgrade gate; ba(); join t`, ["a b"]),
+    (`t = spawn inside(); ba(); downgrade gate; join t`, []),
+  )
+
+  children = `fn look() { with shared gate {} } fn inside() { with shared gate { ab() } }`
+  expect rings_in("fn main() \{ with gate \{ {body} } } {children} {rival}") == rings
+}
+
+test "two holds only let a reader of both in if one path downgrades them both" {
+  (change, rings) = each(
+    (`downgrade gate; downgrade c`, 1),
+    (`if ? { downgrade gate } if ? { downgrade c }`, 1),
+    (`if ? { downgrade gate } else { downgrade c }`, 0),
+  )
+
+  expect rings_in("""
+    fn one() \{ with gate \{ with c \{ t = spawn ab(); {each(change, "relax()")}; join t } } }
+    fn relax() \{ {change} } fn two() \{ with shared gate \{ with shared c \{ ba() } } }
+    fn main() \{ spawn one(); spawn two() }
+    """).size
+    == rings
+}
+
+test "a downgrade is never undecided" {
+  source = `
+    fn one() { with gate { with a { downgrade gate; with b {} } } }
+    fn two() { with b { with shared gate {} } }
+    fn main() { spawn one(); spawn two(); with gate {} }
+    `
+  code = compile(source)
+
+  // The reader is listed twice, since it may wait for the hold or behind a writer.
+  expect rings_with(source, effort: 0).undecided.map(wait => copy code.sites[wait.site].text)
+    == ["with gate", "with a", "with b", "with shared gate", "with shared gate", "with gate"]
+}
