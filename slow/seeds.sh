@@ -35,4 +35,12 @@ sweep src/cycles.tests \
 sweep src/cycles.tests "sketches.banquet_from_seed(seed).with_readers(seed), banquet_limits"
 sweep src/cycles.tests "sketches.relay_from_seed(seed).with_readers(seed), banquet_limits"
 sweep src/cycles.tests "sketches.library_from_seed(seed), banquet_limits"
+
+# And again, with locks that are downgraded.
+edits="with_readers(seed).with_downgrades(seed)"
+sweep src/report.tests "sketches.from_seed(seed, seed % 2 == 1).$edits"
+sweep src/cycles.tests "sketches.tangle_from_seed(seed, seed % 2 == 1).$edits, tangle_limits"
+sweep src/cycles.tests "sketches.banquet_from_seed(seed).$edits, banquet_limits"
+sweep src/cycles.tests "sketches.relay_from_seed(seed).$edits, banquet_limits"
+sweep src/cycles.tests "sketches.library_from_seed(seed).with_downgrades(seed), banquet_limits"
 exit $status

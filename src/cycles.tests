@@ -312,6 +312,33 @@ test "a random ring's writers can wait while the rest do, and none that can is m
   expect tally.stuck_behind_writer >= 60 and tally.with_writer >= 100 and tally.exact >= 150
 }
 
+test "the cycles match every interleaving of a random program that downgrades locks" {
+  set_time_limit(120s)
+  var tally = Tally {}
+  for seed in 0..500 {
+    sketch = sketches.tangle_from_seed(seed, has_parameters: seed % 2 == 1)
+    check_program(sketch.with_readers(seed).with_downgrades(seed), tangle_limits, edit tally)
+  }
+
+  expect tally.stuck >= 150 and tally.stuck_behind_writer >= 25 and tally.exact >= 50
+}
+
+test "a random ring is kept apart by an outer lock only until that's downgraded" {
+  set_time_limit(120s)
+  var tally = Tally {}
+  for seed in 0..100 {
+    for sketch in [
+      sketches.banquet_from_seed(seed).with_readers(seed),
+      sketches.relay_from_seed(seed).with_readers(seed),
+      sketches.library_from_seed(seed),
+    ] {
+      check_program(sketch.with_downgrades(seed), banquet_limits, edit tally)
+    }
+  }
+
+  expect tally.stuck >= 100 and tally.long >= 50 and tally.exact >= 80
+}
+
 test "the seeds that once failed in a longer run still pass" {
   (seed, has_parameters) = each((5665, false), (1991, true), (14397, true))
   var tally = Tally {}

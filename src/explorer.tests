@@ -49,7 +49,7 @@ pub data Access { line: Line, variable: Text, writes: Bool, stack: Text }
 
 // The line of a leak is the heading of the function that its thread began in.
 pub data Misuse { kind: MisuseKind, line: Line, lock: Text }
-pub type MisuseKind = relock | stray_release | leak
+pub type MisuseKind = relock | stray_release | stray_downgrade | leak
 
 // Where a thread is, in the report's words. `wants` is the lock that it asks for, unless it joins.
 pub data Spot { line: Line, holding: Text, wants: Text? }
@@ -409,6 +409,15 @@ fn Explorer.run(edit self, take world: World, id: Int, line: Line) -> List<World
       }
     }
     :release(name) => @release(edit thread, line, thread.lock(name))
+    :downgrade(name) => {
+      lock = thread.lock(name)
+      if thread.holds(lock) and not is_shared_in(thread.held, lock) {
+        thread.held |= bits_for(lock, is_shared: true)
+        for edit other in world { other.share(lock, holder: id) }
+      } else {
+        @note_misuse(thread, :stray_downgrade, line, lock)
+      }
+    }
     :call(call) => {
       if thread.handles.size == max_calls * handle_count { return @cut_off() }
       thread = @entered(thread, @frame_for(thread, line, call))
@@ -451,6 +460,13 @@ fn Explorer.run(edit self, take world: World, id: Int, line: Line) -> List<World
   var forked = copy world
   forked[id] = other
   [world, forked]
+}
+
+// A hold that's downgraded is still the same hold, so it's shared for all who run under it.
+fn Thread.share(edit self, lock: Int, holder: Int) {
+  for edit hold in @under {
+    if hold.lock == lock and hold.holder == holder { hold.is_shared = true }
+  }
 }
 
 // A thread that asks for a lock that it holds gets no further. The tool doesn't notice that joining

@@ -126,8 +126,9 @@ fn misuse_kind(words: Str) -> explorer.MisuseKind {
   match words {
     "may already hold it, and then waits for ever" => :relock
     "may release it without holding it" => :stray_release
+    "may downgrade it without holding it exclusively" => :stray_downgrade
     "may end its thread while holding it" => :leak
-    else => panic("there are three kinds of misuse")
+    else => panic("there are four kinds of misuse")
   }
 }
 

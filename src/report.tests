@@ -218,6 +218,7 @@ data Tally {
   // The rest count only those whose answers had to match exactly.
   relocks: Int = 0,
   stray_releases: Int = 0,
+  stray_downgrades: Int = 0,
   leaks: Int = 0,
   called_races: Int = 0,
   guarded: Int = 0,
@@ -242,6 +243,7 @@ fn check_program(sketch: Sketch, edit tally: Tally) {
   expect_exact_misuses(shown, allowed)
   tally.relocks += Int(allowed.has_relock())
   tally.stray_releases += Int(allowed.misuses.any((misuse, _) => misuse.kind is :stray_release))
+  tally.stray_downgrades += Int(allowed.misuses.any((misuse, _) => misuse.kind is :stray_downgrade))
   tally.leaks += Int(allowed.misuses.any((misuse, _) => misuse.kind is :leak))
 
   // Elsewhere one branch may decide both a lock and a spawn, which the tool doesn't connect.
@@ -295,4 +297,16 @@ test "the answers match every interleaving of a random program that takes locks 
   expect tally.exact >= 300 and tally.racy >= 300 and tally.stuck >= 50
   expect tally.relocks >= 100 and tally.stray_releases >= 50 and tally.leaks >= 50
   expect tally.guarded >= 10 and tally.suggested >= 100 and tally.only_shared >= 50
+}
+
+test "the answers match every interleaving of a random program that downgrades locks" {
+  set_time_limit(120s)
+  var tally = Tally {}
+  for seed in 0..1000 {
+    sketch = sketches.from_seed(seed, has_parameters: seed % 2 == 1)
+    check_program(sketch.with_readers(seed).with_downgrades(seed), edit tally)
+  }
+
+  expect tally.exact >= 300 and tally.racy >= 300 and tally.stuck >= 40
+  expect tally.stray_downgrades >= 100 and tally.guarded >= 5 and tally.only_shared >= 70
 }

@@ -25,6 +25,7 @@ pub type Statement =
   | step  // It does nothing but use variables.
   | acquire(lock: Name)
   | release(lock: Name)
+  | downgrade(lock: Name)
   | holding(lock: Name, body: List<Line>)
   | call(Call)
   | spawn(Call, handle: Int?, is_added: Bool)
@@ -37,7 +38,8 @@ pub type Statement =
 
 pub data Use { variable: Name, writes: Bool }
 
-// Function 0 is main. A tidy program only takes locks by `with`.
+// Function 0 is main. A tidy program only takes locks by `with`, and only downgrades one inside its
+// `with`, with no branch between the two.
 pub data Sketch {
   is_tidy: Bool,
   text: List<Text> = [],
@@ -90,6 +92,69 @@ pub fn Sketch.with_readers(self, seed: Int) -> Sketch {
   }
 
   sketch
+}
+
+// The same program, with a `downgrade` before some of its statements. Each line's number is doubled
+// to make room.
+pub fn Sketch.with_downgrades(self, seed: Int) -> Sketch {
+  var rng = random.new(-1_000_000_000 - seed)
+  var sketch = Sketch {
+    is_tidy: @is_tidy and rng.chance(0.7),
+    uses: Map.of_pairs(@uses.map((line, uses) => (2 * line, copy uses))),
+    readers: Set.of(@readers.map(line => 2 * line)),
+    parameters: @parameters,
+    headings: @headings.map(line => 2 * line),
+  }
+
+  for line in @text { sketch.text.extend(["", line]) }
+  var editor = Editor { rng, original: self, sketch }
+  for function, body in @bodies {
+    kinds = @parameters[function]
+    editor.strays = List
+      .filled_by(kinds.size, at => at)
+      .filter(at => kinds[at] is :lock)
+      .map(at => Name.parameter(at))
+    editor.strays.push(:global(0))
+    edited = editor.block(body, [])
+    editor.sketch.bodies.push(edited)
+  }
+
+  editor.sketch
+}
+
+// `strays` are the locks that an untidy function may downgrade anywhere.
+type Editor { rng: random.Rng, original: Sketch, sketch: Sketch, strays: List<Name> = [] }
+
+// `held` has the locks that the enclosing blocks took exclusively.
+fn Editor.block(edit self, body: [Line], take held: List<Name>) -> List<Line> {
+  var lines = List<Line>()
+  for line in body {
+    if @lock_to_downgrade(edit held) is some(lock) {
+      lines.push(2 * line - 1)
+      @sketch.text[2 * line - 2] = "downgrade {lock.spelled(:lock)}"
+      @sketch.statements[2 * line - 1] = :downgrade(lock)
+    }
+
+    in_branch: List<Name> = if @sketch.is_tidy { [] } else { held }
+    original = copy @original.statements.get(line) else panic("every line has a statement")
+    statement: Statement = match original {
+      :holding(lock, inner) if @original.readers.has(line) => :holding(lock, @block(inner, held))
+      :holding(lock, inner) => :holding(lock, @block(inner, held + [lock]))
+      :choose(then, otherwise) => :choose(@block(then, in_branch), @block(otherwise, in_branch))
+      :repeat(inner) => :repeat(@block(inner, in_branch))
+      other => other
+    }
+
+    lines.push(2 * line)
+    @sketch.statements[2 * line] = statement
+  }
+
+  lines
+}
+
+fn Editor.lock_to_downgrade(edit self, edit held: List<Name>) -> Name? {
+  if not held.is_empty() and @rng.chance(0.3) { return held.remove(@rng.below(held.size)) }
+  if not @sketch.is_tidy and @rng.chance(0.1) { @rng.choice(@strays) } else { none }
 }
 
 pub fn function_name(function: Int) -> Text {
