@@ -2,27 +2,38 @@
 //
 // In a deadlock, all who have a lock by one hold have it in the same mode. So it's enough to treat
 // each way that the modes can stand as another way to start the thread.
+import bitset { BitSet }
 import ./budget { Effort }
-import ./holding { Point }
+import ./holding { ContextId, Downgrade, Point }
 import ./lock_set { LockSet }
 import ./overlap { Analysis }
-import ./program { LockId }
+import ./program { FunctionId, LockId, NodeId }
+import ./running
 
 // A lock that's downgraded, and those that are held just afterwards.
 data Change { lock: LockId, held: LockSet }
 
-// The changes at each `downgrade`, and at each call that leads to one.
-pub type Downgrades { changes: Map<Point, Set<Change>> = Map() }
+pub type Downgrades {
+  analysis: read Analysis,
+  solver: running.Solver,
+  // At each `downgrade`, and each call that leads to one.
+  changes: Map<Point, Set<Change>> = Map(),
+  spawns: Map<ContextId, BitSet> = Map(),  // Those whose threads may be running at a change.
+  followed: Set<(FunctionId, NodeId)> = Set(),
+}
 
-// What it costs to take up a Change, beside its locks.
+// What it costs to take up a Change, for each of its locks, and to follow a thread past a node.
 const change_steps = 20
+const node_steps = 30
 
-// Leaves out all but the `contested` locks.
+// Leaves out all but the `contested` locks, and returns none if that leaves no downgrade.
 pub fn find_downgrades(
   analysis: Analysis,
   contested: Set<LockId>,
   edit effort: Effort,
-) -> Downgrades {
+) -> Downgrades? {
+  from analysis
+
   var pending = List<(Point, Change)>()
   holding.each_point(analysis.code, analysis.contexts, (point, node, sets) => {
     :downgrade(lock) = node.action else return
@@ -33,10 +44,14 @@ pub fn find_downgrades(
     }
   })
 
+  if pending.is_empty() { return none }
+
   // A downgrade of a lock that a function was entered with is one for each of its callers too.
-  var found = Downgrades {}, passed_up = Set<(holding.ContextId, Change)>()
+  var found = Downgrades { analysis, solver: analysis.flow_solver() }
+  var passed_up = Set<(ContextId, Change)>()
   while pending.pop() is some((point, change)) {
     found.changes.get_or_insert(point, Set()).add(change)
+    found.spawns.get_or_insert(point.context, BitSet()).add_all(analysis.state_at(point).kept)
     context = analysis.contexts[point.context]
     if not context.entered_with().exclusive.has(change.lock) { continue }
     outside = Change {
@@ -57,22 +72,29 @@ fn Change.cost(self) -> Size { change_steps * (1 + @held.size()) }
 // A thread that's always joined is started under one of the `covers`. Returns the other sets that
 // downgrades can make of those while it runs.
 pub fn Downgrades.after(
-  self,
+  edit self,
   spawn: Point,
   covers: Set<LockSet>,
-  analysis: Analysis,
   edit effort: Effort,
-) -> Set<LockSet> {
-  var later = Set<LockSet>()
-  for point, changes in @changes {
-    if point.context != spawn.context { continue }
-    if not analysis.state_at(point).kept.has(spawn.node) { continue }
-    for change in changes {
+) -> Map<LockSet, Downgrade> {
+  var later = Map<LockSet, Downgrade>()
+  if not (@spawns.get(spawn.context) is some(nodes) and nodes.has(spawn.node)) { return later }
+  flow = @solver.until_join(@analysis.function_at(spawn), spawn, @analysis.state_at(spawn))
+
+  // A program isn't refused for its size, so following each spawn once is free.
+  if not @followed.add((@analysis.contexts[spawn.context].function, spawn.node)) {
+    effort.spend(node_steps * flow.size)
+  }
+
+  for node, state in flow {
+    some(others) = state else continue
+    for change in @changes.get(Point { ..spawn, node }) else continue {
       effort.spend(covers.size * change.cost())
       for cover in covers {
         if not cover.exclusive.has(change.lock) { continue }
         passes = change.held.filter(lock => cover.has(lock))
-        if not covers.has(passes) { later.add(passes) }
+        if covers.has(passes) { continue }
+        later.get_or_insert_by(passes, () => Downgrade { beside: others }).beside.include(others)
       }
     }
   }

@@ -6,6 +6,7 @@ import bitset { BitSet }
 import ./budget { Effort, TooManySets }
 import ./lock_set { LockSet }
 import ./program { FunctionId, Node, NodeId, Program, ThreadId }
+import ./running { Running }
 
 pub type ContextId = Size
 
@@ -23,12 +24,18 @@ pub data Context {
 
 pub fn Context.entered_with(self) -> read LockSet { @held[program.entry][0] }
 
-// A call, or a spawn if it `starts` a thread. The last two fields are set by holds.split.
+// A call, or a spawn if it `starts` a thread. The last three fields are set by holds.split.
 pub data Link {
   source: Point,
   starts: ThreadId?,
-  passes: LockSet = LockSet(),   // The source's own locks that the other end has, or runs under.
+  passes: LockSet = LockSet(),  // The source's own locks that the other end has, or runs under.
   aliases: List<ThreadId> = [],  // What a Timing calls the new thread, if it runs under a lock.
+  downgrade: Frozen<Downgrade>? = none,  // If it takes one to give `passes` its modes.
+}
+
+// What it takes for a thread to run under holds that were exclusive at its spawn, and are shared.
+pub data Downgrade {
+  beside: Running,  // The starter's other threads that may still be running by then.
 }
 
 // A link, and the context that it enters.

@@ -37,7 +37,7 @@ type Splitter {
   effort: Effort,
   contested: Set<LockId>,
   escapes: Escapes,
-  downgrades: Downgrades,
+  downgrades: Downgrades?,
   ways_out: List<List<Way>>,
   alias_count: Size,
   // The new contexts, by the old one and the outer locks, and the links into each with their ranks.
@@ -212,11 +212,19 @@ fn Splitter.follow(edit self, step: Step) {
       held => held.filter(lock => @contested.has(lock) and not @escapes.may_outlast(spawn, lock))
     )
   )
-  for passes in covers.union(@downgrades.after(spawn, covers, @analysis, edit @effort)) {
-    under = outer.union(passes)
-    aliases = @new_aliases(under)
-    @add(step.way, Link { ..link, passes, aliases }, under)
+  for passes in covers { @add_under(step.way, Link { ..link, passes }, outer) }
+
+  some(changes) = edit @downgrades else return
+  for passes, downgrade in changes.after(spawn, covers, edit @effort) {
+    @add_under(step.way, Link { ..link, passes, downgrade: Frozen.of(downgrade) }, outer)
   }
+}
+
+// Adds a spawn whose thread runs under what its link passes, and its starter's `outer` locks.
+fn Splitter.add_under(edit self, way: Way, take link: Link, outer: LockSet) {
+  under = outer.union(link.passes)
+  link.aliases = @new_aliases(under)
+  @add(way, link, under)
 }
 
 fn Splitter.new_aliases(edit self, under: LockSet) -> List<program.ThreadId> {

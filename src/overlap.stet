@@ -149,7 +149,12 @@ fn Analysis.timing_from(self, take timing: Timing, point: Point, held: LockSet) 
 
 // What a link itself adds to each half of the Timing of the context that it enters.
 pub fn Analysis.beside_from(self, link: Link) -> BitSet {
-  @without_doubled(link.source.context, link.passes, @running_at(link.source))
+  threads = match link.downgrade {
+    some(downgrade) => @names_in(link.source.context, downgrade.beside)
+    none => @running_at(link.source)
+  }
+
+  @without_doubled(link.source.context, link.passes, threads)
 }
 
 pub fn Analysis.under_from(self, link: Link) -> BitSet {
@@ -195,13 +200,16 @@ pub fn Analysis.joined_at(self, point: Point, handle: HandleId) -> List<ThreadId
 
 // The threads that the point's own call has started, and that may still be running.
 pub fn Analysis.running_at(self, point: Point) -> BitSet {
-  state = @state_at(point)
-  if @started.is_empty() { return state.threads(@function_at(point)) }
+  @names_in(point.context, @state_at(point))
+}
+
+fn Analysis.names_in(self, context: ContextId, state: Running) -> BitSet {
+  if @started.is_empty() { return state.threads(@function_of(context)) }
 
   // The split leaves out the spawns that lead to no cycle.
   var threads = copy state.loose
   for node in state.kept.iter() {
-    for thread in @started.get(Point { ..point, node }) else continue { threads.add(thread) }
+    for thread in @started.get(Point { context, node }) else continue { threads.add(thread) }
   }
 
   threads
@@ -222,6 +230,10 @@ pub fn Analysis.unjoined_spawns(self, context: ContextId) -> BitSet {
   }
 
   spawns
+}
+
+pub fn Analysis.flow_solver(self) -> running.Solver {
+  running.Solver.resumed(@code, @contexts, @flows.value)
 }
 
 pub fn Analysis.too_many_sets(self) -> TooManySets { holding.too_many_sets(@code, @contexts) }

@@ -625,6 +625,28 @@ test "two holds only let a reader of both in if one path downgrades them both" {
     == rings
 }
 
+test "a reader that's joined before a downgrade never gets in beside those under the hold" {
+  (start, body, rings): (Str, Str, List<Text>) = each(
+    ("reader", `t = spawn ab(); join u; downgrade gate`, []),
+    ("reader", `t = spawn ab(); join u; relax()`, []),
+    ("reader", `if ? { t = spawn ab(); join u } downgrade gate`, []),
+    ("patient", `t = spawn ab(); join u; downgrade gate`, []),
+    ("reader", `t = spawn ab(); downgrade gate; join u`, ["a b"]),
+    ("reader", `t = spawn ab(); if ? { join u } downgrade gate`, ["a b"]),
+    ("reader", `t = spawn ab(); u = spawn idle(); join u; downgrade gate`, ["a b"]),
+    ("hasty", `t = spawn ab(); join u; downgrade gate`, ["a b"]),
+  )
+
+  functions = `
+    fn reader() { with shared gate { ba() } } fn relax() { downgrade gate } fn idle() {}
+    fn patient() { v = spawn reader(); join v } fn hasty() { spawn reader() }
+    `
+  main = "fn main() \{ u = spawn {start}(); with gate \{ {body}; join t } }"
+
+  // Joining the reader while the gate is exclusive makes a ring of its own.
+  expect rings_in(functions + main).filter(ring => not ring.starts_with("gate")) == rings
+}
+
 test "a downgrade is never undecided" {
   source = `
     fn one() { with gate { with a { downgrade gate; with b {} } } }

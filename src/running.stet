@@ -14,25 +14,29 @@ pub type Running {
 // What's running as each node of a function begins, or none if the node can't be reached.
 pub type Flow = List<Running?>
 
-type Solver {
+pub type Solver {
   contexts: [Context],
   entered: Map<Point, List<ContextId>>,  // Where each call or spawn may lead.
   // The threads that each context may leave behind, or none until it's known to return.
   leftovers: List<BitSet?>,
 }
 
-// Returns the Flow of each context.
-pub fn find_flows(code: Program, contexts: [Context]) -> List<Flow> {
+fn Solver.new(contexts: [Context]) -> Solver {
   var entered = Map<Point, List<ContextId>>()
   for id, context in contexts {
     for link in context.links { entered.get_or_insert(link.source, []).push(id) }
   }
 
+  Solver { contexts, entered, leftovers: List.filled(contexts.size, none) }
+}
+
+// Returns the Flow of each context.
+pub fn find_flows(code: Program, contexts: [Context]) -> List<Flow> {
   users = Graph.of(contexts, (edges, context) => {
     for link in context.links { edges.add(link.source.context) }
   })
 
-  var solver = Solver { contexts, entered, leftovers: List.filled(contexts.size, none) }
+  var solver = Solver(contexts)
   var flows = List<Flow>.filled(contexts.size, [])
   order = users.strongly_connected_components().order.reversed()
   users.iterate_to_fixed_point(order, List.filled(users.node_count, true), id => {
@@ -46,6 +50,48 @@ pub fn find_flows(code: Program, contexts: [Context]) -> List<Flow> {
   })
 
   flows
+}
+
+// The Solver as it was when it had found these flows.
+pub fn Solver.resumed(code: Program, contexts: [Context], flows: [Flow]) -> Solver {
+  from contexts
+
+  var solver = Solver(contexts)
+  for id, context in contexts {
+    if flows[context.origin].last() is some(some(at_exit)) {
+      solver.leftovers[id] = at_exit.threads(code.functions[context.function])
+    }
+  }
+
+  solver
+}
+
+// Follows the paths from a spawn until they join its thread. Returns what else may be running at
+// each node on the way, given what was `before` the spawn.
+pub fn Solver.until_join(
+  self,
+  function: Function,
+  spawn: Point,
+  before: Running,
+) -> Map<NodeId, Running?> {
+  var flow = Map<NodeId, Running?>(), pending = Heap<NodeId>(), is_pending = BitSet()
+  var node = spawn.node, after: Running? = before
+  loop {
+    if after is some(running) {
+      for next in function.nodes[node].next {
+        if merge(edit flow.get_or_insert(next, none), running) and is_pending.add(next) {
+          pending.push(next, (a, b) => a < b)
+        }
+      }
+    }
+
+    node = pending.pop((a, b) => a < b) else return flow
+    is_pending.remove(node)
+    some(some(arrived)) = flow.get(node) else panic("a node is only pending once it's reached")
+    is_end =
+      function.nodes[node].action is :join(handle) and spawn_at(function, spawn.node).1 == handle
+    after = if is_end { none } else { @after(arrived, function, Point { ..spawn, node }) }
+  }
 }
 
 pub fn Running.threads(self, function: Function) -> BitSet {
@@ -86,9 +132,13 @@ fn merge(edit known: Running?, more: Running) -> Bool {
   }
 
   if running.kept.has_all(more.kept) and running.loose.has_all(more.loose) { return false }
-  running.kept.add_all(more.kept)
-  running.loose.add_all(more.loose)
+  running.include(more)
   true
+}
+
+pub fn Running.include(edit self, more: Running) {
+  @kept.add_all(more.kept)
+  @loose.add_all(more.loose)
 }
 
 // Returns none after a call that never returns, or a lock that's sure to be taken twice.
