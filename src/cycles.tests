@@ -339,6 +339,16 @@ test "a random ring is kept apart by an outer lock only until that's downgraded"
   expect tally.stuck >= 100 and tally.long >= 50 and tally.exact >= 80
 }
 
+test "a random ring has a reader only if its members let the holder get to the downgrade" {
+  set_time_limit(120s)
+  var tally = Tally {}
+  for seed in 0..400 {
+    check_program(sketches.handover_from_seed(seed), banquet_limits, edit tally)
+  }
+
+  expect tally.stuck >= 250 and tally.long >= 130 and tally.exact >= 250
+}
+
 test "the seeds that once failed in a longer run still pass" {
   (seed, has_parameters) = each((5665, false), (1991, true), (14397, true))
   var tally = Tally {}

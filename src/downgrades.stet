@@ -94,7 +94,9 @@ pub fn Downgrades.after(
         if not cover.exclusive.has(change.lock) { continue }
         passes = change.held.filter(lock => cover.has(lock))
         if covers.has(passes) { continue }
-        later.get_or_insert_by(passes, () => Downgrade { beside: others }).beside.include(others)
+        edit downgrade = later.get_or_insert_by(passes, () => Downgrade { beside: others })
+        downgrade.nodes.add(node)
+        downgrade.beside.include(others)
       }
     }
   }

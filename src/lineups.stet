@@ -29,6 +29,8 @@ data Crew {
   is_pinned: Bool = false,     // The call can't return, since it would join such a thread first.
   holds: LockSet = LockSet(),  // The outer locks that its own thread can't release.
   taken: LockSet = LockSet(),  // The outer locks that its other threads can't release.
+  // For threads that run under a downgraded hold, the nodes of which the call has to get to one.
+  owes: List<BitSet> = [],
   making: Making = :empty,
 }
 
@@ -50,6 +52,7 @@ fn Crew.beats(self, other: Crew) -> Bool {
     and (other.is_pinned or not @is_pinned)
     and @holds.is_within(other.holds)
     and @taken.is_within(other.taken)
+    and @owes.all(nodes => other.owes.has(nodes))
 }
 
 // Returns none if two threads would hold one lock, and not both shared.
@@ -59,6 +62,7 @@ fn Crew.plus(self, more: Crew) -> Crew? {
   var crew = Crew { ..more, is_pinned: @is_pinned or more.is_pinned, holds, taken }
   crew.placed.add_all(@placed)
   crew.busy.add_all(@busy)
+  for nodes in @owes { crew.owes.push_unique(nodes) }
   crew
 }
 
@@ -207,8 +211,17 @@ fn Solver.record(edit self, context: ContextId, moves: Moves) -> Bool {
 // What one Crew can become at a node.
 data Moves { go_on: List<CrewId> = [], stop: List<CrewId> = [], leave: List<CrewId> = [] }
 
-fn Solver.moves(edit self, point: Point, id: CrewId, joins: Joins) -> Moves {
-  var moves = Moves {}
+fn Solver.moves(edit self, point: Point, arrived: CrewId, joins: Joins) -> Moves {
+  var moves = Moves {}, id = arrived
+  if @crews[id].owes.any(nodes => nodes.has(point.node)) {
+    id = @add(Crew {
+      ..@crews[id],
+      owes: @crews[id].owes.filter(nodes => not nodes.has(point.node)),
+    })
+
+    @stop_with(edit moves, nobody, copy @crews[id])
+  }
+
   for at in copy @roles_at.get(point) else [] {
     holds = @roles[at].held.filter(lock => @analysis.sharers.by_lock.has(lock))
     @stop_with(edit moves, id, Crew {
@@ -241,12 +254,17 @@ fn Solver.moves(edit self, point: Point, id: CrewId, joins: Joins) -> Moves {
       :call(@analysis.frame(point, hop.target))
     }
 
+    // A call that has returned or stopped owes nothing.
     for inner in summary.returns {
-      @go_on_with(edit moves, id, Crew { ..@crews[inner], making: :through(way, inner, id) })
+      @go_on_with(edit moves, id, Crew {
+        ..@crews[inner],
+        owes: [],
+        making: :through(way, inner, id),
+      })
     }
 
     for inner in summary.all_stops() {
-      stopped = Crew { ..@crews[inner], making: :through(way, inner, id) }
+      stopped = Crew { ..@crews[inner], owes: [], making: :through(way, inner, id) }
       if action is not :spawn(thread, handle) {
         @stop_with(edit moves, id, stopped)
       } else if @suits(stopped.own, thread) {
@@ -254,6 +272,7 @@ fn Solver.moves(edit self, point: Point, id: CrewId, joins: Joins) -> Moves {
         child.placed = stopped.placed
         child.making = stopped.making
         child.holds = hop.link.passes
+        if hop.link.downgrade is some(downgrade) { child.owes.push(downgrade.nodes) }
         child.taken = stopped.taken.union(stopped.holds)
         @go_on_with(edit moves, id, child)
       }
@@ -263,7 +282,8 @@ fn Solver.moves(edit self, point: Point, id: CrewId, joins: Joins) -> Moves {
   moves
 }
 
-// Wherever a thread can go on with more members, it can also stop with them.
+// Wherever a thread can go on with more members, it can also stop with them, unless it owes a
+// downgrade.
 fn Solver.go_on_with(edit self, edit moves: Moves, id: CrewId, more: Crew) {
   crew = @crews[id].plus(more) else return
   moves.go_on.push(@add(crew))
@@ -272,6 +292,7 @@ fn Solver.go_on_with(edit self, edit moves: Moves, id: CrewId, more: Crew) {
 
 fn Solver.stop_with(edit self, edit moves: Moves, id: CrewId, more: Crew) {
   crew = @crews[id].plus(more) else return
+  if not crew.owes.is_empty() { return }
   moves.stop.push(@add(Crew { ..crew, busy: BitSet(), is_pinned: false }))
 }
 
@@ -284,15 +305,21 @@ fn Solver.add(edit self, take crew: Crew) -> CrewId {
 // What the joins of one context can keep it from.
 type Joins {
   handles: BitSet = BitSet(),        // Those that are joined anywhere.
-  before_member: BitSet = BitSet(),  // Those with a join that leads on to a member.
+  before_member: BitSet = BitSet(),  // Those with a join that leads on to a member, or a downgrade.
   unjoined: BitSet,                  // The spawns that some path doesn't join.
 }
 
 fn Solver.joins_in(self, context: ContextId) -> Joins {
   function = @analysis.function_of(context)
-  is_way_in = List.filled_by(function.nodes.size, node => {
-    @roles_at.has(Point { context, node }) or @hops_from.has(Point { context, node })
-  })
+  var is_way_in =
+    List.filled_by(function.nodes.size, node => @roles_at.has(Point { context, node }))
+  for node in 0..function.nodes.size {
+    for hop in @hops_from.get(Point { context, node }) else continue {
+      is_way_in[node] = true
+      some(downgrade) = hop.link.downgrade else continue
+      for owed in downgrade.nodes.iter() { is_way_in[owed] = true }
+    }
+  }
 
   leads_in = function.graph().ancestors(is_way_in)
   var joins = Joins { unjoined: @analysis.unjoined_spawns(context) }

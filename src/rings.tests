@@ -647,6 +647,22 @@ test "a reader that's joined before a downgrade never gets in beside those under
   expect rings_in(functions + main).filter(ring => not ring.starts_with("gate")) == rings
 }
 
+test "a longer ring has a reader only if its members let the holder get to the downgrade" {
+  (wait, rings) =
+    each((`if ? { join u } else { join v }`, 0), (`if ? { join u } else if ? { join v }`, 1))
+
+  // Here f runs under the hold, and the other two were started before it.
+  relax = each("downgrade gate", "relax()")
+  source = """
+    fn reader() \{ with shared gate \{ h() } } fn relax() \{ downgrade gate }
+    fn main() \{
+      u = spawn g(); v = spawn reader()
+      with gate \{ t = spawn f(); {wait} {relax}; join t }
+    }
+    """
+  expect rings_in(diners + source).count(ring => ring == "a b c") == rings
+}
+
 test "a downgrade is never undecided" {
   source = `
     fn one() { with gate { with a { downgrade gate; with b {} } } }

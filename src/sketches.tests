@@ -617,6 +617,78 @@ fn Writer.some_locks(edit self, count: Int) -> List<Name> {
   locks[..count].map(lock => Name.global(lock))
 }
 
+type Part = host | eater | guest | relaxer
+
+// A handover has a ring of two or three, and its guests take m0 shared before they eat. The host
+// starts and joins them all around a downgrade of m0.
+pub fn handover_from_seed(seed: Int) -> Sketch {
+  sketch = Sketch { is_tidy: true, parameters: [[], [:lock, :lock], [:lock, :lock], []] }
+  var writer = Writer { rng: random.new(seed), sketch, lock_count: 4, has_parameters: true }
+  forks: List<Name> = [:parameter(0), :parameter(1)]
+  _ = writer.line("lock m0, m1, m2, m3")
+  for part in Part.all {
+    writer.heading(Int(part))
+    body: List<Line> = match part {
+      :host => writer.handover(seats: if seed % 4 == 0 { 2 } else { 3 })
+      :eater => writer.inside(forks, (edit _) => [])
+      :guest => {
+        line = writer.line(`with shared m0 {`)
+        writer.sketch.readers.add(line)
+        inner = writer.inside(forks, (edit _) => [])
+        [writer.close(line, :holding(:global(0), inner))]
+      }
+      :relaxer => [writer.put("downgrade m0", :downgrade(:global(0)))]
+    }
+
+    _ = writer.line("}")
+    writer.sketch.bodies.push(body)
+  }
+
+  writer.sketch
+}
+
+fn Writer.handover(edit self, seats: Int) -> List<Line> {
+  (early, turn) = (@rng.below(seats), seats - Int(@rng.chance(0.2)))
+  var lines = List<Line>()
+  for seat in 0..early { lines.append(@invite(seat, seats, is_early: true)) }
+  lines + @inside([:global(0)], (edit writer) => {
+    var held = List<Line>()
+    for seat in early..turn { held.append(writer.invite(seat, seats, is_early: false)) }
+    held.push(
+      if writer.rng.chance(0.5) {
+        writer.put("downgrade m0", :downgrade(:global(0)))
+      } else {
+        writer.put_call(Call { function: Int(Part.relaxer) }, :called)
+      }
+    )
+
+    for seat in turn..seats { held.append(writer.invite(seat, seats, is_early: false)) }
+    for handle in copy writer.handles { held.push(writer.put("join t{handle}", :join(handle))) }
+    held
+  })
+}
+
+// Fills a seat, perhaps in a branch, and may then join a thread. The early ones are mostly in t0.
+fn Writer.invite(edit self, seat: Int, seats: Int, is_early: Bool) -> List<Line> {
+  branch: Line? = if @rng.chance(0.4) { @line(`if ? {`) } else { none }
+  part: Part = if @rng.chance(if is_early { 0.7 } else { 0.2 }) { :guest } else { :eater }
+  call = Call { ..seated(seat, seats), function: Int(part) }
+  var lines = List<Line>()
+  if @rng.chance(0.2) {
+    lines.push(@put_call(call, :detached))
+  } else {
+    handle = Int(is_early == @rng.chance(0.1))
+    @handles.push_unique(handle)
+    lines.push(@put("t{handle} += spawn {call.spelled()}", :spawn(call, handle, true)))
+  }
+
+  if @handles.first() is some(handle) and not is_early and @rng.chance(0.35) {
+    lines.push(@put("join t{handle}", :join(handle)))
+  }
+
+  if branch is some(line) { [@close(line, :choose(lines, []))] } else { lines }
+}
+
 type Start = called | detached | kept
 
 // All of the call's arguments have to be locks.
