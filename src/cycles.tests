@@ -342,11 +342,11 @@ test "a random ring is kept apart by an outer lock only until that's downgraded"
 test "a random ring has a reader only if its members let the holder get to the downgrade" {
   set_time_limit(120s)
   var tally = Tally {}
-  for seed in 0..400 {
+  for seed in 0..600 {
     check_program(sketches.handover_from_seed(seed), banquet_limits, edit tally)
   }
 
-  expect tally.stuck >= 250 and tally.long >= 130 and tally.exact >= 250
+  expect tally.stuck >= 400 and tally.long >= 200 and tally.exact >= 400
 }
 
 test "the seeds that once failed in a longer run still pass" {

@@ -79,7 +79,8 @@ pub fn Downgrades.after(
 ) -> Map<LockSet, Downgrade> {
   var later = Map<LockSet, Downgrade>()
   if not (@spawns.get(spawn.context) is some(nodes) and nodes.has(spawn.node)) { return later }
-  flow = @solver.until_join(@analysis.function_at(spawn), spawn, @analysis.state_at(spawn))
+  function = @analysis.function_at(spawn)
+  flow = @solver.until_join(function, spawn, @analysis.state_at(spawn))
 
   // A program isn't refused for its size, so following each spawn once is free.
   if not @followed.add((@analysis.contexts[spawn.context].function, spawn.node)) {
@@ -99,6 +100,11 @@ pub fn Downgrades.after(
         downgrade.beside.include(others)
       }
     }
+  }
+
+  for _, edit downgrade in later {
+    effort.spend(flow.size / 4)
+    downgrade.onward = running.nodes_until_join(function, spawn.node, downgrade.nodes)
   }
 
   later

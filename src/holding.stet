@@ -35,8 +35,9 @@ pub data Link {
 
 // What it takes for a thread to run under holds that were exclusive at its spawn, and are shared.
 pub data Downgrade {
-  nodes: BitSet = BitSet(),  // The starter has to get to one of these, which may be calls.
-  beside: Running,           // The starter's other threads that may still be running by then.
+  nodes: BitSet = BitSet(),   // The starter has to get to one of these, which may be calls.
+  onward: BitSet = BitSet(),  // Those, and the nodes from there to the join.
+  beside: Running,            // The starter's other threads that may still be running by then.
 }
 
 // A link, and the context that it enters.

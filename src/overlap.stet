@@ -6,7 +6,7 @@
 import bitset { BitSet }
 import graph { Graph }
 import ./budget { TooManySets }
-import ./holding { Context, ContextId, Link, Point }
+import ./holding { Context, ContextId, Downgrade, Link, Point }
 import ./lock_set { LockSet }
 import ./program { Frame, HandleId, LockId, Program, ThreadId }
 import ./running { Flow, Running }
@@ -58,9 +58,10 @@ pub type Analysis {
   pub readonly code: Program,
   pub readonly contexts: List<Context>,
   flows: Frozen<List<Flow>>,
-  // These two are empty unless the contexts have been split by their outer locks.
+  // These three are empty unless the contexts have been split by their outer locks.
   pub readonly sharers: Frozen<Sharers> = Frozen.of(Sharers {}),
   started: Map<Point, List<ThreadId>> = Map(),  // What a Timing calls the threads of each spawn.
+  downgraded: Map<Point, List<Link>> = Map(),   // The links that `started` leaves out, by spawn.
   // These have a set for each context. The first two make up the Timing of its entry.
   beside: List<BitSet> = [],
   under: List<BitSet> = [],
@@ -82,10 +83,12 @@ pub fn Analysis.with_contexts(
   take contexts: List<Context>,
   take sharers: Sharers,
 ) -> Analysis {
-  var started = Map<Point, List<ThreadId>>()
+  var started = Map<Point, List<ThreadId>>(), downgraded = Map<Point, List<Link>>()
   for context in contexts {
     for link in context.links {
-      if link.starts is not none {
+      if link.downgrade is not none {
+        downgraded.get_or_insert(link.source, []).push(link)
+      } else if link.starts is not none {
         started.get_or_insert(link.source, []).append(names_of(link))
       }
     }
@@ -97,6 +100,7 @@ pub fn Analysis.with_contexts(
     flows: @flows,
     sharers: Frozen.of(sharers),
     started,
+    downgraded,
   })
 }
 
@@ -150,7 +154,7 @@ fn Analysis.timing_from(self, take timing: Timing, point: Point, held: LockSet) 
 // What a link itself adds to each half of the Timing of the context that it enters.
 pub fn Analysis.beside_from(self, link: Link) -> BitSet {
   threads = match link.downgrade {
-    some(downgrade) => @names_in(link.source.context, downgrade.beside)
+    some(downgrade) => @names_in(link.source.context, downgrade.beside, _ => true)
     none => @running_at(link.source)
   }
 
@@ -200,16 +204,29 @@ pub fn Analysis.joined_at(self, point: Point, handle: HandleId) -> List<ThreadId
 
 // The threads that the point's own call has started, and that may still be running.
 pub fn Analysis.running_at(self, point: Point) -> BitSet {
-  @names_in(point.context, @state_at(point))
+  // A thread only runs under a downgraded hold from the downgrade on. Whatever was started earlier,
+  // and is still running then, is beside it by its own link.
+  @names_in(point.context, @state_at(point), downgrade => downgrade.onward.has(point.node))
 }
 
-fn Analysis.names_in(self, context: ContextId, state: Running) -> BitSet {
+fn Analysis.names_in(
+  self,
+  context: ContextId,
+  state: Running,
+  has_happened: fn(Downgrade) -> Bool,
+) -> BitSet {
   if @started.is_empty() { return state.threads(@function_of(context)) }
 
   // The split leaves out the spawns that lead to no cycle.
   var threads = copy state.loose
   for node in state.kept.iter() {
     for thread in @started.get(Point { context, node }) else continue { threads.add(thread) }
+    if @downgraded.is_empty() { continue }
+    for link in @downgraded.get(Point { context, node }) else continue {
+      if link.downgrade is some(downgrade) and has_happened(downgrade.value) {
+        for alias in link.aliases { threads.add(alias) }
+      }
+    }
   }
 
   threads

@@ -647,6 +647,14 @@ test "a reader that's joined before a downgrade never gets in beside those under
   expect rings_in(functions + main).filter(ring => not ring.starts_with("gate")) == rings
 }
 
+test "a reader that's started before a downgrade only meets the threads that outlast it" {
+  (branch, rings) = each((`spawn reader(); join t`, 0), (`spawn reader()`, 1))
+  expect rings_in(
+    "fn main() \{ with gate \{ t = spawn ab(); if ? \{ {branch} } downgrade gate; join t } }"
+      + `fn reader() { with shared gate { ba() } }`
+  ).size == rings
+}
+
 test "a longer ring has a reader only if its members let the holder get to the downgrade" {
   (wait, rings) =
     each((`if ? { join u } else { join v }`, 0), (`if ? { join u } else if ? { join v }`, 1))

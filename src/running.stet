@@ -88,10 +88,26 @@ pub fn Solver.until_join(
     node = pending.pop((a, b) => a < b) else return flow
     is_pending.remove(node)
     some(some(arrived)) = flow.get(node) else panic("a node is only pending once it's reached")
-    is_end =
-      function.nodes[node].action is :join(handle) and spawn_at(function, spawn.node).1 == handle
+    is_end = is_join_of(function, spawn.node, node)
     after = if is_end { none } else { @after(arrived, function, Point { ..spawn, node }) }
   }
+}
+
+// The nodes that a thread of this spawn may be running at, from one of `starts` until it's joined.
+pub fn nodes_until_join(function: Function, spawn: NodeId, starts: BitSet) -> BitSet {
+  var reached = copy starts, pending = starts.list()
+  while pending.pop() is some(node) {
+    if is_join_of(function, spawn, node) { continue }
+    for next in function.nodes[node].next {
+      if reached.add(next) { pending.push(next) }
+    }
+  }
+
+  reached
+}
+
+fn is_join_of(function: Function, spawn: NodeId, node: NodeId) -> Bool {
+  function.nodes[node].action is :join(handle) and spawn_at(function, spawn).1 == handle
 }
 
 pub fn Running.threads(self, function: Function) -> BitSet {
