@@ -22,7 +22,7 @@ pub type Downgrades {
   followed: Set<(FunctionId, NodeId)> = Set(),
 }
 
-// What it costs to take up a Change, for each of its locks, and to follow a thread past a node.
+// What it costs to take up a Change, for each of its locks, and to keep what's running at a node.
 const change_steps = 20
 const node_steps = 30
 
@@ -84,7 +84,8 @@ pub fn Downgrades.after(
 
   // A program isn't refused for its size, so following each spawn once is free.
   if not @followed.add((@analysis.contexts[spawn.context].function, spawn.node)) {
-    effort.spend(node_steps * flow.size)
+    passed = running.nodes_until_join(function, spawn.node, BitSet.of([spawn.node]))
+    effort.spend(2 * passed.count() + node_steps * flow.size)
   }
 
   for node, state in flow {
@@ -103,8 +104,8 @@ pub fn Downgrades.after(
   }
 
   for _, edit downgrade in later {
-    effort.spend(flow.size / 4)
     downgrade.onward = running.nodes_until_join(function, spawn.node, downgrade.nodes)
+    effort.spend(downgrade.onward.count())
   }
 
   later

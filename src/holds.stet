@@ -45,6 +45,7 @@ type Splitter {
   links: List<List<(Size, Link)>> = [],
   outers: List<LockSet> = [],
   sharers: Sharers = Sharers {},
+  downgraded_links: Map<ContextId, Size> = Map(),  // How many leave each of the new contexts.
   pending: Heap<Step> = Heap(),
 }
 
@@ -215,7 +216,13 @@ fn Splitter.follow(edit self, step: Step) {
   for passes in covers { @add_under(step.way, Link { ..link, passes }, outer) }
 
   some(changes) = edit @downgrades else return
-  for passes, downgrade in changes.after(spawn, covers, edit @effort) {
+  later = changes.after(spawn, covers, edit @effort)
+
+  // Each of a call's links will be named in the Timings of the others. A spawn's first is free.
+  edit rivals = @downgraded_links.get_or_insert(step.source, 0)
+  rivals += later.size
+  if later.size > 1 { @effort.spend(2 * (later.size - 1) * rivals) }
+  for passes, downgrade in later {
     @add_under(step.way, Link { ..link, passes, downgrade: Frozen.of(downgrade) }, outer)
   }
 }

@@ -67,7 +67,7 @@ pub fn Solver.resumed(code: Program, contexts: [Context], flows: [Flow]) -> Solv
 }
 
 // Follows the paths from a spawn until they join its thread. Returns what else may be running at
-// each node on the way, given what was `before` the spawn.
+// each downgrade, call and branch on the way, given what was `before` the spawn.
 pub fn Solver.until_join(
   self,
   function: Function,
@@ -75,22 +75,35 @@ pub fn Solver.until_join(
   before: Running,
 ) -> Map<NodeId, Running?> {
   var flow = Map<NodeId, Running?>(), pending = Heap<NodeId>(), is_pending = BitSet()
-  var node = spawn.node, after: Running? = before
+  var node = spawn.node, state: Running? = before
   loop {
-    if after is some(running) {
+    // Passing the other nodes without a copy keeps thousands of spawns in a row quick.
+    if state is not none and function.nodes[node].next is [next] and is_plain(function, next) {
+      node = next
+    } else {
       for next in function.nodes[node].next {
+        some(running) = state else break
         if merge(edit flow.get_or_insert(next, none), running) and is_pending.add(next) {
           pending.push(next, (a, b) => a < b)
         }
       }
+
+      node = pending.pop((a, b) => a < b) else return flow
+      is_pending.remove(node)
+      state = copy flow.get(node) else panic("a node is only pending once it's reached")
     }
 
-    node = pending.pop((a, b) => a < b) else return flow
-    is_pending.remove(node)
-    some(some(arrived)) = flow.get(node) else panic("a node is only pending once it's reached")
-    is_end = is_join_of(function, spawn.node, node)
-    after = if is_end { none } else { @after(arrived, function, Point { ..spawn, node }) }
+    arrived = state.take() else panic("only a path that goes on is followed")
+    if not is_join_of(function, spawn.node, node) {
+      state = @after(arrived, function, Point { ..spawn, node })
+    }
   }
+}
+
+// Every loop has a node that isn't plain.
+fn is_plain(function: Function, node: NodeId) -> Bool {
+  function.nodes[node].next.size == 1
+    and function.nodes[node].action is not (:downgrade(_) | :call(_))
 }
 
 // The nodes that a thread of this spawn may be running at, from one of `starts` until it's joined.

@@ -142,6 +142,43 @@ check '0 races, 1 lock cycle, 0 lock misuses' 'n = 100
   print "lock a, b fn f" n "() { with a { with b {} } }"
   print "fn main() { spawn f0() spawn f0() with b { with a {} } }"'
 
+# 2,000 philosophers under one hold, which is downgraded to let the last one in.
+check '0 races, 1 lock cycle, 0 lock misuses' 'n = 2000
+  for (i = 0; i < n; i++) print "lock m" i
+  print "fn eat(lock left, lock right) { with left { with right {} } } lock gate"
+  print "fn last() { with shared gate { eat(m" n - 1 ", m0) } } fn main() { spawn last() with gate {"
+  for (i = 0; i < n - 1; i++) print "t += spawn eat(m" i ", m" i + 1 ")"
+  print "downgrade gate join t } }"'
+
+# The rest of these have a reader that a downgrade lets in beside a child.
+reader='print "lock gate, a, b fn ab() { with a { with b {} } }"
+  print "fn reader() { with shared gate { with b { with a {} } } }"'
+
+# 5,000 holds in a row, which are each downgraded over a child.
+check '0 races, 1 lock cycle, 0 lock misuses' "$reader"'
+  print "fn main() { spawn reader()"
+  for (i = 0; i < 5000; i++) print "with gate { t = spawn ab() downgrade gate join t }"
+  print "}"'
+
+# A downgrade at the end of 100,000 calls.
+check '0 races, 1 lock cycle, 0 lock misuses' "$reader"'
+  n = 100000
+  for (i = 0; i < n; i++) print "fn f" i "() { f" i + 1 "() }"
+  print "fn f" n "() { downgrade gate }"
+  print "fn main() { spawn reader() with gate { t = spawn ab() f0() join t } }"'
+
+# 200 holds that are downgraded in turn, which makes 201 sets to run under and not 2^200.
+check '0 races, 1 lock cycle, 0 lock misuses' "$reader"'
+  n = 200
+  for (i = 0; i < n; i++) { print "lock m" i; rival = rival " with m" i " {}" }
+  print "fn rival() {" rival " } fn main() { spawn reader() spawn rival() acquire gate"
+  for (i = 0; i < n; i++) print "acquire m" i
+  print "t = spawn ab()"
+  for (i = 0; i < n; i++) print "downgrade m" i
+  print "downgrade gate join t release gate"
+  for (i = 0; i < n; i++) print "release m" i
+  print "}"'
+
 # 1,000 writes that all race with each other.
 check '500,500 races, 0 lock cycles, 0 lock misuses' '
   print "shared x fn main() { while ? { spawn f() } } fn f() {"

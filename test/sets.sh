@@ -22,6 +22,15 @@ awk 'BEGIN {
 }' > sets.par
 expect_refusal sets.par
 
+# Downgraded or not.
+awk 'BEGIN {
+  for (i = 0; i < 30; i++) print "lock m" i
+  print "fn main() { f() } fn f() {"
+  for (i = 0; i < 30; i++) print "acquire m" i " if ? { downgrade m" i " }"
+  print "}"
+}' > sets.par
+expect_refusal sets.par
+
 # Held at calls.
 chain 30 ''
 expect_refusal --show locks sets.par
@@ -47,6 +56,18 @@ awk 'BEGIN { n = 30
 expect_refusal sets.par
 expect_exit 0 --show locks sets.par
 expect_exit 0 --show overlap sets.par
+
+# Run under, as downgrades leave them.
+awk 'BEGIN {
+  for (i = 0; i < 11; i++) {
+    print "lock m" i
+    taken = taken " acquire m" i; changed = changed " if ? { downgrade m" i " }"
+  }
+  print "lock a, b fn f1() { with a { with b {} } } fn f0() {" taken
+  for (i = 0; i < 50; i++) print "t += spawn f1()"
+  print changed " join t } fn main() { spawn f0() spawn f0() with b { with a {} } }"
+}' > sets.par
+expect_refusal sets.par
 
 # Few enough to find, but too many to compare: for races, for many statements' races, for guards and
 # for cycles of two.
