@@ -4,7 +4,8 @@
 - Should two downgraded holds of one lock keep each other out? Both began exclusive, so no run has
   them at once. But the ticket says that a downgraded lock is held shared, and rules 2, 4 and 15 say
   that two shared holds keep nothing apart. We follow those, so two threads that each run
-  `with m { downgrade m; hits += 1 }` are shown in a race, and likewise in a cycle. Nothing is
+  `with m { downgrade m; hits += 1 }` are shown in a race, and likewise in a cycle. So is what
+  follows the downgrade in a child that's stuck asking for a lock that it runs under. Nothing is
   missed. Ruling it out means a third mode, and rewording those rules.
 
 ## Rules that must always hold

@@ -6,8 +6,8 @@ Reads a program in a small threaded language, without running it, and reports:
   with no lock certainly held by both, and exclusively by one
 - **lock cycles:** rings of threads that could wait on each other, for a lock, behind a writer or in
   a `join`
-- **lock misuses:** a lock that's taken twice, released without being held, or kept when its thread
-  ends
+- **lock misuses:** a lock that's taken twice, released without being held, downgraded without
+  being held exclusively, or kept when its thread ends
 - **guards:** the lock that appears to protect each variable
 
 ## Running it
@@ -71,6 +71,7 @@ The first prints this. Places are `line:column`, and each comes with calls that 
 | `acquire m`, `release m` | Takes or gives up a lock, in any order and any function. Locks aren't reentrant. |
 | `with m { … }` | Holds a lock for a block, however the block is left. |
 | `acquire shared m`, `with shared m { … }` | Takes a lock *shared*, where the forms above take it *exclusively*. `release m` gives up either. |
+| `downgrade m` | Turns the thread's exclusive hold of a lock into a shared one, in any function. |
 | `f(a, b)` | Calls a function. It may be recursive, and returns no value. |
 | `t = spawn f(a, b)` | Starts a thread that holds no locks. Any earlier thread in `t` goes on, and can't be joined. |
 | `t += spawn f()`, `spawn f()` | Adds a thread to those in `t`, or starts one that nobody joins. |
@@ -120,6 +121,28 @@ that hold.
 comes `(shared)` if every hold of it there is shared, or `(maybe shared)` if only some are, as in
 `a (maybe shared), maybe b (shared)`.
 
+## Downgrading
+
+    with cache {
+      table = 1
+      downgrade cache
+      let seen = table
+    }
+
+`downgrade m` takes a lock or a lock parameter. It never waits, not even behind a writer, so it's
+never in a cycle or undecided. It isn't a release either: the thread keeps the lock by the same
+hold, until `release m` or the end of its `with`. There's no upgrade.
+
+From the next statement on, the thread holds `m` shared, in the report and in `--show locks`. So a
+write after the downgrade races with another thread's read under `with shared m`. If only some paths
+downgrade the lock, the listing says `m (maybe shared)`.
+
+Downgrading a lock that the thread doesn't hold, or holds only shared, does nothing and is a misuse:
+
+    misuse of lock m
+      3:3 `downgrade m` may downgrade it without holding it exclusively
+        in thread main
+
 ## Outer locks
 
 Two threads can't be in one cycle if each holds the same lock or runs under it, by different holds
@@ -135,6 +158,11 @@ as the holder and its child, can still form a cycle, and a child that asks for t
 The exception is a child that runs under a shared hold and takes the lock shared, which only waits
 if a writer gets between them. It never gets the lock exclusively.
 
+A thread goes on running under a hold that's downgraded, and has it shared from then on. So this
+`ab` can be in a cycle with a thread that's inside `with shared gate`, but not `with gate`:
+
+    with gate { t = spawn ab(); downgrade gate; join t }
+
 This is for cycles alone. Races, guards, misuses, both listings and the word `holding` go by the
 locks that a thread holds itself.
 
@@ -145,9 +173,14 @@ Values are never computed, so two `if`s with the same condition are taken to be 
 
 A program with a lock misuse can have more false alarms, so mend those first. A branch that both
 takes a lock and starts a thread is taken as two choices, and a `join` is taken to end even if its
-thread takes a lock twice. The first of those needs no misuse if the branch only chooses the lock's
-mode, as in `if ? { acquire m; spawn f() } else { acquire shared m }`. There `f` is taken to run
-beside either hold.
+thread takes a lock twice.
+
+With no misuse at all, a branch that both chooses a lock's mode and starts or joins a thread may be
+taken as two choices. In `if ? { acquire m; spawn f() } else { acquire shared m }`, `f` is taken to
+run beside either hold. That goes for a branch that downgrades too.
+
+A downgraded hold counts like any other shared one. So two threads are taken to be able to have
+downgraded holds of one lock at once, though each had to take it exclusively first.
 
 ## Limits
 
@@ -159,10 +192,10 @@ with 200 locks and 100 threads, takes under two seconds.
 
 **Sets of locks.** A function is analyzed once for each combination of locks and variables that it's
 passed, for each set of locks that it's called with, and if it leads to a cycle, for each set that
-it runs under and that another thread may ask for. Sets that differ in a mode are different sets.
-Each of those has a limit, and so does comparing the sets, for races and guards and for cycles of
-two. If one runs out, nothing is printed on standard output, not even the races, and the exit code
-is 4:
+it runs under and that another thread may ask for. Sets that differ in a mode are different sets,
+and so is each that a downgrade leaves a thread running under. Each of those has a limit, and so
+does comparing the sets, for races and guards and for cycles of two. If one runs out, nothing is
+printed on standard output, not even the races, and the exit code is 4:
 
     racecheck: chain.par: `f18` has too many sets of locks to analyze
 
@@ -233,23 +266,29 @@ The rule for what a request waits for is proved by itself: a shared one never wa
 hold, and only a shared one waits behind a writer. Applying it to each statement is only tested, and
 so is that a reader is never shown waiting for another without a writer between them.
 
+**Proved about a downgrade,** as a change to one set of locks: no lock is given up or gained, no
+other lock changes its mode, and the lock then keeps a writer out but no reader. Applying it to each
+`downgrade` is only tested, and so is that one is never shown waiting.
+
 **Only tested:** the parser, names and parameters; working out the locks, their modes and the
-overlaps, apart from a few operations on sets; which holds a thread runs under and shares; how many
-threads a run can start; the order of the cycles; the misuses; the lock that's suggested for a racy
-variable, and where it's missing or only shared; the threads and calls that are shown; the limits,
-and which programs they refuse; the printed words; and the exit code.
+overlaps, apart from a few operations on sets; which holds a thread runs under and shares, and in
+which modes; how many threads a run can start; the order of the cycles; the misuses; the lock that's
+suggested for a racy variable, and where it's missing or only shared; the threads and calls that are
+shown; the limits, and which programs they refuse; the printed words; and the exit code.
 
 For those, a separate interpreter tries the interleavings of random programs, up to a limit, and the
 printed report is compared with what it sees. Half of each of the first two kinds have parameters.
 Another 1,800 of those kinds take some of their locks shared, and so do 300 that are rich in cycles
 with writers. They get the same checks, and the interpreter lets a reader pass a writer or wait
-behind it. A program is *tidy* if it only takes locks by `with`, as most of them do.
+behind it. The same checks run on 1,800 more that also downgrade locks, and on 600 that start and
+join a ring's threads around a downgrade. A program is *tidy* if it only takes locks by `with`, and
+only downgrades one inside its `with`, with no branch between the two.
 
 | Programs | In every one | Where every interleaving can be tried |
 |-|-|-|
 | 2,000 of every statement | Each race, deadlock and misuse that's met is reported. | The locks and the misuses match exactly, and each misuse happens with the threads and calls that are shown. If no lock is taken twice, the same goes for the races, and the overlaps and the table of guards match too. A tidy program has no race or overlap that can't happen, even if a lock is taken twice. |
 | 2,000 that are rich in cycles, 300 with a ring of three or four inside outer locks, and 300 with a ring of three across branches and joins | Each statement that waits in a deadlock is shown. Each cycle closes, and they're in order. With little or no effort, each such statement is shown or undecided, and the cycles that are left meet the same checks. | If no lock is taken twice, each two members meet with no outer lock between them, and those of a cycle of two meet with the threads and calls that are shown. Members that always have a lock which threads contend for can all have it from one statement. In a tidy program, the members of a longer cycle are all there at once, with the threads and calls that are shown. |
 
-`slow/seeds.sh` runs the same checks on 220,000 programs, in about half an hour, and names the
+`slow/seeds.sh` runs the same checks on 340,000 programs, in about 45 minutes, and names the
 seeds that fail. Run it after changing an analysis. `slow/seeds.sh 0 1000` finds the seed behind a
 failure in `stet test`. `slow/limits.sh` checks that some hard programs each end within ten seconds.
