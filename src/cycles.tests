@@ -356,6 +356,13 @@ test "the seeds that once failed in a longer run still pass" {
   expect tally.exact == 1
 }
 
+test "the seed that once lost a deadlock to a downgrade in a call still passes" {
+  var tally = Tally {}
+  sketch = sketches.tangle_from_seed(6888, has_parameters: false)
+  check_program(sketch.with_readers(6888).with_downgrades(6888), tangle_limits, edit tally)
+  expect tally.stuck == 1
+}
+
 // The threads and calls of the one cycle in a program.
 fn stacks_in(source: Str) -> List<Text> {
   helpers = `

@@ -610,6 +610,14 @@ test "a child's shared request waits for its starter's hold only until that's do
   expect rings_in("fn main() \{ with gate \{ {body} } } {children} {rival}") == rings
 }
 
+test "a writer waits for a hold that was made shared by a call that has returned" {
+  (before, after) =
+    each(("acquire gate", "relax()"), ("acquire gate; relax()", ""), ("enter()", ""))
+  helpers = `fn relax() { downgrade gate } fn enter() { acquire shared gate }`
+  main = "fn main() \{ {before}; t = spawn rival(); {after} join t; release gate }"
+  expect rings_in(main + helpers + rival) == ["gate rival()"]
+}
+
 test "two holds only let a reader of both in if one path downgrades them both" {
   (change, rings) = each(
     (`downgrade gate; downgrade c`, 1),

@@ -42,10 +42,14 @@ pub data Wait {
 }
 
 pub fn find_waits(analysis: Analysis) -> List<Wait> {
+  // This goes by the code, since a split leaves out the calls that return before any wait in a
+  // ring.
   var has_readers = BitSet(), waits = List<Wait>()
-  holding.each_point(analysis.code, analysis.contexts, (_, node, _) => {
-    if node.action is :acquire(lock, :shared) | :downgrade(lock) { has_readers.add(lock) }
-  })
+  for function in analysis.code.functions {
+    for node in function.nodes {
+      if node.action is :acquire(lock, :shared) | :downgrade(lock) { has_readers.add(lock) }
+    }
+  }
 
   holding.each_point(analysis.code, analysis.contexts, (point, node, sets) => {
     wanted: List<Resource> = match node.action {
