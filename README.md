@@ -227,62 +227,68 @@ waits, with the shortest rings first.
 
 ## What's proved and what's tested
 
-The proofs begin at the locks, the outer locks and the overlaps that were worked out for each
-statement, and end at the findings, before they're put in words. They cover the programs that
-aren't refused, and don't rule out a panic.
+The tool first works out what each statement reads and writes, which locks it holds or runs under,
+and what it may overlap. That part is only tested. The proofs take it as given, and end at the
+findings, before they're put in words. They cover the programs that aren't refused, and don't rule
+out a panic.
 
 **Proved about races and guards:**
 
 - Whenever two accesses to one variable may overlap, one is a write and no lock protects them, a
   race is reported for that variable and those two statements, and the variable is called `RACY`.
-  No access is lost on the way, and a lock that both hold shared never hides the race.
+  A lock that both hold shared never hides the race.
 - Every race names two accesses to one variable, at least one a write, that no lock protects. Each
   is one that its statement makes, with locks that it may hold there.
 - A lock that a variable is `guarded by` protects each two of its accesses that conflict.
 
-Accesses that are alike are compared as one group. A variable is proved to be called `RACY` only if
-two groups race, and to be `guarded by` every lock that protects all of the groups that conflict,
-but that grouping adds no overlap is only tested. So is that the two sides of a reported race can
-overlap.
+It's only tested that the two sides of a reported race can overlap. Two more rules are proved for
+the step that chooses a guard, but only tested for the whole report: a variable is `RACY` only if it
+has a race, and `guarded by` names every lock that protects all of its conflicts.
 
 **Proved about each lock cycle that's reported:**
 
-- It closes. It has two members or more, each waits for what the next withholds, and a member that
-  withholds a hold has it in the mode that's waited for. A lock's writer waits for a member that
-  holds that lock shared. That one which withholds a thread's end is in that thread is only tested.
-- No two members hold the same lock unless both hold it shared, and each two of them may overlap.
-- Where two members have a lock, held or run under, both have it shared, or they overlap by way of
-  a thread that has one exclusive hold of it for both. Where three or more have it exclusively, one
-  such thread leads to or runs beside each of them.
-- If it has three members or more, it comes with threads and calls that were found for them all.
+- It closes. It has two members or more, and each waits for something of the next one's: a lock, in
+  the mode that the next holds it, its turn as a writer, or its thread's end. A writer waits for a
+  member that holds that lock shared.
+- Each two members may overlap, and no two hold the same lock unless both hold it shared.
+- No outer lock keeps two members apart. If both hold a lock or run under it, then both have it
+  shared, or they can have it by one and the same exclusive hold.
 
-The search checks the last three for every cycle before it keeps it, and the checks for the second
-and third are proved to turn down nothing else. So they never part two members for a lock that both
-have shared. But a report with no cycles would meet all of these claims. It's only tested that each
-wait of a deadlock is in a cycle or is undecided, and that three or more members can really all wait
-at once with those threads and calls.
+The search checks the last two on every cycle before it keeps it. Those checks are proved to turn
+down nothing else, so they never drop a cycle for a lock that two members both have shared.
 
-The rule for what a request waits for is proved by itself: a shared one never waits for a shared
-hold, and only a shared one waits behind a writer. Applying it to each statement is only tested, and
-so is that a reader is never shown waiting for another without a writer between them.
+**Not proved about cycles:**
+
+- That a deadlock is found. A report with no cycles would meet all of the rules above. It's only
+  tested that each wait of a deadlock is in a cycle or is undecided.
+- That each member is described rightly. The proofs begin at a list of waits, and it's only tested
+  that each has its statement's locks, waits for the right thing and is in the right thread. The
+  rule for locks is proved by itself: a shared request never waits for a shared hold, and only a
+  shared request waits behind a writer. It's only tested that a reader is never shown waiting for
+  another without a writer between them.
+- That three or more members can all wait at once, by one hold of each exclusive outer lock. The
+  search checks this, but only a part of the check for outer locks is proved. It can be wrong about
+  a `join`, and show it waiting for a thread that its handle doesn't hold in that run. REVIEWS.md
+  has an example.
 
 **Proved about a downgrade,** as a change to one set of locks: no lock is given up or gained, no
 other lock changes its mode, and the lock then keeps a writer out but no reader. Applying it to each
 `downgrade` is only tested, and so is that one is never shown waiting.
 
-**Only tested:** the parser, names and parameters; working out the locks, their modes and the
-overlaps, apart from a few operations on sets; which holds a thread runs under and shares, and in
-which modes; how many threads a run can start; the order of the cycles; the misuses; the lock that's
-suggested for a racy variable, and where it's missing or only shared; the threads and calls that are
-shown; the limits, and which programs they refuse; the printed words; and the exit code.
+**Also only tested:** the parser, names and parameters; how many threads a run can start; the order
+of the cycles; the misuses; the lock that's suggested for a racy variable, and where it's missing or
+only shared; the threads and calls that are shown; the limits, and which programs they refuse; the
+printed words; and the exit code.
 
-For those, a separate interpreter tries the interleavings of random programs, up to a limit, and the
-printed report is compared with what it sees. Half of each of the first two kinds have parameters.
-Another 1,800 of those kinds take some of their locks shared, and so do 300 that are rich in cycles
-with writers. They get the same checks, and the interpreter lets a reader pass a writer or wait
-behind it. The same checks run on 1,800 more that also downgrade locks, and on 600 that start and
-join a ring's threads around a downgrade. A program is *tidy* if it only takes locks by `with`, and
-only downgrades one inside its `with`, with no branch between the two.
+In the tests, a separate interpreter tries the interleavings of random programs, up to a limit, and
+the printed report is compared with what it sees. The table below gives the kinds of program.
+
+Half of each of the first two kinds have parameters. Another 1,800 of those kinds take some of their
+locks shared, and so do 300 that are rich in cycles with writers. They get the same checks, and the
+interpreter lets a reader pass a writer or wait behind it. The same checks run on 1,800 more that
+also downgrade locks, and on 600 that start and join a ring's threads around a downgrade. A program
+is *tidy* if it only takes locks by `with`, and only downgrades one inside its `with`, with no
+branch between the two.
 
 | Programs | In every one | Where every interleaving can be tried |
 |-|-|-|
