@@ -408,6 +408,22 @@ test "a cycle of two is decided among the locks of a longer ring" {
   expect counts(diners + others + main, effort: 0) == expected
 }
 
+test "an undecided statement is listed once for each thing that it may wait for" {
+  source = `
+    fn take(lock l) { with l {} }
+    fn f() { with a { take(b) take(c) with gate { take(b) } } }
+    fn g() { with b { with d {} } with c { with d {} } }
+    fn main() { spawn f(); spawn g(); with d { with a {} } } lock d
+    `
+  code = compile(source)
+  first_statement =
+    rings_with(source, effort: 0).undecided.filter(wait => { code.sites[wait.site].line == 1 })
+
+  (a, b, c) = (1, 2, 3)
+  expect first_statement.map(wait => (wait.wants.as_shown(), wait.held.locks()))
+    == [(:hold(b, :exclusive), [a]), (:hold(c, :exclusive), [a])]
+}
+
 test "a request waits for a hold unless both are shared" {
   (first, second) = (each("", "+"), each("", "+"))
   (third, fourth) = (each("", "+"), each("", "+"))

@@ -28,6 +28,14 @@ expect_exit 1 easy.par
 expect_line out '^lock cycle: p -> q -> r -> p$'
 expect_line out '^0 races, 1 lock cycle, 0 lock misuses, 161 undecided$'
 
+# Eleven layers of calls, where 25 waits are undecided with 146,410 sets of locks between them.
+awk 'BEGIN { for (i = 0; i < 55; i++) { c = "with z {}"; k = i - i % 5 + 5
+  if (i < 50) c = "f" k + i % 5 "() f" k + (i + 1) % 5 "() f" k + (i + 2) % 5 "()"
+  print "lock m" i " fn f" i "() { with m" i " { " c " } }" }
+  print "lock z fn main() { while ? { spawn f0() } with z { with m0 {} } }" }' > layers.par
+expect_exit 1 layers.par
+expect_line out '^0 races, 5 lock cycles, 0 lock misuses, 25 undecided$'
+
 # These take a second or two, and are still answered.
 chain 13 'x += 1'
 expect_exit 1 sets.par
