@@ -37,7 +37,8 @@ fn expect_each_wait_shown(cycles: [Cycle], real: Sightings) {
 fn wait_of(member: Member) -> (Int, Text, Text) { (member.line, member.wants, member.holding) }
 
 // A report that ran out of effort still has each statement that waits in a real deadlock, and each
-// cycle of two. An undecided wait is listed once, in order, and isn't in a cycle too.
+// cycle of two. A statement is listed once for each thing that it may wait for undecided, in order,
+// and isn't in a cycle too with the same locks.
 fn expect_nothing_lost(hurried: Report, full: [Cycle], real: Sightings) {
   shown = hurried.cycles.flat_map(cycle => copy cycle)
   for (line, _) in real.stuck {
@@ -48,8 +49,15 @@ fn expect_nothing_lost(hurried: Report, full: [Cycle], real: Sightings) {
     expect shown.any(each => each.line == member.line and each.withholds == member.withholds)
   }
 
+  for member in full.flat_map(cycle => copy cycle) {
+    expect (shown + hurried.undecided).any(each => {
+      each.line == member.line and each.wants == member.wants
+    })
+  }
+
   waits = hurried.undecided.map(wait_of)
-  expect Set.of(waits).size == waits.size and waits.map(wait => wait.0).is_sorted()
+  expect Set.of(hurried.undecided.map(each => (each.line, copy each.wants))).size == waits.size
+  expect waits.map(wait => wait.0).is_sorted()
   expect not shown.any(member => waits.has(wait_of(member)))
 }
 
