@@ -50,8 +50,8 @@
   it can withhold there, and as a writer if it can be one. The mode of the hold that it withholds or
   waits for doesn't call for another cycle.
 - A wait isn't listed as undecided if a cycle shows it as a member, or shows its statement waiting
-  for the same thing and withholding all that was in doubt. Its thread and calls are one way to get
-  there, beside another thread if there can be one.
+  for the same thing and withholding all that was in doubt. Its locks, thread and calls are one way
+  to get there, beside another thread if there can be one.
 - A cycle is written from a member that withholds a lock, and so never from a writer. Cycles are in
   the source order of their first members, except that those which differ in just one member are in
   that member's order.

@@ -208,8 +208,9 @@ its size, but some of that work grows with the square of the size.
 takes a search. It can run out if a dozen threads could each be any member, or if a ring would need
 nearly all of the threads. A cycle with a writer has three members or more, so it always takes that
 search, and thousands of such cycles can use it up. The races, misuses and guards are still
-complete, and the cycles that were confirmed are shown. After them comes each wait that was neither
-shown nor ruled out, and the last line counts those:
+complete, and the cycles that were confirmed are shown. After them come the waits that were neither
+shown nor ruled out. A statement is listed once for each lock, writer or thread that it may wait for
+undecided, with one example of its locks, and the last line counts the entries:
 
     undecided: these may wait in a lock cycle
       3:11 `with m1` waits for m1, holding m0

@@ -145,13 +145,16 @@ fn Cover.add(edit self, take ring: Ring) {
   @rings.push(ring)
 }
 
-// The waits of the open edges, without those that read like a ring's member or like each other.
+// The waits of the open edges, without those that read like a ring's member. A statement has just
+// the first of them for each thing that it wants.
 fn Cover.undecided(self) -> List<Wait> {
-  var listed = Set.of(@rings.flat_map(ring => ring.members.map(member => member.wait.key())))
-  var undecided = List<Wait>()
+  members = Set.of(@rings.flat_map(ring => ring.members.map(member => member.wait.key())))
+  var listed = Set<(SiteId, Resource)>(), undecided = List<Wait>()
   for id in @open_edges().sorted() {
     wait = @search.wait_of(id)
-    if listed.add(wait.key()) { undecided.push(wait) }
+    if not members.has(wait.key()) and listed.add((wait.site, wait.wants.as_shown())) {
+      undecided.push(wait)
+    }
   }
 
   undecided
