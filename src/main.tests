@@ -397,6 +397,59 @@ test "three threads make a cycle only if they can all wait at once" with scenari
   })
 }
 
+const clean = "0 races, 0 lock cycles, 0 lock misuses"
+
+fn sweeper_with(main: Str) -> Text {
+  helpers = `
+    lock m, k
+    fn idle() { }
+    fn flush() { with k { } }
+    fn sweep() { with k { with m { } } }
+    `
+  "{helpers}\nfn main() \{\n  {main}\n  with m \{ join t }\n}\n"
+}
+
+test "a join only waits for a thread that its handle holds while the rest wait" with scenarios {
+  replaced = "t = spawn flush()\n  if ? \{ t = spawn idle(); spawn sweep() }"
+  elsewhere = "spawn flush()\n  if ? \{ t = spawn flush() } else \{ spawn sweep() }"
+  added = "t = spawn flush()\n  if ? \{ t += spawn idle(); spawn sweep() }"
+  with_tool(() => {
+    expect output_of("", sweeper_with(replaced)) == clean
+    expect output_of("", sweeper_with(elsewhere)) == clean
+    expect output_of("", sweeper_with(added), exit_code: 1) == """
+      lock cycle: k -> m -> thread flush -> k
+        4:23 `with m` waits for m, holding k
+          in thread sweep
+        8:12 `join t` waits for thread flush, holding m
+          in thread main
+        3:14 `with k` waits for k, holding no lock
+          in thread flush
+
+      0 races, 1 lock cycle, 0 lock misuses
+      """
+  })
+}
+
+test "a join in a cycle of two doesn't wait for another's thread of that name" with scenarios {
+  source = `
+    lock m
+    fn leaf() { with m { } }
+    fn mid() { with m { u = spawn leaf(); join u } }
+    fn main() { with m { spawn leaf(); t = spawn mid(); join t } }
+    `
+  with_tool(() => {
+    expect output_of("", source, exit_code: 1) == """
+      lock cycle: m -> thread mid -> m
+        4:53 `join t` waits for thread mid, holding m
+          in thread main
+        3:12 `with m` waits for m, holding no lock
+          in thread mid
+
+      0 races, 1 lock cycle, 0 lock misuses
+      """
+  })
+}
+
 test "each misuse of a lock is reported, and exits with 1" with scenarios {
   source = `
     lock a, b
