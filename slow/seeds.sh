@@ -27,6 +27,7 @@ for has_parameters in false true; do
 done
 sweep src/cycles.tests "sketches.banquet_from_seed(seed), banquet_limits"
 sweep src/cycles.tests "sketches.relay_from_seed(seed), banquet_limits"
+sweep src/cycles.tests "sketches.errand_from_seed(seed), tangle_limits"
 
 # The same kinds again, with locks that are taken shared.
 sweep src/report.tests "sketches.from_seed(seed, seed % 2 == 1).with_readers(seed)"

@@ -86,12 +86,22 @@ fn expect_members_meet(cycle: Cycle, allowed: Sightings) {
 }
 
 // Whether each member can be a thread of its own from the scene, with no outer lock between any.
-fn can_cast(members: [Member], scene: [Actor], fits: fn(Member, Actor) -> Bool) -> Bool {
+// The member after a join has to be in its handle. `before` is the thread of the one before these.
+fn can_cast(
+  members: [Member],
+  scene: [Actor],
+  fits: fn(Member, Actor) -> Bool,
+  before: Actor? = none,
+) -> Bool {
   member = members.first() else return true
   for at, actor in scene {
     if actor.spot != member.spot() or not fits(member, actor) { continue }
+    if before is some(joiner) and joiner.spot.wants is none and not joiner.is_joining(actor) {
+      continue
+    }
+
     others = (scene[..at] + scene[at + 1..]).filter(other => not actor.is_kept_from(other))
-    if can_cast(members[1..], others, fits) { return true }
+    if can_cast(members[1..], others, fits, actor) { return true }
   }
 
   false
@@ -151,13 +161,16 @@ fn expect_stacks_meet(first: Member, second: Member, allowed: Sightings) {
   }
 }
 
-// A longer cycle has threads and calls that are all there at once. If several of its members could
-// be in the first thread, the earliest is.
-fn expect_lineup(cycle: Cycle, allowed: Sightings) {
+// A cycle has threads and calls that are all there at once.
+fn expect_cast(cycle: Cycle, allowed: Sightings) {
   expect allowed.scenes.any(
     scene => can_cast(cycle, scene, (member, actor) => member.stack == actor.stack)
   )
+}
 
+// If several of a longer cycle's members could be in the first thread, the earliest is.
+fn expect_lineup(cycle: Cycle, allowed: Sightings) {
+  expect_cast(cycle, allowed)
   could_be_first = cycle.filter(seated => {
     allowed.scenes.any(scene => can_cast(cycle, scene, (member, actor) => {
       (member == seated) == is_first_thread(actor.stack) and can_withhold(actor, member)
@@ -181,6 +194,7 @@ data Tally {
   crowded: Int = 0,
   long: Int = 0,
   with_writer: Int = 0,
+  with_join: Int = 0,
   stuck_and_undecided: Int = 0,
 }
 
@@ -216,6 +230,11 @@ fn check_program(sketch: Sketch, limits: Limits, edit tally: Tally) {
   if sketch.is_tidy {
     for cycle in cycles {
       expect_members_meet(cycle, allowed)
+      if cycle.any(member => member.wants.starts_with("thread ")) {
+        expect_cast(cycle, allowed)
+        tally.with_join += 1
+      }
+
       if cycle.size == 2 { continue }
       expect_lineup(cycle, allowed)
       tally.long += 1
@@ -355,6 +374,16 @@ test "a random ring has a reader only if its members let the holder get to the d
   }
 
   expect tally.stuck >= 400 and tally.long >= 200 and tally.exact >= 400
+}
+
+test "each join in a random ring waits for a thread in its handle, and no such ring is missed" {
+  set_time_limit(120s)
+  var tally = Tally {}
+  for seed in 0..1000 {
+    check_program(sketches.errand_from_seed(seed), tangle_limits, edit tally)
+  }
+
+  expect tally.stuck_in_join >= 200 and tally.with_join >= 200 and tally.long >= 100
 }
 
 test "the seeds that once failed in a longer run still pass" {

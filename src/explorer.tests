@@ -35,7 +35,7 @@ pub data Sightings {
   // Two threads were about to take a lock or to join here, and no outer lock kept them apart.
   // Each pair comes with the threads and calls that it was seen with.
   meetings: Map<(Spot, Spot), Set<(Text, Text)>> = Map(),
-  // Three or more threads were about to take a lock or to join at once.
+  // Two or more threads were about to take a lock or to join at once.
   scenes: Set<List<Actor>> = Set(),
   // What a thread that was about to take a lock or to join here held or ran under, each time.
   holds: Map<Spot, Set<List<Taking>>> = Map(),
@@ -54,8 +54,11 @@ pub type MisuseKind = relock | stray_release | stray_downgrade | leak
 // Where a thread is, in the report's words. `wants` is the lock that it asks for, unless it joins.
 pub data Spot { line: Line, holding: Text, wants: Text? }
 
-// A thread at a spot, with its calls and the holds that it has or runs under.
-pub data Actor { spot: Spot, stack: Text, holds: List<Hold> }
+// A thread at a spot, with its calls and the holds that it has or runs under. At a `join`, `joins`
+// has a bit for each thread in the handle.
+pub data Actor { id: Int, spot: Spot, stack: Text, holds: List<Hold>, joins: Int }
+
+pub fn Actor.is_joining(self, other: Actor) -> Bool { (@joins & (1 << other.id)) != 0 }
 
 // A lock, and the statement that took it.
 pub data Taking { lock: Int, line: Line, is_shared: Bool }
@@ -277,7 +280,9 @@ fn Explorer.observe_meetings(edit self, world: World) {
   var actors = List<Actor>()
   for id, thread in world {
     spot = @spot(thread) else continue
-    actors.push(Actor { spot, stack: @stack(thread), holds: holds_of(world, id) })
+    joins =
+      if @sketch.statements.get(spot.line) is some(:join(handle)) { thread.handle(handle) } else { 0 }
+    actors.push(Actor { id, spot, stack: @stack(thread), holds: holds_of(world, id), joins })
   }
 
   for at, a in actors {
@@ -287,7 +292,7 @@ fn Explorer.observe_meetings(edit self, world: World) {
     }
   }
 
-  if actors.size > 2 { @seen.scenes.add(actors) }
+  if actors.size > 1 { @seen.scenes.add(actors) }
 }
 
 fn Explorer.observe_holds(edit self, world: World) {

@@ -689,6 +689,79 @@ fn Writer.invite(edit self, seat: Int, seats: Int, is_early: Bool) -> List<Line>
   if branch is some(line) { [@close(line, :choose(lines, []))] } else { lines }
 }
 
+const runner_count = 3
+
+// An errand starts a few kinds of thread several times over, on branches and in handles that it
+// may replace, and joins them inside locks. In every other one, a thread may start its own kind.
+pub fn errand_from_seed(seed: Int) -> Sketch {
+  sketch = Sketch { is_tidy: true, parameters: List.filled(1 + runner_count, []) }
+  var writer = Writer { rng: random.new(seed), sketch, lock_count: 3, has_parameters: false }
+  _ = writer.line("lock m0, m1, m2")
+  for function in 0..=runner_count {
+    writer.heading(function)
+    writer.handles.clear()
+    lowest = if seed % 2 == 1 and function > 0 { function } else { function + 1 }
+    body = if function == 0 {
+      writer.dispatch(lowest)
+    } else if lowest <= runner_count and writer.rng.chance(0.5) {
+      writer.either((edit inner) => inner.dispatch(lowest), (edit inner) => inner.chore())
+    } else {
+      writer.chore()
+    }
+
+    _ = writer.line("}")
+    writer.sketch.bodies.push(body)
+  }
+
+  writer.sketch
+}
+
+fn Writer.chore(edit self) -> List<Line> { @inside(@some_locks(1 + @rng.below(2)), (edit _) => []) }
+
+// Starts functions from `lowest` on, sometimes inside a lock, and joins a handle.
+fn Writer.dispatch(edit self, lowest: Int) -> List<Line> {
+  locks = @some_locks(Int(lowest == 1 or @rng.chance(0.5)))
+  outside = if @rng.chance(0.25) { locks.size } else { 0 }
+  @inside(locks[..outside], (edit writer) => {
+    var lines = writer.send(lowest)
+    lines.append(
+      if writer.rng.chance(0.6) {
+        writer.either((edit inner) => inner.send(lowest), (edit inner) => inner.send(lowest))
+      } else {
+        writer.send(lowest)
+      }
+    )
+
+    handle = writer.rng.choice(writer.handles) else return lines
+    lines + writer.inside(locks[outside..], (edit inner) => [
+      inner.put("join t{handle}", :join(handle)),
+    ])
+  })
+}
+
+fn Writer.send(edit self, lowest: Int) -> List<Line> {
+  List.filled_by([0, 1, 1, 1, 2][@rng.below(5)], _ => {
+    call = Call { function: lowest + @rng.below(1 + runner_count - lowest) }
+    if @rng.chance(0.35) { return @put_call(call, :detached) }
+    (handle, is_added) = (Int(@rng.chance(0.15)), @rng.chance(0.3))
+    @handles.push_unique(handle)
+    operator = if is_added { "+=" } else { "=" }
+    @put("t{handle} {operator} spawn {call.spelled()}", :spawn(call, handle, is_added))
+  })
+}
+
+fn Writer.either(
+  edit self,
+  write_then: fn(edit Writer) -> List<Line>,
+  write_otherwise: fn(edit Writer) -> List<Line>,
+) -> List<Line> {
+  line = @line("if ? \{")
+  then = write_then(edit self)
+  _ = @line("} else \{")
+  otherwise = write_otherwise(edit self)
+  [@close(line, :choose(then, otherwise))]
+}
+
 type Start = called | detached | kept
 
 // All of the call's arguments have to be locks.
