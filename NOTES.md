@@ -40,6 +40,8 @@
 17. A branch that both chooses a lock's mode and starts or joins a thread may be taken as two
     choices, with no misuse beside the false alarm. That goes for a branch that downgrades too.
     Nothing is missed.
+18. A `join` in a cycle waits for a thread that its handle can hold there, while all the other
+    members wait.
 
 ## Other rules
 - SPEC.md gives no syntax, so the language is the one that README.md describes.

@@ -221,6 +221,11 @@ undecided, with one example of its locks, and the last line counts the entries:
 
     0 races, 0 lock cycles, 0 lock misuses, 12 undecided
 
+The member after a `join` has to be a thread that this handle can hold while all the rest wait. So
+where a thread can lead to another of its own kind, a cycle may have to pass through that kind
+several times. Only the shortest few such cycles are tried, and if a longer one can't be ruled out,
+its waits are undecided.
+
 A cycle of two is always decided, and a wait that's in no ring of lock order is never undecided. So
 that a hard part of a program doesn't hide its easy parts, the search gets a third as much effort
 again. Each group of locks that make rings together has a share of that, and so does each of its
@@ -268,9 +273,8 @@ down nothing else, so they never drop a cycle for a lock that two members both h
   shared request waits behind a writer. It's only tested that a reader is never shown waiting for
   another without a writer between them.
 - That three or more members can all wait at once, by one hold of each exclusive outer lock. The
-  search checks this, but only a part of the check for outer locks is proved. It can be wrong about
-  a `join`, and show it waiting for a thread that its handle doesn't hold in that run. REVIEWS.md
-  has an example.
+  search checks this, but only a part of the check for outer locks is proved.
+- That the member after a `join` is a thread that its handle can hold while the rest wait.
 
 **Proved about a downgrade,** as a change to one set of locks: no lock is given up or gained, no
 other lock changes its mode, and the lock then keeps a writer out but no reader. Applying it to each

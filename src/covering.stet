@@ -58,16 +58,18 @@ fn Cover.find_pairs(edit self) {
       effort.spend(pair_steps * (partner else ways_back.size))
     }
 
-    if partner is none { continue }
+    at = partner else continue
 
     // A pair is the shortest ring there can be, so it's the first that's tried.
     var unlimited = Effort { left: Int.max_value() }
-    @decide(id, edit unlimited)
+    @decide(id, edit unlimited, avoided: ways_back[..at])
   }
 }
 
 fn Search.is_pair(self, id: EdgeId, other: EdgeId) -> Bool {
-  not @ruled_out.has(other) and can_coincide(@wait_of(id), @wait_of(other))
+  not @ruled_out.has(other)
+    and can_coincide(@wait_of(id), @wait_of(other))
+    and @has_right_child(id, other)
 }
 
 // Shares the effort among the components of the lock order, and each one's among its open edges. A
@@ -101,7 +103,9 @@ fn Search.long_ring_sizes(self, ids: [EdgeId]) -> Map<EdgeId, Int> {
 
   var sizes = Map<EdgeId, Int>()
   for (first, goal), alike in ids.group_by(id => @ends_of_way_back(id)) {
-    size = 1 + (detour_length(order, first, goal) else continue)
+    // A ring may come back to a thread's end that a cycle of two passes just once.
+    may_repeat = @may_repeat(alike[0]) or (@leaving[first].first() is some(id) and @may_repeat(id))
+    size = 1 + (detour_length(order, first, goal) else if may_repeat { 2 } else { continue })
     if @longest[goal] is some(most) and size > most { continue }
     for id in alike { sizes[id] = size }
   }
@@ -131,10 +135,10 @@ fn Cover.is_open(self, id: EdgeId) -> Bool {
 
 fn Cover.open_edges(self) -> List<EdgeId> { @search.starts.filter(id => @is_open(id)) }
 
-// If the effort runs out, the edge stays open.
-fn Cover.decide(edit self, id: EdgeId, edit effort: Effort) {
+// If the search fails, the edge stays open. Avoid edges only if there's a ring without them.
+fn Cover.decide(edit self, id: EdgeId, edit effort: Effort, avoided: [EdgeId] = []) {
   if not @is_open(id) { return }
-  match @search.ring_through(id, @analysis, edit effort) {
+  match @search.ring_through(id, avoided, @analysis, edit effort) {
     some(ring) => @add(ring)
     none => @search.ruled_out.add(id)
   }

@@ -393,6 +393,15 @@ test "the seeds that once failed in a longer run still pass" {
   expect tally.exact == 1
 }
 
+test "the seeds that once left a join of a thread's own kind undecided still pass" {
+  var tally = Tally {}
+  check_program(
+    sketches.errand_from_seed(each(1433, 1537, 7219, 10301, 13991)),
+    tangle_limits,
+    edit tally,
+  )
+}
+
 test "the seed that once lost a deadlock to a downgrade in a call still passes" {
   var tally = Tally {}
   sketch = sketches.tangle_from_seed(6888, has_parameters: false)

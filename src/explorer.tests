@@ -280,8 +280,12 @@ fn Explorer.observe_meetings(edit self, world: World) {
   var actors = List<Actor>()
   for id, thread in world {
     spot = @spot(thread) else continue
-    joins =
-      if @sketch.statements.get(spot.line) is some(:join(handle)) { thread.handle(handle) } else { 0 }
+    joins = if @sketch.statements.get(spot.line) is some(:join(handle)) {
+      thread.handle(handle)
+    } else {
+      0
+    }
+
     actors.push(Actor { id, spot, stack: @stack(thread), holds: holds_of(world, id), joins })
   }
 

@@ -3,7 +3,8 @@
 //
 // It follows the calls and spawns that lead to the members. A spawned thread may stop anywhere, and
 // then its starter can't get past a `join` of it, and keeps the locks that it runs under. As in a
-// Timing, no thread has to wait for a lock on the way.
+// Timing, no thread has to wait for a lock on the way. The member after a `join` has to be a thread
+// that the joining call has put in that handle, and not replaced.
 import bitset { BitSet }
 import graph { Graph }
 import ./budget { Effort, TooHard }
@@ -12,8 +13,19 @@ import ./lock_set { LockSet }
 import ./overlap { Analysis }
 import ./program { Frame, HandleId, NodeId, Stack, ThreadId }
 
-// A member: where it can wait, what it holds there, and which kind of thread it has to be, if any.
-pub data Role { points: List<Point>, held: LockSet, thread: ThreadId? }
+// A member of a ring, which waits for the next one.
+pub data Role {
+  points: List<Point>,  // Where it can wait.
+  held: LockSet,
+  thread: ThreadId?,  // The kind of thread that it has to be, if it follows a `join`.
+  tie: Tie = :direct,
+}
+
+// How a member has to be tied to the `join` before it. All but the first leave room for detours.
+pub type Tie =
+  | direct    // It's in the handle.
+  | by_joins  // It's in the handle, or one that's in it is joining the member, to any depth.
+  | loose     // A thread of its kind is in the handle.
 
 // Ten threads that can each be any of ten members make 252 Crews.
 const max_rivals = 300
@@ -26,6 +38,7 @@ data Crew {
   placed: BitSet = BitSet(),
   own: Size? = none,           // The member that the call's own thread has stopped as.
   busy: BitSet = BitSet(),     // The handles that can't be joined, since a thread has stopped.
+  awaited: Awaited? = none,    // The call has to stop at a `join` for this.
   is_pinned: Bool = false,     // The call can't return, since it would join such a thread first.
   holds: LockSet = LockSet(),  // The outer locks that its own thread can't release.
   taken: LockSet = LockSet(),  // The outer locks that its other threads can't release.
@@ -33,6 +46,9 @@ data Crew {
   owes: List<BitSet> = [],
   making: Making = :empty,
 }
+
+// A thread in a handle, which is a member or stands in for one.
+data Awaited { member: Size, handle: HandleId, thread: ThreadId }
 
 // What a Crew has added to an `earlier` one of the same call.
 type Making =
@@ -48,6 +64,7 @@ const nobody: CrewId = 0
 // Whether this has all that the other has, and can go on wherever that can.
 fn Crew.beats(self, other: Crew) -> Bool {
   @placed.has_all(other.placed)
+    and @awaited == other.awaited
     and other.busy.has_all(@busy)
     and (other.is_pinned or not @is_pinned)
     and @holds.is_within(other.holds)
@@ -55,11 +72,14 @@ fn Crew.beats(self, other: Crew) -> Bool {
     and @owes.all(nodes => other.owes.has(nodes))
 }
 
-// Returns none if two threads would hold one lock, and not both shared.
+// Returns none if two threads would hold one lock, and not both shared, or one would be at two
+// joins.
 fn Crew.plus(self, more: Crew) -> Crew? {
+  if @awaited is not none and more.awaited is not none { return none }
   (holds, taken) = (@holds.union(more.holds), @taken.union(more.taken))
   if @taken.excludes(more.taken) or holds.excludes(taken) { return none }
   var crew = Crew { ..more, is_pinned: @is_pinned or more.is_pinned, holds, taken }
+  crew.awaited = @awaited else more.awaited
   crew.placed.add_all(@placed)
   crew.busy.add_all(@busy)
   for nodes in @owes { crew.owes.push_unique(nodes) }
@@ -76,6 +96,8 @@ type Solver {
   roles: [Role],
   effort: Effort,
   roles_at: Map<Point, List<Size>> = Map(),
+  wanted: Set<(ContextId, Awaited)> = Set(),  // What the members can wait for in each context.
+  loosely_tied: List<Size> = [],
   // These two have just the contexts that lead to a member.
   summaries: Map<ContextId, Summary> = Map(),
   hops_from: Map<Point, List<Hop>> = Map(),
@@ -119,9 +141,11 @@ fn Solver.find_contexts(edit self) -> List<ContextId> {
   var pending = List<ContextId>()
   for at, role in @roles {
     @effort.spend(role.points.size)
+    if role.tie is :loose { @loosely_tied.push(at) }
     for point in role.points {
       @roles_at.get_or_insert(point, []).push(at)
       pending.push(point.context)
+      if @awaited_by(at) is some(awaited) { @wanted.add((point.context, awaited)) }
     }
   }
 
@@ -146,6 +170,26 @@ fn Solver.summary(self, context: ContextId) -> edit Summary {
 fn Solver.suits(self, own: Size?, thread: ThreadId?) -> Bool {
   needed = @roles[own else return true].thread
   needed is none or needed == thread
+}
+
+// What a member waits for, if it's at a `join`.
+fn Solver.awaited_by(self, member: Size) -> Awaited? {
+  point = @roles[member].points[0]
+  :join(handle) = @analysis.function_at(point).nodes[point.node].action else return none
+  next = (member + 1) % @roles.size
+  Awaited { member: next, handle, thread: @roles[next].thread else panic("it follows a join") }
+}
+
+// Returns none unless the call can use the thread of this spawn to wait for the member.
+fn Solver.awaited_from(self, spawn: Point, member: Size) -> Awaited? {
+  :spawn(thread, some(handle)) =
+    @analysis.function_at(spawn).nodes[spawn.node].action else return none
+  awaited = Awaited { member, handle, thread }
+  if @wanted.has((spawn.context, awaited)) or @roles[member].tie is :by_joins {
+    awaited
+  } else {
+    none
+  }
 }
 
 // A Crew that has reached a node.
@@ -223,30 +267,35 @@ fn Solver.moves(edit self, point: Point, arrived: CrewId, joins: Joins) -> Moves
   }
 
   for at in copy @roles_at.get(point) else [] {
+    if @crews[id].awaited != @awaited_by(at) { continue }
     holds = @roles[at].held.filter(lock => @analysis.sharers.by_lock.has(lock))
-    @stop_with(edit moves, id, Crew {
-      placed: BitSet.of([at]),
-      own: at,
-      holds,
-      making: :member(at, id),
-    })
+    member = Crew { placed: BitSet.of([at]), own: at, holds, making: :member(at, id) }
+    if @crews[id].plus(member) is some(crew) { @stop(edit moves, Crew { ..crew, awaited: none }) }
   }
 
   action = @analysis.function_at(point).nodes[point.node].action
   match action {
-    :join(handle) if @crews[id].busy.has(handle) => {}
+    :join(handle) if @crews[id].busy.has(handle) => {
+      // The call's own thread now stands in for the member that it's joining.
+      if @crews[id].awaited is some(awaited)
+          and awaited.handle == handle
+          and @roles[awaited.member].tie is :by_joins {
+        @stop(edit moves, Crew { ..@crews[id], own: awaited.member, awaited: none })
+      }
+    }
+    :forget(handle) if @crews[id].awaited?.handle == handle => {}
     :forget(handle) if @crews[id].busy.has(handle) => {
       var crew = copy @crews[id]
       crew.busy.remove(handle)
       moves.go_on.push(@add(crew))
     }
-    :exit => if not @crews[id].is_pinned {
+    :exit => if not @crews[id].is_pinned and @crews[id].awaited is none {
       moves.leave.push(@add(Crew { ..@crews[id], busy: BitSet() }))
     }
     else => if @analysis.contexts[point.context].passable.has(point.node) { moves.go_on.push(id) }
   }
 
-  for hop in copy @hops_from.get(point) else return moves {
+  for hop in copy @hops_from.get(point) else [] {
     summary = copy @summary(hop.target)
     way: Way = if hop.link.starts is some(thread) {
       :spawn(thread)
@@ -267,23 +316,46 @@ fn Solver.moves(edit self, point: Point, arrived: CrewId, joins: Joins) -> Moves
       stopped = Crew { ..@crews[inner], owes: [], making: :through(way, inner, id) }
       if action is not :spawn(thread, handle) {
         @stop_with(edit moves, id, stopped)
-      } else if @suits(stopped.own, thread) {
-        var child = joins.hindrance(point.node, handle)
-        child.placed = stopped.placed
-        child.making = stopped.making
-        child.holds = hop.link.passes
-        if hop.link.downgrade is some(downgrade) { child.owes.push(downgrade.nodes) }
-        child.taken = stopped.taken.union(stopped.holds)
-        @go_on_with(edit moves, id, child)
+        continue
       }
+
+      var child = joins.hindrance(point.node, handle)
+      if stopped.own is some(member) and @roles[member].is_tied() {
+        child.wait_for(@awaited_from(point, member) else continue)
+      } else if not @suits(stopped.own, thread) {
+        continue
+      }
+
+      child.placed = stopped.placed
+      child.making = stopped.making
+      child.holds = hop.link.passes
+      if hop.link.downgrade is some(downgrade) { child.owes.push(downgrade.nodes) }
+      child.taken = stopped.taken.union(stopped.holds)
+      @go_on_with(edit moves, id, child)
+    }
+  }
+
+  for member in copy @loosely_tied {
+    awaited = @awaited_from(point, member) else continue
+    for earlier in moves.go_on.filter(each => @crews[each].awaited is none) {
+      var crew = copy @crews[earlier]
+      crew.wait_for(awaited)
+      moves.go_on.push(@add(crew))
     }
   }
 
   moves
 }
 
+fn Role.is_tied(self) -> Bool { @thread is not none and @tie is not :loose }
+
+fn Crew.wait_for(edit self, awaited: Awaited) {
+  @awaited = awaited
+  @busy.add(awaited.handle)
+}
+
 // Wherever a thread can go on with more members, it can also stop with them, unless it owes a
-// downgrade.
+// downgrade or a `join`.
 fn Solver.go_on_with(edit self, edit moves: Moves, id: CrewId, more: Crew) {
   crew = @crews[id].plus(more) else return
   moves.go_on.push(@add(crew))
@@ -291,8 +363,11 @@ fn Solver.go_on_with(edit self, edit moves: Moves, id: CrewId, more: Crew) {
 }
 
 fn Solver.stop_with(edit self, edit moves: Moves, id: CrewId, more: Crew) {
-  crew = @crews[id].plus(more) else return
-  if not crew.owes.is_empty() { return }
+  @stop(edit moves, @crews[id].plus(more) else return)
+}
+
+fn Solver.stop(edit self, edit moves: Moves, take crew: Crew) {
+  if not crew.owes.is_empty() or crew.awaited is not none { return }
   moves.stop.push(@add(Crew { ..crew, busy: BitSet(), is_pinned: false }))
 }
 

@@ -197,9 +197,26 @@ pub fn Analysis.threads_in(self, context: ContextId) -> read BitSet { @inside[co
 
 pub fn Analysis.has_first_thread(self, context: ContextId) -> Bool { @has_first[context] }
 
-// The threads that a `join` at this point may wait for.
-pub fn Analysis.joined_at(self, point: Point, handle: HandleId) -> List<ThreadId> {
-  @state_at(point).held_by(@function_at(point), handle)
+// The threads that a `join` at this point may wait for. Each comes with what a Timing calls those
+// of its kind that the handle may hold.
+pub fn Analysis.joined_at(
+  self,
+  point: Point,
+  handle: HandleId,
+) -> List<(ThreadId, List<ThreadId>)> {
+  @state_at(point).held_by(@function_at(point), handle).map((thread, spawns) => {
+    if @started.is_empty() { return (thread, [thread]) }
+    var names = List<ThreadId>()
+    for node in spawns {
+      @each_name(
+        Point { ..point, node },
+        downgrade => downgrade.onward.has(point.node),
+        name => { names.push(name) },
+      )
+    }
+
+    (thread, names)
+  })
 }
 
 // The threads that the point's own call has started, and that may still be running.
@@ -217,19 +234,29 @@ fn Analysis.names_in(
 ) -> BitSet {
   if @started.is_empty() { return state.threads(@function_of(context)) }
 
-  // The split leaves out the spawns that lead to no cycle.
   var threads = copy state.loose
   for node in state.kept.iter() {
-    for thread in @started.get(Point { context, node }) else continue { threads.add(thread) }
-    if @downgraded.is_empty() { continue }
-    for link in @downgraded.get(Point { context, node }) else continue {
-      if link.downgrade is some(downgrade) and has_happened(downgrade.value) {
-        for alias in link.aliases { threads.add(alias) }
-      }
-    }
+    @each_name(Point { context, node }, has_happened, name => { threads.add(name) })
   }
 
   threads
+}
+
+// Visits what a Timing calls the thread of a spawn. The split leaves out those that lead to no
+// cycle.
+fn Analysis.each_name(
+  self,
+  spawn: Point,
+  has_happened: fn(Downgrade) -> Bool,
+  visit: fn(ThreadId),
+) {
+  for thread in @started.get(spawn) else return { visit(thread) }
+  if @downgraded.is_empty() { return }
+  for link in @downgraded.get(spawn) else return {
+    if link.downgrade is some(downgrade) and has_happened(downgrade.value) {
+      for alias in link.aliases { visit(alias) }
+    }
+  }
 }
 
 // The spawn nodes of a context whose threads aren't joined on every path.

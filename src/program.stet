@@ -1,4 +1,5 @@
 // A program as the analyses see it: a control-flow graph for each function, with numbers for names.
+import bitset { BitSet }
 import graph { Graph }
 import ./syntax { Mode, Site, SiteId }
 
@@ -57,5 +58,27 @@ pub data Access { variable: VariableId, writes: Bool }
 pub data Stack { thread: ThreadId, is_first: Bool, calls: List<Frame> }
 
 pub data Frame { site: SiteId, callee: FunctionId }
+
+// The kinds of thread that can lead to a spawn of their own kind.
+pub fn Program.recursive_threads(self) -> BitSet {
+  leads_to = Graph.of(@functions, (edges, function) => {
+    for node in function.nodes {
+      if node.action is :call(callee) { edges.add(callee) }
+      if node.action is :spawn(thread, _) { edges.add(@threads[thread]) }
+    }
+  })
+
+  component = leads_to.strongly_connected_components().labels
+  var threads = BitSet()
+  for id, function in @functions {
+    for node in function.nodes {
+      if node.action is :spawn(thread, _) and component[@threads[thread]] == component[id] {
+        threads.add(thread)
+      }
+    }
+  }
+
+  threads
+}
 
 pub fn Program.thread_name(self, thread: ThreadId) -> Str { @functions[@threads[thread]].name }

@@ -3,12 +3,12 @@
 // Each wait makes an edge from every resource that it withholds to the one that it wants. A ring is
 // a cycle whose waits can all coincide. There may be exponentially many, so this only finds enough
 // to show every statement that can wait in a ring, with all that it can withhold there.
-part covering
+part covering, detours
 
 import bitset { BitSet }
 import graph { Graph }
 import splitmix
-import ./budget { Effort }
+import ./budget { Effort, TooHard }
 import ./headcount { Count, Headcount }
 import ./holding { ContextId }
 import ./holds
@@ -93,6 +93,7 @@ type Search {
   leaving: List<List<EdgeId>>,  // For each number.
   component: List<u32>,  // For each resource. A ring stays in one.
   longest: List<Count>,  // For each resource, the most members that a ring through it can have.
+  recursive: BitSet,  // The kinds of thread that can lead to their own kind.
   ruled_out: BitSet = BitSet(),  // Edges that are known to be in no ring.
 }
   claim every edge in @edges { is_sound(edge, @waits, @lock_count, @resource_count) }
@@ -230,6 +231,7 @@ fn Search.new(analysis: Analysis) -> Search {
     leaving,
     component,
     longest,
+    recursive: code.recursive_threads(),
   }
 }
 
@@ -273,15 +275,26 @@ spec fn is_original(edge: Edge, all_waits: [Wait], lock_count: Int, resource_cou
     and max(edge.source, edge.target) < resource_count
 }
 
-// Takes the shortest way back to `start`. If two of its waits clash, a ring either does without the
-// first of them, or does without all that clash with it, so trying both misses none. If
+// Takes the shortest way back to `start`. If two of its waits clash, a ring either does
+// without the first of them, or does without all that clash with it, so trying both misses none. If
 // several can't share a hold or be there at once, it does without one of them. If even the shortest
 // way needs more threads than there are, so do the rest.
-fn Search.ring_through(self, start: EdgeId, analysis: Analysis, edit effort: Effort) -> Ring? {
-  var untried: List<Choices> = [Choices { kept: [start] }]
+//
+// Fails if the effort runs out, or if there may be a ring that this can't confirm.
+fn Search.ring_through(
+  self,
+  start: EdgeId,
+  avoided: [EdgeId],
+  analysis: Analysis,
+  edit effort: Effort,
+) -> Ring? {
+  var untried: List<Choices> = [Choices { kept: [start], dropped: Set.of(avoided) }]
+  var is_in_doubt = false
   while untried.pop() is some(choices) {
     effort.spend(choices.kept.size + choices.dropped.size + choices.needed.size)
-    cycle = @from_a_lock(@shortest_cycle(start, choices, edit effort) else continue)
+    cycle = @from_a_lock(
+      @shortest_cycle(start, @ends_of_way_back(start), choices, edit effort) else continue
+    )
     if @longest[@edges[start].source] is some(most) and cycle.size > most { continue }
     members = cycle.map(id => @member(id))
     effort.spend(member_steps * cycle.size)
@@ -299,9 +312,18 @@ fn Search.ring_through(self, start: EdgeId, analysis: Analysis, edit effort: Eff
       continue
     }
 
-    if cycle.size == 2 { return @with_seat(Ring { members }, cycle, analysis) }
+    if cycle.size == 2 and @has_right_child(cycle[0], cycle[1]) {
+      return @with_seat(Ring { members }, cycle, analysis)
+    }
+
     lineup = lineups.find_lineup(analysis, cycle.map(id => @role(id)), edit effort)
     if lineup is not none { return Ring { members, lineup } }
+
+    longer = @detoured(cycle, analysis, edit effort)
+    if not longer.is_empty() {
+      if @ring_among(longer, analysis, edit effort) is some(ring) { return ring }
+      is_in_doubt = true
+    }
 
     // Each branch leaves to the earlier ones the rings that do without their members.
     var rest = copy choices
@@ -313,7 +335,16 @@ fn Search.ring_through(self, start: EdgeId, analysis: Analysis, edit effort: Eff
     }
   }
 
+  if is_in_doubt { fail TooHard {} }
   none
+}
+
+// Whether one edge of a cycle of two can be in the handle that the other joins, if either is a
+// join.
+fn Search.has_right_child(self, a: EdgeId, b: EdgeId) -> Bool {
+  (one, other) = (@wait_of(a), @wait_of(b))
+  (one.wants is not :end_of(_) or waits.can_join(one, other))
+    and (other.wants is not :end_of(_) or waits.can_join(other, one))
 }
 
 fn Choices.without(self, ids: [EdgeId]) -> Choices {
@@ -492,17 +523,18 @@ fn first_clash(members: [Member], edit effort: Effort) -> Size? {
   none
 }
 
-// Searches breadth first for a cycle that begins with `start`, and has a lock in it.
+// Searches breadth first for a cycle that begins with `start`, given the ends of the way back.
 fn Search.shortest_cycle(
   self,
   start: EdgeId,
+  ends: (Size, Size),
   choices: Choices,
   edit effort: Effort,
 ) -> List<EdgeId>? {
   require @edges[start].target < @resource_count  // No search starts at a copy.
   claim if succeeds and result is some(cycle) { @is_closed(cycle) }
 
-  (first, goal) = @ends_of_way_back(start)
+  (first, goal) = ends
   var reached_by = Map.of_pairs([(first, start)]), queue = Deque<Size>()
   queue.push_back(first)
   while queue.pop_front() is some(resource) {
@@ -517,6 +549,7 @@ fn Search.shortest_cycle(
       target = @edges[id].target
       effort.spend(1)
       if reached_by.has(target) or not @is_allowed(id, choices, edit effort) { continue }
+      if resource == first and target == goal and @is_wrong_child(start, id) { continue }
       reached_by[target] = id
       if target == goal { return @path_to(id, start, reached_by) }
       queue.push_back(target)
@@ -526,7 +559,12 @@ fn Search.shortest_cycle(
   none
 }
 
-// The numbers at which a way back to `start` begins and ends.
+// Whether two edges make a cycle by a join of the wrong thread, and so are in no ring together.
+fn Search.is_wrong_child(self, a: EdgeId, b: EdgeId) -> Bool {
+  not (@may_repeat(a) or @may_repeat(b) or @has_right_child(a, b))
+}
+
+// The numbers at which a way back to `start` begins and ends, if it's to have a lock in it.
 fn Search.ends_of_way_back(self, start: EdgeId) -> (Size, Size) {
   is_lockless = (@edges[start].withholds, @wait_of(start).wants) is (:end_of(_), :end_of(_))
   (@edges[start].target + if is_lockless { @resource_count } else { 0 }, @edges[start].source)

@@ -129,9 +129,11 @@ pub fn Running.threads(self, function: Function) -> BitSet {
   threads
 }
 
-// The threads that a handle may hold.
-pub fn Running.held_by(self, function: Function, handle: HandleId) -> List<ThreadId> {
-  BitSet.of(@spawns_in(function, handle).map(node => spawn_at(function, node).0)).list()
+// The threads that a handle may hold, in order, each with the spawns that can have put it there.
+pub fn Running.held_by(self, function: Function, handle: HandleId) -> Map<ThreadId, List<NodeId>> {
+  @spawns_in(function, handle)
+    .sorted_by(node => spawn_at(function, node).0)
+    .group_by(node => spawn_at(function, node).0)
 }
 
 fn Solver.flow_of(self, context: ContextId, function: Function) -> Flow {

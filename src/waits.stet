@@ -35,6 +35,7 @@ pub data Wait {
   site: SiteId,
   point: Point,
   wants: Resource,
+  children: List<ThreadId>,  // What a Timing calls the threads in a join's handle that it wants.
   held: LockSet,
   outer: LockSet,  // The locks that its thread runs under.
   timing: Timing,
@@ -52,24 +53,29 @@ pub fn find_waits(analysis: Analysis) -> List<Wait> {
   }
 
   holding.each_point(analysis.code, analysis.contexts, (point, node, sets) => {
-    wanted: List<Resource> = match node.action {
-      :acquire(lock, mode) if has_readers.has(lock) => obstacles(lock, mode)
-      :acquire(lock, _) => [:hold(lock, :exclusive)]
-      :join(handle) => analysis.joined_at(point, handle).map(thread => :end_of(thread))
+    wanted: List<(Resource, List<ThreadId>)> = match node.action {
+      :acquire(lock, mode) if has_readers.has(lock) => obstacles(lock, mode).map(each => (each, []))
+      :acquire(lock, _) => [(:hold(lock, :exclusive), [])]
+      :join(handle) =>
+        analysis.joined_at(point, handle).map(((thread, names)) => (:end_of(thread), copy names))
       else => return
     }
 
     outer = analysis.contexts[point.context].outer
     timings = sets.map(held => analysis.timing_holding(point, held))
-    for wants in wanted {
+    for (wants, children) in wanted {
       for at, held in sets {
         // A thread that asks for a lock that it holds waits for nobody else.
         if node.action is :acquire(lock, _) and held.has(lock) { continue }
         if is_out_of_reach(held, outer) { continue }
+
+        // A thread that never gets a lock has nothing in the handles that it would join inside it.
+        if wants is :end_of(_) and held.excludes(outer) { continue }
         waits.push(Wait {
           site: node.site,
           point,
           wants,
+          children,
           held,
           outer,
           timing: timings[at],
@@ -200,6 +206,22 @@ pub fn thread_between(first: Wait, second: Wait) -> ThreadId? {
   }
 
   threads.first_from(0)
+}
+
+// Whether the second wait can be in a thread that the first is joining, as far as the two alone go.
+pub fn can_join(joiner: Wait, joined: Wait) -> Bool {
+  // Saying no too often would lose a deadlock, so this holds both ways.
+  claim result == any child in joiner.children { connects(child, joiner, joined) }
+
+  locks = joiner.held.locks() + joiner.outer.locks()
+  joiner.children.any(child => {
+    joiner.timing.beside.has(child) and joined.timing.under.has(child) and locks.all(lock => {
+      not joined.has(lock)
+        or (joiner.has_exclusively(lock) == joined.has_exclusively(lock)
+          and (not joiner.has_exclusively(lock)
+            or (joiner.sharers.by_lock.get(lock) is some(aliases) and aliases.has(child))))
+    })
+  })
 }
 
 pub spec fn is_near(thread: Int, wait: Wait) -> Bool {
