@@ -885,6 +885,80 @@ test "a reader can wait behind the writer of a downgraded hold" with scenarios {
   })
 }
 
+test "two holds that began exclusive keep a cycle's members apart, but not a race's"
+    with scenarios {
+  held = `
+    lock gate, a, b
+    fn ab() { with gate { downgrade gate; with a { with b {} } } }
+    fn ba() { with gate { downgrade gate; with b { with a {} } } }
+    fn main() { spawn ab(); spawn ba() }
+    `
+  run_under = `
+    lock gate, a, b
+    fn two(lock p, lock q) { with p { with q {} } }
+    fn job(lock p, lock q) {
+      with gate { t = spawn two(p, q); downgrade gate; join t }
+    }
+    fn main() { spawn job(a, b); spawn job(b, a) }
+    `
+  racy = `shared x lock m fn f() { with m { downgrade m; x += 1 } } fn main() { spawn f(); f() }`
+  with_tool(() => {
+    expect output_of("", held) == clean
+    expect output_of("", run_under) == clean
+    expect output_of("", racy, exit_code: 1).contains("writes it, holding m (shared)\n")
+  })
+}
+
+test "one downgraded hold doesn't keep apart those who share it" with scenarios {
+  source = `
+    lock gate, a, b
+    fn ab() { with a { with b {} } }
+    fn main() {
+      with gate {
+        downgrade gate
+        t = spawn ab()
+        with b { with a {} }
+        join t
+      }
+    }
+    `
+  with_tool(() => {
+    expect output_of("", source, exit_code: 1) == """
+      lock cycle: a -> b -> a
+        2:20 `with b` waits for b, holding a
+          in thread ab
+        7:14 `with a` waits for a, holding gate (shared), b
+          in thread main
+
+      0 races, 1 lock cycle, 0 lock misuses
+      """
+  })
+}
+
+test "a hold that may have begun shared lets a downgraded one in" with scenarios {
+  source = `
+    lock gate, a, b
+    fn ab() { with gate { downgrade gate; with a { with b {} } } }
+    fn ba() {
+      if ? { acquire gate; downgrade gate } else { acquire shared gate }
+      with b { with a {} }
+      release gate
+    }
+    fn main() { spawn ab(); spawn ba() }
+    `
+  with_tool(() => {
+    expect output_of("", source, exit_code: 1) == """
+      lock cycle: a -> b -> a
+        2:48 `with b` waits for b, holding gate (shared), a
+          in thread ab
+        5:12 `with a` waits for a, holding gate (shared), b
+          in thread ba
+
+      0 races, 1 lock cycle, 0 lock misuses
+      """
+  })
+}
+
 test "a downgrade without an exclusive hold is a misuse" with scenarios {
   source = `
     lock m
