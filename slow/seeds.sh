@@ -45,4 +45,5 @@ sweep src/cycles.tests "sketches.banquet_from_seed(seed).$edits, banquet_limits"
 sweep src/cycles.tests "sketches.relay_from_seed(seed).$edits, banquet_limits"
 sweep src/cycles.tests "sketches.library_from_seed(seed).with_downgrades(seed), banquet_limits"
 sweep src/cycles.tests "sketches.handover_from_seed(seed), banquet_limits"
+sweep src/cycles.tests "sketches.shift_from_seed(seed), banquet_limits"
 exit $status

@@ -108,14 +108,14 @@ fn can_cast(
 }
 
 // For each lock that threads contend for, those of the spots that always hold it or run under it,
-// exclusively.
+// by a hold that began exclusive.
 fn crowds(spots: [Spot], allowed: Sightings) -> List<(Int, List<Spot>)> {
   allowed.contested.map(lock => {
     (
       lock,
       spots.filter(
         spot => holds_at(spot, allowed)
-          .all(holds => holds.any(hold => hold.lock == lock and not hold.is_shared))
+          .all(holds => holds.any(hold => hold.lock == lock and not hold.began_shared))
       ),
     )
   })
@@ -374,6 +374,18 @@ test "a random ring has a reader only if its members let the holder get to the d
   }
 
   expect tally.stuck >= 400 and tally.long >= 200 and tally.exact >= 400
+}
+
+test "a random ring is kept apart by two holds that began exclusive, and by no others" {
+  set_time_limit(120s)
+  var tally = Tally {}, ringless = 0
+  for seed in 0..400 {
+    sketch = sketches.shift_from_seed(seed)
+    check_program(sketch, banquet_limits, edit tally)
+    ringless += Int(cycles_in(sketch).is_empty())
+  }
+
+  expect tally.stuck >= 80 and tally.long >= 20 and tally.exact >= 80 and ringless >= 80
 }
 
 test "each join in a random ring waits for a thread in its handle, and no such ring is missed" {

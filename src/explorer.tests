@@ -61,7 +61,7 @@ pub data Actor { id: Int, spot: Spot, stack: Text, holds: List<Hold>, joins: Int
 pub fn Actor.is_joining(self, other: Actor) -> Bool { (@joins & (1 << other.id)) != 0 }
 
 // A lock, and the statement that took it.
-pub data Taking { lock: Int, line: Line, is_shared: Bool }
+pub data Taking { lock: Int, line: Line, is_shared: Bool, began_shared: Bool }
 
 type Task = run(Line) | unlock(Line, lock: Int) | loop_back(Line) | end_call
 
@@ -82,7 +82,7 @@ data Frame { line: Line, function: Int, arguments: List<Int?> }
 const main_frame = Frame { line: 0, function: 0, arguments: [] }
 
 // A hold lasts as long as the threads that run under it, so its holder is enough to identify it.
-pub data Hold { lock: Int, holder: Int, line: Line, is_shared: Bool }
+pub data Hold { lock: Int, holder: Int, line: Line, is_shared: Bool, began_shared: Bool }
 
 type World = List<Thread>
 
@@ -137,20 +137,24 @@ pub fn lock_names(held: Int) -> Text {
 }
 
 // The holds that a thread runs under, and its own holds of these locks.
-fn Thread.holds_among(self, held: Int, id: Int) -> List<Hold> {
-  @under + locks_in(held).map(lock => {
-    Hold { lock, holder: id, line: @taken_at[lock], is_shared: is_shared_in(@held, lock) }
+fn Explorer.holds_among(self, thread: Thread, held: Int, id: Int) -> List<Hold> {
+  thread.under + locks_in(held).map(lock => {
+    (line, is_shared) = (thread.taken_at[lock], is_shared_in(thread.held, lock))
+    Hold { lock, holder: id, line, is_shared, began_shared: @sketch.readers.has(line) }
   })
 }
 
-fn holds_of(world: World, id: Int) -> List<Hold> { world[id].holds_among(world[id].held, id) }
+fn Explorer.holds_of(self, world: World, id: Int) -> List<Hold> {
+  @holds_among(world[id], world[id].held, id)
+}
 
 // Whether each of two threads holds the same lock or runs under it, by different holds of which
-// at least one is exclusive.
+// at least one is exclusive, or which both began exclusive.
 pub fn Actor.is_kept_from(self, other: Actor) -> Bool {
   (ours, theirs) = (@holds, other.holds)
   ours.any(a => theirs.any(b => {
-    a.lock == b.lock and not (a.is_shared and b.is_shared) and not (theirs.has(a) and ours.has(b))
+    can_mix = a.is_shared and b.is_shared and (a.began_shared or b.began_shared)
+    a.lock == b.lock and not can_mix and not (theirs.has(a) and ours.has(b))
   }))
 }
 
@@ -286,7 +290,7 @@ fn Explorer.observe_meetings(edit self, world: World) {
       0
     }
 
-    actors.push(Actor { id, spot, stack: @stack(thread), holds: holds_of(world, id), joins })
+    actors.push(Actor { id, spot, stack: @stack(thread), holds: @holds_of(world, id), joins })
   }
 
   for at, a in actors {
@@ -302,8 +306,8 @@ fn Explorer.observe_meetings(edit self, world: World) {
 fn Explorer.observe_holds(edit self, world: World) {
   for id, thread in world {
     spot = @spot(thread) else continue
-    takings = holds_of(world, id).map(hold => {
-      Taking { lock: hold.lock, line: hold.line, is_shared: hold.is_shared }
+    takings = @holds_of(world, id).map(hold => {
+      Taking { lock: hold.lock, line: hold.line, is_shared: hold.is_shared, began_shared: hold.began_shared }
     })
 
     @seen.holds.get_or_insert(spot, Set()).add(takings)
@@ -440,7 +444,7 @@ fn Explorer.run(edit self, take world: World, id: Int, line: Line) -> List<World
 
       var child = @entered(Thread {}, Frame { ..@frame_for(thread, line, call), line: 0 })
       if not @locks_exclude and @held_until_join(thread, world.size) is some(held) {
-        child.under = thread.holds_among(held, id)
+        child.under = @holds_among(thread, held, id)
       }
 
       world.push(child)

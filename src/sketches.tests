@@ -689,6 +689,62 @@ fn Writer.invite(edit self, seat: Int, seats: Int, is_early: Bool) -> List<Line>
   if branch is some(line) { [@close(line, :choose(lines, []))] } else { lines }
 }
 
+// A shift has a worker for each seat of a ring of two or three. Each takes a gate or two, mostly to
+// downgrade them, and then eats or has children eat. The first thread may work alone beforehand.
+pub fn shift_from_seed(seed: Int) -> Sketch {
+  seats = 2 + Int(seed % 3 == 0)
+  sketch = Sketch { is_tidy: true, parameters: List.filled(diner + 1, []) }
+  var writer = Writer { rng: random.new(seed), sketch, lock_count: 6, has_parameters: true }
+  writer.sketch.parameters[diner] = [:lock, :lock]
+  _ = writer.line("lock m0, m1, m2, m3, m4, m5")
+  for function in 0..=diner {
+    writer.heading(function)
+    var body = List<Line>()
+    if function == diner {
+      body = writer.inside([:parameter(0), :parameter(1)], (edit _) => [])
+    } else if function == 0 {
+      if writer.rng.chance(0.4) { body = writer.work(writer.rng.below(seats), seats) }
+      for worker in 1..=seats { body.push(writer.put_call(Call { function: worker }, :detached)) }
+    } else if function <= seats and writer.rng.chance(0.3) {
+      seat = function - 1
+      body = writer.either((edit one) => one.work(seat, seats), (edit other) => other.work(seat, seats))
+    } else if function <= seats {
+      body = writer.work(function - 1, seats)
+    }
+
+    _ = writer.line("}")
+    writer.sketch.bodies.push(body)
+  }
+
+  writer.sketch
+}
+
+fn Writer.work(edit self, seat: Int, seats: Int) -> List<Line> {
+  locks = gates[..1 + Int(@rng.chance(0.4))]
+  is_reader = locks.map(_ => @rng.chance(0.35))
+  openings = List.filled_by(locks.size, at => {
+    @line("with {if is_reader[at] { "shared " } else { "" }}m{locks[at]} \{")
+  })
+
+  var body = List<Line>()
+  is_early = @rng.chance(0.4)
+  has_partner = @rng.chance(0.15)
+  if is_early { body.push(@put_call(seated(seat, seats), :kept)) }
+  for at, lock in locks {
+    if is_reader[at] {
+      @sketch.readers.add(openings[at])
+    } else if @rng.chance(0.9) {
+      body.push(@put("downgrade m{lock}", :downgrade(:global(lock))))
+    }
+  }
+
+  if has_partner { body.push(@put_call(seated((seat + 1) % seats, seats), :kept)) }
+  if not is_early { body.push(@put_call(seated(seat, seats), :called)) }
+  if is_early or has_partner { body.push(@put("join t0", :join(0))) }
+  for at, line in reverse openings { body = [@close(line, :holding(:global(locks[at]), body))] }
+  body
+}
+
 const runner_count = 3
 
 // An errand starts a few kinds of thread several times over, on branches and in handles that it
