@@ -1,12 +1,12 @@
 # Notes
 
 ## Open questions
-- Should two downgraded holds of one lock keep each other out? Both began exclusive, so no run has
-  them at once. But the ticket says that a downgraded lock is held shared, and rules 2, 4 and 15 say
-  that two shared holds keep nothing apart. We follow those, so two threads that each run
-  `with m { downgrade m; hits += 1 }` are shown in a race, and likewise in a cycle. So is what
-  follows the downgrade in a child that's stuck asking for a lock that it runs under. Nothing is
-  missed. Ruling it out means a third mode, and rewording those rules.
+- Is a false cycle better than a refusal, where there are too many ways to have downgraded? Telling
+  each downgraded hold from a shared one can take 2^n sets for n locks, and the ticket says both
+  that two downgraded holds keep each other out, and that a program which was answered still is. So
+  past 16 ways to have the same locks at one place, a downgraded hold may count as one that began
+  shared. That takes five or more locks at once that are each downgraded on some paths and taken
+  shared on others. Nothing is missed, and a lock that's never taken shared always counts.
 
 ## Rules that must always hold
 1. If some run of my program has a race, I'm told about it, unless the program is refused.
@@ -16,10 +16,10 @@
    in `join`, I'm shown each statement that can wait in that cycle, either in a lock cycle or as
    undecided, unless the program is refused. That includes each statement that can be the writer.
 4. A lock cycle is never reported when a common outer lock keeps its participants from overlapping,
-   whether they hold it or run under it. Two holds only do that if at least one is exclusive. There
-   are two exceptions. One is a branch that both takes the outer lock and starts the thread, as in
-   `if ? { acquire gate; spawn two() }`, and then a misuse is reported beside the cycle. The other
-   is rule 17.
+   whether they hold it or run under it. Two holds only do that if at least one is exclusive, or both
+   began exclusive. There are three exceptions. One is a branch that both takes the outer lock and
+   starts the thread, as in `if ? { acquire gate; spawn two() }`, and then a misuse is reported
+   beside the cycle. The others are rule 17, and the open question above.
 5. Statements that `spawn` and `join` keep apart are never reported as a race or a lock cycle.
 6. A lock that's shown as certainly held at a statement is held there in every run, in either mode.
 7. A variable that's called guarded has no race.
@@ -27,7 +27,8 @@
 9. If my program can race or deadlock, the report never exits with 0. Unless the program is refused,
    each statement that can wait in a deadlock is in a cycle or is undecided.
 10. The same program always gets the same answer, however busy the computer is.
-11. A lock that two threads both hold shared never hides a race or a deadlock between them.
+11. A lock that two threads both hold shared never hides a race or a deadlock between them. It only
+    rules out a cycle if both took it exclusively, by different holds, which no run has at once.
 12. A reader is never shown waiting for another reader, unless a writer that can wait between them
     is shown too.
 13. A program that takes no lock shared, and downgrades none, gets the answer that it would if there
@@ -41,7 +42,7 @@
     choices, with no misuse beside the false alarm. That goes for a branch that downgrades too.
     Nothing is missed.
 18. A `join` in a cycle waits for a thread that its handle can hold there, while all the other
-    members wait.
+    members wait. Rule 17 and the branch of rule 4 go for this too.
 
 ## Other rules
 - SPEC.md gives no syntax, so the language is the one that README.md describes.

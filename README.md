@@ -137,6 +137,9 @@ From the next statement on, the thread holds `m` shared, in the report and in `-
 write after the downgrade races with another thread's read under `with shared m`. If only some paths
 downgrade the lock, the listing says `m (maybe shared)`.
 
+For cycles alone, two different holds of a lock that each began exclusive keep each other out,
+downgraded or not. See [Outer locks](#outer-locks).
+
 Downgrading a lock that the thread doesn't hold, or holds only shared, does nothing and is a misuse:
 
     misuse of lock m
@@ -146,7 +149,7 @@ Downgrading a lock that the thread doesn't hold, or holds only shared, does noth
 ## Outer locks
 
 Two threads can't be in one cycle if each holds the same lock or runs under it, by different holds
-of which at least one is exclusive. A thread *runs under* a hold when its starter holds the lock at
+of which at least one is exclusive, or which both began exclusive. A thread *runs under* a hold when its starter holds the lock at
 the `spawn` and, on every path, joins the thread before it releases the lock or ends. So do the
 threads that it starts in turn and joins on every path, to any depth. Here `ab` can't be in a cycle
 with another thread that's inside `gate`:
@@ -159,7 +162,8 @@ The exception is a child that runs under a shared hold and takes the lock shared
 if a writer gets between them. It never gets the lock exclusively.
 
 A thread goes on running under a hold that's downgraded, and has it shared from then on. So this
-`ab` can be in a cycle with a thread that's inside `with shared gate`, but not `with gate`:
+`ab` can be in a cycle with a thread that's inside `with shared gate`, but not with one that's
+inside another `with gate`, even if that's downgraded too:
 
     with gate { t = spawn ab(); downgrade gate; join t }
 
@@ -179,8 +183,10 @@ With no misuse at all, a branch that both chooses a lock's mode and starts or jo
 taken as two choices. In `if ? { acquire m; spawn f() } else { acquire shared m }`, `f` is taken to
 run beside either hold. That goes for a branch that downgrades too.
 
-A downgraded hold counts like any other shared one. So two threads are taken to be able to have
-downgraded holds of one lock at once, though each had to take it exclusively first.
+For races, a downgraded hold counts like any other shared one. So two threads that each run
+`with m { downgrade m; hits += 1 }` are shown in a race, though each had to take `m` exclusively
+first. For cycles that only happens to a lock that's also taken shared, where one place is reached
+with the same locks downgraded in more than 16 ways, or in fewer if it holds hundreds of locks.
 
 ## Limits
 

@@ -379,7 +379,7 @@ test "a random ring has a reader only if its members let the holder get to the d
 test "a random ring is kept apart by two holds that began exclusive, and by no others" {
   set_time_limit(120s)
   var tally = Tally {}, ringless = 0
-  for seed in 0..400 {
+  for seed in 0..600 {
     sketch = sketches.shift_from_seed(seed)
     check_program(sketch, banquet_limits, edit tally)
     ringless += Int(cycles_in(sketch).is_empty())

@@ -307,7 +307,12 @@ fn Explorer.observe_holds(edit self, world: World) {
   for id, thread in world {
     spot = @spot(thread) else continue
     takings = @holds_of(world, id).map(hold => {
-      Taking { lock: hold.lock, line: hold.line, is_shared: hold.is_shared, began_shared: hold.began_shared }
+      Taking {
+        lock: hold.lock,
+        line: hold.line,
+        is_shared: hold.is_shared,
+        began_shared: hold.began_shared,
+      }
     })
 
     @seen.holds.get_or_insert(spot, Set()).add(takings)

@@ -7,6 +7,7 @@ import ./budget { Effort, TooManySets }
 import ./lock_set { LockSet }
 import ./program { FunctionId, Node, NodeId, Program, ThreadId }
 import ./running { Running }
+import ./tokens { Tokens }
 
 pub type ContextId = Size
 
@@ -56,13 +57,16 @@ type Solver {
   contexts: List<Context> = [],
   ids: Map<(FunctionId, LockSet), ContextId> = Map(),
   pending: Heap<Arrival> = Heap(),
+  tokens: Tokens,
+  // The sets that each function is entered with, by what's left of them without their tokens.
+  variants: Map<(FunctionId, LockSet), List<LockSet>> = Map(),
 }
 
 // Returns every context that a run can enter.
-pub fn find_contexts(code: Program) -> List<Context> {
+pub fn find_contexts(code: Program, tokens: Tokens = Tokens.for_no_lock()) -> List<Context> {
   // A program isn't refused for its size, so one pass over it is free.
   one_pass = code.functions.sum(function => context_steps + 3 * arrival_steps * function.nodes.size)
-  var solver = Solver { effort: Effort { left: budget.max_steps + one_pass } }
+  var solver = Solver { effort: Effort { left: budget.max_steps + one_pass }, tokens }
   solver.solve(code) catch _ { fail too_many_sets(code, solver.contexts) }
   solver.contexts
 }
@@ -111,16 +115,25 @@ fn Solver.solve(edit self, code: Program) {
 
 fn Solver.visit(edit self, code: Program, point: Point, held: LockSet) {
   @effort.spend(@contexts[point.context].held[point.node].size * (1 + held.size()) / 4)
+  if lock_set.is_redundant(held, @contexts[point.context].held[point.node]) { return }
+  if @tokens.has_variants() {
+    shown = held.as_shown()
+    variants = @contexts[point.context].held[point.node].filter(set => set.reads_as(shown))
+    limited = @tokens.limited(held, variants)
+    if limited != held { return @visit(code, point, limited) }
+  }
+
   edit known = @contexts[point.context].held[point.node]
-  if lock_set.is_redundant(held, known) { return }
   is_first = known.is_empty()
   known.push(held)
 
   match @node_at(code, point).action {
     :step(_) | :join(_) | :forget(_) => @go_on(code, point, held)
     // A thread that asks for a lock that it holds, in either mode, never gets any further.
-    :acquire(lock, mode) => if not held.has(lock) { @go_on(code, point, held.plus(lock, mode)) }
-    :release(lock) => @go_on(code, point, held.minus(lock))
+    :acquire(lock, mode) => if not held.has(lock) {
+      @go_on(code, point, @tokens.after_taking(held, lock, mode))
+    }
+    :release(lock) => @go_on(code, point, @tokens.after_releasing(held, lock))
     :downgrade(lock) => @go_on(code, point, held.downgraded(lock))
     :call(function) => {
       callee = @enter(code, function, held)
@@ -144,6 +157,13 @@ fn Solver.visit(edit self, code: Program, point: Point, held: LockSet) {
 
 fn Solver.enter(edit self, code: Program, function: FunctionId, held: LockSet) -> ContextId {
   if @ids.get((function, held)) is some(known) { return known }
+  if @tokens.has_variants() {
+    edit variants = @variants.get_or_insert((function, held.as_shown()), [])
+    limited = @tokens.limited(held, variants)
+    if limited != held { return @enter(code, function, limited) }
+    variants.push(held)
+  }
+
   @effort.spend(context_steps + code.functions[function].nodes.size)
   context = @contexts.size
   @ids[(function, held)] = context

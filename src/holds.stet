@@ -18,6 +18,7 @@ import ./holding { Context, ContextId, Link, Point }
 import ./lock_set { LockSet }
 import ./overlap { Analysis, Sharers, Timing }
 import ./program { LockId }
+import ./tokens { Tokens }
 
 // Which threads may outlast their starter's holds. Each set has spawn nodes of its context.
 type Escapes { unjoined: List<BitSet>, past_release: Map<(ContextId, LockId), BitSet> = Map() }
@@ -40,6 +41,9 @@ type Splitter {
   downgrades: Downgrades?,
   ways_out: List<List<Way>>,
   alias_count: Size,
+  tokens: Tokens,
+  // The outer locks that each thread's function has, by what's left of them without their tokens.
+  variants: Map<(ContextId, LockSet), List<LockSet>> = Map(),
   // The new contexts, by the old one and the outer locks, and the links into each with their ranks.
   ids: Map<(ContextId, LockSet), ContextId> = Map(),
   links: List<List<(Size, Link)>> = [],
@@ -68,6 +72,7 @@ pub fn split(analysis: Analysis, goals: [ContextId]) -> Analysis? {
     downgrades: changes,
     ways_out: ways_toward(analysis.contexts, goals),
     alias_count: analysis.code.threads.size,
+    tokens: Tokens(analysis.code),
   }
 
   splitter.solve() catch _ { fail splitter.too_many_sets() }
@@ -85,7 +90,7 @@ pub fn split(analysis: Analysis, goals: [ContextId]) -> Analysis? {
 
 // The locks that are held at a spawn, that one thread may ask for while another has them, and that
 // are ever taken exclusively. No other lock can keep a thread that runs under it from anything, and
-// each one may double the split.
+// each one may double the split. Their tokens go with them.
 fn find_contested(analysis: Analysis) -> Set<LockId> {
   // For each lock, when it's taken. A thread that's started inside it counts as beside that.
   var takers = Map<LockId, Timing>(), has_writers = BitSet()
@@ -102,7 +107,8 @@ fn find_contested(analysis: Analysis) -> Set<LockId> {
     if edit takers.get(lock) is some(timing) { timing.include(analysis.timing(point)) }
   })
 
-  Set.of(takers.filter((lock, timing) => has_writers.has(lock) and timing.overlaps(timing)).keys())
+  locks = takers.filter((lock, timing) => has_writers.has(lock) and timing.overlaps(timing)).keys()
+  Set.of(locks + locks.map(tokens.token_of))
 }
 
 fn find_escapes(analysis: Analysis) -> Escapes {
@@ -132,7 +138,7 @@ fn find_escapes(analysis: Analysis) -> Escapes {
 fn Escapes.is_joined(self, spawn: Point) -> Bool { not @unjoined[spawn.context].has(spawn.node) }
 
 fn Escapes.may_outlast(self, spawn: Point, lock: LockId) -> Bool {
-  @past_release.get((spawn.context, lock)) is some(spawns) and spawns.has(spawn.node)
+  @past_release.get((spawn.context, tokens.owner(lock))) is some(spawns) and spawns.has(spawn.node)
 }
 
 // For each context, the ways out of it that can lead to one of the goals.
@@ -229,7 +235,13 @@ fn Splitter.follow(edit self, step: Step) {
 
 // Adds a spawn whose thread runs under what its link passes, and its starter's `outer` locks.
 fn Splitter.add_under(edit self, way: Way, take link: Link, outer: LockSet) {
-  under = outer.union(link.passes)
+  var under = outer.union(link.passes)
+  if @tokens.has_variants() and not @ids.has((way.target, under)) {
+    edit variants = @variants.get_or_insert((way.target, under.as_shown()), [])
+    under = @tokens.limited(under, variants)
+    variants.push_unique(under)
+  }
+
   link.aliases = @new_aliases(under)
   @add(way, link, under)
 }

@@ -15,9 +15,8 @@ import ./program { Frame, HandleId, NodeId, Stack, ThreadId }
 
 // A member of a ring, which waits for the next one.
 pub data Role {
-  points: List<Point>,  // Where it can wait.
-  held: LockSet,
-  thread: ThreadId?,  // The kind of thread that it has to be, if it follows a `join`.
+  spots: List<(Point, LockSet)>,  // Where it can wait, and what it holds there.
+  thread: ThreadId?,              // The kind of thread that it has to be, if it follows a `join`.
   tie: Tie = :direct,
 }
 
@@ -95,7 +94,7 @@ type Solver {
   analysis: read Analysis,
   roles: [Role],
   effort: Effort,
-  roles_at: Map<Point, List<Size>> = Map(),
+  roles_at: Map<Point, List<(Size, LockSet)>> = Map(),  // With the holds that can clash.
   wanted: Set<(ContextId, Awaited)> = Set(),  // What the members can wait for in each context.
   loosely_tied: List<Size> = [],
   // These two have just the contexts that lead to a member.
@@ -140,10 +139,12 @@ fn Solver.solve(edit self) {
 fn Solver.find_contexts(edit self) -> List<ContextId> {
   var pending = List<ContextId>()
   for at, role in @roles {
-    @effort.spend(role.points.size)
+    @effort.spend(role.spots.size)
     if role.tie is :loose { @loosely_tied.push(at) }
-    for point in role.points {
-      @roles_at.get_or_insert(point, []).push(at)
+    for (point, held) in role.spots {
+      holds =
+        held.filter(lock => lock >= lock_set.first_token or @analysis.sharers.by_lock.has(lock))
+      @roles_at.get_or_insert(point, []).push((at, holds))
       pending.push(point.context)
       if @awaited_by(at) is some(awaited) { @wanted.add((point.context, awaited)) }
     }
@@ -174,7 +175,7 @@ fn Solver.suits(self, own: Size?, thread: ThreadId?) -> Bool {
 
 // What a member waits for, if it's at a `join`.
 fn Solver.awaited_by(self, member: Size) -> Awaited? {
-  point = @roles[member].points[0]
+  point = @roles[member].spots[0].0
   :join(handle) = @analysis.function_at(point).nodes[point.node].action else return none
   next = (member + 1) % @roles.size
   Awaited { member: next, handle, thread: @roles[next].thread else panic("it follows a join") }
@@ -266,9 +267,8 @@ fn Solver.moves(edit self, point: Point, arrived: CrewId, joins: Joins) -> Moves
     @stop_with(edit moves, nobody, copy @crews[id])
   }
 
-  for at in copy @roles_at.get(point) else [] {
+  for (at, holds) in copy @roles_at.get(point) else [] {
     if @crews[id].awaited != @awaited_by(at) { continue }
-    holds = @roles[at].held.filter(lock => @analysis.sharers.by_lock.has(lock))
     member = Crew { placed: BitSet.of([at]), own: at, holds, making: :member(at, id) }
     if @crews[id].plus(member) is some(crew) { @stop(edit moves, Crew { ..crew, awaited: none }) }
   }

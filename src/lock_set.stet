@@ -2,6 +2,9 @@
 import ./program { LockId }
 import ./syntax { Mode }
 
+// No program has this many locks. The numbers from here on are for tokens.stet.
+pub const first_token: LockId = 1 << 40
+
 // The lists are kept in order, so that equal sets are equal values. Few locks are held at once, so
 // this is smaller than a bit for each of a program's locks.
 pub type LockSet { pub readonly exclusive: List<LockId>, pub readonly shared: List<LockId> }
@@ -92,6 +95,15 @@ pub fn LockSet.filter(self, keeps: fn(LockId) -> Bool) -> LockSet {
   LockSet { exclusive: @exclusive.filter(keeps), shared: @shared.filter(keeps) }
 }
 
+// Just the program's own locks.
+pub fn LockSet.as_shown(self) -> LockSet { @filter(lock => lock < first_token) }
+
+// The same as `@as_shown() == shown`, without making a set.
+pub fn LockSet.reads_as(self, shown: LockSet) -> Bool {
+  @shared == shown.shared
+    and @exclusive[..@exclusive.partition_point(lock => lock < first_token)] == shown.exclusive
+}
+
 // Whether a lock keeps two threads with these sets apart: both hold it, and not both just shared.
 pub spec fn separates(lock: LockId, a: LockSet, b: LockSet) -> Bool {
   (a.exclusive.has(lock) or a.shared.has(lock))
@@ -139,7 +151,7 @@ pub fn possibly_held(sets: [LockSet]) -> List<LockId> {
 // Whether `set` is just a union of sets that are already known to reach the same place. If so, it
 // can be dropped: fewer locks keep fewer threads out, so whatever can go wrong while one of its
 // locks is held can also go wrong under one of the smaller sets. Without this, n locks that may
-// each be held would make 2^n sets.
+// each be held would make 2^n sets. Nobody waits for a token, so no smaller set has to have that.
 pub fn is_redundant(set: LockSet, known: [LockSet]) -> Bool {
   // Whatever a dropped set doesn't exclude, a kept set doesn't either, and there's such a kept set
   // for each of the dropped one's locks, in its mode.
@@ -148,7 +160,7 @@ pub fn is_redundant(set: LockSet, known: [LockSet]) -> Bool {
       if not set.excludes(other) {
         (any kept in known { not kept.excludes(other) }) and every lock: LockId {
           every mode: Mode {
-            if set.has_as(lock, mode) {
+            if set.has_as(lock, mode) and lock < first_token {
               any kept in known { kept.has_as(lock, mode) and not kept.excludes(other) }
             }
           }
@@ -159,6 +171,8 @@ pub fn is_redundant(set: LockSet, known: [LockSet]) -> Bool {
 
   parts = known.filter(part => part.is_within(set))
   not parts.is_empty()
-    and set.exclusive.all(lock => parts.any(part => part.exclusive.has(lock)))
+    and set.exclusive.all(
+      lock => lock >= first_token or parts.any(part => part.exclusive.has(lock))
+    )
     and set.shared.all(lock => parts.any(part => part.shared.has(lock)))
 }

@@ -10,6 +10,7 @@ import ./holding { Context, ContextId, Downgrade, Link, Point }
 import ./lock_set { LockSet }
 import ./program { Frame, HandleId, LockId, Program, ThreadId }
 import ./running { Flow, Running }
+import ./tokens { Tokens }
 
 // When a point runs, in terms of threads.
 pub data Timing {
@@ -71,8 +72,8 @@ pub type Analysis {
   beside_first: List<BitSet> = [],
 }
 
-pub fn analyze(take code: Program) -> Analysis {
-  contexts = holding.find_contexts(code)
+pub fn analyze(take code: Program, tokens: Tokens = Tokens.for_no_lock()) -> Analysis {
+  contexts = holding.find_contexts(code, tokens)
   flows = Frozen.of(running.find_flows(code, contexts))
   with_timings(Analysis { code, contexts, flows })
 }

@@ -112,7 +112,7 @@ pub fn write<E>(analysis: Analysis, findings: Findings, add: fn([u8]) fails E) f
   code = analysis.code
   var tracer = Tracer(analysis)
   for race in findings.races { add(race_text(code, edit tracer, race)) }
-  var ring_tracer = Tracer(findings.rings.split else analysis)
+  var ring_tracer = Tracer(findings.rings.finer else analysis)
   for ring in findings.rings.all { add(ring_text(code, edit ring_tracer, ring)) }
   if not findings.rings.undecided.is_empty() {
     add("undecided: these may wait in a lock cycle\n")
@@ -162,7 +162,7 @@ fn ring_text(code: Program, edit tracer: Tracer, ring: Ring) -> Text {
 
 fn wait_text(code: Program, wait: Wait, stack: Stack) -> Text {
   "  {quote(code, wait.site)} waits for {resource_name(code, wait.wants)}"
-    + ", holding {hold_names(code, wait.held)}\n"
+    + ", holding {hold_names(code, wait.held.as_shown())}\n"
     + stack_text(code, stack)
 }
 

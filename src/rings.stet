@@ -17,6 +17,7 @@ import ./lock_set { separates }
 import ./overlap { Analysis }
 import ./program { LockId, Program, Stack }
 import ./syntax { SiteId }
+import ./tokens { Tokens }
 import ./waits { Resource, Wait, can_coincide }
 
 // One thread of a ring. It withholds what the member before it wants.
@@ -138,7 +139,7 @@ data Choices { kept: List<EdgeId>, dropped: Set<EdgeId> = Set(), needed: Set<Edg
 pub data Rings {
   all: List<Ring>,
   undecided: List<Wait>,  // Those that the effort ran out on, in the order of the source.
-  split: Analysis?,       // If threads run under outer locks, the points above are this one's.
+  finer: Analysis?,       // With outer locks or downgrades, the points above are this one's.
 }
 
 // What it costs to look at a resource's edges, and to take up one member of a cycle.
@@ -147,6 +148,16 @@ const member_steps = 20
 
 pub fn find_rings(analysis: Analysis, effort: Size = budget.max_steps) -> Rings {
   search = Search(analysis)
+  tokens = Tokens(analysis.code)
+  if search.starts.is_empty() or tokens.is_empty() { return rings_of(search, analysis, effort) }
+  _ = take search
+  with_tokens = overlap.analyze(analysis.code, tokens)
+  var found = rings_of(Search(with_tokens), with_tokens, effort)
+  if found.finer is none { found.finer = with_tokens }
+  found
+}
+
+fn rings_of(take search: Search, analysis: Analysis, effort: Size) -> Rings {
   split = holds.split(analysis, search.starts.map(id => search.wait_of(id).point.context))
   (all, undecided) = if split is some(finer) {
     find_cover(Search(finer), finer, effort)
@@ -154,7 +165,7 @@ pub fn find_rings(analysis: Analysis, effort: Size = budget.max_steps) -> Rings 
     find_cover(search, analysis, effort)
   }
 
-  Rings { all: in_source_order(all, analysis.code), undecided, split }
+  Rings { all: in_source_order(all, analysis.code), undecided, finer: split }
 }
 
 // Sorts rings by their first members, except that those which differ in just one member are in the
@@ -356,8 +367,7 @@ fn Choices.without(self, ids: [EdgeId]) -> Choices {
 // The report doesn't tell an edge from its lookalikes, so any of them can be the member.
 fn Search.role(self, id: EdgeId) -> Role {
   Role {
-    points: @lookalikes(id).map(each => @wait_of(each).point),
-    held: @wait_of(id).held,
+    spots: @lookalikes(id).map(each => (@wait_of(each).point, copy @wait_of(each).held)),
     thread: if @edges[id].withholds is :end_of(thread) { thread } else { none },
   }
 }
@@ -485,8 +495,9 @@ fn Search.lookalikes(self, id: EdgeId) -> List<EdgeId> {
   by_site = @leaving[@edges[id].source]
   first = by_site.partition_point(other => @wait_of(other).site < wait.site)
   end = by_site.partition_point(other => @wait_of(other).site <= wait.site)
+  shown = wait.held.as_shown()
   [id] + by_site[first..end].filter(other => {
-    other != id and @wait_of(other).wants == wait.wants and @wait_of(other).held == wait.held
+    other != id and @wait_of(other).wants == wait.wants and @wait_of(other).held.reads_as(shown)
   })
 }
 

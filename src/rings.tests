@@ -767,3 +767,77 @@ test "a ring that passes one kind of thread too often to be found is undecided" 
     """
   expect counts(source) == (0, size + 4)
 }
+
+test "two holds that began exclusive keep each other out, however each is had" {
+  ways = [
+    `with gate { downgrade gate; X() }`,
+    `with gate { relax(); X() }`,
+    `enter(); X(); release gate`,
+    `with gate { downgrade gate; t = spawn X(); join t }`,
+    `with gate { t = spawn X(); relax(); join t }`,
+  ]
+
+  // The first thread has the gate shared in the same calls, but before the others start.
+  (one, other) = (ways[each(0..5)].replace("X", "ab"), ways[each(0..5)].replace("X", "ba"))
+  expect rings_in("""
+    fn relax() \{ downgrade gate } fn enter() \{ acquire gate; relax() }
+    fn one() \{ {one} } fn other() \{ {other} }
+    fn main() \{ with shared gate \{ ab() ba() } spawn one(); spawn other() }
+    """)
+    == []
+}
+
+test "a hold that's taken again shared doesn't count as having begun exclusive" {
+  again = `with gate { downgrade gate; release gate; acquire shared gate; ab() }`
+  expect rings_among([again, `with gate { downgrade gate; ba() }`]) == ["a b"]
+}
+
+test "which of two holds was downgraded may differ from one branch to another" {
+  one = `
+    if ? { with gate { downgrade gate; with shared c { ab() } } }
+    else { with shared gate { with c { downgrade c; ab() } } }
+    `
+  expect rings_among([one, `with gate { with c { downgrade gate; downgrade c; ba() } }`]) == []
+  expect rings_among([one, `with gate { with shared c { downgrade gate; ba() } }`]) == ["a b"]
+}
+
+// `f0` leads to `last` through `size` levels. Each has a lock M, a lock K and a call NEXT.
+fn levels(size: Int, level: Str, last: Str) -> Text {
+  functions = List.filled_by(size, at => {
+    body = level.replace("M", "m{at}").replace("K", "k{at}").replace("NEXT", "f{at + 1}()")
+    "lock m{at}, k{at} fn f{at}() \{ {body} }"
+  })
+
+  "{functions.join(" ")} fn f{size}() \{ {last} }"
+}
+
+test "many locks that are each downgraded or shared don't multiply the sets" {
+  level = each(
+    `if ? { acquire M; downgrade M } else { acquire shared M } NEXT; release M`,
+    `if ? { with M { downgrade M; NEXT } } else { with shared M { NEXT } }`,
+    `with M { downgrade M; NEXT } with shared M { NEXT }`,
+    `with M { downgrade M; t = spawn NEXT; join t } with shared M { t = spawn NEXT; join t }`,
+  )
+
+  gated = `fn gated() { with gate { downgrade gate; f0() } with shared gate {} }`
+  (start, rings) = each(("f0", 1), ("gated", 0))
+  main = "fn main() \{ spawn {start}(); {start}() }"
+  expect counts_with_helpers(levels(24, level, "ab() ba()") + gated + main) == (rings, 0)
+}
+
+test "a ring may depend on which of many locks each of its members has downgraded" {
+  level = `
+    if ? { with M { downgrade M; with shared K { NEXT } } }
+    else { with shared M { with K { downgrade K; NEXT } } }
+    `
+  expect counts_with_helpers(levels(24, level, "ab() ba()") + `fn main() { spawn f0(); f0() }`)
+    == (1, 0)
+
+  all = List.filled_by(4, at => "acquire m{at}; downgrade m{at}; acquire k{at}; downgrade k{at}")
+  main = "fn main() \{ spawn f0(); {all.join(" ")} ba() }"
+  expect counts_with_helpers(levels(4, level, "ab()") + main) == (0, 0)
+}
+
+fn counts_with_helpers(source: Str) -> (Int, Int) {
+  counts(source + `fn ab() { with a { with b {} } } fn ba() { with b { with a {} } }`, small_effort)
+}

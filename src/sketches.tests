@@ -704,10 +704,13 @@ pub fn shift_from_seed(seed: Int) -> Sketch {
       body = writer.inside([:parameter(0), :parameter(1)], (edit _) => [])
     } else if function == 0 {
       if writer.rng.chance(0.4) { body = writer.work(writer.rng.below(seats), seats) }
-      for worker in 1..=seats { body.push(writer.put_call(Call { function: worker }, :detached)) }
+      for worker in 1..=seats {
+        body.push(writer.put_call(Call { function: worker }, :detached))
+      }
     } else if function <= seats and writer.rng.chance(0.3) {
       seat = function - 1
-      body = writer.either((edit one) => one.work(seat, seats), (edit other) => other.work(seat, seats))
+      body =
+        writer.either((edit one) => one.work(seat, seats), (edit other) => other.work(seat, seats))
     } else if function <= seats {
       body = writer.work(function - 1, seats)
     }
@@ -738,7 +741,10 @@ fn Writer.work(edit self, seat: Int, seats: Int) -> List<Line> {
     }
   }
 
-  if has_partner { body.push(@put_call(seated((seat + 1) % seats, seats), :kept)) }
+  if has_partner {
+    body.push(@put_call(seated((seat + 1) % seats, seats), :kept))
+  }
+
   if not is_early { body.push(@put_call(seated(seat, seats), :called)) }
   if is_early or has_partner { body.push(@put("join t0", :join(0))) }
   for at, line in reverse openings { body = [@close(line, :holding(:global(locks[at]), body))] }

@@ -98,7 +98,7 @@ fn is_out_of_reach(held: LockSet, outer: LockSet) -> Bool {
 pub fn Wait.withheld(self, analysis: Analysis) -> List<Resource> {
   claim every resource in result { can_withhold(self, resource) }
 
-  var resources = @held.locks().map(lock => {
+  var resources = @held.locks().filter(lock => lock < lock_set.first_token).map(lock => {
     Resource.hold(lock, if @held.shared.has(lock) { :shared } else { :exclusive })
   })
 
@@ -115,7 +115,9 @@ pub spec fn can_withhold(wait: Wait, resource: Resource) -> Bool {
 }
 
 // The report tells two waits with the same key apart only by their threads and calls.
-pub fn Wait.key(self) -> (SiteId, Resource, LockSet) { (@site, @wants.as_shown(), @held) }
+pub fn Wait.key(self) -> (SiteId, Resource, LockSet) {
+  (@site, @wants.as_shown(), @held.as_shown())
+}
 
 // The claims use these in place of the code's own helpers, so that one slip can't change both.
 pub spec fn has_lock(wait: Wait, lock: LockId) -> Bool {

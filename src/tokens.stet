@@ -1,0 +1,78 @@
+// Tells a downgraded hold from one that began shared, which matters for rings alone.
+//
+// Whoever takes a lock exclusively gets its token too, and keeps that through a downgrade. A token
+// is an exclusive hold of a lock that no statement names, so all that goes for locks keeps two
+// holds of it apart, and lets threads share one.
+import bitset { BitSet }
+import ./lock_set { LockSet, first_token }
+import ./program { LockId, Program }
+import ./syntax { Mode }
+
+pub fn token_of(lock: LockId) -> LockId { first_token + lock }
+
+// The lock that a token goes with, or else the lock itself.
+pub fn owner(lock: LockId) -> LockId { lock % first_token }
+
+pub type Tokens {
+  downgraded: BitSet = BitSet(),  // The locks that have a token.
+  mixed: BitSet = BitSet(),       // Those of them that are also taken shared.
+}
+
+pub fn Tokens.for_no_lock() -> Tokens { Tokens {} }
+
+pub fn Tokens.new(code: Program) -> Tokens {
+  var tokens = Tokens {}
+  for function in code.functions {
+    for node in function.nodes {
+      if node.action is :downgrade(lock) { tokens.downgraded.add(lock) }
+      if node.action is :acquire(lock, :shared) { tokens.mixed.add(lock) }
+    }
+  }
+
+  tokens.mixed.retain_all(tokens.downgraded)
+  tokens
+}
+
+pub fn Tokens.is_empty(self) -> Bool { @downgraded.is_empty() }
+
+pub fn Tokens.after_taking(self, held: LockSet, lock: LockId, mode: Mode) -> LockSet {
+  after = held.plus(lock, mode)
+  if mode is :exclusive and @downgraded.has(lock) {
+    after.plus(token_of(lock), mode)
+  } else {
+    after
+  }
+}
+
+pub fn Tokens.after_releasing(self, held: LockSet, lock: LockId) -> LockSet {
+  if @downgraded.has(lock) { held.minus(lock).minus(token_of(lock)) } else { held.minus(lock) }
+}
+
+// Whether two sets can differ in just their tokens, which makes them variants.
+pub fn Tokens.has_variants(self) -> Bool { not @mixed.is_empty() }
+
+// With n locks that may each be downgraded or shared, one set has 2^n variants. So past the first
+// few, a variant keeps only the tokens that all the others have. Those may dwindle one by one, so
+// in the end it keeps none that can vary. That comes sooner for a large set.
+const max_exact_variants = 16
+const max_variants = 48
+const max_locks_in_variants = 4000
+
+// Returns the set to take in place of a new one, given the variants of it that its place has.
+pub fn Tokens.limited(self, held: LockSet, variants: [LockSet]) -> LockSet {
+  // Dropping a token can only let more threads in, so it never hides a deadlock.
+  claim every lock: LockId {
+    every mode: Mode {
+      (if result.has_as(lock, mode) { held.has_as(lock, mode) })
+        and if lock < first_token and held.has_as(lock, mode) { result.has_as(lock, mode) }
+    }
+  }
+
+  is_full = variants.size >= max_variants or variants.size * held.size() >= max_locks_in_variants
+  if variants.size < max_exact_variants and not is_full { return held }
+  held.filter(lock => {
+    lock < first_token
+      or not @mixed.has(owner(lock))
+      or (not is_full and variants.all(variant => variant.has(lock)))
+  })
+}
