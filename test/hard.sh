@@ -36,6 +36,22 @@ awk 'BEGIN { for (i = 0; i < 55; i++) { c = "with z {}"; k = i - i % 5 + 5
 expect_exit 1 layers.par
 expect_line out '^0 races, 5 lock cycles, 0 lock misuses, 25 undecided$'
 
+# Two jobs that a gate keeps apart, whose threads can each run under any of 2^$1 sets of locks.
+gates() {
+  awk -v n="$1" 'BEGIN { print "lock gate, a, b fn two(lock p, lock q) { with p { with q { } } }"
+    for (i = 0; i < n; i++) { c = "f" i + 1 "()"
+      print "lock g" i " fn f" i "() { if ? { with g" i " { t = spawn " c " join t } } else { " c " } }" }
+    print "fn f" n "() { t = spawn two(a, b) join t t = spawn two(b, a) join t }"
+    print "fn job() { with gate { f0() } } fn main() { spawn job() job() }" }' > gates.par
+}
+
+gates 11
+expect_exit 0 gates.par
+for size in 13 14; do
+  gates $size
+  expect_refusal gates.par
+done
+
 # These take a second or two, and are still answered.
 chain 13 'x += 1'
 expect_exit 1 sets.par
