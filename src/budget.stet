@@ -12,6 +12,14 @@ pub data TooHard {}
 // The effort ran out on the sets of locks, and this function has the most.
 pub data TooManySets { function: Text, are_arguments: Bool = false }
 
+// For work that's only counted.
+pub fn Effort.unlimited() -> Effort { Effort { left: unlimited_steps } }
+
+const unlimited_steps = 1 << 56
+
+// What an unlimited Effort has spent.
+pub fn Effort.used(self) -> Size { unlimited_steps - @left }
+
 // Work that can't be paid for uses up what's left, since it may have been done already.
 pub fn Effort.spend(edit self, steps: Size) {
   if steps > @left {
@@ -21,6 +29,9 @@ pub fn Effort.spend(edit self, steps: Size) {
 
   @left -= steps
 }
+
+// Pays for work that's been done. If that uses up the effort, the next `spend` fails.
+pub fn Effort.charge(edit self, steps: Int) { @left = max(@left - steps, 0) }
 
 // Gives each of `count` jobs a share in turn, and takes back what it doesn't spend. Half of the
 // effort is reserved for them equally, so no job can starve another. Each may also use a quarter of

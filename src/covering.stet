@@ -38,13 +38,19 @@ fn Cover.decide_in_order(edit self, edit effort: Effort) {
   for id in copy @search.starts { @decide(id, edit effort) }
 }
 
-// This is more than comparing two waits costs, since the search has had all of its effort by then.
-const pair_steps = 8
+// The pairs get less effort, and pay more for a comparison, since the search has had all of its own
+// by then.
+const pair_effort = budget.max_steps / 2
+const pair_steps = 4
+
+// What taking up one pair may cost for free, and more for each edge that leaves the same resource.
+const free_steps_for_pair = 10_000
+const free_steps_for_edge = 20
 
 // Finds the rings of two through the open edges. They're never left undecided, so this fails if
 // statements wait with too many sets of locks. Each one's first set is free.
 fn Cover.find_pairs(edit self) {
-  var effort = Effort { left: budget.max_steps }, tried = Set<(SiteId, Size, Size)>()
+  var effort = Effort { left: pair_effort }, tried = Set<(SiteId, Size, Size)>()
   by_ends = List<EdgeId>
     .filled_by(@search.edges.size, id => id)
     .group_by(id => (@search.edges[id].source, @search.edges[id].target))
@@ -52,23 +58,25 @@ fn Cover.find_pairs(edit self) {
   for id in copy @search.starts {
     if not @is_open(id) { continue }
     ways_back = by_ends.get(@search.ends_of_way_back(id)) else continue
-    partner = ways_back.find_where(other => @search.is_pair(id, other))
     edge = @search.edges[id]
+    var meter = Effort.unlimited()
+    partner = ways_back.find_where(other => @search.is_pair(id, other, edit meter))
     if not tried.add((@search.wait_of(id).site, edge.source, edge.target)) {
-      effort.spend(pair_steps * (partner else ways_back.size))
+      effort.spend(pair_steps * (partner else ways_back.size) + meter.used())
     }
 
-    at = partner else continue
-
     // A pair is the shortest ring there can be, so it's the first that's tried.
-    var unlimited = Effort { left: Int.max_value() }
-    @decide(id, edit unlimited, avoided: ways_back[..at])
+    at = partner else continue
+    before = effort.left
+    effort.left += free_steps_for_pair + free_steps_for_edge * @search.leaving[edge.target].size
+    @decide(id, edit effort, avoided: ways_back[..at])
+    effort.left = min(effort.left, before)
   }
 }
 
-fn Search.is_pair(self, id: EdgeId, other: EdgeId) -> Bool {
+fn Search.is_pair(self, id: EdgeId, other: EdgeId, edit effort: Effort) -> Bool {
   not @ruled_out.has(other)
-    and can_coincide(@wait_of(id), @wait_of(other))
+    and can_coincide(@wait_of(id), @wait_of(other), edit effort)
     and @has_right_child(id, other)
 }
 

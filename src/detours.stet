@@ -30,7 +30,7 @@ fn Search.detoured(
   }
 
   effort.spend(choices.dropped.size)
-  var longer = List<List<EdgeId>>(), roles = cycle.map(id => @role(id))
+  var longer = List<List<EdgeId>>(), roles = cycle.map(id => @role(id, edit effort))
   for at, id in cycle {
     if not @may_repeat(id) { continue }
     found = @detours_from(@edges[id].withholds.number(analysis.code), choices, edit effort)
@@ -75,12 +75,12 @@ fn Search.ring_among(
   for at in 0..max_detoured_cycles {
     cycle = copy try cycles.get(at)
     members = cycle.map(id => @member(id))
-    effort.spend(member_steps * cycle.size)
+    effort.spend(@cost_of_members(cycle))
     if first_clash(members, edit effort) is not none or first_crowd(members) is not none {
       continue
     }
 
-    lineup = lineups.find_lineup(analysis, cycle.map(id => @role(id)), edit effort)
+    lineup = lineups.find_lineup(analysis, cycle.map(id => @role(id, edit effort)), edit effort)
     if lineup is not none { return Ring { members, lineup } }
     for longer in @detoured(cycle, analysis, edit effort) { cycles.push_unique(longer) }
   }

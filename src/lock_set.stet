@@ -1,4 +1,5 @@
 // The locks that one thread holds at one moment, each in its mode.
+import ./budget { Effort }
 import ./program { LockId }
 import ./syntax { Mode }
 
@@ -119,6 +120,43 @@ pub inline fn LockSet.excludes(self, other: LockSet) -> Bool {
   claim if @exclusive.is_empty() and other.exclusive.is_empty() { not result }
 
   @exclusive.any(lock => other.has(lock)) or @shared.any(lock => other.exclusive.has(lock))
+}
+
+// The same, but pays for the locks that it looks at, beyond a step's worth.
+pub inline fn LockSet.excludes_at_cost(self, other: LockSet, edit effort: Effort) -> Bool {
+  claim result == any lock: LockId { separates(lock, self, other) }
+
+  if @exclusive.find_where(lock => other.has(lock)) is some(at) {
+    if at > 0 { effort.charge(cost_of_seeking(at, other)) }
+    return true
+  }
+
+  if @size() > 2 { effort.charge(cost_of_seeking(@size(), other)) }
+  @shared.any(lock => other.exclusive.has(lock))
+}
+
+fn cost_of_seeking(count: Int, set: LockSet) -> Int { count * (8 + set.size()) / 32 }
+
+// The first 64 locks of a set, as bits. A list of these can be compared without going to the heap.
+pub type Digest { exclusive: u64, all: u64 }
+
+pub fn LockSet.digest(self) -> Digest {
+  exclusive = bits_of(@exclusive)
+  Digest { exclusive, all: exclusive | bits_of(@shared) }
+}
+
+fn bits_of(locks: [LockId]) -> u64 {
+  var bits: u64 = 0
+  for lock in locks {
+    if lock < 64 { bits |= u64(1) << lock }
+  }
+
+  bits
+}
+
+// If this is true, then one set excludes the other.
+pub fn Digest.excludes(self, other: Digest) -> Bool {
+  ((@exclusive & other.all) | (@all & other.exclusive)) != 0
 }
 
 // Whether the other has each of these locks in the same mode.

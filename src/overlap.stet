@@ -5,7 +5,7 @@
 // covers a spawn in a loop or a recursion like any other.
 import bitset { BitSet }
 import graph { Graph }
-import ./budget { TooManySets }
+import ./budget { Effort, TooManySets }
 import ./holding { Context, ContextId, Downgrade, Link, Point }
 import ./lock_set { LockSet }
 import ./program { Frame, HandleId, LockId, Program, ThreadId }
@@ -28,6 +28,22 @@ pub fn Timing.overlaps(self, other: Timing) -> Bool {
 
   @beside.has_any(other.under) or other.beside.has_any(@under)
 }
+
+// The same, but pays for the threads that it looks at, if that's more than a step's worth.
+pub inline fn Timing.overlaps_at_cost(self, other: Timing, edit effort: Effort) -> Bool {
+  claim result == @overlaps(other)
+
+  if @overlaps(other) { return true }
+  words = min(@beside.key().size, other.under.key().size)
+    + min(@under.key().size, other.beside.key().size)
+  effort.charge(words / words_per_step)
+  false
+}
+
+// How much of a set of threads one step can go through.
+pub const words_per_step = 16
+
+pub fn Timing.words(self) -> Int { @beside.key().size + @under.key().size }
 
 // Whether this has all of the other's threads, and so overlaps whatever that does.
 pub spec fn Timing.covers(self, other: Timing) -> Bool {

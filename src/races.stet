@@ -35,6 +35,12 @@ pub fn is_race(a: Usage, b: Usage) -> Bool {
   not a.held.excludes(b.held) and is_conflict(a, b)
 }
 
+fn is_race_at_cost(a: Usage, b: Usage, edit effort: Effort) -> Bool {
+  claim result == is_race(a, b)
+
+  not a.held.excludes_at_cost(b.held, edit effort) and is_conflict(a, b)
+}
+
 // The races on one variable, by their two statements, with the earlier first.
 type Races = Map<(SiteId, SiteId), Race>
 
@@ -189,17 +195,20 @@ fn races_by_sites(usages: [Usage], edit effort: Effort) -> Races {
   is_repeat = gathering.find_repeats(usages)
   effort.spend(is_repeat.count(each => each).pow(2) / 2)
   for at in 0..usages.size {
+    var meter = Effort.unlimited()
     for other in at..usages.size {
       invariant every i in 0..at { has_races_of(races, usages, i, usages.size) }
       invariant has_races_of(races, usages, at, other)
 
-      if not is_race(usages[at], usages[other]) { continue }
+      if not is_race_at_cost(usages[at], usages[other], edit meter) { continue }
       if is_repeat[at] or is_repeat[other] {
         effort.spend(usages[at].points.size * usages[other].points.size)
       }
 
       add_races(edit races, usages[at], usages[other])
     }
+
+    if is_repeat[at] { effort.spend(meter.used()) }
   }
 
   races

@@ -13,7 +13,7 @@ import ./headcount { Count, Headcount }
 import ./holding { ContextId }
 import ./holds
 import ./lineups { Role }
-import ./lock_set { separates }
+import ./lock_set { Digest, separates }
 import ./overlap { Analysis }
 import ./program { LockId, Program, Stack }
 import ./syntax { SiteId }
@@ -87,6 +87,7 @@ type EdgeId = Size
 
 type Search {
   waits: List<Wait>,
+  digests: List<Digest>,  // Of what each wait holds. These settle most comparisons.
   edges: List<Edge>,
   starts: List<EdgeId>,  // The edges apart from the copies, with those from holds first.
   lock_count: Size,
@@ -234,6 +235,7 @@ fn Search.new(analysis: Analysis) -> Search {
   var leaving = List.filled(2 * resource_count, List<EdgeId>())
   for id, edge in edges { leaving[edge.source].push(id) }
   Search {
+    digests: all_waits.map(wait => wait.held.digest()),
     waits: all_waits,
     edges,
     starts,
@@ -308,7 +310,7 @@ fn Search.ring_through(
     )
     if @longest[@edges[start].source] is some(most) and cycle.size > most { continue }
     members = cycle.map(id => @member(id))
-    effort.spend(member_steps * cycle.size)
+    effort.spend(@cost_of_members(cycle))
     if first_clash(members, edit effort) is some(clash) {
       untried.push(choices.without([cycle[clash]]))
       untried.push(Choices { ..choices, kept: choices.kept + [cycle[clash]] })
@@ -324,10 +326,10 @@ fn Search.ring_through(
     }
 
     if cycle.size == 2 and @has_right_child(cycle[0], cycle[1]) {
-      return @with_seat(Ring { members }, cycle, analysis)
+      return @with_seat(Ring { members }, cycle, analysis, edit effort)
     }
 
-    lineup = lineups.find_lineup(analysis, cycle.map(id => @role(id)), edit effort)
+    lineup = lineups.find_lineup(analysis, cycle.map(id => @role(id, edit effort)), edit effort)
     if lineup is not none { return Ring { members, lineup } }
 
     longer = @detoured(cycle, analysis, edit effort)
@@ -341,8 +343,9 @@ fn Search.ring_through(
     for id in cycle {
       if id == start or rest.needed.has(id) { continue }
       effort.spend(rest.dropped.size + rest.needed.size)
-      untried.push(rest.without(@lookalikes(id)))
-      rest.needed.extend(@lookalikes(id))
+      alike = @lookalikes(id, edit effort)
+      untried.push(rest.without(alike))
+      rest.needed.extend(alike)
     }
   }
 
@@ -365,9 +368,10 @@ fn Choices.without(self, ids: [EdgeId]) -> Choices {
 }
 
 // The report doesn't tell an edge from its lookalikes, so any of them can be the member.
-fn Search.role(self, id: EdgeId) -> Role {
+fn Search.role(self, id: EdgeId, edit effort: Effort) -> Role {
   Role {
-    spots: @lookalikes(id).map(each => (@wait_of(each).point, copy @wait_of(each).held)),
+    spots: @lookalikes(id, edit effort)
+      .map(each => (@wait_of(each).point, copy @wait_of(each).held)),
     thread: if @edges[id].withholds is :end_of(thread) { thread } else { none },
   }
 }
@@ -423,13 +427,19 @@ spec fn holds_apart(members: [Member]) -> Bool {
 }
 
 // Works out which of a ring's two members may be shown in the first thread.
-fn Search.with_seat(self, take ring: Ring, cycle: [EdgeId], analysis: Analysis) -> Ring {
+fn Search.with_seat(
+  self,
+  take ring: Ring,
+  cycle: [EdgeId],
+  analysis: Analysis,
+  edit effort: Effort,
+) -> Ring {
   proved require @is_closed(cycle) and cycle.size == 2
 
   for at in 0..cycle.size {
-    seated = @seating(cycle, at, analysis) else continue
+    seated = @seating(cycle, at, analysis, edit effort) else continue
     for later in at + 1..cycle.size {
-      if @seating(cycle, later, analysis) is not none { return seated }
+      if @seating(cycle, later, analysis, edit effort) is not none { return seated }
     }
 
     return Ring { ..ring, seat: :open_to(at) }
@@ -440,12 +450,19 @@ fn Search.with_seat(self, take ring: Ring, cycle: [EdgeId], analysis: Analysis) 
 
 // Returns a ring that reads like this cycle and has one member in the first thread, if it finds
 // one.
-fn Search.seating(self, cycle: [EdgeId], at: Size, analysis: Analysis) -> Ring? {
+fn Search.seating(
+  self,
+  cycle: [EdgeId],
+  at: Size,
+  analysis: Analysis,
+  edit effort: Effort,
+) -> Ring? {
   proved require @is_closed(cycle) and cycle.size == 2
 
   if @edges[cycle[at]].withholds is :end_of(_) { return none }
-  for id in @lookalikes(cycle[at]) {
+  for id in @lookalikes(cycle[at], edit effort) {
     timing = analysis.first_thread_timing(@wait_of(id).point, @wait_of(id).held) else continue
+    effort.spend(@cost_of_members(cycle))
     var seated = @member(id)
     seated.wait.timing = timing
 
@@ -458,14 +475,15 @@ fn Search.seating(self, cycle: [EdgeId], at: Size, analysis: Analysis) -> Ring? 
         if position == at {
           seated
         } else {
-          twin = @lookalikes(edge).first_where(each => can_coincide(seated.wait, @wait_of(each)))
+          twin = @lookalikes(edge, edit effort)
+            .first_where(each => can_coincide(seated.wait, @wait_of(each), edit effort))
           @member(twin else break)
         }
       )
     }
 
     if members.size == cycle.size
-        and can_coincide(members[0].wait, members[1].wait)
+        and can_coincide(members[0].wait, members[1].wait, edit effort)
         and first_crowd(members) is none {
       return Ring { members, seat: :taken_by(at) }
     }
@@ -484,7 +502,7 @@ spec fn Search.is_like(self, member: Member, id: Int) -> Bool {
 }
 
 // An edge, and then the others that the report tells from it only by their threads and calls.
-fn Search.lookalikes(self, id: EdgeId) -> List<EdgeId> {
+fn Search.lookalikes(self, id: EdgeId, edit effort: Effort) -> List<EdgeId> {
   claim every other in result {
     other < @edges.size
       and @edges[other].withholds == @edges[id].withholds
@@ -496,6 +514,7 @@ fn Search.lookalikes(self, id: EdgeId) -> List<EdgeId> {
   first = by_site.partition_point(other => @wait_of(other).site < wait.site)
   end = by_site.partition_point(other => @wait_of(other).site <= wait.site)
   shown = wait.held.as_shown()
+  effort.charge(end - first)
   [id] + by_site[first..end].filter(other => {
     other != id and @wait_of(other).wants == wait.wants and @wait_of(other).held.reads_as(shown)
   })
@@ -515,18 +534,19 @@ fn Search.from_a_lock(self, cycle: [EdgeId]) -> List<EdgeId> {
 fn first_clash(members: [Member], edit effort: Effort) -> Size? {
   claim if succeeds and result is none {
     every j in 0..members.size {
-      every i in 0..j { can_coincide(members[i].wait, members[j].wait) }
+      every i in 0..j { waits.are_compatible(members[i].wait, members[j].wait) }
     }
   }
 
   // A clash that isn't real would lose a deadlock.
   claim if succeeds and result is some(i) {
-    any j in i + 1..members.size { not can_coincide(members[i].wait, members[j].wait) }
+    any j in i + 1..members.size { not waits.are_compatible(members[i].wait, members[j].wait) }
   }
 
   for j, later in members {
     effort.spend(j)
-    if members[..j].find_where(earlier => not can_coincide(earlier.wait, later.wait)) is some(i) {
+    if members[..j].find_where(earlier => not can_coincide(earlier.wait, later.wait, edit effort))
+        is some(i) {
       return i
     }
   }
@@ -618,10 +638,16 @@ fn Search.is_allowed(self, id: EdgeId, choices: Choices, edit effort: Effort) ->
   if @ruled_out.has(id) or choices.dropped.has(id) { return false }
   for kept in choices.kept {
     effort.spend(1)
-    if kept != id and not can_coincide(@wait_of(kept), @wait_of(id)) { return false }
+    if kept == id { continue }
+    if @digests[@edges[kept].wait].excludes(@digests[@edges[id].wait]) { return false }
+    if not can_coincide(@wait_of(kept), @wait_of(id), edit effort) { return false }
   }
 
   true
+}
+
+fn Search.cost_of_members(self, cycle: [EdgeId]) -> Size {
+  cycle.sum(id => member_steps + 4 * @wait_of(id).bulk())
 }
 
 fn Search.wait_of(self, id: EdgeId) -> read Wait { @waits[@edges[id].wait] }

@@ -2,6 +2,7 @@
 //
 // Not just any chain will do. A helper may be called safely before the threads start and unsafely
 // afterwards, and only the second call explains a race.
+import ./budget { Effort }
 import ./holding { ContextId, Hop, Link, Point }
 import ./overlap { Analysis }
 import ./program { Frame, Stack, ThreadId }
@@ -55,7 +56,7 @@ pub fn Tracer.ring_stacks(edit self, ring: Ring) -> List<Stack> {
 }
 
 fn Tracer.first_thread_beside(edit self, wait: Wait, other: Wait) -> Stack {
-  thread = waits.thread_between(wait, other) else panic("nothing leads to the first thread")
+  thread = thread_between_waits(wait, other) else panic("nothing leads to the first thread")
   is_own = @analysis.running_at(wait.point).has(thread)
   @stack_for(wait.point.context, if is_own { :first } else { :first_beside(thread) })
 }
@@ -77,7 +78,7 @@ fn Tracer.spawned_stack(edit self, wait: Wait, witness: Wait, shown: Set<ThreadI
 
 // Stacks with which two waits that can coincide do so.
 fn Tracer.meeting_of(edit self, a: Wait, b: Wait) -> (Stack, Stack) {
-  @meeting_by(a.point, b.point, waits.thread_between(a, b), waits.thread_between(b, a))
+  @meeting_by(a.point, b.point, thread_between_waits(a, b), thread_between_waits(b, a))
 }
 
 fn Tracer.meeting_by(
@@ -93,6 +94,12 @@ fn Tracer.meeting_by(
 
   thread = beside_b else panic("the points overlap")
   (@stack_for(a.context, :under(thread)), @beside(b, thread))
+}
+
+// This is only done for what's printed, so it needs no limit.
+fn thread_between_waits(first: Wait, second: Wait) -> ThreadId? {
+  var unlimited = Effort.unlimited()
+  waits.thread_between(first, second, edit unlimited)
 }
 
 // A stack with which another thread may be running beside the wait, if it has such a stack.

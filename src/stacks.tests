@@ -1,4 +1,3 @@
-import ./budget { Effort }
 import ./gathering
 import ./races
 import ./samples { compile }

@@ -1,5 +1,6 @@
 // Lists the places where a thread may have to wait for another.
 import bitset { BitSet }
+import ./budget { Effort }
 import ./holding { Point }
 import ./lock_set { LockSet, separates }
 import ./overlap { Analysis, Sharers, Timing }
@@ -153,11 +154,14 @@ pub spec fn are_connected(a: Wait, b: Wait) -> Bool {
   any thread: Int { connects(thread, a, b) or connects(thread, b, a) }
 }
 
-// Whether two threads can be at these waits at once.
-pub fn can_coincide(a: Wait, b: Wait) -> Bool {
+pub spec fn are_compatible(a: Wait, b: Wait) -> Bool {
+  are_connected(a, b) and every lock: LockId { not separates(lock, a.held, b.held) }
+}
+
+// Whether two threads can be at these waits at once. The caller pays for the first step of this.
+pub inline fn can_coincide(a: Wait, b: Wait, edit effort: Effort) -> Bool {
   // Saying no too often would lose a deadlock, so this holds both ways.
-  claim result
-    == (are_connected(a, b) and every lock: LockId { not separates(lock, a.held, b.held) })
+  claim result == are_compatible(a, b)
 
   // Locks that the two only have shared never keep them apart.
   claim if every lock: LockId {
@@ -168,29 +172,35 @@ pub fn can_coincide(a: Wait, b: Wait) -> Bool {
     result == a.timing.overlaps(b.timing)
   }
 
-  not a.held.excludes(b.held) and a.timing.overlaps(b.timing) and can_share_holds(a, b)
+  not a.held.excludes_at_cost(b.held, edit effort)
+    and a.timing.overlaps_at_cost(b.timing, edit effort)
+    and (a.outer.size() + b.outer.size() == 0 or can_share_holds(a, b, edit effort))
 }
 
 // Whether each lock that one runs under, and that would keep the other out, can be by the same
 // hold.
-fn can_share_holds(a: Wait, b: Wait) -> Bool {
-  // This is the usual case, and the search spends most of its time here.
-  if a.outer.size() == 0 and b.outer.size() == 0 { return true }
+fn can_share_holds(a: Wait, b: Wait, edit effort: Effort) -> Bool {
+  effort.charge(2)
+  if not (a.outer.excludes_at_cost(b.held, edit effort)
+      or a.outer.excludes_at_cost(b.outer, edit effort)
+      or b.outer.excludes_at_cost(a.held, edit effort)) {
+    return true
+  }
 
-  not (a.outer.excludes(b.held) or a.outer.excludes(b.outer) or b.outer.excludes(a.held))
-    or thread_between(a, b) is not none
-    or thread_between(b, a) is not none
+  thread_between(a, b, edit effort) is not none or thread_between(b, a, edit effort) is not none
 }
 
 // A thread that may be running beside the first wait and lead to the second, in such a way that the
 // two have each of their common locks shared, or else by one hold.
-pub fn thread_between(first: Wait, second: Wait) -> ThreadId? {
+pub fn thread_between(first: Wait, second: Wait, edit effort: Effort) -> ThreadId? {
   claim if result is some(thread) { connects(thread, first, second) }
   claim every thread: Int {
     if connects(thread, first, second) { result is not none }
   }
 
   if not first.timing.beside.has_any(second.timing.under) { return none }
+  pass_steps = 1 + first.timing.beside.key().size / overlap.words_per_step
+  effort.charge(6 + 2 * pass_steps + (first.held.size() + first.outer.size()) / 2)
   var threads = copy first.timing.beside
   threads.retain_all(second.timing.under)
   locks = first.held.locks() + first.outer.locks()
@@ -203,8 +213,10 @@ pub fn thread_between(first: Wait, second: Wait) -> ThreadId? {
     }
 
     if not second.has(lock) { continue }
+    effort.charge(pass_steps)
     if first.has_exclusively(lock) != second.has_exclusively(lock) { return none }
     if first.has_exclusively(lock) { threads.retain_all(try first.sharers.by_lock.get(lock)) }
+    if threads.first_from(0) is none { return none }
   }
 
   threads.first_from(0)
@@ -276,6 +288,11 @@ pub fn can_all_share(waits: [Wait], lock: LockId) -> Bool {
 
 // Whether the waiting thread holds the lock or runs under it.
 fn Wait.has(self, lock: LockId) -> Bool { @held.has(lock) or @outer.has(lock) }
+
+// What it costs to copy a wait, beyond a step or two.
+pub fn Wait.bulk(self) -> Size {
+  (@held.size() + @outer.size() + @timing.words()) / overlap.words_per_step
+}
 
 pub fn Wait.has_exclusively(self, lock: LockId) -> Bool {
   @held.exclusive.has(lock) or @outer.exclusive.has(lock)
