@@ -43,6 +43,20 @@ awk 'BEGIN {
 }' > sets.par
 expect_refusal sets.par
 
+# Passed to threads, one for each pair of $size locks. The larger ones are stopped before they're all
+# in graphs.
+for size in 256 5000; do
+  awk -v n=$size 'BEGIN { print "fn move(lock p, lock q) { with p { } with q { } } fn from(lock p) {"
+    for (i = 0; i < n; i++) print "spawn move(p, m" i ")"
+    print "} fn main() { while ? {"
+    for (i = 0; i < n; i++) print "from(m" i ")"
+    print "} }"
+    for (i = 0; i < n; i++) print "lock m" i
+  }' > sets.par
+  expect_exit 4 sets.par
+  expect_line err '`move` is passed too many sets of locks and variables'
+done
+
 # Run under. The listings don't need those.
 awk 'BEGIN { n = 30
   for (i = 0; i < n; i++) {
