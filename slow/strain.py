@@ -2,7 +2,8 @@
 # Usage: slow/strain.py PROGRAM
 #
 # Runs a built racecheck on random programs that strain its limits, and names those that take too
-# long. Each may be answered or refused. It takes about ten minutes, and needs a quiet machine.
+# much time or memory. Each may be answered or refused. It takes about ten minutes, and needs a quiet
+# machine.
 import os
 import random
 import subprocess
@@ -11,6 +12,7 @@ import tempfile
 import time
 
 MAX_SECONDS = 15  # One program may use up several of the limits in turn.
+MAX_BYTES = 2 * 10**9
 
 
 def layers(seed):
@@ -66,6 +68,19 @@ def layers(seed):
     return "\n".join(lines + [f"fn main() {{ {main} }}"])
 
 
+def swarm(seed):
+    """A call or a thread for each pair of many locks."""
+    rng = random.Random(seed)
+    locks = [f"m{lock}" for lock in range(int(100 * 2 ** rng.uniform(0, 4)))]
+    start, end = rng.choice([("", ""), ("spawn", ""), ("t += spawn", "join t")])
+    body = rng.choice(["with p {} with q {}", "with p { with q {} }", "with p { let s = x }", "log()"])
+    lines = [f"shared x lock {', '.join(locks)} fn move(lock p, lock q) {{ {body} }}"]
+    lines += ["fn log() {"] + ["with m0 {}"] * rng.choice([1, 1000]) + ["}"]
+    lines += ["fn from(lock p) {"] + [f"{start} move(p, {lock})" for lock in locks] + [end, "}"]
+    lines += [f"fn main() {{ {rng.choice(['if', 'while'])} ? {{"]
+    return "\n".join(lines + [f"from({lock})" for lock in locks] + ["} }"])
+
+
 def fault_in(source):
     """Runs the tool, and returns what went wrong, if anything."""
     with tempfile.TemporaryFile("w+") as file:
@@ -75,15 +90,16 @@ def fault_in(source):
         command = ["timeout", str(2 * MAX_SECONDS), sys.argv[1], "-"]
         quiet = subprocess.DEVNULL
         tool = subprocess.Popen(command, stdin=file, stdout=quiet, stderr=quiet)
-        _, status, _ = os.wait4(tool.pid, 0)
+        _, status, usage = os.wait4(tool.pid, 0)
 
     seconds, code = time.monotonic() - start, os.waitstatus_to_exitcode(status)
-    if code not in (0, 1, 4) or seconds > MAX_SECONDS:
-        return f"exit code {code} after {seconds:.0f} s"
+    peak = usage.ru_maxrss * 1024
+    if code not in (0, 1, 4) or seconds > MAX_SECONDS or peak > MAX_BYTES:
+        return f"exit code {code} after {seconds:.0f} s and {peak / 1e9:.1f} GB"
 
 
 failures = 0
-for make, seeds in [(layers, 150)]:
+for make, seeds in [(swarm, 60), (layers, 150)]:
     for seed in range(seeds):
         if fault := fault_in(make(seed)):
             print(f"{make.__name__}({seed}): {fault}", flush=True)
