@@ -80,8 +80,9 @@
   unless the program is refused.
 - The combinations of locks and variables that a function is passed count as sets of locks. So do
   sets that differ only in their modes.
-- A refusal for too many sets of locks names the function that had the most. A refused program
-  prints no races, even if they're known and only the cycles met too many sets.
+- A refusal for too many sets of locks, or for memory, names the function that had the most sets at
+  one statement or the most combinations of arguments. A refused program prints no races, even if
+  they're known and only the cycles met too many sets.
 - A function that's never called is checked for mistakes in its names, but has no findings.
 - A local, a parameter or a handle can't have the name of a global. A handle is declared by the
   first `spawn` that names it, which has to come before its `join` in the source.

@@ -1,5 +1,6 @@
-// Limits the work that can take exponential time. It's counted in steps and never by the clock, so
-// a program always gets the same answer.
+// Limits the work that can take exponential time, and the memory that it keeps. Those are counted,
+// and never measured, so a program always gets the same answer.
+import bitset { BitSet }
 
 // What each kind of work may take. A step is weighed so that this lasts three seconds or a little
 // more, since a program that's quicker mustn't run out. slow/limits.sh checks that it isn't too
@@ -48,6 +49,27 @@ pub fn Effort.share_out(edit self, count: Size, run: fn(Size, edit Effort)) {
     @left += share.left
   }
 }
+
+// What all of the analyses may keep, between them. The counts are rough, so this is midway between
+// the 1 GB in which a program has to be answered and the 2 GB that the tool mustn't pass.
+pub const max_bytes = 1_400_000_000
+
+// The bytes that are left of that. Each analysis starts from what the ones that it needs have left.
+pub data Room { left: Int }
+
+// The count is negative for what's given back.
+pub fn Room.fill(edit self, bytes: Int) {
+  @left -= bytes
+  if @left < 0 { fail TooHard {} }
+}
+
+// For the last analysis in a line, which leaves no room to another.
+pub fn Room.must_fit(self, bytes: Int) {
+  if bytes > @left { fail TooHard {} }
+}
+
+// What a set keeps on the heap. That goes by its greatest number, however few it has.
+pub fn bytes_of(set: BitSet) -> Int { 8 * set.key().size }
 
 test "each job gets half of an equal share at least, and they spend no more than there is" (
   total: u32,

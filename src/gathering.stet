@@ -14,6 +14,9 @@ pub data Usage {
   points: Map<SiteId, Point> = Map(),  // One for each statement.
 }
 
+// Roughly what it takes to keep this, with its key or a copy of it.
+fn Usage.bytes(self) -> Int { 600 + 2 * (@held.bytes() + @timing.bytes()) }
+
 // One access, such as either side of a race.
 pub data Side { site: SiteId, point: Point, access: Access, held: LockSet }
 
@@ -65,16 +68,18 @@ pub spec fn Usage.is_genuine(self, analysis: Analysis) -> Bool {
 pub fn find_usages(analysis: Analysis) -> List<List<Usage>> {
   // No access is lost.
   claim every side: Side {
-    if is_made(side, analysis) {
+    if succeeds and is_made(side, analysis) {
       result.get(side.access.variable) is some(usages)
         and any usage in usages { usage.keeps(side, analysis) }
     }
   }
 
   // None is made up, or filed under another variable.
-  claim every variable, usages in result {
-    every usage in usages {
-      usage.access.variable == variable and usage.is_genuine(analysis)
+  claim if succeeds {
+    every variable, usages in result {
+      every usage in usages {
+        usage.access.variable == variable and usage.is_genuine(analysis)
+      }
     }
   }
 
@@ -148,12 +153,12 @@ spec fn are_genuine(groups: Groups, analysis: Analysis) -> Bool {
 }
 
 fn group_accesses(analysis: Analysis) -> Groups {
-  claim are_genuine(result, analysis)
+  claim if succeeds { are_genuine(result, analysis) }
   claim every side: Side {
-    if is_made(side, analysis) { is_kept(side, result, analysis) }
+    if succeeds and is_made(side, analysis) { is_kept(side, result, analysis) }
   }
 
-  var groups = Groups()
+  var groups = Groups(), bytes = 0
   for id, context in analysis.contexts {
     for node in 0..context.held.size {
       invariant every side: Side {
@@ -162,7 +167,10 @@ fn group_accesses(analysis: Analysis) -> Groups {
         }
       }
 
+      count = groups.size
       add_point(edit groups, analysis, Point { context: id, node })
+      for at in count..groups.size { bytes += groups.value_at(at).bytes() }
+      analysis.room.must_fit(bytes)
     }
   }
 

@@ -3,7 +3,7 @@
 // A function is analyzed once for each set of locks that it's entered with, which makes a context.
 // Paths aren't merged either: a node keeps each set that reaches it, unless that's redundant.
 import bitset { BitSet }
-import ./budget { Effort, TooManySets }
+import ./budget { Effort, Room, TooManySets }
 import ./lock_set { LockSet }
 import ./program { FunctionId, Node, NodeId, Program, ThreadId }
 import ./running { Running }
@@ -52,8 +52,14 @@ type Arrival { point: Point, held: LockSet }
 const context_steps = 400
 const arrival_steps = 15
 
+// Roughly what it takes to keep each of these, apart from its sets of locks.
+const context_bytes = 300
+const node_bytes = 30
+pub const link_bytes = 170
+
 type Solver {
   effort: Effort,
+  room: Room,
   contexts: List<Context> = [],
   ids: Map<(FunctionId, LockSet), ContextId> = Map(),
   pending: Heap<Arrival> = Heap(),
@@ -63,11 +69,16 @@ type Solver {
 }
 
 // Returns every context that a run can enter.
-pub fn find_contexts(code: Program, tokens: Tokens = Tokens.for_no_lock()) -> List<Context> {
+pub fn find_contexts(
+  code: Program,
+  edit room: Room,
+  tokens: Tokens = Tokens.for_no_lock(),
+) -> List<Context> {
   // A program isn't refused for its size, so one pass over it is free.
   one_pass = code.functions.sum(function => context_steps + 3 * arrival_steps * function.nodes.size)
-  var solver = Solver { effort: Effort { left: budget.max_steps + one_pass }, tokens }
+  var solver = Solver { effort: Effort { left: budget.max_steps + one_pass }, room, tokens }
   solver.solve(code) catch _ { fail too_many_sets(code, solver.contexts) }
+  room = solver.room
   solver.contexts
 }
 
@@ -78,12 +89,31 @@ pub fn too_many_sets(code: Program, contexts: [Context]) -> TooManySets {
     for node, sets in context.held { counts[context.function][node] += sets.size }
   }
 
-  worst = counts.find_max_by(by_node => by_node.max() else 0) else panic("there's a main")
+  blame(code, counts.map(by_node => by_node.max() else 0))
+}
+
+// Takes how many sets each of the graphs has. A function has a graph for each combination of its
+// arguments, and those count as sets too.
+pub fn blame(code: Program, counts: [Int]) -> TooManySets {
+  var graphs = Map<Text, Int>()
+  for function in code.functions { graphs.increment(function.source_name()) }
+  most = graphs.entry_list().max_by(each => each.value) else panic("there's a main")
+  worst = counts.find_max_by(count => count) else panic("there's a main")
+  if most.value > max(counts[worst], 1) {
+    return TooManySets { function: most.key, are_arguments: true }
+  }
+
   TooManySets { function: code.functions[worst].name }
 }
 
+// Roughly what it takes to keep a context, apart from its links.
+pub fn Context.bytes(self) -> Int {
+  context_bytes + @held.sum(sets => node_bytes + sets.sum(set => set.bytes()))
+}
+
 // Calls `visit` for each node that a run can reach, with the sets of locks that may be held there.
-pub fn each_point(code: Program, contexts: [Context], visit: fn(Point, Node, [LockSet])) {
+pub fn each_point<E>(code: Program, contexts: [Context], visit: fn(Point, Node, [LockSet]) fails E)
+    fails E {
   for id, context in contexts {
     for node, sets in context.held {
       if sets.is_empty() { continue }
@@ -110,7 +140,10 @@ fn is_sooner(a: Arrival, b: Arrival) -> Bool {
 
 fn Solver.solve(edit self, code: Program) {
   _ = @enter(code, code.threads[program.main_thread], LockSet())
-  while @pending.pop(is_sooner) is some(arrival) { @visit(code, arrival.point, arrival.held) }
+  while @pending.pop(is_sooner) is some(arrival) {
+    @room.fill(-arrival.held.bytes())
+    @visit(code, arrival.point, arrival.held)
+  }
 }
 
 fn Solver.visit(edit self, code: Program, point: Point, held: LockSet) {
@@ -126,6 +159,7 @@ fn Solver.visit(edit self, code: Program, point: Point, held: LockSet) {
   edit known = @contexts[point.context].held[point.node]
   is_first = known.is_empty()
   known.push(held)
+  @room.fill(held.bytes())
 
   match @node_at(code, point).action {
     :step(_) | :join(_) | :forget(_) => @go_on(code, point, held)
@@ -137,6 +171,7 @@ fn Solver.visit(edit self, code: Program, point: Point, held: LockSet) {
     :downgrade(lock) => @go_on(code, point, held.downgraded(lock))
     :call(function) => {
       callee = @enter(code, function, held)
+      @room.fill(link_bytes)
       @contexts[callee].links.push(Link { source: point, starts: none })
       exits = @contexts[callee].held.last() else panic("every function has an exit")
       for after in copy exits { @go_on(code, point, after) }
@@ -144,6 +179,7 @@ fn Solver.visit(edit self, code: Program, point: Point, held: LockSet) {
     :spawn(thread, _) => {
       if is_first {
         child = @enter(code, code.threads[thread], LockSet())
+        @room.fill(link_bytes)
         @contexts[child].links.push(Link { source: point, starts: thread })
       }
 
@@ -165,6 +201,7 @@ fn Solver.enter(edit self, code: Program, function: FunctionId, held: LockSet) -
   }
 
   @effort.spend(context_steps + code.functions[function].nodes.size)
+  @room.fill(context_bytes + held.bytes() + node_bytes * code.functions[function].nodes.size)
   context = @contexts.size
   @ids[(function, held)] = context
   @contexts.push(Context {
@@ -173,7 +210,7 @@ fn Solver.enter(edit self, code: Program, function: FunctionId, held: LockSet) -
     held: List.filled(code.functions[function].nodes.size, []),
   })
 
-  @pending.push(Arrival { point: Point { context, node: program.entry }, held }, is_sooner)
+  @arrive(Point { context, node: program.entry }, held)
   context
 }
 
@@ -181,8 +218,13 @@ fn Solver.go_on(edit self, code: Program, point: Point, held: LockSet) {
   @contexts[point.context].passable.add(point.node)
   for node in @node_at(code, point).next {
     @effort.spend(arrival_steps + held.size())
-    @pending.push(Arrival { point: Point { ..point, node }, held }, is_sooner)
+    @arrive(Point { ..point, node }, held)
   }
+}
+
+fn Solver.arrive(edit self, point: Point, held: LockSet) {
+  @room.fill(held.bytes())
+  @pending.push(Arrival { point, held }, is_sooner)
 }
 
 fn Solver.node_at(self, code: Program, point: Point) -> read Node {

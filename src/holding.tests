@@ -4,7 +4,8 @@ import ./samples { compile }
 fn held_at_write(source: Str) -> List<Text> {
   code = compile(source)
   site = code.sites.find_where(each => each.text == "x = 1") else panic("there's no `x = 1`")
-  sets = held_by_site(code, find_contexts(code))[site]
+  var room = Room { left: budget.max_bytes }
+  sets = held_by_site(code, find_contexts(code, edit room))[site]
   names = sets.map(set => {
     set.exclusive.map(lock => copy code.locks[lock])
       + set.shared.map(lock => "({code.locks[lock]})")

@@ -12,7 +12,7 @@
 // the same, since they never keep each other out.
 import bitset { BitSet }
 import graph { Graph }
-import ./budget { Effort, TooManySets }
+import ./budget { Effort, Room, TooManySets }
 import ./downgrades { Downgrades }
 import ./holding { Context, ContextId, Link, Point }
 import ./lock_set { LockSet }
@@ -33,9 +33,12 @@ data Step { way: Way, source: ContextId }
 const link_steps = 100
 const set_steps = 20
 
+const step_bytes = 40
+
 type Splitter {
   analysis: read Analysis,
   effort: Effort,
+  room: Room,
   contested: Set<LockId>,
   escapes: Escapes,
   downgrades: Downgrades?,
@@ -55,7 +58,7 @@ type Splitter {
 
 // Returns an Analysis of just the contexts that lead to `goals`, split by the locks that their
 // threads run under, or none if they run under none.
-pub fn split(analysis: Analysis, goals: [ContextId]) -> Analysis? {
+pub fn split(analysis: Analysis, goals: [ContextId], room: Room) -> Analysis? {
   if goals.is_empty() { return none }
   contested = find_contested(analysis)
   if contested.is_empty() { return none }
@@ -67,6 +70,7 @@ pub fn split(analysis: Analysis, goals: [ContextId]) -> Analysis? {
   var splitter = Splitter {
     analysis,
     effort,
+    room,
     contested,
     escapes: find_escapes(analysis),
     downgrades: changes,
@@ -85,7 +89,7 @@ pub fn split(analysis: Analysis, goals: [ContextId]) -> Analysis? {
     Context { ..analysis.contexts[old_id], links: links.map(((_, link)) => link), outer }
   })
 
-  analysis.with_contexts(contexts, splitter.sharers)
+  analysis.with_contexts(contexts, splitter.sharers, splitter.room)
 }
 
 // The locks that are held at a spawn, that one thread may ask for while another has them, and that
@@ -172,6 +176,7 @@ fn cost_of_splitting(context: Context) -> Int {
 fn cost_of_copying(context: Context) -> Int { set_steps * context.held.sum(sets => sets.size) }
 
 fn Splitter.solve(edit self) {
+  @room.fill(@analysis.code.bytes())
   _ = @enter(holding.main_context, LockSet())
   while @pending.pop(is_sooner) is some(step) { @follow(step) }
 
@@ -198,8 +203,7 @@ fn Splitter.wait_count(self, old_id: ContextId) -> Int {
 fn Splitter.too_many_sets(self) -> TooManySets {
   var counts = List.filled(@analysis.code.functions.size, 0)
   for (old_id, _) in @ids.keys() { counts[@analysis.contexts[old_id].function] += 1 }
-  worst = counts.find_max_by(count => count) else panic("there's a main")
-  TooManySets { function: @analysis.code.functions[worst].name }
+  holding.blame(@analysis.code, counts)
 }
 
 fn Splitter.follow(edit self, step: Step) {
@@ -250,13 +254,20 @@ fn Splitter.new_aliases(edit self, under: LockSet) -> List<program.ThreadId> {
   if under.size() == 0 { return [] }
   (plain, sharer) = (@alias_count, @alias_count + 1)
   @alias_count += 2
-  for lock in under.exclusive { @sharers.by_lock.get_or_insert(lock, BitSet()).add(sharer) }
+  for lock in under.exclusive {
+    edit aliases = @sharers.by_lock.get_or_insert(lock, BitSet())
+    bytes = budget.bytes_of(aliases)
+    aliases.add(sharer)
+    @room.fill(budget.bytes_of(aliases) - bytes)
+  }
+
   for lock in under.shared { _ = @sharers.by_lock.get_or_insert(lock, BitSet()) }
   [plain, sharer]
 }
 
 fn Splitter.add(edit self, way: Way, take link: Link, outer: LockSet) {
   @effort.spend(link_steps)
+  @room.fill(2 * (holding.link_bytes + link.passes.bytes()))
   id = @enter(way.target, outer)
   @links[id].push((way.rank, link))
 }
@@ -264,6 +275,9 @@ fn Splitter.add(edit self, way: Way, take link: Link, outer: LockSet) {
 fn Splitter.enter(edit self, old_id: ContextId, outer: LockSet) -> ContextId {
   if @ids.get((old_id, outer)) is some(known) { return known }
   @effort.spend(cost_of_copying(@analysis.contexts[old_id]))
+  @room.fill(
+    @analysis.contexts[old_id].bytes() + 3 * outer.bytes() + step_bytes * @ways_out[old_id].size
+  )
   id = @links.size
   @ids[(old_id, outer)] = id
   @links.push([])

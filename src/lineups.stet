@@ -7,7 +7,7 @@
 // that the joining call has put in that handle, and not replaced.
 import bitset { BitSet }
 import graph { Graph }
-import ./budget { Effort, TooHard }
+import ./budget { Effort, Room, TooHard }
 import ./holding { ContextId, Hop, Point }
 import ./lock_set { LockSet }
 import ./overlap { Analysis }
@@ -29,8 +29,9 @@ pub type Tie =
 // Ten threads that can each be any of ten members make 252 Crews.
 const max_rivals = 300
 
-// What making a Crew costs, beside its bits. This also keeps their memory in bounds.
+// What making a Crew costs, beside its bits.
 const crew_steps = 50
+const crew_bytes = 250
 
 // The members that one call has brought to their waits, by itself or through other threads.
 data Crew {
@@ -94,6 +95,7 @@ type Solver {
   analysis: read Analysis,
   roles: [Role],
   effort: Effort,
+  room: Room,
   roles_at: Map<Point, List<(Size, LockSet)>> = Map(),  // With the holds that can clash.
   wanted: Set<(ContextId, Awaited)> = Set(),  // What the members can wait for in each context.
   loosely_tied: List<Size> = [],
@@ -106,7 +108,7 @@ type Solver {
 // Returns the threads and calls of members that are all there at once, or none if they never are.
 // The first thread is given to the earliest member that can have it.
 pub fn find_lineup(analysis: Analysis, roles: [Role], edit effort: Effort) -> List<Stack>? {
-  var solver = Solver { analysis, roles, effort }
+  var solver = Solver { analysis, roles, effort, room: analysis.room }
   solver.solve() catch too_hard {
     effort = solver.effort
     fail too_hard
@@ -373,6 +375,7 @@ fn Solver.stop(edit self, edit moves: Moves, take crew: Crew) {
 
 fn Solver.add(edit self, take crew: Crew) -> CrewId {
   @effort.spend(crew_steps + @roles.size / 64)
+  @room.fill(crew_bytes + crew.holds.bytes() + crew.taken.bytes() + budget.bytes_of(crew.placed))
   @crews.push(crew)
   @crews.size - 1
 }

@@ -2,7 +2,7 @@
 // listing can be far larger than its program.
 import ./holding
 import ./lock_set { LockSet }
-import ./overlap { Analysis, TimingKey }
+import ./overlap { Analysis, Timing, TimingKey }
 import ./program { LockId, Program }
 import ./syntax { Site, SiteId }
 
@@ -30,10 +30,7 @@ fn name_with_mode(code: Program, lock: LockId, sets: [LockSet]) -> Text {
 }
 
 // Has a row for each statement, with the lines that other threads may be running meanwhile.
-pub fn overlaps<E>(analysis: Analysis, add: fn([u8]) fails E) fails E {
-  code = analysis.code
-  timings = analysis.timing_by_site()
-
+pub fn overlaps<E>(code: Program, timings: [Timing], add: fn([u8]) fails E) fails E {
   // Most statements share their Timing with many others.
   var cache = Map<TimingKey, Text>(), cached_bytes = 0
   statement_table(code, "may overlap lines", add, site => {

@@ -29,6 +29,9 @@ pub spec fn LockSet.has_as(self, lock: LockId, mode: Mode) -> Bool {
 
 pub fn LockSet.size(self) -> Int { @exclusive.size + @shared.size }
 
+// Roughly what it takes to keep this set.
+pub fn LockSet.bytes(self) -> Int { 48 + 8 * @size() }
+
 // The locks of both modes, in order.
 pub fn LockSet.locks(self) -> List<LockId> {
   claim every lock: LockId { result.has(lock) == @has(lock) }

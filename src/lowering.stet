@@ -2,6 +2,7 @@
 //
 // A function gets a graph for each combination of locks and shared variables that it's passed, so
 // the analyses never meet a parameter.
+import bitset { BitSet }
 import ./budget { Effort, TooManySets }
 import ./parser { Mistake }
 import ./program { Access, Action, FunctionId, HandleId, LockId, Node, NodeId, Program, ThreadId }
@@ -68,18 +69,22 @@ pub fn lower(module: Module) -> Program {
 
   // Building one instance may ask for more.
   var functions = List<program.Function>(), effort = Effort { left: budget.max_steps }
-  var counts = List.filled(module.functions.size, 0)
+  var counts = List.filled(module.functions.size, 0), is_built = BitSet()
   while globals.instances.get(functions.size) is some(next) {
-    instance = copy next
+    (instance, known) = (copy next, globals.instances.size)
     nodes = build(module, instance, edit globals)
-    counts[instance.index] += 1
 
-    // A program isn't refused for its size, so each function's first graph is free.
-    if counts[instance.index] > 1 {
-      effort.spend(node_steps * nodes.size + argument_steps * instance.arguments.size) catch _ {
-        worst = counts.find_max_by(count => count) else panic("there's a main")
-        fail TooManySets { function: module.functions[worst].name.text, are_arguments: true }
-      }
+    // A program isn't refused for its size, so each function's first graph is free. The arguments
+    // are paid for at once, since one graph can ask for thousands of others.
+    var steps = if is_built.add(instance.index) { 0 } else { node_steps * nodes.size }
+    for asked in globals.instances[known..] {
+      counts[asked.index] += 1
+      if counts[asked.index] > 1 { steps += argument_steps * asked.arguments.size }
+    }
+
+    effort.spend(steps) catch _ {
+      worst = counts.find_max_by(count => count) else panic("there's a main")
+      fail TooManySets { function: module.functions[worst].name.text, are_arguments: true }
     }
 
     functions.push(program.Function { name: instance_name(module, instance), nodes })

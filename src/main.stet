@@ -62,7 +62,10 @@ fn excuse(crowded: TooManySets) -> Text {
 fn show(analysis: Analysis, view: View) -> u8 {
   match view {
     :locks => io.with_stdout(add => listings.locks(analysis, add))
-    :overlap => io.with_stdout(add => listings.overlaps(analysis, add))
+    :overlap => {
+      timings = analysis.timing_by_site()
+      io.with_stdout(add => listings.overlaps(analysis.code, timings, add))
+    }
     :report => {
       findings = report.examine(analysis)
       io.with_stdout(add => report.write(analysis, findings, add))

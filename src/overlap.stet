@@ -5,7 +5,7 @@
 // covers a spawn in a loop or a recursion like any other.
 import bitset { BitSet }
 import graph { Graph }
-import ./budget { Effort, TooManySets }
+import ./budget { Effort, Room, TooManySets }
 import ./holding { Context, ContextId, Downgrade, Link, Point }
 import ./lock_set { LockSet }
 import ./program { Frame, HandleId, LockId, Program, ThreadId }
@@ -43,7 +43,7 @@ pub inline fn Timing.overlaps_at_cost(self, other: Timing, edit effort: Effort) 
 // How much of a set of threads one step can go through.
 pub const words_per_step = 16
 
-pub fn Timing.words(self) -> Int { @beside.key().size + @under.key().size }
+pub fn Timing.bytes(self) -> Int { budget.bytes_of(@beside) + budget.bytes_of(@under) }
 
 // Whether this has all of the other's threads, and so overlaps whatever that does.
 pub spec fn Timing.covers(self, other: Timing) -> Bool {
@@ -75,6 +75,7 @@ pub type Analysis {
   pub readonly code: Program,
   pub readonly contexts: List<Context>,
   flows: Frozen<List<Flow>>,
+  pub readonly room: Room,  // What's left for the analyses that use this one.
   // These three are empty unless the contexts have been split by their outer locks.
   pub readonly sharers: Frozen<Sharers> = Frozen.of(Sharers {}),
   started: Map<Point, List<ThreadId>> = Map(),  // What a Timing calls the threads of each spawn.
@@ -88,10 +89,25 @@ pub type Analysis {
   beside_first: List<BitSet> = [],
 }
 
-pub fn analyze(take code: Program, tokens: Tokens = Tokens.for_no_lock()) -> Analysis {
-  contexts = holding.find_contexts(code, tokens)
-  flows = Frozen.of(running.find_flows(code, contexts))
-  with_timings(Analysis { code, contexts, flows })
+// A program isn't refused for its size, so each statement brings this much room of its own.
+const site_bytes = 1000
+
+pub fn analyze(take code: Program) -> Analysis {
+  room = Room { left: budget.max_bytes + site_bytes * code.sites.size }
+  analyze_in(room, code, Tokens.for_no_lock())
+}
+
+// Analyzes the same program again, with tokens in its sets of locks.
+pub fn Analysis.with_tokens(self, tokens: Tokens) -> Analysis { analyze_in(@room, @code, tokens) }
+
+fn analyze_in(take room: Room, take code: Program, tokens: Tokens) -> Analysis {
+  room.fill(code.bytes()) catch _ { fail holding.too_many_sets(code, []) }
+  contexts = holding.find_contexts(code, edit room, tokens)
+  flows = running.find_flows(code, contexts, edit room) catch _ {
+    fail holding.too_many_sets(code, contexts)
+  }
+
+  with_timings(Analysis { code, contexts, flows: Frozen.of(flows), room })
 }
 
 // Analyzes the same program again, with contexts that have been split by their outer locks.
@@ -99,6 +115,7 @@ pub fn Analysis.with_contexts(
   self,
   take contexts: List<Context>,
   take sharers: Sharers,
+  room: Room,
 ) -> Analysis {
   var started = Map<Point, List<ThreadId>>(), downgraded = Map<Point, List<Link>>()
   for context in contexts {
@@ -115,6 +132,7 @@ pub fn Analysis.with_contexts(
     code: @code,
     contexts,
     flows: @flows,
+    room,
     sharers: Frozen.of(sharers),
     started,
     downgraded,
@@ -122,18 +140,24 @@ pub fn Analysis.with_contexts(
 }
 
 fn with_timings(take analysis: Analysis) -> Analysis {
-  analysis.beside = analysis.spread(_ => true, link => analysis.beside_from(link))
-  analysis.under = analysis.spread(_ => true, link => analysis.under_from(link))
-  analysis.inside = analysis.spread(link => link.starts is none, started_by)
+  analysis.find_timings() catch _ { fail analysis.too_many_sets() }
+  analysis
+}
 
-  analysis.has_first =
-    analysis.leads_to(link => link.starts is none).reached([holding.main_context])
-  analysis.beside_first = analysis.spread(
-    link => analysis.brings_first(link),
-    link => if analysis.brings_first(link) { analysis.beside_from(link) } else { BitSet() },
+fn Analysis.find_timings(edit self) {
+  var room = @room
+  @beside = @spread(edit room, _ => true, link => @beside_from(link))
+  @under = @spread(edit room, _ => true, link => @under_from(link))
+  @inside = @spread(edit room, link => link.starts is none, started_by)
+
+  @has_first = @leads_to(link => link.starts is none).reached([holding.main_context])
+  @beside_first = @spread(
+    edit room,
+    link => @brings_first(link),
+    link => if @brings_first(link) { @beside_from(link) } else { BitSet() },
   )
 
-  analysis
+  @room = room
 }
 
 pub fn Analysis.timing(self, point: Point) -> Timing {
@@ -328,16 +352,22 @@ fn names_of(link: Link) -> List<ThreadId> {
 
 // Gives each context what its links `bring`, and what the contexts at their other ends pass on, for
 // the links that it `follows`.
-fn Analysis.spread(self, follows: fn(Link) -> Bool, bring: fn(Link) -> BitSet) -> List<BitSet> {
+fn Analysis.spread(
+  self,
+  edit room: Room,
+  follows: fn(Link) -> Bool,
+  bring: fn(Link) -> BitSet,
+) -> List<BitSet> {
   var sets = List.filled(@contexts.size, BitSet())
   for id, context in @contexts {
     for link in context.links { sets[id].add_all(bring(link)) }
+    room.fill(budget.bytes_of(sets[id]))
   }
 
   leads_to = @leads_to(follows)
   order = leads_to.strongly_connected_components().order.reversed()
   leads_to.iterate_to_fixed_point(order, List.filled(@contexts.size, true), id => {
-    count = sets[id].count()
+    (count, bytes) = (sets[id].count(), budget.bytes_of(sets[id]))
     for link in @contexts[id].links {
       if not follows(link) or sets[id].has_all(sets[link.source.context]) { continue }
       var passed = copy sets[link.source.context]
@@ -345,6 +375,7 @@ fn Analysis.spread(self, follows: fn(Link) -> Bool, bring: fn(Link) -> BitSet) -
       sets[id].add_all(passed)
     }
 
+    room.fill(budget.bytes_of(sets[id]) - bytes)
     sets[id].count() > count
   })
 
@@ -364,10 +395,16 @@ fn Analysis.leads_to(self, follows: fn(Link) -> Bool) -> Graph {
 
 // For each site, the Timing of its statement's beginning, over all contexts.
 pub fn Analysis.timing_by_site(self) -> List<Timing> {
-  var timings = List.filled(@code.sites.size, Timing {})
+  var timings = List.filled(@code.sites.size, Timing {}), bytes = 0
   holding.each_point(@code, @contexts, (point, node, _) => {
-    if node.action is :step(_) { timings[node.site].include(@timing(point)) }
-  })
+    if node.action is not :step(_) { return }
+    bytes -= timings[node.site].bytes()
+    timings[node.site].include(@timing(point))
+    bytes += timings[node.site].bytes()
+    @room.must_fit(bytes)
+  }) catch _ {
+    fail @too_many_sets()
+  }
 
   timings
 }

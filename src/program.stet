@@ -27,6 +27,9 @@ pub const main_thread: ThreadId = 0
 // Nodes are in the order of the source. The first is the entry, and the last is the only exit.
 pub data Function { name: Text, nodes: List<Node> }
 
+// Its name without the locks and variables that it's passed.
+pub fn Function.source_name(self) -> Str { @name.cut('(').0 }
+
 pub fn Function.graph(self) -> Graph {
   Graph.of(@nodes, (edges, node) => {
     for next in node.next { edges.add(next) }
@@ -58,6 +61,9 @@ pub data Access { variable: VariableId, writes: Bool }
 pub data Stack { thread: ThreadId, is_first: Bool, calls: List<Frame> }
 
 pub data Frame { site: SiteId, callee: FunctionId }
+
+// Roughly what it takes to keep this.
+pub fn Program.bytes(self) -> Int { @functions.sum(function => 200 + 90 * function.nodes.size) }
 
 // The kinds of thread that can lead to a spawn of their own kind.
 pub fn Program.recursive_threads(self) -> BitSet {

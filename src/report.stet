@@ -64,7 +64,7 @@ pub fn examine(analysis: Analysis) -> Findings {
 
   var effort = Effort { left: budget.max_steps }
   effort.spend(gathering.cost_of_repeats(analysis)) catch _ { fail analysis.too_many_sets() }
-  usages = gathering.find_usages(analysis)
+  usages = gathering.find_usages(analysis) catch _ { fail analysis.too_many_sets() }
   found = races.find_all_races(usages, edit effort) catch _ { fail analysis.too_many_sets() }
   prove every a: Side {
     every b: Side {

@@ -8,7 +8,7 @@ part covering, detours
 import bitset { BitSet }
 import graph { Graph }
 import splitmix
-import ./budget { Effort, TooHard }
+import ./budget { Effort, Room, TooHard }
 import ./headcount { Count, Headcount }
 import ./holding { ContextId }
 import ./holds
@@ -96,6 +96,7 @@ type Search {
   component: List<u32>,  // For each resource. A ring stays in one.
   longest: List<Count>,  // For each resource, the most members that a ring through it can have.
   recursive: BitSet,  // The kinds of thread that can lead to their own kind.
+  room: Room,  // What's left beside this.
   ruled_out: BitSet = BitSet(),  // Edges that are known to be in no ring.
 }
   claim every edge in @edges { is_sound(edge, @waits, @lock_count, @resource_count) }
@@ -147,20 +148,25 @@ pub data Rings {
 const resource_steps = 8
 const member_steps = 20
 
+// Roughly what it takes to keep an Edge, with its places in the search's lists.
+const edge_bytes = 90
+
 pub fn find_rings(analysis: Analysis, effort: Size = budget.max_steps) -> Rings {
   search = Search(analysis)
   tokens = Tokens(analysis.code)
   if search.starts.is_empty() or tokens.is_empty() { return rings_of(search, analysis, effort) }
   _ = take search
-  with_tokens = overlap.analyze(analysis.code, tokens)
+  with_tokens = analysis.with_tokens(tokens)
   var found = rings_of(Search(with_tokens), with_tokens, effort)
   if found.finer is none { found.finer = with_tokens }
   found
 }
 
 fn rings_of(take search: Search, analysis: Analysis, effort: Size) -> Rings {
-  split = holds.split(analysis, search.starts.map(id => search.wait_of(id).point.context))
+  split =
+    holds.split(analysis, search.starts.map(id => search.wait_of(id).point.context), search.room)
   (all, undecided) = if split is some(finer) {
+    _ = take search
     find_cover(Search(finer), finer, effort)
   } else {
     find_cover(search, analysis, effort)
@@ -210,7 +216,12 @@ fn Member.hash(self, code: Program, site: SiteId) -> u64 {
 
 fn Search.new(analysis: Analysis) -> Search {
   code = analysis.code
-  all_waits = waits.find_waits(analysis).sorted_by(wait => wait.site)
+  var room = analysis.room
+  var all_waits = waits.find_waits(analysis, edit room) catch _ { fail analysis.too_many_sets() }
+  all_waits.sort_by_int(wait => wait.site)
+  edge_count =
+    all_waits.sum(wait => wait.held.size() + 1 + analysis.threads_in(wait.point.context).count())
+  room.fill(edge_bytes * edge_count) catch _ { fail analysis.too_many_sets() }
   var edges = edges_of(all_waits, analysis)
 
   // Only an edge within a component is on a cycle. Where locks have an order, that leaves none.
@@ -244,6 +255,7 @@ fn Search.new(analysis: Analysis) -> Search {
     leaving,
     component,
     longest,
+    room,
     recursive: code.recursive_threads(),
   }
 }

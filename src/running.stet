@@ -2,6 +2,7 @@
 // nodes. That's done for each context, since a path ends where it takes a lock that it holds.
 import bitset { BitSet }
 import graph { Graph }
+import ./budget { Room }
 import ./holding { Context, ContextId, Point }
 import ./program { Function, HandleId, NodeId, Program, ThreadId }
 
@@ -31,7 +32,7 @@ fn Solver.new(contexts: [Context]) -> Solver {
 }
 
 // Returns the Flow of each context.
-pub fn find_flows(code: Program, contexts: [Context]) -> List<Flow> {
+pub fn find_flows(code: Program, contexts: [Context], edit room: Room) -> List<Flow> {
   users = Graph.of(contexts, (edges, context) => {
     for link in context.links { edges.add(link.source.context) }
   })
@@ -41,10 +42,14 @@ pub fn find_flows(code: Program, contexts: [Context]) -> List<Flow> {
   order = users.strongly_connected_components().order.reversed()
   users.iterate_to_fixed_point(order, List.filled(users.node_count, true), id => {
     function = code.functions[contexts[id].function]
-    flows[id] = solver.flow_of(id, function)
+    room.fill(-replace(edit flows[id], []).sum(state => state_bytes(state)))
+    flows[id] = solver.flow_of(id, function, edit room)
     at_exit = flows[id][function.nodes.size - 1] else return false
     left = at_exit.threads(function)
     if solver.leftovers[id] is some(known) and known.has_all(left) { return false }
+    room.fill(
+      budget.bytes_of(left) - (solver.leftovers[id].map(known => budget.bytes_of(known)) else 0)
+    )
     solver.leftovers[id] = left
     true
   })
@@ -136,7 +141,8 @@ pub fn Running.held_by(self, function: Function, handle: HandleId) -> Map<Thread
     .group_by(node => spawn_at(function, node).0)
 }
 
-fn Solver.flow_of(self, context: ContextId, function: Function) -> Flow {
+fn Solver.flow_of(self, context: ContextId, function: Function, edit room: Room) -> Flow {
+  room.fill(function.nodes.size * state_bytes(none))
   var flow = List<Running?>.filled(function.nodes.size, none)
   var pending = Heap<NodeId>(), is_pending = BitSet()
   flow[program.entry] = Running {}
@@ -146,13 +152,25 @@ fn Solver.flow_of(self, context: ContextId, function: Function) -> Flow {
     before = flow[node] else panic("a node is only pending once it's reached")
     after = @after(before, function, Point { context, node }) else continue
     for next in function.nodes[node].next {
+      bytes = state_bytes(flow[next])
       if merge(edit flow[next], after) and is_pending.add(next) {
         pending.push(next, (a, b) => a < b)
       }
+
+      room.fill(state_bytes(flow[next]) - bytes)
     }
   }
 
   flow
+}
+
+fn state_bytes(state: Running?) -> Int {
+  56
+    + if state is some(running) {
+      budget.bytes_of(running.kept) + budget.bytes_of(running.loose)
+    } else {
+      0
+    }
 }
 
 // Returns whether `known` grew.

@@ -1,6 +1,6 @@
 // Lists the places where a thread may have to wait for another.
 import bitset { BitSet }
-import ./budget { Effort }
+import ./budget { Effort, Room }
 import ./holding { Point }
 import ./lock_set { LockSet, separates }
 import ./overlap { Analysis, Sharers, Timing }
@@ -43,7 +43,10 @@ pub data Wait {
   sharers: Frozen<Sharers>,  // What the aliases in `timing` stand for.
 }
 
-pub fn find_waits(analysis: Analysis) -> List<Wait> {
+// Roughly what it takes to keep a Wait, apart from its sets.
+const wait_bytes = 200
+
+pub fn find_waits(analysis: Analysis, edit room: Room) -> List<Wait> {
   // This goes by the code, since a split leaves out the calls that return before any wait in a
   // ring.
   var has_readers = BitSet(), waits = List<Wait>()
@@ -72,6 +75,7 @@ pub fn find_waits(analysis: Analysis) -> List<Wait> {
 
         // A thread that never gets a lock has nothing in the handles that it would join inside it.
         if wants is :end_of(_) and held.excludes(outer) { continue }
+        room.fill(wait_bytes + held.bytes() + outer.bytes() + timings[at].bytes())
         waits.push(Wait {
           site: node.site,
           point,
@@ -291,7 +295,7 @@ fn Wait.has(self, lock: LockId) -> Bool { @held.has(lock) or @outer.has(lock) }
 
 // What it costs to copy a wait, beyond a step or two.
 pub fn Wait.bulk(self) -> Size {
-  (@held.size() + @outer.size() + @timing.words()) / overlap.words_per_step
+  (@held.size() + @outer.size() + @timing.bytes() / 8) / overlap.words_per_step
 }
 
 pub fn Wait.has_exclusively(self, lock: LockId) -> Bool {
