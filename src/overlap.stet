@@ -41,7 +41,7 @@ pub inline fn Timing.overlaps_at_cost(self, other: Timing, edit effort: Effort) 
 }
 
 // How much of a set of threads one step can go through.
-pub const words_per_step = 16
+pub const words_per_step = 32
 
 pub fn Timing.bytes(self) -> Int { budget.bytes_of(@beside) + budget.bytes_of(@under) }
 

@@ -591,8 +591,9 @@ fn Search.shortest_cycle(
 
       target = @edges[id].target
       effort.spend(1)
-      if reached_by.has(target) or not @is_allowed(id, choices, edit effort) { continue }
+      if reached_by.has(target) { continue }
       if resource == first and target == goal and @is_wrong_child(start, id) { continue }
+      if not @is_allowed(id, choices, edit effort) { continue }
       reached_by[target] = id
       if target == goal { return @path_to(id, start, reached_by) }
       queue.push_back(target)
@@ -604,7 +605,8 @@ fn Search.shortest_cycle(
 
 // Whether two edges make a cycle by a join of the wrong thread, and so are in no ring together.
 fn Search.is_wrong_child(self, a: EdgeId, b: EdgeId) -> Bool {
-  not (@may_repeat(a) or @may_repeat(b) or @has_right_child(a, b))
+  (@edges[a].withholds is :end_of(_) or @edges[b].withholds is :end_of(_))
+    and not (@may_repeat(a) or @may_repeat(b) or @has_right_child(a, b))
 }
 
 // The numbers at which a way back to `start` begins and ends, if it's to have a lock in it.

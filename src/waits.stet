@@ -220,7 +220,7 @@ pub fn thread_between(first: Wait, second: Wait, edit effort: Effort) -> ThreadI
     effort.charge(pass_steps)
     if first.has_exclusively(lock) != second.has_exclusively(lock) { return none }
     if first.has_exclusively(lock) { threads.retain_all(try first.sharers.by_lock.get(lock)) }
-    if threads.first_from(0) is none { return none }
+    if at + 1 < locks.size and threads.first_from(0) is none { return none }
   }
 
   threads.first_from(0)
@@ -231,14 +231,15 @@ pub fn can_join(joiner: Wait, joined: Wait) -> Bool {
   // Saying no too often would lose a deadlock, so this holds both ways.
   claim result == any child in joiner.children { connects(child, joiner, joined) }
 
-  locks = joiner.held.locks() + joiner.outer.locks()
   joiner.children.any(child => {
-    joiner.timing.beside.has(child) and joined.timing.under.has(child) and locks.all(lock => {
-      not joined.has(lock)
-        or (joiner.has_exclusively(lock) == joined.has_exclusively(lock)
-          and (not joiner.has_exclusively(lock)
-            or (joiner.sharers.by_lock.get(lock) is some(aliases) and aliases.has(child))))
-    })
+    joiner.timing.beside.has(child)
+      and joined.timing.under.has(child)
+      and (joiner.held.locks() + joiner.outer.locks()).all(lock => {
+        not joined.has(lock)
+          or (joiner.has_exclusively(lock) == joined.has_exclusively(lock)
+            and (not joiner.has_exclusively(lock)
+              or (joiner.sharers.by_lock.get(lock) is some(aliases) and aliases.has(child))))
+      })
   })
 }
 

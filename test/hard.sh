@@ -56,6 +56,14 @@ done
 chain 13 'x += 1'
 expect_exit 1 sets.par
 expect_line out '^1 race, 0 lock cycles, 0 lock misuses$'
+awk 'BEGIN { n = 4000
+  for (i = 0; i < n; i++) print "lock m" i
+  print "fn eat(lock left, lock right) { with left { with right {} } }"
+  print "lock gate fn main() { spawn dine() dine() } fn dine() { with gate {"
+  for (i = 0; i < n; i++) print "t += spawn eat(m" i ", m" (i + 1) % n ")"
+  print "join t } }" }' > diners.par
+expect_exit 1 diners.par
+expect_line out '^0 races, 1 lock cycle, 0 lock misuses$'
 chain 17 'with a { x += 1 }'
 expect_exit 0 sets.par
 expect_line out 'guarded by a'

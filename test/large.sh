@@ -82,6 +82,15 @@ check '0 races, 1 lock cycle, 0 lock misuses' 'n = 2000
   for (i = 0; i < n; i++) print "t += spawn eat(m" i ", m" (i + 1) % n ")"
   print "join t } }"'
 
+# 2,000 joins of one kind of thread, which each make a cycle with their own child alone.
+check '0 races, 2,000 lock cycles, 0 lock misuses' 'n = 2000
+  for (i = 0; i < n; i++) {
+    print "lock g" i " fn f" i "() { with g" i " { t = spawn work() with m { join t } } }"
+  }
+  print "lock m fn work() { with m {} } fn main() { while ? {"
+  for (i = 0; i < n; i++) print "spawn f" i "()"
+  print "} }"'
+
 # A chain of 2,000 threads that each join the next, under a lock that prevents or makes a cycle.
 chain='n = 2000
   for (i = 0; i < n; i++) print "fn f" i "() { t = spawn f" i + 1 "() join t }"
