@@ -6,7 +6,8 @@
   that two downgraded holds keep each other out, and that a program which was answered still is. So
   past 16 ways to have the same locks at one place, a downgraded hold may count as one that began
   shared. That takes five or more locks at once that are each downgraded on some paths and taken
-  shared on others. Nothing is missed, and a lock that's never taken shared always counts.
+  shared on others. Every downgraded hold counts so if there's no room to analyze the program a
+  second time, which takes about 700 MB without downgrades. Nothing is missed.
 
 ## Rules that must always hold
 1. If some run of my program has a race, I'm told about it, unless the program is refused.

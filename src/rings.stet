@@ -153,13 +153,35 @@ const edge_bytes = 90
 
 pub fn find_rings(analysis: Analysis, effort: Size = budget.max_steps) -> Rings {
   search = Search(analysis)
-  tokens = Tokens(analysis.code)
-  if search.starts.is_empty() or tokens.is_empty() { return rings_of(search, analysis, effort) }
+  var tokens = Tokens(analysis.code)
+  if not tokens.is_empty() { tokens.restrict(search.may_have_shared(analysis)) }
+  if tokens.is_empty() { return rings_of(search, analysis, effort) }
   _ = take search
-  with_tokens = analysis.with_tokens(tokens)
+
+  // A program that fits only without tokens still gets an answer.
+  with_tokens = analysis.with_tokens(tokens) catch _ {
+    return rings_of(Search(analysis), analysis, effort)
+  }
+
   var found = rings_of(Search(with_tokens), with_tokens, effort)
   if found.finer is none { found.finer = with_tokens }
   found
+}
+
+// The locks that a member of a ring may hold shared, or may run under.
+fn Search.may_have_shared(self, analysis: Analysis) -> BitSet {
+  var locks = BitSet()
+  if @starts.is_empty() { return locks }
+  for id in Set.of(@starts.map(start => @edges[start].wait)) {
+    for lock in @waits[id].held.shared { locks.add(lock) }
+  }
+
+  holding.each_point(analysis.code, analysis.contexts, (_, node, sets) => {
+    if node.action is not :spawn(_, some(_)) { return }
+    for lock in lock_set.possibly_held(sets) { locks.add(lock) }
+  })
+
+  locks
 }
 
 fn rings_of(take search: Search, analysis: Analysis, effort: Size) -> Rings {

@@ -33,6 +33,12 @@ pub fn Tokens.new(code: Program) -> Tokens {
   tokens
 }
 
+// Keeps the tokens of just these locks.
+pub fn Tokens.restrict(edit self, locks: BitSet) {
+  @downgraded.retain_all(locks)
+  @mixed.retain_all(locks)
+}
+
 pub fn Tokens.is_empty(self) -> Bool { @downgraded.is_empty() }
 
 pub fn Tokens.after_taking(self, held: LockSet, lock: LockId, mode: Mode) -> LockSet {

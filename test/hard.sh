@@ -64,6 +64,12 @@ awk 'BEGIN { n = 4000
   print "join t } }" }' > diners.par
 expect_exit 1 diners.par
 expect_line out '^0 races, 1 lock cycle, 0 lock misuses$'
+chain 18 ''
+sed 's/fn main.*//' sets.par > downgrade.par
+echo 'fn ab() { with a { with b {} } }
+  fn main() { spawn ab() f0() with gate { downgrade gate with b { with a {} } } }' >> downgrade.par
+expect_exit 1 downgrade.par
+expect_line out '^0 races, 1 lock cycle, 0 lock misuses$'
 chain 17 'with a { x += 1 }'
 expect_exit 0 sets.par
 expect_line out 'guarded by a'
