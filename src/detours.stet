@@ -21,6 +21,11 @@ fn Search.detoured(
   analysis: Analysis,
   edit effort: Effort,
 ) -> List<List<EdgeId>> {
+  proved require @is_closed(cycle)
+  claim if succeeds {
+    every longer in result { @is_closed(longer) }
+  }
+
   if not cycle.any(id => @may_repeat(id)) { return [] }
 
   // A ring that came back to a lock would be two shorter ones.
@@ -33,33 +38,60 @@ fn Search.detoured(
   var longer = List<List<EdgeId>>(), roles = cycle.map(id => @role(id, edit effort))
   for at, id in cycle {
     if not @may_repeat(id) { continue }
-    found = @detours_from(@edges[id].withholds.number(analysis.code), choices, edit effort)
+    found = @detours_from(id, choices, edit effort)
     if found.is_empty() { continue }
     has_lock = found.any(detour => detour.any(each => @wait_of(each).wants is not :end_of(_)))
     roles[at].tie = if has_lock { :loose } else { :by_joins }
     effort.spend(found.size * cycle.size)
-    for detour in found { longer.push(cycle[..at] + detour + cycle[at..]) }
+    for detour in found { longer.push(@spliced(cycle, at, detour)) }
   }
 
   if longer.is_empty() or lineups.find_lineup(analysis, roles, edit effort) is none { return [] }
   longer
 }
 
-// For each edge that leaves a thread's end, the shortest way back there, and the shortest with a
-// lock.
+fn Search.spliced(self, cycle: [EdgeId], at: Size, detour: [EdgeId]) -> List<EdgeId> {
+  proved require @is_closed(cycle) and at < cycle.size and @is_detour(detour, cycle[at])
+  claim @is_closed(result)
+
+  cycle[..at] + detour + cycle[at..]
+}
+
+// Whether these edges begin and end where the edge `id` begins.
+spec fn Search.is_detour(self, detour: [EdgeId], id: Int) -> Bool {
+  @is_round(detour)
+    and @edges.get(detour[0]) is some(first)
+    and @edges.get(id) is some(edge)
+    and first.withholds == edge.withholds
+}
+
+// For each edge that leaves the same end as `id`, the shortest way back there, and the shortest
+// with a lock.
 fn Search.detours_from(
   self,
-  end: Size,
+  id: EdgeId,
   choices: Choices,
   edit effort: Effort,
 ) -> List<List<EdgeId>> {
+  require @edges[id].source < 2 * @resource_count
+  claim if succeeds {
+    every detour in result { @is_detour(detour, id) }
+  }
+
+  source = @edges[id].source
+  end = if source < @resource_count { source } else { source - @resource_count }
   var found = List<List<EdgeId>>()
   for first in @leaving[end] {
+    invariant every detour in found { @is_detour(detour, id) }
+
+    prove @edges[first].withholds == @edges[id].withholds
     if not @is_allowed(first, choices, edit effort) { continue }
     if @edges[first].target == end { found.push([first]) }
-    for ends in Set.of([(@edges[first].target, end), @ends_of_way_back(first)]) {
-      found.push(@shortest_cycle(first, ends, choices, edit effort) else continue)
-    }
+    direct = (@edges[first].target, end)
+    by_lock = @ends_of_way_back(first)
+    if @shortest_cycle(first, direct, choices, edit effort) is some(way) { found.push(way) }
+    if by_lock == direct { continue }
+    if @shortest_cycle(first, by_lock, choices, edit effort) is some(way) { found.push(way) }
   }
 
   found
@@ -72,7 +104,11 @@ fn Search.ring_among(
   analysis: Analysis,
   edit effort: Effort,
 ) -> Ring? {
+  proved require every cycle in cycles { @is_closed(cycle) }
+
   for at in 0..max_detoured_cycles {
+    invariant every each in cycles { @is_closed(each) }
+
     cycle = copy try cycles.get(at)
     members = cycle.map(id => @member(id))
     effort.spend(@cost_of_members(cycle))
@@ -82,7 +118,11 @@ fn Search.ring_among(
 
     lineup = lineups.find_lineup(analysis, cycle.map(id => @role(id, edit effort)), edit effort)
     if lineup is not none { return Ring { members, lineup } }
-    for longer in @detoured(cycle, analysis, edit effort) { cycles.push_unique(longer) }
+    for longer in @detoured(cycle, analysis, edit effort) {
+      invariant every each in cycles { @is_closed(each) }
+
+      if not cycles.has(longer) { cycles.push(longer) }
+    }
   }
 
   none

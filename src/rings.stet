@@ -128,8 +128,11 @@ spec fn Search.leads(self, from_id: Int, to_id: Int) -> Bool {
     and wait.wants == @edges[to_id].withholds
 }
 
-spec fn Search.is_closed(self, cycle: [EdgeId]) -> Bool {
-  cycle.size >= 2
+spec fn Search.is_closed(self, cycle: [EdgeId]) -> Bool { cycle.size >= 2 and @is_round(cycle) }
+
+// A detour may be one edge that leads to itself.
+spec fn Search.is_round(self, cycle: [EdgeId]) -> Bool {
+  cycle.size >= 1
     and (every i in 1..cycle.size { @leads(cycle[i - 1], cycle[i]) })
     and @leads(cycle[cycle.size - 1], cycle[0])
 }
@@ -596,8 +599,8 @@ fn Search.shortest_cycle(
   choices: Choices,
   edit effort: Effort,
 ) -> List<EdgeId>? {
-  require @edges[start].target < @resource_count  // No search starts at a copy.
-  claim if succeeds and result is some(cycle) { @is_closed(cycle) }
+  proved require @are_ends_for(start, ends)
+  claim if succeeds and result is some(cycle) { @is_closed(cycle) and cycle[0] == start }
 
   (first, goal) = ends
   var reached_by = Map.of_pairs([(first, start)]), queue = Deque<Size>()
@@ -633,8 +636,19 @@ fn Search.is_wrong_child(self, a: EdgeId, b: EdgeId) -> Bool {
 
 // The numbers at which a way back to `start` begins and ends, if it's to have a lock in it.
 fn Search.ends_of_way_back(self, start: EdgeId) -> (Size, Size) {
+  require @edges[start].target < @resource_count  // No search starts at a copy.
+  claim @are_ends_for(start, result)
+
   is_lockless = (@edges[start].withholds, @wait_of(start).wants) is (:end_of(_), :end_of(_))
   (@edges[start].target + if is_lockless { @resource_count } else { 0 }, @edges[start].source)
+}
+
+// Whether two numbers stand for what an edge wants, and what it withholds.
+spec fn Search.are_ends_for(self, start: Int, ends: (Size, Size)) -> Bool {
+  @edges.get(start) is some(edge)
+    and @waits.get(edge.wait) is some(wait)
+    and names(ends.0, wait.wants, @lock_count, @resource_count)
+    and ends.1 == edge.source
 }
 
 // Whether each number was reached by an edge that wants the resource which it stands for.
