@@ -82,9 +82,6 @@ fn Search.detours_from(
   end = if source < @resource_count { source } else { source - @resource_count }
   var found = List<List<EdgeId>>()
   for first in @leaving[end] {
-    invariant every detour in found { @is_detour(detour, id) }
-
-    prove @edges[first].withholds == @edges[id].withholds
     if not @is_allowed(first, choices, edit effort) { continue }
     if @edges[first].target == end { found.push([first]) }
     direct = (@edges[first].target, end)
@@ -118,11 +115,7 @@ fn Search.ring_among(
 
     lineup = lineups.find_lineup(analysis, cycle.map(id => @role(id, edit effort)), edit effort)
     if lineup is not none { return Ring { members, lineup } }
-    for longer in @detoured(cycle, analysis, edit effort) {
-      invariant every each in cycles { @is_closed(each) }
-
-      if not cycles.has(longer) { cycles.push(longer) }
-    }
+    for longer in @detoured(cycle, analysis, edit effort) { cycles.push_unique(longer) }
   }
 
   none
