@@ -77,7 +77,7 @@ fn Cover.find_pairs(edit self) {
 fn Search.is_pair(self, id: EdgeId, other: EdgeId, edit effort: Effort) -> Bool {
   not @ruled_out.has(other)
     and can_coincide(@wait_of(id), @wait_of(other), edit effort)
-    and @has_right_child(id, other)
+    and @has_right_child(id, other, edit effort)
 }
 
 // Shares the effort among the components of the lock order, and each one's among its open edges. A

@@ -480,3 +480,11 @@ test "a thread that's started once isn't shown for two members" {
   expect stacks_in(others + `fn main() { spawn f(); spawn g(); spawn h() }`).sorted()
     == ["f trio", "g trio", "h trio"]
 }
+
+test "a join is shown in the first thread, though another runs it too" {
+  expect stacks_in(`
+    fn main() { spawn job(); job() } fn take() { with a {} }
+    fn job() { t = spawn take(); join t; with a { with b { t = spawn take(); join t } } }
+    `)
+    == ["main job", "take"]
+}

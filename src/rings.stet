@@ -362,7 +362,7 @@ fn Search.ring_through(
       continue
     }
 
-    if cycle.size == 2 and @has_right_child(cycle[0], cycle[1]) {
+    if cycle.size == 2 and @has_right_child(cycle[0], cycle[1], edit effort) {
       return @with_seat(Ring { members }, cycle, analysis, edit effort)
     }
 
@@ -391,11 +391,15 @@ fn Search.ring_through(
 }
 
 // Whether one edge of a cycle of two can be in the handle that the other joins, if either is a
-// join.
-fn Search.has_right_child(self, a: EdgeId, b: EdgeId) -> Bool {
-  (one, other) = (@wait_of(a), @wait_of(b))
-  (one.wants is not :end_of(_) or waits.can_join(one, other))
-    and (other.wants is not :end_of(_) or waits.can_join(other, one))
+// join. A lookalike will do, since the report reads the same.
+fn Search.has_right_child(self, a: EdgeId, b: EdgeId, edit effort: Effort) -> Bool {
+  (joiner, joined) = if @edges[a].withholds is :end_of(_) { (b, a) } else { (a, b) }
+  if @edges[joined].withholds is not :end_of(_) { return true }
+  wait = @wait_of(joiner)
+  waits.can_join(wait, @wait_of(joined)) or @lookalikes(joined, edit effort).any(id => {
+    effort.charge(1 + wait.children.size / 4)
+    waits.can_join(wait, @wait_of(id))
+  })
 }
 
 fn Choices.without(self, ids: [EdgeId]) -> Choices {
@@ -616,9 +620,11 @@ fn Search.shortest_cycle(
 
       target = @edges[id].target
       effort.spend(1)
-      if reached_by.has(target) { continue }
-      if resource == first and target == goal and @is_wrong_child(start, id) { continue }
-      if not @is_allowed(id, choices, edit effort) { continue }
+      if reached_by.has(target) or not @is_allowed(id, choices, edit effort) { continue }
+      if resource == first and target == goal and @is_wrong_child(start, id, edit effort) {
+        continue
+      }
+
       reached_by[target] = id
       if target == goal { return @path_to(id, start, reached_by) }
       queue.push_back(target)
@@ -629,9 +635,8 @@ fn Search.shortest_cycle(
 }
 
 // Whether two edges make a cycle by a join of the wrong thread, and so are in no ring together.
-fn Search.is_wrong_child(self, a: EdgeId, b: EdgeId) -> Bool {
-  (@edges[a].withholds is :end_of(_) or @edges[b].withholds is :end_of(_))
-    and not (@may_repeat(a) or @may_repeat(b) or @has_right_child(a, b))
+fn Search.is_wrong_child(self, a: EdgeId, b: EdgeId, edit effort: Effort) -> Bool {
+  not (@may_repeat(a) or @may_repeat(b) or @has_right_child(a, b, edit effort))
 }
 
 // The numbers at which a way back to `start` begins and ends, if it's to have a lock in it.
