@@ -217,3 +217,9 @@ pub fn is_redundant(set: LockSet, known: [LockSet]) -> Bool {
     )
     and set.shared.all(lock => parts.any(part => part.shared.has(lock)))
 }
+
+test "digests exclude each other just when the first 64 locks of their sets do" {
+  (lock, other) = (each(0, 63, 64), each(0, 1, 63, 64))
+  (a, b) = (LockSet().plus(lock, each(Mode.all)), LockSet().plus(other, each(Mode.all)))
+  expect a.digest().excludes(b.digest()) == (lock < 64 and a.excludes(b))
+}
