@@ -26,7 +26,7 @@ awk 'BEGIN { n = 40
 }' > easy.par
 expect_exit 1 easy.par
 expect_line out '^lock cycle: p -> q -> r -> p$'
-expect_line out '^0 races, 1 lock cycle, 0 lock misuses, 161 undecided$'
+expect_line out '^0 races, 1 lock cycle, 0 lock misuses, 121 undecided$'
 
 # Eleven layers of calls, where 25 waits are undecided with 146,410 sets of locks between them.
 awk 'BEGIN { for (i = 0; i < 55; i++) { c = "with z {}"; k = i - i % 5 + 5

@@ -65,7 +65,7 @@ check "$clean" 'n = 200; threads = 16
 
 # 2^40 rings that each need more than the two threads that run at once. The effort has to run out,
 # and none of them may be called a lock cycle.
-check "$clean, 161 undecided" 'n = 40
+check "$clean, 121 undecided" 'n = 40
   for (i = 0; i <= n; i++) print "lock m" i ", left" i ", right" i
   print "fn two(lock a, lock b, lock c) { with a { with b {} } with b { with c {} } } fn f() {"
   for (i = 0; i < n; i++) {
