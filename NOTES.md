@@ -2,12 +2,11 @@
 
 ## Open questions
 - Is a false cycle better than a refusal, where there are too many ways to have downgraded? Telling
-  each downgraded hold from a shared one can take 2^n sets for n locks, and the ticket says both
-  that two downgraded holds keep each other out, and that a program which was answered still is. So
-  past 16 ways to have the same locks at one place, a downgraded hold may count as one that began
-  shared. That takes five or more locks at once that are each downgraded on some paths and taken
-  shared on others. Every downgraded hold counts so if there's no room to analyze the program a
-  second time, which takes about 700 MB without downgrades. Nothing is missed.
+  each downgraded hold from a shared one can take 2^n sets for n locks. The ticket says that two
+  downgraded holds keep each other out, and also that a program which was answered still is. Where
+  the two clash we answer, and a downgraded hold may count as one that began shared. That takes five
+  or more locks at once that are each downgraded on some paths and taken shared on others, or a
+  program of about 700 MB. README.md's "False alarms" has the details. Nothing is missed.
 
 ## Rules that must always hold
 1. If some run of my program has a race, I'm told about it, unless the program is refused.
@@ -17,9 +16,9 @@
    in `join`, I'm shown each statement that can wait in that cycle, either in a lock cycle or as
    undecided, unless the program is refused. That includes each statement that can be the writer.
 4. A lock cycle is never reported when a common outer lock keeps its participants from overlapping,
-   whether they hold it or run under it. Two holds only do that if at least one is exclusive, or both
-   began exclusive. There are three exceptions. One is a branch that both takes the outer lock and
-   starts the thread, as in `if ? { acquire gate; spawn two() }`, and then a misuse is reported
+   whether they hold it or run under it. Two holds only do that if at least one is exclusive, or
+   both began exclusive. There are three exceptions. One is a branch that both takes the outer lock
+   and starts the thread, as in `if ? { acquire gate; spawn two() }`, and then a misuse is reported
    beside the cycle. The others are rule 17, and the open question above.
 5. Statements that `spawn` and `join` keep apart are never reported as a race or a lock cycle.
 6. A lock that's shown as certainly held at a statement is held there in every run, in either mode.
@@ -44,6 +43,8 @@
     Nothing is missed.
 18. A `join` in a cycle waits for a thread that its handle can hold there, while all the other
     members wait. Rule 17 and the branch of rule 4 go for this too.
+19. No analysis takes more than 2 GB, unless the program or its report is huge in itself. A program
+    that needs no more than 1 GB isn't refused for memory.
 
 ## Other rules
 - SPEC.md gives no syntax, so the language is the one that README.md describes.
@@ -68,8 +69,8 @@
   doesn't hold does nothing.
 - A thread that asks for a lock that it runs under never gets it, unless the hold and the request
   are both shared. If the code beyond would make a cycle with another thread that has that lock,
-  only the wait for the lock is shown. If the two modes differ, no wait inside the child's hold is
-  in any cycle, up to a `downgrade` of it.
+  only the wait for the lock is shown. No `join` inside the child's hold is in any cycle. If the two
+  modes differ, nor is any other wait there, up to a `downgrade` of it.
 - A `downgrade` doesn't end a hold, so the threads that run under it go on doing so. They have it
   exclusively until the downgrade, and shared from then on.
 - Only accesses that conflict with another count toward a guard. Where there's a race, the lock
@@ -84,7 +85,6 @@
 - A refusal for too many sets of locks, or for memory, names the function that had the most sets at
   one statement or the most combinations of arguments. A refused program prints no races, even if
   they're known and only the cycles met too many sets.
-- A function that's never called is checked for mistakes in its names, but has no findings.
 - A local, a parameter or a handle can't have the name of a global. A handle is declared by the
   first `spawn` that names it, which has to come before its `join` in the source.
 - What follows `return` on its line needs a `;` first.

@@ -45,7 +45,7 @@ The first prints this. Places are `line:column`, and each comes with calls that 
 | 1 | It has a race, a cycle or a misuse. |
 | 2 | The command line or the program can't be read. |
 | 3 | Output was lost. |
-| 4 | It has none of those three findings, but something is undecided. Or the program is refused for too many sets of locks. See [Limits](#limits). |
+| 4 | It has none of those three findings, but something is undecided. Or the program is refused, for too many sets of locks or for memory. See [Limits](#limits). |
 
 ## The language
 
@@ -82,7 +82,12 @@ The first prints this. Places are `line:column`, and each comes with calls that 
 An expression has names, whole numbers, `?` for an unknown value, parentheses and the operators
 `+ - * / % == != < <= > >= && || !`. A `;` after a statement is optional, but `return f()` is
 refused, since `return` takes no value. A run begins in `main`, and a thread goes on after whatever
-started it has ended. A line ends with LF or CR LF, and any other carriage return is refused.
+started it has ended. A function that's never called is checked for mistakes in its names, but gets
+no findings and no warning, so a variable that only it uses is listed as never used.
+
+A line ends with LF or CR LF, and any other carriage return is refused. U+2028 doesn't end a line,
+though an editor may show it as one. What follows it in a comment is part of the comment, and isn't
+analyzed.
 
 ## Readers and writers
 
@@ -117,6 +122,9 @@ and outer locks go. Each statement that can be that writer is shown or undecided
 queues: no writer waits behind a request, and a reader that meets an exclusive hold waits only for
 that hold.
 
+The member after a `join` is a thread that this handle can hold while all the rest wait. Another
+thread of the same function doesn't count, and nor does one that's been replaced in the handle.
+
 **`--show locks`** calls a lock certain if it's held on every path, in either mode. After its name
 comes `(shared)` if every hold of it there is shared, or `(maybe shared)` if only some are, as in
 `a (maybe shared), maybe b (shared)`.
@@ -149,10 +157,10 @@ Downgrading a lock that the thread doesn't hold, or holds only shared, does noth
 ## Outer locks
 
 Two threads can't be in one cycle if each holds the same lock or runs under it, by different holds
-of which at least one is exclusive, or which both began exclusive. A thread *runs under* a hold when its starter holds the lock at
-the `spawn` and, on every path, joins the thread before it releases the lock or ends. So do the
-threads that it starts in turn and joins on every path, to any depth. Here `ab` can't be in a cycle
-with another thread that's inside `gate`:
+of which at least one is exclusive, or which both began exclusive. A thread *runs under* a hold when
+its starter holds the lock at the `spawn` and, on every path, joins the thread before it releases
+the lock or ends. So do the threads that it starts in turn and joins on every path, to any depth.
+Here `ab` can't be in a cycle with another thread that's inside `gate`:
 
     with gate { t = spawn ab(); join t }
 
@@ -168,12 +176,22 @@ inside another `with gate`, even if that's downgraded too:
     with gate { t = spawn ab(); downgrade gate; join t }
 
 This is for cycles alone. Races, guards, misuses, both listings and the word `holding` go by the
-locks that a thread holds itself.
+locks that a thread holds itself. So two threads that each run `with g { t = spawn w(); join t }`
+are shown a race on what `w` writes.
+
+An outer lock only counts for members that hold it or run under it. Say that `ab`, `bc` and `ca`
+make a ring, and `ca` takes `gate` first. Here the other two only overlap while `main` holds `gate`,
+but neither runs under it, so the cycle is shown:
+
+    spawn ca(); t = spawn ab(); with gate { spawn bc(); join t }
 
 ## False alarms
 
 Values are never computed, so two `if`s with the same condition are taken to be independent. Only
-`spawn` and `join` put statements in order: a flag, or a lock that's handed over, doesn't.
+`spawn` and `join` put statements in order: a flag, or a lock that's handed over, doesn't. So
+`with a { spawn f(); with b {} }` is shown in a cycle with an `f` that runs `with a {}` before
+`with b { with a {} }`. A `join` is taken to end even if its thread can't, as with
+`fn serve() { serve() }`, so what follows it may be shown in a race or a cycle.
 
 A program with a lock misuse can have more false alarms, so mend those first. A branch that both
 takes a lock and starts a thread is taken as two choices, and a `join` is taken to end even if its
@@ -181,20 +199,24 @@ thread takes a lock twice.
 
 With no misuse at all, a branch that both chooses a lock's mode and starts or joins a thread may be
 taken as two choices. In `if ? { acquire m; spawn f() } else { acquire shared m }`, `f` is taken to
-run beside either hold. That goes for a branch that downgrades too.
+run beside either hold, and a handle that such a branch fills is taken to hold its thread with
+either. That goes for a branch that downgrades too.
 
 For races, a downgraded hold counts like any other shared one. So two threads that each run
 `with m { downgrade m; hits += 1 }` are shown in a race, though each had to take `m` exclusively
-first. For cycles that only happens to a lock that's also taken shared, where one place is reached
-with the same locks downgraded in more than 16 ways, or in fewer if it holds hundreds of locks.
+first. For cycles that takes an unusual program. It can happen to a lock that's also taken shared,
+if one place is reached with the same locks downgraded in more than 16 ways, or in fewer if there
+are hundreds of locks. It happens to every lock if the program fits in the limits below only once,
+since telling the holds apart takes a second analysis. That's so from about 700 MB.
 
 ## Limits
 
-Two jobs can take exponential time, so each has a limited effort. That's counted in steps and never
-by the clock, so a program always gets the same answer. Each limit below is 400 million steps, which
-last three seconds or somewhat more, and several times that if there are thousands of threads or
-a hundred thousand waits. An ordinary program is far from them: a generated one of 170,000 lines,
-with 200 locks and 100 threads, takes under two seconds.
+Two jobs can take exponential time, so each has a limited effort, and memory has a limit too.
+They're counted and never measured, so a program always gets the same answer. Each limit on effort
+is at most 400 million steps, which last three seconds or somewhat more, and up to three times that
+if there are thousands of threads or a hundred thousand waits. One program can use up several in
+turn. An ordinary program is far from them: a generated one of 170,000 lines, with 200 locks and 100
+threads, takes under two seconds.
 
 **Sets of locks.** A function is analyzed once for each combination of locks and variables that it's
 passed, for each set of locks that it's called with, and if it leads to a cycle, for each set that
@@ -207,16 +229,35 @@ printed on standard output, not even the races, and the exit code is 4:
 
 The listings only need the first two. Take a chain of functions that each call the next with and
 without a lock. It can be listed up to a length of 18, which takes 1 GB, and reported up to 14 if
-the last function has a race. A statement's first set isn't counted, so a program isn't refused for
-its size, but some of that work grows with the square of the size.
+the last function has a race. The refusal names the function with the most sets at one statement, or
+with the most combinations of arguments if that's more. That needn't be the one at fault.
+
+**Memory.** A program is refused in the same way if its analysis would keep more than about 1.4 GB,
+and 1 KB more for each statement. That keeps the tool under 2 GB, unless the program or its report
+is huge in itself: the findings aren't counted, and a million races take about 400 MB. Memory grows
+with the square of the kinds of thread, where each combination of arguments makes a kind. A thread
+for each pair of 190 locks fits, and one for each pair of 210 doesn't.
+
+**Size.** A statement's first set of locks is free unless it's large, so a program is seldom refused
+for its length. But one that holds 5,000 locks at once, or starts 70,000 different functions, is
+refused for "too many sets", though it has one at each statement. And some work has no limit, and
+grows with the square or the cube of the size. These each take about three minutes:
+
+- a loop that chooses among 4,000 statements like `t = spawn work()`, where 1,000 take two seconds
+- a race for each of 6,000 threads that one function starts, where 1,000 take a second. With
+  thousands of threads, `--show overlap` slows down in the same way.
 
 **Cycles.** The members of a cycle have to be able to wait all at once, and for three or more that
 takes a search. It can run out if a dozen threads could each be any member, or if a ring would need
-nearly all of the threads. A cycle with a writer has three members or more, so it always takes that
-search, and thousands of such cycles can use it up. The races, misuses and guards are still
-complete, and the cycles that were confirmed are shown. After them come the waits that were neither
-shown nor ruled out. A statement is listed once for each lock, writer or thread that it may wait for
-undecided, with one example of its locks, and the last line counts the entries:
+nearly all of the threads. It also gives up at once if there are more than 300 ways to have started
+some of the members. So nine philosophers are undecided if a loop starts each in a handle of its own
+and then joins them all, though eight get their cycle. A cycle with a writer has three members or
+more, so it always takes that search, and thousands of such cycles can use it up.
+
+The races, misuses and guards are still complete, and the cycles that were confirmed are shown.
+After them come the waits that were neither shown nor ruled out. A statement is listed once for each
+lock, writer or thread that it may wait for undecided, with one example of its locks, and the last
+line counts the entries:
 
     undecided: these may wait in a lock cycle
       3:11 `with m1` waits for m1, holding m0
@@ -227,8 +268,7 @@ undecided, with one example of its locks, and the last line counts the entries:
 
     0 races, 0 lock cycles, 0 lock misuses, 12 undecided
 
-The member after a `join` has to be a thread that this handle can hold while all the rest wait. So
-where a thread can lead to another of its own kind, a cycle may have to pass through that kind
+Where a thread can lead to another of its own kind, a cycle may have to pass through that kind
 several times. Only the shortest few such cycles are tried, and if a longer one can't be ruled out,
 its waits are undecided.
 
@@ -267,7 +307,11 @@ has a race, and `guarded by` names every lock that protects all of its conflicts
   shared, or they can have it by one and the same exclusive hold.
 
 The search checks the last two on every cycle before it keeps it. Those checks are proved to turn
-down nothing else, so they never drop a cycle for a lock that two members both have shared.
+down nothing else. The search also passes over waits by a quicker check, which is only tested.
+
+To these proofs, a hold that began exclusive comes with a made-up lock, which stays exclusive
+through a downgrade. So they keep two such holds apart. Handing out those locks is only tested.
+Dropping some when there are too many sets is proved to add none, and to lose no real lock.
 
 **Not proved about cycles:**
 
@@ -280,7 +324,9 @@ down nothing else, so they never drop a cycle for a lock that two members both h
   another without a writer between them.
 - That three or more members can all wait at once, by one hold of each exclusive outer lock. The
   search checks this, but only a part of the check for outer locks is proved.
-- That the member after a `join` is a thread that its handle can hold while the rest wait.
+- That the member after a `join` is a thread that its handle can hold while the rest wait. For a
+  cycle of two, one step is proved: of the threads that it's told the handle may hold, it accepts
+  just those that can be at the other wait, as far as `spawn`, `join` and locks go.
 
 **Proved about a downgrade,** as a change to one set of locks: no lock is given up or gained, no
 other lock changes its mode, and the lock then keeps a writer out but no reader. Applying it to each
@@ -297,15 +343,17 @@ the printed report is compared with what it sees. The table below gives the kind
 Half of each of the first two kinds have parameters. Another 1,800 of those kinds take some of their
 locks shared, and so do 300 that are rich in cycles with writers. They get the same checks, and the
 interpreter lets a reader pass a writer or wait behind it. The same checks run on 1,800 more that
-also downgrade locks, and on 600 that start and join a ring's threads around a downgrade. A program
-is *tidy* if it only takes locks by `with`, and only downgrades one inside its `with`, with no
-branch between the two.
+also downgrade locks, on 600 that start and join a ring's threads around a downgrade, on 600 that
+mix downgraded holds with shared ones, and on 1,000 that start one function in several ways and
+replace their handles. A program is *tidy* if it only takes locks by `with`, and only downgrades one
+inside its `with`, with no branch between the two.
 
 | Programs | In every one | Where every interleaving can be tried |
 |-|-|-|
 | 2,000 of every statement | Each race, deadlock and misuse that's met is reported. | The locks and the misuses match exactly, and each misuse happens with the threads and calls that are shown. If no lock is taken twice, the same goes for the races, and the overlaps and the table of guards match too. A tidy program has no race or overlap that can't happen, even if a lock is taken twice. |
-| 2,000 that are rich in cycles, 300 with a ring of three or four inside outer locks, and 300 with a ring of three across branches and joins | Each statement that waits in a deadlock is shown. Each cycle closes, and they're in order. With little or no effort, each such statement is shown or undecided, and the cycles that are left meet the same checks. | If no lock is taken twice, each two members meet with no outer lock between them, and those of a cycle of two meet with the threads and calls that are shown. Members that always have a lock which threads contend for can all have it from one statement. In a tidy program, the members of a longer cycle are all there at once, with the threads and calls that are shown. |
+| 2,000 that are rich in cycles, 300 with a ring of three or four inside outer locks, and 300 with a ring of three across branches and joins | Each statement that waits in a deadlock is shown. Each cycle closes, and they're in order. With little or no effort, each such statement is shown or undecided, and the cycles that are left meet the same checks. | If no lock is taken twice, each two members meet with no outer lock between them, and those of a cycle of two meet with the threads and calls that are shown. Members that always have a lock which threads contend for can all have it from one statement. In a tidy program, the members of a longer cycle are all there at once, with the threads and calls that are shown, and in any cycle the member after a `join` is in its handle. |
 
-`slow/seeds.sh` runs the same checks on 340,000 programs, in about 35 minutes, and names the
+`slow/seeds.sh` runs the same checks on 380,000 programs, in about 45 minutes, and names the
 seeds that fail. Run it after changing an analysis. `slow/seeds.sh 0 1000` finds the seed behind a
-failure in `stet test`. `slow/limits.sh` checks that some hard programs each end within ten seconds.
+failure in `stet test`. `slow/limits.sh` checks that some hard programs each end within ten seconds,
+and `slow/strain.py PROGRAM` that 210 random ones each take at most 15 seconds and 2 GB.

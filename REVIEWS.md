@@ -1,5 +1,8 @@
 # Reviews
 
+Bugs 1 and 4 to 7 have been fixed since. README.md's "Limits" gives bugs 2, 3 and 8, and the owner
+has answered the questions.
+
 ## 2027-01-07, at 5d72427
 
 **Tried.** I read the tool's code, and compared the built tool with a new interpreter on about

@@ -2,8 +2,8 @@
 # Usage: slow/strain.py PROGRAM
 #
 # Runs a built racecheck on random programs that strain its limits, and names those that take too
-# much time or memory. Each may be answered or refused. It takes about ten minutes, and needs a quiet
-# machine.
+# much time or memory. Each may be answered or refused. It takes about ten minutes, and needs a
+# quiet machine.
 import os
 import random
 import subprocess
@@ -73,7 +73,8 @@ def swarm(seed):
     rng = random.Random(seed)
     locks = [f"m{lock}" for lock in range(int(100 * 2 ** rng.uniform(0, 4)))]
     start, end = rng.choice([("", ""), ("spawn", ""), ("t += spawn", "join t")])
-    body = rng.choice(["with p {} with q {}", "with p { with q {} }", "with p { let s = x }", "log()"])
+    bodies = ["with p {} with q {}", "with p { with q {} }", "with p { let s = x }", "log()"]
+    body = rng.choice(bodies)
     lines = [f"shared x lock {', '.join(locks)} fn move(lock p, lock q) {{ {body} }}"]
     lines += ["fn log() {"] + ["with m0 {}"] * rng.choice([1, 1000]) + ["}"]
     lines += ["fn from(lock p) {"] + [f"{start} move(p, {lock})" for lock in locks] + [end, "}"]
