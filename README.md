@@ -233,10 +233,10 @@ the last function has a race. The refusal names the function with the most sets 
 with the most combinations of arguments if that's more. That needn't be the one at fault.
 
 **Memory.** A program is refused in the same way if its analysis would keep more than about 1.4 GB,
-and 1 KB more for each statement. That keeps the tool under 2 GB, unless the program or its report
-is huge in itself: the findings aren't counted, and a million races take about 400 MB. Memory grows
-with the square of the kinds of thread, where each combination of arguments makes a kind. A thread
-for each pair of 190 locks fits, and one for each pair of 210 doesn't.
+or 1.5 KB for each statement if that's more. That keeps the tool under 2 GB, unless the program or
+its report is huge in itself: the findings aren't counted, and a million races take about 400 MB.
+Memory grows with the square of the kinds of thread, where each combination of arguments makes a
+kind. A thread for each pair of 190 locks fits, and one for each pair of 210 doesn't.
 
 **Size.** A statement's first set of locks is free unless it's large, so a program is seldom refused
 for its length. But one that holds 5,000 locks at once, or starts 70,000 different functions, is

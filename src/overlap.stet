@@ -89,11 +89,11 @@ pub type Analysis {
   beside_first: List<BitSet> = [],
 }
 
-// A program isn't refused for its size, so each statement brings this much room of its own.
-const site_bytes = 1000
+// A program isn't refused for its length, so a huge one gets this much room for each statement.
+const site_bytes = 1500
 
 pub fn analyze(take code: Program) -> Analysis {
-  room = Room { left: budget.max_bytes + site_bytes * code.sites.size }
+  room = Room { left: max(budget.max_bytes, site_bytes * code.sites.size) }
   analyze_in(room, code, Tokens.for_no_lock())
 }
 
