@@ -353,7 +353,7 @@ inside its `with`, with no branch between the two.
 | 2,000 of every statement | Each race, deadlock and misuse that's met is reported. | The locks and the misuses match exactly, and each misuse happens with the threads and calls that are shown. If no lock is taken twice, the same goes for the races, and the overlaps and the table of guards match too. A tidy program has no race or overlap that can't happen, even if a lock is taken twice. |
 | 2,000 that are rich in cycles, 300 with a ring of three or four inside outer locks, and 300 with a ring of three across branches and joins | Each statement that waits in a deadlock is shown. Each cycle closes, and they're in order. With little or no effort, each such statement is shown or undecided, and the cycles that are left meet the same checks. | If no lock is taken twice, each two members meet with no outer lock between them, and those of a cycle of two meet with the threads and calls that are shown. Members that always have a lock which threads contend for can all have it from one statement. In a tidy program, the members of a longer cycle are all there at once, with the threads and calls that are shown, and in any cycle the member after a `join` is in its handle. |
 
-`slow/seeds.sh` runs the same checks on 380,000 programs, in about 45 minutes, and names the
+`slow/seeds.sh` runs the same checks on 380,000 programs, in about 35 minutes, and names the
 seeds that fail. Run it after changing an analysis. `slow/seeds.sh 0 1000` finds the seed behind a
 failure in `stet test`. `slow/limits.sh` checks that some hard programs each end within ten seconds,
 and `slow/strain.py PROGRAM` that 210 random ones each take at most 15 seconds and 2 GB.

@@ -2,7 +2,7 @@
 # Usage: slow/seeds.sh [FIRST END]
 #
 # Runs the random tests' checks on each seed from FIRST up to END, for every kind of program, and
-# names the seeds that fail. It takes about 45 minutes as it is, so `stet test` doesn't run it.
+# names the seeds that fail. It takes about 35 minutes as it is, so `stet test` doesn't run it.
 set -eu
 cd "$(dirname "$0")/.."
 first=${1:-0}

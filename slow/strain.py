@@ -2,7 +2,7 @@
 # Usage: slow/strain.py PROGRAM
 #
 # Runs a built racecheck on random programs that strain its limits, and names those that take too
-# much time or memory. Each may be answered or refused. It takes about ten minutes, and needs a
+# much time or memory. Each may be answered or refused. It takes about six minutes, and needs a
 # quiet machine.
 import os
 import random
