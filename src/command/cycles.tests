@@ -169,3 +169,29 @@ test "a join in a cycle of two doesn't wait for another's thread of that name" w
       """
   })
 }
+
+test "a cycle may pass through one kind of thread twice" with scenarios {
+  source = `
+    lock a, b
+    fn side() { with a { with b {} } }
+    fn work() {
+      if ? { spawn side(); u = spawn work(); join u } else { with a {} }
+    }
+    fn main() { t = spawn work(); with b { join t } }
+    `
+  with_tool(() => {
+    expect output_of("", source, exit_code: 1) == """
+      lock cycle: a -> b -> thread work -> thread work -> a
+        2:22 `with b` waits for b, holding a
+          in thread side
+        6:40 `join t` waits for thread work, holding b
+          in thread main
+        4:42 `join u` waits for thread work, holding no lock
+          in thread work
+        4:58 `with a` waits for a, holding no lock
+          in thread work
+
+      0 races, 1 lock cycle, 0 lock misuses
+      """
+  })
+}

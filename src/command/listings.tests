@@ -26,6 +26,40 @@ test "the locks at each statement are listed" with scenarios {
   })
 }
 
+test "a jump out of a `with` has its lock, and what follows a `return` never runs" with scenarios {
+  source = `
+    lock a, b
+    fn main() {
+      while ? {
+        with a {
+          if ? { break }
+          if ? { continue }
+          acquire b
+          return
+          release b
+        }
+      }
+      let done = 1
+    }
+    `
+  with_tool(() => {
+    expect output_of("--show locks", source) == """
+      at    statement       held
+      2:1   fn main()
+      3:3     while ?       -
+      4:5     with a        -
+      5:7     if ?          a
+      5:14    break         a
+      6:7     if ?          a
+      6:14    continue      a
+      7:7     acquire b     a
+      8:7     return        a, b
+      9:7     release b     never runs
+      12:3    let done = 1  -
+      """
+  })
+}
+
 test "the listing of locks says which holds are shared" with scenarios {
   source = `
     shared x
@@ -118,5 +152,36 @@ test "the lines that may overlap each statement are listed" with scenarios {
       8:1   fn worker()
       8:15    x = 3               4-5
       `
+  })
+}
+
+test "a thread that's left running by a joined one still overlaps what follows the join"
+    with scenarios {
+  source = `
+    shared x
+    fn helper() { x = 1 }
+    fn worker() { spawn helper() }
+    fn main() {
+      x = 0
+      t = spawn worker()
+      x = 2
+      join t
+      x = 3
+    }
+    `
+  with_tool(() => {
+    expect output_of("--show overlap", source) == """
+      at    statement             may overlap lines
+      2:1   fn helper()
+      2:15    x = 1               7-9
+      3:1   fn worker()
+      3:15    spawn helper()      7-8
+      4:1   fn main()
+      5:3     x = 0               -
+      6:3     t = spawn worker()  -
+      7:3     x = 2               2-3
+      8:3     join t              2-3
+      9:3     x = 3               2
+      """
   })
 }

@@ -25,6 +25,41 @@ test "a race is reported with both accesses, and exits with 1" with scenarios {
   })
 }
 
+test "a race and a misuse are each shown with the calls that lead to them" with scenarios {
+  source = `
+    shared x
+    lock m
+    fn set() { x = 1 }
+    fn unlock() { release m }
+    fn late() { with m { set() } }
+    fn main() {
+      set()
+      spawn late()
+      if ? { acquire m }
+      unlock()
+      let v = x
+    }
+    `
+  with_tool(() => {
+    expect output_of("", source, exit_code: 1) == """
+      race on x
+        3:12 `x = 1` writes it, holding m
+          in thread late > set at 5:22
+        11:3 `let v = x` reads it, holding no lock
+          in thread main
+
+      misuse of lock m
+        4:15 `release m` may release it without holding it
+          in thread main > unlock at 10:3
+
+      variable  guard
+      x         RACY: appears to need m, which may be missing at 11:3
+
+      1 race, 0 lock cycles, 1 lock misuse
+      """
+  })
+}
+
 test "a sound program has its guards listed, and exits with 0" with scenarios {
   source = `
     shared count, limit, mode, spare
@@ -39,6 +74,34 @@ test "a sound program has its guards listed, and exits with 0" with scenarios {
       limit     none needed: no write overlaps another access
       mode      no single lock, but each pair of conflicting accesses shares one
       spare     none needed: it's never used
+
+      0 races, 0 lock cycles, 0 lock misuses
+      """
+  })
+}
+
+test "a variable that only an uncalled function uses is never used in the table of guards"
+    with scenarios {
+  source = `
+    shared mode, limit, spare, both
+    lock a, b
+    fn left() { with a { let v = mode + limit } }
+    fn right() { with b { let v = mode + limit } }
+    fn set() { with b { with a { mode = 1; both += 1 } } }
+    fn unused() { spare = 1 }
+    fn main() {
+      limit = 9
+      spawn left(); spawn right()
+      while ? { spawn set() }
+    }
+    `
+  with_tool(() => {
+    expect output_of("", source) == """
+      variable  guard
+      mode      no single lock, but each pair of conflicting accesses shares one
+      limit     none needed: no write overlaps another access
+      spare     none needed: it's never used
+      both      guarded by a, b
 
       0 races, 0 lock cycles, 0 lock misuses
       """
