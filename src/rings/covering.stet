@@ -8,9 +8,9 @@ fn stand(wait: Wait, withholds: Resource) -> Stand {
   (wait.site, withholds.as_shown(), wait.wants.as_shown())
 }
 
-// The rings that a Search has found so far.
+// The rings that have been found in a graph so far.
 type Cover {
-  search: Search,
+  graph: WaitGraph,
   analysis: read Analysis,
   rings: List<Ring> = [],
   shown: Set<Stand> = Set(),
@@ -22,8 +22,8 @@ type Cover {
 // The edges are taken in order for as long as `effort` lasts, which is to the end for most
 // programs. A third as much again is kept back, so that a hard edge doesn't leave the rest with
 // nothing.
-fn find_cover(take search: Search, analysis: Analysis, effort: Size) -> (List<Ring>, List<Wait>) {
-  var cover = Cover { search, analysis }, steps = Effort { left: effort }
+fn find_cover(take graph: WaitGraph, analysis: Analysis, effort: Size) -> (List<Ring>, List<Wait>) {
+  var cover = Cover { graph, analysis }, steps = Effort { left: effort }
   cover.decide_in_order(edit steps) catch _ {
     steps.left += effort / 3
     cover.find_pairs() catch _ { fail analysis.too_many_sets() }
@@ -35,7 +35,7 @@ fn find_cover(take search: Search, analysis: Analysis, effort: Size) -> (List<Ri
 }
 
 fn Cover.decide_in_order(edit self, edit effort: Effort) {
-  for id in copy @search.starts { @decide(id, edit effort) }
+  for id in copy @graph.starts { @decide(id, edit effort) }
 }
 
 // The pairs get less effort, and pay more for a comparison, since the search has had all of its own
@@ -52,29 +52,29 @@ const free_steps_for_edge = 20
 fn Cover.find_pairs(edit self) {
   var effort = Effort { left: pair_effort }, tried = Set<(SiteId, Size, Size)>()
   by_ends = List<EdgeId>
-    .filled_by(@search.edges.size, id => id)
-    .group_by(id => (@search.edges[id].source, @search.edges[id].target))
+    .filled_by(@graph.edges.size, id => id)
+    .group_by(id => (@graph.edges[id].source, @graph.edges[id].target))
 
-  for id in copy @search.starts {
+  for id in copy @graph.starts {
     if not @is_open(id) { continue }
-    ways_back = by_ends.get(@search.ends_of_way_back(id)) else continue
-    edge = @search.edges[id]
+    ways_back = by_ends.get(@graph.ends_of_way_back(id)) else continue
+    edge = @graph.edges[id]
     var meter = Effort.unlimited()
-    partner = ways_back.find_where(other => @search.is_pair(id, other, edit meter))
-    if not tried.add((@search.wait_of(id).site, edge.source, edge.target)) {
+    partner = ways_back.find_where(other => @graph.is_pair(id, other, edit meter))
+    if not tried.add((@graph.wait_of(id).site, edge.source, edge.target)) {
       effort.spend(pair_steps * (partner else ways_back.size) + meter.used())
     }
 
     // A pair is the shortest ring there can be, so it's the first that's tried.
     at = partner else continue
     before = effort.left
-    effort.left += free_steps_for_pair + free_steps_for_edge * @search.leaving[edge.target].size
+    effort.left += free_steps_for_pair + free_steps_for_edge * @graph.leaving[edge.target].size
     @decide(id, edit effort, avoided: ways_back[..at])
     effort.left = min(effort.left, before)
   }
 }
 
-fn Search.is_pair(self, id: EdgeId, other: EdgeId, edit effort: Effort) -> Bool {
+fn WaitGraph.is_pair(self, id: EdgeId, other: EdgeId, edit effort: Effort) -> Bool {
   not @ruled_out.has(other)
     and can_coincide(@wait_of(id), @wait_of(other), edit effort)
     and @has_right_child(id, other, edit effort)
@@ -84,14 +84,14 @@ fn Search.is_pair(self, id: EdgeId, other: EdgeId, edit effort: Effort) -> Bool 
 // short ring is the cheapest to confirm and the likeliest to happen, so those come first. The pairs
 // have been found already, so an edge that's in no longer ring is in none.
 fn Cover.decide_fairly(edit self, edit effort: Effort) {
-  sizes = @search.long_ring_sizes(@open_edges())
+  sizes = @graph.long_ring_sizes(@open_edges())
   for id in @open_edges() {
-    if not sizes.has(id) { @search.ruled_out.add(id) }
+    if not sizes.has(id) { @graph.ruled_out.add(id) }
   }
 
   parts = @open_edges()
     .sorted_by(id => sizes.get(id) else panic("the rest are ruled out"))
-    .group_by(id => @search.component[@search.edges[id].source])
+    .group_by(id => @graph.component[@graph.edges[id].source])
     .values()
     .sorted_by(ids => (sizes.get(ids[0]) else panic("the rest are ruled out"), ids.size))
 
@@ -104,7 +104,7 @@ fn Cover.decide_fairly(edit self, edit effort: Effort) {
 
 // For each of these edges that the lock order and the count of threads allow in a ring of three or
 // more, the fewest members that such a ring has.
-fn Search.long_ring_sizes(self, ids: [EdgeId]) -> Map<EdgeId, Int> {
+fn WaitGraph.long_ring_sizes(self, ids: [EdgeId]) -> Map<EdgeId, Int> {
   order = Graph.of(@leaving, (edges, leaving) => {
     for target in Set.of(leaving.map(id => @edges[id].target)) { edges.add(target) }
   })
@@ -113,7 +113,7 @@ fn Search.long_ring_sizes(self, ids: [EdgeId]) -> Map<EdgeId, Int> {
   for (first, goal), alike in ids.group_by(id => @ends_of_way_back(id)) {
     // A ring may come back to a thread's end that a cycle of two passes just once.
     may_repeat = @may_repeat(alike[0]) or (@leaving[first].first() is some(id) and @may_repeat(id))
-    size = 1 + (detour_length(order, first, goal) else if may_repeat { 2 } else { continue })
+    size = 1 + (indirect_distance(order, first, goal) else if may_repeat { 2 } else { continue })
     if @longest[goal] is some(most) and size > most { continue }
     for id in alike { sizes[id] = size }
   }
@@ -122,7 +122,7 @@ fn Search.long_ring_sizes(self, ids: [EdgeId]) -> Map<EdgeId, Int> {
 }
 
 // The length of the shortest path between two nodes, apart from an edge that joins them.
-fn detour_length(order: Graph, first: Size, goal: Size) -> Int? {
+fn indirect_distance(order: Graph, first: Size, goal: Size) -> Int? {
   var seen = BitSet.of([first, goal]), queue = Deque<(Size, Int)>()
   queue.push_back((first, 0))
   while queue.pop_front() is some((node, length)) {
@@ -137,18 +137,18 @@ fn detour_length(order: Graph, first: Size, goal: Size) -> Int? {
 
 // Whether an edge is still to be shown in a ring or ruled out.
 fn Cover.is_open(self, id: EdgeId) -> Bool {
-  not @search.ruled_out.has(id)
-    and not @shown.has(stand(@search.wait_of(id), @search.edges[id].withholds))
+  not @graph.ruled_out.has(id)
+    and not @shown.has(stand(@graph.wait_of(id), @graph.edges[id].withholds))
 }
 
-fn Cover.open_edges(self) -> List<EdgeId> { @search.starts.filter(id => @is_open(id)) }
+fn Cover.open_edges(self) -> List<EdgeId> { @graph.starts.filter(id => @is_open(id)) }
 
 // If the search fails, the edge stays open. Avoid edges only if there's a ring without them.
 fn Cover.decide(edit self, id: EdgeId, edit effort: Effort, avoided: [EdgeId] = []) {
   if not @is_open(id) { return }
-  match @search.ring_through(id, avoided, @analysis, edit effort) {
+  match @graph.ring_through(id, avoided, @analysis, edit effort) {
     some(ring) => @add(ring)
-    none => @search.ruled_out.add(id)
+    none => @graph.ruled_out.add(id)
   }
 }
 
@@ -163,7 +163,7 @@ fn Cover.undecided(self) -> List<Wait> {
   members = Set.of(@rings.flat_map(ring => ring.members.map(member => member.wait.key())))
   var listed = Set<(SiteId, Resource)>(), undecided = List<Wait>()
   for id in @open_edges().sorted() {
-    wait = @search.wait_of(id)
+    wait = @graph.wait_of(id)
     if not members.has(wait.key()) and listed.add((wait.site, wait.wants.as_shown())) {
       undecided.push(wait)
     }

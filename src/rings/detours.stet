@@ -9,13 +9,13 @@ part of rings
 const max_detoured_cycles = 30
 
 // Whether an edge leaves the end of a thread that a ring may have to pass through again.
-fn Search.may_repeat(self, id: EdgeId) -> Bool {
+fn WaitGraph.may_repeat(self, id: EdgeId) -> Bool {
   @edges[id].withholds is :end_of(thread) and @recursive.has(thread)
 }
 
 // Returns the cycle with each of some detours. If there are none, no longer ring needs all of the
 // cycle's members.
-fn Search.detoured(
+fn WaitGraph.detoured(
   self,
   cycle: [EdgeId],
   analysis: Analysis,
@@ -50,7 +50,7 @@ fn Search.detoured(
   longer
 }
 
-fn Search.spliced(self, cycle: [EdgeId], at: Size, detour: [EdgeId]) -> List<EdgeId> {
+fn WaitGraph.spliced(self, cycle: [EdgeId], at: Size, detour: [EdgeId]) -> List<EdgeId> {
   proved require @is_closed(cycle) and at < cycle.size and @is_detour(detour, cycle[at])
   claim @is_closed(result)
 
@@ -58,7 +58,7 @@ fn Search.spliced(self, cycle: [EdgeId], at: Size, detour: [EdgeId]) -> List<Edg
 }
 
 // Whether these edges begin and end where the edge `id` begins.
-spec fn Search.is_detour(self, detour: [EdgeId], id: Int) -> Bool {
+spec fn WaitGraph.is_detour(self, detour: [EdgeId], id: Int) -> Bool {
   @is_round(detour)
     and @edges.get(detour[0]) is some(first)
     and @edges.get(id) is some(edge)
@@ -67,7 +67,7 @@ spec fn Search.is_detour(self, detour: [EdgeId], id: Int) -> Bool {
 
 // For each edge that leaves the same end as `id`, the shortest way back there, and the shortest
 // with a lock.
-fn Search.detours_from(
+fn WaitGraph.detours_from(
   self,
   id: EdgeId,
   choices: Choices,
@@ -95,7 +95,7 @@ fn Search.detours_from(
 }
 
 // Tries each of these cycles, and then the same with further detours.
-fn Search.ring_among(
+fn WaitGraph.ring_among(
   self,
   take cycles: List<List<EdgeId>>,
   analysis: Analysis,
