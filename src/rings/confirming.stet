@@ -1,6 +1,29 @@
 // Tests whether the waits of a cycle can all coincide, which makes it a ring.
 part of rings
 
+// What a cycle turns out to be. The numbers are positions in it.
+type Verdict =
+  | ring(Ring)
+  | clash(Size)        // This member can't coincide with a later one.
+  | crowd(List<Size>)  // These have one lock exclusively, and can't all have it by the same hold.
+  | no_lineup          // No threads and calls bring all of the members to their waits at once.
+
+// Every Ring passes these tests. The cheapest come first.
+fn WaitGraph.confirm(self, cycle: [EdgeId], analysis: Analysis, edit effort: Effort) -> Verdict {
+  proved require @is_closed(cycle)
+
+  members = cycle.map(id => @member(id))
+  effort.spend(@cost_of_members(cycle))
+  if first_clash(members, edit effort) is some(at) { return :clash(at) }
+  if first_crowd(members) is some(positions) { return :crowd(positions) }
+  if cycle.size == 2 and @has_right_child(cycle[0], cycle[1], edit effort) {
+    return :ring(@with_seat(Ring { members }, cycle, analysis, edit effort))
+  }
+
+  lineup = lineups.find_lineup(analysis, cycle.map(id => @role(id, edit effort)), edit effort)
+  if lineup is none { :no_lineup } else { :ring(Ring { members, lineup }) }
+}
+
 // What it costs to take up one member of a cycle.
 const member_steps = 20
 

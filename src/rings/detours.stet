@@ -107,15 +107,13 @@ fn WaitGraph.ring_among(
     invariant every each in cycles { @is_closed(each) }
 
     cycle = copy try cycles.get(at)
-    members = cycle.map(id => @member(id))
-    effort.spend(@cost_of_members(cycle))
-    if first_clash(members, edit effort) is not none or first_crowd(members) is not none {
-      continue
+    match take @confirm(cycle, analysis, edit effort) {
+      :ring(ring) => return ring
+      :clash(_) | :crowd(_) => {}
+      :no_lineup => for longer in @detoured(cycle, analysis, edit effort) {
+        cycles.push_unique(longer)
+      }
     }
-
-    lineup = lineups.find_lineup(analysis, cycle.map(id => @role(id, edit effort)), edit effort)
-    if lineup is not none { return Ring { members, lineup } }
-    for longer in @detoured(cycle, analysis, edit effort) { cycles.push_unique(longer) }
   }
 
   none

@@ -32,48 +32,50 @@ fn WaitGraph.ring_through(
       @shortest_cycle(start, @ends_of_way_back(start), choices, edit effort) else continue
     )
     if @longest[@edges[start].source] is some(most) and cycle.size > most { continue }
-    members = cycle.map(id => @member(id))
-    effort.spend(@cost_of_members(cycle))
-    if first_clash(members, edit effort) is some(clash) {
-      untried.push(choices.without([cycle[clash]]))
-      untried.push(Choices { ..choices, kept: choices.kept + [cycle[clash]] })
-      continue
-    }
-
-    if first_crowd(members) is some(crowd) {
-      for at in crowd {
+    match take @confirm(cycle, analysis, edit effort) {
+      :ring(ring) => return ring
+      :clash(at) => {
+        untried.push(choices.without([cycle[at]]))
+        untried.push(Choices { ..choices, kept: choices.kept + [cycle[at]] })
+      }
+      :crowd(positions) => for at in positions {
         if cycle[at] != start { untried.push(choices.without([cycle[at]])) }
       }
+      :no_lineup => {
+        longer = @detoured(cycle, analysis, edit effort)
+        if not longer.is_empty() {
+          if @ring_among(longer, analysis, edit effort) is some(ring) { return ring }
+          is_in_doubt = true
+        }
 
-      continue
-    }
-
-    if cycle.size == 2 and @has_right_child(cycle[0], cycle[1], edit effort) {
-      return @with_seat(Ring { members }, cycle, analysis, edit effort)
-    }
-
-    lineup = lineups.find_lineup(analysis, cycle.map(id => @role(id, edit effort)), edit effort)
-    if lineup is not none { return Ring { members, lineup } }
-
-    longer = @detoured(cycle, analysis, edit effort)
-    if not longer.is_empty() {
-      if @ring_among(longer, analysis, edit effort) is some(ring) { return ring }
-      is_in_doubt = true
-    }
-
-    // Each branch leaves to the earlier ones the rings that do without their members.
-    var rest = copy choices
-    for id in cycle {
-      if id == start or rest.needed.has(id) { continue }
-      effort.spend(rest.dropped.size + rest.needed.size)
-      alike = @lookalikes(id, edit effort)
-      untried.push(rest.without(alike))
-      rest.needed.extend(alike)
+        untried.append(@without_each_member(cycle, start, choices, edit effort))
+      }
     }
   }
 
   if is_in_doubt { fail TooHard {} }
   none
+}
+
+// A branch for each member but `start`, which does without it and its lookalikes. Each leaves to
+// the earlier ones the rings that do without their members.
+fn WaitGraph.without_each_member(
+  self,
+  cycle: [EdgeId],
+  start: EdgeId,
+  take choices: Choices,
+  edit effort: Effort,
+) -> List<Choices> {
+  var branches = List<Choices>()
+  for id in cycle {
+    if id == start or choices.needed.has(id) { continue }
+    effort.spend(choices.dropped.size + choices.needed.size)
+    alike = @lookalikes(id, edit effort)
+    branches.push(choices.without(alike))
+    choices.needed.extend(alike)
+  }
+
+  branches
 }
 
 // Unless a cycle begins at a lock, turns it to begin at the earliest statement that withholds one.
