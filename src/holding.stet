@@ -150,8 +150,8 @@ fn Solver.visit(edit self, code: Program, point: Point, held: LockSet) {
   @effort.spend(@contexts[point.context].held[point.node].size * (1 + held.size()) / 4)
   if lock_set.is_redundant(held, @contexts[point.context].held[point.node]) { return }
   if @tokens.has_variants() {
-    shown = held.as_shown()
-    variants = @contexts[point.context].held[point.node].filter(set => set.reads_as(shown))
+    plain = held.without_tokens()
+    variants = @contexts[point.context].held[point.node].filter(set => set.is_variant_of(plain))
     limited = @tokens.limited(held, variants)
     if limited != held { return @visit(code, point, limited) }
   }
@@ -194,7 +194,7 @@ fn Solver.visit(edit self, code: Program, point: Point, held: LockSet) {
 fn Solver.enter(edit self, code: Program, function: FunctionId, held: LockSet) -> ContextId {
   if @ids.get((function, held)) is some(known) { return known }
   if @tokens.has_variants() {
-    edit variants = @variants.get_or_insert((function, held.as_shown()), [])
+    edit variants = @variants.get_or_insert((function, held.without_tokens()), [])
     limited = @tokens.limited(held, variants)
     if limited != held { return @enter(code, function, limited) }
     variants.push(held)

@@ -112,7 +112,7 @@ fn find_contested(analysis: Analysis) -> Set<LockId> {
   })
 
   locks = takers.filter((lock, timing) => has_writers.has(lock) and timing.overlaps(timing)).keys()
-  Set.of(locks + locks.map(tokens.token_of))
+  Set.of(locks + locks.map(lock_set.token_of))
 }
 
 fn find_escapes(analysis: Analysis) -> Escapes {
@@ -142,7 +142,8 @@ fn find_escapes(analysis: Analysis) -> Escapes {
 fn Escapes.is_joined(self, spawn: Point) -> Bool { not @unjoined[spawn.context].has(spawn.node) }
 
 fn Escapes.may_outlast(self, spawn: Point, lock: LockId) -> Bool {
-  @past_release.get((spawn.context, tokens.owner(lock))) is some(spawns) and spawns.has(spawn.node)
+  @past_release.get((spawn.context, lock_set.real_lock(lock))) is some(spawns)
+    and spawns.has(spawn.node)
 }
 
 // For each context, the ways out of it that can lead to one of the goals.
@@ -241,7 +242,7 @@ fn Splitter.follow(edit self, step: Step) {
 fn Splitter.add_under(edit self, way: Way, take link: Link, outer: LockSet) {
   var under = outer.union(link.passes)
   if @tokens.has_variants() and not @ids.has((way.target, under)) {
-    edit variants = @variants.get_or_insert((way.target, under.as_shown()), [])
+    edit variants = @variants.get_or_insert((way.target, under.without_tokens()), [])
     under = @tokens.limited(under, variants)
     variants.push_unique(under)
   }

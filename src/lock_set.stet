@@ -3,8 +3,19 @@ import ./budget { Effort }
 import ./program { LockId }
 import ./syntax { Mode }
 
-// No program has this many locks. The numbers from here on are for tokens.stet.
-pub const first_token: LockId = 1 << 40
+// A set may also have tokens, which are the made-up locks that tokens.stet explains. They're
+// numbered from here on, since no program has this many locks.
+const first_token: LockId = 1 << 40
+
+pub fn is_token(lock: LockId) -> Bool { lock >= first_token }
+
+// Whether it's one of the program's own locks. The claims use this in place of `is_token`.
+pub spec fn is_real(lock: LockId) -> Bool { lock < first_token }
+
+pub fn token_of(lock: LockId) -> LockId { first_token + lock }
+
+// The lock that a token goes with, or else the lock itself.
+pub fn real_lock(lock: LockId) -> LockId { lock % first_token }
 
 // The lists are kept in order, so that equal sets are equal values. Few locks are held at once, so
 // this is smaller than a bit for each of a program's locks.
@@ -32,7 +43,15 @@ pub fn LockSet.size(self) -> Int { @exclusive.size + @shared.size }
 // Roughly what it takes to keep this set.
 pub fn LockSet.bytes(self) -> Int { 48 + 8 * @size() }
 
-// The locks of both modes, in order.
+// The program's own locks, in order, each with its mode. This is what a report can speak of.
+pub fn LockSet.holds(self) -> List<(LockId, Mode)> {
+  @locks().filter_map(lock => {
+    mode: Mode = if @shared.has(lock) { :shared } else { :exclusive }
+    if is_token(lock) { none } else { (lock, mode) }
+  })
+}
+
+// The locks of both modes, in order, and then any tokens.
 pub fn LockSet.locks(self) -> List<LockId> {
   claim every lock: LockId { result.has(lock) == @has(lock) }
 
@@ -99,13 +118,12 @@ pub fn LockSet.filter(self, keeps: fn(LockId) -> Bool) -> LockSet {
   LockSet { exclusive: @exclusive.filter(keeps), shared: @shared.filter(keeps) }
 }
 
-// Just the program's own locks.
-pub fn LockSet.as_shown(self) -> LockSet { @filter(lock => lock < first_token) }
+pub fn LockSet.without_tokens(self) -> LockSet { @filter(lock => not is_token(lock)) }
 
-// The same as `@as_shown() == shown`, without making a set.
-pub fn LockSet.reads_as(self, shown: LockSet) -> Bool {
-  @shared == shown.shared
-    and @exclusive[..@exclusive.partition_point(lock => lock < first_token)] == shown.exclusive
+// The same as `@without_tokens() == plain`, without making a set.
+pub fn LockSet.is_variant_of(self, plain: LockSet) -> Bool {
+  @shared == plain.shared
+    and @exclusive[..@exclusive.partition_point(lock => not is_token(lock))] == plain.exclusive
 }
 
 // Whether a lock keeps two threads with these sets apart: both hold it, and not both just shared.
@@ -201,7 +219,7 @@ pub fn is_redundant(set: LockSet, known: [LockSet]) -> Bool {
       if not set.excludes(other) {
         (any kept in known { not kept.excludes(other) }) and every lock: LockId {
           every mode: Mode {
-            if set.has_as(lock, mode) and lock < first_token {
+            if set.has_as(lock, mode) and is_real(lock) {
               any kept in known { kept.has_as(lock, mode) and not kept.excludes(other) }
             }
           }
@@ -212,9 +230,7 @@ pub fn is_redundant(set: LockSet, known: [LockSet]) -> Bool {
 
   parts = known.filter(part => part.is_within(set))
   not parts.is_empty()
-    and set.exclusive.all(
-      lock => lock >= first_token or parts.any(part => part.exclusive.has(lock))
-    )
+    and set.exclusive.all(lock => is_token(lock) or parts.any(part => part.exclusive.has(lock)))
     and set.shared.all(lock => parts.any(part => part.shared.has(lock)))
 }
 
@@ -222,4 +238,11 @@ test "digests exclude each other just when the first 64 locks of their sets do" 
   (lock, other) = (each(0, 63, 64), each(0, 1, 63, 64))
   (a, b) = (LockSet().plus(lock, each(Mode.all)), LockSet().plus(other, each(Mode.all)))
   expect a.digest().excludes(b.digest()) == (lock < 64 and a.excludes(b))
+}
+
+test "a set's holds leave out its tokens" {
+  plain = LockSet().plus(2, :exclusive).plus(1, :shared)
+  held = plain.plus(token_of(1), :exclusive)
+  expect held.holds() == [(1, :shared), (2, :exclusive)]
+  expect held.without_tokens() == plain and held.is_variant_of(plain)
 }

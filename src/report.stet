@@ -162,7 +162,7 @@ fn ring_text(code: Program, edit tracer: Tracer, ring: Ring) -> Text {
 
 fn wait_text(code: Program, wait: Wait, stack: Stack) -> Text {
   "  {quote(code, wait.site)} waits for {resource_name(code, wait.wants)}"
-    + ", holding {hold_names(code, wait.held.as_shown())}\n"
+    + ", holding {hold_names(code, wait.held)}\n"
     + stack_text(code, stack)
 }
 
@@ -230,8 +230,7 @@ fn quote(code: Program, site: SiteId) -> Text {
 }
 
 fn hold_names(code: Program, held: LockSet) -> Text {
-  if held.size() == 0 { return "no lock" }
-  held.locks()
-    .map(lock => code.locks[lock] + if held.shared.has(lock) { " (shared)" } else { "" })
-    .join(", ")
+  names = held.holds()
+    .map(((lock, mode)) => code.locks[lock] + if mode is :shared { " (shared)" } else { "" })
+  if names.is_empty() { "no lock" } else { names.join(", ") }
 }

@@ -420,7 +420,7 @@ test "an undecided statement is listed once for each thing that it may wait for"
     rings_with(source, effort: 0).undecided.filter(wait => { code.sites[wait.site].line == 1 })
 
   (a, b, c) = (1, 2, 3)
-  expect first_statement.map(wait => (wait.wants.as_shown(), wait.held.locks()))
+  expect first_statement.map(wait => (wait.wants.without_mode(), wait.held.locks()))
     == [(:hold(b, :exclusive), [a]), (:hold(c, :exclusive), [a])]
 }
 
@@ -554,7 +554,7 @@ test "a ring with a writer is undecided if there's no effort, and each wait is l
   source = "fn f() \{ {nest("a +b")} } fn g() \{ {nest("+b a")} }"
     + `fn main() { spawn f(); spawn g(); with b {} with shared a {} }`
   expect counts(source) == (1, 0)
-  expect rings_with(source, effort: 0).undecided.map(wait => wait.wants.as_shown())
+  expect rings_with(source, effort: 0).undecided.map(wait => wait.wants.without_mode())
     == [:writer(1), :hold(0, :exclusive), :hold(1, :exclusive)]
 }
 

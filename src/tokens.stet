@@ -4,14 +4,9 @@
 // is an exclusive hold of a lock that no statement names, so all that goes for locks keeps two
 // holds of it apart, and lets threads share one.
 import bitset { BitSet }
-import ./lock_set { LockSet, first_token }
+import ./lock_set { LockSet, is_real, is_token, real_lock, token_of }
 import ./program { LockId, Program }
 import ./syntax { Mode }
-
-pub fn token_of(lock: LockId) -> LockId { first_token + lock }
-
-// The lock that a token goes with, or else the lock itself.
-pub fn owner(lock: LockId) -> LockId { lock % first_token }
 
 pub type Tokens {
   downgraded: BitSet = BitSet(),  // The locks that have a token.
@@ -70,15 +65,15 @@ pub fn Tokens.limited(self, held: LockSet, variants: [LockSet]) -> LockSet {
   claim every lock: LockId {
     every mode: Mode {
       (if result.has_as(lock, mode) { held.has_as(lock, mode) })
-        and if lock < first_token and held.has_as(lock, mode) { result.has_as(lock, mode) }
+        and if is_real(lock) and held.has_as(lock, mode) { result.has_as(lock, mode) }
     }
   }
 
   is_full = variants.size >= max_variants or variants.size * held.size() >= max_locks_in_variants
   if variants.size < max_exact_variants and not is_full { return held }
   held.filter(lock => {
-    lock < first_token
-      or not @mixed.has(owner(lock))
+    not is_token(lock)
+      or not @mixed.has(real_lock(lock))
       or (not is_full and variants.all(variant => variant.has(lock)))
   })
 }

@@ -12,7 +12,7 @@ import ./syntax { Mode, SiteId }
 pub type Resource = hold(LockId, Mode) | writer(LockId) | end_of(ThreadId)
 
 // The report says that a thread waits for a lock, whatever the mode of the hold that's in its way.
-pub fn Resource.as_shown(self) -> Resource {
+pub fn Resource.without_mode(self) -> Resource {
   if self is :hold(lock, _) { :hold(lock, :exclusive) } else { self }
 }
 
@@ -103,10 +103,7 @@ fn is_out_of_reach(held: LockSet, outer: LockSet) -> Bool {
 pub fn Wait.withheld(self, analysis: Analysis) -> List<Resource> {
   claim every resource in result { can_withhold(self, resource) }
 
-  var resources = @held.locks().filter(lock => lock < lock_set.first_token).map(lock => {
-    Resource.hold(lock, if @held.shared.has(lock) { :shared } else { :exclusive })
-  })
-
+  var resources = @held.holds().map(((lock, mode)) => Resource.hold(lock, mode))
   if @wants is :hold(lock, :shared) { resources.push(:writer(lock)) }
   resources + analysis.threads_in(@point.context).iter().map(thread => Resource.end_of(thread))
 }
@@ -121,7 +118,7 @@ pub spec fn can_withhold(wait: Wait, resource: Resource) -> Bool {
 
 // The report tells two waits with the same key apart only by their threads and calls.
 pub fn Wait.key(self) -> (SiteId, Resource, LockSet) {
-  (@site, @wants.as_shown(), @held.as_shown())
+  (@site, @wants.without_mode(), @held.without_tokens())
 }
 
 // The claims use these in place of the code's own helpers, so that one slip can't change both.

@@ -5,7 +5,7 @@ part of rings
 type Stand = (SiteId, Resource, Resource)
 
 fn stand(wait: Wait, withholds: Resource) -> Stand {
-  (wait.site, withholds.as_shown(), wait.wants.as_shown())
+  (wait.site, withholds.without_mode(), wait.wants.without_mode())
 }
 
 // The rings that have been found in a graph so far.
@@ -164,7 +164,7 @@ fn Cover.undecided(self) -> List<Wait> {
   var listed = Set<(SiteId, Resource)>(), undecided = List<Wait>()
   for id in @open_edges().sorted() {
     wait = @graph.wait_of(id)
-    if not members.has(wait.key()) and listed.add((wait.site, wait.wants.as_shown())) {
+    if not members.has(wait.key()) and listed.add((wait.site, wait.wants.without_mode())) {
       undecided.push(wait)
     }
   }

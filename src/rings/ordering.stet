@@ -33,7 +33,11 @@ fn in_source_order(take rings: List<Ring>, code: Program) -> List<Ring> {
 
 fn Member.hash(self, code: Program, site: SiteId) -> u64 {
   var hash = splitmix.increment
-  for part in [site, @withholds.as_shown().number(code), @wait.wants.as_shown().number(code)] {
+  for part in [
+    site,
+    @withholds.without_mode().number(code),
+    @wait.wants.without_mode().number(code),
+  ] {
     hash = splitmix.mix(hash +% u64(part))
   }
 

@@ -156,10 +156,12 @@ fn WaitGraph.lookalikes(self, id: EdgeId, edit effort: Effort) -> List<EdgeId> {
   by_site = @leaving[@edges[id].source]
   first = by_site.partition_point(other => @wait_of(other).site < wait.site)
   end = by_site.partition_point(other => @wait_of(other).site <= wait.site)
-  shown = wait.held.as_shown()
+  plain = wait.held.without_tokens()
   effort.charge(end - first)
   [id] + by_site[first..end].filter(other => {
-    other != id and @wait_of(other).wants == wait.wants and @wait_of(other).held.reads_as(shown)
+    other != id
+      and @wait_of(other).wants == wait.wants
+      and @wait_of(other).held.is_variant_of(plain)
   })
 }
 
