@@ -7,7 +7,7 @@ import ./budget { Effort, Room, TooManySets }
 import ./lock_set { LockSet }
 import ./program { FunctionId, Node, NodeId, Program, ThreadId }
 import ./running { Running }
-import ./tokens { Tokens }
+import ./tokens { Tokens, Variants }
 
 pub type ContextId = Size
 
@@ -64,8 +64,7 @@ type Solver {
   ids: Map<(FunctionId, LockSet), ContextId> = Map(),
   pending: Heap<Arrival> = Heap(),
   tokens: Tokens,
-  // The sets that each function is entered with, by what's left of them without their tokens.
-  variants: Map<(FunctionId, LockSet), List<LockSet>> = Map(),
+  variants: Variants,  // Its places are the functions' entries.
 }
 
 // Returns every context that a run can enter.
@@ -76,7 +75,8 @@ pub fn find_contexts(
 ) -> List<Context> {
   // A program isn't refused for its size, so one pass over it is free.
   one_pass = code.functions.sum(function => context_steps + 3 * arrival_steps * function.nodes.size)
-  var solver = Solver { effort: Effort { left: budget.max_steps + one_pass }, room, tokens }
+  effort = Effort { left: budget.max_steps + one_pass }
+  var solver = Solver { effort, room, tokens, variants: Variants(tokens) }
   solver.solve(code) catch _ { fail too_many_sets(code, solver.contexts) }
   room = solver.room
   solver.contexts
@@ -149,11 +149,8 @@ fn Solver.solve(edit self, code: Program) {
 fn Solver.visit(edit self, code: Program, point: Point, held: LockSet) {
   @effort.spend(@contexts[point.context].held[point.node].size * (1 + held.size()) / 4)
   if lock_set.is_redundant(held, @contexts[point.context].held[point.node]) { return }
-  if @tokens.has_variants() {
-    plain = held.without_tokens()
-    variants = @contexts[point.context].held[point.node].filter(set => set.is_variant_of(plain))
-    limited = @tokens.limited(held, variants)
-    if limited != held { return @visit(code, point, limited) }
+  if @variants.admit_among(@contexts[point.context].held[point.node], held) is some(plainer) {
+    return @visit(code, point, plainer)
   }
 
   edit known = @contexts[point.context].held[point.node]
@@ -193,13 +190,12 @@ fn Solver.visit(edit self, code: Program, point: Point, held: LockSet) {
 
 fn Solver.enter(edit self, code: Program, function: FunctionId, held: LockSet) -> ContextId {
   if @ids.get((function, held)) is some(known) { return known }
-  if @tokens.has_variants() {
-    edit variants = @variants.get_or_insert((function, held.without_tokens()), [])
-    limited = @tokens.limited(held, variants)
-    if limited != held { return @enter(code, function, limited) }
-    variants.push(held)
-  }
+  plainer = @variants.admit(function, held) else return @add_context(code, function, held)
+  if @ids.get((function, plainer)) is some(known) { return known }
+  @add_context(code, function, plainer)
+}
 
+fn Solver.add_context(edit self, code: Program, function: FunctionId, held: LockSet) -> ContextId {
   @effort.spend(context_steps + code.functions[function].nodes.size)
   @room.fill(context_bytes + held.bytes() + node_bytes * code.functions[function].nodes.size)
   context = @contexts.size

@@ -18,7 +18,7 @@ import ./holding { Context, ContextId, Link, Point }
 import ./lock_set { LockSet }
 import ./overlap { Analysis, Sharers, Timing }
 import ./program { LockId }
-import ./tokens { Tokens }
+import ./tokens { Tokens, Variants }
 
 // Which threads may outlast their starter's holds. Each set has spawn nodes of its context.
 type Escapes { unjoined: List<BitSet>, past_release: Map<(ContextId, LockId), BitSet> = Map() }
@@ -44,9 +44,7 @@ type Splitter {
   downgrades: Downgrades?,
   ways_out: List<List<Way>>,
   alias_count: Size,
-  tokens: Tokens,
-  // The outer locks that each thread's function has, by what's left of them without their tokens.
-  variants: Map<(ContextId, LockSet), List<LockSet>> = Map(),
+  variants: Variants,  // Of the outer locks. Its places are the old contexts that threads begin in.
   // The new contexts, by the old one and the outer locks, and the links into each with their ranks.
   ids: Map<(ContextId, LockSet), ContextId> = Map(),
   links: List<List<(Size, Link)>> = [],
@@ -76,7 +74,7 @@ pub fn split(analysis: Analysis, goals: [ContextId], room: Room) -> Analysis? {
     downgrades: changes,
     ways_out: ways_toward(analysis.contexts, goals),
     alias_count: analysis.code.threads.size,
-    tokens: Tokens(analysis.code),
+    variants: Variants(Tokens(analysis.code)),
   }
 
   splitter.solve() catch _ { fail splitter.too_many_sets() }
@@ -241,10 +239,8 @@ fn Splitter.follow(edit self, step: Step) {
 // Adds a spawn whose thread runs under what its link passes, and its starter's `outer` locks.
 fn Splitter.add_under(edit self, way: Way, take link: Link, outer: LockSet) {
   var under = outer.union(link.passes)
-  if @tokens.has_variants() and not @ids.has((way.target, under)) {
-    edit variants = @variants.get_or_insert((way.target, under.without_tokens()), [])
-    under = @tokens.limited(under, variants)
-    variants.push_unique(under)
+  if not @ids.has((way.target, under)) and @variants.admit(way.target, under) is some(plainer) {
+    under = plainer
   }
 
   link.aliases = @new_aliases(under)

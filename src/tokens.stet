@@ -49,8 +49,31 @@ pub fn Tokens.after_releasing(self, held: LockSet, lock: LockId) -> LockSet {
   if @downgraded.has(lock) { held.minus(lock).minus(token_of(lock)) } else { held.minus(lock) }
 }
 
-// Whether two sets can differ in just their tokens, which makes them variants.
-pub fn Tokens.has_variants(self) -> Bool { not @mixed.is_empty() }
+// Limits how many variants one place has, which are sets that differ in just their tokens.
+pub type Variants {
+  mixed: BitSet,  // The locks that may be held shared both with and without a token.
+  admitted: Map<(Size, LockSet), List<LockSet>> = Map(),  // By place, and the set without tokens.
+}
+
+pub fn Variants.new(tokens: Tokens) -> Variants { Variants { mixed: tokens.mixed } }
+
+// Takes a set that's new to a place, such as a function's entry. Returns one with fewer tokens to
+// use there instead, or none if this one can stay, and remembers whichever is used.
+pub fn Variants.admit(edit self, place: Size, held: LockSet) -> LockSet? {
+  if @mixed.is_empty() { return none }
+  edit variants = @admitted.get_or_insert((place, held.without_tokens()), [])
+  kept = limited(held, variants, @mixed)
+  variants.push_unique(kept)
+  if kept == held { none } else { kept }
+}
+
+// The same for a place that remembers its own sets, as each node does.
+pub fn Variants.admit_among(self, known: [LockSet], held: LockSet) -> LockSet? {
+  if @mixed.is_empty() { return none }
+  plain = held.without_tokens()
+  kept = limited(held, known.filter(set => set.is_variant_of(plain)), @mixed)
+  if kept == held { none } else { kept }
+}
 
 // With n locks that may each be downgraded or shared, one set has 2^n variants. So past the first
 // few, a variant keeps only the tokens that all the others have. Those may dwindle one by one, so
@@ -60,7 +83,7 @@ const max_variants = 48
 const max_locks_in_variants = 4000
 
 // Returns the set to take in place of a new one, given the variants of it that its place has.
-pub fn Tokens.limited(self, held: LockSet, variants: [LockSet]) -> LockSet {
+fn limited(held: LockSet, variants: [LockSet], mixed: BitSet) -> LockSet {
   // Dropping a token can only let more threads in, so it never hides a deadlock.
   claim every lock: LockId {
     every mode: Mode {
@@ -73,7 +96,7 @@ pub fn Tokens.limited(self, held: LockSet, variants: [LockSet]) -> LockSet {
   if variants.size < max_exact_variants and not is_full { return held }
   held.filter(lock => {
     not is_token(lock)
-      or not @mixed.has(real_lock(lock))
+      or not mixed.has(real_lock(lock))
       or (not is_full and variants.all(variant => variant.has(lock)))
   })
 }
