@@ -10,8 +10,10 @@ pub const max_steps = 400_000_000
 pub data Effort { left: Int }
 pub data TooHard {}
 
-// The effort ran out on the sets of locks, and this function has the most.
-pub data TooManySets { function: Text, are_arguments: Bool = false }
+// The program gets no answer, since its analysis ran out of effort or of room. The function is the
+// one with the most sets of locks, or with the most combinations of arguments if it's
+// `for_arguments`.
+pub data Refusal { function: Text, for_arguments: Bool = false }
 
 // For work that's only counted.
 pub fn Effort.unlimited() -> Effort { Effort { left: unlimited_steps } }

@@ -4,7 +4,7 @@
 // each way that the modes can stand as another way to start the thread.
 import bitset { BitSet }
 import ./budget { Effort }
-import ./holding { ContextId, Downgrade, Point }
+import ./held_locks { ContextId, Downgrade, Point }
 import ./lock_set { LockSet }
 import ./overlap { Analysis }
 import ./program { FunctionId, LockId, NodeId }
@@ -35,7 +35,7 @@ pub fn find_downgrades(
   from analysis
 
   var pending = List<(Point, Change)>()
-  holding.each_point(analysis.code, analysis.contexts, (point, node, sets) => {
+  held_locks.each_point(analysis.code, analysis.contexts, (point, node, sets) => {
     :downgrade(lock) = node.action else return
     if not contested.has(lock) { return }
     for before in sets.filter(set => set.exclusive.has(lock)) {

@@ -1,5 +1,5 @@
 // Gathers the accesses to each variable from an Analysis, for races and guards to compare.
-import ./holding { Point }
+import ./held_locks { Point }
 import ./lock_set { LockSet }
 import ./overlap { Analysis, Timing, TimingKey }
 import ./program { Access, Node }
@@ -91,7 +91,7 @@ const access_steps = 50
 // What `find_usages` costs beyond one set of locks for each access in the program.
 pub fn cost_of_repeats(analysis: Analysis) -> Size {
   var repeats = -analysis.code.functions.sum(function => function.nodes.sum(access_count))
-  holding.each_point(analysis.code, analysis.contexts, (_, node, sets) => {
+  held_locks.each_point(analysis.code, analysis.contexts, (_, node, sets) => {
     repeats += access_count(node) * sets.size
   })
 

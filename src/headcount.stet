@@ -1,7 +1,7 @@
 // Counts the threads that one run can start, which limits how long a ring can be.
 import bitset { BitSet }
 import graph { Graph }
-import ./holding { ContextId }
+import ./held_locks { ContextId }
 import ./overlap { Analysis }
 import ./program { Function }
 
@@ -20,7 +20,7 @@ pub fn Headcount.new(analysis: Analysis) -> Headcount {
   in_loops = analysis.code.functions.map(function => nodes_in_loops(function))
   var entries = List<Count>.filled(analysis.contexts.size, 0)
   var spawned = List<Count>.filled(analysis.code.threads.size, 0)
-  entries[holding.main_context] = 1
+  entries[held_locks.main_context] = 1
 
   // Apart from recursions, this order has each context after all that lead to it.
   for id in components.order {

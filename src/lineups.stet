@@ -8,7 +8,7 @@
 import bitset { BitSet }
 import graph { Graph }
 import ./budget { Effort, Room, TooHard }
-import ./holding { ContextId, Hop, Point }
+import ./held_locks { ContextId, Hop, Point }
 import ./lock_set { LockSet }
 import ./overlap { Analysis }
 import ./program { Frame, HandleId, NodeId, Stack, ThreadId }
@@ -54,9 +54,10 @@ data Awaited { member: Size, handle: HandleId, thread: ThreadId }
 type Making =
   | empty
   | member(at: Size, earlier: CrewId)
-  | through(Way, inner: CrewId, earlier: CrewId)
+  | through(Entrance, inner: CrewId, earlier: CrewId)
 
-type Way = call(Frame) | spawn(ThreadId)
+// How a thread comes to be in a function.
+type Entrance = call(Frame) | spawn(ThreadId)
 
 type CrewId = Size
 const nobody: CrewId = 0
@@ -115,7 +116,7 @@ pub fn find_lineup(analysis: Analysis, roles: [Role], edit effort: Effort) -> Li
   }
 
   effort = solver.effort
-  full = solver.summary(holding.main_context).all_stops().filter(id => {
+  full = solver.summary(held_locks.main_context).all_stops().filter(id => {
     solver.crews[id].placed.count() == roles.size and solver.suits(solver.crews[id].own, none)
   })
 
@@ -298,7 +299,7 @@ fn Solver.moves(edit self, point: Point, arrived: CrewId, joins: Joins) -> Moves
 
   for hop in copy @hops_from.get(point) else [] {
     summary = copy @summary(hop.target)
-    way: Way = if hop.link.starts is some(thread) {
+    entrance: Entrance = if hop.link.starts is some(thread) {
       :spawn(thread)
     } else {
       :call(@analysis.frame(point, hop.target))
@@ -309,12 +310,12 @@ fn Solver.moves(edit self, point: Point, arrived: CrewId, joins: Joins) -> Moves
       @go_on_with(edit moves, id, Crew {
         ..@crews[inner],
         owes: [],
-        making: :through(way, inner, id),
+        making: :through(entrance, inner, id),
       })
     }
 
     for inner in summary.all_stops() {
-      stopped = Crew { ..@crews[inner], owes: [], making: :through(way, inner, id) }
+      stopped = Crew { ..@crews[inner], owes: [], making: :through(entrance, inner, id) }
       if action is not :spawn(thread, handle) {
         @stop_with(edit moves, id, stopped)
         continue
@@ -419,7 +420,7 @@ fn Joins.hindrance(self, spawn: NodeId, handle: HandleId?) -> Crew {
 }
 
 // A call or a spawn on the way to a member, and the position of the one before it.
-data Leg { way: Way, before: Size? }
+data Leg { entrance: Entrance, before: Size? }
 
 // Goes back through the making of a Crew that has every member. Two threads may have stopped as the
 // same member. Taking the later step first makes sure that the first thread keeps its `own`.
@@ -434,8 +435,8 @@ fn Solver.stacks_of(self, full: CrewId) -> List<Stack> {
         if missing.remove(at) { stacks[at] = stack_ending(leg, legs) }
         pending.push((earlier, leg))
       }
-      :through(way, inner, earlier) => {
-        legs.push(Leg { way, before: leg })
+      :through(entrance, inner, earlier) => {
+        legs.push(Leg { entrance, before: leg })
         pending.extend([(earlier, leg), (inner, legs.size - 1)])
       }
     }
@@ -447,7 +448,7 @@ fn Solver.stacks_of(self, full: CrewId) -> List<Stack> {
 fn stack_ending(last: Size?, legs: [Leg]) -> Stack {
   var calls = List<Frame>(), next = last
   while next is some(at) {
-    match legs[at].way {
+    match legs[at].entrance {
       :call(frame) => calls.push(frame)
       :spawn(thread) => return Stack { thread, is_first: false, calls: calls.reversed() }
     }

@@ -1,6 +1,6 @@
 // Prints what the analyses know about each statement. Rows are passed on as they're made, since a
 // listing can be far larger than its program.
-import ./holding
+import ./held_locks
 import ./lock_set { LockSet }
 import ./overlap { Analysis, Timing, TimingKey }
 import ./program { LockId, Program }
@@ -12,7 +12,7 @@ const max_cached_bytes = 1 << 26
 // Has a row for each statement, with the locks that are certainly and possibly held as it begins.
 pub fn locks<E>(analysis: Analysis, add: fn([u8]) fails E) fails E {
   code = analysis.code
-  held = holding.held_by_site(code, analysis.contexts)
+  held = held_locks.held_by_site(code, analysis.contexts)
   statement_table(code, "held", add, site => {
     if held[site].is_empty() { return "never runs" }
     certain = lock_set.certainly_held(held[site])

@@ -3,7 +3,7 @@
 // A function gets a graph for each combination of locks and shared variables that it's passed, so
 // the analyses never meet a parameter.
 import bitset { BitSet }
-import ./budget { Effort, TooManySets }
+import ./budget { Effort, Refusal }
 import ./parser { Mistake }
 import ./program { Access, Action, FunctionId, HandleId, LockId, Node, NodeId, Program, ThreadId }
 import ./syntax {
@@ -84,7 +84,7 @@ pub fn lower(module: Module) -> Program {
 
     effort.spend(steps) catch _ {
       worst = counts.find_max_by(count => count) else panic("there's a main")
-      fail TooManySets { function: module.functions[worst].name.text, are_arguments: true }
+      fail Refusal { function: module.functions[worst].name.text, for_arguments: true }
     }
 
     functions.push(program.Function { name: instance_name(module, instance), nodes })

@@ -3,7 +3,7 @@ import cli
 import io
 import scan
 import system
-import ./budget { TooManySets }
+import ./budget { Refusal }
 import ./listings
 import ./lowering
 import ./overlap { Analysis }
@@ -44,17 +44,17 @@ fn main() -> u8 {
         place = scan.position(source, mistake.at)
         complain(bad_input, "{name}:{place.line}:{place.column}: {mistake.message}")
       }
-      TooManySets(crowded) => complain(too_hard, "{name}: {excuse(crowded)}")
+      Refusal(refusal) => complain(too_hard, "{name}: {excuse(refusal)}")
       io.Error(reason) => complain(lost_output, "the output is incomplete: {reason}")
     }
   }
 }
 
-fn excuse(crowded: TooManySets) -> Text {
-  if crowded.are_arguments {
-    "`{crowded.function}` is passed too many sets of locks and variables to analyze"
+fn excuse(refusal: Refusal) -> Text {
+  if refusal.for_arguments {
+    "`{refusal.function}` is passed too many sets of locks and variables to analyze"
   } else {
-    "`{crowded.function}` has too many sets of locks to analyze"
+    "`{refusal.function}` has too many sets of locks to analyze"
   }
 }
 

@@ -1,5 +1,5 @@
 // Finds locks that one thread uses wrongly all by itself.
-import ./holding { Point }
+import ./held_locks { Point }
 import ./lock_set
 import ./overlap { Analysis }
 import ./program { LockId }
@@ -13,7 +13,7 @@ pub data Misuse { kind: Kind, lock: LockId, site: SiteId, point: Point }
 // Returns them in the order of the source.
 pub fn find_misuses(analysis: Analysis) -> List<Misuse> {
   var found = Map<(SiteId, LockId, Kind), Misuse>()
-  holding.each_point(analysis.code, analysis.contexts, (point, node, sets) => {
+  held_locks.each_point(analysis.code, analysis.contexts, (point, node, sets) => {
     (kind, locks): (Kind, List<LockId>) = match node.action {
       :acquire(lock, _) if sets.any(held => held.has(lock)) => (:acquired_twice, [lock])
       :release(lock) if not sets.all(held => held.has(lock)) => (:released_unheld, [lock])
@@ -37,7 +37,7 @@ pub fn find_misuses(analysis: Analysis) -> List<Misuse> {
   found.values().sorted_by(misuse => (misuse.site, misuse.lock))
 }
 
-fn starts_a_thread(analysis: Analysis, context: holding.ContextId) -> Bool {
-  context == holding.main_context
+fn starts_a_thread(analysis: Analysis, context: held_locks.ContextId) -> Bool {
+  context == held_locks.main_context
     or analysis.contexts[context].links.any(link => link.starts is not none)
 }

@@ -5,8 +5,8 @@
 // covers a spawn in a loop or a recursion like any other.
 import bitset { BitSet }
 import graph { Graph }
-import ./budget { Effort, Room, TooManySets }
-import ./holding { Context, ContextId, Downgrade, Link, Point }
+import ./budget { Effort, Room, Refusal }
+import ./held_locks { Context, ContextId, Downgrade, Link, Point }
 import ./lock_set { LockSet }
 import ./program { Frame, HandleId, LockId, Program, ThreadId }
 import ./running { Flow, Running }
@@ -67,7 +67,7 @@ pub data TimingKey { beside: List<u64>, under: List<u64> }
 pub fn Timing.key(self) -> TimingKey { TimingKey { beside: @beside.key(), under: @under.key() } }
 
 // For each lock that a thread runs under, the aliases that stand for an exclusive hold of it, as
-// holds.stet explains.
+// outer_locks.stet explains.
 pub data Sharers { by_lock: Map<LockId, BitSet> = Map() }
 
 // A program, with the locks and the Timing of each of its points.
@@ -101,10 +101,10 @@ pub fn analyze(take code: Program) -> Analysis {
 pub fn Analysis.with_tokens(self, tokens: Tokens) -> Analysis { analyze_in(@room, @code, tokens) }
 
 fn analyze_in(take room: Room, take code: Program, tokens: Tokens) -> Analysis {
-  room.fill(code.bytes()) catch _ { fail holding.too_many_sets(code, []) }
-  contexts = holding.find_contexts(code, edit room, tokens)
+  room.fill(code.bytes()) catch _ { fail held_locks.refusal(code, []) }
+  contexts = held_locks.find_contexts(code, edit room, tokens)
   flows = running.find_flows(code, contexts, edit room) catch _ {
-    fail holding.too_many_sets(code, contexts)
+    fail held_locks.refusal(code, contexts)
   }
 
   with_timings(Analysis { code, contexts, flows: Frozen.of(flows), room })
@@ -140,7 +140,7 @@ pub fn Analysis.with_contexts(
 }
 
 fn with_timings(take analysis: Analysis) -> Analysis {
-  analysis.find_timings() catch _ { fail analysis.too_many_sets() }
+  analysis.find_timings() catch _ { fail analysis.refusal() }
   analysis
 }
 
@@ -150,7 +150,7 @@ fn Analysis.find_timings(edit self) {
   @under = @spread(edit room, _ => true, link => @under_from(link))
   @inside = @spread(edit room, link => link.starts is none, started_by)
 
-  @has_first = @leads_to(link => link.starts is none).reached([holding.main_context])
+  @has_first = @leads_to(link => link.starts is none).reached([held_locks.main_context])
   @beside_first = @spread(
     edit room,
     link => @brings_first(link),
@@ -321,7 +321,7 @@ pub fn Analysis.flow_solver(self) -> running.Solver {
   running.Solver.resumed(@code, @contexts, @flows.value)
 }
 
-pub fn Analysis.too_many_sets(self) -> TooManySets { holding.too_many_sets(@code, @contexts) }
+pub fn Analysis.refusal(self) -> Refusal { held_locks.refusal(@code, @contexts) }
 
 pub fn Analysis.function_of(self, context: ContextId) -> read program.Function {
   @code.functions[@contexts[context].function]
@@ -396,14 +396,14 @@ fn Analysis.leads_to(self, follows: fn(Link) -> Bool) -> Graph {
 // For each site, the Timing of its statement's beginning, over all contexts.
 pub fn Analysis.timing_by_site(self) -> List<Timing> {
   var timings = List.filled(@code.sites.size, Timing {}), bytes = 0
-  holding.each_point(@code, @contexts, (point, node, _) => {
+  held_locks.each_point(@code, @contexts, (point, node, _) => {
     if node.action is not :step(_) { return }
     bytes -= timings[node.site].bytes()
     timings[node.site].include(@timing(point))
     bytes += timings[node.site].bytes()
     @room.must_fit(bytes)
   }) catch _ {
-    fail @too_many_sets()
+    fail @refusal()
   }
 
   timings

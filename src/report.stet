@@ -63,9 +63,9 @@ pub fn examine(analysis: Analysis) -> Findings {
   }
 
   var effort = Effort { left: budget.max_steps }
-  effort.spend(gathering.cost_of_repeats(analysis)) catch _ { fail analysis.too_many_sets() }
-  usages = gathering.find_usages(analysis) catch _ { fail analysis.too_many_sets() }
-  found = races.find_all_races(usages, edit effort) catch _ { fail analysis.too_many_sets() }
+  effort.spend(gathering.cost_of_repeats(analysis)) catch _ { fail analysis.refusal() }
+  usages = gathering.find_usages(analysis) catch _ { fail analysis.refusal() }
+  found = races.find_all_races(usages, edit effort) catch _ { fail analysis.refusal() }
   prove every a: Side {
     every b: Side {
       if races.is_unguarded_collision(a, b, analysis) { races.is_listed(a, b, found) }
@@ -74,7 +74,7 @@ pub fn examine(analysis: Analysis) -> Findings {
     races.kept_race_is_listed(a, b, analysis, usages[a.access.variable], found)
   }
 
-  inferred = guards.infer_all(usages, edit effort) catch _ { fail analysis.too_many_sets() }
+  inferred = guards.infer_all(usages, edit effort) catch _ { fail analysis.refusal() }
   prove every a: Side {
     every b: Side {
       if gathering.collide(a, b, analysis) {

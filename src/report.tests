@@ -1,6 +1,6 @@
 // Compares the tool's answers for random programs with what happens when they run.
 import ./explorer { Access, Sightings, is_shared_in, locks_between, locks_in }
-import ./holding
+import ./held_locks
 import ./lock_set
 import ./lowering
 import ./parser
@@ -22,7 +22,7 @@ fn answers_for(sketch: Sketch) -> Answers {
   sites = analysis.code.sites
   timings = analysis.timing_by_site()
   var answers = Answers { listed: printed.locks_for(sketch) }
-  for id, sets in holding.held_by_site(analysis.code, analysis.contexts) {
+  for id, sets in held_locks.held_by_site(analysis.code, analysis.contexts) {
     if sets.is_empty() { continue }
     line = sites[id].line
     answers.certain[line] = lock_set.certainly_held(sets).sum(lock => 1 << lock)

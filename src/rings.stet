@@ -10,8 +10,8 @@ import graph { Graph }
 import splitmix
 import ./budget { Effort, Room, TooHard }
 import ./headcount { Count, Headcount }
-import ./holding { ContextId }
-import ./holds
+import ./held_locks { ContextId }
+import ./outer_locks
 import ./lineups { Role }
 import ./lock_set { Digest, separates }
 import ./overlap { Analysis }

@@ -3,7 +3,7 @@
 import bitset { BitSet }
 import graph { Graph }
 import ./budget { Room }
-import ./holding { Context, ContextId, Point }
+import ./held_locks { Context, ContextId, Point }
 import ./program { Function, HandleId, NodeId, Program, ThreadId }
 
 // The threads that one call of a function has started, by itself or through others, and not joined.

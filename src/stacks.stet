@@ -3,7 +3,7 @@
 // Not just any chain will do. A helper may be called safely before the threads start and unsafely
 // afterwards, and only the second call explains a race.
 import ./budget { Effort }
-import ./holding { ContextId, Hop, Link, Point }
+import ./held_locks { ContextId, Hop, Link, Point }
 import ./overlap { Analysis }
 import ./program { Frame, Stack, ThreadId }
 import ./rings { Ring }
@@ -139,7 +139,7 @@ fn Tracer.stack_for(edit self, context: ContextId, goal: Goal) -> Stack {
 
 // Searches breadth first for the nearest link that meets the goal. The innermost hop is first.
 fn Tracer.route(self, start: ContextId, goal: Goal) -> List<Hop> {
-  if goal is :first and start == holding.main_context { return [] }
+  if goal is :first and start == held_locks.main_context { return [] }
   var inward = Map<ContextId, Hop>(), queue = Deque<ContextId>()
   queue.push_back(start)
   while queue.pop_front() is some(target) {
@@ -161,7 +161,7 @@ fn Tracer.meets(self, link: Link, goal: Goal) -> Bool {
     :beside(thread) => @analysis.beside_from(link).has(thread)
     :under(thread) => @analysis.under_from(link).has(thread)
     :inside(thread) => link.starts == thread
-    :first => link.starts is none and link.source.context == holding.main_context
+    :first => link.starts is none and link.source.context == held_locks.main_context
     :first_beside(thread) => @analysis.brings_first(link) and @meets(link, :beside(thread))
   }
 }
@@ -192,7 +192,7 @@ fn hops_to(start: ContextId, outermost: Hop, inward: Map<ContextId, Hop>) -> Lis
 // context's first link, which comes from an older context, and so leads to main in the end.
 fn Tracer.completed(self, start: ContextId, route: [Hop]) -> Stack {
   var calls = List<Frame>(), context = start
-  while calls.size < route.size or context != holding.main_context {
+  while calls.size < route.size or context != held_locks.main_context {
     link = if route.get(calls.size) is some(hop) {
       hop.link
     } else {

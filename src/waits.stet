@@ -1,7 +1,7 @@
 // Lists the places where a thread may have to wait for another.
 import bitset { BitSet }
 import ./budget { Effort, Room }
-import ./holding { Point }
+import ./held_locks { Point }
 import ./lock_set { LockSet, separates }
 import ./overlap { Analysis, Sharers, Timing }
 import ./program { LockId, Program, ThreadId }
@@ -56,7 +56,7 @@ pub fn find_waits(analysis: Analysis, edit room: Room) -> List<Wait> {
     }
   }
 
-  holding.each_point(analysis.code, analysis.contexts, (point, node, sets) => {
+  held_locks.each_point(analysis.code, analysis.contexts, (point, node, sets) => {
     wanted: List<(Resource, List<ThreadId>)> = match node.action {
       :acquire(lock, mode) if has_readers.has(lock) => obstacles(lock, mode).map(each => (each, []))
       :acquire(lock, _) => [(:hold(lock, :exclusive), [])]

@@ -26,7 +26,7 @@ fn find_cover(take graph: WaitGraph, analysis: Analysis, effort: Size) -> (List<
   var cover = Cover { graph, analysis }, steps = Effort { left: effort }
   cover.decide_in_order(edit steps) catch _ {
     steps.left += effort / 3
-    cover.find_pairs() catch _ { fail analysis.too_many_sets() }
+    cover.find_pairs() catch _ { fail analysis.refusal() }
     cover.decide_fairly(edit steps)
   }
 

@@ -31,7 +31,7 @@ fn WaitGraph.may_have_shared(self, analysis: Analysis) -> BitSet {
     for lock in @waits[id].held.shared { locks.add(lock) }
   }
 
-  holding.each_point(analysis.code, analysis.contexts, (_, node, sets) => {
+  held_locks.each_point(analysis.code, analysis.contexts, (_, node, sets) => {
     if node.action is not :spawn(_, some(_)) { return }
     for lock in lock_set.possibly_held(sets) { locks.add(lock) }
   })
@@ -43,7 +43,7 @@ fn WaitGraph.may_have_shared(self, analysis: Analysis) -> BitSet {
 // split one in its place.
 fn split_by_outer_locks(take graph: WaitGraph, analysis: Analysis) -> (WaitGraph, Analysis?) {
   goals = graph.starts.map(id => graph.wait_of(id).point.context)
-  split = holds.split(analysis, goals, graph.room) else return (graph, none)
+  split = outer_locks.split(analysis, goals, graph.room) else return (graph, none)
   _ = take graph
   (WaitGraph(split), split)
 }

@@ -55,11 +55,11 @@ const edge_bytes = 90
 fn WaitGraph.new(analysis: Analysis) -> WaitGraph {
   code = analysis.code
   var room = analysis.room
-  var all_waits = waits.find_waits(analysis, edit room) catch _ { fail analysis.too_many_sets() }
+  var all_waits = waits.find_waits(analysis, edit room) catch _ { fail analysis.refusal() }
   all_waits.sort_by_int(wait => wait.site)
   edge_count =
     all_waits.sum(wait => wait.held.size() + 1 + analysis.threads_in(wait.point.context).count())
-  room.fill(edge_bytes * edge_count) catch _ { fail analysis.too_many_sets() }
+  room.fill(edge_bytes * edge_count) catch _ { fail analysis.refusal() }
   var edges = edges_of(all_waits, analysis)
 
   // Only an edge within a component is on a cycle. Where locks have an order, that leaves none.

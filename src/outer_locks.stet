@@ -12,9 +12,9 @@
 // the same, since they never keep each other out.
 import bitset { BitSet }
 import graph { Graph }
-import ./budget { Effort, Room, TooManySets }
+import ./budget { Effort, Room, Refusal }
 import ./downgrades { Downgrades }
-import ./holding { Context, ContextId, Link, Point }
+import ./held_locks { Context, ContextId, Link, Point }
 import ./lock_set { LockSet }
 import ./overlap { Analysis, Sharers, Timing }
 import ./program { LockId }
@@ -23,11 +23,11 @@ import ./tokens { Tokens, Variants }
 // Which threads may outlast their starter's holds. Each set has spawn nodes of its context.
 type Escapes { unjoined: List<BitSet>, past_release: Map<(ContextId, LockId), BitSet> = Map() }
 
-// The `rank`th link into the context `target`.
-data Way { target: ContextId, rank: Size }
+// One of the old links, which is the `rank`th into the context `target`.
+data LinkId { target: ContextId, rank: Size }
 
-// A way that's still to be taken from `source`, which is one of the new contexts.
-data Step { way: Way, source: ContextId }
+// An old link that's still to be followed from `source`, which is one of the new contexts.
+data Step { original: LinkId, source: ContextId }
 
 // What it costs to add a link, and to copy a node's set of locks to a new context.
 const link_steps = 100
@@ -42,7 +42,7 @@ type Splitter {
   contested: Set<LockId>,
   escapes: Escapes,
   downgrades: Downgrades?,
-  ways_out: List<List<Way>>,
+  links_out: List<List<LinkId>>,
   alias_count: Size,
   variants: Variants,  // Of the outer locks. Its places are the old contexts that threads begin in.
   // The new contexts, by the old one and the outer locks, and the links into each with their ranks.
@@ -62,7 +62,7 @@ pub fn split(analysis: Analysis, goals: [ContextId], room: Room) -> Analysis? {
   if contested.is_empty() { return none }
   var effort = Effort { left: budget.max_steps + analysis.contexts.sum(cost_of_splitting) }
   changes = downgrades.find_downgrades(analysis, contested, edit effort) catch _ {
-    fail analysis.too_many_sets()
+    fail analysis.refusal()
   }
 
   var splitter = Splitter {
@@ -72,12 +72,12 @@ pub fn split(analysis: Analysis, goals: [ContextId], room: Room) -> Analysis? {
     contested,
     escapes: find_escapes(analysis),
     downgrades: changes,
-    ways_out: ways_toward(analysis.contexts, goals),
+    links_out: links_toward(analysis.contexts, goals),
     alias_count: analysis.code.threads.size,
     variants: Variants(Tokens(analysis.code)),
   }
 
-  splitter.solve() catch _ { fail splitter.too_many_sets() }
+  splitter.solve() catch _ { fail splitter.refusal() }
   if splitter.sharers.by_lock.is_empty() { return none }
 
   contexts = splitter.ids.map(((old_id, outer), id) => {
@@ -96,14 +96,14 @@ pub fn split(analysis: Analysis, goals: [ContextId], room: Room) -> Analysis? {
 fn find_contested(analysis: Analysis) -> Set<LockId> {
   // For each lock, when it's taken. A thread that's started inside it counts as beside that.
   var takers = Map<LockId, Timing>(), has_writers = BitSet()
-  holding.each_point(analysis.code, analysis.contexts, (_, node, sets) => {
+  held_locks.each_point(analysis.code, analysis.contexts, (_, node, sets) => {
     :spawn(thread, _) = node.action else return
     for lock in lock_set.possibly_held(sets) {
       takers.get_or_insert(lock, Timing {}).beside.add(thread)
     }
   })
 
-  holding.each_point(analysis.code, analysis.contexts, (point, node, _) => {
+  held_locks.each_point(analysis.code, analysis.contexts, (point, node, _) => {
     :acquire(lock, mode) = node.action else return
     if mode is :exclusive { has_writers.add(lock) }
     if edit takers.get(lock) is some(timing) { timing.include(analysis.timing(point)) }
@@ -116,7 +116,7 @@ fn find_contested(analysis: Analysis) -> Set<LockId> {
 fn find_escapes(analysis: Analysis) -> Escapes {
   unjoined = List.filled_by(analysis.contexts.size, context => analysis.unjoined_spawns(context))
   var escapes = Escapes { unjoined }, releases = List<(Point, LockId)>()
-  holding.each_point(analysis.code, analysis.contexts, (point, node, _) => {
+  held_locks.each_point(analysis.code, analysis.contexts, (point, node, _) => {
     if node.action is :release(lock) { releases.push((point, lock)) }
   })
 
@@ -144,27 +144,27 @@ fn Escapes.may_outlast(self, spawn: Point, lock: LockId) -> Bool {
     and spawns.has(spawn.node)
 }
 
-// For each context, the ways out of it that can lead to one of the goals.
-fn ways_toward(contexts: [Context], goals: [ContextId]) -> List<List<Way>> {
+// For each context, the links out of it that can lead to one of the goals.
+fn links_toward(contexts: [Context], goals: [ContextId]) -> List<List<LinkId>> {
   leads_to_goal = Graph
     .of(contexts, (edges, context) => {
       for link in context.links { edges.add(link.source.context) }
     })
     .reached(goals.map(goal => Int(goal)))
 
-  var ways = List.filled(contexts.size, List<Way>())
+  var links = List.filled(contexts.size, List<LinkId>())
   for target, context in contexts {
     if not leads_to_goal[target] { continue }
-    for rank, link in context.links { ways[link.source.context].push(Way { target, rank }) }
+    for rank, link in context.links { links[link.source.context].push(LinkId { target, rank }) }
   }
 
-  ways
+  links
 }
 
 // Any order would be correct. This one keeps the contexts in their order, which breaks ties in the
 // report.
 fn is_sooner(a: Step, b: Step) -> Bool {
-  (a.way.target, a.way.rank, a.source) < (b.way.target, b.way.rank, b.source)
+  (a.original.target, a.original.rank, a.source) < (b.original.target, b.original.rank, b.source)
 }
 
 // A context's first part is free, since a program isn't refused for its size.
@@ -176,7 +176,7 @@ fn cost_of_copying(context: Context) -> Int { set_steps * context.held.sum(sets 
 
 fn Splitter.solve(edit self) {
   @room.fill(@analysis.code.bytes())
-  _ = @enter(holding.main_context, LockSet())
+  _ = @enter(held_locks.main_context, LockSet())
   while @pending.pop(is_sooner) is some(step) { @follow(step) }
 
   // Each context and each of its waits will have a Timing, with a bit for each alias.
@@ -199,30 +199,30 @@ fn Splitter.wait_count(self, old_id: ContextId) -> Int {
   count
 }
 
-fn Splitter.too_many_sets(self) -> TooManySets {
+fn Splitter.refusal(self) -> Refusal {
   var counts = List.filled(@analysis.code.functions.size, 0)
   for (old_id, _) in @ids.keys() { counts[@analysis.contexts[old_id].function] += 1 }
-  holding.blame(@analysis.code, counts)
+  held_locks.blame(@analysis.code, counts)
 }
 
 fn Splitter.follow(edit self, step: Step) {
-  target = @analysis.contexts[step.way.target]
-  spawn = target.links[step.way.rank].source
-  var link = copy target.links[step.way.rank]
+  target = @analysis.contexts[step.original.target]
+  spawn = target.links[step.original.rank].source
+  var link = copy target.links[step.original.rank]
   link.source.context = step.source
   outer = copy @outers[step.source]
   if link.starts is none {
-    return @add(step.way, Link { ..link, passes: target.entered_with() }, outer)
+    return @add(step.original, Link { ..link, passes: target.entered_with() }, outer)
   }
 
-  if not @escapes.is_joined(spawn) { return @add(step.way, link, LockSet()) }
+  if not @escapes.is_joined(spawn) { return @add(step.original, link, LockSet()) }
   sets = @analysis.contexts[spawn.context].held[spawn.node]
   covers = Set.of(
     sets.map(
       held => held.filter(lock => @contested.has(lock) and not @escapes.may_outlast(spawn, lock))
     )
   )
-  for passes in covers { @add_under(step.way, Link { ..link, passes }, outer) }
+  for passes in covers { @add_under(step.original, Link { ..link, passes }, outer) }
 
   some(changes) = edit @downgrades else return
   later = changes.after(spawn, covers, edit @effort)
@@ -232,19 +232,20 @@ fn Splitter.follow(edit self, step: Step) {
   rivals += later.size
   if later.size > 1 { @effort.spend(2 * (later.size - 1) * rivals) }
   for passes, downgrade in later {
-    @add_under(step.way, Link { ..link, passes, downgrade: Frozen.of(downgrade) }, outer)
+    @add_under(step.original, Link { ..link, passes, downgrade: Frozen.of(downgrade) }, outer)
   }
 }
 
 // Adds a spawn whose thread runs under what its link passes, and its starter's `outer` locks.
-fn Splitter.add_under(edit self, way: Way, take link: Link, outer: LockSet) {
+fn Splitter.add_under(edit self, original: LinkId, take link: Link, outer: LockSet) {
   var under = outer.union(link.passes)
-  if not @ids.has((way.target, under)) and @variants.admit(way.target, under) is some(plainer) {
+  if not @ids.has((original.target, under))
+      and @variants.admit(original.target, under) is some(plainer) {
     under = plainer
   }
 
   link.aliases = @new_aliases(under)
-  @add(way, link, under)
+  @add(original, link, under)
 }
 
 fn Splitter.new_aliases(edit self, under: LockSet) -> List<program.ThreadId> {
@@ -262,23 +263,23 @@ fn Splitter.new_aliases(edit self, under: LockSet) -> List<program.ThreadId> {
   [plain, sharer]
 }
 
-fn Splitter.add(edit self, way: Way, take link: Link, outer: LockSet) {
+fn Splitter.add(edit self, original: LinkId, take link: Link, outer: LockSet) {
   @effort.spend(link_steps)
-  @room.fill(2 * (holding.link_bytes + link.passes.bytes()))
-  id = @enter(way.target, outer)
-  @links[id].push((way.rank, link))
+  @room.fill(2 * (held_locks.link_bytes + link.passes.bytes()))
+  id = @enter(original.target, outer)
+  @links[id].push((original.rank, link))
 }
 
 fn Splitter.enter(edit self, old_id: ContextId, outer: LockSet) -> ContextId {
   if @ids.get((old_id, outer)) is some(known) { return known }
   @effort.spend(cost_of_copying(@analysis.contexts[old_id]))
   @room.fill(
-    @analysis.contexts[old_id].bytes() + 3 * outer.bytes() + step_bytes * @ways_out[old_id].size
+    @analysis.contexts[old_id].bytes() + 3 * outer.bytes() + step_bytes * @links_out[old_id].size
   )
   id = @links.size
   @ids[(old_id, outer)] = id
   @links.push([])
   @outers.push(outer)
-  for way in @ways_out[old_id] { @pending.push(Step { way, source: id }, is_sooner) }
+  for original in @links_out[old_id] { @pending.push(Step { original, source: id }, is_sooner) }
   id
 }

@@ -3,7 +3,7 @@
 // A function is analyzed once for each set of locks that it's entered with, which makes a context.
 // Paths aren't merged either: a node keeps each set that reaches it, unless that's redundant.
 import bitset { BitSet }
-import ./budget { Effort, Room, TooManySets }
+import ./budget { Effort, Room, Refusal }
 import ./lock_set { LockSet }
 import ./program { FunctionId, Node, NodeId, Program, ThreadId }
 import ./running { Running }
@@ -16,16 +16,17 @@ pub data Point { context: ContextId, node: NodeId }
 
 pub data Context {
   function: FunctionId,
-  origin: ContextId,  // Its own id, or that of the context which holds.split made it from.
+  origin: ContextId,  // Its own id, or that of the context which outer_locks.split made it from.
   held: List<List<LockSet>>,  // For each node, the sets on arrival. It's empty if none can arrive.
   passable: BitSet = BitSet(),  // The nodes that some path gets past.
   links: List<Link> = [],  // The ways in. The first is from an older context.
-  outer: LockSet = LockSet(),  // The locks that its thread runs under, which holds.split sets.
+  // The locks that its thread runs under, which outer_locks.split sets.
+  outer: LockSet = LockSet(),
 }
 
 pub fn Context.entered_with(self) -> read LockSet { @held[program.entry][0] }
 
-// A call, or a spawn if it `starts` a thread. The last three fields are set by holds.split.
+// A call, or a spawn if it `starts` a thread. The last three fields are set by outer_locks.split.
 pub data Link {
   source: Point,
   starts: ThreadId?,
@@ -77,13 +78,13 @@ pub fn find_contexts(
   one_pass = code.functions.sum(function => context_steps + 3 * arrival_steps * function.nodes.size)
   effort = Effort { left: budget.max_steps + one_pass }
   var solver = Solver { effort, room, tokens, variants: Variants(tokens) }
-  solver.solve(code) catch _ { fail too_many_sets(code, solver.contexts) }
+  solver.solve(code) catch _ { fail refusal(code, solver.contexts) }
   room = solver.room
   solver.contexts
 }
 
 // Names the function that has the most sets at one node, over all of its contexts.
-pub fn too_many_sets(code: Program, contexts: [Context]) -> TooManySets {
+pub fn refusal(code: Program, contexts: [Context]) -> Refusal {
   var counts = code.functions.map(function => List.filled(function.nodes.size, 0))
   for context in contexts {
     for node, sets in context.held { counts[context.function][node] += sets.size }
@@ -94,16 +95,16 @@ pub fn too_many_sets(code: Program, contexts: [Context]) -> TooManySets {
 
 // Takes how many sets each of the graphs has. A function has a graph for each combination of its
 // arguments, and those count as sets too.
-pub fn blame(code: Program, counts: [Int]) -> TooManySets {
+pub fn blame(code: Program, counts: [Int]) -> Refusal {
   var graphs = Map<Text, Int>()
   for function in code.functions { graphs.increment(function.source_name()) }
   most = graphs.entry_list().max_by(each => each.value) else panic("there's a main")
   worst = counts.find_max_by(count => count) else panic("there's a main")
   if most.value > max(counts[worst], 1) {
-    return TooManySets { function: most.key, are_arguments: true }
+    return Refusal { function: most.key, for_arguments: true }
   }
 
-  TooManySets { function: code.functions[worst].name }
+  Refusal { function: code.functions[worst].name }
 }
 
 // Roughly what it takes to keep a context, apart from its links.
