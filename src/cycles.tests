@@ -277,7 +277,7 @@ test "the cycles match every interleaving of a random program that passes locks"
   expect tally.stuck >= 400 and tally.stuck_in_join >= 300 and tally.exact >= 100
 }
 
-test "the members of a random ring share one hold of each lock, and no such ring is missed" {
+test "the members of a random ring have each lock by one hold, and no such ring is missed" {
   set_time_limit(120s)
   var tally = Tally {}
   for seed in 0..300 {

@@ -145,7 +145,8 @@ fn Solver.find_contexts(edit self) -> List<ContextId> {
     @effort.spend(role.spots.size)
     if role.tie is :loose { @loosely_tied.push(at) }
     for (point, held) in role.spots {
-      holds = held.filter(lock => lock_set.is_token(lock) or @analysis.sharers.by_lock.has(lock))
+      holds =
+        held.filter(lock => lock_set.is_token(lock) or @analysis.hold_aliases.by_lock.has(lock))
       @roles_at.get_or_insert(point, []).push((at, holds))
       pending.push(point.context)
       if @awaited_by(at) is some(awaited) { @wanted.add((point.context, awaited)) }

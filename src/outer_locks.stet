@@ -1,4 +1,4 @@
-// Works out which locks each thread runs under, and which threads share a hold of them.
+// Works out which locks each thread runs under, and which threads have them by the same hold.
 //
 // A thread runs under a hold if its starter has the lock at the spawn, and on every path joins it
 // before releasing the lock. If it's joined on every path, it also runs under what its starter
@@ -16,7 +16,7 @@ import ./budget { Effort, Room, Refusal }
 import ./downgrades { Downgrades }
 import ./held_locks { Context, ContextId, Link, Point }
 import ./lock_set { LockSet }
-import ./overlap { Analysis, Sharers, Timing }
+import ./overlap { Analysis, HoldAliases, Timing }
 import ./program { LockId }
 import ./tokens { Tokens, Variants }
 
@@ -49,7 +49,7 @@ type Splitter {
   ids: Map<(ContextId, LockSet), ContextId> = Map(),
   links: List<List<(Size, Link)>> = [],
   outers: List<LockSet> = [],
-  sharers: Sharers = Sharers {},
+  hold_aliases: HoldAliases = HoldAliases {},
   downgraded_links: Map<ContextId, Size> = Map(),  // How many leave each of the new contexts.
   pending: Heap<Step> = Heap(),
 }
@@ -78,7 +78,7 @@ pub fn split(analysis: Analysis, goals: [ContextId], room: Room) -> Analysis? {
   }
 
   splitter.solve() catch _ { fail splitter.refusal() }
-  if splitter.sharers.by_lock.is_empty() { return none }
+  if splitter.hold_aliases.by_lock.is_empty() { return none }
 
   contexts = splitter.ids.map(((old_id, outer), id) => {
     // The first link has to stay first, since it's from an older context.
@@ -87,7 +87,7 @@ pub fn split(analysis: Analysis, goals: [ContextId], room: Room) -> Analysis? {
     Context { ..analysis.contexts[old_id], links: links.map(((_, link)) => link), outer }
   })
 
-  analysis.with_contexts(contexts, splitter.sharers, splitter.room)
+  analysis.with_contexts(contexts, splitter.hold_aliases, splitter.room)
 }
 
 // The locks that are held at a spawn, that one thread may ask for while another has them, and that
@@ -250,17 +250,17 @@ fn Splitter.add_under(edit self, original: LinkId, take link: Link, outer: LockS
 
 fn Splitter.new_aliases(edit self, under: LockSet) -> List<program.ThreadId> {
   if under.size() == 0 { return [] }
-  (plain, sharer) = (@alias_count, @alias_count + 1)
+  (plain, for_holds) = (@alias_count, @alias_count + 1)
   @alias_count += 2
   for lock in under.exclusive {
-    edit aliases = @sharers.by_lock.get_or_insert(lock, BitSet())
+    edit aliases = @hold_aliases.by_lock.get_or_insert(lock, BitSet())
     bytes = budget.bytes_of(aliases)
-    aliases.add(sharer)
+    aliases.add(for_holds)
     @room.fill(budget.bytes_of(aliases) - bytes)
   }
 
-  for lock in under.shared { _ = @sharers.by_lock.get_or_insert(lock, BitSet()) }
-  [plain, sharer]
+  for lock in under.shared { _ = @hold_aliases.by_lock.get_or_insert(lock, BitSet()) }
+  [plain, for_holds]
 }
 
 fn Splitter.add(edit self, original: LinkId, take link: Link, outer: LockSet) {

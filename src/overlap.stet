@@ -68,7 +68,7 @@ pub fn Timing.key(self) -> TimingKey { TimingKey { beside: @beside.key(), under:
 
 // For each lock that a thread runs under, the aliases that stand for an exclusive hold of it, as
 // outer_locks.stet explains.
-pub data Sharers { by_lock: Map<LockId, BitSet> = Map() }
+pub data HoldAliases { by_lock: Map<LockId, BitSet> = Map() }
 
 // A program, with the locks and the Timing of each of its points.
 pub type Analysis {
@@ -77,7 +77,7 @@ pub type Analysis {
   flows: Frozen<List<Flow>>,
   pub readonly room: Room,  // What's left for the analyses that use this one.
   // These three are empty unless the contexts have been split by their outer locks.
-  pub readonly sharers: Frozen<Sharers> = Frozen.of(Sharers {}),
+  pub readonly hold_aliases: Frozen<HoldAliases> = Frozen.of(HoldAliases {}),
   started: Map<Point, List<ThreadId>> = Map(),  // What a Timing calls the threads of each spawn.
   downgraded: Map<Point, List<Link>> = Map(),   // The links that `started` leaves out, by spawn.
   // These have a set for each context. The first two make up the Timing of its entry.
@@ -114,7 +114,7 @@ fn analyze_in(take room: Room, take code: Program, tokens: Tokens) -> Analysis {
 pub fn Analysis.with_contexts(
   self,
   take contexts: List<Context>,
-  take sharers: Sharers,
+  take hold_aliases: HoldAliases,
   room: Room,
 ) -> Analysis {
   var started = Map<Point, List<ThreadId>>(), downgraded = Map<Point, List<Link>>()
@@ -133,7 +133,7 @@ pub fn Analysis.with_contexts(
     contexts,
     flows: @flows,
     room,
-    sharers: Frozen.of(sharers),
+    hold_aliases: Frozen.of(hold_aliases),
     started,
     downgraded,
   })
@@ -166,8 +166,8 @@ pub fn Analysis.timing(self, point: Point) -> Timing {
   Timing { beside, under: @under[point.context] }
 }
 
-// The Timing of a thread that holds these locks at the point, without the holds that it can't
-// share.
+// The Timing of a thread that holds these locks at the point, without the aliases of other holds
+// of them.
 pub fn Analysis.timing_holding(self, point: Point, held: LockSet) -> Timing {
   @timing_from(Timing { beside: @beside[point.context], under: @under[point.context] }, point, held)
 }
@@ -206,28 +206,29 @@ pub fn Analysis.under_from(self, link: Link) -> BitSet {
   @without_doubled(link.source.context, link.passes, BitSet.of(names_of(link)))
 }
 
-// A call that has taken a lock for itself shares no hold of it from before the call. Returns the
-// aliases that stand for such a hold.
+// A call that has taken a lock for itself doesn't have it by any hold from before the call.
+// Returns the aliases that stand for such a hold.
 pub fn Analysis.stopped(self, context: ContextId, held: LockSet) -> BitSet {
-  @sharers_of(held, lock => not @contexts[context].entered_with().has(lock))
+  @aliases_of(held, lock => not @contexts[context].entered_with().has(lock))
 }
 
-// A thread that holds a lock that it also runs under has two holds of it, and so shares neither.
-// Shared holds have no aliases, so a reader under a reader's hold loses nothing by this.
+// A thread that holds a lock that it also runs under has two holds of it, so no other thread
+// has it by the same. Shared holds have no aliases, so a reader under a reader's hold loses nothing
+// by this.
 fn Analysis.without_doubled(
   self,
   context: ContextId,
   held: LockSet,
   take threads: BitSet,
 ) -> BitSet {
-  threads.remove_all(@sharers_of(held, lock => @contexts[context].outer.has(lock)))
+  threads.remove_all(@aliases_of(held, lock => @contexts[context].outer.has(lock)))
   threads
 }
 
-fn Analysis.sharers_of(self, held: LockSet, counts: fn(LockId) -> Bool) -> BitSet {
+fn Analysis.aliases_of(self, held: LockSet, counts: fn(LockId) -> Bool) -> BitSet {
   var aliases = BitSet()
   for lock in held.locks() {
-    if @sharers.by_lock.get(lock) is some(more) and counts(lock) { aliases.add_all(more) }
+    if @hold_aliases.by_lock.get(lock) is some(more) and counts(lock) { aliases.add_all(more) }
   }
 
   aliases

@@ -13,7 +13,7 @@ pub type Race { pub readonly first: Side, pub readonly second: Side }
 
 // Whether two accesses need a lock to keep them apart.
 pub fn is_conflict(a: Usage, b: Usage) -> Bool {
-  // The claims about guards rest on this function, even where the two share a lock.
+  // The claims about guards rest on this function, even where the two hold the same lock.
   claim result
     == not (a.access.variable != b.access.variable
       or (not a.access.writes and not b.access.writes)

@@ -148,7 +148,7 @@ test "two threads that run the same block make different holds" {
   expect rings_in(batches + `fn job() { u = spawn ab(); ba(); join u }`) == ["a b"]
 }
 
-test "one hold doesn't keep apart those who share it" {
+test "one hold doesn't keep apart those who have it" {
   expect rings_beside_gate(`with gate { t = spawn ab(); ba(); join t }`) == ["a b"]
   expect rings_beside_gate(`with gate { t = spawn ab(); t += spawn ba(); join t }`) == ["a b"]
   expect rings_beside_gate(`with gate { t = spawn f(); join t }`, `fn f() { with gate {} }`)
@@ -170,7 +170,7 @@ test "a lock counts even if its only other taker was started inside it, and is n
   expect rings_in(late + `fn main() { with gate { t = spawn ab(); spawn late(); join t } }`) == []
 }
 
-test "threads that share one hold are still kept apart by another lock" {
+test "threads that run under one hold are still kept apart by another lock" {
   expect rings_beside_gate(
     `with gate { t = spawn f(); t += spawn f(); join t }`,
     `fn f() { with c { if ? { u = spawn ab(); join u } else { u = spawn ba(); join u } } }`,
@@ -254,7 +254,7 @@ const diners = `
   fn f() { with a { with b {} } } fn g() { with b { with c {} } } fn h() { with c { with a {} } }
   `
 
-test "three members that only share a hold two at a time make no ring" {
+test "three members that only have the same hold two at a time make no ring" {
   batches = `
     fn one() { with gate { t = spawn f(); if ? { t += spawn g() } else { h() } join t } }
     fn two() { with gate { t = spawn g(); h(); join t } }
@@ -474,7 +474,7 @@ test "a child is never shown with a lock in one mode while it runs under the oth
   expect rings_in(main + "fn child() \{ with {request} gate \{ {body} } }") == ["gate child()"]
 }
 
-test "a child that takes a lock shared again still shares its starter's exclusive hold" {
+test "a child that takes a lock shared again still runs under its starter's exclusive hold" {
   expect rings_in(`
     fn main() { spawn rival(); with c { with shared gate { t = spawn child(); ba(); join t } } }
     fn child() { with shared gate { ab() } }

@@ -2,7 +2,7 @@
 //
 // Whoever takes a lock exclusively gets its token too, and keeps that through a downgrade. A token
 // is an exclusive hold of a lock that no statement names, so all that goes for locks keeps two
-// holds of it apart, and lets threads share one.
+// holds of it apart, and lets a child run under one.
 import bitset { BitSet }
 import ./lock_set { LockSet, is_real, is_token, real_lock, token_of }
 import ./program { LockId, Program }

@@ -3,7 +3,7 @@ import bitset { BitSet }
 import ./budget { Effort, Room }
 import ./held_locks { Point }
 import ./lock_set { LockSet, separates }
-import ./overlap { Analysis, Sharers, Timing }
+import ./overlap { Analysis, HoldAliases, Timing }
 import ./program { LockId, Program, ThreadId }
 import ./syntax { Mode, SiteId }
 
@@ -40,7 +40,7 @@ pub data Wait {
   held: LockSet,
   outer: LockSet,  // The locks that its thread runs under.
   timing: Timing,
-  sharers: Frozen<Sharers>,  // What the aliases in `timing` stand for.
+  hold_aliases: Frozen<HoldAliases>,  // What the aliases in `timing` stand for.
 }
 
 // Roughly what it takes to keep a Wait, apart from its sets.
@@ -84,7 +84,7 @@ pub fn find_waits(analysis: Analysis, edit room: Room) -> List<Wait> {
           held,
           outer,
           timing: timings[at],
-          sharers: analysis.sharers,
+          hold_aliases: analysis.hold_aliases,
         })
       }
     }
@@ -131,11 +131,11 @@ pub spec fn has_exclusive(wait: Wait, lock: LockId) -> Bool {
 }
 
 pub spec fn stands_for_a_hold(wait: Wait, alias: Int, lock: LockId) -> Bool {
-  wait.sharers.by_lock.get(lock) is some(aliases) and aliases.has(alias)
+  wait.hold_aliases.by_lock.get(lock) is some(aliases) and aliases.has(alias)
 }
 
 // Whether a lock lets two waits coincide, given a thread that's beside the first and leads to the
-// second. If both have the lock, either both have it shared, or they share one exclusive hold.
+// second. If both have the lock, either both have it shared, or by the same exclusive hold.
 pub spec fn lets_meet(lock: LockId, thread: Int, first: Wait, second: Wait) -> Bool {
   if has_lock(first, lock) and has_lock(second, lock) {
     has_exclusive(first, lock) == has_exclusive(second, lock)
@@ -175,12 +175,12 @@ pub inline fn can_coincide(a: Wait, b: Wait, edit effort: Effort) -> Bool {
 
   not a.held.excludes_at_cost(b.held, edit effort)
     and a.timing.overlaps_at_cost(b.timing, edit effort)
-    and (a.outer.size() + b.outer.size() == 0 or can_share_holds(a, b, edit effort))
+    and (a.outer.size() + b.outer.size() == 0 or can_have_same_holds(a, b, edit effort))
 }
 
 // Whether each lock that one runs under, and that would keep the other out, can be by the same
 // hold.
-fn can_share_holds(a: Wait, b: Wait, edit effort: Effort) -> Bool {
+fn can_have_same_holds(a: Wait, b: Wait, edit effort: Effort) -> Bool {
   effort.charge(2)
   if not (a.outer.excludes_at_cost(b.held, edit effort)
       or a.outer.excludes_at_cost(b.outer, edit effort)
@@ -216,7 +216,7 @@ pub fn thread_between(first: Wait, second: Wait, edit effort: Effort) -> ThreadI
     if not second.has(lock) { continue }
     effort.charge(pass_steps)
     if first.has_exclusively(lock) != second.has_exclusively(lock) { return none }
-    if first.has_exclusively(lock) { threads.retain_all(try first.sharers.by_lock.get(lock)) }
+    if first.has_exclusively(lock) { threads.retain_all(try first.hold_aliases.by_lock.get(lock)) }
     if at + 1 < locks.size and threads.first_from(0) is none { return none }
   }
 
@@ -235,7 +235,7 @@ pub fn can_join(joiner: Wait, joined: Wait) -> Bool {
         not joined.has(lock)
           or (joiner.has_exclusively(lock) == joined.has_exclusively(lock)
             and (not joiner.has_exclusively(lock)
-              or (joiner.sharers.by_lock.get(lock) is some(aliases) and aliases.has(child))))
+              or (joiner.hold_aliases.by_lock.get(lock) is some(aliases) and aliases.has(child))))
       })
   })
 }
@@ -244,8 +244,8 @@ pub spec fn is_near(thread: Int, wait: Wait) -> Bool {
   wait.timing.beside.has(thread) or wait.timing.under.has(thread)
 }
 
-// Whether a child that shares a hold of the lock leads to some of the waits, and is running beside
-// the rest.
+// Whether a child that runs under a hold of the lock leads to some of the waits, and is running
+// beside the rest.
 pub spec fn gathers(child: Int, waits: [Wait], lock: LockId) -> Bool {
   waits.size > 0
     and stands_for_a_hold(waits[0], child, lock)
@@ -255,12 +255,12 @@ pub spec fn gathers(child: Int, waits: [Wait], lock: LockId) -> Bool {
 }
 
 // Whether all of these waits, which have the lock exclusively, can have it by one hold. If they do,
-// their threads have a last common starter. The first child of it that leads to any of them shares
-// that hold, and is running beside all the rest.
-pub fn can_all_share(waits: [Wait], lock: LockId) -> Bool {
+// their threads have a last common starter. The first child of it that leads to any of them runs
+// under that hold, and is running beside all the rest.
+pub fn can_all_have_same_hold(waits: [Wait], lock: LockId) -> Bool {
   claim result == any child: Int { gathers(child, waits, lock) }
 
-  var children = copy waits[0].sharers.by_lock.get(lock) else return false
+  var children = copy waits[0].hold_aliases.by_lock.get(lock) else return false
   var beside_any = BitSet(), over_any = BitSet()
   for at, wait in waits {
     invariant every child: Int {

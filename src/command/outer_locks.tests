@@ -35,7 +35,8 @@ test "a lock that a thread runs under prevents a cycle, but not a race" with sce
   })
 }
 
-test "threads that share a hold make a cycle, and aren't said to be holding it" with scenarios {
+test "threads that run under one hold make a cycle, and aren't said to be holding it"
+    with scenarios {
   source = `
     lock gate, a, b
     fn ab() { with a { with b { } } }
@@ -132,7 +133,7 @@ test "two holds that began exclusive keep a cycle's members apart, but not a rac
   })
 }
 
-test "one downgraded hold doesn't keep apart those who share it" with scenarios {
+test "one downgraded hold doesn't keep apart those who have it" with scenarios {
   source = `
     lock gate, a, b
     fn ab() { with a { with b {} } }

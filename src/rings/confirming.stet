@@ -83,7 +83,7 @@ fn can_have_one_hold(members: [Member], lock: LockId) -> Bool {
   crowd =
     members.filter(member => member.wait.has_exclusively(lock)).map(member => copy member.wait)
   prove crowd == waits_with(members, lock)
-  crowd.size <= 2 or waits.can_all_share(crowd, lock)
+  crowd.size <= 2 or waits.can_all_have_same_hold(crowd, lock)
 }
 
 // A lock that no member runs under exclusively makes no crowd, since two never hold it that way.

@@ -13,8 +13,8 @@ fn Choices.without(self, ids: [EdgeId]) -> Choices {
 
 // Takes the shortest way back to `start`. If two of its waits clash, a ring either does
 // without the first of them, or does without all that clash with it, so trying both misses none. If
-// several can't share a hold or be there at once, it does without one of them. If even the shortest
-// way needs more threads than there are, so do the rest.
+// several can't have a lock by one hold, or be there at once, it does without one of them. If even
+// the shortest way needs more threads than there are, so do the rest.
 //
 // Fails if the effort runs out, or if there may be a ring that this can't confirm.
 fn WaitGraph.ring_through(
