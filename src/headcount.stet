@@ -40,7 +40,7 @@ pub fn Headcount.new(analysis: Analysis) -> Headcount {
 // The most threads of one run that can ever be in any of these contexts.
 pub fn Headcount.among(self, contexts: [ContextId], analysis: Analysis) -> Count {
   var kinds = BitSet()
-  for context in contexts { kinds.add_all(analysis.threads_in(context)) }
+  for context in contexts { kinds.add_all(analysis.kinds_in(context)) }
   var count: Count = Int(contexts.any(context => analysis.has_first_thread(context)))
   for kind in kinds.iter() { count = add(count, @spawned[kind]) }
   count

@@ -5,7 +5,7 @@
 import bitset { BitSet }
 import ./budget { Effort, Room, Refusal }
 import ./lock_set { LockSet }
-import ./program { FunctionId, Node, NodeId, Program, ThreadId }
+import ./program { FunctionId, Node, NodeId, Program, ThreadKind, ThreadLabel }
 import ./running { Running }
 import ./tokens { Tokens, Variants }
 
@@ -29,9 +29,9 @@ pub fn Context.entered_with(self) -> read LockSet { @held[program.entry][0] }
 // A call, or a spawn if it `starts` a thread. The last three fields are set by outer_locks.split.
 pub data Link {
   source: Point,
-  starts: ThreadId?,
+  starts: ThreadKind?,
   passes: LockSet = LockSet(),  // The source's own locks that the other end has, or runs under.
-  aliases: List<ThreadId> = [],  // What a Timing calls the new thread, if it runs under a lock.
+  aliases: List<ThreadLabel> = [],  // The new thread's labels, if it runs under a lock.
   downgrade: Frozen<Downgrade>? = none,  // If it takes one to give `passes` its modes.
 }
 

@@ -11,12 +11,12 @@ import ./budget { Effort, Room, TooHard }
 import ./held_locks { ContextId, Hop, Point }
 import ./lock_set { LockSet }
 import ./overlap { Analysis }
-import ./program { Frame, HandleId, NodeId, Stack, ThreadId }
+import ./program { Frame, HandleId, NodeId, Stack, ThreadKind }
 
 // A member of a ring, which waits for the next one.
 pub data Role {
   spots: List<(Point, LockSet)>,  // Where it can wait, and what it holds there.
-  thread: ThreadId?,              // The kind of thread that it has to be, if it follows a `join`.
+  thread: ThreadKind?,            // The kind of thread that it has to be, if it follows a `join`.
   tie: Tie = :direct,
 }
 
@@ -48,7 +48,7 @@ data Crew {
 }
 
 // A thread in a handle, which is a member or stands in for one.
-data Awaited { member: Size, handle: HandleId, thread: ThreadId }
+data Awaited { member: Size, handle: HandleId, thread: ThreadKind }
 
 // What a Crew has added to an `earlier` one of the same call.
 type Making =
@@ -57,7 +57,7 @@ type Making =
   | through(Entrance, inner: CrewId, earlier: CrewId)
 
 // How a thread comes to be in a function.
-type Entrance = call(Frame) | spawn(ThreadId)
+type Entrance = call(Frame) | spawn(ThreadKind)
 
 type CrewId = Size
 const nobody: CrewId = 0
@@ -171,7 +171,7 @@ fn Solver.summary(self, context: ContextId) -> edit Summary {
 }
 
 // Whether a thread of this kind, or else the first thread, can stop as this member or as none.
-fn Solver.suits(self, own: Size?, thread: ThreadId?) -> Bool {
+fn Solver.suits(self, own: Size?, thread: ThreadKind?) -> Bool {
   needed = @roles[own else return true].thread
   needed is none or needed == thread
 }

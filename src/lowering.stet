@@ -5,7 +5,7 @@
 import bitset { BitSet }
 import ./budget { Effort, Refusal }
 import ./parser { Mistake }
-import ./program { Access, Action, FunctionId, HandleId, LockId, Node, NodeId, Program, ThreadId }
+import ./program { Access, Action, FunctionId, HandleId, LockId, Node, NodeId, Program, ThreadKind }
 import ./syntax {
   Argument, Branch, Call, Expression, Keeper, Mode, Module, Name, SiteId, Statement,
 }
@@ -33,7 +33,7 @@ type Globals {
   names: Map<Text, Meaning> = Map(),
   instances: List<Instance> = [],
   instance_ids: Map<Instance, FunctionId> = Map(),
-  threads: Map<FunctionId, ThreadId> = Map(),
+  threads: Map<FunctionId, ThreadKind> = Map(),
 }
 
 // `depth` is how many `with` blocks are outside the loop.

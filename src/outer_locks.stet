@@ -5,11 +5,11 @@
 // does. A downgrade doesn't end a hold, but adds a link for the thread in the new mode.
 //
 // The contexts are split by those outer locks, and Timings are worked out again. There, each spawn
-// of a thread that runs under a lock has two aliases in place of the thread's number. The first is
-// used like any thread. The second stands for the exclusive holds that the thread runs under, and
-// is dropped from a Timing where one of their locks is taken anew. So two points that overlap by
-// way of that alias have those locks by the same holds. It doesn't matter whether shared holds are
-// the same, since they never keep each other out.
+// of a thread that runs under a lock has two aliases for its labels, in place of its kind. The
+// first is used like any thread. The second stands for the exclusive holds that the thread runs
+// under, and is dropped from a Timing where one of their locks is taken anew. So two points that
+// overlap by way of that alias have those locks by the same holds. It doesn't matter whether shared
+// holds are the same, since they never keep each other out.
 import bitset { BitSet }
 import graph { Graph }
 import ./budget { Effort, Room, Refusal }
@@ -17,7 +17,7 @@ import ./downgrades { Downgrades }
 import ./held_locks { Context, ContextId, Link, Point }
 import ./lock_set { LockSet }
 import ./overlap { Analysis, HoldAliases, Timing }
-import ./program { LockId }
+import ./program { LockId, ThreadLabel }
 import ./tokens { Tokens, Variants }
 
 // Which threads may outlast their starter's holds. Each set has spawn nodes of its context.
@@ -248,7 +248,7 @@ fn Splitter.add_under(edit self, original: LinkId, take link: Link, outer: LockS
   @add(original, link, under)
 }
 
-fn Splitter.new_aliases(edit self, under: LockSet) -> List<program.ThreadId> {
+fn Splitter.new_aliases(edit self, under: LockSet) -> List<ThreadLabel> {
   if under.size() == 0 { return [] }
   (plain, for_holds) = (@alias_count, @alias_count + 1)
   @alias_count += 2

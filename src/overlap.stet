@@ -8,11 +8,11 @@ import graph { Graph }
 import ./budget { Effort, Room, Refusal }
 import ./held_locks { Context, ContextId, Downgrade, Link, Point }
 import ./lock_set { LockSet }
-import ./program { Frame, HandleId, LockId, Program, ThreadId }
+import ./program { Frame, HandleId, LockId, Program, ThreadKind, ThreadLabel }
 import ./running { Flow, Running }
 import ./tokens { Tokens }
 
-// When a point runs, in terms of threads.
+// When a point runs, in terms of threads. Both sets hold ThreadLabels.
 pub data Timing {
   beside: BitSet = BitSet(),  // Threads that were started on the way here, and may be running.
   under: BitSet = BitSet(),   // Threads that may lead here, through calls and further spawns.
@@ -78,8 +78,8 @@ pub type Analysis {
   pub readonly room: Room,  // What's left for the analyses that use this one.
   // These three are empty unless the contexts have been split by their outer locks.
   pub readonly hold_aliases: Frozen<HoldAliases> = Frozen.of(HoldAliases {}),
-  started: Map<Point, List<ThreadId>> = Map(),  // What a Timing calls the threads of each spawn.
-  downgraded: Map<Point, List<Link>> = Map(),   // The links that `started` leaves out, by spawn.
+  started: Map<Point, List<ThreadLabel>> = Map(),  // The labels of each spawn's threads.
+  downgraded: Map<Point, List<Link>> = Map(),      // The links that `started` leaves out, by spawn.
   // These have a set for each context. The first two make up the Timing of its entry.
   beside: List<BitSet> = [],
   under: List<BitSet> = [],
@@ -117,13 +117,13 @@ pub fn Analysis.with_contexts(
   take hold_aliases: HoldAliases,
   room: Room,
 ) -> Analysis {
-  var started = Map<Point, List<ThreadId>>(), downgraded = Map<Point, List<Link>>()
+  var started = Map<Point, List<ThreadLabel>>(), downgraded = Map<Point, List<Link>>()
   for context in contexts {
     for link in context.links {
       if link.downgrade is not none {
         downgraded.get_or_insert(link.source, []).push(link)
       } else if link.starts is not none {
-        started.get_or_insert(link.source, []).append(names_of(link))
+        started.get_or_insert(link.source, []).append(labels_of(link))
       }
     }
   }
@@ -195,7 +195,7 @@ fn Analysis.timing_from(self, take timing: Timing, point: Point, held: LockSet) 
 // What a link itself adds to each half of the Timing of the context that it enters.
 pub fn Analysis.beside_from(self, link: Link) -> BitSet {
   threads = match link.downgrade {
-    some(downgrade) => @names_in(link.source.context, downgrade.beside, _ => true)
+    some(downgrade) => @labels_in(link.source.context, downgrade.beside, _ => true)
     none => @running_at(link.source)
   }
 
@@ -203,7 +203,7 @@ pub fn Analysis.beside_from(self, link: Link) -> BitSet {
 }
 
 pub fn Analysis.under_from(self, link: Link) -> BitSet {
-  @without_doubled(link.source.context, link.passes, BitSet.of(names_of(link)))
+  @without_doubled(link.source.context, link.passes, BitSet.of(labels_of(link)))
 }
 
 // A call that has taken a lock for itself doesn't have it by any hold from before the call.
@@ -234,41 +234,41 @@ fn Analysis.aliases_of(self, held: LockSet, counts: fn(LockId) -> Bool) -> BitSe
   aliases
 }
 
-// The spawned threads that may be in this context themselves, by way of calls alone.
-pub fn Analysis.threads_in(self, context: ContextId) -> read BitSet { @inside[context] }
+// The kinds of spawned thread that may be in this context themselves, by way of calls alone.
+pub fn Analysis.kinds_in(self, context: ContextId) -> read BitSet { @inside[context] }
 
 pub fn Analysis.has_first_thread(self, context: ContextId) -> Bool { @has_first[context] }
 
-// The threads that a `join` at this point may wait for. Each comes with what a Timing calls those
-// of its kind that the handle may hold.
+// The kinds of thread that a `join` at this point may wait for. Each comes with the labels of those
+// that the handle may hold.
 pub fn Analysis.joined_at(
   self,
   point: Point,
   handle: HandleId,
-) -> List<(ThreadId, List<ThreadId>)> {
+) -> List<(ThreadKind, List<ThreadLabel>)> {
   @state_at(point).held_by(@function_at(point), handle).map((thread, spawns) => {
     if @started.is_empty() { return (thread, [thread]) }
-    var names = List<ThreadId>()
+    var labels = List<ThreadLabel>()
     for node in spawns {
-      @each_name(
+      @each_label(
         Point { ..point, node },
         downgrade => downgrade.onward.has(point.node),
-        name => { names.push(name) },
+        label => { labels.push(label) },
       )
     }
 
-    (thread, names)
+    (thread, labels)
   })
 }
 
-// The threads that the point's own call has started, and that may still be running.
+// The labels of the threads that the point's own call has started, and that may still be running.
 pub fn Analysis.running_at(self, point: Point) -> BitSet {
   // A thread only runs under a downgraded hold from the downgrade on. Whatever was started earlier,
   // and is still running then, is beside it by its own link.
-  @names_in(point.context, @state_at(point), downgrade => downgrade.onward.has(point.node))
+  @labels_in(point.context, @state_at(point), downgrade => downgrade.onward.has(point.node))
 }
 
-fn Analysis.names_in(
+fn Analysis.labels_in(
   self,
   context: ContextId,
   state: Running,
@@ -276,23 +276,23 @@ fn Analysis.names_in(
 ) -> BitSet {
   if @started.is_empty() { return state.threads(@function_of(context)) }
 
-  var threads = copy state.loose
+  var labels = copy state.loose
   for node in state.kept.iter() {
-    @each_name(Point { context, node }, has_happened, name => { threads.add(name) })
+    @each_label(Point { context, node }, has_happened, label => { labels.add(label) })
   }
 
-  threads
+  labels
 }
 
-// Visits what a Timing calls the thread of a spawn. The split leaves out those that lead to no
+// Visits the labels of a spawn's thread. The split leaves out those that lead to no
 // cycle.
-fn Analysis.each_name(
+fn Analysis.each_label(
   self,
   spawn: Point,
   has_happened: fn(Downgrade) -> Bool,
-  visit: fn(ThreadId),
+  visit: fn(ThreadLabel),
 ) {
-  for thread in @started.get(spawn) else return { visit(thread) }
+  for label in @started.get(spawn) else return { visit(label) }
   if @downgraded.is_empty() { return }
   for link in @downgraded.get(spawn) else return {
     if link.downgrade is some(downgrade) and has_happened(downgrade.value) {
@@ -345,8 +345,8 @@ fn started_by(link: Link) -> BitSet {
   if link.starts is some(thread) { BitSet.of([thread]) } else { BitSet() }
 }
 
-// What a Timing calls the thread that a link starts, if it starts one.
-fn names_of(link: Link) -> List<ThreadId> {
+// The labels of the thread that a link starts, if it starts one.
+fn labels_of(link: Link) -> List<ThreadLabel> {
   thread = link.starts else return []
   if link.aliases.is_empty() { [thread] } else { link.aliases }
 }

@@ -7,7 +7,11 @@ import ./syntax { Mode, Site, SiteId }
 pub type VariableId = Size
 pub type LockId = Size
 pub type FunctionId = Size
-pub type ThreadId = Size
+pub type ThreadKind = Size
+
+// What a Timing calls a thread. That's the number of its kind, or else a higher one that's an
+// alias, which outer_locks.stet gives to the threads of a spawn that run under a lock.
+pub type ThreadLabel = Size
 
 // These two are numbered within their function.
 pub type NodeId = Size
@@ -17,12 +21,12 @@ pub data Program {
   variables: List<Text> = [],
   locks: List<Text> = [],
   functions: List<Function> = [],
-  // The function that each kind of thread starts in. One ThreadId stands for any number of threads.
+  // The function that each kind of thread starts in. A run may have any number of each kind.
   threads: List<FunctionId> = [],
   sites: List<Site> = [],
 }
 
-pub const main_thread: ThreadId = 0
+pub const main_thread: ThreadKind = 0
 
 // Nodes are in the order of the source. The first is the entry, and the last is the only exit.
 pub data Function { name: Text, nodes: List<Node> }
@@ -48,7 +52,7 @@ pub type Action =
   | release(LockId)
   | downgrade(LockId)
   | call(FunctionId)
-  | spawn(ThreadId, handle: HandleId?)
+  | spawn(ThreadKind, handle: HandleId?)
   | join(HandleId)
   | forget(HandleId)  // The handle's threads go on, but nothing can join them any more.
   | exit
@@ -58,7 +62,7 @@ pub data Access { variable: VariableId, writes: Bool }
 
 // The outermost call is first. `is_first` tells the thread that the run begins with from a spawn of
 // `main`.
-pub data Stack { thread: ThreadId, is_first: Bool, calls: List<Frame> }
+pub data Stack { thread: ThreadKind, is_first: Bool, calls: List<Frame> }
 
 pub data Frame { site: SiteId, callee: FunctionId }
 
@@ -87,4 +91,4 @@ pub fn Program.recursive_threads(self) -> BitSet {
   threads
 }
 
-pub fn Program.thread_name(self, thread: ThreadId) -> Str { @functions[@threads[thread]].name }
+pub fn Program.thread_name(self, thread: ThreadKind) -> Str { @functions[@threads[thread]].name }

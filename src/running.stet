@@ -4,12 +4,12 @@ import bitset { BitSet }
 import graph { Graph }
 import ./budget { Room }
 import ./held_locks { Context, ContextId, Point }
-import ./program { Function, HandleId, NodeId, Program, ThreadId }
+import ./program { Function, HandleId, NodeId, Program, ThreadKind }
 
 // The threads that one call of a function has started, by itself or through others, and not joined.
 pub type Running {
   pub readonly kept: BitSet = BitSet(),   // The spawn nodes whose threads a handle still holds.
-  pub readonly loose: BitSet = BitSet(),  // The threads that this call has no way to join.
+  pub readonly loose: BitSet = BitSet(),  // The kinds of thread that this call has no way to join.
 }
 
 // What's running as each node of a function begins, or none if the node can't be reached.
@@ -135,7 +135,11 @@ pub fn Running.threads(self, function: Function) -> BitSet {
 }
 
 // The threads that a handle may hold, in order, each with the spawns that can have put it there.
-pub fn Running.held_by(self, function: Function, handle: HandleId) -> Map<ThreadId, List<NodeId>> {
+pub fn Running.held_by(
+  self,
+  function: Function,
+  handle: HandleId,
+) -> Map<ThreadKind, List<NodeId>> {
   @spawns_in(function, handle)
     .sorted_by(node => spawn_at(function, node).0)
     .group_by(node => spawn_at(function, node).0)
@@ -232,7 +236,7 @@ pub fn Running.spawns_in(self, function: Function, handle: HandleId) -> List<Nod
   @kept.iter().filter(node => spawn_at(function, node).1 == handle)
 }
 
-fn spawn_at(function: Function, node: NodeId) -> (ThreadId, HandleId?) {
+fn spawn_at(function: Function, node: NodeId) -> (ThreadKind, HandleId?) {
   :spawn(thread, handle) = function.nodes[node].action else panic("only spawn nodes are kept")
   (thread, handle)
 }

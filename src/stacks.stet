@@ -5,17 +5,17 @@
 import ./budget { Effort }
 import ./held_locks { ContextId, Hop, Link, Point }
 import ./overlap { Analysis }
-import ./program { Frame, Stack, ThreadId }
+import ./program { Frame, Stack, ThreadKind, ThreadLabel }
 import ./rings { Ring }
 import ./waits { Wait }
 
 // What a way into a context has to show. The first two are as in a Timing.
 type Goal =
-  | beside(ThreadId)
-  | under(ThreadId)
-  | inside(ThreadId)
-  | first                   // It's the first thread's.
-  | first_beside(ThreadId)  // It's the first thread's, and this other one may be running.
+  | beside(ThreadLabel)
+  | under(ThreadLabel)
+  | inside(ThreadKind)
+  | first                      // It's the first thread's.
+  | first_beside(ThreadLabel)  // It's the first thread's, and this other one may be running.
 
 // Remembers its searches, since many findings are in the same context.
 pub type Tracer { analysis: read Analysis, known: Map<(ContextId, Goal), Stack> = Map() }
@@ -63,7 +63,7 @@ fn Tracer.first_thread_beside(edit self, wait: Wait, other: Wait) -> Stack {
 
 // A stack that isn't the first thread's. If it can, it runs beside the witness, and isn't in one of
 // the threads that are `shown` already.
-fn Tracer.spawned_stack(edit self, wait: Wait, witness: Wait, shown: Set<ThreadId>) -> Stack {
+fn Tracer.spawned_stack(edit self, wait: Wait, witness: Wait, shown: Set<ThreadKind>) -> Stack {
   var threads = copy wait.timing.under
   if threads.has_any(witness.timing.beside) { threads.retain_all(witness.timing.beside) }
   for thread in threads.iter() {
@@ -85,8 +85,8 @@ fn Tracer.meeting_by(
   edit self,
   a: Point,
   b: Point,
-  beside_a: ThreadId?,
-  beside_b: ThreadId?,
+  beside_a: ThreadLabel?,
+  beside_b: ThreadLabel?,
 ) -> (Stack, Stack) {
   if beside_a is some(thread) {
     return (@beside(a, thread), @stack_for(b.context, :under(thread)))
@@ -97,7 +97,7 @@ fn Tracer.meeting_by(
 }
 
 // This is only done for what's printed, so it needs no limit.
-fn thread_between_waits(first: Wait, second: Wait) -> ThreadId? {
+fn thread_between_waits(first: Wait, second: Wait) -> ThreadLabel? {
   var unlimited = Effort.unlimited()
   waits.thread_between(first, second, edit unlimited)
 }
@@ -114,13 +114,13 @@ pub fn Tracer.stack_in_company(edit self, wait: Wait) -> Stack {
 pub fn Tracer.any_stack(self, point: Point) -> Stack { @completed(point.context, []) }
 
 // A thread that may be running beside the first point, and that leads to the second.
-fn Tracer.thread_between(self, first: Point, second: Point) -> ThreadId? {
+fn Tracer.thread_between(self, first: Point, second: Point) -> ThreadLabel? {
   var threads = @analysis.timing(first).beside
   threads.retain_all(@analysis.timing(second).under)
   threads.first_from(0)
 }
 
-fn Tracer.beside(edit self, point: Point, thread: ThreadId) -> Stack {
+fn Tracer.beside(edit self, point: Point, thread: ThreadLabel) -> Stack {
   if @analysis.running_at(point).has(thread) { return @any_stack(point) }
   @stack_for(point.context, :beside(thread))
 }

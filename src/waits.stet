@@ -4,12 +4,12 @@ import ./budget { Effort, Room }
 import ./held_locks { Point }
 import ./lock_set { LockSet, separates }
 import ./overlap { Analysis, HoldAliases, Timing }
-import ./program { LockId, Program, ThreadId }
+import ./program { LockId, Program, ThreadKind, ThreadLabel }
 import ./syntax { Mode, SiteId }
 
 // What a thread can wait for. A thread withholds its holds of locks, and its own end. While it
 // waits for a shared hold it's that lock's writer, and new readers may wait behind it.
-pub type Resource = hold(LockId, Mode) | writer(LockId) | end_of(ThreadId)
+pub type Resource = hold(LockId, Mode) | writer(LockId) | end_of(ThreadKind)
 
 // The report says that a thread waits for a lock, whatever the mode of the hold that's in its way.
 pub fn Resource.without_mode(self) -> Resource {
@@ -36,7 +36,7 @@ pub data Wait {
   site: SiteId,
   point: Point,
   wants: Resource,
-  children: List<ThreadId>,  // What a Timing calls the threads in a join's handle that it wants.
+  children: List<ThreadLabel>,  // The labels of the threads in a join's handle that it wants.
   held: LockSet,
   outer: LockSet,  // The locks that its thread runs under.
   timing: Timing,
@@ -57,11 +57,11 @@ pub fn find_waits(analysis: Analysis, edit room: Room) -> List<Wait> {
   }
 
   held_locks.each_point(analysis.code, analysis.contexts, (point, node, sets) => {
-    wanted: List<(Resource, List<ThreadId>)> = match node.action {
+    wanted: List<(Resource, List<ThreadLabel>)> = match node.action {
       :acquire(lock, mode) if has_readers.has(lock) => obstacles(lock, mode).map(each => (each, []))
       :acquire(lock, _) => [(:hold(lock, :exclusive), [])]
       :join(handle) =>
-        analysis.joined_at(point, handle).map(((thread, names)) => (:end_of(thread), copy names))
+        analysis.joined_at(point, handle).map(((kind, labels)) => (:end_of(kind), copy labels))
       else => return
     }
 
@@ -105,7 +105,7 @@ pub fn Wait.withheld(self, analysis: Analysis) -> List<Resource> {
 
   var resources = @held.holds().map(((lock, mode)) => Resource.hold(lock, mode))
   if @wants is :hold(lock, :shared) { resources.push(:writer(lock)) }
-  resources + analysis.threads_in(@point.context).iter().map(thread => Resource.end_of(thread))
+  resources + analysis.kinds_in(@point.context).iter().map(thread => Resource.end_of(thread))
 }
 
 pub spec fn can_withhold(wait: Wait, resource: Resource) -> Bool {
@@ -193,7 +193,7 @@ fn can_have_same_holds(a: Wait, b: Wait, edit effort: Effort) -> Bool {
 
 // A thread that may be running beside the first wait and lead to the second, in such a way that the
 // two have each of their common locks shared, or else by one hold.
-pub fn thread_between(first: Wait, second: Wait, edit effort: Effort) -> ThreadId? {
+pub fn thread_between(first: Wait, second: Wait, edit effort: Effort) -> ThreadLabel? {
   claim if result is some(thread) { connects(thread, first, second) }
   claim every thread: Int {
     if connects(thread, first, second) { result is not none }

@@ -58,7 +58,7 @@ fn WaitGraph.new(analysis: Analysis) -> WaitGraph {
   var all_waits = waits.find_waits(analysis, edit room) catch _ { fail analysis.refusal() }
   all_waits.sort_by_int(wait => wait.site)
   edge_count =
-    all_waits.sum(wait => wait.held.size() + 1 + analysis.threads_in(wait.point.context).count())
+    all_waits.sum(wait => wait.held.size() + 1 + analysis.kinds_in(wait.point.context).count())
   room.fill(edge_bytes * edge_count) catch _ { fail analysis.refusal() }
   var edges = edges_of(all_waits, analysis)
 
