@@ -87,7 +87,7 @@ pub fn split(analysis: Analysis, goals: [ContextId], room: Room) -> Analysis? {
     Context { ..analysis.contexts[old_id], links: links.map(((_, link)) => link), outer }
   })
 
-  analysis.with_contexts(contexts, splitter.hold_aliases, splitter.room)
+  analysis.split_into(contexts, splitter.hold_aliases, splitter.room)
 }
 
 // The locks that are held at a spawn, that one thread may ask for while another has them, and that

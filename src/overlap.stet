@@ -70,16 +70,59 @@ pub fn Timing.key(self) -> TimingKey { TimingKey { beside: @beside.key(), under:
 // outer_locks.stet explains.
 pub data HoldAliases { by_lock: Map<LockId, BitSet> = Map() }
 
+// The labels of each spawn's threads, once the contexts have been split by their outer locks.
+type Split {
+  labels: Map<Point, List<ThreadLabel>> = Map(),
+  downgraded: Map<Point, List<Link>> = Map(),  // These links' labels only count after a downgrade.
+}
+
+fn Split.new(contexts: [Context]) -> Split {
+  var split = Split {}
+  for context in contexts {
+    for link in context.links {
+      if link.downgrade is not none {
+        split.downgraded.get_or_insert(link.source, []).push(link)
+      } else if link.starts is not none {
+        split.labels.get_or_insert(link.source, []).append(labels_of(link))
+      }
+    }
+  }
+
+  split
+}
+
+// Visits the labels of a spawn's thread. The split leaves out those that lead to no
+// cycle.
+fn Split.each_label(
+  self,
+  spawn: Point,
+  has_happened: fn(Downgrade) -> Bool,
+  visit: fn(ThreadLabel),
+) {
+  for label in @labels.get(spawn) else return { visit(label) }
+  if @downgraded.is_empty() { return }
+  for link in @downgraded.get(spawn) else return {
+    if link.downgrade is some(downgrade) and has_happened(downgrade.value) {
+      for alias in link.aliases { visit(alias) }
+    }
+  }
+}
+
+// The labels of the thread that a link starts, if it starts one.
+fn labels_of(link: Link) -> List<ThreadLabel> {
+  thread = link.starts else return []
+  if link.aliases.is_empty() { [thread] } else { link.aliases }
+}
+
 // A program, with the locks and the Timing of each of its points.
 pub type Analysis {
   pub readonly code: Program,
   pub readonly contexts: List<Context>,
   flows: Frozen<List<Flow>>,
   pub readonly room: Room,  // What's left for the analyses that use this one.
-  // These three are empty unless the contexts have been split by their outer locks.
+  // Unless the contexts have been split by their outer locks, each thread's label is its kind.
+  split: Split? = none,
   pub readonly hold_aliases: Frozen<HoldAliases> = Frozen.of(HoldAliases {}),
-  started: Map<Point, List<ThreadLabel>> = Map(),  // The labels of each spawn's threads.
-  downgraded: Map<Point, List<Link>> = Map(),      // The links that `started` leaves out, by spawn.
   // These have a set for each context. The first two make up the Timing of its entry.
   beside: List<BitSet> = [],
   under: List<BitSet> = [],
@@ -111,31 +154,20 @@ fn analyze_in(take room: Room, take code: Program, tokens: Tokens) -> Analysis {
 }
 
 // Analyzes the same program again, with contexts that have been split by their outer locks.
-pub fn Analysis.with_contexts(
+pub fn Analysis.split_into(
   self,
   take contexts: List<Context>,
   take hold_aliases: HoldAliases,
   room: Room,
 ) -> Analysis {
-  var started = Map<Point, List<ThreadLabel>>(), downgraded = Map<Point, List<Link>>()
-  for context in contexts {
-    for link in context.links {
-      if link.downgrade is not none {
-        downgraded.get_or_insert(link.source, []).push(link)
-      } else if link.starts is not none {
-        started.get_or_insert(link.source, []).append(labels_of(link))
-      }
-    }
-  }
-
+  split = Split(contexts)
   with_timings(Analysis {
     code: @code,
     contexts,
     flows: @flows,
     room,
+    split,
     hold_aliases: Frozen.of(hold_aliases),
-    started,
-    downgraded,
   })
 }
 
@@ -247,10 +279,10 @@ pub fn Analysis.joined_at(
   handle: HandleId,
 ) -> List<(ThreadKind, List<ThreadLabel>)> {
   @state_at(point).held_by(@function_at(point), handle).map((thread, spawns) => {
-    if @started.is_empty() { return (thread, [thread]) }
+    some(split) = @split else return (thread, [thread])
     var labels = List<ThreadLabel>()
     for node in spawns {
-      @each_label(
+      split.each_label(
         Point { ..point, node },
         downgrade => downgrade.onward.has(point.node),
         label => { labels.push(label) },
@@ -274,31 +306,13 @@ fn Analysis.labels_in(
   state: Running,
   has_happened: fn(Downgrade) -> Bool,
 ) -> BitSet {
-  if @started.is_empty() { return state.threads(@function_of(context)) }
-
+  some(split) = @split else return state.threads(@function_of(context))
   var labels = copy state.loose
   for node in state.kept.iter() {
-    @each_label(Point { context, node }, has_happened, label => { labels.add(label) })
+    split.each_label(Point { context, node }, has_happened, label => { labels.add(label) })
   }
 
   labels
-}
-
-// Visits the labels of a spawn's thread. The split leaves out those that lead to no
-// cycle.
-fn Analysis.each_label(
-  self,
-  spawn: Point,
-  has_happened: fn(Downgrade) -> Bool,
-  visit: fn(ThreadLabel),
-) {
-  for label in @started.get(spawn) else return { visit(label) }
-  if @downgraded.is_empty() { return }
-  for link in @downgraded.get(spawn) else return {
-    if link.downgrade is some(downgrade) and has_happened(downgrade.value) {
-      for alias in link.aliases { visit(alias) }
-    }
-  }
 }
 
 // The spawn nodes of a context whose threads aren't joined on every path.
@@ -343,12 +357,6 @@ pub fn Analysis.state_at(self, point: Point) -> read Running {
 
 fn started_by(link: Link) -> BitSet {
   if link.starts is some(thread) { BitSet.of([thread]) } else { BitSet() }
-}
-
-// The labels of the thread that a link starts, if it starts one.
-fn labels_of(link: Link) -> List<ThreadLabel> {
-  thread = link.starts else return []
-  if link.aliases.is_empty() { [thread] } else { link.aliases }
 }
 
 // Gives each context what its links `bring`, and what the contexts at their other ends pass on, for
