@@ -5,10 +5,12 @@
 // then its starter can't get past a `join` of it, and keeps the locks that it runs under. As in a
 // Timing, no thread has to wait for a lock on the way. The member after a `join` has to be a thread
 // that the joining call has put in that handle, and not replaced.
+part lineups/moves
+
 import bitset { BitSet }
 import graph { Graph }
 import ./budget { Effort, Room, TooHard }
-import ./held_locks { ContextId, Hop, Point }
+import ./held_locks { ContextId, Hop, Link, Point }
 import ./lock_set { LockSet }
 import ./overlap { Analysis }
 import ./program { Frame, HandleId, NodeId, Stack, ThreadKind }
@@ -19,6 +21,8 @@ pub data Role {
   thread: ThreadKind?,            // The kind of thread that it has to be, if it follows a `join`.
   tie: Tie = :direct,
 }
+
+fn Role.is_tied(self) -> Bool { @thread is not none and @tie is not :loose }
 
 // How a member has to be tied to the `join` before it. All but the first leave room for detours.
 pub type Tie =
@@ -85,6 +89,11 @@ fn Crew.plus(self, more: Crew) -> Crew? {
   crew.busy.add_all(@busy)
   for nodes in @owes { crew.owes.push_unique(nodes) }
   crew
+}
+
+fn Crew.wait_for(edit self, awaited: Awaited) {
+  @awaited = awaited
+  @busy.add(awaited.handle)
 }
 
 // The best Crews with which a call of one context can return, and can stop as each member or none.
@@ -184,18 +193,6 @@ fn Solver.awaited_by(self, member: Size) -> Awaited? {
   Awaited { member: next, handle, thread: @roles[next].thread else panic("it follows a join") }
 }
 
-// Returns none unless the call can use the thread of this spawn to wait for the member.
-fn Solver.awaited_from(self, spawn: Point, member: Size) -> Awaited? {
-  :spawn(thread, some(handle)) =
-    @analysis.function_at(spawn).nodes[spawn.node].action else return none
-  awaited = Awaited { member, handle, thread }
-  if @wanted.has((spawn.context, awaited)) or @roles[member].tie is :by_joins {
-    awaited
-  } else {
-    none
-  }
-}
-
 // A Crew that has reached a node.
 data Arrival { node: NodeId, size: Size, crew: CrewId }
 
@@ -256,168 +253,11 @@ fn Solver.record(edit self, context: ContextId, moves: Moves) -> Bool {
   has_grown
 }
 
-// What one Crew can become at a node.
-data Moves { go_on: List<CrewId> = [], stop: List<CrewId> = [], leave: List<CrewId> = [] }
-
-fn Solver.moves(edit self, point: Point, arrived: CrewId, joins: Joins) -> Moves {
-  var moves = Moves {}, id = arrived
-  if @crews[id].owes.any(nodes => nodes.has(point.node)) {
-    id = @add(Crew {
-      ..@crews[id],
-      owes: @crews[id].owes.filter(nodes => not nodes.has(point.node)),
-    })
-
-    @stop_with(edit moves, nobody, copy @crews[id])
-  }
-
-  for (at, holds) in copy @roles_at.get(point) else [] {
-    if @crews[id].awaited != @awaited_by(at) { continue }
-    member = Crew { placed: BitSet.of([at]), own: at, holds, making: :member(at, id) }
-    if @crews[id].plus(member) is some(crew) { @stop(edit moves, Crew { ..crew, awaited: none }) }
-  }
-
-  action = @analysis.function_at(point).nodes[point.node].action
-  match action {
-    :join(handle) if @crews[id].busy.has(handle) => {
-      // The call's own thread now stands in for the member that it's joining.
-      if @crews[id].awaited is some(awaited)
-          and awaited.handle == handle
-          and @roles[awaited.member].tie is :by_joins {
-        @stop(edit moves, Crew { ..@crews[id], own: awaited.member, awaited: none })
-      }
-    }
-    :forget(handle) if @crews[id].awaited?.handle == handle => {}
-    :forget(handle) if @crews[id].busy.has(handle) => {
-      var crew = copy @crews[id]
-      crew.busy.remove(handle)
-      moves.go_on.push(@add(crew))
-    }
-    :exit => if not @crews[id].is_pinned and @crews[id].awaited is none {
-      moves.leave.push(@add(Crew { ..@crews[id], busy: BitSet() }))
-    }
-    else => if @analysis.contexts[point.context].passable.has(point.node) { moves.go_on.push(id) }
-  }
-
-  for hop in copy @hops_from.get(point) else [] {
-    summary = copy @summary(hop.target)
-    entrance: Entrance = if hop.link.starts is some(thread) {
-      :spawn(thread)
-    } else {
-      :call(@analysis.frame(point, hop.target))
-    }
-
-    // A call that has returned or stopped owes nothing.
-    for inner in summary.returns {
-      @go_on_with(edit moves, id, Crew {
-        ..@crews[inner],
-        owes: [],
-        making: :through(entrance, inner, id),
-      })
-    }
-
-    for inner in summary.all_stops() {
-      stopped = Crew { ..@crews[inner], owes: [], making: :through(entrance, inner, id) }
-      if action is not :spawn(thread, handle) {
-        @stop_with(edit moves, id, stopped)
-        continue
-      }
-
-      var child = joins.hindrance(point.node, handle)
-      if stopped.own is some(member) and @roles[member].is_tied() {
-        child.wait_for(@awaited_from(point, member) else continue)
-      } else if not @suits(stopped.own, thread) {
-        continue
-      }
-
-      child.placed = stopped.placed
-      child.making = stopped.making
-      child.holds = hop.link.passes
-      if hop.link.downgrade is some(downgrade) { child.owes.push(downgrade.nodes) }
-      child.taken = stopped.taken.union(stopped.holds)
-      @go_on_with(edit moves, id, child)
-    }
-  }
-
-  for member in copy @loosely_tied {
-    awaited = @awaited_from(point, member) else continue
-    for earlier in moves.go_on.filter(each => @crews[each].awaited is none) {
-      var crew = copy @crews[earlier]
-      crew.wait_for(awaited)
-      moves.go_on.push(@add(crew))
-    }
-  }
-
-  moves
-}
-
-fn Role.is_tied(self) -> Bool { @thread is not none and @tie is not :loose }
-
-fn Crew.wait_for(edit self, awaited: Awaited) {
-  @awaited = awaited
-  @busy.add(awaited.handle)
-}
-
-// Wherever a thread can go on with more members, it can also stop with them, unless it owes a
-// downgrade or a `join`.
-fn Solver.go_on_with(edit self, edit moves: Moves, id: CrewId, more: Crew) {
-  crew = @crews[id].plus(more) else return
-  moves.go_on.push(@add(crew))
-  @stop_with(edit moves, id, more)
-}
-
-fn Solver.stop_with(edit self, edit moves: Moves, id: CrewId, more: Crew) {
-  @stop(edit moves, @crews[id].plus(more) else return)
-}
-
-fn Solver.stop(edit self, edit moves: Moves, take crew: Crew) {
-  if not crew.owes.is_empty() or crew.awaited is not none { return }
-  moves.stop.push(@add(Crew { ..crew, busy: BitSet(), is_pinned: false }))
-}
-
 fn Solver.add(edit self, take crew: Crew) -> CrewId {
   @effort.spend(crew_steps + @roles.size / 64)
   @room.fill(crew_bytes + crew.holds.bytes() + crew.taken.bytes() + budget.bytes_of(crew.placed))
   @crews.push(crew)
   @crews.size - 1
-}
-
-// What the joins of one context can keep it from.
-type Joins {
-  handles: BitSet = BitSet(),        // Those that are joined anywhere.
-  before_member: BitSet = BitSet(),  // Those with a join that leads on to a member, or a downgrade.
-  unjoined: BitSet,                  // The spawns that some path doesn't join.
-}
-
-fn Solver.joins_in(self, context: ContextId) -> Joins {
-  function = @analysis.function_of(context)
-  var is_way_in =
-    List.filled_by(function.nodes.size, node => @roles_at.has(Point { context, node }))
-  for node in 0..function.nodes.size {
-    for hop in @hops_from.get(Point { context, node }) else continue {
-      is_way_in[node] = true
-      some(downgrade) = hop.link.downgrade else continue
-      for owed in downgrade.nodes.iter() { is_way_in[owed] = true }
-    }
-  }
-
-  leads_in = function.graph().ancestors(is_way_in)
-  var joins = Joins { unjoined: @analysis.unjoined_spawns(context) }
-  for node in function.nodes {
-    :join(handle) = node.action else continue
-    joins.handles.add(handle)
-    if node.next.any(next => leads_in[next]) { joins.before_member.add(handle) }
-  }
-
-  joins
-}
-
-// What it costs a call if the thread of this spawn stops. Marking the handle would always be right,
-// but n threads with a handle each would then make 2^n Crews.
-fn Joins.hindrance(self, spawn: NodeId, handle: HandleId?) -> Crew {
-  some(kept) = handle else return Crew {}
-  if not @handles.has(kept) { return Crew {} }
-  if @before_member.has(kept) or @unjoined.has(spawn) { return Crew { busy: BitSet.of([kept]) } }
-  Crew { is_pinned: true }
 }
 
 // A call or a spawn on the way to a member, and the position of the one before it.
