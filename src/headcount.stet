@@ -1,7 +1,7 @@
 // Counts the threads that one run can start, which limits how long a ring can be.
 import bitset { BitSet }
-import graph { Graph }
 import ./held_locks { ContextId }
+import ./link_graph
 import ./overlap { Analysis }
 import ./program { Function }
 
@@ -12,10 +12,7 @@ pub type Count = Int?
 pub type Headcount { spawned: List<Count> }
 
 pub fn Headcount.new(analysis: Analysis) -> Headcount {
-  callers = Graph.of(analysis.contexts, (edges, context) => {
-    for link in context.links { edges.add(link.source.context) }
-  })
-
+  callers = link_graph.of(analysis.contexts)
   components = callers.strongly_connected_components()
   in_loops = analysis.code.functions.map(function => nodes_in_loops(function))
   var entries = List<Count>.filled(analysis.contexts.size, 0)

@@ -8,9 +8,9 @@
 part lineups/moves
 
 import bitset { BitSet }
-import graph { Graph }
 import ./budget { Effort, Room, TooHard }
 import ./held_locks { ContextId, Hop, Link, Point }
+import ./link_graph
 import ./lock_set { LockSet }
 import ./overlap { Analysis }
 import ./program { Frame, HandleId, NodeId, Stack, ThreadKind }
@@ -134,17 +134,7 @@ pub fn find_lineup(analysis: Analysis, roles: [Role], edit effort: Effort) -> Li
 
 fn Solver.solve(edit self) {
   contexts = @find_contexts()
-  positions = Map.of_pairs(List.filled_by(contexts.size, at => (contexts[at], at)))
-  users = Graph.of(contexts, (edges, context) => {
-    for link in @analysis.contexts[context].links {
-      edges.add(positions.get(link.source.context) else panic("what leads to one is one too"))
-    }
-  })
-
-  order = users.strongly_connected_components().order.reversed()
-  users.iterate_to_fixed_point(order, List.filled(contexts.size, true), at => {
-    @summarize(contexts[at])
-  })
+  link_graph.settle(link_graph.among(@analysis.contexts, contexts), at => @summarize(contexts[at]))
 }
 
 // Returns the contexts that lead to a member.

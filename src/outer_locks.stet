@@ -11,10 +11,10 @@
 // overlap by way of that alias have those locks by the same holds. It doesn't matter whether shared
 // holds are the same, since they never keep each other out.
 import bitset { BitSet }
-import graph { Graph }
 import ./budget { Effort, Room, Refusal }
 import ./downgrades { Downgrades }
 import ./held_locks { Context, ContextId, Link, Point }
+import ./link_graph
 import ./lock_set { LockSet }
 import ./overlap { Analysis, HoldAliases, Timing }
 import ./program { LockId, ThreadLabel }
@@ -146,12 +146,7 @@ fn Escapes.may_outlast(self, spawn: Point, lock: LockId) -> Bool {
 
 // For each context, the links out of it that can lead to one of the goals.
 fn links_toward(contexts: [Context], goals: [ContextId]) -> List<List<LinkId>> {
-  leads_to_goal = Graph
-    .of(contexts, (edges, context) => {
-      for link in context.links { edges.add(link.source.context) }
-    })
-    .reached(goals.map(goal => Int(goal)))
-
+  leads_to_goal = link_graph.of(contexts).reached(goals.map(goal => Int(goal)))
   var links = List.filled(contexts.size, List<LinkId>())
   for target, context in contexts {
     if not leads_to_goal[target] { continue }

@@ -7,6 +7,7 @@ import bitset { BitSet }
 import graph { Graph }
 import ./budget { Effort, Room, Refusal }
 import ./held_locks { Context, ContextId, Downgrade, Link, Point }
+import ./link_graph
 import ./lock_set { LockSet }
 import ./program { Frame, HandleId, LockId, Program, ThreadKind, ThreadLabel }
 import ./running { Flow, Running }
@@ -373,9 +374,7 @@ fn Analysis.spread(
     room.fill(budget.bytes_of(sets[id]))
   }
 
-  leads_to = @leads_to(follows)
-  order = leads_to.strongly_connected_components().order.reversed()
-  leads_to.iterate_to_fixed_point(order, List.filled(@contexts.size, true), id => {
+  link_graph.settle(@leads_to(follows), id => {
     (count, bytes) = (sets[id].count(), budget.bytes_of(sets[id]))
     for link in @contexts[id].links {
       if not follows(link) or sets[id].has_all(sets[link.source.context]) { continue }
@@ -391,15 +390,9 @@ fn Analysis.spread(
   sets
 }
 
-// The graph of the contexts, with an edge for each link that it `follows`.
+// The graph of the contexts, with an edge forward along each link that it `follows`.
 fn Analysis.leads_to(self, follows: fn(Link) -> Bool) -> Graph {
-  Graph
-    .of(@contexts, (edges, context) => {
-      for link in context.links {
-        if follows(link) { edges.add(link.source.context) }
-      }
-    })
-    .reversed()
+  link_graph.along(@contexts, follows).reversed()
 }
 
 // For each site, the Timing of its statement's beginning, over all contexts.

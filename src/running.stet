@@ -1,9 +1,9 @@
 // Works out which of the threads that a function has started may still be running at each of its
 // nodes. That's done for each context, since a path ends where it takes a lock that it holds.
 import bitset { BitSet }
-import graph { Graph }
 import ./budget { Room }
 import ./held_locks { Context, ContextId, Point }
+import ./link_graph
 import ./program { Function, HandleId, NodeId, Program, ThreadKind }
 
 // The threads that one call of a function has started, by itself or through others, and not joined.
@@ -33,14 +33,9 @@ fn Solver.new(contexts: [Context]) -> Solver {
 
 // Returns the Flow of each context.
 pub fn find_flows(code: Program, contexts: [Context], edit room: Room) -> List<Flow> {
-  users = Graph.of(contexts, (edges, context) => {
-    for link in context.links { edges.add(link.source.context) }
-  })
-
   var solver = Solver(contexts)
   var flows = List<Flow>.filled(contexts.size, [])
-  order = users.strongly_connected_components().order.reversed()
-  users.iterate_to_fixed_point(order, List.filled(users.node_count, true), id => {
+  link_graph.settle(link_graph.of(contexts), id => {
     function = code.functions[contexts[id].function]
     room.fill(-replace(edit flows[id], []).sum(state => state_bytes(state)))
     flows[id] = solver.flow_of(id, function, edit room)
