@@ -1,5 +1,9 @@
 // Limits the work that can take exponential time, and the memory that it keeps. Those are counted,
 // and never measured, so a program always gets the same answer.
+//
+// A step stands for about 8 ns of work. Each module has constants for what its own work costs, in
+// steps or in bytes. They're estimates and not exact counts, but they decide which programs are
+// refused and which waits are undecided, so changing one changes the tool's answers.
 import bitset { BitSet }
 
 // What each kind of work may take. A step is weighed so that this lasts three seconds or a little
@@ -70,8 +74,11 @@ pub fn Room.must_fit(self, bytes: Int) {
   if bytes > @left { fail TooHard {} }
 }
 
+// The size of a number in a list, and of 64 bits of a BitSet.
+pub const word_bytes = 8
+
 // What a set keeps on the heap. That goes by its greatest number, however few it has.
-pub fn bytes_of(set: BitSet) -> Int { 8 * set.key().size }
+pub fn bytes_of(set: BitSet) -> Int { word_bytes * set.key().size }
 
 test "each job gets half of an equal share at least, and they spend no more than there is" (
   total: u32,

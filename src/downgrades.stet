@@ -26,6 +26,9 @@ pub type Downgrades {
 const change_steps = 20
 const node_steps = 30
 
+// Each node between a spawn and its join is passed once to follow it, and once to be counted.
+const passing_steps = 2
+
 // Leaves out all but the `contested` locks, and returns none if that leaves no downgrade.
 pub fn find_downgrades(
   analysis: Analysis,
@@ -85,7 +88,7 @@ pub fn Downgrades.after(
   // A program isn't refused for its size, so following each spawn once is free.
   if not @followed.add((@analysis.contexts[spawn.context].function, spawn.node)) {
     passed = running.nodes_until_join(function, spawn.node, BitSet.of([spawn.node]))
-    effort.spend(2 * passed.count() + node_steps * flow.size)
+    effort.spend(passing_steps * passed.count() + node_steps * flow.size)
   }
 
   for node, state in flow {

@@ -14,8 +14,11 @@ pub data Usage {
   points: Map<SiteId, Point> = Map(),  // One for each statement.
 }
 
-// Roughly what it takes to keep this, with its key or a copy of it.
-fn Usage.bytes(self) -> Int { 600 + 2 * (@held.bytes() + @timing.bytes()) }
+// A Usage's own fields, its entry among the groups and its map of points.
+const usage_bytes = 600
+
+// Roughly what it takes to keep this. Its sets count twice, since its key or a copy has them too.
+fn Usage.bytes(self) -> Int { usage_bytes + 2 * (@held.bytes() + @timing.bytes()) }
 
 // One access, such as either side of a race.
 pub data Side { site: SiteId, point: Point, access: Access, held: LockSet }
@@ -86,6 +89,7 @@ pub fn find_usages(analysis: Analysis) -> List<List<Usage>> {
   by_variable(group_accesses(analysis).into_list(), analysis.code.variables.size)
 }
 
+// What it costs to file an access under its Usage, which takes making and hashing a key.
 const access_steps = 50
 
 // What `find_usages` costs beyond one set of locks for each access in the program.

@@ -158,6 +158,10 @@ fn is_protector(lock: LockId, usages: [Usage], edit effort: Effort) -> Bool {
   not readers.any(usage => usage.access.writes) or find_contested(readers, edit effort).is_empty()
 }
 
+// Testing two Usages for a conflict looks at no locks, and ends at once if neither writes, so it
+// costs less than the step that a test for a race does.
+const conflict_tests_per_step = 3
+
 fn find_contested(usages: [Usage], edit effort: Effort) -> List<Usage> {
   claim if succeeds {
     identical(result, usages.filter(a => usages.any(b => is_conflict(a, b))))
@@ -167,7 +171,10 @@ fn find_contested(usages: [Usage], edit effort: Effort) -> List<Usage> {
   is_repeat = gathering.find_repeats(usages)
   for at, usage in usages {
     rival = usages.find_where(other => is_conflict(usage, other))
-    if is_repeat[at] { effort.spend((rival else usages.size) / 3) }
+    if is_repeat[at] {
+      effort.spend((rival else usages.size) / conflict_tests_per_step)
+    }
+
     if rival is not none { contested.push(usage) }
   }
 

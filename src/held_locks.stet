@@ -53,6 +53,12 @@ type Arrival { point: Point, held: LockSet }
 const context_steps = 400
 const arrival_steps = 15
 
+// One pass over a node is free. This covers arriving at two successors with a few locks.
+const free_steps_for_node = 3 * arrival_steps
+
+// A set that arrives is compared with each one that's there, lock by lock, at this rate.
+const locks_per_step = 4
+
 // Roughly what it takes to keep each of these, apart from its sets of locks.
 const context_bytes = 300
 const node_bytes = 30
@@ -75,7 +81,8 @@ pub fn find_contexts(
   tokens: Tokens = Tokens.for_no_lock(),
 ) -> List<Context> {
   // A program isn't refused for its size, so one pass over it is free.
-  one_pass = code.functions.sum(function => context_steps + 3 * arrival_steps * function.nodes.size)
+  one_pass =
+    code.functions.sum(function => context_steps + free_steps_for_node * function.nodes.size)
   effort = Effort { left: budget.max_steps + one_pass }
   var solver = Solver { effort, room, tokens, variants: Variants(tokens) }
   solver.solve(code) catch _ { fail refusal(code, solver.contexts) }
@@ -148,7 +155,7 @@ fn Solver.solve(edit self, code: Program) {
 }
 
 fn Solver.visit(edit self, code: Program, point: Point, held: LockSet) {
-  @effort.spend(@contexts[point.context].held[point.node].size * (1 + held.size()) / 4)
+  @effort.spend(@contexts[point.context].held[point.node].size * (1 + held.size()) / locks_per_step)
   if lock_set.is_redundant(held, @contexts[point.context].held[point.node]) { return }
   if @variants.admit_among(@contexts[point.context].held[point.node], held) is some(plainer) {
     return @visit(code, point, plainer)

@@ -33,9 +33,16 @@ pub type Tie =
 // Ten threads that can each be any of ten members make 252 Crews.
 const max_rivals = 300
 
-// What making a Crew costs, beside its bits.
+// What making a Crew costs, beside its bits. It has a bit for each member, and a word costs a step.
 const crew_steps = 50
 const crew_bytes = 250
+const members_per_step = 64
+
+// What it costs to set up a node for a pass over its function, before any Crew gets there.
+const node_steps = 10
+
+// How many rivals one step can compare a Crew with. Most differ in their first word of members.
+const rivals_per_step = 3
 
 // The members that one call has brought to their waits, by itself or through other threads.
 data Crew {
@@ -194,7 +201,7 @@ fn is_sooner(a: Arrival, b: Arrival) -> Bool {
 // Takes each Crew through the context's function, and returns whether its Summary has grown.
 fn Solver.summarize(edit self, context: ContextId) -> Bool {
   nodes = @analysis.function_of(context).nodes
-  @effort.spend(10 * nodes.size)
+  @effort.spend(node_steps * nodes.size)
   joins = @joins_in(context)
   var best = List.filled(nodes.size, List<CrewId>()), pending = Heap<Arrival>(), has_grown = false
   best[program.entry].push(nobody)
@@ -217,7 +224,7 @@ fn Solver.summarize(edit self, context: ContextId) -> Bool {
 
 // Keeps a Crew unless one of its rivals beats it, and drops those that it beats.
 fn Solver.admit(edit self, edit rivals: List<CrewId>, id: CrewId) -> Bool {
-  @effort.spend((1 + rivals.size / 3) * (1 + @roles.size / 64))
+  @effort.spend((1 + rivals.size / rivals_per_step) * (1 + @roles.size / members_per_step))
   if rivals.any(rival => @crews[rival].beats(@crews[id])) { return false }
   rivals.retain(rival => not @crews[id].beats(@crews[rival]))
   if rivals.size == max_rivals { fail TooHard {} }
@@ -244,7 +251,7 @@ fn Solver.record(edit self, context: ContextId, moves: Moves) -> Bool {
 }
 
 fn Solver.add(edit self, take crew: Crew) -> CrewId {
-  @effort.spend(crew_steps + @roles.size / 64)
+  @effort.spend(crew_steps + @roles.size / members_per_step)
   @room.fill(crew_bytes + crew.holds.bytes() + crew.taken.bytes() + budget.bytes_of(crew.placed))
   @crews.push(crew)
   @crews.size - 1

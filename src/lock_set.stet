@@ -40,8 +40,11 @@ pub spec fn LockSet.has_as(self, lock: LockId, mode: Mode) -> Bool {
 
 pub fn LockSet.size(self) -> Int { @exclusive.size + @shared.size }
 
+// The headers of a set's two lists.
+const empty_set_bytes = 48
+
 // Roughly what it takes to keep this set.
-pub fn LockSet.bytes(self) -> Int { 48 + 8 * @size() }
+pub fn LockSet.bytes(self) -> Int { empty_set_bytes + budget.word_bytes * @size() }
 
 // The program's own locks, in order, each with its mode. This is what a report can speak of.
 pub fn LockSet.holds(self) -> List<(LockId, Mode)> {
@@ -152,11 +155,21 @@ pub inline fn LockSet.excludes_at_cost(self, other: LockSet, edit effort: Effort
     return true
   }
 
-  if @size() > 2 { effort.charge(cost_of_seeking(@size(), other)) }
+  if @size() > free_locks { effort.charge(cost_of_seeking(@size(), other)) }
   @shared.any(lock => other.exclusive.has(lock))
 }
 
-fn cost_of_seeking(count: Int, set: LockSet) -> Int { count * (8 + set.size()) / 32 }
+// The caller's own step covers seeking this many locks.
+const free_locks = 2
+
+// Seeking a lock scans the other set. Comparing two numbers is far quicker than a step, but
+// starting a scan takes as long as several comparisons.
+const comparisons_per_step = 32
+const comparisons_to_start = 8
+
+fn cost_of_seeking(count: Int, set: LockSet) -> Int {
+  count * (comparisons_to_start + set.size()) / comparisons_per_step
+}
 
 // The first 64 locks of a set, as bits. A list of these can be compared without going to the heap.
 pub type Digest { exclusive: u64, all: u64 }

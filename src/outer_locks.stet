@@ -33,7 +33,19 @@ data Step { original: LinkId, source: ContextId }
 const link_steps = 100
 const set_steps = 20
 
+// How many bits of a Timing one step can pay for. These Timings are made and copied, which is far
+// slower than comparing them.
+const aliases_per_step = 128
+
+// One stands for the thread, and one for its holds.
+const aliases_per_spawn = 2
+
+// Roughly what it takes to keep a Step while it's pending.
 const step_bytes = 40
+
+// The Splitter keeps each link once and a context's outer locks twice, and the result has a copy.
+const copies_of_link = 2
+const copies_of_outer = 3
 
 type Splitter {
   analysis: read Analysis,
@@ -178,7 +190,7 @@ fn Splitter.solve(edit self) {
   var seen = BitSet()
   for (old_id, _) in @ids.keys() {
     if not seen.add(old_id) {
-      @effort.spend((1 + @wait_count(old_id)) * @alias_count / 128)
+      @effort.spend((1 + @wait_count(old_id)) * @alias_count / aliases_per_step)
     }
   }
 }
@@ -225,7 +237,7 @@ fn Splitter.follow(edit self, step: Step) {
   // Each of a call's links will be named in the Timings of the others. A spawn's first is free.
   edit rivals = @downgraded_links.get_or_insert(step.source, 0)
   rivals += later.size
-  if later.size > 1 { @effort.spend(2 * (later.size - 1) * rivals) }
+  if later.size > 1 { @effort.spend(aliases_per_spawn * (later.size - 1) * rivals) }
   for passes, downgrade in later {
     @add_under(step.original, Link { ..link, passes, downgrade: Frozen.of(downgrade) }, outer)
   }
@@ -246,7 +258,7 @@ fn Splitter.add_under(edit self, original: LinkId, take link: Link, outer: LockS
 fn Splitter.new_aliases(edit self, under: LockSet) -> List<ThreadLabel> {
   if under.size() == 0 { return [] }
   (plain, for_holds) = (@alias_count, @alias_count + 1)
-  @alias_count += 2
+  @alias_count += aliases_per_spawn
   for lock in under.exclusive {
     edit aliases = @hold_aliases.by_lock.get_or_insert(lock, BitSet())
     bytes = budget.bytes_of(aliases)
@@ -260,7 +272,7 @@ fn Splitter.new_aliases(edit self, under: LockSet) -> List<ThreadLabel> {
 
 fn Splitter.add(edit self, original: LinkId, take link: Link, outer: LockSet) {
   @effort.spend(link_steps)
-  @room.fill(2 * (held_locks.link_bytes + link.passes.bytes()))
+  @room.fill(copies_of_link * (held_locks.link_bytes + link.passes.bytes()))
   id = @enter(original.target, outer)
   @links[id].push((original.rank, link))
 }
@@ -269,7 +281,9 @@ fn Splitter.enter(edit self, old_id: ContextId, outer: LockSet) -> ContextId {
   if @ids.get((old_id, outer)) is some(known) { return known }
   @effort.spend(cost_of_copying(@analysis.contexts[old_id]))
   @room.fill(
-    @analysis.contexts[old_id].bytes() + 3 * outer.bytes() + step_bytes * @links_out[old_id].size
+    @analysis.contexts[old_id].bytes()
+      + copies_of_outer * outer.bytes()
+      + step_bytes * @links_out[old_id].size
   )
   id = @links.size
   @ids[(old_id, outer)] = id

@@ -66,8 +66,14 @@ pub data Stack { thread: ThreadKind, is_first: Bool, calls: List<Frame> }
 
 pub data Frame { site: SiteId, callee: FunctionId }
 
+// A function has its name and its list of nodes, and a node has its action and its successors.
+const function_bytes = 200
+const node_bytes = 90
+
 // Roughly what it takes to keep this.
-pub fn Program.bytes(self) -> Int { @functions.sum(function => 200 + 90 * function.nodes.size) }
+pub fn Program.bytes(self) -> Int {
+  @functions.sum(function => function_bytes + node_bytes * function.nodes.size)
+}
 
 // The kinds of thread that can lead to a spawn of their own kind.
 pub fn Program.recursive_threads(self) -> BitSet {

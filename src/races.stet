@@ -192,6 +192,7 @@ fn races_by_sites(usages: [Usage], edit effort: Effort) -> Races {
   // This is the usual case, and it saves comparing every pair.
   if has_one_guard(usages) { return races }
 
+  // Each pair of repeats costs a step, which is paid before any are compared.
   is_repeat = gathering.find_repeats(usages)
   effort.spend(is_repeat.count(each => each).pow(2) / 2)
   for at in 0..usages.size {

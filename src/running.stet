@@ -163,13 +163,12 @@ fn Solver.flow_of(self, context: ContextId, function: Function, edit room: Room)
   flow
 }
 
+// A node's place in a Flow has room for the headers of a Running's two sets, even while it's none.
+const empty_state_bytes = 56
+
 fn state_bytes(state: Running?) -> Int {
-  56
-    + if state is some(running) {
-      budget.bytes_of(running.kept) + budget.bytes_of(running.loose)
-    } else {
-      0
-    }
+  some(running) = state else return empty_state_bytes
+  empty_state_bytes + budget.bytes_of(running.kept) + budget.bytes_of(running.loose)
 }
 
 // Returns whether `known` grew.

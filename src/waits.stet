@@ -178,10 +178,13 @@ pub inline fn can_coincide(a: Wait, b: Wait, edit effort: Effort) -> Bool {
     and (a.outer.size() + b.outer.size() == 0 or can_have_same_holds(a, b, edit effort))
 }
 
+// What it costs to start the three more comparisons of sets that outer locks call for.
+const outer_steps = 2
+
 // Whether each lock that one runs under, and that would keep the other out, can be by the same
 // hold.
 fn can_have_same_holds(a: Wait, b: Wait, edit effort: Effort) -> Bool {
-  effort.charge(2)
+  effort.charge(outer_steps)
   if not (a.outer.excludes_at_cost(b.held, edit effort)
       or a.outer.excludes_at_cost(b.outer, edit effort)
       or b.outer.excludes_at_cost(a.held, edit effort)) {
@@ -190,6 +193,10 @@ fn can_have_same_holds(a: Wait, b: Wait, edit effort: Effort) -> Bool {
 
   thread_between(a, b, edit effort) is not none or thread_between(b, a, edit effort) is not none
 }
+
+// What it costs to allocate a set of threads and a list of locks, and how fast that list is filled.
+const allocating_steps = 6
+const listed_locks_per_step = 2
 
 // A thread that may be running beside the first wait and lead to the second, in such a way that the
 // two have each of their common locks shared, or else by one hold.
@@ -201,7 +208,10 @@ pub fn thread_between(first: Wait, second: Wait, edit effort: Effort) -> ThreadL
 
   if not first.timing.beside.has_any(second.timing.under) { return none }
   pass_steps = 1 + first.timing.beside.key().size / overlap.words_per_step
-  effort.charge(6 + 2 * pass_steps + (first.held.size() + first.outer.size()) / 2)
+  listing_steps = (first.held.size() + first.outer.size()) / listed_locks_per_step
+
+  // Copying the threads takes one pass over them, and so does each time that they're narrowed.
+  effort.charge(allocating_steps + 2 * pass_steps + listing_steps)
   var threads = copy first.timing.beside
   threads.retain_all(second.timing.under)
   locks = first.held.locks() + first.outer.locks()
@@ -293,7 +303,7 @@ fn Wait.has(self, lock: LockId) -> Bool { @held.has(lock) or @outer.has(lock) }
 
 // What it costs to copy a wait, beyond a step or two.
 pub fn Wait.bulk(self) -> Size {
-  (@held.size() + @outer.size() + @timing.bytes() / 8) / overlap.words_per_step
+  (@held.size() + @outer.size() + @timing.bytes() / budget.word_bytes) / overlap.words_per_step
 }
 
 pub fn Wait.has_exclusively(self, lock: LockId) -> Bool {

@@ -27,8 +27,14 @@ fn WaitGraph.confirm(self, cycle: [EdgeId], analysis: Analysis, edit effort: Eff
 // What it costs to take up one member of a cycle.
 const member_steps = 20
 
+// A member's sets are copied and then gone through by each test, so its bulk counts several times.
+const passes_over_member = 4
+
+// How many of a handle's threads one step can try. Most fail a test of one bit.
+const children_per_step = 4
+
 fn WaitGraph.cost_of_members(self, cycle: [EdgeId]) -> Size {
-  cycle.sum(id => member_steps + 4 * @wait_of(id).bulk())
+  cycle.sum(id => member_steps + passes_over_member * @wait_of(id).bulk())
 }
 
 // Returns the position of a member that can't coincide with a later one.
@@ -112,7 +118,7 @@ fn WaitGraph.has_right_child(self, a: EdgeId, b: EdgeId, edit effort: Effort) ->
   if @edges[joined].withholds is not :end_of(_) { return true }
   wait = @wait_of(joiner)
   waits.can_join(wait, @wait_of(joined)) or @lookalikes(joined, edit effort).any(id => {
-    effort.charge(1 + wait.children.size / 4)
+    effort.charge(1 + wait.children.size / children_per_step)
     waits.can_join(wait, @wait_of(id))
   })
 }
