@@ -22,28 +22,28 @@ sweep() {
 }
 
 for has_parameters in false true; do
-  sweep src/report.tests "sketches.from_seed(seed, $has_parameters)"
-  sweep src/cycles.tests "sketches.tangle_from_seed(seed, $has_parameters), tangle_limits"
+  sweep src/report.tests "every_statement.from_seed(seed, $has_parameters)"
+  sweep src/cycles.tests "nested_locks.from_seed(seed, $has_parameters), few_threads"
 done
-sweep src/cycles.tests "sketches.banquet_from_seed(seed), banquet_limits"
-sweep src/cycles.tests "sketches.relay_from_seed(seed), banquet_limits"
-sweep src/cycles.tests "sketches.errand_from_seed(seed), tangle_limits"
+sweep src/cycles.tests "gated_rings.from_seed(seed), many_threads"
+sweep src/cycles.tests "staggered_rings.from_seed(seed), many_threads"
+sweep src/cycles.tests "replaced_handles.from_seed(seed), few_threads"
 
 # The same kinds again, with locks that are taken shared.
-sweep src/report.tests "sketches.from_seed(seed, seed % 2 == 1).with_readers(seed)"
+sweep src/report.tests "every_statement.from_seed(seed, seed % 2 == 1).with_readers(seed)"
 sweep src/cycles.tests \
-  "sketches.tangle_from_seed(seed, seed % 2 == 1).with_readers(seed), tangle_limits"
-sweep src/cycles.tests "sketches.banquet_from_seed(seed).with_readers(seed), banquet_limits"
-sweep src/cycles.tests "sketches.relay_from_seed(seed).with_readers(seed), banquet_limits"
-sweep src/cycles.tests "sketches.library_from_seed(seed), banquet_limits"
+  "nested_locks.from_seed(seed, seed % 2 == 1).with_readers(seed), few_threads"
+sweep src/cycles.tests "gated_rings.from_seed(seed).with_readers(seed), many_threads"
+sweep src/cycles.tests "staggered_rings.from_seed(seed).with_readers(seed), many_threads"
+sweep src/cycles.tests "readers_and_writers.from_seed(seed), many_threads"
 
 # And again, with locks that are downgraded.
 edits="with_readers(seed).with_downgrades(seed)"
-sweep src/report.tests "sketches.from_seed(seed, seed % 2 == 1).$edits"
-sweep src/cycles.tests "sketches.tangle_from_seed(seed, seed % 2 == 1).$edits, tangle_limits"
-sweep src/cycles.tests "sketches.banquet_from_seed(seed).$edits, banquet_limits"
-sweep src/cycles.tests "sketches.relay_from_seed(seed).$edits, banquet_limits"
-sweep src/cycles.tests "sketches.library_from_seed(seed).with_downgrades(seed), banquet_limits"
-sweep src/cycles.tests "sketches.handover_from_seed(seed), banquet_limits"
-sweep src/cycles.tests "sketches.shift_from_seed(seed), banquet_limits"
+sweep src/report.tests "every_statement.from_seed(seed, seed % 2 == 1).$edits"
+sweep src/cycles.tests "nested_locks.from_seed(seed, seed % 2 == 1).$edits, few_threads"
+sweep src/cycles.tests "gated_rings.from_seed(seed).$edits, many_threads"
+sweep src/cycles.tests "staggered_rings.from_seed(seed).$edits, many_threads"
+sweep src/cycles.tests "readers_and_writers.from_seed(seed).with_downgrades(seed), many_threads"
+sweep src/cycles.tests "rings_across_downgrade.from_seed(seed), many_threads"
+sweep src/cycles.tests "downgraded_gates.from_seed(seed), many_threads"
 exit $status

@@ -2,6 +2,13 @@
 import ./explorer { Actor, Limits, Sightings, Spot }
 import ./printed { Cycle, Member, Report }
 import ./sketches { Sketch }
+import ./sketches/downgraded_gates
+import ./sketches/gated_rings
+import ./sketches/nested_locks
+import ./sketches/readers_and_writers
+import ./sketches/replaced_handles
+import ./sketches/rings_across_downgrade
+import ./sketches/staggered_rings
 
 fn cycles_in(sketch: Sketch) -> List<Cycle> { printed.report_for(sketch).cycles }
 
@@ -147,7 +154,7 @@ fn has_scattered_trio(allowed: Sightings) -> Bool {
   }))
 }
 
-// A tangle or a banquet never spawns main, so that's the thread that the run begins with.
+// None of these programs spawns main, so that's the thread that the run begins with.
 fn is_first_thread(stack: Str) -> Bool { stack.starts_with("main") }
 
 // A cycle of two has threads and calls that meet. If either could be the first thread, the first
@@ -198,8 +205,8 @@ data Tally {
   stuck_and_undecided: Int = 0,
 }
 
-const tangle_limits = Limits { threads: 6, states: 2000 }
-const banquet_limits = Limits { threads: 14, states: 2000 }
+const few_threads = Limits { threads: 6, states: 2000 }
+const many_threads = Limits { threads: 14, states: 2000 }
 
 fn check_program(sketch: Sketch, limits: Limits, edit tally: Tally) {
   var cycles = cycles_in(sketch)
@@ -259,7 +266,7 @@ test "the cycles that are shown match every interleaving of a random program" {
   set_time_limit(120s)
   var tally = Tally {}
   for seed in 0..1000 {
-    check_program(sketches.tangle_from_seed(seed, has_parameters: false), tangle_limits, edit tally)
+    check_program(nested_locks.from_seed(seed, has_parameters: false), few_threads, edit tally)
   }
 
   // The programs have to be varied enough for that to mean something.
@@ -271,7 +278,7 @@ test "the cycles match every interleaving of a random program that passes locks"
   set_time_limit(120s)
   var tally = Tally {}
   for seed in 0..1000 {
-    check_program(sketches.tangle_from_seed(seed, has_parameters: true), tangle_limits, edit tally)
+    check_program(nested_locks.from_seed(seed, has_parameters: true), few_threads, edit tally)
   }
 
   expect tally.stuck >= 400 and tally.stuck_in_join >= 300 and tally.exact >= 100
@@ -281,15 +288,15 @@ test "the members of a random ring have each lock by one hold, and no such ring 
   set_time_limit(120s)
   var tally = Tally {}
   for seed in 0..300 {
-    check_program(sketches.banquet_from_seed(seed), banquet_limits, edit tally)
+    check_program(gated_rings.from_seed(seed), many_threads, edit tally)
   }
 
   expect tally.stuck >= 150 and tally.exact >= 100 and tally.crowded >= 40
 
   // Some have to be free of cycles only because no one hold has all of the members.
-  scattered = List.filled_by(100, seed => sketches.banquet_from_seed(seed)).count(sketch => {
+  scattered = List.filled_by(100, seed => gated_rings.from_seed(seed)).count(sketch => {
     cycles_in(sketch).is_empty()
-      and has_scattered_trio(explorer.explore(sketch, locks_exclude: false, limits: banquet_limits))
+      and has_scattered_trio(explorer.explore(sketch, locks_exclude: false, limits: many_threads))
   })
 
   expect scattered >= 10
@@ -299,8 +306,8 @@ test "the members of a random ring can all be there at once, and no such ring is
   set_time_limit(120s)
   var tally = Tally {}, ringless = 0
   for seed in 0..300 {
-    sketch = sketches.relay_from_seed(seed)
-    check_program(sketch, banquet_limits, edit tally)
+    sketch = staggered_rings.from_seed(seed)
+    check_program(sketch, many_threads, edit tally)
     ringless += Int(cycles_in(sketch).is_empty())
   }
 
@@ -311,8 +318,8 @@ test "the cycles match every interleaving of a random program that takes locks s
   set_time_limit(120s)
   var tally = Tally {}
   for seed in 0..500 {
-    sketch = sketches.tangle_from_seed(seed, has_parameters: seed % 2 == 1)
-    check_program(sketch.with_readers(seed), tangle_limits, edit tally)
+    sketch = nested_locks.from_seed(seed, has_parameters: seed % 2 == 1)
+    check_program(sketch.with_readers(seed), few_threads, edit tally)
   }
 
   expect tally.stuck >= 150 and tally.stuck_behind_writer >= 20 and tally.exact >= 50
@@ -322,8 +329,8 @@ test "a random ring is kept apart by its outer locks only where one is exclusive
   set_time_limit(120s)
   var tally = Tally {}
   for seed in 0..150 {
-    check_program(sketches.banquet_from_seed(seed).with_readers(seed), banquet_limits, edit tally)
-    check_program(sketches.relay_from_seed(seed).with_readers(seed), banquet_limits, edit tally)
+    check_program(gated_rings.from_seed(seed).with_readers(seed), many_threads, edit tally)
+    check_program(staggered_rings.from_seed(seed).with_readers(seed), many_threads, edit tally)
   }
 
   expect tally.stuck >= 70 and tally.long >= 50 and tally.exact >= 50
@@ -333,7 +340,7 @@ test "a random ring's writers can wait while the rest do, and none that can is m
   set_time_limit(120s)
   var tally = Tally {}
   for seed in 0..300 {
-    check_program(sketches.library_from_seed(seed), banquet_limits, edit tally)
+    check_program(readers_and_writers.from_seed(seed), many_threads, edit tally)
   }
 
   expect tally.stuck_behind_writer >= 60 and tally.with_writer >= 100 and tally.exact >= 150
@@ -343,8 +350,8 @@ test "the cycles match every interleaving of a random program that downgrades lo
   set_time_limit(120s)
   var tally = Tally {}
   for seed in 0..500 {
-    sketch = sketches.tangle_from_seed(seed, has_parameters: seed % 2 == 1)
-    check_program(sketch.with_readers(seed).with_downgrades(seed), tangle_limits, edit tally)
+    sketch = nested_locks.from_seed(seed, has_parameters: seed % 2 == 1)
+    check_program(sketch.with_readers(seed).with_downgrades(seed), few_threads, edit tally)
   }
 
   expect tally.stuck >= 150 and tally.stuck_behind_writer >= 25 and tally.exact >= 50
@@ -355,11 +362,11 @@ test "a random ring is kept apart by an outer lock only until that's downgraded"
   var tally = Tally {}
   for seed in 0..100 {
     for sketch in [
-      sketches.banquet_from_seed(seed).with_readers(seed),
-      sketches.relay_from_seed(seed).with_readers(seed),
-      sketches.library_from_seed(seed),
+      gated_rings.from_seed(seed).with_readers(seed),
+      staggered_rings.from_seed(seed).with_readers(seed),
+      readers_and_writers.from_seed(seed),
     ] {
-      check_program(sketch.with_downgrades(seed), banquet_limits, edit tally)
+      check_program(sketch.with_downgrades(seed), many_threads, edit tally)
     }
   }
 
@@ -370,7 +377,7 @@ test "a random ring has a reader only if its members let the holder get to the d
   set_time_limit(120s)
   var tally = Tally {}
   for seed in 0..600 {
-    check_program(sketches.handover_from_seed(seed), banquet_limits, edit tally)
+    check_program(rings_across_downgrade.from_seed(seed), many_threads, edit tally)
   }
 
   expect tally.stuck >= 400 and tally.long >= 200 and tally.exact >= 400
@@ -380,8 +387,8 @@ test "a random ring is kept apart by two holds that began exclusive, and by no o
   set_time_limit(120s)
   var tally = Tally {}, ringless = 0
   for seed in 0..600 {
-    sketch = sketches.shift_from_seed(seed)
-    check_program(sketch, banquet_limits, edit tally)
+    sketch = downgraded_gates.from_seed(seed)
+    check_program(sketch, many_threads, edit tally)
     ringless += Int(cycles_in(sketch).is_empty())
   }
 
@@ -392,7 +399,7 @@ test "each join in a random ring waits for a thread in its handle, and no such r
   set_time_limit(120s)
   var tally = Tally {}
   for seed in 0..1000 {
-    check_program(sketches.errand_from_seed(seed), tangle_limits, edit tally)
+    check_program(replaced_handles.from_seed(seed), few_threads, edit tally)
   }
 
   expect tally.stuck_in_join >= 200 and tally.with_join >= 200 and tally.long >= 100
@@ -401,22 +408,22 @@ test "each join in a random ring waits for a thread in its handle, and no such r
 test "the seeds that once failed in a longer run still pass" {
   (seed, has_parameters) = each((5665, false), (1991, true), (14397, true))
   var tally = Tally {}
-  check_program(sketches.tangle_from_seed(seed, has_parameters), tangle_limits, edit tally)
+  check_program(nested_locks.from_seed(seed, has_parameters), few_threads, edit tally)
   expect tally.exact == 1
 }
 
 test "the seeds that once left a join of a thread's own kind undecided still pass" {
   var tally = Tally {}
   check_program(
-    sketches.errand_from_seed(each(1433, 1537, 7219, 10301, 13991)),
-    tangle_limits,
+    replaced_handles.from_seed(each(1433, 1537, 7219, 10301, 13991)),
+    few_threads,
     edit tally,
   )
 }
 
 test "the seed that once lost a deadlock to a downgrade in a call still passes" {
   var tally = Tally {}
-  sketch = sketches.tangle_from_seed(6888, has_parameters: false)
-  check_program(sketch.with_readers(6888).with_downgrades(6888), tangle_limits, edit tally)
+  sketch = nested_locks.from_seed(6888, has_parameters: false)
+  check_program(sketch.with_readers(6888).with_downgrades(6888), few_threads, edit tally)
   expect tally.stuck == 1
 }

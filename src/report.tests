@@ -6,6 +6,7 @@ import ./lowering
 import ./parser
 import ./printed { Report }
 import ./sketches { Line, Sketch }
+import ./sketches/every_statement
 
 // The tool's answers, in the explorer's terms.
 data Answers {
@@ -265,7 +266,7 @@ test "the answers match every interleaving of a random program" {
   set_time_limit(120s)
   var tally = Tally {}
   for seed in 0..1000 {
-    check_program(sketches.from_seed(seed, has_parameters: false), edit tally)
+    check_program(every_statement.from_seed(seed, has_parameters: false), edit tally)
   }
 
   // The programs have to be varied enough for that to mean something.
@@ -278,7 +279,7 @@ test "the answers match every interleaving of a random program that has paramete
   set_time_limit(120s)
   var tally = Tally {}
   for seed in 0..1000 {
-    check_program(sketches.from_seed(seed, has_parameters: true), edit tally)
+    check_program(every_statement.from_seed(seed, has_parameters: true), edit tally)
   }
 
   expect tally.exact >= 300 and tally.racy >= 300 and tally.stuck >= 80
@@ -290,7 +291,7 @@ test "the answers match every interleaving of a random program that takes locks 
   set_time_limit(120s)
   var tally = Tally {}
   for seed in 0..1000 {
-    sketch = sketches.from_seed(seed, has_parameters: seed % 2 == 1)
+    sketch = every_statement.from_seed(seed, has_parameters: seed % 2 == 1)
     check_program(sketch.with_readers(seed), edit tally)
   }
 
@@ -303,7 +304,7 @@ test "the answers match every interleaving of a random program that downgrades l
   set_time_limit(120s)
   var tally = Tally {}
   for seed in 0..1000 {
-    sketch = sketches.from_seed(seed, has_parameters: seed % 2 == 1)
+    sketch = every_statement.from_seed(seed, has_parameters: seed % 2 == 1)
     check_program(sketch.with_readers(seed).with_downgrades(seed), edit tally)
   }
 
