@@ -1,19 +1,13 @@
 #!/bin/sh
 # Runs the built program, $PROGRAM, on large programs of the shapes that strain each analysis.
 set -eu
+. "$(dirname "$0")/helpers.sh"
 
-# Analyzes what an awk program prints, and checks the report's last line and the exit code.
+# Checks the summary for what the awk program $2 prints.
 check() {
   awk "BEGIN { $2 }" > large.par
-  code=0
-  "$PROGRAM" large.par > report || code=$?
-  summary=$(tail -n 1 report)
-  [ "$summary" = "$1" ] || { echo "expected '$1', but got '$summary' for: $2"; exit 1; }
-  case $1 in "$clean") expected=0 ;; "$clean, "*) expected=4 ;; *) expected=1 ;; esac
-  [ $code = $expected ] || { echo "expected exit code $expected, but got $code for: $2"; exit 1; }
+  (expect_summary "$1" large.par) || { echo "for: $2"; exit 1; }
 }
-
-clean='0 races, 0 lock cycles, 0 lock misuses'
 
 # A chain of 100,000 calls.
 check "$clean" 'n = 100000
@@ -63,16 +57,9 @@ check "$clean" 'n = 200; threads = 16
   }
   print "fn main() {" spawns " }"'
 
-# 2^40 rings that each need more than the two threads that run at once. The effort has to run out,
-# and none of them may be called a lock cycle.
-check "$clean, 121 undecided" 'n = 40
-  for (i = 0; i <= n; i++) print "lock m" i ", left" i ", right" i
-  print "fn two(lock a, lock b, lock c) { with a { with b {} } with b { with c {} } } fn f() {"
-  for (i = 0; i < n; i++) {
-    print "two(m" i ", left" i ", m" i + 1 ") two(m" i ", right" i ", m" i + 1 ")"
-  }
-  print "with m" n " { with m0 {} } }"
-  print "fn main() { while ? { t = spawn f() f() join t } }"'
+# The effort has to run out, and none of the ladder's rings may be called a lock cycle.
+ladder '' ''
+expect_summary "$clean, 121 undecided" ladder.par
 
 # 2,000 philosophers, all under one hold of a lock that two threads take.
 check '0 races, 1 lock cycle, 0 lock misuses' 'n = 2000
