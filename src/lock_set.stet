@@ -46,12 +46,12 @@ const empty_set_bytes = 48
 // Roughly what it takes to keep this set.
 pub fn LockSet.bytes(self) -> Int { empty_set_bytes + budget.word_bytes * @size() }
 
-// The program's own locks, in order, each with its mode. This is what a report can speak of.
-pub fn LockSet.holds(self) -> List<(LockId, Mode)> {
-  @locks().filter_map(lock => {
-    mode: Mode = if @shared.has(lock) { :shared } else { :exclusive }
-    if is_token(lock) { none } else { (lock, mode) }
-  })
+// Goes through the program's own locks, in order, each with its mode. Those are all that a report
+// can speak of.
+pub fn LockSet.map_holds<T>(self, describe: fn(LockId, Mode) -> T) -> List<T> {
+  @locks()
+    .filter(lock => not is_token(lock))
+    .map(lock => describe(lock, if @shared.has(lock) { :shared } else { :exclusive }))
 }
 
 // The locks of both modes, in order, and then any tokens.
@@ -256,6 +256,6 @@ test "digests exclude each other just when the first 64 locks of their sets do" 
 test "a set's holds leave out its tokens" {
   plain = LockSet().plus(2, :exclusive).plus(1, :shared)
   held = plain.plus(token_of(1), :exclusive)
-  expect held.holds() == [(1, :shared), (2, :exclusive)]
+  expect held.map_holds((lock, mode) => (lock, mode)) == [(1, :shared), (2, :exclusive)]
   expect held.without_tokens() == plain and held.is_variant_of(plain)
 }

@@ -246,7 +246,8 @@ fn Splitter.follow(edit self, step: Step) {
 // Adds a spawn whose thread runs under what its link passes, and its starter's `outer` locks.
 fn Splitter.add_under(edit self, original: LinkId, take link: Link, outer: LockSet) {
   var under = outer.union(link.passes)
-  if not @ids.has((original.target, under))
+  if @variants.are_possible()
+      and not @ids.has((original.target, under))
       and @variants.admit(original.target, under) is some(plainer) {
     under = plainer
   }

@@ -230,7 +230,8 @@ fn quote(code: Program, site: SiteId) -> Text {
 }
 
 fn hold_names(code: Program, held: LockSet) -> Text {
-  names = held.holds()
-    .map(((lock, mode)) => code.locks[lock] + if mode is :shared { " (shared)" } else { "" })
-  if names.is_empty() { "no lock" } else { names.join(", ") }
+  if held.size() == 0 { return "no lock" }
+  held
+    .map_holds((lock, mode) => code.locks[lock] + if mode is :shared { " (shared)" } else { "" })
+    .join(", ")
 }

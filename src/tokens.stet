@@ -57,10 +57,13 @@ pub type Variants {
 
 pub fn Variants.new(tokens: Tokens) -> Variants { Variants { mixed: tokens.mixed } }
 
+// Most programs have no lock that's both downgraded and taken shared, and so no variants.
+pub fn Variants.are_possible(self) -> Bool { not @mixed.is_empty() }
+
 // Takes a set that's new to a place, such as a function's entry. Returns one with fewer tokens to
 // use there instead, or none if this one can stay, and remembers whichever is used.
 pub fn Variants.admit(edit self, place: Size, held: LockSet) -> LockSet? {
-  if @mixed.is_empty() { return none }
+  if not @are_possible() { return none }
   edit variants = @admitted.get_or_insert((place, held.without_tokens()), [])
   kept = limited(held, variants, @mixed)
   variants.push_unique(kept)
@@ -69,7 +72,7 @@ pub fn Variants.admit(edit self, place: Size, held: LockSet) -> LockSet? {
 
 // The same for a place that remembers its own sets, as each node does.
 pub fn Variants.admit_among(self, known: [LockSet], held: LockSet) -> LockSet? {
-  if @mixed.is_empty() { return none }
+  if not @are_possible() { return none }
   plain = held.without_tokens()
   kept = limited(held, known.filter(set => set.is_variant_of(plain)), @mixed)
   if kept == held { none } else { kept }

@@ -103,7 +103,7 @@ fn is_out_of_reach(held: LockSet, outer: LockSet) -> Bool {
 pub fn Wait.withheld(self, analysis: Analysis) -> List<Resource> {
   claim every resource in result { can_withhold(self, resource) }
 
-  var resources = @held.holds().map(((lock, mode)) => Resource.hold(lock, mode))
+  var resources = @held.map_holds((lock, mode) => Resource.hold(lock, mode))
   if @wants is :hold(lock, :shared) { resources.push(:writer(lock)) }
   resources + analysis.kinds_in(@point.context).iter().map(thread => Resource.end_of(thread))
 }

@@ -1,4 +1,5 @@
-// Takes one Crew through one node. Each rule of a lineup has a function of its own.
+// Takes one Crew through one node. Each rule of a lineup has a function of its own. Those that run
+// at every node are inline, since most nodes give them nothing to do.
 part of lineups
 
 // What one Crew can become at a node.
@@ -16,7 +17,7 @@ fn Solver.moves(edit self, point: Point, arrived: CrewId, joins: Joins) -> Moves
 
 // A child only runs under a downgraded hold once its starter has got to the downgrade. Returns the
 // Crew without what it owed at this node. It may then stop here.
-fn Solver.pay_downgrades(edit self, edit moves: Moves, point: Point, id: CrewId) -> CrewId {
+inline fn Solver.pay_downgrades(edit self, edit moves: Moves, point: Point, id: CrewId) -> CrewId {
   if not @crews[id].owes.any(nodes => nodes.has(point.node)) { return id }
   paid =
     @add(Crew { ..@crews[id], owes: @crews[id].owes.filter(nodes => not nodes.has(point.node)) })
@@ -27,7 +28,7 @@ fn Solver.pay_downgrades(edit self, edit moves: Moves, point: Point, id: CrewId)
 
 // The call's own thread can stop as any member that waits here. At a `join`, the next member has to
 // be in the handle already.
-fn Solver.place_members(edit self, edit moves: Moves, point: Point, id: CrewId) {
+inline fn Solver.place_members(edit self, edit moves: Moves, point: Point, id: CrewId) {
   for (at, holds) in copy @roles_at.get(point) else [] {
     if @crews[id].awaited != @awaited_by(at) { continue }
     member = Crew { placed: BitSet.of([at]), own: at, holds, making: :member(at, id) }
@@ -37,7 +38,7 @@ fn Solver.place_members(edit self, edit moves: Moves, point: Point, id: CrewId) 
 
 // Goes past the node with no more members. A thread that has stopped can't be joined, and one
 // that's awaited has to stay in its handle until the call stops at the `join`.
-fn Solver.pass_node(edit self, edit moves: Moves, point: Point, id: CrewId) {
+inline fn Solver.pass_node(edit self, edit moves: Moves, point: Point, id: CrewId) {
   match @analysis.function_at(point).nodes[point.node].action {
     :join(handle) if @crews[id].busy.has(handle) => @stand_in(edit moves, handle, id)
     :forget(handle) if @crews[id].awaited?.handle == handle => {}
@@ -112,7 +113,7 @@ fn Solver.as_child(self, stopped: Crew, spawn: Link, joins: Joins) -> Crew? {
 
 // The `join` before a member that's tied `loose` can wait for any thread of its kind, such as one
 // that's started here.
-fn Solver.add_loose_ties(edit self, edit moves: Moves, point: Point) {
+inline fn Solver.add_loose_ties(edit self, edit moves: Moves, point: Point) {
   for member in copy @loosely_tied {
     awaited = @awaited_from(point, member) else continue
     for earlier in moves.go_on.filter(each => @crews[each].awaited is none) {
