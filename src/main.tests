@@ -33,6 +33,16 @@ test "each example has the findings that its comment describes" with scenarios {
   })
 }
 
+const readme: [u8] = embed "../README.md"
+
+test "README.md shows its example as it is, and the report that's printed for it" with scenarios {
+  with_tool(() => {
+    source = bank.utf8_lossy()
+    expect readme.contains("```\n{source}```")
+    expect readme.contains("```\n{output_of("", source, exit_code: 1)}\n```")
+  })
+}
+
 test "input that can't be analyzed is refused with 2" with scenarios {
   with_tool(() => {
     write_file("typo", "lock a\nfn main() \{\n  acquire\n}\n")

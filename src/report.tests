@@ -91,7 +91,7 @@ fn expect_exact_races(shown: Report, seen: Sightings) {
   }
 }
 
-// What the table of guards should say of a variable, by the rules in NOTES.md.
+// What the table of guards should say of a variable, by the rules in README.md and NOTES.md.
 fn guard_words(variable: Str, seen: Sightings) -> Text {
   if not seen.accesses.any((access, _) => access.variable == variable) {
     return "none needed: it's never used"
